@@ -1,0 +1,170 @@
+// Fits Wood's lactation curve, milk = scale × t^rise × e^(-decline × t), where t is 1 on the day of
+// calving. Each age group gets a shape, and each cow a scale. The work is done on logarithms, where
+// the curve is linear in all three numbers.
+import sorted
+import ./lactations { AgeGroup }
+
+// Later days don't shape a group's curve. They are few, and would pull hard on its tail.
+const last_shaping_day = 365
+
+// The curve is level from here on, so that a very old calving can't take it to nothing.
+const last_falling_day = 730
+
+// A shape of its own takes this many lactations, which together span this many days.
+const min_lactations = 5
+const min_span_days = 60
+
+// A day's milk that a curve is fitted to.
+pub data Sample { days_in_milk: Size, log_milk: F64 }
+
+// One lactation's samples, in order.
+pub data Series { group: AgeGroup, samples: List<Sample> }
+
+pub data Shape { rise: F64, decline: F64 }
+
+// What a group's shape was fitted to. It falls back when it has too little to go on.
+pub type Source = group | herd | textbook
+
+pub data Curve { shape: Shape, log_scale: F64 }
+
+// `typical` is the curve of the group's median cow, and is none if the group is empty.
+pub data GroupFit { source: Source, lactations: Size, typical: Curve? }
+
+// `groups` is in the order of AgeGroup, and `curves` in that of the series.
+pub data Fit { groups: List<GroupFit>, curves: List<Curve?> }
+
+const textbook_shape = Shape { rise: 0.2, decline: 0.0035 }
+
+const log_times: List<F64> = List.filled_by(last_falling_day + 1, day => F64(day + 1).ln())
+
+fn Shape.log_height(self, days_in_milk: Size) -> F64 {
+  day = min(days_in_milk, last_falling_day)
+  @rise * log_times[day] - @decline * F64(day + 1)
+}
+
+// Whether it rises and then falls, no more steeply than a cow's milk can.
+fn Shape.is_plausible(self) -> Bool { 0.0 < @rise <= 0.6 and 0.0 < @decline <= 0.01 }
+
+pub fn Shape.peak_day(self) -> F64 { max(@rise / @decline - 1.0, 0.0) }
+
+// The milk that a curve expects, in the same hundredths as a reading.
+pub type Expected = Int where it >= 1
+
+pub fn Curve.milk(self, days_in_milk: Size) -> Expected {
+  milk = (@log_scale + @shape.log_height(days_in_milk)).exp()
+  milk.ceil().to_int() else panic("a plausible shape stays within a small multiple of a reading")
+}
+
+// A sample as the regression sees it.
+data Point { log_time: F64 = 0.0, time: F64 = 0.0, log_milk: F64 = 0.0 }
+
+fn Sample.point(self) -> Point {
+  Point { log_time: log_times[@days_in_milk], time: F64(@days_in_milk + 1), log_milk: @log_milk }
+}
+
+fn mean(points: [Point]) -> Point {
+  var total = Point {}
+  for point in points {
+    total.log_time += point.log_time
+    total.time += point.time
+    total.log_milk += point.log_milk
+  }
+
+  count = F64(points.size)
+  Point {
+    log_time: total.log_time / count,
+    time: total.time / count,
+    log_milk: total.log_milk / count,
+  }
+}
+
+// The sums of products for a least-squares fit of y = log_milk to u = log_time and v = time.
+data Scatter { uu: F64 = 0.0, uv: F64 = 0.0, vv: F64 = 0.0, uy: F64 = 0.0, vy: F64 = 0.0 }
+
+// Adds how the points vary around their own mean, and returns that mean.
+fn Scatter.add(edit self, points: [Point]) -> Point {
+  center = mean(points)
+  for point in points {
+    u = point.log_time - center.log_time
+    v = point.time - center.time
+    y = point.log_milk - center.log_milk
+    @uu += u * u
+    @uv += u * v
+    @vv += v * v
+    @uy += u * y
+    @vy += v * y
+  }
+
+  center
+}
+
+fn Scatter.solve(self) -> Shape {
+  determinant = @uu * @vv - @uv * @uv
+  Shape {
+    rise: (@uy * @vv - @vy * @uv) / determinant,
+    decline: (@uy * @uv - @vy * @uu) / determinant,
+  }
+}
+
+// Each cow is compared with herself, so that culling the poor milkers doesn't lift the tail. The
+// cows' means then count as one point each, which carries the fit when the records are only a few
+// weeks long.
+fn fit_shape(all: [Series], is_member: fn(Series) -> Bool) -> Shape? {
+  var scatter = Scatter {}, means = List<Point>(), first_day = last_shaping_day, last_day = 0
+  for series in all {
+    if not is_member(series) { continue }
+    samples = series.samples[
+      ..series.samples.partition_point(each => each.days_in_milk <= last_shaping_day)
+    ]
+    if samples.is_empty() { continue }
+    means.push(scatter.add(samples.map(sample => sample.point())))
+    first_day = min(first_day, samples[0].days_in_milk)
+    last_day = max(last_day, samples[samples.size - 1].days_in_milk)
+  }
+
+  if means.size < min_lactations or last_day - first_day < min_span_days { return none }
+  _ = scatter.add(means)
+  shape = scatter.solve()
+  if shape.is_plausible() { shape } else { none }
+}
+
+pub type Percentile = Int where 0 <= it < 100
+
+fn percentile_of(take values: List<F64>, percentile: Percentile) -> F64? {
+  if values.is_empty() { return none }
+  at = values.size * percentile / 100
+  sorted.select_nth(edit values, at, (a, b) => a < b)
+  values[at]
+}
+
+// A percentile is used and not a mean, so that one wild reading can't move her curve.
+fn scale(shape: Shape, samples: [Sample], percentile: Percentile) -> Curve? {
+  offsets = samples.map(sample => sample.log_milk - shape.log_height(sample.days_in_milk))
+  Curve { shape, log_scale: try percentile_of(offsets, percentile) }
+}
+
+fn group_shape(all: [Series], group: AgeGroup) -> (Shape, Source) {
+  if fit_shape(all, series => series.group == group) is some(shape) { return (shape, :group) }
+  if fit_shape(all, _ => true) is some(shape) { return (shape, :herd) }
+  (textbook_shape, :textbook)
+}
+
+// Fits every curve. A cow's curve has `percentile` percent of her samples below it.
+pub fn fit(all: [Series], percentile: Percentile = 50) -> Fit {
+  shapes = AgeGroup.all.map(group => group_shape(all, group))
+  curves = all.map(series => scale(shapes[Int(series.group)].0, series.samples, percentile))
+
+  var groups = List<GroupFit>()
+  for group in AgeGroup.all {
+    (shape, source) = shapes[Int(group)]
+    var scales = List<F64>()
+    for at, series in all {
+      if series.group == group and curves[at] is some(curve) { scales.push(curve.log_scale) }
+    }
+
+    typical = percentile_of(scales, 50).map(log_scale => Curve { shape, log_scale })
+    groups.push(GroupFit { source, lactations: scales.size, typical })
+  }
+
+  Fit { groups, curves }
+}

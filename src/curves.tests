@@ -1,0 +1,73 @@
+const young = Shape { rise: 0.15, decline: 0.002 }
+const grown = Shape { rise: 0.25, decline: 0.005 }
+
+// Wood's curve, written out apart from the code that it checks.
+fn wood(shape: Shape, size: F64, day: Int) -> F64 {
+  size * F64(day + 1).pow(shape.rise) * (-shape.decline * F64(day + 1)).exp()
+}
+
+fn series(group: AgeGroup, shape: Shape, size: F64, from: Size = 0, to: Size = 300) -> Series {
+  samples = List.filled_by(to - from, at => Sample {
+    days_in_milk: from + at,
+    log_milk: wood(shape, size, from + at).ln(),
+  })
+
+  Series { group, samples }
+}
+
+fn cows(count: Size, group: AgeGroup, shape: Shape) -> List<Series> {
+  List.filled_by(count, at => series(group, shape, 1500.0 + 100.0 * F64(at)))
+}
+
+fn expect_follows(found: Curve?, shape: Shape, size: F64, tolerance: F64 = 0.002) {
+  curve = found else panic("expected a curve")
+  for day in [0, 10, 50, 150, 299] {
+    expect (F64(curve.milk(day)) / wood(shape, size, day) - 1.0).abs() < tolerance
+  }
+}
+
+test "each age group gets its own shape, and each cow her own scale" {
+  found = fit(cows(5, :first, young) + cows(5, :mature, grown))
+  expect_follows(found.curves[0], young, 1500.0)
+  expect_follows(found.curves[9], grown, 1900.0)
+  expect_follows(found.groups[2].typical, grown, 1700.0)
+  expect found.groups.map(group => group.lactations) == [5, 0, 5]
+}
+
+test "culling the poor milkers early doesn't lift the tail" {
+  culled = List.filled(10, series(:first, grown, 1000.0, to: 90))
+  expect_follows(fit(cows(10, :first, grown) + culled).curves[0], grown, 1500.0, tolerance: 0.01)
+}
+
+test "a week of records is enough when the cows are at different stages" {
+  week = List.filled_by(40, at => series(:first, young, 1500.0, from: at * 7, to: at * 7 + 7))
+  expect_follows(fit(week).curves[20], young, 1500.0)
+}
+
+test "a small group borrows the herd's shape, and a small herd the textbook's" {
+  expect fit(cows(5, :first, young) + cows(4, :second, grown)).groups.map(group => group.source)
+    == [:group, :herd, :herd]
+  expect fit(cows(4, :first, young)).groups[0].source == :textbook
+}
+
+test "a shape that doesn't rise and then fall isn't used" {
+  shape = each(Shape { rise: -0.1, decline: 0.002 }, Shape { rise: 0.1, decline: -0.002 })
+  expect fit(cows(5, :first, shape)).groups[0].source == :textbook
+}
+
+test "one wild reading doesn't move her scale" {
+  var wild = series(:first, textbook_shape, 1500.0, to: 5)
+  wild.samples[2].log_milk += 2.0
+  expect_follows(fit([wild]).curves[0], textbook_shape, 1500.0)
+}
+
+test "a lactation with no samples has no curve" {
+  expect fit([Series { group: :first, samples: [] }]).curves == [none]
+}
+
+test "a calving centuries ago still has a curve" {
+  curve = fit([
+    Series { group: :first, samples: [Sample { days_in_milk: 700_000, log_milk: 8.0 }] },
+  ]).curves[0]
+  expect curve?.milk(700_001) == 2981
+}
