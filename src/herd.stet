@@ -74,6 +74,8 @@ pub fn Builder.finish(take self, schedule: Schedule) -> Herd {
 
   for name in @cows.keys().sorted() {
     cow = @cows.swap_remove(name) else panic("the name is one of the keys")
+
+    // allow(slow-guard): a cow has only a few calvings
     calvings: Calvings =
       cow.calvings.filter(each => each.date <= herd.today).sorted_by(each => each.date)
     count_unmatched(edit herd.unmatched, name, calvings, cow.records)

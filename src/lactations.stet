@@ -27,6 +27,7 @@ pub fn Lactation.age_group(self) -> AgeGroup { age_group(@calving.number) }
 // The day of calving is day 0.
 pub fn Lactation.days_in_milk(self, date: DayNumber) -> Size { date - @calving.date }
 
+// One cow's calvings, each on a later day than the one before.
 pub type Calvings = List<Calving>
   where every later in 0..it.size {
     every earlier in 0..later { it[earlier].date < it[later].date }
