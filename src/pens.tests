@@ -1,0 +1,50 @@
+import ./curves { Shape }
+import ./days { Day }
+import ./lactations { Calving }
+
+// It expects 1,000 on every day, so a day's milk is also her level.
+const flat = Curve { shape: Shape { rise: 0.0, decline: 0.0 }, log_scale: F64(999.5).ln() }
+
+// Each day is a pen and her milk, where 0 is a missed reading.
+fn cow(her_days: [(PenId, Int)]) -> Lactation {
+  days = List.filled_by(her_days.size, date => {
+    (pen, milk) = her_days[date]
+    Day { date, pen, milk: if milk == 0 { none } else { milk } }
+  })
+
+  Lactation { cow: "7", calving: Calving { date: 0, number: 1 }, is_current: true, days }
+}
+
+fn level(herd: [Lactation], pen: PenId, date: DayNumber) -> Level? {
+  Levels.find(herd, List<Curve?>.filled(herd.size, flat), GroupMoves.find(herd)).get(pen, date)
+}
+
+fn level_of_one_day(milks: [Int]) -> Level? { level(milks.map(milk => cow([(0, milk)])), 0, 0) }
+
+test "a pen has dropped only if more than half of its cows have" {
+  expect level_of_one_day([800, 1000, 790, 810]) == 810
+  expect level_of_one_day([800, 1000, 790, 1000]) == 1000
+}
+
+test "a good day counts as full" { expect level_of_one_day([1100, 1100, 1100, 1100]) == 1000 }
+
+test "missed readings don't lower a pen, and too few readings give it no level" {
+  expect level_of_one_day([0, 0, 0, 0, 0, 990, 990, 990, 990]) == 990
+  expect level_of_one_day([0, 800, 800, 800]) is none
+}
+
+test "sick cows who are moved together don't make a pen drop" {
+  herd = List.filled(6, cow([(0, 1000), (1, 600), (1, 600), (1, 600), (1, 600)]))
+    + List.filled(6, cow(List.filled(5, (0, 1000))))
+  expect level(herd, 1, each(1..5)) is none
+}
+
+test "a cow counts in her new pen after three normal days" {
+  herd = List.filled(4, cow([(0, 1000), (1, 950), (1, 950), (1, 950), (1, 700)]))
+    + List.filled(6, cow(List.filled(5, (0, 1000))))
+  expect level(herd, 1, 3) is none and level(herd, 1, 4) == 700
+}
+
+test "a pen that is moved as a whole can drop on the day" {
+  expect level(List.filled(6, cow([(0, 1000), (1, 800)])), 1, 1) == 800
+}
