@@ -49,11 +49,11 @@ pub fn Shape.peak_day(self) -> F64 { max(@rise / @decline - 1.0, 0.0) }
 
 // The milk that a curve expects, in the same hundredths as a reading. The limit is far above what
 // a plausible shape can make of any reading, and keeps the arithmetic on losses within an Int.
-pub type Expected = Int where 1 <= it <= 1_000_000_000_000_000
+pub type Expected = Int where 1 <= it <= 100_000_000_000_000
 
 pub fn Curve.milk(self, days_in_milk: Size) -> Expected {
   milk = (@log_scale + @shape.log_height(days_in_milk)).exp()
-  milk.ceil().to_int() else panic("a plausible shape varies less than 100,000-fold")
+  milk.ceil().to_int() else panic("a plausible shape varies less than 1,500-fold")
 }
 
 // A sample as the regression sees it.

@@ -1,5 +1,5 @@
 // Each number is a day's milk as a percentage of her curve, and 0 is a missed day.
-fn outcomes_of(percents: [Int], pen_level: losses.Level = 1000) -> List<Outcome> {
+fn outcomes_of(percents: [Int], pen_level: losses.Level = 10_000) -> List<Outcome> {
   var outcomes = List<Outcome>()
   for date, percent in percents {
     if percent > 0 {
@@ -11,7 +11,7 @@ fn outcomes_of(percents: [Int], pen_level: losses.Level = 1000) -> List<Outcome>
 }
 
 // Returns the first and last date of each dip.
-fn spans(percents: [Int], pen_level: losses.Level = 1000) -> List<(Int, Int)> {
+fn spans(percents: [Int], pen_level: losses.Level = 10_000) -> List<(Int, Int)> {
   outcomes = outcomes_of(percents, pen_level)
   find(outcomes).map(dip => (Int(outcomes[dip.from].date), Int(outcomes[dip.to - 1].date)))
 }
@@ -29,8 +29,8 @@ test "missed days are no dip, and only a week of them ends one" {
 }
 
 test "falling with her pen is no dip, but falling further is" {
-  expect spans([70, 70, 70], pen_level: 700).is_empty()
-  expect spans([70, 40, 40], pen_level: 700) == [(1, 2)]
+  expect spans([70, 70, 70], pen_level: 7000).is_empty()
+  expect spans([70, 40, 40], pen_level: 7000) == [(1, 2)]
 }
 
 table Yield | percent: Int {

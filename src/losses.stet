@@ -3,15 +3,15 @@ import time { DayNumber }
 import ./curves { Expected }
 import ./days { DayMilk }
 
-// How much of its expected milk a pen gave on a day, in thousandths. A good day counts as full.
-pub const full_level = 1000
+// How much of its expected milk a pen gave on a day, in ten-thousandths. A good day counts as full.
+pub const full_level = 10_000
 pub type Level = Int where 1 <= it <= full_level
 
 // A cow is low when her own loss is this much of her curve.
 pub const low_percent = 8
 
 // A pen has dropped when its level is this or less.
-pub const dropped_level = 950
+pub const dropped_level = 9500
 
 pub fn is_drop(level: Level) -> Bool { level <= dropped_level }
 
@@ -33,7 +33,7 @@ pub fn Outcome.own_loss(self) -> Int {
 // Every fall in her pen's level is taken off her own loss, but only a drop is totaled as the pen's.
 pub fn Outcome.pen_loss(self) -> Int {
   claim result >= 0 and result + @own_loss() <= max(@expected - @milk, 0)
-  claim if @pen_level <= 950 {
+  claim if @pen_level <= 9500 {
     result + @own_loss() == max(@expected - @milk, 0)
   } else {
     result == 0
@@ -55,16 +55,16 @@ pub proof fn a_shared_drop_is_not_hers(before: Outcome, after: Outcome) {
 }
 
 test "a loss is divided between the pen and the cow" {
-  day = Outcome { date: 0, milk: 2800, expected: 4000, pen_level: 900 }
+  day = Outcome { date: 0, milk: 2800, expected: 4000, pen_level: 9000 }
   expect day.pen_loss() == 400 and day.own_loss() == 800 and day.is_low()
 }
 
 test "a cow who holds up better than her pen loses only what she's short" {
-  day = Outcome { date: 0, milk: 3900, expected: 4000, pen_level: 700 }
+  day = Outcome { date: 0, milk: 3900, expected: 4000, pen_level: 7000 }
   expect day.pen_loss() == 100 and day.own_loss() == 0 and not day.is_low()
 }
 
 test "low starts at 8% under her curve" {
-  expect Outcome { date: 0, milk: 3680, expected: 4000, pen_level: 1000 }.is_low()
-  expect not Outcome { date: 0, milk: 3681, expected: 4000, pen_level: 1000 }.is_low()
+  expect Outcome { date: 0, milk: 3680, expected: 4000, pen_level: 10_000 }.is_low()
+  expect not Outcome { date: 0, milk: 3681, expected: 4000, pen_level: 10_000 }.is_low()
 }

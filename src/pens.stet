@@ -4,7 +4,7 @@ import time { DayNumber }
 import ./curves { Curve }
 import ./days { PenId }
 import ./lactations { Lactation }
-import ./losses { Level, full_level, low_percent }
+import ./losses { Level, full_level, is_drop, low_percent }
 
 // With fewer cows than this, a pen's drop can't be told from a few sick cows.
 const min_cows = 4
@@ -35,13 +35,29 @@ pub fn GroupMoves.find(lactations: [Lactation]) -> GroupMoves {
   GroupMoves { moves: Set.of(movers.keys()) }
 }
 
-// Only a pen and day with enough cows has a level.
-pub type Levels { by_day: Map<(PenId, DayNumber), Level> }
+// Only a pen and day with enough cows has a level. A pen beats its `usual` on one day in four.
+pub type Levels { by_day: Map<(PenId, DayNumber), Level>, usual: Map<PenId, Level> }
 
 pub fn Levels.get(self, pen: PenId, date: DayNumber) -> Level? { try @by_day.get((pen, date)) }
 
+// Returns what to multiply a day's milk by to undo her pen's drop, before a curve is fitted to it.
+// This goes by the pen's usual level and not by the curves. Otherwise curves that were all too high
+// would look like one long drop, and undoing it would keep them too high.
+pub fn Levels.correction(self, pen: PenId, date: DayNumber) -> F64 {
+  level = @get(pen, date) else return 1.0
+  usual = @usual[pen]
+  if level < usual and is_drop(level * full_level / usual) { F64(usual) / F64(level) } else { 1.0 }
+}
+
+fn usual_levels(by_day: Map<(PenId, DayNumber), Level>) -> Map<PenId, Level> {
+  var by_pen = Map<PenId, List<Level>>(), usual = Map<PenId, Level>()
+  for (pen, _), level in by_day { by_pen.get_or_insert(pen, []).push(level) }
+  for pen, levels in by_pen { usual[pen] = levels.sorted()[levels.size * 3 / 4] }
+  usual
+}
+
 // Returns the level that more than half of the cows were at or under. Each of `shares` is a cow's
-// milk in thousandths of her curve.
+// milk in ten-thousandths of her curve.
 fn median_level(take shares: List<Int>) -> Level? {
   if shares.size < min_cows { return none }
   middle = shares.size / 2
@@ -80,5 +96,5 @@ pub fn Levels.find(lactations: [Lactation], curves: [Curve?], group_moves: Group
     if median_level(cows) is some(level) { by_day[pen_day] = level }
   }
 
-  Levels { by_day }
+  Levels { usual: usual_levels(by_day), by_day }
 }

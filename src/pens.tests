@@ -2,7 +2,7 @@ import ./curves { Shape }
 import ./days { Day }
 import ./lactations { Calving }
 
-// It expects 1,000 on every day, so a day's milk is also her level.
+// It expects 1,000 on every day, so a day's milk is a tenth of her level.
 const flat = Curve { shape: Shape { rise: 0.0, decline: 0.0 }, log_scale: F64(999.5).ln() }
 
 // Each day is a pen and her milk, where 0 is a missed reading.
@@ -22,14 +22,14 @@ fn level(herd: [Lactation], pen: PenId, date: DayNumber) -> Level? {
 fn level_of_one_day(milks: [Int]) -> Level? { level(milks.map(milk => cow([(0, milk)])), 0, 0) }
 
 test "a pen has dropped only if more than half of its cows have" {
-  expect level_of_one_day([800, 1000, 790, 810]) == 810
-  expect level_of_one_day([800, 1000, 790, 1000]) == 1000
+  expect level_of_one_day([800, 1000, 790, 810]) == 8100
+  expect level_of_one_day([800, 1000, 790, 1000]) == 10_000
 }
 
-test "a good day counts as full" { expect level_of_one_day([1100, 1100, 1100, 1100]) == 1000 }
+test "a good day counts as full" { expect level_of_one_day([1100, 1100, 1100, 1100]) == 10_000 }
 
 test "missed readings don't lower a pen, and too few readings give it no level" {
-  expect level_of_one_day([0, 0, 0, 0, 0, 990, 990, 990, 990]) == 990
+  expect level_of_one_day([0, 0, 0, 0, 0, 990, 990, 990, 990]) == 9900
   expect level_of_one_day([0, 800, 800, 800]) is none
 }
 
@@ -42,9 +42,15 @@ test "sick cows who are moved together don't make a pen drop" {
 test "a cow counts in her new pen after three normal days" {
   herd = List.filled(4, cow([(0, 1000), (1, 950), (1, 950), (1, 950), (1, 700)]))
     + List.filled(6, cow(List.filled(5, (0, 1000))))
-  expect level(herd, 1, 3) is none and level(herd, 1, 4) == 700
+  expect level(herd, 1, 3) is none and level(herd, 1, 4) == 7000
 }
 
 test "a pen that is moved as a whole can drop on the day" {
-  expect level(List.filled(6, cow([(0, 1000), (1, 800)])), 1, 1) == 800
+  expect level(List.filled(6, cow([(0, 1000), (1, 800)])), 1, 1) == 8000
+}
+
+test "only a drop from the pen's usual level is undone for fitting" {
+  herd = List.filled(4, cow([(0, 800), (0, 800), (0, 790), (0, 400)]))
+  levels = Levels.find(herd, List<Curve?>.filled(4, flat), GroupMoves.find(herd))
+  expect [0, 2, 3, 4].map(date => levels.correction(0, date)) == [1.0, 1.0, 2.0, 1.0]
 }

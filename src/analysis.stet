@@ -1,0 +1,118 @@
+// Settles the curves, the pens' levels and the dips, each of which depends on the others.
+import ./curves { Curve, Fit, Percentile, Sample, Series }
+import ./days { Day }
+import ./dips { Dip }
+import ./lactations { Lactation }
+import ./losses { Outcome, full_level }
+import ./pens { GroupMoves, Levels }
+
+// A lactation with fewer complete days than this gets no curve.
+pub const min_days = 5
+
+// The first curves are drawn high, so that a cow who has been ill for half of her days is still
+// measured against her healthy ones.
+const first_percentile = 75
+
+// In these rounds, a day that looked like part of a dip can come back into the fit. Three
+// are usually enough, but a deep pen drop of several weeks takes more to work out of the shapes.
+const trial_rounds = 10
+
+// How one lactation compares with its curve. Both lists are empty if it has no curve.
+pub data Finding { outcomes: List<Outcome> = [], dips: List<Dip> = [] }
+
+pub fn Finding.is_in_dip(self, date: Int) -> Bool {
+  @dips.any(dip => @outcomes[dip.from].date <= date <= @outcomes[dip.to - 1].date)
+}
+
+// `fit.curves` and `findings` have an item for each lactation.
+pub data Analysis { fit: Fit, levels: Levels, findings: List<Finding> }
+
+fn compare(lactation: Lactation, fitted: Curve?, levels: Levels) -> Finding {
+  // Only a day that was read in full can show a loss, and it's judged by the milk that was read.
+  claim every outcome in result.outcomes {
+    lactation.days.any(day => day.date == outcome.date and day.milk == outcome.milk)
+  }
+
+  curve = fitted else return Finding {}
+  var outcomes = List<Outcome>()
+  for day in lactation.days {
+    milk = day.milk else continue
+    expected = curve.milk(lactation.days_in_milk(day.date))
+    pen_level = levels.get(day.pen, day.date) else full_level
+    outcomes.push(Outcome { date: day.date, milk, expected, pen_level })
+  }
+
+  Finding { dips: dips.find(outcomes), outcomes }
+}
+
+fn compare_all(herd: [Lactation], take fit: Fit, group_moves: GroupMoves) -> Analysis {
+  claim identical(result.fit, old fit)
+
+  levels = Levels.find(herd, fit.curves, group_moves)
+  findings = List.filled_by(herd.size, at => compare(herd[at], fit.curves[at], levels))
+  Analysis { fit, levels, findings }
+}
+
+// `factor` gives what to multiply a day's milk by, or none to leave the day out.
+fn series_of(lactation: Lactation, factor: fn(Day) -> F64?) -> Series {
+  has_enough = lactation.days.count(day => day.milk is not none) >= min_days
+  samples = lactation.days.filter_map(day => {
+    if not has_enough { return none }
+    milk = F64(try day.milk) * try factor(day)
+    Sample { days_in_milk: lactation.days_in_milk(day.date), log_milk: milk.ln() }
+  })
+
+  Series { group: lactation.age_group(), samples }
+}
+
+// Returns the days to fit each curve to. They leave out her dips, and have her pen's drops undone.
+fn trial_samples(herd: [Lactation], group_moves: GroupMoves) -> List<Series> {
+  var all = herd.map(lactation => series_of(lactation, _ => 1.0))
+  for round in 0..trial_rounds {
+    percentile: Percentile = if round == 0 { first_percentile } else { 50 }
+    trial = compare_all(herd, curves.fit(all, percentile), group_moves)
+    for at, lactation in herd {
+      all[at] = series_of(lactation, day => {
+        if trial.findings[at].is_in_dip(day.date) { return none }
+        trial.levels.correction(day.pen, day.date)
+      })
+    }
+  }
+
+  all
+}
+
+fn is_in_dip(sample: Sample, lactation: Lactation, finding: Finding) -> Bool {
+  finding.is_in_dip(lactation.calving.date + sample.days_in_milk)
+}
+
+// Refits until none of the samples is inside a dip of the curves that they give. A round that
+// doesn't end the loop removes a sample, so it does end.
+fn settle(herd: [Lactation], edit all: List<Series>, group_moves: GroupMoves) -> Analysis {
+  // The curves are fitted to just the samples that are left, and none of those is inside a dip.
+  claim identical(result.fit, curves.fit(all))
+  claim every at, series in all {
+    every sample in series.samples { not is_in_dip(sample, herd[at], result.findings[at]) }
+  }
+
+  loop {
+    analysis = compare_all(herd, curves.fit(all), group_moves)
+    var is_settled = true
+    for at, series in all {
+      if series.samples.any(sample => is_in_dip(sample, herd[at], analysis.findings[at])) {
+        is_settled = false
+      }
+    }
+
+    if is_settled { return analysis }
+    for at, edit series in all {
+      series.samples.retain(sample => not is_in_dip(sample, herd[at], analysis.findings[at]))
+    }
+  }
+}
+
+pub fn analyze(herd: [Lactation]) -> Analysis {
+  group_moves = GroupMoves.find(herd)
+  var all = trial_samples(herd, group_moves)
+  settle(herd, edit all, group_moves)
+}
