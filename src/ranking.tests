@@ -1,0 +1,91 @@
+import ./herds { cut_milk, cut_pen, steady_herd, today }
+
+fn ranked(herd: Herd) -> List<Entry> { rank(herd, analysis.analyze(herd.lactations)) }
+fn order(herd: Herd) -> List<Size> { ranked(herd).map(entry => entry.lactation) }
+
+fn status_of(herd: Herd, cow: Size) -> Status {
+  found = analysis.analyze(herd.lactations)
+  entry = rank(herd, found).first_where(each => each.lactation == cow) else panic("she's in milk")
+  entry.status(found.findings[cow], today)
+}
+
+// Cow 9 is in a deep dip and 5 in a shallow one, 12 has just recovered, and 7 was ill long ago.
+fn ailing_herd(noise: F64 = 0.0, seed: Int = 1) -> Herd {
+  var herd = steady_herd(noise, seed)
+  cut_milk(edit herd, 9, 997, today, 50)
+  cut_milk(edit herd, 5, 998, today, 70)
+  cut_milk(edit herd, 12, 990, 998, 40)
+  cut_milk(edit herd, 7, 950, 975, 30)
+  herd
+}
+
+test "cows still in a dip come first, then recent losses, then old ones" {
+  expect order(ailing_herd())[..6] == [9, 5, 12, 7, 0, 1]
+  expect [9, 12, 7].map(cow => status_of(ailing_herd(), cow)) == [:in_dip, :recovering, :on_curve]
+}
+
+test "the totals are the milk that was taken away" {
+  var herd = steady_herd()
+  healthy = herd.lactations[4].days.map(day => Int(day.milk else panic("none was missed")))
+  cut_milk(edit herd, 4, 991, today, 50)
+  cut_pen(edit herd, 1, 981, 985, 80)
+  entry = ranked(herd)[0]
+  expect (entry.recent.own - healthy.last_items(7).sum() / 2).abs() <= 14 and entry.recent.pen == 0
+  expect (entry.total.own - healthy.last_items(10).sum() / 2).abs() <= 20
+  expect (entry.total.pen - healthy.last_items(20)[..5].sum() / 5).abs() <= 10
+}
+
+type Percent = Int where 30 <= it <= 99
+type Days = Int where 0 <= it <= 20
+
+test "a drop shared by her pen doesn't move her up the list" (
+  percent: Percent,
+  length: Days,
+  ago: Days,
+  seed: u8,
+) {
+  set_time_limit(120s)
+  var herd = ailing_herd(noise: 0.02, seed: seed)
+  before = order(herd)
+  cut_pen(edit herd, 1, today - ago - length, today - ago, percent)
+  after = order(herd)
+  for cow in 1..30 by 3 { expect after.find(cow) == before.find(cow) }
+}
+
+test "a pen's drop and missed readings are named as such" {
+  var herd = steady_herd()
+  cut_pen(edit herd, 1, 998, today, 80)
+  cut_milk(edit herd, 2, 998, today, 0)
+  cut_milk(edit herd, 3, 0, 998, 0)
+  expect [1, 2, 3].map(cow => status_of(herd, cow)) == [:pen_drop, :unread, :no_curve]
+  expect order(herd) == order(steady_herd())
+}
+
+test "a cow who goes unread in a dip stays at the top, and loses nothing on those days" {
+  var herd = steady_herd()
+  cut_milk(edit herd, 8, 988, 990, 50)
+  cut_milk(edit herd, 8, 991, today, 0)
+  entry = ranked(herd)[0]
+  expect entry.lactation == 8 and entry.is_in_dip and entry.recent == Losses {}
+}
+
+test "sick cows in a hospital pen stay at the top" {
+  var herd = steady_herd()
+  herd.pens.push("Hospital")
+  for cow in 20..26 {
+    cut_milk(edit herd, cow, 990, today, 60)
+    for edit day in herd.lactations[cow].days {
+      if day.date >= 990 { day.pen = 3 }
+    }
+  }
+
+  expect ranked(herd)[..6].all(entry => entry.is_in_dip and entry.pen == 3 and entry.total.pen == 0)
+}
+
+test "a cow leaves the list after 14 days with no record, or when she calves again" {
+  var herd = steady_herd()
+  herd.lactations[0].days.retain(day => day.date <= today - 13)
+  herd.lactations[1].days.retain(day => day.date <= today - 14)
+  herd.lactations[2].is_current = false
+  expect order(herd)[..2] == [0, 3]
+}
