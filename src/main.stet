@@ -2,11 +2,31 @@
 import cli
 import io
 import system
+import time
+import ./days
+import ./herd { Builder, Herd, NoRecords, Schedule }
+import ./report { Report, Unit }
+import ./rows { BadLine, Table }
 import ./sample { CowCount, Dairy, DayCount }
 
 // Charts each cow's milk against her own lactation curve.
 type Command =
+  | list(Options)                            // print the cows in order of need, as CSV
   | sample(folder: cli.File, SampleOptions)  // write a made-up dairy's records to try it on
+
+data Options {
+  records: cli.File,     // CSV with the columns cow, date, pen, milk and perhaps milking
+  calvings: cli.File,    // CSV with the columns cow, date and lactation
+  out: cli.File?,        // save to this file instead of printing
+  top: Top?,             // show only the first N cows
+  pen: Text?,            // show only the cows now in this pen
+  as_of: time.Date?,     // report on this day, and not the last in the records
+  milkings: List<Text>,  // milkings a day, as N for the herd or PEN=N for one pen
+  skip_unmatched: Bool,  // leave out records that have no calving before them
+  unit: Unit = :kg,      // what the milk is measured in
+}
+
+type Top = Size where it >= 1
 
 data SampleOptions {
   cows: CowCount = 300,  // how many cows
@@ -15,10 +35,111 @@ data SampleOptions {
 }
 
 Command is cli.Cli
+
+Options is cli.Cli {
+  records as "MILKINGS", calvings as "CALVINGS", out as "-o --out", unit as "--unit"
+}
+
 SampleOptions is cli.Cli
 
-// Each case holds the message for the user.
-type Failure = write_failed(Text)
+table Trouble | exit_code: u8 {
+  bad_data    | 1
+  bad_command | 2
+  bad_output  | 3
+}
+
+data Failure { trouble: Trouble, message: Text }
+
+fn bad_line(file: cli.File, bad: BadLine) -> Failure {
+  Failure { trouble: :bad_data, message: "{file.text()}, line {bad.line}: {bad.problem}" }
+}
+
+fn read_rows(file: cli.File, handle: fn(Table) fails BadLine) {
+  var rows = Table.new()
+  {
+    io.reader(file.path()).each_line(line => {
+      if rows.add_line(line) { handle(rows) }
+    })
+
+    rows.end()
+  } catch e {
+    match e {
+      BadLine(bad) => fail bad_line(file, bad)
+      io.Error(error) => fail Failure { trouble: :bad_command, message: "{error}" }
+    }
+  }
+}
+
+fn parse_schedule(settings: [Text]) -> Schedule {
+  var schedule = Schedule {}
+  for setting in settings {
+    (first, second) = setting.cut_last('=')
+    count = rows.parse_milking(second else first) else fail Failure {
+      trouble: :bad_command,
+      message: "--milkings takes N or PEN=N, where N is from 1 to {days.max_milkings}",
+    }
+
+    if second is none { schedule.usual = count } else { schedule.by_pen[first] = count }
+  }
+
+  schedule
+}
+
+fn read_herd(options: Options) -> Herd {
+  claim if succeeds { options.skip_unmatched or result.unmatched is none }
+
+  schedule = parse_schedule(options.milkings)
+  var builder = Builder.new(options.as_of?.day_number())
+  read_rows(options.calvings, rows => builder.add_calving(rows.calving_row()))
+  read_rows(options.records, rows => builder.add_milking(rows.milking_row()))
+  herd = builder.finish(schedule) catch e {
+    match e {
+      BadLine(bad) => fail bad_line(options.records, bad)
+      NoRecords(_) => fail Failure {
+        trouble: :bad_data,
+        message: "{options.records.text()} has no records to report on",
+      }
+    }
+  }
+
+  if herd.unmatched is some(unmatched) and not options.skip_unmatched {
+    fail bad_line(options.records, BadLine {
+      line: unmatched.line,
+      problem: "cow {unmatched.cow} has no calving on or before this date. Add it, or pass "
+        + "--skip-unmatched to leave out {unmatched.count.with_noun("such record", "such records")}",
+    })
+  }
+
+  herd
+}
+
+fn check_output(options: Options) {
+  out = options.out else return
+  for input in [options.records, options.calvings] {
+    is_input = io.is_same_file(out.path(), input.path()) catch e {
+      fail Failure { trouble: :bad_command, message: "{e}" }
+    }
+
+    if is_input {
+      fail Failure { trouble: :bad_command, message: "--out is one of the inputs" }
+    }
+  }
+}
+
+// Reads the herd, and writes what `render` makes of the chosen cows.
+fn publish(options: Options, render: fn(Report, [Size]) -> Text) {
+  check_output(options)
+  herd = read_herd(options)
+  if options.pen is some(pen) and not herd.pens.has(pen) {
+    fail Failure { trouble: :bad_command, message: "the records have no pen named {pen}" }
+  }
+
+  report = Report.new(herd, options.unit)
+  text = render(report, report.select(options.pen, options.top))
+  io.save_or_print(options.out?.path(), add => add(text)) catch e {
+    fail Failure { trouble: :bad_output, message: "{e}" }
+  }
+}
 
 // A folder may hold a dairy's real records under these names, so none is ever replaced.
 fn write_sample(folder: Path, dairy: Dairy) {
@@ -35,23 +156,23 @@ fn write_sample(folder: Path, dairy: Dairy) {
 
 fn run(command: Command) {
   match command {
+    :list(options) => publish(options, (report, places) => report.list(places))
     :sample(folder, options) => {
       dairy = Dairy { cows: options.cows, days: options.days, seed: options.seed }
-      write_sample(folder.path(), dairy) catch e { fail Failure.write_failed("{e}") }
+      write_sample(folder.path(), dairy) catch e {
+        fail Failure { trouble: :bad_output, message: "{e}" }
+      }
     }
   }
-}
-
-fn report_error(exit_code: u8, message: Str) -> u8 {
-  io.report(exit_code, "milksheet: {system.unquoted_line(message)}")
 }
 
 fn main() -> u8 {
   command = cli.read<Command>("milksheet") catch e { return cli.report(e) }
   run(command) catch failure {
-    return match failure {
-      :write_failed(message) => report_error(3, message)
-    }
+    return io.report(
+      failure.trouble.exit_code,
+      "milksheet: {system.unquoted_line(failure.message)}",
+    )
   }
 
   0
