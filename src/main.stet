@@ -8,9 +8,11 @@ import ./herd { Builder, Herd, NoRecords, Schedule }
 import ./report { Report, Unit }
 import ./rows { BadLine, Table }
 import ./sample { CowCount, Dairy, DayCount }
+import ./sheet
 
 // Charts each cow's milk against her own lactation curve.
 type Command =
+  | sheet(Options)                           // draw a chart of each cow, as SVG
   | list(Options)                            // print the cows in order of need, as CSV
   | sample(folder: cli.File, SampleOptions)  // write a made-up dairy's records to try it on
 
@@ -156,6 +158,7 @@ fn write_sample(folder: Path, dairy: Dairy) {
 
 fn run(command: Command) {
   match command {
+    :sheet(options) => publish(options, sheet.draw)
     :list(options) => publish(options, (report, places) => report.list(places))
     :sample(folder, options) => {
       dairy = Dairy { cows: options.cows, days: options.days, seed: options.seed }

@@ -38,7 +38,7 @@ const header = "rank,cow,pen,lactation,days_in_milk,status,dips,"
   + "own_week_kg,own_total_kg,pen_week_kg,pen_total_kg\n"
 
 const bea = "1,Bea,South,1,60,in a dip,1,32.0,32.0,0.0,0.0\n"
-const ada = "2,Ada,North,2,60,no dip,0,0.0,0.0,0.0,0.0\n"
+const ada = "2,Ada,North,2,60,no dip now,0,0.0,0.0,0.0,0.0\n"
 const cat = "3,Cat,Fresh,3,2,too few readings,0,,,,\n"
 
 fn refusal(exit_code: Int, message: Str) -> CommandResult {
@@ -58,7 +58,7 @@ test "options choose the cows, the day and the unit" with scenarios {
     expect run_command("list m.csv c.csv --unit lb --top 1").stdout
       == header.replace("kg", "lb") + bea
     expect run_command("list m.csv c.csv --as-of 2026-09-28 --pen South").stdout
-      == header + "2,Bea,South,1,58,no dip,0,0.0,0.0,0.0,0.0\n"
+      == header + "2,Bea,South,1,58,no dip now,0,0.0,0.0,0.0,0.0\n"
     expect run_command("list m.csv c.csv --milkings 3 --milkings South=2 --top 2").stdout
       == header + bea + "2,Ada,North,2,60,too few readings,0,,,,\n"
   })
@@ -118,5 +118,34 @@ test "a sample never replaces records" with scenarios {
     write_file("./calvings.csv", "real")
     expect run_command("sample .").exit_code == 3
     expect read_file("calvings.csv") == "real" and read_file("milkings.csv") is none
+  })
+}
+
+test "the sheet has a card for each cow, the most in need first" with scenarios {
+  with_tool(() => {
+    cards =
+      run_command("sheet m.csv c.csv").stdout.split_text(`<g class="card"`).map(card => Text(card))
+    expect cards.size == 4 and cards[0].contains("2026-09-30 · 3 cows in milk")
+    for text in ["1. Cow Bea", "in a dip for 2 days", "32 kg in 7 days, 32 kg in all", "own-loss"] {
+      expect cards[1].contains(text)
+    }
+
+    expect cards[2].contains("2. Cow Ada") and cards[2].contains("missed")
+    expect not cards[2].contains("-loss")
+    expect cards[3].contains("3. Cow Cat") and cards[3].contains("Her losses are unknown")
+  })
+}
+
+test "a name can't break the picture" with scenarios {
+  with_tool(() => {
+    write_file("m.csv", milkings().replace("Bea", "<b>&\u{1}"))
+    write_file("c.csv", calvings.replace("Bea", "<b>&\u{1}"))
+    expect run_command("sheet m.csv c.csv").stdout.contains("Cow &lt;b&gt;&amp;\u{fffd}<")
+  })
+}
+
+test "a herd with no cow in milk still gets a sheet" with scenarios {
+  with_tool(() => {
+    expect run_command("sheet m.csv c.csv --as-of 2027-09-30").stdout.contains("No cow is in milk")
   })
 }

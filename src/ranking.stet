@@ -18,7 +18,7 @@ pub table Status | label: Str {
   recovering     | "recovering"
   unread         | "no reading"
   pen_drop       | "pen drop"
-  on_curve       | "no dip"
+  on_curve       | "no dip now"
   no_curve       | "too few readings"
 }
 

@@ -28,7 +28,12 @@ pub fn Report.select(self, pen: Text?, top: Size?) -> List<Size> {
   places
 }
 
-pub fn units(milk: Int) -> F64 { F64(milk) / F64(milk_per_unit) }
+fn units(milk: Int) -> F64 { F64(milk) / F64(milk_per_unit) }
+
+// Whole units are as fine as a fitted curve can tell.
+pub fn Report.amount(self, milk: Int) -> Text {
+  "{((milk + milk_per_unit / 2) / milk_per_unit).with_commas()} {@unit}"
+}
 
 pub fn Report.list(self, places: [Size]) -> Text {
   var out = csv.Writer.for_people(',', line_ending: :lf)

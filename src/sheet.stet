@@ -1,0 +1,125 @@
+// Lays out the sheet: a heading, a key and a card for each cow.
+import markup
+import time
+import ./card
+import ./ranking { recent_days }
+import ./report { Report }
+import ./svg { Outline }
+
+const style: Html = embed "style.html"
+
+const columns = 3
+const margin = 24.0
+const gutter = 12.0
+const page_width = 2.0 * margin + F64(columns) * (card.width + gutter) - gutter
+
+// A band of the page. Its parts are placed from its own top left corner.
+data Section { class: Str, height: F64, parts: List<Html> }
+
+fn figure(x: F64, class: Str, value: Str, caption: Str) -> Html {
+  Html.join([
+    svg.label("figure end {class}", x, 24.0, value),
+    svg.label("quiet end", x, 44.0, caption),
+  ])
+}
+
+fn heading(report: Report) -> Section {
+  entries = report.entries
+  date = time.Date.from_day_number(report.herd.today)
+  right = page_width - 2.0 * margin
+  own = report.amount(entries.sum(entry => entry.recent.own))
+  pen = report.amount(entries.sum(entry => entry.recent.pen))
+  Section {
+    class: "heading",
+    height: 52.0,
+    parts: [
+      svg.label("title", 0.0, 24.0, "Milk yield curves"),
+      svg.label(
+        "quiet",
+        0.0,
+        44.0,
+        "{date} · {entries.size.with_noun("cow", "cows")} in milk · {report.unit} a day, by days since calving",
+      ),
+      figure(
+        right - 440.0,
+        "own",
+        entries.count(entry => entry.is_in_dip).with_commas(),
+        "in a dip now",
+      ),
+      figure(right - 230.0, "own", own, "lost in dips, last {recent_days} days"),
+      figure(right, "pen", pen, "lost in pen drops, last {recent_days} days"),
+    ],
+  }
+}
+
+fn key(report: Report, shown: Size) -> Section {
+  title: Text = if report.entries.is_empty() {
+    "No cow is in milk"
+  } else if shown == report.entries.size {
+    "Most in need first"
+  } else {
+    "{shown.with_commas()} of {report.entries.size.with_commas()} cows, most in need first"
+  }
+
+  var parts: List<Html> = [svg.label("name", 0.0, 18.0, title)], x = 420.0
+  for (class, text) in [("milk", "her milk"), ("curve", "her curve"), ("peers", "her age group")] {
+    parts.push(svg.rule(class, x, x + 20.0, 14.0))
+    parts.push(svg.label("quiet", x + 26.0, 18.0, text))
+    x += 52.0 + 6.0 * F64(text.size)
+  }
+
+  for (class, text, height) in [
+    ("own-loss", "her own dip", 12.0),
+    ("pen-loss", "her pen's drop", 12.0),
+    ("missed", "missed reading", 3.0),
+  ] {
+    parts.push(svg.box(class, x, 14.0 - height / 2.0, 20.0, height))
+    parts.push(svg.label("quiet", x + 26.0, 18.0, text))
+    x += 52.0 + 6.0 * F64(text.size)
+  }
+
+  Section { class: "key", height: 18.0, parts }
+}
+
+// A milk axis with room for most cows, so that their cards can be compared.
+fn shared_top(report: Report) -> Int {
+  peaks = report.analysis.fit.groups.filter_map(group => card.peak(try group.typical, 365))
+  card.axis_top((peaks.max() else 1) * 5 / 4)
+}
+
+fn card_row(report: Report, places: [Size]) -> Section {
+  top = shared_top(report)
+  parts = List.filled_by(places.size, column => {
+    svg.group(
+      "card",
+      F64(column) * (card.width + gutter),
+      0.0,
+      card.draw(report, places[column], top),
+    )
+  })
+
+  Section { class: "row", height: card.height, parts }
+}
+
+// `places` are the positions in the report's entries of the cows to show.
+pub fn draw(report: Report, places: [Size]) -> Text {
+  var sections: List<Section> = [heading(report), key(report, places.size)]
+  for row in places.chunks(columns) { sections.push(card_row(report, row)) }
+
+  var body = List<Html>(), y = margin
+  for section in sections {
+    body.push(svg.group(section.class, margin, y, section.parts))
+    y += section.height + gutter
+  }
+
+  page_height = y - gutter + margin
+  (width, height) = (svg.number(page_width), svg.number(page_height))
+  page: Html = """
+    <svg xmlns="http://www.w3.org/2000/svg" width="{width}" height="{height}" viewBox="0 0 {width} {height}">
+    <title>Milk yield curves</title>
+    {style}{svg.box("page", 0.0, 0.0, page_width, page_height)}
+    {body}</svg>
+
+    """
+  page.xml()
+}
