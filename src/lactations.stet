@@ -5,10 +5,10 @@ import ./days { Day }
 // How many times a cow has calved.
 pub type LactationNumber = Int where it >= 1
 
-pub table AgeGroup | title: Str         | short_title: Str {
-  first            | "First lactation"  | "first"
-  second           | "Second lactation" | "second"
-  mature           | "Third and later"  | "third and later"
+pub table AgeGroup | title: Str {
+  first            | "First lactation"
+  second           | "Second lactation"
+  mature           | "Third and later"
 }
 
 pub table age_group(number: LactationNumber) -> AgeGroup {

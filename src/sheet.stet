@@ -1,7 +1,8 @@
-// Lays out the sheet: a heading, a key and a card for each cow.
+// Lays out the sheet: a heading, an overview, a key and a card for each cow.
 import markup
 import time
 import ./card
+import ./overview
 import ./ranking { recent_days }
 import ./report { Report }
 import ./svg { Outline }
@@ -87,6 +88,15 @@ fn shared_top(report: Report) -> Int {
   card.axis_top((peaks.max() else 1) * 5 / 4)
 }
 
+fn panels(report: Report) -> Section {
+  left = card.width + gutter
+  parts: List<Html> = [
+    svg.group("groups", 0.0, 0.0, overview.age_groups(report, shared_top(report))),
+    svg.group("pens", left, 0.0, overview.pens(report, page_width - 2.0 * margin - left)),
+  ]
+  Section { class: "overview", height: overview.height, parts }
+}
+
 fn card_row(report: Report, places: [Size]) -> Section {
   top = shared_top(report)
   parts = List.filled_by(places.size, column => {
@@ -103,7 +113,7 @@ fn card_row(report: Report, places: [Size]) -> Section {
 
 // `places` are the positions in the report's entries of the cows to show.
 pub fn draw(report: Report, places: [Size]) -> Text {
-  var sections: List<Section> = [heading(report), key(report, places.size)]
+  var sections: List<Section> = [heading(report), panels(report), key(report, places.size)]
   for row in places.chunks(columns) { sections.push(card_row(report, row)) }
 
   var body = List<Html>(), y = margin

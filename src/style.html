@@ -23,4 +23,12 @@ text { font: 12px "Helvetica Neue", Helvetica, Arial, sans-serif; fill: #22292f 
 .own-loss { fill: #ec6a52 }
 .pen-loss { fill: #8dbde8 }
 .missed { fill: #d9a21b }
+.faint { fill-opacity: .45 }
+.cell { font-size: 10px; fill: #123a5e }
+path.first { stroke: #79ad3c }
+path.second { stroke: #14878c }
+path.mature { stroke: #6b4c9a }
+text.first { fill: #587f2a }
+text.second { fill: #14878c }
+text.mature { fill: #6b4c9a }
 </style>
