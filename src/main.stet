@@ -137,6 +137,7 @@ fn publish(options: Options, render: fn(Report, [Size]) -> Text) {
   }
 
   report = Report.new(herd, options.unit)
+  for warning in report.warnings { Log.line("milksheet: {system.unquoted_line(warning)}") }
   text = render(report, report.select(options.pen, options.top))
   io.save_or_print(options.out?.path(), add => add(text)) catch e {
     fail Failure { trouble: :bad_output, message: "{e}" }

@@ -81,7 +81,11 @@ test "a record with no calving is refused, unless it's to be skipped" with scena
       "m.csv, line 43: cow Dot has no calving on or before this date. Add it, or pass "
         + "--skip-unmatched to leave out 1 such record",
     )
-    expect run_command("list m.csv c.csv --skip-unmatched").stdout == header + bea + ada + cat
+
+    warning = "Left out 1 record with no calving, the first for cow Dot on line 43."
+    expect run_command("list m.csv c.csv --skip-unmatched")
+      == CommandResult { stdout: header + bea + ada + cat, stderr: "milksheet: {warning}\n" }
+    expect run_command("sheet m.csv c.csv --skip-unmatched").stdout.contains(warning)
   })
 }
 

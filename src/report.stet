@@ -4,17 +4,24 @@ import ./analysis { Analysis }
 import ./days { milk_per_unit }
 import ./herd { Herd }
 import ./ranking { Entry }
+import ./warnings
 
 // The unit of the records. It's only a label, and nothing is converted.
 pub type Unit = kg | lb
 
 // `entries` has every cow in milk, the most in need first.
-pub data Report { herd: Herd, analysis: Analysis, entries: List<Entry>, unit: Unit }
+pub data Report {
+  herd: Herd,
+  analysis: Analysis,
+  entries: List<Entry>,
+  warnings: List<Text>,
+  unit: Unit,
+}
 
 pub fn Report.new(take herd: Herd, unit: Unit) -> Report {
   found = analysis.analyze(herd.lactations)
   entries = ranking.rank(herd, found)
-  Report { herd, analysis: found, entries, unit }
+  Report { warnings: warnings.find(herd), herd, analysis: found, entries, unit }
 }
 
 // Returns the positions in `entries` of the cows to show. A cow keeps her place in the whole herd.

@@ -53,6 +53,14 @@ fn heading(report: Report) -> Section {
   }
 }
 
+fn notice(warning: Str) -> Section {
+  parts: List<Html> = [
+    svg.box("notice", 0.0, 0.0, page_width - 2.0 * margin, 26.0),
+    svg.label("strong", 12.0, 17.0, warning),
+  ]
+  Section { class: "warning", height: 26.0, parts }
+}
+
 fn key(report: Report, shown: Size) -> Section {
   title: Text = if report.entries.is_empty() {
     "No cow is in milk"
@@ -113,7 +121,9 @@ fn card_row(report: Report, places: [Size]) -> Section {
 
 // `places` are the positions in the report's entries of the cows to show.
 pub fn draw(report: Report, places: [Size]) -> Text {
-  var sections: List<Section> = [heading(report), panels(report), key(report, places.size)]
+  var sections: List<Section> = [heading(report)]
+  sections.append(report.warnings.map(warning => notice(warning)))
+  sections.append([panels(report), key(report, places.size)])
   for row in places.chunks(columns) { sections.push(card_row(report, row)) }
 
   var body = List<Html>(), y = margin

@@ -12,6 +12,7 @@ text { font: 12px "Helvetica Neue", Helvetica, Arial, sans-serif; fill: #22292f 
 .pen { fill: #24659f }
 .page { fill: #f4f2ed }
 .panel { fill: #fff; stroke: #dfdbd2 }
+.notice { fill: #fdf1cf; stroke: #d9a21b }
 .window { fill: #f4f2ed }
 .grid { stroke: #e9e7e1 }
 .axis { stroke: #a9afb5 }

@@ -1,0 +1,92 @@
+// Spots faults in the records that would quietly hide cows or skew their curves.
+import time { DayNumber }
+import ./herd { Herd }
+import ./lactations { Lactation }
+import ./ranking { in_milk_days }
+
+// A pen with fewer cow-days than this says little about its meters.
+const min_pen_days = 10
+
+// A break this long, this late in a lactation, looks like a dry period.
+const dry_days = 30
+const late_day = 150
+
+const max_names = 3
+
+fn some_names(names: [Text]) -> Text {
+  listed = names.first_items(max_names).join(", ")
+  if names.size > max_names { "{listed} and {names.size - max_names} more" } else { listed }
+}
+
+fn skipped_records(herd: Herd) -> Text? {
+  unmatched = try herd.unmatched
+  "Left out {unmatched.count.with_noun("record", "records")} with no calving, "
+    + "the first for cow {unmatched.cow} on line {unmatched.line}."
+}
+
+data PenDays { all: Int = 0, missed: Int = 0 }
+
+fn unread_pens(herd: Herd) -> Text? {
+  var counts = List.filled(herd.pens.size, PenDays {})
+  for lactation in herd.lactations {
+    for day in lactation.days {
+      counts[day.pen].all += 1
+      if day.milk is none { counts[day.pen].missed += 1 }
+    }
+  }
+
+  var pens = List<Text>()
+  for pen, count in counts {
+    if count.all >= min_pen_days and count.missed * 2 > count.all { pens.push(herd.pens[pen]) }
+  }
+
+  if pens.is_empty() { return none }
+  "Most days lack a reading in pen {some_names(pens)}. "
+    + "If that's because it's milked less often, pass --milkings."
+}
+
+fn has_dry_period(lactation: Lactation) -> Bool {
+  for at in 1..lactation.days.size {
+    before = lactation.days[at - 1].date
+    if lactation.days_in_milk(before) >= late_day and lactation.days[at].date - before > dry_days {
+      return true
+    }
+  }
+
+  false
+}
+
+fn missing_calvings(herd: Herd) -> Text? {
+  var cows: List<Text> =
+    herd.lactations.filter_map(each => if has_dry_period(each) { each.cow } else { none })
+  cows.dedup()
+  if cows.is_empty() { return none }
+  "A calving may be missing for cow {some_names(cows)}: milking starts again after a month's break."
+}
+
+// One mistyped year would move the report's day, and so make every other cow look dry.
+fn stray_dates(herd: Herd) -> Text? {
+  var cows_by_date = Map<DayNumber, Int>()
+  for lactation in herd.lactations {
+    for day in lactation.days { cows_by_date.increment(day.date) }
+  }
+
+  var most_later = 0
+  for date in reverse cows_by_date.keys().sorted() {
+    cows = cows_by_date[date]
+    if herd.today - date >= in_milk_days and cows > most_later * 2 {
+      return "Most cows have no record after {time.Date.from_day_number(date)}. "
+        + "To report on that day, pass it as --as-of."
+    }
+
+    most_later = max(most_later, cows)
+  }
+
+  none
+}
+
+pub fn find(herd: Herd) -> List<Text> {
+  [skipped_records(herd), stray_dates(herd), unread_pens(herd), missing_calvings(herd)].filter_map(
+    each => each
+  )
+}
