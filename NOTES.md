@@ -8,8 +8,8 @@ SPEC.md is a brief, so these were decided without the owner.
 - **What of a record that has no calving on or before its date?** The run is refused, since every
   record has to belong to one. `--skip-unmatched` leaves such records out, and says how many.
 - **What is an age group?** Taken as first, second, and third or later lactation.
-- **Who is most in need of attention?** Taken as the cows still in a dip, and then by the milk that
-  each lost in her own dips in the last 7 days.
+- **Who is most in need of attention?** Taken as the cows still in a dip, by their own loss on their
+  last complete day. The rest follow by their own loss in the last 7 days, and then since calving.
 - **Is a hospital pen a pen that dropped?** Taken as no. A cow who is moved doesn't count toward her
   new pen's level until she has milked normally there, or sick cows would excuse one another.
 

@@ -30,7 +30,7 @@ pub fn axis_top(milk: Int) -> Int { milk.round_up(10 * milk_per_unit) }
 
 fn status_text(status: Status, finding: Finding, today: Int) -> Text {
   last = finding.outcomes.last() else return status.label
-  unread = "unread for {(today - last.date).with_noun("day", "days")}"
+  unread = "{(today - last.date).with_noun("day", "days")} unread"
   if status is :unread { return unread }
   if status is not :in_dip { return status.label }
   if last.date < today - 1 { return "in a dip, {unread}" }
@@ -96,10 +96,10 @@ pub fn draw(report: Report, place: Size, shared_top: Int) -> List<Html> {
     first_day: max(today + 1 - close_up_days, 0),
   }
 
-  pen = svg.shorten(report.herd.pens[entry.pen], 14)
+  pen = svg.shorten(report.herd.pens[entry.pen], 12)
   var parts: List<Html> = [
     svg.box("panel", 0.0, 0.0, width, height),
-    svg.label("name", 12.0, 21.0, "{place + 1}. Cow {svg.shorten(lactation.cow, 12)}"),
+    svg.label("name", 12.0, 21.0, "{place + 1}. Cow {svg.shorten(lactation.cow, 15)}"),
     svg.label(
       status_class(status),
       width - 12.0,
@@ -121,6 +121,12 @@ pub fn draw(report: Report, place: Size, shared_top: Int) -> List<Html> {
     ),
     whole.day_labels(),
   ]
+
+  if entry.is_in_dip() {
+    parts.push(
+      svg.label("end own", width - 12.0, 37.0, "{report.amount(entry.latest_loss)} a day down")
+    )
+  }
 
   if peers is some(typical) { parts.push(whole.curve("peers", typical)) }
   parts.push(chart(whole, lactation, finding, curve, false))

@@ -35,11 +35,11 @@ fn with_tool(scene: fn()) {
 }
 
 const header = "rank,cow,pen,lactation,days_in_milk,status,dips,"
-  + "own_week_kg,own_total_kg,pen_week_kg,pen_total_kg\n"
+  + "own_latest_kg,own_week_kg,own_total_kg,pen_week_kg,pen_total_kg\n"
 
-const bea = "1,Bea,South,1,60,in a dip,1,32.0,32.0,0.0,0.0\n"
-const ada = "2,Ada,North,2,60,no dip now,0,0.0,0.0,0.0,0.0\n"
-const cat = "3,Cat,Fresh,3,2,too few readings,0,,,,\n"
+const bea = "1,Bea,South,1,60,in a dip,1,16.0,32.0,32.0,0.0,0.0\n"
+const ada = "2,Ada,North,2,60,no dip now,0,0.0,0.0,0.0,0.0,0.0\n"
+const cat = "3,Cat,Fresh,3,2,too few readings,0,,,,,\n"
 
 fn refusal(exit_code: Int, message: Str) -> CommandResult {
   CommandResult { exit_code, stderr: "milksheet: {message}\n" }
@@ -58,9 +58,9 @@ test "options choose the cows, the day and the unit" with scenarios {
     expect run_command("list m.csv c.csv --unit lb --top 1").stdout
       == header.replace("kg", "lb") + bea
     expect run_command("list m.csv c.csv --as-of 2026-09-28 --pen South").stdout
-      == header + "2,Bea,South,1,58,no dip now,0,0.0,0.0,0.0,0.0\n"
+      == header + "2,Bea,South,1,58,no dip now,0,0.0,0.0,0.0,0.0,0.0\n"
     expect run_command("list m.csv c.csv --milkings 3 --milkings South=2 --top 2").stdout
-      == header + bea + "2,Ada,North,2,60,too few readings,0,,,,\n"
+      == header + bea + "2,Ada,North,2,60,too few readings,0,,,,,\n"
   })
 }
 
@@ -130,7 +130,13 @@ test "the sheet has a card for each cow, the most in need first" with scenarios 
     cards =
       run_command("sheet m.csv c.csv").stdout.split_text(`<g class="card"`).map(card => Text(card))
     expect cards.size == 4 and cards[0].contains("2026-09-30 · 3 cows in milk")
-    for text in ["1. Cow Bea", "in a dip for 2 days", "32 kg in 7 days, 32 kg in all", "own-loss"] {
+    for text in [
+      "1. Cow Bea",
+      "in a dip for 2 days",
+      "16 kg a day down",
+      "32 kg in 7 days, 32 kg in all",
+      "own-loss",
+    ] {
       expect cards[1].contains(text)
     }
 

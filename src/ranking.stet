@@ -22,8 +22,16 @@ pub table Status | label: Str {
   no_curve       | "too few readings"
 }
 
-// A cow in milk. `lactation` is a position in the herd's list, and `total` is since she calved.
-pub data Entry { lactation: Size, pen: PenId, is_in_dip: Bool, recent: Losses, total: Losses }
+// A cow in milk.
+pub data Entry {
+  lactation: Size,  // a position in the herd's list
+  pen: PenId,
+  latest_loss: Int,  // her own loss on her last complete day, or 0 unless she's still in a dip
+  recent: Losses,
+  total: Losses,  // since she calved
+}
+
+pub fn Entry.is_in_dip(self) -> Bool { @latest_loss > 0 }
 
 fn losses_since(finding: Finding, first_date: Int) -> Losses {
   var losses = Losses {}
@@ -40,29 +48,35 @@ pub fn is_in_milk(lactation: Lactation, today: DayNumber) -> Bool {
   lactation.is_current and lactation.days.last() is some(last) and today - last.date < in_milk_days
 }
 
+// Missed readings don't show that she has recovered, so this goes by her last complete day.
+fn latest_loss(finding: Finding, today: DayNumber) -> Int {
+  last = finding.outcomes.last() else return 0
+  if today - last.date < in_milk_days and finding.is_in_dip(last.date) {
+    last.own_loss()
+  } else {
+    0
+  }
+}
+
 fn entry_for(herd: Herd, analysis: Analysis, at: Size) -> Entry {
   claim result.lactation == at
 
   lactation = herd.lactations[at]
   finding = analysis.findings[at]
 
-  // Missed readings don't show that she has recovered, so this goes by her last complete day.
-  is_in_dip = finding.outcomes.last() is some(last)
-    and herd.today - last.date < in_milk_days
-    and finding.is_in_dip(last.date)
-
   Entry {
     lactation: at,
     pen: lactation.days[lactation.days.size - 1].pen,
-    is_in_dip,
+    latest_loss: latest_loss(finding, herd.today),
     recent: losses_since(finding, herd.today - recent_days + 1),
     total: losses_since(finding, lactation.calving.date),
   }
 }
 
-// Whether `a` is in more need than `b`. Only her own losses count, and never her pen's.
+// Whether `a` is in more need than `b`. Only her own losses count, and never her pen's. The latest
+// day comes before the week, or a cow who has just fallen ill would wait behind every slow decline.
 spec fn needs_more(a: Entry, b: Entry) -> Bool {
-  if a.is_in_dip != b.is_in_dip { return a.is_in_dip }
+  if a.latest_loss != b.latest_loss { return a.latest_loss > b.latest_loss }
   if a.recent.own != b.recent.own { return a.recent.own > b.recent.own }
   a.total.own > b.total.own
 }
@@ -88,7 +102,7 @@ pub fn rank(herd: Herd, analysis: Analysis) -> List<Entry> {
     if is_in_milk(lactation, herd.today) { entries.push(entry_for(herd, analysis, at)) }
   }
 
-  entries.sort_by(entry => (not entry.is_in_dip, -entry.recent.own, -entry.total.own))
+  entries.sort_by(entry => (-entry.latest_loss, -entry.recent.own, -entry.total.own))
   entries
 }
 
@@ -97,7 +111,7 @@ const unread_days = 3
 
 pub fn Entry.status(self, finding: Finding, today: DayNumber) -> Status {
   last = finding.outcomes.last() else return :no_curve
-  if @is_in_dip { return :in_dip }
+  if @is_in_dip() { return :in_dip }
   if today - last.date >= unread_days { return :unread }
   if @recent.own > 0 { return :recovering }
   if last.pen_loss() > 0 { :pen_drop } else { :on_curve }

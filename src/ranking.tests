@@ -24,6 +24,13 @@ test "cows still in a dip come first, then recent losses, then old ones" {
   expect [9, 12, 7].map(cow => status_of(ailing_herd(), cow)) == [:in_dip, :recovering, :on_curve]
 }
 
+test "a cow who has just fallen ill comes before one in a long, slow decline" {
+  var herd = steady_herd()
+  cut_milk(edit herd, 14, 960, today, 75)
+  cut_milk(edit herd, 21, 999, today, 60)
+  expect order(herd)[..2] == [21, 14]
+}
+
 test "the totals are the milk that was taken away" {
   var herd = steady_herd()
   healthy = herd.lactations[4].days.map(day => Int(day.milk else panic("none was missed")))
@@ -66,7 +73,7 @@ test "a cow who goes unread in a dip stays at the top, and loses nothing on thos
   cut_milk(edit herd, 8, 988, 990, 50)
   cut_milk(edit herd, 8, 991, today, 0)
   entry = ranked(herd)[0]
-  expect entry.lactation == 8 and entry.is_in_dip and entry.recent == Losses {}
+  expect entry.lactation == 8 and entry.is_in_dip() and entry.recent == Losses {}
 }
 
 test "sick cows in a hospital pen stay at the top" {
@@ -79,7 +86,8 @@ test "sick cows in a hospital pen stay at the top" {
     }
   }
 
-  expect ranked(herd)[..6].all(entry => entry.is_in_dip and entry.pen == 3 and entry.total.pen == 0)
+  expect ranked(herd)[..6]
+    .all(entry => entry.is_in_dip() and entry.pen == 3 and entry.total.pen == 0)
 }
 
 test "a cow leaves the list after 14 days with no record, or when she calves again" {

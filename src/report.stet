@@ -52,6 +52,7 @@ pub fn Report.list(self, places: [Size]) -> Text {
     "days_in_milk",
     "status",
     "dips",
+    "own_latest_{@unit}",
     "own_week_{@unit}",
     "own_total_{@unit}",
     "pen_week_{@unit}",
@@ -73,7 +74,13 @@ pub fn Report.list(self, places: [Size]) -> Text {
     ]
 
     // With no curve, her losses are unknown and not zero.
-    for loss in [entry.recent.own, entry.total.own, entry.recent.pen, entry.total.pen] {
+    for loss in [
+      entry.latest_loss,
+      entry.recent.own,
+      entry.total.own,
+      entry.recent.pen,
+      entry.total.pen,
+    ] {
       row.push(if finding.outcomes.is_empty() { "" } else { units(loss).to_fixed(1) })
     }
 

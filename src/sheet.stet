@@ -44,7 +44,7 @@ fn heading(report: Report) -> Section {
       figure(
         right - 440.0,
         "own",
-        entries.count(entry => entry.is_in_dip).with_commas(),
+        entries.count(entry => entry.is_in_dip()).with_commas(),
         "in a dip now",
       ),
       figure(right - 230.0, "own", own, "lost in dips, last {recent_days} days"),
