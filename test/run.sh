@@ -1,7 +1,30 @@
 #!/bin/sh
-# Runs the built program, $PROGRAM, in an empty folder.
+# Runs the built program, $PROGRAM, on a large dairy: 10,000 cows and 9 million records.
 set -eu
 
 "$PROGRAM" --help | grep -q usage
-"$PROGRAM" sample farm
-test "$(head -n 1 farm/milkings.csv)" = cow,date,milking,pen,milk
+"$PROGRAM" sample farm --cows 10000
+"$PROGRAM" list farm/milkings.csv farm/calvings.csv > list.csv
+"$PROGRAM" sheet farm/milkings.csv farm/calvings.csv --out sheet.svg
+rm -r farm
+
+python3 - <<'END'
+import csv
+import xml.etree.ElementTree as xml
+
+rows = list(csv.DictReader(open("list.csv")))
+cards = [g for g in xml.parse("sheet.svg").iter() if g.get("class") == "card"]
+assert len(rows) > 8000, len(rows)
+
+# The sheet is valid XML, and has the list's cows in the list's order.
+titles = [card.find("{*}text").text for card in cards]
+assert titles == [f"{row['rank']}. Cow {row['cow']}" for row in rows]
+
+# The sample's hospital cows are ill, and its pen 2 drops as a whole on the last days.
+def share(pen, status):
+    cows = [row for row in rows if row["pen"] == pen]
+    return sum(row["status"] == status for row in cows) / len(cows)
+
+assert share("Hospital", "in a dip") > 0.8, share("Hospital", "in a dip")
+assert share("2", "pen drop") > 0.8, share("2", "pen drop")
+END
