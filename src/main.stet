@@ -28,7 +28,7 @@ data Options {
   unit: Unit = :kg,      // what the milk is measured in
 }
 
-type Top = Size where it >= 1
+type Top = Int where it >= 1
 
 data SampleOptions {
   cows: CowCount = 300,  // how many cows

@@ -25,13 +25,13 @@ pub fn Report.new(take herd: Herd, unit: Unit) -> Report {
 }
 
 // Returns the positions in `entries` of the cows to show. A cow keeps her place in the whole herd.
-pub fn Report.select(self, pen: Text?, top: Size?) -> List<Size> {
+pub fn Report.select(self, pen: Text?, top: Int?) -> List<Size> {
   var places = List<Size>()
   for place, entry in @entries {
     if pen is none or pen == @herd.pens[entry.pen] { places.push(place) }
   }
 
-  if top is some(count) { places.truncate(count) }
+  if top is some(count) and count < places.size { places.truncate(count) }
   places
 }
 
