@@ -57,7 +57,8 @@ Proved, for every input:
 - Each of a cow's days goes to her latest calving on or before it, and to no other. Sorting the
   rows by cow and day, and finding those with no calving, is only tested.
 - The final curves are fitted to no day that's inside one of her final dips. This holds because the
-  program checks it on every run, and refits until it's so. That her other days are used is tested.
+  program checks it on every run, and refits until it's so. Telling which dates a dip covers,
+  and that her other days are used, are only tested.
 - With her curve held fixed, falling no further than her pen never adds to a day's own loss, and
   never makes the day low. Finding the pen's level, and the effect on her place, are only tested.
 - A day's own loss and pen loss together are never more than she fell short by. Every day in a dip
