@@ -1,4 +1,5 @@
 // These tests run the real main on a simulated machine.
+import time
 import server/scenarios { CommandResult, read_file, run_command, write_file }
 
 const calvings = """
@@ -158,4 +159,112 @@ test "a herd with no cow in milk still gets a sheet" with scenarios {
   with_tool(() => {
     expect run_command("sheet m.csv c.csv --as-of 2027-09-30").stdout.contains("No cow is in milk")
   })
+}
+
+// `milk` has a day's milk for each day since she calved, and NA where it was missed.
+data Cow { name: Text, calved: Text, lactation: Int, pen: Text, milk: Text }
+
+fn expect_list(cows: [Cow], rows: Str) {
+  var records = "cow,date,pen,milk\n", calved = "cow,date,lactation\n"
+  for cow in cows {
+    calved += "{cow.name},{cow.calved},{cow.lactation}\n"
+    first = time.Date.parse(cow.calved) else panic("a date")
+    for day, milk in cow.milk.words().list() {
+      records += "{cow.name},{time.Date.from_day_number(first.day_number() + day)},{cow.pen},{milk}\n"
+    }
+  }
+
+  scenarios.run(main, autostart: false, files: [("m.csv", records), ("c.csv", calved)], () => {
+    expect run_command("list m.csv c.csv") == CommandResult { stdout: header + rows }
+  })
+}
+
+test "a cow who fell on day 5 is still in her dip on day 20" with scenarios {
+  milk = """
+    23.92 27.38 29.59 31.23 32.54 18.50 19.01 19.46 19.85 20.20 20.52 20.81 21.07 21.31 21.53
+    21.73 21.92 22.09 22.26 22.41 22.55
+    """
+
+  expect_list(
+    [Cow { name: "412", calved: "2026-11-10", lactation: 3, pen: "Fresh", milk }],
+    "1,412,Fresh,3,20,in a dip,1,18.5,126.5,274.4,0.0,0.0\n",
+  )
+}
+
+test "a cow who has been ill for ten weeks stays ahead of one who has just dipped" with scenarios {
+  milk_of_77 = """
+    22.92 26.24 28.35 29.93 31.18 32.23 33.12 33.90 34.59 35.20 35.75 36.25 36.71 37.13 37.51
+    37.86 38.19 38.50 38.78 39.04 26.72 26.87 27.02 27.15 27.28 27.40 27.51 27.61 27.71 27.80
+    27.89 27.97 28.04 28.11 28.17 28.23 28.29 28.34 28.39 28.43 28.48 28.51 28.55 28.58 28.61
+    28.63 28.66 28.68 28.69 28.71 28.72 28.73 28.74 28.75 28.75 28.76 28.76 28.76 28.76 28.75
+    28.75 28.74 28.73 28.72 28.71 28.70 28.68 28.67 28.65 28.63 28.61 28.59 28.57 28.55 28.53
+    28.50 28.48 28.45 28.42 28.40 28.37 28.34 28.31 28.28 28.24 28.21 28.18 28.14 28.11 28.07
+    28.04
+    """
+
+  milk_of_31 = """
+    22.02 25.21 27.24 28.76 29.96 30.97 31.83 32.57 33.23 33.82 34.35 34.83 35.27 35.67 36.04
+    36.38 36.70 36.99 37.26 37.51 37.75 37.97 38.17 38.37 38.55 38.71 38.87 39.02 31.32 31.43
+    31.52
+    """
+
+  expect_list(
+    [
+      Cow { name: "77", calved: "2026-09-01", lactation: 2, pen: "North", milk: milk_of_77 },
+      Cow { name: "31", calved: "2026-10-31", lactation: 2, pen: "North", milk: milk_of_31 },
+    ],
+    "1,77,North,2,90,in a dip,1,13.2,92.7,946.7,0.0,0.0\n"
+      + "2,31,North,2,30,in a dip,1,7.9,23.6,23.6,0.0,0.0\n",
+  )
+}
+
+test "a long dip stays in her totals after she recovers" with scenarios {
+  milk = """
+    25.61 29.32 31.68 33.44 34.84 36.01 20.36 20.83 21.26 21.63 21.97 22.28 22.56 22.82 23.05
+    23.27 23.47 23.66 23.83 23.99 24.14 24.29 24.42 24.54 24.65 24.76 24.86 24.96 25.04 25.13
+    25.20 25.27 25.34 25.40 25.46 25.52 46.49 46.57
+    """
+
+  expect_list(
+    [Cow { name: "508", calved: "2026-10-24", lactation: 4, pen: "North", milk }],
+    "1,508,North,4,37,recovering,1,0.0,103.9,584.3,0.0,0.0\n",
+  )
+}
+
+test "missed readings neither hide a sharp fall nor add to its losses" with scenarios {
+  milk = """
+    17.94 20.53 NA 23.42 24.40 25.22 25.92 14.59 14.89 15.15 15.39 15.60 15.80 15.98 16.15 NA NA
+    NA 16.69 16.81 16.91 17.01 17.10 17.19 17.27 17.34 17.41 17.48 17.54 17.60 17.65 17.70 NA
+    """
+
+  expect_list(
+    [Cow { name: "93", calved: "2026-10-29", lactation: 1, pen: "South", milk }],
+    "1,93,South,1,32,in a dip,1,14.5,86.2,298.9,0.0,0.0\n",
+  )
+}
+
+test "a cow with only four well days is taken for a small milker" with scenarios {
+  milk = """
+    31.39 35.93 38.83 40.99 28.47 29.43 30.24 30.95 31.58 32.14 32.64 33.10 33.52 33.90 34.25
+    34.57 34.87 35.15 35.41 35.65 35.87 36.08 36.27 36.46 36.63 36.79 36.94 37.08 37.21 37.33
+    37.44 37.55
+    """
+
+  expect_list(
+    [Cow { name: "260", calved: "2026-10-30", lactation: 2, pen: "South", milk }],
+    "1,260,South,2,31,no dip now,0,0.0,0.0,0.0,0.0,0.0\n",
+  )
+}
+
+test "coming back from a spell of high readings isn't a fall" with scenarios {
+  milk = """
+    21.92 25.10 27.12 28.63 29.83 30.83 31.68 32.43 33.08 33.67 34.20 34.68 35.11 35.51 35.88
+    52.52 52.97 53.39 53.78 54.15 54.49 37.80 38.00 38.19 38.37 38.54 38.69 38.84 38.98 39.11
+    39.23 39.34 39.44 39.54 39.63 39.72 39.79 39.87 39.94 40.00 40.06
+    """
+
+  expect_list(
+    [Cow { name: "615", calved: "2026-10-21", lactation: 3, pen: "South", milk }],
+    "1,615,South,3,40,no dip now,0,0.0,0.0,0.0,0.0,0.0\n",
+  )
 }
