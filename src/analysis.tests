@@ -14,8 +14,8 @@ fn all_dips(herd: Herd) -> List<(Int, Int, Int)> {
   found
 }
 
-fn expect_same_curves(changed: Herd) {
-  before = analyze(steady_herd().lactations).fit.curves
+fn expect_same_curves(changed: Herd, original: Herd = steady_herd()) {
+  before = analyze(original.lactations).fit.curves
   for cow, curve in analyze(changed.lactations).fit.curves {
     for day in [5, 50, 200] {
       expect (
@@ -35,6 +35,31 @@ test "a dip is found, and moves no curve, even if it's most of her lactation" {
   cut_milk(edit herd, 0, from, today, 70)
   expect all_dips(herd) == [(0, from, today)]
   expect_same_curves(herd)
+}
+
+type HerdSize = Int where 6 <= it <= 30
+type WellDays = Int where 12 <= it <= 40
+type FallenPercent = Int where 5 <= it <= 60
+type DaysBack = Int where 0 <= it <= 20
+
+// The last cow is the furthest on, so in a small herd her days weigh most on the shape.
+test "a sharp fall is one dip, and moves no curve, however long it lasts" (
+  cows: HerdSize,
+  well_days: WellDays,
+  percent: FallenPercent,
+  days_back: DaysBack,
+  seed: u8,
+) {
+  set_time_limit(120s)
+  var ill = steady_herd(noise: 0.01, seed: seed)
+  ill.lactations.truncate(cows)
+  var unread = copy ill
+  cow = cows - 1
+  (from, to) = (ill.lactations[cow].calving.date + well_days, today - days_back)
+  cut_milk(edit ill, cow, from, to, percent)
+  cut_milk(edit unread, cow, from, to, 0)
+  expect all_dips(ill) == [(cow, from, to)]
+  expect_same_curves(ill, unread)
 }
 
 test "how deep a dip goes makes no difference to any curve" (seed: u8) {
