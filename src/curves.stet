@@ -131,7 +131,7 @@ fn fit_shape(all: [Series], is_member: fn(Series) -> Bool) -> Shape? {
 
 pub type Percentile = Int where 0 <= it < 100
 
-fn percentile_of(take values: List<F64>, percentile: Percentile) -> F64? {
+pub fn percentile_of(take values: List<F64>, percentile: Percentile) -> F64? {
   if values.is_empty() { return none }
   at = values.size * percentile / 100
   sorted.select_nth(edit values, at, (a, b) => a < b)

@@ -1,7 +1,6 @@
 // Works out how well each pen milked on each day, from how its cows did against their own curves.
-import sorted
 import time { DayNumber }
-import ./curves { Curve }
+import ./curves { Curve, percentile_of }
 import ./days { PenId }
 import ./lactations { Lactation }
 import ./losses { Level, full_level, is_drop, low_percent }
@@ -35,10 +34,28 @@ pub fn GroupMoves.find(lactations: [Lactation]) -> GroupMoves {
   GroupMoves { moves: Set.of(movers.keys()) }
 }
 
-// Only a pen and day with enough cows has a level. A pen beats its `usual` on one day in four.
-pub type Levels { by_day: Map<(PenId, DayNumber), Level>, usual: Map<PenId, Level> }
+// A pen's share on a day is its median cow's milk, in ten-thousandths of her curve. Unlike a level,
+// it can be over full. That's all that shows of a drop so long that the curves have sunk to it.
+type Shares = Map<(PenId, DayNumber), F64>
 
-pub fn Levels.get(self, pen: PenId, date: DayNumber) -> Level? { try @by_day.get((pen, date)) }
+// Only a pen and day with enough cows has a level. A pen beats its `usual` on one day in four, and
+// `first` is its earliest share.
+pub type Levels { by_day: Shares, usual: Map<PenId, Level>, first: Map<PenId, F64> }
+
+pub const full_share = F64(full_level)
+
+fn level_of(share: F64) -> Level { share.ceil().to_int_clamped(1, full_level) }
+
+pub fn Levels.share(self, pen: PenId, date: DayNumber) -> F64? { try @by_day.get((pen, date)) }
+
+pub fn Levels.get(self, pen: PenId, date: DayNumber) -> Level? { level_of(try @share(pen, date)) }
+
+pub fn Levels.first_share(self, pen: PenId) -> F64 { @first.get(pen) else full_share }
+
+// Returns the pen's median share on these dates, or its earliest if it had none on them.
+pub fn Levels.share_over(self, pen: PenId, dates: [DayNumber]) -> F64 {
+  percentile_of(dates.filter_map(date => @share(pen, date)), 50) else @first_share(pen)
+}
 
 // Returns what to multiply a day's milk by to undo her pen's drop, before a curve is fitted to it.
 // This goes by the pen's usual level and not by the curves. Otherwise curves that were all too high
@@ -49,25 +66,27 @@ pub fn Levels.correction(self, pen: PenId, date: DayNumber) -> F64 {
   if level < usual and is_drop(level * full_level / usual) { F64(usual) / F64(level) } else { 1.0 }
 }
 
-fn usual_levels(by_day: Map<(PenId, DayNumber), Level>) -> Map<PenId, Level> {
-  var by_pen = Map<PenId, List<Level>>(), usual = Map<PenId, Level>()
-  for (pen, _), level in by_day { by_pen.get_or_insert(pen, []).push(level) }
-  for pen, levels in by_pen { usual[pen] = levels.sorted()[levels.size * 3 / 4] }
-  usual
+fn Levels.new(take by_day: Shares) -> Levels {
+  var by_pen = Map<PenId, List<(DayNumber, F64)>>()
+  for (pen, date), share in by_day { by_pen.get_or_insert(pen, []).push((date, share)) }
+  var usual = Map<PenId, Level>(), first = Map<PenId, F64>()
+  for pen, days in by_pen {
+    shares = days.sorted_by(day => day.0).map(day => day.1)
+    usual[pen] = level_of(shares.sorted()[shares.size * 3 / 4])
+    first[pen] = shares[0]
+  }
+
+  Levels { by_day, usual, first }
 }
 
-// Returns the level that more than half of the cows were at or under. Each of `shares` is a cow's
-// milk in ten-thousandths of her curve.
-fn median_level(take shares: List<Int>) -> Level? {
-  if shares.size < min_cows { return none }
-  middle = shares.size / 2
-  sorted.select_nth(edit shares, middle, (a, b) => a < b)
-  min(shares[middle], full_level)
+// Returns the share that more than half of the cows were at or under.
+fn median_share(take shares: List<F64>) -> F64? {
+  if shares.size < min_cows { none } else { percentile_of(shares, 50) }
 }
 
 // `curves` has the curve of each lactation.
 pub fn Levels.find(lactations: [Lactation], curves: [Curve?], group_moves: GroupMoves) -> Levels {
-  var shares = Map<(PenId, DayNumber), List<Int>>()
+  var shares = Map<(PenId, DayNumber), List<F64>>()
   for number, lactation in lactations {
     curve = curves[number] else continue
     var normal_days = settling_days
@@ -80,7 +99,7 @@ pub fn Levels.find(lactations: [Lactation], curves: [Curve?], group_moves: Group
       milk = day.milk else continue
       share = (milk * full_level).ceil_div(curve.milk(lactation.days_in_milk(day.date)))
       if normal_days >= settling_days {
-        shares.get_or_insert((day.pen, day.date), []).push(share)
+        shares.get_or_insert((day.pen, day.date), []).push(F64(share))
       } else {
         normal_days = if share * 100 > full_level * (100 - low_percent) {
           normal_days + 1
@@ -91,10 +110,10 @@ pub fn Levels.find(lactations: [Lactation], curves: [Curve?], group_moves: Group
     }
   }
 
-  var by_day = Map<(PenId, DayNumber), Level>()
+  var by_day: Shares = Map()
   for pen_day, cows in shares {
-    if median_level(cows) is some(level) { by_day[pen_day] = level }
+    if median_share(cows) is some(share) { by_day[pen_day] = share }
   }
 
-  Levels { usual: usual_levels(by_day), by_day }
+  Levels.new(by_day)
 }

@@ -15,8 +15,12 @@ fn cow(her_days: [(PenId, Int)]) -> Lactation {
   Lactation { cow: "7", calving: Calving { date: 0, number: 1 }, is_current: true, days }
 }
 
+fn levels_of(herd: [Lactation]) -> Levels {
+  Levels.find(herd, List<Curve?>.filled(herd.size, flat), GroupMoves.find(herd))
+}
+
 fn level(herd: [Lactation], pen: PenId, date: DayNumber) -> Level? {
-  Levels.find(herd, List<Curve?>.filled(herd.size, flat), GroupMoves.find(herd)).get(pen, date)
+  levels_of(herd).get(pen, date)
 }
 
 fn level_of_one_day(milks: [Int]) -> Level? { level(milks.map(milk => cow([(0, milk)])), 0, 0) }
@@ -51,6 +55,13 @@ test "a pen that is moved as a whole can drop on the day" {
 
 test "only a drop from the pen's usual level is undone for fitting" {
   herd = List.filled(4, cow([(0, 800), (0, 800), (0, 790), (0, 400)]))
-  levels = Levels.find(herd, List<Curve?>.filled(4, flat), GroupMoves.find(herd))
+  levels = levels_of(herd)
   expect [0, 2, 3, 4].map(date => levels.correction(0, date)) == [1.0, 1.0, 2.0, 1.0]
+}
+
+test "a pen's share can be over full, and its earliest stands in for days that have none" {
+  levels = levels_of(List.filled(4, cow([(0, 0), (0, 1500), (0, 1300), (0, 1400), (0, 1000)])))
+  expect levels.share(0, 2) == 13_000.0 and levels.share(0, 0) is none
+  expect levels.share_over(0, [0, 1, 2, 3]) == 14_000.0
+  expect levels.share_over(0, [0]) == 15_000.0 and levels.share_over(1, [2]) == full_share
 }
