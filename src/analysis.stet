@@ -2,6 +2,7 @@
 import ./curves { Curve, Fit, Percentile, Sample, Series }
 import ./days { Day }
 import ./dips { Dip }
+import ./falls { Fall }
 import ./lactations { Lactation }
 import ./losses { Outcome, full_level }
 import ./pens { GroupMoves, Levels }
@@ -16,6 +17,10 @@ const first_percentile = 75
 // In these rounds, a day that looked like part of a dip can come back into the fit. Three
 // are usually enough, but a deep pen drop of several weeks takes more to work out of the shapes.
 const trial_rounds = 10
+
+// Sharp falls are looked for in these rounds. In the first, no cow is taken to have recovered,
+// since in a small herd her low days may have bent the shape until they look normal.
+const fall_rounds = [1, 4, 7]
 
 // How one lactation compares with its curve. Both lists are empty if it has no curve.
 pub data Finding { outcomes: List<Outcome> = [], dips: List<Dip> = [] }
@@ -65,15 +70,29 @@ fn series_of(lactation: Lactation, factor: fn(Day) -> F64?) -> Series {
   Series { group: lactation.age_group(), samples }
 }
 
+fn find_falls(herd: [Lactation], trial: Analysis, may_recover: Bool) -> List<Fall?> {
+  herd.map(lactation => {
+    peers = try trial.fit.groups[Int(lactation.age_group())].typical
+    falls.find(lactation, peers, trial.levels, may_recover)
+  })
+}
+
 // Returns the days to fit each curve to. They leave out her dips, and have her pen's drops undone.
+// After a sharp fall they're only her well days, whatever the last round's curve made of the rest.
 fn trial_samples(herd: [Lactation], group_moves: GroupMoves) -> List<Series> {
   var all = herd.map(lactation => series_of(lactation, _ => 1.0))
+  var fell = List<Fall?>.filled(herd.size, none)
   for round in 0..trial_rounds {
     percentile: Percentile = if round == 0 { first_percentile } else { 50 }
     trial = compare_all(herd, curves.fit(all, percentile), group_moves)
+    if fall_rounds.has(round) {
+      fell = find_falls(herd, trial, may_recover: round > fall_rounds[0])
+    }
+
     for at, lactation in herd {
       all[at] = series_of(lactation, day => {
         if trial.findings[at].is_in_dip(day.date) { return none }
+        if fell[at] is some(fall) { return fall.correction(day, trial.levels) }
         trial.levels.correction(day.pen, day.date)
       })
     }

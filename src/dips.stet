@@ -6,7 +6,7 @@ import ./losses { Outcome }
 const min_depth = 500
 
 // Missed readings don't end a run, unless the next reading is more than this many days later.
-const max_days_apart = 7
+pub const max_days_apart = 7
 
 // The outcomes at `from..to`.
 pub data Dip { from: Size, to: Size } where from < to

@@ -1,0 +1,200 @@
+// Finds whether a cow has had a sharp fall, and if so on which days she was well. It doesn't go by
+// her own curve, which sinks to her low days once there are enough of them.
+import time { DayNumber }
+import ./curves { Curve, Percentile, percentile_of }
+import ./days { Day, DayMilk, PenId }
+import ./dips { max_days_apart }
+import ./lactations { Lactation }
+import ./losses { Outcome, full_level, is_drop, low_percent }
+import ./pens { Levels, full_share }
+
+// A sharp fall is `fall_days` complete days running on which she gave at most `fallen` of her milk,
+// after at least `min_well_days` outside dips.
+const min_well_days = 5
+const fall_days = 3
+const fallen = 0.75
+
+// A day is low at this much of her curve, or less.
+const low = F64(100 - low_percent) / 100.0
+
+// She's well again once her days have beaten the low line by this much of a day's milk, which takes
+// three days on her curve. Otherwise a long dip's best days would pile up and pull her curve down.
+const recovery = 0.2
+
+// `size` is her milk against her age group's curve, allowing for her pen. It's steady while she's
+// well, and a curve of hers is just a size.
+data CompleteDay { date: DayNumber, pen: PenId, milk: DayMilk, size: F64 }
+
+// Keeps numbers in order as they arrive.
+type Ranked { values: List<F64> = [] }
+
+fn Ranked.add(edit self, value: F64) {
+  @values.insert(@values.partition_point(other => other <= value), value)
+}
+
+fn Ranked.at(self, percentile: Percentile) -> F64 { @values[@values.size * percentile / 100] }
+
+fn Ranked.median_above(self, floor: F64) -> F64 {
+  @values[(@values.partition_point(value => value <= floor) + @values.size) / 2]
+}
+
+fn median(days: [CompleteDay], value: fn(CompleteDay) -> F64) -> F64 {
+  percentile_of(days.map(value), 50) else panic("there's at least one day")
+}
+
+fn complete_days(lactation: Lactation, peers: Curve, levels: Levels) -> List<CompleteDay> {
+  lactation.days.filter_map(day => {
+    milk = try day.milk
+    expected = F64(peers.milk(lactation.days_in_milk(day.date)))
+    share = levels.share(day.pen, day.date) else full_share
+    size = F64(milk) * full_share / (expected * share)
+    CompleteDay { date: day.date, pen: day.pen, milk, size }
+  })
+}
+
+// Returns the days before `start` that are outside her dips under `curve`. The rest of `days` are
+// looked at too, since a day or two may only become a dip with them.
+fn outside_dips(days: [CompleteDay], start: Size, curve: F64) -> List<CompleteDay> {
+  found = dips.find(days.map(day => Outcome {
+    date: day.date,
+    milk: (day.size / curve * full_share).to_int_clamped(1, full_level),
+    expected: full_level,
+    pen_level: full_level,
+  }))
+
+  var well = List<CompleteDay>()
+  for at, day in days[..start] {
+    if not found.any(dip => dip.has(at)) { well.push(day) }
+  }
+
+  well
+}
+
+// Returns her well days before `start`. `guess` only serves to find the curve that they give her.
+fn well_before(days: [CompleteDay], start: Size, guess: F64) -> List<CompleteDay> {
+  outside_dips(days, start, median(outside_dips(days, start, guess), day => day.size))
+}
+
+// Returns how much of its milk her pen has kept, from her `recent` well days to `day`. That goes by
+// its deepest fall in the days `between`. A rise doesn't make up for one, since a pen's share also
+// rises when cows join who have never been seen to give more.
+fn pen_kept(
+  recent: [CompleteDay],
+  between: [CompleteDay],
+  day: CompleteDay,
+  levels: Levels,
+) -> F64 {
+  var best = levels.share_over(day.pen, recent.map(each => each.date)), kept = 1.0
+
+  // A pen that she has moved to may have dropped before she came.
+  if recent.any(each => each.pen != day.pen) { best = max(best, levels.first_share(day.pen)) }
+  for each in between {
+    share = levels.share(day.pen, each.date) else continue
+    best = max(best, share)
+    kept = min(kept, share / best)
+  }
+
+  min(kept, (levels.share(day.pen, day.date) else full_share) / best)
+}
+
+// Whether `run` is a sharp fall. It follows `earlier`, of which `well` are the days outside dips.
+fn is_sharp(
+  run: [CompleteDay],
+  earlier: [CompleteDay],
+  well: [CompleteDay],
+  levels: Levels,
+) -> Bool {
+  if well.size < min_well_days { return false }
+  curve = median(well, day => day.size)
+  recent = well.last_items(min_well_days)
+  recent_milk = median(recent, day => F64(day.milk))
+  between = earlier.filter(day => day.date > well[well.size - 1].date)
+  run.all(day => {
+    day.size <= fallen * curve
+      and F64(day.milk) <= fallen * recent_milk * pen_kept(recent, between, day, levels)
+  })
+}
+
+fn is_unbroken(run: [CompleteDay]) -> Bool {
+  every at in 1..run.size { run[at].date - run[at - 1].date <= max_days_apart }
+}
+
+// Returns where her first sharp fall starts, and her well days before it.
+fn first_fall(days: [CompleteDay], levels: Levels) -> (Size, List<CompleteDay>)? {
+  if days.size < min_well_days + fall_days { return none }
+  first_size = median(days[..min_well_days], day => day.size)
+  var earlier = Ranked {}
+  for start in 1..=days.size - fall_days {
+    earlier.add(days[start - 1].size)
+    run = days[start..start + fall_days]
+
+    // Her earlier dips may be most of her days, so they're first looked for under a high curve.
+    // It's no higher than she began, since a level that she only rose to may be a spell of high
+    // readings.
+    middle = earlier.at(50)
+    high = max(middle, min(earlier.at(75), first_size))
+
+    // Her well days can't give a curve above this, which saves looking for them on most days.
+    highest = earlier.median_above(low * earlier.median_above(low * high))
+    if run.any(day => day.size > fallen * highest) or not is_unbroken(run) { continue }
+    for guess in [high, middle] {
+      well = well_before(days[..start + fall_days], start, guess)
+      if is_sharp(run, days[..start], well, levels) { return (start, well) }
+    }
+  }
+
+  none
+}
+
+// Returns `stretch` without its low days, if those are most of it.
+fn well_part(stretch: [CompleteDay], curve: F64) -> List<CompleteDay> {
+  normal = stretch.filter(day => day.size > low * curve)
+  if normal.size * 2 >= stretch.size { stretch } else { normal }
+}
+
+// Returns her well days from a fall on. Each is judged by the median well day before it, so a later
+// dip is found just as the first was. A day waits until `margin` says that she's well or ill.
+fn well_after(before: [CompleteDay], days: [CompleteDay]) -> List<CompleteDay> {
+  var sizes = Ranked { values: before.map(day => day.size).sorted() }
+  var well = List<CompleteDay>(), first_waiting = 0, margin = 0.0
+  for at, day in days {
+    curve = sizes.at(50)
+    margin += day.size / curve - low
+    if 0.0 < margin < recovery and at + 1 < days.size { continue }
+    if margin > 0.0 {
+      for each in well_part(days[first_waiting..at + 1], curve) {
+        sizes.add(each.size)
+        well.push(each)
+      }
+    }
+
+    (first_waiting, margin) = (at + 1, margin.clamp(0.0, recovery))
+  }
+
+  well
+}
+
+// A cow who has had a sharp fall. `unwell` has the complete days that her curve isn't fitted to.
+pub data Fall { unwell: Set<DayNumber> }
+
+// `peers` is any curve with her age group's shape. Unless she `may_recover`, every day from her
+// fall on is taken as unwell.
+pub fn find(lactation: Lactation, peers: Curve, levels: Levels, may_recover: Bool) -> Fall? {
+  days = complete_days(lactation, peers, levels)
+  (start, before) = try first_fall(days, levels)
+  var unwell = Set.of(days.map(day => day.date))
+  for day in before { _ = unwell.swap_remove(day.date) }
+  if may_recover {
+    for day in well_after(before, days[start..]) { _ = unwell.swap_remove(day.date) }
+  }
+
+  Fall { unwell }
+}
+
+// Returns what to multiply a day's milk by before her curve is fitted, or none to leave it out. A
+// drop is undone even if it's usual for her pen, or it would pull her curve down in time.
+pub fn Fall.correction(self, day: Day, levels: Levels) -> F64? {
+  if @unwell.has(day.date) { return none }
+  level = levels.get(day.pen, day.date) else full_level
+  if is_drop(level) { full_share / F64(level) } else { 1.0 }
+}

@@ -1,0 +1,140 @@
+import ./curves { Shape }
+import ./lactations { Calving }
+import ./pens { GroupMoves }
+
+// It expects 1,000 on every day.
+const flat = Curve { shape: Shape { rise: 0.0, decline: 0.0 }, log_scale: F64(999.5).ln() }
+
+// Each stretch is a number of days, and her milk on them as a percentage, where 0 is a missed day.
+fn cow(stretches: [(Int, Int)]) -> Lactation {
+  var days = List<Day>()
+  for (count, percent) in stretches {
+    for _ in 0..count {
+      days.push(Day {
+        date: days.size,
+        pen: 0,
+        milk: if percent == 0 { none } else { percent * 10 },
+      })
+    }
+  }
+
+  Lactation { cow: "7", calving: Calving { date: 0, number: 1 }, is_current: true, days }
+}
+
+// `mates` were given the flat curve, so a percentage over 100 is a pen whose curves have sunk.
+fn fall_in(mates: [Lactation], lactation: Lactation, peers: Curve = flat) -> Fall? {
+  levels = Levels.find(mates, List<Curve?>.filled(mates.size, flat), GroupMoves.find(mates))
+  find(lactation, peers, levels, may_recover: true)
+}
+
+fn has_fall(stretches: [(Int, Int)]) -> Bool { fall_in([], cow(stretches)) is not none }
+
+fn unwell_days(stretches: [(Int, Int)]) -> Int? { fall_in([], cow(stretches))?.unwell.size }
+
+fn has_fall_in_pen(pen: [(Int, Int)], stretches: [(Int, Int)]) -> Bool {
+  fall_in(List.filled(4, cow(pen)), cow(stretches)) is not none
+}
+
+test "a sharp fall is three days a quarter under, after five outside dips" {
+  expect has_fall([(5, 100), (3, 75)])
+  expect not has_fall([(5, 100), (30, 76)])
+  expect not has_fall([(4, 100), (30, 40)])
+  expect not has_fall([(2, 60), (4, 100), (30, 40)])
+  expect not has_fall([(5, 100), (2, 40), (1, 100), (2, 40)])
+  expect not has_fall([])
+}
+
+test "missed days don't break a fall, unless they would end a dip" {
+  expect has_fall([(5, 100), (1, 60), (6, 0), (2, 60)])
+  expect not has_fall([(5, 100), (1, 60), (7, 0), (2, 60)])
+  expect not has_fall([(5, 100), (2, 60), (30, 0)])
+}
+
+test "a cow who only fails to rise with her curve hasn't fallen" {
+  rising = Curve { ..flat, shape: Shape { rise: 0.3, decline: 0.0 } }
+  expect fall_in([], cow([(5, 100), (30, 0), (30, 80)]), rising) is none
+  expect fall_in([], cow([(5, 100), (30, 0), (30, 75)]), rising) is not none
+}
+
+test "a spell of high readings isn't her usual level" {
+  expect not has_fall([(15, 100), (each(3, 6, 14), 145), (60, each(100, 80))])
+  expect unwell_days([(15, 100), (6, 145), (60, 70)]) == 60
+}
+
+test "a dip that deepens is measured from before it began" {
+  expect unwell_days([(10, 100), (20, 85), (90, 74)]) == 110
+}
+
+test "after a fall, she's well just on the days that she's back" {
+  expect unwell_days([(5, 100), (9, 60), (3, 100), (90, 60), (1, 100)]) == 99
+  expect unwell_days([(5, 100), (3, 60), (9, 100), (1, 90), (9, 100)]) == 3
+  expect unwell_days([(5, 100), (3, 60), (90, 91)]) == 93
+}
+
+test "a later dip is measured from the level that she came back to" {
+  expect unwell_days([(5, 100), (3, 60), (20, 107), (200, 95)]) == 203
+}
+
+test "the best days of a long dip aren't well days" {
+  var stretches: List<(Int, Int)> = [(5, 100), (3, 60)]
+  for _ in 0..40 { stretches += [(2, 94), (3, 86)] }
+  expect unwell_days(stretches) == 203
+}
+
+test "her pen's drop is allowed for, whether or not its curves have sunk to it" {
+  pen = each([(10, 100), (90, 50)], [(10, 200), (90, 100)])
+  expect not has_fall_in_pen(pen, [(10, 100), (90, 50)])
+  expect has_fall_in_pen(pen, [(10, 100), (each(0, 40), 50), (50, 35)])
+}
+
+test "a pen's drop isn't her fall when the pen fills up around it" {
+  her_days = [(10, 100), (90, 50)]
+  expect not has_fall_in_pen([(8, 0), (2, 200), (90, 100)], her_days)
+  expect not has_fall_in_pen([(8, 100), (2, 200), (90, 100)], her_days)
+  expect not has_fall_in_pen([(10, 100), (9, 50), (81, 100)], her_days)
+}
+
+test "a cow who joins a pen that has long been down hasn't fallen" {
+  var mover = cow([(20, 100), (80, 50)])
+  for edit day in mover.days[..20] { day.pen = 1 }
+  expect fall_in(List.filled(4, cow([(10, 200), (90, 100)])), mover) is none
+  expect fall_in(List.filled(4, cow([(100, 100)])), mover) is not none
+}
+
+table Yield | percent: Int {
+  normal    | 100
+  poor      | 76
+  fallen    | 75
+  crash     | 40
+}
+
+// With more, her five well days might be under a quarter of all.
+type Yields = List<Yield> where it.size <= 16
+
+// Her curve is 100, so a low day is in a dip if the low days around it lost 50 together.
+fn is_outside_dips(percents: [Int], day: Size) -> Bool {
+  var lost = 0
+  for other, percent in percents {
+    if percents[min(day, other)..max(day, other) + 1].all(each => each < 100) {
+      lost += 100 - percent
+    }
+  }
+
+  lost < 50
+}
+
+test "she has a sharp fall just when the rule says so" (yields: Yields) {
+  complete = List.filled(5, 100) + yields.map(each => each.percent)
+  var is_fall = false
+  for end in 8..=complete.size {
+    var well = List<Int>()
+    for day in 0..end - 3 {
+      if is_outside_dips(complete[..end], day) { well.push(complete[day]) }
+    }
+
+    reference = min(well.sorted()[well.size / 2], well.last_items(5).sorted()[2])
+    if complete[end - 3..end].all(percent => percent * 4 <= reference * 3) { is_fall = true }
+  }
+
+  expect has_fall(complete.map(percent => (1, percent))) == is_fall
+}
