@@ -32,29 +32,35 @@ pub fn Finding.is_in_dip(self, date: Int) -> Bool {
 // `fit.curves` and `findings` have an item for each lactation.
 pub data Analysis { fit: Fit, levels: Levels, findings: List<Finding> }
 
-fn compare(lactation: Lactation, fitted: Curve?, levels: Levels) -> Finding {
+fn compare(lactation: Lactation, fitted: Curve?, levels: Levels, fall: Fall?) -> Finding {
   // Only a day that was read in full can show a loss, and it's judged by the milk that was read.
   claim every outcome in result.outcomes {
     lactation.days.any(day => day.date == outcome.date and day.milk == outcome.milk)
   }
 
   curve = fitted else return Finding {}
+  sunken = fall?.sunken_pens(lactation, curve, levels) else Map()
   var outcomes = List<Outcome>()
   for day in lactation.days {
     milk = day.milk else continue
     expected = curve.milk(lactation.days_in_milk(day.date))
-    pen_level = levels.get(day.pen, day.date) else full_level
+    pen_level = levels.get(day.pen, day.date, sunken.get(day.pen) else 1.0) else full_level
     outcomes.push(Outcome { date: day.date, milk, expected, pen_level })
   }
 
   Finding { dips: dips.find(outcomes), outcomes }
 }
 
-fn compare_all(herd: [Lactation], take fit: Fit, group_moves: GroupMoves) -> Analysis {
+fn compare_all(
+  herd: [Lactation],
+  take fit: Fit,
+  fell: [Fall?],
+  group_moves: GroupMoves,
+) -> Analysis {
   claim identical(result.fit, old fit)
 
   levels = Levels.find(herd, fit.curves, group_moves)
-  findings = List.filled_by(herd.size, at => compare(herd[at], fit.curves[at], levels))
+  findings = List.filled_by(herd.size, at => compare(herd[at], fit.curves[at], levels, fell[at]))
   Analysis { fit, levels, findings }
 }
 
@@ -77,14 +83,18 @@ fn find_falls(herd: [Lactation], trial: Analysis, may_recover: Bool) -> List<Fal
   })
 }
 
-// Returns the days to fit each curve to. They leave out her dips, and have her pen's drops undone.
-// After a sharp fall they're only her well days, whatever the last round's curve made of the rest.
-fn trial_samples(herd: [Lactation], group_moves: GroupMoves) -> List<Series> {
+// Returns the days to fit each curve to, and each cow's sharp fall. The days leave out her dips,
+// and have her pen's drops undone. After a sharp fall they're only her well days, whatever the last
+// round's curve made of the rest.
+fn trial_samples(herd: [Lactation], group_moves: GroupMoves) -> (List<Series>, List<Fall?>) {
   var all = herd.map(lactation => series_of(lactation, _ => 1.0))
-  var fell = List<Fall?>.filled(herd.size, none)
+
+  // Trials make no allowance for a sunken pen, so that her days in its drop stay out of the fit.
+  no_falls = List<Fall?>.filled(herd.size, none)
+  var fell = no_falls
   for round in 0..trial_rounds {
     percentile: Percentile = if round == 0 { first_percentile } else { 50 }
-    trial = compare_all(herd, curves.fit(all, percentile), group_moves)
+    trial = compare_all(herd, curves.fit(all, percentile), no_falls, group_moves)
     if fall_rounds.has(round) {
       fell = find_falls(herd, trial, may_recover: round > fall_rounds[0])
     }
@@ -95,10 +105,15 @@ fn trial_samples(herd: [Lactation], group_moves: GroupMoves) -> List<Series> {
         if fell[at] is some(fall) { return fall.correction(day, trial.levels) }
         trial.levels.correction(day.pen, day.date)
       })
+
+      // With so few days to go on, a new shape can put all of her well days under her curve.
+      if all[at].samples.is_empty() and fell[at] is some(fall) {
+        all[at] = series_of(lactation, day => fall.correction(day, trial.levels))
+      }
     }
   }
 
-  all
+  (all, fell)
 }
 
 fn is_in_dip(sample: Sample, lactation: Lactation, finding: Finding) -> Bool {
@@ -107,7 +122,12 @@ fn is_in_dip(sample: Sample, lactation: Lactation, finding: Finding) -> Bool {
 
 // Refits until none of the samples is inside a dip of the curves that they give. A round that
 // doesn't end the loop removes a sample, so it does end.
-fn settle(herd: [Lactation], edit all: List<Series>, group_moves: GroupMoves) -> Analysis {
+fn settle(
+  herd: [Lactation],
+  edit all: List<Series>,
+  fell: [Fall?],
+  group_moves: GroupMoves,
+) -> Analysis {
   // The curves are fitted to just the samples that are left, and none of those is inside a dip.
   claim identical(result.fit, curves.fit(all))
   claim every at, series in all {
@@ -115,7 +135,7 @@ fn settle(herd: [Lactation], edit all: List<Series>, group_moves: GroupMoves) ->
   }
 
   loop {
-    analysis = compare_all(herd, curves.fit(all), group_moves)
+    analysis = compare_all(herd, curves.fit(all), fell, group_moves)
     var is_settled = true
     for at, series in all {
       if series.samples.any(sample => is_in_dip(sample, herd[at], analysis.findings[at])) {
@@ -132,6 +152,6 @@ fn settle(herd: [Lactation], edit all: List<Series>, group_moves: GroupMoves) ->
 
 pub fn analyze(herd: [Lactation]) -> Analysis {
   group_moves = GroupMoves.find(herd)
-  var all = trial_samples(herd, group_moves)
-  settle(herd, edit all, group_moves)
+  var (all, fell) = trial_samples(herd, group_moves)
+  settle(herd, edit all, fell, group_moves)
 }

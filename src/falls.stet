@@ -6,7 +6,7 @@ import ./days { Day, DayMilk, PenId }
 import ./dips { max_days_apart }
 import ./lactations { Lactation }
 import ./losses { Outcome, full_level, is_drop, low_percent }
-import ./pens { Levels, full_share }
+import ./pens { Levels, full_share, level_of }
 
 // A sharp fall is `fall_days` complete days running on which she gave at most `fallen` of her milk,
 // after at least `min_well_days` outside dips.
@@ -197,4 +197,36 @@ pub fn Fall.correction(self, day: Day, levels: Levels) -> F64? {
   if @unwell.has(day.date) { return none }
   level = levels.get(day.pen, day.date) else full_level
   if is_drop(level) { full_share / F64(level) } else { 1.0 }
+}
+
+// Returns how many times her curve a pen's share stood for on her well days.
+fn Fall.baseline(self, pen: PenId, lactation: Lactation, curve: Curve, levels: Levels) -> F64? {
+  ratios = lactation.days.filter_map(day => {
+    milk = try day.milk
+    if @unwell.has(day.date) { return none }
+    share = levels.share(pen, day.date)
+      else if day.pen == pen { levels.first_share(pen) } else { full_share }
+    share / full_share * F64(curve.milk(lactation.days_in_milk(day.date))) / F64(milk)
+  })
+
+  percentile_of(ratios, 50)
+}
+
+// In a very long pen drop her pen mates' curves sink and hers doesn't, so the drop would look like
+// her own. For each of her pens that has sunk like that, this returns what to divide its share by.
+pub fn Fall.sunken_pens(
+  self,
+  lactation: Lactation,
+  curve: Curve,
+  levels: Levels,
+) -> Map<PenId, F64> {
+  var sunken = Map<PenId, F64>()
+  for pen in Set.of(lactation.days.map(day => day.pen)) {
+    if @baseline(pen, lactation, curve, levels) is some(baseline)
+        and is_drop(level_of(full_share / baseline)) {
+      sunken[pen] = baseline
+    }
+  }
+
+  sunken
 }

@@ -44,11 +44,13 @@ pub type Levels { by_day: Shares, usual: Map<PenId, Level>, first: Map<PenId, F6
 
 pub const full_share = F64(full_level)
 
-fn level_of(share: F64) -> Level { share.ceil().to_int_clamped(1, full_level) }
+pub fn level_of(share: F64) -> Level { share.ceil().to_int_clamped(1, full_level) }
 
 pub fn Levels.share(self, pen: PenId, date: DayNumber) -> F64? { try @by_day.get((pen, date)) }
 
-pub fn Levels.get(self, pen: PenId, date: DayNumber) -> Level? { level_of(try @share(pen, date)) }
+pub fn Levels.get(self, pen: PenId, date: DayNumber, baseline: F64 = 1.0) -> Level? {
+  level_of(try @share(pen, date) / baseline)
+}
 
 pub fn Levels.first_share(self, pen: PenId) -> F64 { @first.get(pen) else full_share }
 

@@ -97,3 +97,40 @@ test "a cow leaves the list after 14 days with no record, or when she calves aga
   herd.lactations[2].is_current = false
   expect order(herd)[..2] == [0, 3]
 }
+
+// Cows who calved together and follow the textbook shape, in a pen that has been at 70% since day
+// `dropped`.
+fn sunken_pen(cows: Size, dropped: Size) -> Herd {
+  var herd = steady_herd()
+  var cow = copy herd.lactations[29]
+  for at, edit day in cow.days {
+    t = F64(at + 1)
+    size = if at < dropped { 2000.0 } else { 1400.0 }
+    day.milk = (size * t.pow(0.2) * (-0.0035 * t).exp()).round().to_int() else panic("finite")
+  }
+
+  herd.lactations = List.filled(cows, cow)
+  herd
+}
+
+test "a pen's drop is nobody's sharp fall, however long it lasts" (dropped: Days) {
+  expect ranked(sunken_pen(each(4, 10), dropped)).all(entry => entry.total.own == 0)
+}
+
+test "a long pen drop is never counted as her own, and takes nothing from her earlier dip" {
+  (cows, ill) = each((4, 1), (10, 1), (10, 4))
+  var herd = sunken_pen(cows, each(8, 12, 15, 20, 40))
+  from = herd.lactations[0].calving.date + 15
+  to = each(from + 14, today)
+  for cow in 0..ill { cut_milk(edit herd, cow, from, to, 55) }
+
+  totals = herd.lactations.map(lactation => lactation.days.sum(day => day.milk else 0))
+  for entry in ranked(herd) {
+    taken = totals[cows - 1] - totals[entry.lactation]
+    expect entry.is_in_dip() == (entry.lactation < ill and to == today)
+    expect (entry.total.own > 0) == (taken > 0) and entry.total.own * 100 <= taken * 102
+
+    // Ten cows get a shape of their own, which this drop bends, so her loss can come out short.
+    if cows == 4 { expect (entry.total.own - taken).abs() * 500 <= taken }
+  }
+}
