@@ -77,15 +77,33 @@ fn series_of(lactation: Lactation, factor: fn(Day) -> F64?) -> Series {
 }
 
 fn find_falls(herd: [Lactation], trial: Analysis, may_recover: Bool) -> List<Fall?> {
-  herd.map(lactation => {
-    peers = try trial.fit.groups[Int(lactation.age_group())].typical
-    falls.find(lactation, peers, trial.levels, may_recover)
+  var fell = List<Fall?>.filled(herd.size, none)
+  fell.parallel_each((at, edit fall) => {
+    peers = trial.fit.groups[Int(herd[at].age_group())].typical else return
+    fall = falls.find(herd[at], peers, trial.levels, may_recover)
   })
+
+  fell
 }
 
-// Returns the days to fit each curve to, and each cow's sharp fall. The days leave out her dips,
-// and have her pen's drops undone. After a sharp fall they're only her well days, whatever the last
-// round's curve made of the rest.
+// Returns the days to fit her next curve to. They leave out her dips, and have her pen's drops
+// undone. After a sharp fall they're only her well days, whatever her last curve made of the rest.
+fn next_series(lactation: Lactation, finding: Finding, fell: Fall?, levels: Levels) -> Series {
+  series = series_of(lactation, day => {
+    if finding.is_in_dip(day.date) { return none }
+    if fell is some(fall) { return fall.correction(day, levels) }
+    levels.correction(day.pen, day.date)
+  })
+
+  // With so few days to go on, a new shape can put all of her well days under her curve.
+  if series.samples.is_empty() and fell is some(fall) {
+    return series_of(lactation, day => fall.correction(day, levels))
+  }
+
+  series
+}
+
+// Returns the days to fit each curve to, and each cow's sharp fall.
 fn trial_samples(herd: [Lactation], group_moves: GroupMoves) -> (List<Series>, List<Fall?>) {
   var all = herd.map(lactation => series_of(lactation, _ => 1.0))
 
@@ -99,18 +117,9 @@ fn trial_samples(herd: [Lactation], group_moves: GroupMoves) -> (List<Series>, L
       fell = find_falls(herd, trial, may_recover: round > fall_rounds[0])
     }
 
-    for at, lactation in herd {
-      all[at] = series_of(lactation, day => {
-        if trial.findings[at].is_in_dip(day.date) { return none }
-        if fell[at] is some(fall) { return fall.correction(day, trial.levels) }
-        trial.levels.correction(day.pen, day.date)
-      })
-
-      // With so few days to go on, a new shape can put all of her well days under her curve.
-      if all[at].samples.is_empty() and fell[at] is some(fall) {
-        all[at] = series_of(lactation, day => fall.correction(day, trial.levels))
-      }
-    }
+    all.parallel_each((at, edit series) => {
+      series = next_series(herd[at], trial.findings[at], fell[at], trial.levels)
+    })
   }
 
   (all, fell)
