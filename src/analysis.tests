@@ -62,6 +62,16 @@ test "a sharp fall is one dip, and moves no curve, however long it lasts" (
   expect_same_curves(ill, unread)
 }
 
+test "a cow who only comes part of the way back keeps her curve, though some days look normal" {
+  var ill = steady_herd(noise: 0.04, seed: each(1, 2, 3)), unread = copy ill
+  from = ill.lactations[29].calving.date + 12
+  cut_milk(edit ill, 29, from, from + 9, 55)
+  cut_milk(edit ill, 29, from + 10, today, 85)
+  cut_milk(edit unread, 29, from, today, 0)
+  milks = [ill, unread].map(herd => analyze(herd.lactations).fit.curves[29]?.milk(100) else 0)
+  expect (milks[0] - milks[1]).abs() * 100 < milks[1]
+}
+
 test "how deep a dip goes makes no difference to any curve" (seed: u8) {
   var shallow = steady_herd(noise: 0.02, seed: seed), deep = copy shallow
   cut_milk(edit shallow, 4, 960, 980, 60)

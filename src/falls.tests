@@ -138,3 +138,13 @@ test "she has a sharp fall just when the rule says so" (yields: Yields) {
 
   expect has_fall(complete.map(percent => (1, percent))) == is_fall
 }
+
+test "a pen has sunk if it stood 5% above her curve on her well days" {
+  her = cow([(10, 100), (90, 30)])
+  for (percent, baseline) in [(105, 1.0), (200, 2.0)] {
+    mates = List.filled(4, cow([(10, percent), (90, 100)]))
+    levels = Levels.find(mates, List<Curve?>.filled(4, flat), GroupMoves.find(mates))
+    fall = find(her, flat, levels, may_recover: true) else panic("she fell")
+    expect (fall.sunken_pens(her, flat, levels).get(0) else 1.0) == baseline
+  }
+}

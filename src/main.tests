@@ -176,6 +176,8 @@ fn expect_list(cows: [Cow], rows: Str) {
 
   scenarios.run(main, autostart: false, files: [("m.csv", records), ("c.csv", calved)], () => {
     expect run_command("list m.csv c.csv") == CommandResult { stdout: header + rows }
+    expect run_command("sheet m.csv c.csv").stdout.count(">in a dip for")
+      == rows.count(",in a dip,")
   })
 }
 

@@ -134,3 +134,18 @@ test "a long pen drop is never counted as her own, and takes nothing from her ea
     if cows == 4 { expect (entry.total.own - taken).abs() * 500 <= taken }
   }
 }
+
+test "cows who stay ill in a hospital pen for months stay at the top" {
+  var herd = steady_herd(noise: 0.02)
+  herd.pens.push("Hospital")
+  for cow in 20..26 {
+    from = herd.lactations[cow].calving.date + 15
+    cut_milk(edit herd, cow, from, today, 60)
+    for edit day in herd.lactations[cow].days {
+      if day.date >= from { day.pen = 3 }
+    }
+  }
+
+  expect ranked(herd)[..6]
+    .all(entry => entry.is_in_dip() and entry.pen == 3 and entry.total.pen == 0)
+}
