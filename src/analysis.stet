@@ -122,6 +122,10 @@ fn trial_samples(herd: [Lactation], group_moves: GroupMoves) -> (List<Series>, L
     })
   }
 
+  for at, edit each in fell {
+    if edit each is some(fall) { fall.narrow_to(all[at], herd[at]) }
+  }
+
   (all, fell)
 }
 

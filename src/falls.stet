@@ -1,7 +1,7 @@
 // Finds whether a cow has had a sharp fall, and if so on which days she was well. It doesn't go by
 // her own curve, which sinks to her low days once there are enough of them.
 import time { DayNumber }
-import ./curves { Curve, Percentile, percentile_of }
+import ./curves { Curve, Percentile, Series, percentile_of }
 import ./days { Day, DayMilk, PenId }
 import ./dips { max_days_apart }
 import ./lactations { Lactation }
@@ -174,7 +174,7 @@ fn well_after(before: [CompleteDay], days: [CompleteDay]) -> List<CompleteDay> {
   well
 }
 
-// A cow who has had a sharp fall. `unwell` has the complete days that her curve isn't fitted to.
+// A cow who has had a sharp fall. `unwell` has the days that her curve isn't fitted to.
 pub data Fall { unwell: Set<DayNumber> }
 
 // `peers` is any curve with her age group's shape. Unless she `may_recover`, every day from her
@@ -199,7 +199,15 @@ pub fn Fall.correction(self, day: Day, levels: Levels) -> F64? {
   if is_drop(level) { full_share / F64(level) } else { 1.0 }
 }
 
-// Returns how many times her curve a pen's share stood for on her well days.
+// Marks as unwell the days that `series` left out, so that the rest are those behind her curve.
+pub fn Fall.narrow_to(edit self, series: Series, lactation: Lactation) {
+  fitted = Set.of(series.samples.map(sample => sample.days_in_milk))
+  for day in lactation.days {
+    if not fitted.has(lactation.days_in_milk(day.date)) { @unwell.add(day.date) }
+  }
+}
+
+// Returns a pen's median share on her well days, as it would be with her own milk on her curve.
 fn Fall.baseline(self, pen: PenId, lactation: Lactation, curve: Curve, levels: Levels) -> F64? {
   ratios = lactation.days.filter_map(day => {
     milk = try day.milk

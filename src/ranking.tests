@@ -149,3 +149,12 @@ test "cows who stay ill in a hospital pen for months stay at the top" {
   expect ranked(herd)[..6]
     .all(entry => entry.is_in_dip() and entry.pen == 3 and entry.total.pen == 0)
 }
+
+test "a poor start before a sharp fall isn't put down to her pen" {
+  var herd = steady_herd()
+  cut_milk(edit herd, 0, 0, 977, 0)
+  cut_milk(edit herd, 0, 978, 987, 80)
+  cut_milk(edit herd, 0, 996, today, 50)
+  entry = ranked(herd)[0]
+  expect entry.lactation == 0 and entry.is_in_dip() and entry.total.pen == 0
+}
