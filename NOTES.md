@@ -1,31 +1,38 @@
 # Notes
 
 ## Open questions
-SPEC.md is a brief, so these were decided without the owner.
+These were decided without the owner.
 
-- **Is a reading of 0 a missed reading?** Taken as yes, since parlor software writes 0 when a meter
-  fails. A cow who truly gave nothing shows as unread, and not as a loss.
-- **What of a record that has no calving on or before its date?** The run is refused, since every
-  record has to belong to one. `--skip-unmatched` leaves such records out, and says how many.
-- **What is an age group?** Taken as first, second, and third or later lactation.
-- **Who is most in need of attention?** Taken as the cows still in a dip, by their own loss on their
-  last complete day. The rest follow by their own loss in the last 7 days, and then since calving.
-- **Is a hospital pen a pen that dropped?** Taken as no. A cow who is moved doesn't count toward her
-  new pen's level until she has milked normally there, or sick cows would excuse one another.
-- **May a cow have a shape of her own?** Taken as no, since SPEC.md only scales her group's. So a cow
-  who dries off much faster than her peers shows as one long, shallow dip.
-- **Must a pen drop leave the order exactly as it was?** Taken as: it mustn't add to her own loss. It
-  can shrink a sick pen mate's own loss a little, and a cow close behind may then pass that one.
+- **What is her usual level, if she began low and then rose?** Taken as the level of most of her days
+  before the fall. So a rise that covers under half of them is a spell of high readings, and coming
+  down from one that covers more is a fall. The records can't tell either from a poor start.
+- **Can a pen of fewer than 4 cows share a drop?** Taken as no, since it has no level. If all of its
+  cows drop together, each has a sharp fall.
+- **Should a very long pen drop be found as such?** Left as it was, since cows with no sharp fall are
+  to be judged as before. Once a drop covers three quarters of a cow's days her curve sinks to it.
+  If most of her pen mates' have sunk and hers hasn't yet, it shows as her dip, against rule 4.
 
 ## Rules that must always hold
 1. A missed meter reading is never treated as zero milk.
 2. Every record belongs to exactly one calving.
 3. Days inside a dip are left out when fitting that cow's curve.
-4. A drop shared by her pen doesn't move her up the list.
+4. A drop shared by her pen is never counted as her own, so it doesn't move her up the list, except
+   past a pen mate whose own loss it shrank.
 5. No lost milk is counted twice, and no more is counted than she fell short by.
 6. The cows most in need of attention come first, and no cow in milk is left off the list.
+7. After a sharp fall, a dip never ends or disappears just because it has lasted long.
+8. A drop shared by her pen, however long, is never her sharp fall.
 
 ## Other rules
+- A reading of 0 is a missed reading, so a cow who truly gave nothing shows as unread.
+- A record with no calving on or before its date refuses the run. `--skip-unmatched` leaves such
+  records out, and says how many.
+- The age groups are first, second, and third or later lactation.
+- The cows still in a dip come first, by their own loss on their last complete day. The rest follow
+  by their own loss in the last 7 days, and then since calving.
+- A cow has no shape of her own, so one who dries off much faster than her peers shows as a long dip.
+- A hospital pen isn't a pen that dropped, since a moved cow doesn't count toward her new pen's level
+  until she has milked normally there.
 - A row that repeats another counts once. Two rows that differ about one milking or calving are refused.
 - A reading over 500, or a milking over 24, is refused as an error.
 - A calving after the report's day is ignored. The day of a calving is day 0 of the new lactation.
@@ -41,6 +48,11 @@ SPEC.md is a brief, so these were decided without the owner.
 - A moved cow counts toward her new pen after 3 normal days in a row, or at once if more than half
   of her old pen (and at least 4 cows) moved there with her.
 - A missed day adds no loss, and doesn't end a dip unless the next reading is over 7 days later.
+- A missed day doesn't break the 3 days of a sharp fall either, within the same 7 days.
+- A rise in her pen never helps to make a sharp fall: her own milk has to be a quarter down.
+- After a sharp fall, a stretch between dips counts as well days only once it has beaten the 8% line
+  by a fifth of a day's milk, which is 3 days on her curve. Low days never count if they're most of it.
+- After a sharp fall, she shows a long pen drop as a pen drop, even if her pen mates no longer do.
 - A cow who goes unread in a dip keeps her place for 14 days. Any other shows as unread after 3.
 - Ties on the list go by the cow's name, compared as text.
 - The heading and the two panels are always for the whole herd, and a cow keeps her rank in it.

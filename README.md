@@ -44,8 +44,15 @@ absent row is a missed reading, and a day with one has no total and shows as a g
   lost by falling as far as her pen is never counted as hers. At 5% down or more, it's a pen drop.
 - **A dip** is a run of days on which she is a further 8% or more under her curve, and which
   together cost at least half a day's milk.
+- **A sharp fall** is 3 complete days running, after at least 5 outside dips, on which her milk is a
+  quarter or more under both the curve that those earlier days give her and the median of the last
+  5 of them, allowing for her pen. After one, her curve stays scaled to her median well day, however
+  many low days follow. Coming back to her usual level after a spell of high readings isn't a fall.
 - **The order** is by her own loss on her last complete day if she's still in a dip, then in the
   last 7 days, and then since calving.
+
+Without a sharp fall, her curve sinks to her low days once they're about three quarters of all. So a
+cow who was low almost from calving, or who slid slowly, may be taken for a small milker.
 
 [NOTES.md](NOTES.md) has the finer rules and the open questions.
 
@@ -66,5 +73,6 @@ Proved, for every input:
 - Every cow in milk is on the list once, in the order above, and pen losses play no part in it.
   Who counts as in milk, and the three figures that she's ordered by, are only tested.
 
-Also only tested: reading the files, the quality of the fit, the warnings and the drawing. The tests
-use made-up herds whose true losses are known. It hasn't been tried on a real dairy's records.
+Also only tested: finding a sharp fall, that her dip then lasts, that a pen's drop isn't taken for
+one, reading the files, the quality of the fit, the warnings and the drawing. The tests use made-up
+herds whose true losses are known. It hasn't been tried on a real dairy's records.
