@@ -18,9 +18,8 @@ const first_percentile = 75
 // are usually enough, but a deep pen drop of several weeks takes more to work out of the shapes.
 const trial_rounds = 10
 
-// Sharp falls are looked for in these rounds. In the first, no cow is taken to have recovered,
-// since in a small herd her low days may have bent the shape until they look normal.
-const fall_rounds = [1, 4, 7]
+// Sharp falls are looked for before the trials, and again in these rounds.
+const fall_rounds = [3, 7]
 
 // How one lactation compares with its curve. Both lists are empty if it has no curve.
 pub data Finding { outcomes: List<Outcome> = [], dips: List<Dip> = [] }
@@ -109,15 +108,24 @@ fn trial_samples(herd: [Lactation], group_moves: GroupMoves) -> (List<Series>, L
 
   // Trials make no allowance for a sunken pen, so that her days in its drop stay out of the fit.
   no_falls = List<Fall?>.filled(herd.size, none)
-  var fell = no_falls
+
+  // In a small herd a long fall bends the shape, so it's taken out before the other cows are
+  // judged. Nobody is taken to have recovered yet, since that shape can make low days look normal.
+  rough = compare_all(herd, curves.fit(all, first_percentile), no_falls, group_moves)
+  var fell = find_falls(herd, rough, may_recover: false)
+  for at, fall in fell {
+    if fall is not none {
+      all[at] = next_series(herd[at], rough.findings[at], fall, rough.levels)
+    }
+  }
+
   for round in 0..trial_rounds {
     percentile: Percentile = if round == 0 { first_percentile } else { 50 }
     trial = compare_all(herd, curves.fit(all, percentile), no_falls, group_moves)
-    if fall_rounds.has(round) {
-      fell = find_falls(herd, trial, may_recover: round > fall_rounds[0])
-    }
-
+    if fall_rounds.has(round) { fell = find_falls(herd, trial, may_recover: true) }
     all.parallel_each((at, edit series) => {
+      // A cow who fell has only well days left, so the first curve is too high for her.
+      if round == 0 and fell[at] is not none { return }
       series = next_series(herd[at], trial.findings[at], fell[at], trial.levels)
     })
   }

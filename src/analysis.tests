@@ -43,14 +43,7 @@ type FallenPercent = Int where 5 <= it <= 60
 type DaysBack = Int where 0 <= it <= 20
 
 // The last cow is the furthest on, so in a small herd her days weigh most on the shape.
-test "a sharp fall is one dip, and moves no curve, however long it lasts" (
-  cows: HerdSize,
-  well_days: WellDays,
-  percent: FallenPercent,
-  days_back: DaysBack,
-  seed: u8,
-) {
-  set_time_limit(120s)
+fn expect_lasting_dip(cows: Size, well_days: Int, percent: Int, days_back: Int, seed: Int) {
   var ill = steady_herd(noise: 0.01, seed: seed)
   ill.lactations.truncate(cows)
   var unread = copy ill
@@ -60,6 +53,32 @@ test "a sharp fall is one dip, and moves no curve, however long it lasts" (
   cut_milk(edit unread, cow, from, to, 0)
   expect all_dips(ill) == [(cow, from, to)]
   expect_same_curves(ill, unread)
+}
+
+test "a sharp fall is one dip, and moves no curve, however long it lasts" (
+  cows: HerdSize,
+  well_days: WellDays,
+  percent: FallenPercent,
+  days_back: DaysBack,
+  seed: u8,
+) {
+  set_time_limit(120s)
+  expect_lasting_dip(cows, well_days, percent, days_back, seed)
+}
+
+test "a cow who all but dries up leaves no trace in a small herd's shape" {
+  expect_lasting_dip(cows: 14, well_days: 23, percent: 5, days_back: 0, seed: 147)
+}
+
+test "after a spell of high readings, a long fall is measured from her usual level" {
+  var ill = steady_herd(), unread = copy ill
+  calved = ill.lactations[29].calving.date
+  cut_milk(edit ill, 29, calved + 15, calved + 20, 145)
+  cut_milk(edit ill, 29, calved + 21, today, 55)
+  cut_milk(edit unread, 29, calved + 15, today, 0)
+  expect all_dips(ill) == [(29, calved + 21, today)]
+  milks = [ill, unread].map(herd => analyze(herd.lactations).fit.curves[29]?.milk(100) else 0)
+  expect (milks[0] - milks[1]).abs() * 100 < milks[1]
 }
 
 test "a cow who only comes part of the way back keeps her curve, though some days look normal" {

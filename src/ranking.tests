@@ -128,9 +128,11 @@ test "a long pen drop is never counted as her own, and takes nothing from her ea
   for entry in ranked(herd) {
     taken = totals[cows - 1] - totals[entry.lactation]
     expect entry.is_in_dip() == (entry.lactation < ill and to == today)
-    expect (entry.total.own > 0) == (taken > 0) and entry.total.own * 100 <= taken * 102
+    expect (entry.total.own > 0) == (taken > 0)
 
-    // Ten cows get a shape of their own, which this drop bends, so her loss can come out short.
+    // Ten cows get a shape of their own, which this drop bends. Her loss can then come out short,
+    // or over by less than the 5% that makes a pen drop, so that her 45% shows as at most 50%.
+    expect entry.total.own * 45 <= taken * 50
     if cows == 4 { expect (entry.total.own - taken).abs() * 500 <= taken }
   }
 }
