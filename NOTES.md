@@ -52,7 +52,8 @@ These were decided without the owner.
 - A rise in her pen never helps to make a sharp fall: her own milk has to be a quarter down.
 - After a sharp fall, a stretch between dips counts as well days only once it has beaten the 8% line
   by a fifth of a day's milk, which is 3 days on her curve. Low days never count if they're most of it.
-- After a sharp fall, she shows a long pen drop as a pen drop, even if her pen mates no longer do.
+- After a sharp fall, her pen is measured from where it stood on her well days, if that was 5% or
+  more higher. So she may show a long pen drop when her pen mates no longer do.
 - A cow who goes unread in a dip keeps her place for 14 days. Any other shows as unread after 3.
 - Ties on the list go by the cow's name, compared as text.
 - The heading and the two panels are always for the whole herd, and a cow keeps her rank in it.

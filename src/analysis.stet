@@ -59,7 +59,11 @@ fn compare_all(
   claim identical(result.fit, old fit)
 
   levels = Levels.find(herd, fit.curves, group_moves)
-  findings = List.filled_by(herd.size, at => compare(herd[at], fit.curves[at], levels, fell[at]))
+  var findings = List.filled(herd.size, Finding {})
+  findings.parallel_each((at, edit finding) => {
+    finding = compare(herd[at], fit.curves[at], levels, fell[at])
+  })
+
   Analysis { fit, levels, findings }
 }
 
