@@ -23,7 +23,7 @@ const recovery = 0.2
 
 // `size` is her milk against her age group's curve, allowing for her pen. It's steady while she's
 // well, and a curve of hers is just a size.
-data CompleteDay { date: DayNumber, pen: PenId, milk: DayMilk, size: F64 }
+data CompleteDay { date: DayNumber, pen: PenId, milk: DayMilk, share: F64, size: F64 }
 
 // Keeps numbers in order as they arrive.
 type Ranked { values: List<F64> = [] }
@@ -48,7 +48,7 @@ fn complete_days(lactation: Lactation, peers: Curve, levels: Levels) -> List<Com
     expected = F64(peers.milk(lactation.days_in_milk(day.date)))
     share = levels.share(day.pen, day.date) else full_share
     size = F64(milk) * full_share / (expected * share)
-    CompleteDay { date: day.date, pen: day.pen, milk, size }
+    CompleteDay { date: day.date, pen: day.pen, milk, share, size }
   })
 }
 
@@ -94,7 +94,7 @@ fn pen_kept(
     kept = min(kept, share / best)
   }
 
-  min(kept, (levels.share(day.pen, day.date) else full_share) / best)
+  min(kept, day.share / best)
 }
 
 // Whether `run` is a sharp fall. It follows `earlier`, of which `well` are the days outside dips.
@@ -108,10 +108,14 @@ fn is_sharp(
   curve = median(well, day => day.size)
   recent = well.last_items(min_well_days)
   recent_milk = median(recent, day => F64(day.milk))
+  recent_share = median(recent, day => day.share)
   between = earlier.filter(day => day.date > well[well.size - 1].date)
   run.all(day => {
-    day.size <= fallen * curve
-      and F64(day.milk) <= fallen * recent_milk * pen_kept(recent, between, day, levels)
+    kept = pen_kept(recent, between, day, levels)
+
+    // Her size also shrinks when her pen's share rises, which is no fall of hers.
+    rise = max(day.share / recent_share, 1.0)
+    day.size * rise <= fallen * curve and F64(day.milk) <= fallen * recent_milk * kept
   })
 }
 

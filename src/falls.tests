@@ -94,6 +94,17 @@ test "a pen's drop isn't her fall when the pen fills up around it" {
   expect not has_fall_in_pen([(10, 100), (9, 50), (81, 100)], her_days)
 }
 
+test "a pen that seems to recover without her makes no fall, even as her milk declines" {
+  declining = Curve { ..flat, shape: Shape { rise: 0.0, decline: 0.004 } }
+  var her = cow([(40, 100), (60, 50), (150, 50)])
+  for edit day in her.days {
+    day.milk = day.milk.map(milk => milk * declining.milk(day.date) / 1000)
+  }
+
+  mates = List.filled(4, cow([(40, 100), (60, 50), (150, 100)]))
+  expect fall_in(mates, her, declining) is none
+}
+
 test "a cow who joins a pen that has long been down hasn't fallen" {
   var mover = cow([(20, 100), (80, 50)])
   for edit day in mover.days[..20] { day.pen = 1 }
