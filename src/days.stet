@@ -1,6 +1,8 @@
 // Turns a cow's meter readings into her milk for each day.
 import time { DayNumber }
 
+part proofs/days
+
 // Milk is counted in hundredths of the unit that the records use, so that totals are exact.
 pub const milk_per_unit = 100
 
@@ -52,11 +54,53 @@ pub fn day_total(records: [Record], due: Milking) -> DayMilk? {
   total
 }
 
+spec fn is_same_milking(a: Record, b: Record) -> Bool {
+  a.date == b.date and a.milking == b.milking
+}
+
+spec fn contradicts(a: Record, b: Record) -> Bool {
+  is_same_milking(a, b) and (a.pen != b.pen or a.milk != b.milk)
+}
+
+spec fn has_repeat_of(records: [Record], record: Record) -> Bool {
+  any other in records {
+    is_same_milking(other, record) and not contradicts(other, record)
+  }
+}
+
+spec fn comes_before(a: Record, b: Record) -> Bool {
+  a.date < b.date or (a.date == b.date and a.milking < b.milking)
+}
+
+spec fn is_in_order(records: [Record]) -> Bool {
+  every later in 0..records.size {
+    every earlier in 0..later { comes_before(records[earlier], records[later]) }
+  }
+}
+
 // Sorts one cow's records, and drops the rows that repeat another, as overlapping exports do.
 fn in_order(take records: List<Record>) -> List<Record> {
+  claim fails == any a in old records {
+    any b in old records { contradicts(a, b) }
+  }
+
+  // Each milking is kept once, and none is made up.
+  claim if succeeds { is_in_order(result) }
+  claim if succeeds {
+    every record in result { (old records).has(record) }
+  }
+
+  claim if succeeds {
+    every record in old records { has_repeat_of(result, record) }
+  }
+
   records.sort_by(record => (record.date, record.milking))
   var distinct = List<Record>()
-  for record in records {
+  for at, record in records {
+    invariant is_in_order(distinct)
+    invariant every kept in distinct { records[..at].has(kept) }
+    invariant every seen in records[..at] { has_repeat_of(distinct, seen) }
+
     if distinct.last() is some(last)
         and (last.date, last.milking) == (record.date, record.milking) {
       if (last.pen, last.milk) == (record.pen, record.milk) { continue }
@@ -69,16 +113,97 @@ fn in_order(take records: List<Record>) -> List<Record> {
   distinct
 }
 
-// Returns one cow's days in order. `due_by_pen` has each pen's number of milkings a day. On a day
-// that she moves, she's held to the busier pen's number, and counted in the pen that she ends in.
+spec fn is_read(records: [Record], date: Int, milking: Int) -> Bool {
+  any record in records {
+    record.date == date and record.milking == milking and record.milk is not none
+  }
+}
+
+// Whether every milking that was due on a date has a reading. Each of that day's rows makes due the
+// milkings of its pen, and those up to its own.
+pub spec fn is_complete(records: [Record], date: Int, due_by_pen: [Milking]) -> Bool {
+  every record in records {
+    if record.date == date {
+      every milking in 1..max(due_by_pen.get(record.pen) else 1, record.milking) + 1 {
+        is_read(records, date, milking)
+      }
+    }
+  }
+}
+
+spec fn on_date(records: [Record], date: Int) -> [Record] {
+  records.filter(record => record.date == date)
+}
+
+// Whether each day is later than the one before.
+pub spec fn is_by_date(days: [Day]) -> Bool {
+  every later in 0..days.size {
+    every earlier in 0..later { days[earlier].date < days[later].date }
+  }
+}
+
+// On a day that she moves, she's held to the busier pen's number of milkings, and counted in the
+// pen that she ends in.
+fn day_of(milkings: [Record], due_by_pen: [Milking]) -> Day {
+  claim milkings.size > 0 and result.date == milkings[milkings.size - 1].date
+  claim if is_one_day(milkings) {
+    (result.milk is not none) == is_complete(milkings, result.date, due_by_pen)
+  }
+
+  claim if result.milk is some(total) { total == milkings.sum(record => record.milk else 0) }
+
+  last = milkings[milkings.size - 1]
+  var due: Milking = 1
+  for at, record in milkings {
+    invariant every seen in milkings[..at] {
+      seen.pen < due_by_pen.size and due_by_pen[seen.pen] <= due
+    }
+
+    invariant due == 1 or any seen in milkings[..at] { due_by_pen[seen.pen] == due }
+
+    due = max(due, due_by_pen[record.pen])
+  }
+
+  proof complete_days_count_up(milkings, due_by_pen)
+  proof counting_up_is_complete(milkings, due_by_pen)
+  Day { date: last.date, pen: last.pen, milk: day_total(milkings, due) }
+}
+
+// Returns one cow's days in order. `due_by_pen` has each pen's number of milkings a day.
 pub fn from_records(take records: List<Record>, due_by_pen: [Milking]) -> List<Day> {
+  // Each date in her records makes one day, and no other date does.
+  claim if succeeds { is_by_date(result) }
+  claim if succeeds {
+    every record in old records { result.any(day => day.date == record.date) }
+  }
+
+  claim if succeeds {
+    every day in result { (old records).any(record => day.date == record.date) }
+  }
+
+  // A day has a total just if all that was due was read, and the total counts each milking once.
+  claim if succeeds {
+    every day in result {
+      (day.milk is not none) == is_complete(old records, day.date, due_by_pen)
+    }
+  }
+
+  claim if in_order(old records) returns distinct {
+    succeeds and every day in result {
+      if day.milk is some(total) {
+        total == on_date(distinct, day.date).sum(record => record.milk else 0)
+      }
+    }
+  }
+
+  spec given = records
   ordered = in_order(records)
-  var days = List<Day>()
-  for milkings in ordered.chunks_by(record => record.date) {
-    last = milkings[milkings.size - 1]
-    var due: Milking = 1
-    for record in milkings { due = max(due, due_by_pen[record.pen]) }
-    days.push(Day { date: last.date, pen: last.pen, milk: day_total(milkings, due) })
+  proof runs_are_days(ordered)
+  days = ordered.chunks_by(record => record.date).map(milkings => day_of(milkings, due_by_pen))
+  prove every day in days {
+    (day.milk is not none) == is_complete(given, day.date, due_by_pen)
+  } by {
+    repeats_change_nothing(given, ordered, day.date, due_by_pen)
   }
 
   days

@@ -1,0 +1,117 @@
+// Why sorting a cow's records and cutting them into days gives each day all of its milkings.
+part of days
+
+spec fn is_one_day(records: [Record]) -> Bool {
+  is_in_order(records) and every record in records { record.date == records[0].date }
+}
+
+// Whether the records are milkings 1, 2, 3 and so on, all read, and as many as each pen is due.
+spec fn counts_up(records: [Record], due_by_pen: [Milking]) -> Bool {
+  every at, record in records {
+    record.milking == at + 1
+      and record.milk is not none
+      and (due_by_pen.get(record.pen) else 1) <= records.size
+  }
+}
+
+proof fn counting_up_is_complete(records: [Record], due_by_pen: [Milking]) {
+  claim if records.size > 0 and is_one_day(records) and counts_up(records, due_by_pen) {
+    is_complete(records, records[0].date, due_by_pen)
+  }
+
+  if records.size > 0 and is_one_day(records) and counts_up(records, due_by_pen) {
+    prove every milking in 1..records.size + 1 { is_read(records, records[0].date, milking) } by {
+      prove records[milking - 1].milking == milking
+    }
+  }
+}
+
+proof fn has_no_gap(records: [Record], count: Int) {
+  require is_one_day(records) and 0 <= count <= records.size
+  require every record in records {
+    every milking in 1..record.milking + 1 { is_read(records, record.date, milking) }
+  }
+
+  decreases count
+  claim every at in 0..count {
+    records[at].milking == at + 1 and records[at].milk is not none
+  }
+
+  if count == 0 { return }
+  has_no_gap(records, count - 1)
+  prove count == 1 or records[count - 2].milking < records[count - 1].milking
+  prove is_read(records, records[count - 1].date, count)
+}
+
+proof fn complete_days_count_up(records: [Record], due_by_pen: [Milking]) {
+  claim if records.size > 0
+      and is_one_day(records)
+      and is_complete(records, records[0].date, due_by_pen) {
+    counts_up(records, due_by_pen)
+  }
+
+  if records.size > 0
+      and is_one_day(records)
+      and is_complete(records, records[0].date, due_by_pen) {
+    has_no_gap(records, records.size)
+    prove every record in records { (due_by_pen.get(record.pen) else 1) <= records.size } by {
+      prove is_read(records, records[0].date, due_by_pen.get(record.pen) else 1)
+    }
+  }
+}
+
+proof fn runs_are_days(records: [Record]) {
+  require is_in_order(records)
+  decreases records.size
+
+  spec runs = records.chunks_by(record => record.date)
+  claim every run in runs { is_one_day(run) and run == on_date(records, run[0].date) }
+  claim every record in records { runs.any(run => run[0].date == record.date) }
+  claim every later in 0..runs.size {
+    every earlier in 0..later { runs[earlier][0].date < runs[later][0].date }
+  }
+
+  if records.size == 0 { return }
+  end = runs[0].size
+  first = records[..end]
+  rest = records[end..]
+  prove runs == [first] + rest.chunks_by(record => record.date)
+  prove every record in first { record.date == records[0].date }
+  prove end == records.size or records[end].date > records[0].date
+  prove every record in rest { record.date > records[0].date }
+  runs_are_days(rest)
+  prove records == first + rest
+  prove on_date(records, records[0].date) == first by {
+    filter_join(first, rest, record => record.date == records[0].date)
+    filter_all(first, record => record.date == records[0].date)
+    filter_none(rest, record => record.date == records[0].date)
+  }
+
+  prove every run in rest.chunks_by(record => record.date) {
+    run[0].date > records[0].date and on_date(records, run[0].date) == on_date(rest, run[0].date)
+  } by {
+    prove rest.has(run[0])
+    filter_join(first, rest, record => record.date == run[0].date)
+    filter_none(first, record => record.date == run[0].date)
+  }
+}
+
+proof fn repeats_change_nothing(
+  given: [Record],
+  distinct: [Record],
+  date: Int,
+  due_by_pen: [Milking],
+) {
+  require every record in distinct { given.has(record) }
+  require every record in given { has_repeat_of(distinct, record) }
+  claim is_complete(given, date, due_by_pen)
+    == is_complete(on_date(distinct, date), date, due_by_pen)
+
+  day = on_date(distinct, date)
+  prove every record in day { given.has(record) and record.date == date }
+  prove every record in given {
+    if record.date == date { has_repeat_of(day, record) }
+  }
+
+  prove every milking in 1..25 { is_read(given, date, milking) == is_read(day, date, milking) }
+}
