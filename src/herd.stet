@@ -1,8 +1,10 @@
 // Gathers the rows of both files into a herd of lactations.
 import time { DayNumber }
-import ./days { Milking, PenId, Record }
-import ./lactations { Calving, Calvings, Lactation }
+import ./days { Milking, PenId, Record, is_by_date, is_complete }
+import ./lactations { Calving, Calvings, Lactation, has_calved, holders, is_latest }
 import ./rows { BadLine, CalvingRow, MilkingRow }
+
+part proofs/herd
 
 // Records that come before any calving of their cow. `cow` and `line` are those of the first.
 pub data Unmatched { count: Size, cow: Text, line: Size }
@@ -29,12 +31,35 @@ pub type Builder {
   last_date: DayNumber? = none,
   highest_milking: Milking = 1,
 }
+  // A pen's id is its position.
+  claim every at, entry in @pen_ids.entry_list() { entry.value == at }
+  // No record is after the report's day, or has a milking above the highest.
+  claim if @as_of is some(as_of) and @last_date is some(last) { last <= as_of }
+  claim every _, cow in @cows {
+    every record in cow.records {
+      record.milking <= @highest_milking and @last_date is some(last) and record.date <= last
+    }
+  }
+
+spec fn Builder.rows_of(self, cow: Str) -> CowRows { @cows.get(cow) else CowRows {} }
 
 // Rows after `as_of` are ignored, so that the report is the one that day would have given.
 pub fn Builder.new(as_of: DayNumber?) -> Builder { Builder { as_of } }
 
 // A calving may be listed twice, as it is for twins.
 pub fn Builder.add_calving(edit self, row: CalvingRow) {
+  claim if succeeds {
+    every calving: Calving {
+      @rows_of(row.cow).calvings.has(calving)
+        == (calving == row.calving or (old self).rows_of(row.cow).calvings.has(calving))
+    }
+  }
+
+  claim @rows_of(row.cow).records == (old self).rows_of(row.cow).records
+  claim every other: Text {
+    other == row.cow or @rows_of(other) == (old self).rows_of(other)
+  }
+
   edit calvings = @cows.get_or_insert(row.cow, CowRows {}).calvings
   if calvings.any(other => other.date == row.calving.date and other != row.calving) {
     fail BadLine { line: row.line, problem: "this calving is also listed with another lactation" }
@@ -44,6 +69,24 @@ pub fn Builder.add_calving(edit self, row: CalvingRow) {
 }
 
 pub fn Builder.add_milking(edit self, row: MilkingRow) {
+  // The row is added to her records as it stands, unless it's too late.
+  claim if old @as_of is some(as_of) and row.date > as_of {
+    identical(self, old self)
+  } else {
+    @pen_ids.get(row.pen) is some(pen)
+      and @rows_of(row.cow).records
+        == (old self).rows_of(row.cow).records
+          + [Record { date: row.date, milking: row.milking, pen, milk: row.milk, line: row.line }]
+      and @highest_milking == max(old @highest_milking, row.milking)
+  }
+
+  claim @rows_of(row.cow).calvings == (old self).rows_of(row.cow).calvings
+  claim every other: Text {
+    other == row.cow or @rows_of(other) == (old self).rows_of(other)
+  }
+
+  claim every name, pen in old @pen_ids { @pen_ids.get(name) == pen }
+
   if @as_of is some(as_of) and row.date > as_of { return }
   next_pen = @pen_ids.size
   pen = @pen_ids.get_or_insert(row.pen, next_pen)
@@ -53,8 +96,26 @@ pub fn Builder.add_milking(edit self, row: MilkingRow) {
   @highest_milking = max(@highest_milking, row.milking)
 }
 
+spec fn unmatched_in(cow: CowRows) -> Int {
+  cow.records.count(record => not has_calved(cow.calvings, record.date))
+}
+
+spec fn count_of(unmatched: Unmatched?) -> Int {
+  if unmatched is some(found) { found.count } else { 0 }
+}
+
 fn count_unmatched(edit unmatched: Unmatched?, cow: Str, calvings: Calvings, records: [Record]) {
-  for record in records {
+  claim count_of(unmatched)
+    == count_of(old unmatched) + records.count(record => not has_calved(calvings, record.date))
+  claim (unmatched is none)
+    == (old unmatched is none and every record in records { has_calved(calvings, record.date) })
+
+  for at, record in records {
+    invariant count_of(unmatched)
+      == count_of(old unmatched) + records[..at].count(each => not has_calved(calvings, each.date))
+    invariant (unmatched is none)
+      == (old unmatched is none and every each in records[..at] { has_calved(calvings, each.date) })
+
     if calvings.first() is some(first) and first.date <= record.date { continue }
     edit found = unmatched else {
       unmatched = Unmatched { count: 1, cow, line: record.line }
@@ -66,27 +127,137 @@ fn count_unmatched(edit unmatched: Unmatched?, cow: Str, calvings: Calvings, rec
   }
 }
 
+// Whether a lactation's days are her recorded dates from this calving until her next, each with a
+// total just if all that was due was read.
+spec fn is_made_from(lactation: Lactation, cow: CowRows, due_by_pen: [Milking]) -> Bool {
+  cow.calvings.has(lactation.calving)
+    and is_by_date(lactation.days)
+    and every day in lactation.days {
+      is_latest(cow.calvings, lactation.calving, day.date)
+        and cow.records.any(record => record.date == day.date)
+        and (day.milk is not none) == is_complete(cow.records, day.date, due_by_pen)
+    }
+}
+
+// Whether each record is in just one of her lactations, or in none if she hadn't calved.
+spec fn is_placed(herd: [Lactation], name: Str, cow: CowRows) -> Bool {
+  every record in cow.records {
+    holders(herd, name, record.date) == Int(has_calved(cow.calvings, record.date))
+  }
+}
+
+// Returns one cow's lactations, and counts her records that are in none of them.
+fn lactations_of(
+  name: Str,
+  take cow: CowRows,
+  today: DayNumber,
+  due_by_pen: [Milking],
+  edit unmatched: Unmatched?,
+) -> List<Lactation> {
+  proved require every record in cow.records { record.date <= today }
+  claim if succeeds {
+    every lactation in result {
+      lactation.cow == name and is_made_from(lactation, old cow, due_by_pen)
+    }
+  }
+
+  claim if succeeds {
+    every lactation in result {
+      lactation.is_current == is_latest((old cow).calvings, lactation.calving, today)
+    }
+  }
+
+  claim if succeeds { is_placed(result, name, old cow) }
+  claim count_of(unmatched) == count_of(old unmatched) + unmatched_in(old cow)
+  claim (unmatched is none) == (old unmatched is none and unmatched_in(old cow) == 0)
+
+  // allow(slow-guard): a cow has only a few calvings
+  calvings: Calvings = cow.calvings.filter(each => each.date <= today).sorted_by(each => each.date)
+  prove every calving in calvings { cow.calvings.has(calving) }
+  prove every calving in cow.calvings { calving.date > today or calvings.has(calving) }
+  prove every record in cow.records {
+    has_calved(calvings, record.date) == has_calved(cow.calvings, record.date)
+  }
+
+  prove every at, calving in calvings {
+    (at + 1 == calvings.size) == is_latest(cow.calvings, calving, today)
+  } by {
+    prove at + 1 == calvings.size
+      or (cow.calvings.has(calvings[at + 1]) and calving.date < calvings[at + 1].date <= today)
+  }
+
+  count_unmatched(edit unmatched, name, calvings, cow.records)
+  her_days = days.from_records(take cow.records, due_by_pen) catch conflict {
+    fail BadLine {
+      line: conflict.second_line,
+      problem: "line {conflict.first_line} has a different record of the same milking",
+    }
+  }
+
+  lactations.split(name, calvings, her_days)
+}
+
+// How many milkings a day each pen is due.
+spec fn Builder.due_by_pen(self, schedule: Schedule) -> [Milking] {
+  @pen_ids.entry_list()
+    .map(pen => schedule.by_pen.get(pen.key) else schedule.usual else @highest_milking)
+}
+
 pub fn Builder.finish(take self, schedule: Schedule) -> Herd {
+  spec given = old self
+  spec due = given.due_by_pen(schedule)
+  claim if succeeds {
+    every lactation in result.lactations {
+      is_made_from(lactation, given.rows_of(lactation.cow), due)
+        and lactation.is_current
+          == is_latest(given.rows_of(lactation.cow).calvings, lactation.calving, result.today)
+    }
+  }
+
+  // Every record belongs to exactly one calving, or else is counted as having none.
+  claim if succeeds {
+    every name, cow in given.cows { is_placed(result.lactations, name, cow) }
+  }
+
+  claim if succeeds {
+    (result.unmatched is none) == every _, cow in given.cows { unmatched_in(cow) == 0 }
+  }
+
+  claim if succeeds {
+    count_of(result.unmatched) == given.cows.keys().sum(name => unmatched_in(given.rows_of(name)))
+  }
+
   last_date = @last_date else fail NoRecords {}
   var herd = Herd { today: @as_of else last_date, pens: @pen_ids.keys(), lactations: [] }
   usual = schedule.usual else @highest_milking
   due_by_pen = herd.pens.map(pen => schedule.by_pen.get(pen) else usual)
+  prove due_by_pen == due
 
-  for name in @cows.keys().sorted() {
-    cow = @cows.swap_remove(name) else panic("the name is one of the keys")
-
-    // allow(slow-guard): a cow has only a few calvings
-    calvings: Calvings =
-      cow.calvings.filter(each => each.date <= herd.today).sorted_by(each => each.date)
-    count_unmatched(edit herd.unmatched, name, calvings, cow.records)
-    her_days = days.from_records(take cow.records, due_by_pen) catch conflict {
-      fail BadLine {
-        line: conflict.second_line,
-        problem: "line {conflict.first_line} has a different record of the same milking",
-      }
+  names = @cows.keys().sorted()
+  prove names.all_distinct(name => name)
+  prove every name, _ in @cows { names.has(name) }
+  for at, name in names {
+    invariant every later in at..names.size {
+      @cows.get(names[later]) == given.cows.get(names[later])
     }
 
-    herd.lactations.append(lactations.split(name, calvings, her_days))
+    invariant every lactation in herd.lactations {
+      names[..at].has(lactation.cow)
+        and is_made_from(lactation, given.rows_of(lactation.cow), due)
+        and lactation.is_current
+          == is_latest(given.rows_of(lactation.cow).calvings, lactation.calving, herd.today)
+    }
+
+    invariant every done in names[..at] { is_placed(herd.lactations, done, given.rows_of(done)) }
+    invariant (herd.unmatched is none)
+      == every done in names[..at] { unmatched_in(given.rows_of(done)) == 0 }
+    invariant count_of(herd.unmatched) == names[..at].sum(done => unmatched_in(given.rows_of(done)))
+
+    cow = @cows.swap_remove(name) else panic("the name is one of the keys")
+    hers = lactations_of(name, cow, herd.today, due_by_pen, edit herd.unmatched)
+    proof adding_a_cow(herd.lactations, hers, name)
+    prove every done in names[..at] { done != name }
+    herd.lactations.append(hers)
   }
 
   herd

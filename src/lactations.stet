@@ -1,6 +1,6 @@
 // Gives each of a cow's days to the calving that it follows.
 import time { DayNumber }
-import ./days { Day }
+import ./days { Day, is_by_date }
 
 // How many times a cow has calved.
 pub type LactationNumber = Int where it >= 1
@@ -34,14 +34,24 @@ pub type Calvings = List<Calving>
   }
 
 // Whether this calving is the cow's latest on or before the date.
-spec fn is_latest(calvings: [Calving], calving: Calving, date: Int) -> Bool {
+pub spec fn is_latest(calvings: [Calving], calving: Calving, date: Int) -> Bool {
   calving.date <= date
     and every other in calvings { other.date <= calving.date or other.date > date }
+}
+
+pub spec fn has_calved(calvings: [Calving], date: Int) -> Bool {
+  calvings.any(calving => calving.date <= date)
+}
+
+// How many lactations have this day of this cow's.
+pub spec fn holders(herd: [Lactation], cow: Str, date: Int) -> Int {
+  herd.count(lactation => lactation.cow == cow and lactation.days.any(day => day.date == date))
 }
 
 fn days_of_calving(calvings: Calvings, at: Size, days: [Day]) -> List<Day> {
   require at < calvings.size
   claim result == days.filter(day => is_latest(calvings, calvings[at], day.date))
+  claim if is_by_date(days) { is_by_date(result) }
 
   is_last = at + 1 == calvings.size
   days.filter(
@@ -53,7 +63,9 @@ fn days_of_calving(calvings: Calvings, at: Size, days: [Day]) -> List<Day> {
 pub fn split(cow: Str, calvings: Calvings, days: [Day]) -> List<Lactation> {
   claim result.size == calvings.size
   claim every at, lactation in result {
-    lactation.calving == calvings[at]
+    lactation.cow == cow
+      and lactation.calving == calvings[at]
+      and lactation.is_current == (at + 1 == calvings.size)
       and lactation.days == days.filter(day => is_latest(calvings, calvings[at], day.date))
   }
 
@@ -70,6 +82,14 @@ pub fn split(cow: Str, calvings: Calvings, days: [Day]) -> List<Lactation> {
     if calvings.any(calving => calving.date <= day.date) {
       result.any(lactation => lactation.days.has(day))
     }
+  }
+
+  claim every day in days {
+    holders(result, cow, day.date) == Int(has_calved(calvings, day.date))
+  }
+
+  claim if is_by_date(days) {
+    every lactation in result { is_by_date(lactation.days) }
   }
 
   List.filled_by(calvings.size, at => Lactation {
