@@ -1,6 +1,8 @@
 // Finds the stretches in which a cow fell below her own expectation.
 import ./losses { Outcome }
 
+part proofs/dips
+
 // A run of low days is a dip once it has cost this much of one day's milk, in thousandths. That
 // takes two days at 25% under, or five at 10%.
 const min_depth = 500
@@ -13,6 +15,29 @@ pub data Dip { from: Size, to: Size } where from < to
 
 pub fn Dip.has(self, at: Int) -> Bool { @from <= at < @to }
 
+// Whether the outcomes at `from..to` are low days, each within a week of the one before.
+spec fn is_run(outcomes: [Outcome], from: Int, to: Int) -> Bool {
+  0 <= from < to <= outcomes.size
+    and every at in from..to { outcomes[at].is_low() }
+    and every at in from + 1..to { outcomes[at].date - outcomes[at - 1].date <= 7 }
+}
+
+// How many thousandths of a day's milk she lost.
+spec fn depth(days: [Outcome]) -> Int { days.sum(day => day.own_loss() * 1000 / day.expected) }
+
+pub spec fn is_deep_run(outcomes: [Outcome], from: Int, to: Int) -> Bool {
+  is_run(outcomes, from, to) and depth(outcomes[from..to]) >= 500
+}
+
+// Whether each dip is a run that cost half a day's milk, and each such run lies within one dip.
+pub spec fn are_dips_of(dips: [Dip], outcomes: [Outcome]) -> Bool {
+  every dip in dips { is_deep_run(outcomes, dip.from, dip.to) } and every from in 0..outcomes.size {
+    every to in from + 1..outcomes.size + 1 {
+      if is_deep_run(outcomes, from, to) { dips.any(dip => dip.from <= from and to <= dip.to) }
+    }
+  }
+}
+
 fn is_deep(run: [Outcome]) -> Bool {
   run.sum(day => day.own_loss() * 1000 / day.expected) >= min_depth
 }
@@ -21,7 +46,11 @@ fn is_deep(run: [Outcome]) -> Bool {
 fn end_of_run(outcomes: [Outcome], from: Size) -> Size {
   require from < outcomes.size
   claim from < result <= outcomes.size
-  claim every at in from + 1..result { outcomes[at].is_low() }
+  claim every at in from + 1..result {
+    outcomes[at].is_low() and outcomes[at].date - outcomes[at - 1].date <= 7
+  }
+
+  claim not is_run(outcomes, result - 1, result + 1)
 
   var to = from + 1
   while to < outcomes.size
@@ -39,6 +68,9 @@ pub fn find(outcomes: [Outcome]) -> List<Dip> {
     dip.to <= outcomes.size and every at in dip.from..dip.to { outcomes[at].is_low() }
   }
 
+  // Every dip is found, whole, and nothing else is taken for one.
+  claim are_dips_of(result, outcomes)
+
   // No day is in two dips.
   claim every later in 0..result.size {
     every earlier in 0..later { result[earlier].to <= result[later].from }
@@ -46,12 +78,29 @@ pub fn find(outcomes: [Outcome]) -> List<Dip> {
 
   var dips = List<Dip>(), from = 0
   while from < outcomes.size {
+    invariant not is_run(outcomes, from - 1, from + 1)
+    invariant every dip in dips { dip.to <= from and is_deep_run(outcomes, dip.from, dip.to) }
+    invariant every first in 0..from {
+      every end in first + 1..outcomes.size + 1 {
+        if is_deep_run(outcomes, first, end) {
+          dips.any(dip => dip.from <= first and end <= dip.to)
+        }
+      }
+    }
+
     if not outcomes[from].is_low() {
       from += 1
       continue
     }
 
     to = end_of_run(outcomes, from)
+    proof a_part_is_no_deeper(outcomes, from, to)
+    prove every first in from..to {
+      every end in first + 1..outcomes.size + 1 {
+        if is_deep_run(outcomes, first, end) { end <= to and is_deep_run(outcomes, from, to) }
+      }
+    }
+
     if is_deep(outcomes[from..to]) { dips.push(Dip { from, to }) }
     from = to
   }

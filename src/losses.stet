@@ -22,7 +22,8 @@ pub data Outcome { date: DayNumber, milk: DayMilk, expected: Expected, pen_level
 pub fn Outcome.pen_share(self) -> Int { @expected * (full_level - @pen_level) / full_level }
 
 pub fn Outcome.own_loss(self) -> Int {
-  claim result == max(@expected - @pen_share() - @milk, 0)
+  // It's how far she is under her curve, once that is scaled to her pen's level.
+  claim result == max((@expected * @pen_level).ceil_div(10_000) - @milk, 0)
 
   // A cow who does as well as her pen has lost nothing of her own.
   claim if @milk * full_level >= @expected * @pen_level + full_level { result == 0 }
@@ -42,7 +43,15 @@ pub fn Outcome.pen_loss(self) -> Int {
   if is_drop(@pen_level) { min(max(@expected - @milk, 0), @pen_share()) } else { 0 }
 }
 
-pub fn Outcome.is_low(self) -> Bool { @own_loss() * 100 >= @expected * low_percent }
+pub fn Outcome.is_low(self) -> Bool {
+  claim if @pen_level == 10_000 { result == (@milk * 100 <= @expected * 92) }
+
+  // She's low once she's 8% of her curve under her pen, to within the last hundredth of milk.
+  claim if @milk * 10_000 <= @expected * (@pen_level - 800) { result }
+  claim if result { (@milk - 1) * 10_000 < @expected * (@pen_level - 800) }
+
+  @own_loss() * 100 >= @expected * low_percent
+}
 
 // `after` is the day as it would be if her pen fell further, and she fell no further than it did.
 pub proof fn a_shared_drop_is_not_hers(before: Outcome, after: Outcome) {
