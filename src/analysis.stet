@@ -1,9 +1,9 @@
 // Settles the curves, the pens' levels and the dips, each of which depends on the others.
 import ./curves { Curve, Fit, Percentile, Sample, Series }
-import ./days { Day }
-import ./dips { Dip }
+import ./days { Day, is_by_date }
+import ./dips { Dip, are_dips_of, is_dip_day }
 import ./falls { Fall }
-import ./lactations { Lactation }
+import ./lactations { Lactation, are_by_date }
 import ./losses { Outcome, full_level }
 import ./pens { GroupMoves, Levels }
 
@@ -22,32 +22,88 @@ const trial_rounds = 10
 const fall_rounds = [3, 7]
 
 // How one lactation compares with its curve. Both lists are empty if it has no curve.
-pub data Finding { outcomes: List<Outcome> = [], dips: List<Dip> = [] }
+pub type Finding { pub readonly outcomes: List<Outcome> = [], pub readonly dips: List<Dip> = [] }
+  claim are_in_order(@outcomes)
+  claim are_dips_of(@dips, @outcomes)
+
+spec fn are_in_order(outcomes: [Outcome]) -> Bool {
+  every later in 0..outcomes.size {
+    every earlier in 0..later { outcomes[earlier].date < outcomes[later].date }
+  }
+}
+
+pub fn Finding.of(take outcomes: List<Outcome>) -> Finding {
+  proved require are_in_order(outcomes)
+  claim result.outcomes == old outcomes
+
+  Finding { dips: dips.find(outcomes), outcomes }
+}
 
 pub fn Finding.is_in_dip(self, date: Int) -> Bool {
+  claim never panics
+
+  // A complete day is in a dip just if it's one of a run of low days that cost half a day's milk.
+  claim every at, outcome in @outcomes {
+    if outcome.date == date { result == is_dip_day(@outcomes, at) }
+  }
+
   @dips.any(dip => @outcomes[dip.from].date <= date <= @outcomes[dip.to - 1].date)
 }
 
 // `fit.curves` and `findings` have an item for each lactation.
 pub data Analysis { fit: Fit, levels: Levels, findings: List<Finding> }
 
+// Whether her complete days, and no others, are each set beside what her curve expects of that day.
+spec fn is_compared(finding: Finding, lactation: Lactation, fitted: Curve?) -> Bool {
+  curve = fitted else return finding.outcomes.size == 0
+  every outcome in finding.outcomes {
+    lactation.days.any(day => day.date == outcome.date and day.milk == outcome.milk)
+      and outcome.date >= lactation.calving.date
+      and outcome.expected == curve.milk(outcome.date - lactation.calving.date)
+  }
+    and every day in lactation.days {
+      day.milk is none or finding.outcomes.any(outcome => outcome.date == day.date)
+    }
+}
+
+pub spec fn Analysis.is_of(self, herd: [Lactation]) -> Bool {
+  @findings.size == herd.size
+    and @fit.curves.size >= herd.size
+    and every at, lactation in herd { is_compared(@findings[at], lactation, @fit.curves[at]) }
+}
+
 fn compare(lactation: Lactation, fitted: Curve?, levels: Levels, fall: Fall?) -> Finding {
+  proved require is_by_date(lactation.days)
+
   // Only a day that was read in full can show a loss, and it's judged by the milk that was read.
   claim every outcome in result.outcomes {
     lactation.days.any(day => day.date == outcome.date and day.milk == outcome.milk)
   }
 
+  claim is_compared(result, lactation, fitted)
+
   curve = fitted else return Finding {}
   sunken = fall?.sunken_pens(lactation, curve, levels) else Map()
   var outcomes = List<Outcome>()
-  for day in lactation.days {
+  for at, day in lactation.days {
+    invariant are_in_order(outcomes)
+    invariant every outcome in outcomes {
+      lactation.days[..at].any(each => each.date == outcome.date and each.milk == outcome.milk)
+        and outcome.date >= lactation.calving.date
+        and outcome.expected == curve.milk(outcome.date - lactation.calving.date)
+    }
+
+    invariant every each in lactation.days[..at] {
+      each.milk is none or outcomes.any(outcome => outcome.date == each.date)
+    }
+
     milk = day.milk else continue
     expected = curve.milk(lactation.days_in_milk(day.date))
     pen_level = levels.get(day.pen, day.date, sunken.get(day.pen) else 1.0) else full_level
     outcomes.push(Outcome { date: day.date, milk, expected, pen_level })
   }
 
-  Finding { dips: dips.find(outcomes), outcomes }
+  Finding.of(outcomes)
 }
 
 fn compare_all(
@@ -56,7 +112,9 @@ fn compare_all(
   fell: [Fall?],
   group_moves: GroupMoves,
 ) -> Analysis {
+  proved require are_by_date(herd)
   claim identical(result.fit, old fit)
+  claim result.is_of(herd)
 
   levels = Levels.find(herd, fit.curves, group_moves)
   var findings = List.filled(herd.size, Finding {})
@@ -108,6 +166,8 @@ fn next_series(lactation: Lactation, finding: Finding, fell: Fall?, levels: Leve
 
 // Returns the days to fit each curve to, and each cow's sharp fall.
 fn trial_samples(herd: [Lactation], group_moves: GroupMoves) -> (List<Series>, List<Fall?>) {
+  proved require are_by_date(herd)
+
   var all = herd.map(lactation => series_of(lactation, _ => 1.0))
 
   // Trials make no allowance for a sunken pen, so that her days in its drop stay out of the fit.
@@ -153,6 +213,9 @@ fn settle(
   fell: [Fall?],
   group_moves: GroupMoves,
 ) -> Analysis {
+  proved require are_by_date(herd)
+  claim result.is_of(herd)
+
   // The curves are fitted to just the samples that are left, and none of those is inside a dip.
   claim identical(result.fit, curves.fit(all))
   claim every at, series in all {
@@ -176,6 +239,9 @@ fn settle(
 }
 
 pub fn analyze(herd: [Lactation]) -> Analysis {
+  proved require are_by_date(herd)
+  claim result.is_of(herd)
+
   group_moves = GroupMoves.find(herd)
   var (all, fell) = trial_samples(herd, group_moves)
   settle(herd, edit all, fell, group_moves)

@@ -29,6 +29,12 @@ pub spec fn is_deep_run(outcomes: [Outcome], from: Int, to: Int) -> Bool {
   is_run(outcomes, from, to) and depth(outcomes[from..to]) >= 500
 }
 
+pub spec fn is_dip_day(outcomes: [Outcome], at: Int) -> Bool {
+  any from in 0..at + 1 {
+    any to in at + 1..outcomes.size + 1 { is_deep_run(outcomes, from, to) }
+  }
+}
+
 // Whether each dip is a run that cost half a day's milk, and each such run lies within one dip.
 pub spec fn are_dips_of(dips: [Dip], outcomes: [Outcome]) -> Bool {
   every dip in dips { is_deep_run(outcomes, dip.from, dip.to) } and every from in 0..outcomes.size {

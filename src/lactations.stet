@@ -27,6 +27,11 @@ pub fn Lactation.age_group(self) -> AgeGroup { age_group(@calving.number) }
 // The day of calving is day 0.
 pub fn Lactation.days_in_milk(self, date: DayNumber) -> Size { date - @calving.date }
 
+// Whether each lactation's days are in order, with no date twice.
+pub spec fn are_by_date(herd: [Lactation]) -> Bool {
+  every lactation in herd { is_by_date(lactation.days) }
+}
+
 // One cow's calvings, each on a later day than the one before.
 pub type Calvings = List<Calving>
   where every later in 0..it.size {

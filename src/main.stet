@@ -5,6 +5,7 @@ import system
 import time
 import ./days
 import ./herd { Builder, Herd, NoRecords, Schedule }
+import ./lactations { are_by_date }
 import ./report { Report, Unit }
 import ./rows { BadLine, Table }
 import ./sample { CowCount, Dairy, DayCount }
@@ -89,6 +90,7 @@ fn parse_schedule(settings: [Text]) -> Schedule {
 
 fn read_herd(options: Options) -> Herd {
   claim if succeeds { options.skip_unmatched or result.unmatched is none }
+  claim if succeeds { are_by_date(result.lactations) }
 
   schedule = parse_schedule(options.milkings)
   var builder = Builder.new(options.as_of?.day_number())

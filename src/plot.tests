@@ -1,5 +1,4 @@
 import ./days { Day }
-import ./dips { Dip }
 import ./lactations { Calving }
 import ./losses { Outcome }
 
@@ -31,13 +30,11 @@ test "a missed day is a gap in the line, and never a fall to zero" {
 }
 
 test "the shading is as tall as each loss, and leaves out a low day that's in no dip" {
-  finding = Finding {
-    outcomes: [
-      Outcome { date: 0, milk: 3500, expected: 4000, pen_level: 10_000 },
-      Outcome { date: 2, milk: 1000, expected: 4000, pen_level: 7500 },
-    ],
-    dips: [Dip { from: 1, to: 2 }],
-  }
+  finding = Finding.of([
+    Outcome { date: 0, milk: 3500, expected: 4000, pen_level: 10_000 },
+    Outcome { date: 1, milk: 4000, expected: 4000, pen_level: 10_000 },
+    Outcome { date: 2, milk: 1000, expected: 4000, pen_level: 7500 },
+  ])
 
   expect frame.losses(cow([]), finding).text()
     == `<path class="pen-loss" d="M20 10H30V20H20z"/><path class="own-loss" d="M20 20H30V40H20z"/>`

@@ -3,6 +3,7 @@ import csv
 import ./analysis { Analysis }
 import ./days { milk_per_unit }
 import ./herd { Herd }
+import ./lactations { are_by_date }
 import ./ranking { Entry }
 import ./warnings
 
@@ -19,6 +20,8 @@ pub data Report {
 }
 
 pub fn Report.new(take herd: Herd, unit: Unit) -> Report {
+  proved require are_by_date(herd.lactations)
+
   found = analysis.analyze(herd.lactations)
   entries = ranking.rank(herd, found)
   Report { warnings: warnings.find(herd), herd, analysis: found, entries, unit }
