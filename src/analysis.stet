@@ -125,8 +125,36 @@ fn compare_all(
   Analysis { fit, levels, findings }
 }
 
+spec fn has_day(series: Series, days_in_milk: Int) -> Bool {
+  series.samples.any(sample => sample.days_in_milk == days_in_milk)
+}
+
+spec fn is_fitted(day: Day, lactation: Lactation, series: Series) -> Bool {
+  has_day(series, day.date - lactation.calving.date)
+}
+
+// Whether a day was read in full, and she has enough such days for a curve.
+spec fn is_usable(day: Day, lactation: Lactation) -> Bool {
+  day.milk is not none and lactation.days.count(each => each.milk is not none) >= 5
+}
+
+// Whether the series is for her age group, and has only days of hers that were read in full.
+spec fn is_series_of(series: Series, lactation: Lactation) -> Bool {
+  series.group == lactation.age_group() and every sample in series.samples {
+    lactation.days.any(
+      day => day.milk is not none and day.date == lactation.calving.date + sample.days_in_milk
+    )
+  }
+}
+
 // `factor` gives what to multiply a day's milk by, or none to leave the day out.
 fn series_of(lactation: Lactation, factor: fn(Day) -> F64?) -> Series {
+  proved require is_by_date(lactation.days)
+  claim is_series_of(result, lactation)
+  claim every day in lactation.days {
+    is_fitted(day, lactation, result) == (is_usable(day, lactation) and factor(day) is not none)
+  }
+
   has_enough = lactation.days.count(day => day.milk is not none) >= min_days
   samples = lactation.days.filter_map(day => {
     if not has_enough { return none }
@@ -147,9 +175,32 @@ fn find_falls(herd: [Lactation], trial: Analysis, may_recover: Bool) -> List<Fal
   fell
 }
 
+// Whether the series has all of her usable days, except for those in these dips.
+spec fn leaves_out_dips(series: Series, lactation: Lactation, finding: Finding) -> Bool {
+  every day in lactation.days {
+    is_fitted(day, lactation, series)
+      == (is_usable(day, lactation) and not finding.is_in_dip(day.date))
+  }
+}
+
 // Returns the days to fit her next curve to. They leave out her dips, and have her pen's drops
 // undone. After a sharp fall they're only her well days, whatever her last curve made of the rest.
 fn next_series(lactation: Lactation, finding: Finding, fell: Fall?, levels: Levels) -> Series {
+  proved require is_by_date(lactation.days)
+  claim is_series_of(result, lactation)
+  claim if fell is none { leaves_out_dips(result, lactation, finding) }
+
+  // After a sharp fall, she's fitted to no unwell day, and to every well one that's in no dip.
+  claim if fell is some(fall) {
+    every day in lactation.days {
+      if fall.unwell.has(day.date) {
+        not is_fitted(day, lactation, result)
+      } else if is_usable(day, lactation) and not finding.is_in_dip(day.date) {
+        is_fitted(day, lactation, result)
+      }
+    }
+  }
+
   series = series_of(lactation, day => {
     if finding.is_in_dip(day.date) { return none }
     if fell is some(fall) { return fall.correction(day, levels) }
@@ -164,9 +215,42 @@ fn next_series(lactation: Lactation, finding: Finding, fell: Fall?, levels: Leve
   series
 }
 
+// Whether each cow who has had no sharp fall is fitted to just her days outside these dips.
+spec fn follow(all: [Series], herd: [Lactation], findings: [Finding], fell: [Fall?]) -> Bool {
+  all.size == herd.size
+    and findings.size == herd.size
+    and fell.size == herd.size
+    and every at, lactation in herd {
+      if fell[at] is none { leaves_out_dips(all[at], lactation, findings[at]) }
+    }
+}
+
+spec fn are_series_of(all: [Series], herd: [Lactation]) -> Bool {
+  all.size == herd.size and every at, lactation in herd { is_series_of(all[at], lactation) }
+}
+
+fn pick_days(
+  edit all: List<Series>,
+  herd: [Lactation],
+  trial: Analysis,
+  fell: [Fall?],
+  skips_fallen: Bool,
+) {
+  proved require are_by_date(herd) and are_series_of(all, herd)
+  proved require trial.findings.size == herd.size and fell.size == herd.size
+  claim are_series_of(all, herd) and follow(all, herd, trial.findings, fell)
+
+  all.parallel_each((at, edit series) => {
+    if skips_fallen and fell[at] is not none { return }
+    series = next_series(herd[at], trial.findings[at], fell[at], trial.levels)
+  })
+}
+
 // Returns the days to fit each curve to, and each cow's sharp fall.
 fn trial_samples(herd: [Lactation], group_moves: GroupMoves) -> (List<Series>, List<Fall?>) {
   proved require are_by_date(herd)
+  claim are_series_of(result.0, herd)
+  claim last compare_all returned trial and follow(result.0, herd, trial.findings, result.1)
 
   var all = herd.map(lactation => series_of(lactation, _ => 1.0))
 
@@ -184,17 +268,23 @@ fn trial_samples(herd: [Lactation], group_moves: GroupMoves) -> (List<Series>, L
   }
 
   for round in 0..trial_rounds {
+    invariant are_series_of(all, herd) and fell.size == herd.size
+    invariant round == 0
+      or (last compare_all returned latest and follow(all, herd, latest.findings, fell))
+
     percentile: Percentile = if round == 0 { first_percentile } else { 50 }
     trial = compare_all(herd, curves.fit(all, percentile), no_falls, group_moves)
     if fall_rounds.has(round) { fell = find_falls(herd, trial, may_recover: true) }
-    all.parallel_each((at, edit series) => {
-      // A cow who fell has only well days left, so the first curve is too high for her.
-      if round == 0 and fell[at] is not none { return }
-      series = next_series(herd[at], trial.findings[at], fell[at], trial.levels)
-    })
+
+    // A cow who fell has only well days left, so the first curve is too high for her.
+    pick_days(edit all, herd, trial, fell, skips_fallen: round == 0)
   }
 
+  spec found = fell
   for at, edit each in fell {
+    invariant fell.size == found.size
+      and every cow in 0..fell.size { (fell[cow] is none) == (found[cow] is none) }
+
     if edit each is some(fall) { fall.narrow_to(all[at], herd[at]) }
   }
 
@@ -205,6 +295,13 @@ fn is_in_dip(sample: Sample, lactation: Lactation, finding: Finding) -> Bool {
   finding.is_in_dip(lactation.calving.date + sample.days_in_milk)
 }
 
+// Whether the lactation at this position had a dip on this date, under one of the fits so far.
+spec fn was_in_dip(at: Int, date: Int) -> Bool {
+  any compare_all returned round {
+    round.findings.get(at) is some(finding) and finding.is_in_dip(date)
+  }
+}
+
 // Refits until none of the samples is inside a dip of the curves that they give. A round that
 // doesn't end the loop removes a sample, so it does end.
 fn settle(
@@ -213,7 +310,7 @@ fn settle(
   fell: [Fall?],
   group_moves: GroupMoves,
 ) -> Analysis {
-  proved require are_by_date(herd)
+  proved require are_by_date(herd) and are_series_of(all, herd)
   claim result.is_of(herd)
 
   // The curves are fitted to just the samples that are left, and none of those is inside a dip.
@@ -222,7 +319,29 @@ fn settle(
     every sample in series.samples { not is_in_dip(sample, herd[at], result.findings[at]) }
   }
 
+  claim are_series_of(all, herd)
+  claim last curves.fit(given, percentile) returned fit
+    and percentile == 50
+    and identical(fit, result.fit)
+    and identical(given, all)
+
+  // A sample is only removed for being in a dip.
+  claim every at, series in old all {
+    every sample in series.samples {
+      has_day(all[at], sample.days_in_milk)
+        or was_in_dip(at, herd[at].calving.date + sample.days_in_milk)
+    }
+  }
+
   loop {
+    invariant are_series_of(all, herd)
+    invariant every at, series in old all {
+      every sample in series.samples {
+        has_day(all[at], sample.days_in_milk)
+          or was_in_dip(at, herd[at].calving.date + sample.days_in_milk)
+      }
+    }
+
     analysis = compare_all(herd, curves.fit(all), fell, group_moves)
     var is_settled = true
     for at, series in all {
@@ -232,8 +351,41 @@ fn settle(
     }
 
     if is_settled { return analysis }
+    spec before = all
     for at, edit series in all {
+      invariant all.size == before.size
+        and every later in at..all.size { identical(all[later], before[later]) }
+      invariant every done in 0..at {
+        all[done].group == before[done].group
+          and identical(
+            all[done].samples,
+            before[done].samples.filter(
+              sample => not is_in_dip(sample, herd[done], analysis.findings[done])
+            ),
+          )
+      }
+
       series.samples.retain(sample => not is_in_dip(sample, herd[at], analysis.findings[at]))
+    }
+  }
+}
+
+// Whether every sample is a complete day of hers that's outside these dips.
+spec fn has_no_dip_day(all: [Series], herd: [Lactation], findings: [Finding]) -> Bool {
+  are_series_of(all, herd) and findings.size == herd.size and every at, series in all {
+    every sample in series.samples {
+      not findings[at].is_in_dip(herd[at].calving.date + sample.days_in_milk)
+    }
+  }
+}
+
+// Whether each cow who has had no sharp fall has every usable day that no fit has put in a dip.
+spec fn has_her_other_days(all: [Series], herd: [Lactation], fell: [Fall?]) -> Bool {
+  all.size == herd.size and fell.size == herd.size and every at, lactation in herd {
+    every day in lactation.days {
+      if fell[at] is none and is_usable(day, lactation) {
+        is_fitted(day, lactation, all[at]) or was_in_dip(at, day.date)
+      }
     }
   }
 }
@@ -241,6 +393,16 @@ fn settle(
 pub fn analyze(herd: [Lactation]) -> Analysis {
   proved require are_by_date(herd)
   claim result.is_of(herd)
+
+  // The curves are fitted to no day in a final dip, and only a dip or a sharp fall leaves a day
+  // out.
+  claim last curves.fit(all, percentile) returned fit
+    and identical(fit, result.fit)
+    and percentile == 50
+    and has_no_dip_day(all, herd, result.findings)
+  claim last curves.fit(all, _) returned _
+    and last trial_samples returned trials
+    and has_her_other_days(all, herd, trials.1)
 
   group_moves = GroupMoves.find(herd)
   var (all, fell) = trial_samples(herd, group_moves)

@@ -165,3 +165,23 @@ test "in a made-up dairy, the losses found are close to the true ones" {
   expect found_days * 100 >= ill_days * 95 and blamed_days * 200 <= well_days
   expect 0.85 < F64(own) / true_own < 1.1 and 0.85 < F64(pen) / true_pen < 1.1
 }
+
+// The claims let a day stay out of the fit if only an earlier round had it in a dip.
+test "in a made-up dairy, each curve is fitted to nearly all of her days outside its dips" {
+  set_time_limit(120s)
+  herd = read_dairy(Dairy { cows: 150, days: 200, seed: each(1, 2, 3) }).lactations
+  group_moves = GroupMoves.find(herd)
+  var (all, fell) = trial_samples(herd, group_moves)
+  analysis = settle(herd, edit all, fell, group_moves)
+  var outside = 0, fitted = 0
+  for at, finding in analysis.findings {
+    complete = herd[at].days.count(day => day.milk is not none)
+    expect finding.outcomes.size == if complete >= 5 { complete } else { 0 }
+    hers = finding.outcomes.count(day => not finding.is_in_dip(day.date))
+    expect all[at].samples.size * 10 >= hers * 8
+    outside += hers
+    fitted += all[at].samples.size
+  }
+
+  expect fitted * 100 >= outside * 99
+}

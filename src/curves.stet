@@ -152,6 +152,9 @@ fn group_shape(all: [Series], group: AgeGroup) -> (Shape, Source) {
 
 // Fits every curve. A cow's curve has `percentile` percent of her samples below it.
 pub fn fit(all: [Series], percentile: Percentile = 50) -> Fit {
+  claim result.curves.size == all.size
+  claim every at, series in all { (result.curves[at] is none) == series.samples.is_empty() }
+
   shapes = AgeGroup.all.map(group => group_shape(all, group))
   curves = all.map(series => scale(shapes[Int(series.group)].0, series.samples, percentile))
 
