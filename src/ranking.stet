@@ -1,9 +1,12 @@
 // Totals each cow's losses, and puts the cows in order of need.
 import time { DayNumber }
 import ./analysis { Analysis, Finding }
-import ./days { PenId }
+import ./days { PenId, is_by_date }
 import ./herd { Herd }
 import ./lactations { Lactation }
+import ./losses { Outcome }
+
+part proofs/ranking
 
 pub const recent_days = 7
 
@@ -33,7 +36,25 @@ pub data Entry {
 
 pub fn Entry.is_in_dip(self) -> Bool { @latest_loss > 0 }
 
+// A day's own loss only counts if it's in a dip.
+spec fn counted_loss(finding: Finding, day: Outcome) -> Int {
+  if finding.is_in_dip(day.date) { day.own_loss() } else { 0 }
+}
+
+spec fn shortfall(finding: Finding) -> Int {
+  finding.outcomes.sum(day => max(day.expected - day.milk, 0))
+}
+
 fn losses_since(finding: Finding, first_date: Int) -> Losses {
+  claim result.own == finding.outcomes.sum(day => if day.date >= first_date {
+    counted_loss(finding, day)
+  } else {
+    0
+  })
+
+  claim result.pen
+    == finding.outcomes.sum(day => if day.date >= first_date { day.pen_loss() } else { 0 })
+
   var losses = Losses {}
   for day in finding.outcomes {
     if day.date < first_date { continue }
@@ -45,6 +66,10 @@ fn losses_since(finding: Finding, first_date: Int) -> Losses {
 }
 
 pub fn is_in_milk(lactation: Lactation, today: DayNumber) -> Bool {
+  claim if is_by_date(lactation.days) {
+    result == (lactation.is_current and lactation.days.any(day => day.date > today - 14))
+  }
+
   lactation.is_current and lactation.days.last() is some(last) and today - last.date < in_milk_days
 }
 
@@ -58,8 +83,47 @@ fn latest_loss(finding: Finding, today: DayNumber) -> Int {
   }
 }
 
+// Whether an entry's figures are those of these days.
+spec fn Entry.adds_up(self, finding: Finding, today: Int) -> Bool {
+  days = finding.outcomes
+  @total.own == days.sum(day => counted_loss(finding, day))
+    and @total.pen == days.sum(day => day.pen_loss())
+    and @recent.own
+      == days.sum(day => if today - day.date < 7 { counted_loss(finding, day) } else { 0 })
+    and @recent.pen == days.sum(day => if today - day.date < 7 { day.pen_loss() } else { 0 })
+    and @latest_loss
+      == if days.last() is some(last) and today - last.date < 14 {
+        counted_loss(finding, last)
+      } else {
+        0
+      }
+}
+
+// Whether no milk is counted twice, and no dip is missing from her figures.
+spec fn Entry.is_fair(self, finding: Finding, today: Int) -> Bool {
+  @total.own + @total.pen <= shortfall(finding)
+    and 0 <= @recent.own <= @total.own
+    and 0 <= @recent.pen <= @total.pen
+    and (@total.own > 0) == (finding.dips.size > 0)
+    and @is_in_dip()
+      == (finding.outcomes.last() is some(last)
+        and today - last.date < 14
+        and finding.is_in_dip(last.date))
+}
+
+// Whether each lactation has a finding, with no day from before her calving.
+spec fn has_findings(herd: Herd, analysis: Analysis) -> Bool {
+  analysis.findings.size == herd.lactations.size and every at, finding in analysis.findings {
+    every day in finding.outcomes { day.date >= herd.lactations[at].calving.date }
+  }
+}
+
 fn entry_for(herd: Herd, analysis: Analysis, at: Size) -> Entry {
-  claim result.lactation == at
+  proved require has_findings(herd, analysis)
+  claim result.lactation == at and result.adds_up(analysis.findings[at], herd.today)
+  claim result.is_fair(analysis.findings[at], herd.today) by {
+    totals_are_fair(result, analysis.findings[at], herd.today)
+  }
 
   lactation = herd.lactations[at]
   finding = analysis.findings[at]
@@ -84,12 +148,26 @@ spec fn needs_more(a: Entry, b: Entry) -> Bool {
 // Returns the cows in milk, the most in need first. Ties stay in the herd's order, which is by
 // name.
 pub fn rank(herd: Herd, analysis: Analysis) -> List<Entry> {
+  proved require has_findings(herd, analysis)
   claim every later in 0..result.size {
     every earlier in 0..later { not needs_more(result[later], result[earlier]) }
   }
 
   claim every at, lactation in herd.lactations {
     result.count(entry => entry.lactation == at) == Int(is_in_milk(lactation, herd.today))
+  }
+
+  claim every later in 0..result.size {
+    every earlier in 0..later {
+      needs_more(result[earlier], result[later])
+        or result[earlier].lactation < result[later].lactation
+    }
+  }
+
+  claim every entry in result {
+    entry.lactation < analysis.findings.size
+      and entry.adds_up(analysis.findings[entry.lactation], herd.today)
+      and entry.is_fair(analysis.findings[entry.lactation], herd.today)
   }
 
   var entries = List<Entry>()

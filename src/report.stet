@@ -21,6 +21,8 @@ pub data Report {
 
 pub fn Report.new(take herd: Herd, unit: Unit) -> Report {
   proved require are_by_date(herd.lactations)
+  claim identical(result.herd, old herd) and result.analysis.is_of(result.herd.lactations)
+  claim result.entries == ranking.rank(result.herd, result.analysis)
 
   found = analysis.analyze(herd.lactations)
   entries = ranking.rank(herd, found)
