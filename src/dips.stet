@@ -1,5 +1,5 @@
 // Finds the stretches in which a cow fell below her own expectation.
-import ./losses { Outcome }
+import ./losses { Outcome, a_shared_drop_is_not_hers, is_shared_drop }
 
 part proofs/dips
 
@@ -112,4 +112,24 @@ pub fn find(outcomes: [Outcome]) -> List<Dip> {
   }
 
   dips
+}
+
+pub spec fn are_shared_drops(before: [Outcome], after: [Outcome]) -> Bool {
+  after.size == before.size and every at, day in before { is_shared_drop(day, after[at]) }
+}
+
+// With her curve held fixed, a drop that she shares with her pen puts no new day in a dip.
+pub proof fn a_shared_drop_makes_no_dip(before: [Outcome], after: [Outcome]) {
+  require are_shared_drops(before, after)
+  claim every at in 0..before.size {
+    if is_dip_day(after, at) { is_dip_day(before, at) }
+  }
+
+  prove every from in 0..before.size {
+    every to in from + 1..before.size + 1 {
+      if is_deep_run(after, from, to) { is_deep_run(before, from, to) }
+    }
+  } by {
+    a_run_only_shrinks(before, after, from, to)
+  }
 }

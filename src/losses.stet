@@ -53,14 +53,50 @@ pub fn Outcome.is_low(self) -> Bool {
   @own_loss() * 100 >= @expected * low_percent
 }
 
-// `after` is the day as it would be if her pen fell further, and she fell no further than it did.
+// Whether `after` is the same day with her pen's level no higher, and her milk down by no more than
+// her pen's, either as a part of her curve or as a part of what each gave before.
+pub spec fn is_shared_drop(before: Outcome, after: Outcome) -> Bool {
+  after.date == before.date
+    and after.expected == before.expected
+    and after.pen_level <= before.pen_level
+    and ((before.milk - after.milk) * full_level
+        <= before.expected * (before.pen_level - after.pen_level)
+      or after.milk * before.pen_level >= before.milk * after.pen_level)
+}
+
 pub proof fn a_shared_drop_is_not_hers(before: Outcome, after: Outcome) {
-  require after.expected == before.expected and after.pen_level <= before.pen_level
-  require (before.milk - after.milk) * full_level
-    <= before.expected * (before.pen_level - after.pen_level)
+  require is_shared_drop(before, after)
 
   claim after.own_loss() <= before.own_loss()
   claim if after.is_low() { before.is_low() }
+
+  if after.milk * before.pen_level >= before.milk * after.pen_level {
+    scaling_keeps_bound(
+      before.expected,
+      before.milk,
+      before.own_loss(),
+      before.pen_level,
+      after.milk,
+      after.pen_level,
+    )
+  }
+}
+
+proof fn scaling_keeps_bound(
+  curve: Int,
+  milk: Int,
+  loss: Int,
+  level: Int,
+  new_milk: Int,
+  new_level: Int,
+) {
+  require 0 < new_level <= level and loss >= 0 and new_milk * level >= milk * new_level
+  require curve * level <= (milk + loss) * 10_000
+  claim curve * new_level <= (new_milk + loss) * 10_000
+
+  prove curve * level * new_level <= (milk + loss) * 10_000 * new_level
+  prove loss * new_level <= loss * level
+  prove (curve * new_level) * level <= ((new_milk + loss) * 10_000) * level
 }
 
 test "a loss is divided between the pen and the cow" {

@@ -2,9 +2,10 @@
 import time { DayNumber }
 import ./analysis { Analysis, Finding }
 import ./days { PenId, is_by_date }
+import ./dips { a_shared_drop_makes_no_dip, are_shared_drops }
 import ./herd { Herd }
 import ./lactations { Lactation }
-import ./losses { Outcome }
+import ./losses { Outcome, a_shared_drop_is_not_hers }
 
 part proofs/ranking
 
@@ -182,6 +183,78 @@ pub fn rank(herd: Herd, analysis: Analysis) -> List<Entry> {
 
   entries.sort_by(entry => (-entry.latest_loss, -entry.recent.own, -entry.total.own))
   entries
+}
+
+// Whether `a` is above `b` on a list.
+spec fn is_above(list: [Entry], a: Int, b: Int) -> Bool {
+  any later in 0..list.size {
+    any earlier in 0..later { list[earlier].lactation == a and list[later].lactation == b }
+  }
+}
+
+spec fn is_no_worse(now: Entry, was: Entry) -> Bool {
+  now.latest_loss <= was.latest_loss
+    and now.recent.own <= was.recent.own
+    and now.total.own <= was.total.own
+}
+
+// With the curves held fixed, a cow who fell no further than her pen only passes a cow whose own
+// loss shrank, and never one whose days are as they were.
+pub proof fn a_shared_drop_passes_only_a_smaller_loss(
+  herd: Herd,
+  before: Analysis,
+  dropped: Herd,
+  after: Analysis,
+  her: Size,
+  other: Size,
+) {
+  require has_findings(herd, before)
+    and has_findings(dropped, after)
+    and dropped.today == herd.today
+  require max(her, other) < min(before.findings.size, after.findings.size)
+  require are_shared_drops(before.findings[her].outcomes, after.findings[her].outcomes)
+
+  // None of the figures that she's ordered by grows.
+  claim if rank(herd, before) returns was and rank(dropped, after) returns now {
+    every a in was {
+      every b in now {
+        if a.lactation == her and b.lactation == her { is_no_worse(b, a) }
+      }
+    }
+  }
+
+  claim if rank(herd, before) returns was
+      and rank(dropped, after) returns now
+      and is_above(was, other, her)
+      and is_above(now, her, other) {
+    after.findings[other].outcomes != before.findings[other].outcomes and any earlier in was {
+      any later in now {
+        earlier.lactation == other and later.lactation == other and needs_more(earlier, later)
+      }
+    }
+  }
+
+  if rank(herd, before) returns was and rank(dropped, after) returns now {
+    prove every a in was {
+      every b in now {
+        if a.lactation == her and b.lactation == her { is_no_worse(b, a) }
+      }
+    } by {
+      no_figure_grows(a, before.findings[her], b, after.findings[her], herd.today)
+    }
+
+    prove every a in was {
+      every b in now {
+        if a.lactation == other
+            and b.lactation == other
+            and after.findings[other].outcomes == before.findings[other].outcomes {
+          not needs_more(a, b)
+        }
+      }
+    } by {
+      no_figure_grows(b, after.findings[other], a, before.findings[other], herd.today)
+    }
+  }
 }
 
 // A cow is shown as unread, and not as well, after this many days with no complete day.

@@ -1,4 +1,4 @@
-// Why the totals are fair.
+// Why the totals are fair, and why a shared drop adds to none of her figures.
 part of ranking
 
 proof fn totals_are_fair(entry: Entry, finding: Finding, today: Int) {
@@ -16,5 +16,18 @@ proof fn totals_are_fair(entry: Entry, finding: Finding, today: Int) {
 
   prove if finding.dips.size > 0 {
     counted_loss(finding, finding.outcomes[finding.dips[0].from]) > 0
+  }
+}
+
+proof fn no_figure_grows(was: Entry, before: Finding, now: Entry, after: Finding, today: Int) {
+  require was.adds_up(before, today) and now.adds_up(after, today)
+  require are_shared_drops(before.outcomes, after.outcomes)
+  claim is_no_worse(now, was)
+
+  a_shared_drop_makes_no_dip(before.outcomes, after.outcomes)
+  prove every at, day in before.outcomes {
+    counted_loss(after, after.outcomes[at]) <= counted_loss(before, day)
+  } by {
+    a_shared_drop_is_not_hers(day, after.outcomes[at])
   }
 }
