@@ -1,5 +1,8 @@
+import random
 import ./herd { Herd }
-import ./herds { cut_milk, cut_pen, read_dairy, steady_herd, today }
+import ./herds { cut_milk, cut_pen, read_dairy, steady_herd, today, uneven_herd }
+import ./pens { full_share }
+import ./ranking { Entry, rank }
 import ./sample { Dairy }
 
 // Returns the cow, the first date and the last date of every dip.
@@ -184,4 +187,97 @@ test "in a made-up dairy, each curve is fitted to nearly all of her days outside
   }
 
   expect fitted * 100 >= outside * 99
+}
+
+data Drop { pen: Size, from: Int, to: Int, percent: Int }
+
+// It's 10% to 30% for 2 to 10 days, and half of the time it's still going on.
+fn some_drop(herd: Herd, pen_name: Str, seed: Int) -> Drop {
+  pen = herd.pens.find(pen_name) else panic("it's one of the pens")
+  var rng = random.stream(seed, 2)
+  to = herd.today - rng.below(2) * rng.below(20)
+  Drop { pen, from: to - rng.between(1, 9), to, percent: rng.between(70, 90) }
+}
+
+fn with_drop(take herd: Herd, drop: Drop) -> Herd {
+  cut_pen(edit herd, drop.pen, drop.from, drop.to, drop.percent)
+  herd
+}
+
+fn figures(entry: Entry) -> (Int, Int, Int) {
+  (entry.latest_loss, entry.recent.own, entry.total.own)
+}
+
+fn rank_under(fit: Fit, herd: Herd) -> List<Entry> {
+  no_falls = List<Fall?>.filled(herd.lactations.size, none)
+  rank(herd, compare_all(herd.lactations, fit, no_falls, GroupMoves.find(herd.lactations)))
+}
+
+// Unlike the proof of this rule, it works out the pen's level from the cows' milk.
+test "under the same curves, a pen's drop only takes her past a pen mate whose loss shrank" (
+  seed: u8,
+) {
+  set_time_limit(120s)
+  herd = uneven_herd(spread: 0.001, noise: each(0.0, 0.03), seed: seed)
+  drop = some_drop(herd, "B", seed)
+
+  // The pen is first taken down to its curves, since a drop is only measured from there.
+  shallow = with_drop(herd, Drop { ..drop, percent: 80 })
+  deep = with_drop(shallow, drop)
+  fit = analyze(each(herd, deep).lactations).fit
+  (before, after) = (rank_under(fit, shallow), rank_under(fit, deep))
+  places = before.map(
+    was => after.find_where(now => now.lactation == was.lactation) else panic("she's listed")
+  )
+  for place, was in before {
+    now = after[places[place]]
+    if was.pen != drop.pen {
+      expect now == was
+      continue
+    }
+
+    expect now.latest_loss <= was.latest_loss
+      and now.recent.own <= was.recent.own
+      and now.total.own <= was.total.own
+    for above, other in before[..place] {
+      if places[above] > places[place] {
+        expect other.pen == drop.pen and figures(after[places[above]]) < figures(other)
+      }
+    }
+  }
+}
+
+// Expects the drop to move no curve by more than `limit`, as a part of itself. A day's own loss may
+// grow by twice that, for her curve and her pen's, and by as much as her pen stood above its
+// curves.
+fn expect_little_blame(herd: Herd, drop: Drop, limit: F64) {
+  before = analyze(herd.lactations)
+  after = analyze(with_drop(herd, drop).lactations)
+  for cow, finding in before.findings {
+    days = herd.lactations[cow].days.filter(day => day.milk is not none)
+    for at, was in finding.outcomes {
+      now = after.findings[cow].outcomes[at]
+      expect (F64(now.expected) / F64(was.expected) - 1.0).abs() <= limit
+
+      is_dropped = days[at].pen == drop.pen and drop.from <= was.date <= drop.to
+      share = before.levels.share(days[at].pen, was.date) else full_share
+      headroom = if is_dropped { max(share / full_share - 1.0, 0.0) } else { 0.0 }
+      expect F64(now.own_loss() - was.own_loss()) / F64(was.expected) <= 2.0 * limit + headroom
+    }
+  }
+}
+
+test "a pen's drop barely moves the curves of cows who decline at different rates" (seed: u8) {
+  set_time_limit(120s)
+  herd = uneven_herd(spread: 0.0003, noise: 0.02, seed: seed)
+  expect_little_blame(herd, some_drop(herd, "B", seed), limit: 0.01)
+}
+
+// A fresh cow's curve moves most, since the drop may be most of her days. Of the first 40 seeds,
+// these move one the furthest.
+test "in a made-up dairy, a pen's drop barely moves the curves" {
+  set_time_limit(120s)
+  seed = each(18, 23, 25)
+  herd = read_dairy(Dairy { cows: 150, days: 200, seed })
+  expect_little_blame(herd, some_drop(herd, "2", seed), limit: 0.015)
 }

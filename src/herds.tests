@@ -33,17 +33,46 @@ pub fn steady_herd(noise: F64 = 0.0, seed: Int = 1) -> Herd {
   Herd { today, pens: ["A", "B", "C"], lactations }
 }
 
+fn cut(edit day: Day, percent: Int) {
+  milk = day.milk else return
+  day.milk = if percent == 0 { none } else { milk * percent / 100 }
+}
+
 // Leaves a cow `percent` of her milk on the days `from..=to`. With 0, the readings are missed.
 pub fn cut_milk(edit herd: Herd, cow: Size, from: Int, to: Int, percent: Int) {
   for edit day in herd.lactations[cow].days {
-    if from <= day.date <= to and day.milk is some(milk) {
-      day.milk = if percent == 0 { none } else { milk * percent / 100 }
-    }
+    if from <= day.date <= to { cut(edit day, percent) }
   }
 }
 
 pub fn cut_pen(edit herd: Herd, pen: Size, from: Int, to: Int, percent: Int) {
-  for cow in pen..herd.lactations.size by 3 { cut_milk(edit herd, cow, from, to, percent) }
+  for edit lactation in herd.lactations {
+    for edit day in lactation.days {
+      if day.pen == pen and from <= day.date <= to { cut(edit day, percent) }
+    }
+  }
+}
+
+// A steady herd whose cows each decline at their own rate, so that they drift in and out of dips.
+// `spread` is how far the rates vary, as a part of a day's milk. Half of the cows also have a spell
+// of 7% to 40% down, which may or may not make a dip, and a few readings are missed.
+pub fn uneven_herd(spread: F64, noise: F64, seed: Int) -> Herd {
+  var herd = steady_herd(noise, seed), rng = random.stream(seed, 1)
+  for cow in 0..herd.lactations.size {
+    drift = spread * rng.normal()
+    for at, edit day in herd.lactations[cow].days {
+      milk = F64(day.milk else panic("none was missed")) * (drift * F64(at)).exp()
+      day.milk = milk.round().to_int() else panic("finite")
+      if rng.chance(0.02) { day.milk = none }
+    }
+
+    if rng.chance(0.5) {
+      to = today - rng.below(2) * rng.below(30)
+      cut_milk(edit herd, cow, to - rng.between(1, 12), to, rng.between(60, 93))
+    }
+  }
+
+  herd
 }
 
 pub fn read_dairy(dairy: Dairy) -> Herd {
