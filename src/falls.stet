@@ -8,6 +8,8 @@ import ./lactations { Lactation }
 import ./losses { Outcome, full_level, is_drop, low_percent }
 import ./pens { Levels, full_share, level_of }
 
+part proofs/falls
+
 // A sharp fall is `fall_days` complete days running on which she gave at most `fallen` of her milk,
 // after at least `min_well_days` outside dips.
 const min_well_days = 5
@@ -39,10 +41,32 @@ fn Ranked.median_above(self, floor: F64) -> F64 {
 }
 
 fn median(days: [CompleteDay], value: fn(CompleteDay) -> F64) -> F64 {
-  percentile_of(days.map(value), 50) else panic("there's at least one day")
+  claim days.any(day => identical(value(day), result))
+
+  days.map(value).sorted()[days.size / 2]
+}
+
+// Her milk as a part of what `peers` would give, if it kept just the share that her pen did.
+spec fn against_pen(day: Day, lactation: Lactation, peers: Curve, levels: Levels) -> F64 {
+  expected = peers.milk(max(day.date - lactation.calving.date, 0))
+  F64(day.milk else 0) * 10_000.0
+    / (F64(expected) * (levels.share(day.pen, day.date) else 10_000.0))
+}
+
+spec fn is_among(days: [CompleteDay], day: CompleteDay) -> Bool {
+  days.any(each => identical(each, day))
 }
 
 fn complete_days(lactation: Lactation, peers: Curve, levels: Levels) -> List<CompleteDay> {
+  claim every each in result {
+    lactation.days.any(
+      day => day.date == each.date
+        and day.milk == each.milk
+        and day.date >= lactation.calving.date
+        and identical(each.size, against_pen(day, lactation, peers, levels))
+    )
+  }
+
   lactation.days.filter_map(day => {
     milk = try day.milk
     expected = F64(peers.milk(lactation.days_in_milk(day.date)))
@@ -55,6 +79,8 @@ fn complete_days(lactation: Lactation, peers: Curve, levels: Levels) -> List<Com
 // Returns the days before `start` that are outside her dips under `curve`. The rest of `days` are
 // looked at too, since a day or two may only become a dip with them.
 fn outside_dips(days: [CompleteDay], start: Size, curve: F64) -> List<CompleteDay> {
+  claim start <= days.size and every day in result { is_among(days[..start], day) }
+
   found = dips.find(days.map(day => Outcome {
     date: day.date,
     milk: (day.size / curve * full_share).to_int_clamped(1, full_level),
@@ -72,6 +98,8 @@ fn outside_dips(days: [CompleteDay], start: Size, curve: F64) -> List<CompleteDa
 
 // Returns her well days before `start`. `guess` only serves to find the curve that they give her.
 fn well_before(days: [CompleteDay], start: Size, guess: F64) -> List<CompleteDay> {
+  claim start <= days.size and every day in result { is_among(days[..start], day) }
+
   outside_dips(days, start, median(outside_dips(days, start, guess), day => day.size))
 }
 
@@ -97,6 +125,9 @@ fn pen_kept(
   min(kept, day.share / best)
 }
 
+// Whether one size is less than a quarter under another.
+spec fn keeps_up(size: F64, other: F64) -> Bool { size > 0.0 and size > 0.75 * other }
+
 // Whether `run` is a sharp fall. It follows `earlier`, of which `well` are the days outside dips.
 fn is_sharp(
   run: [CompleteDay],
@@ -104,6 +135,11 @@ fn is_sharp(
   well: [CompleteDay],
   levels: Levels,
 ) -> Bool {
+  claim if result { well.size >= 5 }
+  claim if result {
+    every day in run { well.any(other => not keeps_up(day.size, other.size)) }
+  }
+
   if well.size < min_well_days { return false }
   curve = median(well, day => day.size)
   recent = well.last_items(min_well_days)
@@ -115,6 +151,7 @@ fn is_sharp(
 
     // Her size also shrinks when her pen's share rises, which is no fall of hers.
     rise = max(day.share / recent_share, 1.0)
+    proof a_rise_shrinks_nothing(day.size, rise, fallen * curve)
     day.size * rise <= fallen * curve and F64(day.milk) <= fallen * recent_milk * kept
   })
 }
@@ -125,6 +162,15 @@ fn is_unbroken(run: [CompleteDay]) -> Bool {
 
 // Returns where her first sharp fall starts, and her well days before it.
 fn first_fall(days: [CompleteDay], levels: Levels) -> (Size, List<CompleteDay>)? {
+  claim if result is some((start, well)) {
+    start + 3 <= days.size
+      and well.size >= 5
+      and every day in well { is_among(days[..start], day) }
+      and every day in days[start..start + 3] {
+        well.any(other => not keeps_up(day.size, other.size))
+      }
+  }
+
   if days.size < min_well_days + fall_days { return none }
   first_size = median(days[..min_well_days], day => day.size)
   var earlier = Ranked {}
@@ -184,8 +230,24 @@ pub data Fall { unwell: Set<DayNumber> }
 // `peers` is any curve with her age group's shape. Unless she `may_recover`, every day from her
 // fall on is taken as unwell.
 pub fn find(lactation: Lactation, peers: Curve, levels: Levels, may_recover: Bool) -> Fall? {
+  // However far her pen drops and for however long, she has no sharp fall while she keeps up with
+  // it.
+  claim if every day in lactation.days {
+    every other in lactation.days {
+      day.milk is none
+        or other.milk is none
+        or keeps_up(
+          against_pen(day, lactation, peers, levels),
+          against_pen(other, lactation, peers, levels),
+        )
+    }
+  } {
+    result is none
+  }
+
   days = complete_days(lactation, peers, levels)
   (start, before) = try first_fall(days, levels)
+  prove days.any(other => not keeps_up(days[start].size, other.size))
   var unwell = Set.of(days.map(day => day.date))
   for day in before { _ = unwell.swap_remove(day.date) }
   if may_recover {
