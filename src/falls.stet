@@ -160,54 +160,136 @@ fn is_unbroken(run: [CompleteDay]) -> Bool {
   every at in 1..run.size { run[at].date - run[at - 1].date <= max_days_apart }
 }
 
+// Returns her well days if the last of `days` end a sharp fall. `earlier` has the sizes of the days
+// before it, and `first_size` is what she began at.
+fn fall_at_end(
+  days: [CompleteDay],
+  earlier: Ranked,
+  first_size: F64,
+  levels: Levels,
+) -> List<CompleteDay>? {
+  claim if result is some(well) { is_fall(days, days.size - 3, well) }
+
+  start = days.size - fall_days
+  run = days[start..]
+
+  // Her earlier dips may be most of her days, so they're first looked for under a high curve. It's
+  // no higher than she began, since a level that she only rose to may be a spell of high readings.
+  middle = earlier.at(50)
+  high = max(middle, min(earlier.at(75), first_size))
+
+  // Her well days can't give a curve above this, which saves looking for them on most days.
+  highest = earlier.median_above(low * earlier.median_above(low * high))
+  if run.any(day => day.size > fallen * highest) or not is_unbroken(run) { return none }
+  for guess in [high, middle] {
+    well = well_before(days, start, guess)
+    if is_sharp(run, days[..start], well, levels) { return well }
+  }
+
+  none
+}
+
+// Whether `well` has five days from before `start`, and she's a quarter under one of them on each
+// of the three days from there.
+spec fn is_fall(days: [CompleteDay], start: Int, well: [CompleteDay]) -> Bool {
+  0 <= start <= days.size - 3
+    and well.size >= 5
+    and every day in well { is_among(days[..start], day) }
+    and every day in days[start..start + 3] {
+      well.any(other => not keeps_up(day.size, other.size))
+    }
+}
+
 // Returns where her first sharp fall starts, and her well days before it.
 fn first_fall(days: [CompleteDay], levels: Levels) -> (Size, List<CompleteDay>)? {
+  claim if result is some((start, well)) { is_fall(days, start, well) }
+
+  // Whether a fall starts on a day depends on no day after its third.
   claim if result is some((start, well)) {
-    start + 3 <= days.size
-      and well.size >= 5
-      and every day in well { is_among(days[..start], day) }
-      and every day in days[start..start + 3] {
-        well.any(other => not keeps_up(day.size, other.size))
-      }
+    identical(fall_ending(days[..start + 3], levels), some(well))
+  }
+
+  claim every end in 0..=days.size {
+    if fall_ending(days[..end], levels) is not none {
+      result is some((start, _)) and start + 3 <= end
+    }
   }
 
   if days.size < min_well_days + fall_days { return none }
   first_size = median(days[..min_well_days], day => day.size)
   var earlier = Ranked {}
-  for start in 1..=days.size - fall_days {
-    earlier.add(days[start - 1].size)
-    run = days[start..start + fall_days]
+  for at in 0..days.size - fall_days {
+    invariant identical(earlier.values, ranked_sizes(days[..at]))
+    invariant every end in 0..at + 4 { fall_ending(days[..end], levels) is none }
 
-    // Her earlier dips may be most of her days, so they're first looked for under a high curve.
-    // It's no higher than she began, since a level that she only rose to may be a spell of high
-    // readings.
-    middle = earlier.at(50)
-    high = max(middle, min(earlier.at(75), first_size))
-
-    // Her well days can't give a curve above this, which saves looking for them on most days.
-    highest = earlier.median_above(low * earlier.median_above(low * high))
-    if run.any(day => day.size > fallen * highest) or not is_unbroken(run) { continue }
-    for guess in [high, middle] {
-      well = well_before(days[..start + fall_days], start, guess)
-      if is_sharp(run, days[..start], well, levels) { return (start, well) }
+    earlier.add(days[at].size)
+    start = at + 1
+    if start < min_well_days { continue }
+    prove identical(earlier.values, ranked_sizes(days[..start + 3][..start]))
+    prove identical(days[..start + 3][..5], days[..5])
+    if fall_at_end(days[..start + fall_days], earlier, first_size, levels) is some(well) {
+      return (start, well)
     }
   }
 
   none
 }
 
+spec fn ranked_sizes(days: [CompleteDay]) -> [F64] {
+  require days.size <= Size.max_items()
+  claim result.size == days.size
+
+  last = days.last() else return []
+  sizes = ranked_sizes(days[..days.size - 1])
+  at = sizes.partition_point(other => other <= last.size)
+  sizes[..at] + [last.size] + sizes[at..]
+}
+
+spec fn fall_ending(days: [CompleteDay], levels: Levels) -> List<CompleteDay>? {
+  if not 8 <= days.size <= Size.max_items() { return none }
+  earlier = Ranked { values: ranked_sizes(days[..days.size - 3]) }
+  fall_at_end(days, earlier, median(days[..5], day => day.size), levels)
+}
+
+// With her peers' curve and her pen's levels held fixed, later days never undo or move a fall.
+pub proof fn a_fall_is_never_forgotten(days: [CompleteDay], so_far: Size, levels: Levels) {
+  require so_far <= days.size
+  claim if first_fall(days[..so_far], levels) returns some(fall)
+      and first_fall(days, levels) returns later {
+    identical(later, some(fall))
+  }
+
+  prove every end in 0..=so_far { identical(days[..so_far][..end], days[..end]) }
+}
+
 // Returns `stretch` without its low days, if those are most of it.
 fn well_part(stretch: [CompleteDay], curve: F64) -> List<CompleteDay> {
+  // Low days are never most of what's taken as well.
+  claim result.count(day => day.size > 0.92 * curve) * 2 >= result.size
+
   normal = stretch.filter(day => day.size > low * curve)
   if normal.size * 2 >= stretch.size { stretch } else { normal }
+}
+
+// Whether she's 8% or more under her median well day on every one of `days`.
+spec fn stays_low(well: [CompleteDay], days: [CompleteDay]) -> Bool {
+  well.size > 0 and every day in days { day.size / median(well, each => each.size) <= 0.92 }
 }
 
 // Returns her well days from a fall on. Each is judged by the median well day before it, so a later
 // dip is found just as the first was. A day waits until `margin` says that she's well or ill.
 fn well_after(before: [CompleteDay], days: [CompleteDay]) -> List<CompleteDay> {
+  claim if stays_low(before, days) { result.is_empty() }
+
   var sizes = Ranked { values: before.map(day => day.size).sorted() }
   var well = List<CompleteDay>(), first_waiting = 0, margin = 0.0
   for at, day in days {
+    invariant if stays_low(before, days) {
+      well.is_empty()
+        and margin == 0.0
+        and identical(sizes.at(50), median(before, each => each.size))
+    }
+
     curve = sizes.at(50)
     margin += day.size / curve - low
     if 0.0 < margin < recovery and at + 1 < days.size { continue }
@@ -243,6 +325,22 @@ pub fn find(lactation: Lactation, peers: Curve, levels: Levels, may_recover: Boo
     }
   } {
     result is none
+  }
+
+  // However long she stays low after a fall, her only well days are those from before it.
+  claim if complete_days(lactation, peers, levels) returns all
+      and first_fall(all, levels) returns found {
+    if found is some((from, well)) {
+      result is some(fall)
+        and every day in well { not fall.unwell.has(day.date) }
+        and if stays_low(well, all[from..]) {
+          every day in all {
+            fall.unwell.has(day.date) or well.any(each => each.date == day.date)
+          }
+        }
+    } else {
+      result is none
+    }
   }
 
   days = complete_days(lactation, peers, levels)
