@@ -1,3 +1,4 @@
+import random { Rng }
 import ./curves { Shape }
 import ./lactations { Calving }
 import ./pens { GroupMoves }
@@ -148,6 +149,117 @@ test "she has a sharp fall just when the rule says so" (yields: Yields) {
   }
 
   expect has_fall(complete.map(percent => (1, percent))) == is_fall
+}
+
+// A complete day for the model. `pen` is her pen's milk, as a percentage of its curves, and `own`
+// is hers as a percentage of what that leaves her.
+data ModelDay { date: Int, pen: Int, own: Int, milk: Int }
+
+// She starts with five normal days. The percentages are chosen so that rounding decides no case.
+fn model_days(edit rng: Rng, shape: Shape, first_date: Int) -> List<ModelDay> {
+  var days = List<ModelDay>(), date = first_date, pen = 100
+  for at in 0..rng.between(5, 20) {
+    if rng.chance(0.15) { pen = [130, 100, 85, 60][rng.below(4)] }
+    own = if at < 5 { 100 } else { [100, 100, 77, 71, 71, 40][rng.below(6)] }
+    t = F64(date + 1)
+    milk = F64(pen * own) * t.pow(shape.rise) * (-shape.decline * t).exp()
+    days.push(ModelDay { date, pen, own, milk: milk.round().to_int() else panic("finite") })
+    date += if rng.chance(0.75) { 1 } else { [2, 3, 7, 8][rng.below(4)] }
+  }
+
+  days
+}
+
+fn middle(values: [Int]) -> Int { values.sorted()[values.size / 2] }
+
+fn has_no_break(days: [ModelDay]) -> Bool {
+  every at in 1..days.size { days[at].date - days[at - 1].date <= 7 }
+}
+
+// Returns the days before the last three that are in no dip, if her curve is at `curve` percent.
+fn model_well(days: [ModelDay], curve: Int) -> List<ModelDay> {
+  var well = List<ModelDay>()
+  for at, day in days[..days.size - 3] {
+    var lost = 0
+    for other, each in days {
+      between = days[min(at, other)..max(at, other) + 1]
+      if has_no_break(between) and between.all(one => one.own * 100 <= curve * 92) {
+        lost += curve - each.own
+      }
+    }
+
+    if lost * 2 < curve { well.push(day) }
+  }
+
+  well
+}
+
+// Returns her well days if the last three days are a sharp fall from the curve nearest to `level`.
+fn model_fall(days: [ModelDay], level: Int) -> List<ModelDay>? {
+  well = model_well(days, middle(model_well(days, level).map(day => day.own)))
+  if well.size < 5 or not has_no_break(days.last_items(3)) { return none }
+  curve = middle(well.map(day => day.own))
+  recent = well.last_items(5)
+  (usual_milk, usual_pen) =
+    (middle(recent.map(day => day.milk)), middle(recent.map(day => day.pen)))
+  since = days[..days.size - 3].filter(day => day.date > recent[4].date).map(day => day.pen)
+  for day in days.last_items(3) {
+    // A rise in her pen isn't held against her, and she's allowed its deepest fall.
+    if day.own * day.pen * 4 > curve * min(day.pen, usual_pen) * 3 { return none }
+    pens = [usual_pen] + since + [day.pen]
+    for later in 0..pens.size {
+      if pens[..later + 1].any(pen => day.milk * pen * 4 > usual_milk * pens[later] * 3) {
+        return none
+      }
+    }
+  }
+
+  well
+}
+
+// Returns the dates that her first fall makes unwell.
+fn model_unwell(days: [ModelDay]) -> List<Int>? {
+  for end in 8..=days.size {
+    // Her earlier days can give two curves: one where she began, and one where most of them were.
+    usual = middle(days[..end - 3].map(day => day.own))
+    well = model_fall(days[..end], 100) else model_fall(days[..end], usual) else continue
+    return days.filter(day => not well.has(day)).map(day => day.date)
+  }
+
+  none
+}
+
+// A missed day is either blank or absent.
+fn model_cow(days: [ModelDay], has_blanks: Bool, milk: fn(ModelDay) -> Int) -> Lactation {
+  var lactation = cow([])
+  for date in days[0].date..=days[days.size - 1].date {
+    if days.first_where(day => day.date == date) is some(day) {
+      lactation.days.push(Day { date, pen: 0, milk: milk(day) })
+    } else if has_blanks {
+      lactation.days.push(Day { date, pen: 0, milk: none })
+    }
+  }
+
+  lactation
+}
+
+test "a sharp fall is as the rule says on a real curve, in a pen, and with missed days" (
+  seed: u32,
+) {
+  var rng = random.new(seed), falls = 0
+  shape = Shape { rise: 0.25, decline: 0.006 }
+  for _ in 0..200 {
+    // Her curve is rising steeply, near its peak, or declining.
+    days = model_days(edit rng, shape, first_date: [0, 30, 250][rng.below(3)])
+    her = model_cow(days, has_blanks: rng.chance(0.5), day => day.milk)
+    mates = List.filled(4, model_cow(days, has_blanks: true, day => day.pen * 10))
+    levels = Levels.find(mates, List<Curve?>.filled(4, flat), GroupMoves.find(mates))
+    found = find(her, Curve { shape, log_scale: 10.0 }, levels, may_recover: false)
+    expect found.map(fall => fall.unwell.map(date => Int(date)).sorted()) == model_unwell(days)
+    falls += Int(found is not none)
+  }
+
+  expect 20 <= falls <= 180
 }
 
 test "a pen has sunk if it stood 5% above her curve on her well days" {
