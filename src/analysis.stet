@@ -14,12 +14,13 @@ pub const min_days = 5
 // measured against her healthy ones.
 const first_percentile = 75
 
-// In these rounds, a day that looked like part of a dip can come back into the fit. Three
-// are usually enough, but a deep pen drop of several weeks takes more to work out of the shapes.
-const trial_rounds = 10
+// In the trial rounds, a day that looked like part of a dip can come back into the fit. They go on
+// while the shapes still move, since a drop of many weeks is slow to work out of a small herd's.
+const min_trials = 10
+const max_trials = 60
 
-// Sharp falls are looked for before the trials, and again in these rounds.
-const fall_rounds = [3, 7]
+// Sharp falls are looked for before the trials, and again in one round out of this many.
+const rounds_between_falls = 4
 
 // How one lactation compares with its curve. Both lists are empty if it has no curve.
 pub type Finding { pub readonly outcomes: List<Outcome> = [], pub readonly dips: List<Dip> = [] }
@@ -267,17 +268,20 @@ fn trial_samples(herd: [Lactation], group_moves: GroupMoves) -> (List<Series>, L
     }
   }
 
-  for round in 0..trial_rounds {
+  var last_groups = copy rough.fit.groups
+  for round in 0..max_trials {
     invariant are_series_of(all, herd) and fell.size == herd.size
     invariant round == 0
       or (last compare_all returned latest and follow(all, herd, latest.findings, fell))
 
     percentile: Percentile = if round == 0 { first_percentile } else { 50 }
     trial = compare_all(herd, curves.fit(all, percentile), no_falls, group_moves)
-    if fall_rounds.has(round) { fell = find_falls(herd, trial, may_recover: true) }
+    if (round + 1) % rounds_between_falls == 0 { fell = find_falls(herd, trial, may_recover: true) }
 
     // A cow who fell has only well days left, so the first curve is too high for her.
     pick_days(edit all, herd, trial, fell, skips_fallen: round == 0)
+    if round + 1 >= min_trials and trial.fit.keeps_shapes(last_groups) { break }
+    last_groups = trial.fit.groups
   }
 
   spec found = fell

@@ -281,3 +281,63 @@ test "in a made-up dairy, a pen's drop barely moves the curves" {
   herd = read_dairy(Dairy { cows: 150, days: 200, seed })
   expect_little_blame(herd, some_drop(herd, "2", seed), limit: 0.015)
 }
+
+fn miss_readings(edit herd: Herd, seed: Int) {
+  var rng = random.stream(seed, 3)
+  for edit lactation in herd.lactations {
+    for edit day in lactation.days {
+      if rng.chance(0.1) { day.milk = none }
+    }
+  }
+}
+
+// The cows in pen 1 are every third one, the ten who calved first, or all of them.
+type Layout = mixed | oldest | whole_herd
+
+// A healthy herd that misses a tenth of its days.
+fn patchy_herd(layout: Layout, seed: Int) -> Herd {
+  var herd = steady_herd(noise: 0.02, seed: seed)
+  miss_readings(edit herd, seed)
+  for cow, edit lactation in herd.lactations {
+    is_in_pen = match layout {
+      :mixed => cow % 3 == 1
+      :oldest => cow >= 20
+      :whole_herd => true
+    }
+
+    for edit day in lactation.days { day.pen = Int(is_in_pen) }
+  }
+
+  herd
+}
+
+// It's 10% to 70% deep, and starts once every layout's pen has enough cows to have a level.
+fn long_drop(max_days: Int, seed: Int) -> Drop {
+  var rng = random.stream(seed, 2)
+  days = rng.between(14, max_days)
+  to = max(today - rng.below(2) * rng.below(60), 890 + days)
+  Drop { pen: 1, from: to - days + 1, to, percent: rng.between(30, 90) }
+}
+
+fn has_any_fall(herd: Herd) -> Bool {
+  trial_samples(herd.lactations, GroupMoves.find(herd.lactations)).1.any(fall => fall is not none)
+}
+
+// Longer drops can break these two rules. NOTES.md has that as an open question.
+test "a pen's drop of up to six weeks is nobody's dip" (layout: Layout, seed: u8) {
+  set_time_limit(120s)
+  expect all_dips(with_drop(patchy_herd(layout, seed), long_drop(42, seed))).is_empty()
+}
+
+test "a pen's drop of up to three months is nobody's sharp fall" (layout: Layout, seed: u8) {
+  set_time_limit(120s)
+  expect not has_any_fall(with_drop(patchy_herd(layout, seed), long_drop(90, seed)))
+}
+
+test "the trials go on until a long drop has worked out of a small herd's shape" {
+  six_weeks = Drop { pen: 1, from: 959, to: today, percent: 57 }
+  expect all_dips(with_drop(patchy_herd(:whole_herd, seed: 8), six_weeks)).is_empty()
+
+  four_months = Drop { pen: 1, from: 877, to: today, percent: 33 }
+  expect not has_any_fall(with_drop(patchy_herd(:whole_herd, seed: 224), four_months))
+}

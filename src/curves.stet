@@ -47,6 +47,19 @@ fn Shape.is_plausible(self) -> Bool { 0.0 < @rise <= 0.6 and 0.0 < @decline <= 0
 
 pub fn Shape.peak_day(self) -> F64 { max(@rise / @decline - 1.0, 0.0) }
 
+// Whether every group's shape is within a thousandth of what it was, both near its peak and at its
+// end.
+pub fn Fit.keeps_shapes(self, earlier: [GroupFit]) -> Bool {
+  for at, group in @groups {
+    (some(now), some(was)) = (group.typical, earlier[at].typical) else continue
+    for day in [50, last_shaping_day] {
+      if (now.shape.log_height(day) - was.shape.log_height(day)).abs() > 0.001 { return false }
+    }
+  }
+
+  true
+}
+
 // The milk that a curve expects, in the same hundredths as a reading. The limit is far above what
 // a plausible shape can make of any reading, and keeps the arithmetic on losses within an Int.
 pub type Expected = Int where 1 <= it <= 100_000_000_000_000
