@@ -341,3 +341,24 @@ test "the trials go on until a long drop has worked out of a small herd's shape"
   four_months = Drop { pen: 1, from: 877, to: today, percent: 33 }
   expect not has_any_fall(with_drop(patchy_herd(:whole_herd, seed: 224), four_months))
 }
+
+test "a cow who stays ill is in her dip on each later report, through a pen drop and missed days" (
+  seed: u8,
+) {
+  set_time_limit(120s)
+  var herd = patchy_herd(:oldest, seed), rng = random.stream(seed, 2)
+  cow = 22
+  fell_on = herd.lactations[cow].calving.date + rng.between(15, 30)
+  cut_milk(edit herd, cow, fell_on, today, rng.between(40, 65))
+
+  // The drop may start before her fall, but doesn't end then, since that may leave it not sharp.
+  drop_from = fell_on + rng.between(-5, 120)
+  drop_to = max(drop_from, fell_on) + rng.between(2, 20)
+  cut_pen(edit herd, 1, drop_from, drop_to, rng.between(70, 90))
+  for as_of in [today, today - 50, today - 100, fell_on + 10] {
+    for edit lactation in herd.lactations { lactation.days.retain(day => day.date <= as_of) }
+    finding = analyze(herd.lactations).findings[cow]
+    expect finding.dips.size == 1
+    expect finding.outcomes.all(day => finding.is_in_dip(day.date) == (day.date >= fell_on))
+  }
+}

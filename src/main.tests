@@ -164,7 +164,7 @@ test "a herd with no cow in milk still gets a sheet" with scenarios {
 // `milk` has a day's milk for each day since she calved, and NA where it was missed.
 data Cow { name: Text, calved: Text, lactation: Int, pen: Text, milk: Text }
 
-fn expect_list(cows: [Cow], rows: Str) {
+fn expect_list(cows: [Cow], rows: Str, on_sheet: [Str] = []) {
   var records = "cow,date,pen,milk\n", calved = "cow,date,lactation\n"
   for cow in cows {
     calved += "{cow.name},{cow.calved},{cow.lactation}\n"
@@ -176,8 +176,9 @@ fn expect_list(cows: [Cow], rows: Str) {
 
   scenarios.run(main, autostart: false, files: [("m.csv", records), ("c.csv", calved)], () => {
     expect run_command("list m.csv c.csv") == CommandResult { stdout: header + rows }
-    expect run_command("sheet m.csv c.csv").stdout.count(">in a dip for")
-      == rows.count(",in a dip,")
+    picture = run_command("sheet m.csv c.csv").stdout
+    expect picture.count(">in a dip for") == rows.count(",in a dip,")
+    for text in on_sheet { expect picture.contains(text) }
   })
 }
 
@@ -268,5 +269,39 @@ test "coming back from a spell of high readings isn't a fall" with scenarios {
   expect_list(
     [Cow { name: "615", calved: "2026-10-21", lactation: 3, pen: "South", milk }],
     "1,615,South,3,40,no dip now,0,0.0,0.0,0.0,0.0,0.0\n",
+  )
+}
+
+// Her milk on the textbook curve, cut to a percentage on some of her days.
+fn textbook_milk(days: Size, percent: fn(Int) -> Int) -> Text {
+  List
+    .filled_by(days, day => {
+      t = F64(day + 1)
+      (0.2 * F64(percent(day)) * t.pow(0.2) * (-0.0035 * t).exp()).to_fixed(2)
+    })
+    .join(" ")
+}
+
+// The pen is 20% down on days 10, 11 and 38. Cow 1 is also at half on days 20, 21, 38 and 39.
+test "her own losses and her pen's are kept apart on the list and the sheet" with scenarios {
+  cows = List.filled_by(4, at => {
+    milk = textbook_milk(40, day => {
+      pen = if day is 10 | 11 | 38 { 80 } else { 100 }
+      if at == 0 and day is 20 | 21 | 38 | 39 { pen / 2 } else { pen }
+    })
+
+    Cow { name: "{at + 1}", calved: "2026-10-01", lactation: 2, pen: "North", milk }
+  })
+
+  mates = [2, 3, 4].map(cow => "{cow},{cow},North,2,39,no dip now,0,0.0,0.0,0.0,7.3,19.8\n")
+  expect_list(
+    cows,
+    "1,1,North,2,39,in a dip,2,18.2,32.7,67.0,7.3,19.8\n" + mates.join(""),
+    on_sheet: [
+      `class="own" x="12" y="187">33 kg in 7 days, 67 kg in all<`,
+      `class="pen" x="198" y="187">7 kg in 7 days, 20 kg in all<`,
+      `class="figure end own" x="922" y="24">33 kg<`,
+      `class="figure end pen" x="1152" y="24">29 kg<`,
+    ],
   )
 }
