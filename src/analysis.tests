@@ -362,3 +362,13 @@ test "a cow who stays ill is in her dip on each later report, through a pen drop
     expect finding.outcomes.all(day => finding.is_in_dip(day.date) == (day.date >= fell_on))
   }
 }
+
+test "a cow who has changed pens shares her new pen's drop, and not her old one's" {
+  var herd = steady_herd(noise: 0.02)
+  for edit day in herd.lactations[0].days[3..] { day.pen = 1 }
+  original = copy herd
+  cut_pen(edit herd, each(0, 1), 960, today, 70)
+  expect all_dips(herd).is_empty()
+  milks = [herd, original].map(each => analyze(each.lactations).fit.curves[0]?.milk(50) else 0)
+  expect (milks[0] - milks[1]).abs() * 100 < milks[1]
+}

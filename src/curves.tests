@@ -71,3 +71,9 @@ test "a calving centuries ago still has a curve" {
   ]).curves[0]
   expect curve?.milk(700_001) == 2981
 }
+
+test "days after the 365th don't shape a curve" {
+  var long = series(:first, young, 1500.0, to: 500)
+  for edit sample in long.samples[366..] { sample.log_milk -= 1.0 }
+  expect_follows(fit(List.filled(5, long)).curves[0], young, 1500.0)
+}

@@ -271,3 +271,8 @@ test "a pen has sunk if it stood 5% above her curve on her well days" {
     expect (fall.sunken_pens(her, flat, levels).get(0) else 1.0) == baseline
   }
 }
+
+test "between two dips, it takes three days on her curve to be well" {
+  expect unwell_days([(5, 100), (3, 60), (2, 100), (9, 60)]) == 14
+  expect unwell_days([(5, 100), (3, 60), (3, 100), (9, 60)]) == 12
+}

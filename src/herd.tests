@@ -89,3 +89,9 @@ test "every record is under its cow's latest calving, or else counted as unmatch
 
   expect (herd.unmatched?.count else 0) == unmatched
 }
+
+test "the cows are in order of name, compared as text, which settles ties on the list" {
+  names = ["9", "b", "10", "A"]
+  herd = build(names.map(name => calving(name, 5)), names.map(name => milking(name, 6)))
+  expect herd.lactations.map(each => each.cow) == ["10", "9", "A", "b"]
+}

@@ -65,3 +65,14 @@ test "a pen's share can be over full, and its earliest stands in for days that h
   expect levels.share_over(0, [0, 1, 2, 3]) == 14_000.0
   expect levels.share_over(0, [0]) == 15_000.0 and levels.share_over(1, [2]) == full_share
 }
+
+test "three cows who move together aren't a pen that moved" {
+  movers = List.filled(3, cow([(0, 1000), (1, 600)]))
+  expect level(movers + [cow([(1, 1000), (1, 600)])], 1, 1) is none
+}
+
+test "a moved cow's three normal days have to be in a row" {
+  herd = List.filled(4, cow([(0, 1000), (1, 950), (1, 950), (1, 920), (1, 950), (1, 700)]))
+    + List.filled(6, cow(List.filled(6, (0, 1000))))
+  expect level(herd, 1, 5) is none
+}

@@ -160,3 +160,10 @@ test "a poor start before a sharp fall isn't put down to her pen" {
   entry = ranked(herd)[0]
   expect entry.lactation == 0 and entry.is_in_dip() and entry.total.pen == 0
 }
+
+test "a cow shows as unread on her third day with no total" {
+  var herd = steady_herd()
+  cut_milk(edit herd, 0, today - 1, today, 0)
+  cut_milk(edit herd, 1, today - 2, today, 0)
+  expect [0, 1].map(cow => status_of(herd, cow)) == [:on_curve, :unread]
+}
