@@ -87,15 +87,10 @@ fn compare(lactation: Lactation, fitted: Curve?, levels: Levels, fall: Fall?) ->
   sunken = fall?.sunken_pens(lactation, curve, levels) else Map()
   var outcomes = List<Outcome>()
   for at, day in lactation.days {
-    invariant are_in_order(outcomes)
     invariant every outcome in outcomes {
       lactation.days[..at].any(each => each.date == outcome.date and each.milk == outcome.milk)
         and outcome.date >= lactation.calving.date
         and outcome.expected == curve.milk(outcome.date - lactation.calving.date)
-    }
-
-    invariant every each in lactation.days[..at] {
-      each.milk is none or outcomes.any(outcome => outcome.date == each.date)
     }
 
     milk = day.milk else continue
@@ -338,7 +333,6 @@ fn settle(
   }
 
   loop {
-    invariant are_series_of(all, herd)
     invariant every at, series in old all {
       every sample in series.samples {
         has_day(all[at], sample.days_in_milk)
@@ -355,20 +349,7 @@ fn settle(
     }
 
     if is_settled { return analysis }
-    spec before = all
     for at, edit series in all {
-      invariant all.size == before.size
-        and every later in at..all.size { identical(all[later], before[later]) }
-      invariant every done in 0..at {
-        all[done].group == before[done].group
-          and identical(
-            all[done].samples,
-            before[done].samples.filter(
-              sample => not is_in_dip(sample, herd[done], analysis.findings[done])
-            ),
-          )
-      }
-
       series.samples.retain(sample => not is_in_dip(sample, herd[at], analysis.findings[at]))
     }
   }

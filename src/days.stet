@@ -165,7 +165,6 @@ fn day_of(milkings: [Record], due_by_pen: [Milking]) -> Day {
   }
 
   proof complete_days_count_up(milkings, due_by_pen)
-  proof counting_up_is_complete(milkings, due_by_pen)
   Day { date: last.date, pen: last.pen, milk: day_total(milkings, due) }
 }
 

@@ -84,7 +84,6 @@ pub fn find(outcomes: [Outcome]) -> List<Dip> {
 
   var dips = List<Dip>(), from = 0
   while from < outcomes.size {
-    invariant not is_run(outcomes, from - 1, from + 1)
     invariant every dip in dips { dip.to <= from and is_deep_run(outcomes, dip.from, dip.to) }
     invariant every first in 0..from {
       every end in first + 1..outcomes.size + 1 {

@@ -258,8 +258,6 @@ pub proof fn a_fall_is_never_forgotten(days: [CompleteDay], so_far: Size, levels
       and first_fall(days, levels) returns later {
     identical(later, some(fall))
   }
-
-  prove every end in 0..=so_far { identical(days[..so_far][..end], days[..end]) }
 }
 
 // Returns `stretch` without its low days, if those are most of it.

@@ -110,12 +110,7 @@ fn count_unmatched(edit unmatched: Unmatched?, cow: Str, calvings: Calvings, rec
   claim (unmatched is none)
     == (old unmatched is none and every record in records { has_calved(calvings, record.date) })
 
-  for at, record in records {
-    invariant count_of(unmatched)
-      == count_of(old unmatched) + records[..at].count(each => not has_calved(calvings, each.date))
-    invariant (unmatched is none)
-      == (old unmatched is none and every each in records[..at] { has_calved(calvings, each.date) })
-
+  for record in records {
     if calvings.first() is some(first) and first.date <= record.date { continue }
     edit found = unmatched else {
       unmatched = Unmatched { count: 1, cow, line: record.line }

@@ -3,6 +3,8 @@ import time { DayNumber }
 import ./curves { Expected }
 import ./days { DayMilk }
 
+part proofs/losses
+
 // How much of its expected milk a pen gave on a day, in ten-thousandths. A good day counts as full.
 pub const full_level = 10_000
 pub type Level = Int where 1 <= it <= full_level
@@ -80,23 +82,6 @@ pub proof fn a_shared_drop_is_not_hers(before: Outcome, after: Outcome) {
       after.pen_level,
     )
   }
-}
-
-proof fn scaling_keeps_bound(
-  curve: Int,
-  milk: Int,
-  loss: Int,
-  level: Int,
-  new_milk: Int,
-  new_level: Int,
-) {
-  require 0 < new_level <= level and loss >= 0 and new_milk * level >= milk * new_level
-  require curve * level <= (milk + loss) * 10_000
-  claim curve * new_level <= (new_milk + loss) * 10_000
-
-  prove curve * level * new_level <= (milk + loss) * 10_000 * new_level
-  prove loss * new_level <= loss * level
-  prove (curve * new_level) * level <= ((new_milk + loss) * 10_000) * level
 }
 
 test "a loss is divided between the pen and the cow" {

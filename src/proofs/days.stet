@@ -14,18 +14,6 @@ spec fn counts_up(records: [Record], due_by_pen: [Milking]) -> Bool {
   }
 }
 
-proof fn counting_up_is_complete(records: [Record], due_by_pen: [Milking]) {
-  claim if records.size > 0 and is_one_day(records) and counts_up(records, due_by_pen) {
-    is_complete(records, records[0].date, due_by_pen)
-  }
-
-  if records.size > 0 and is_one_day(records) and counts_up(records, due_by_pen) {
-    prove every milking in 1..records.size + 1 { is_read(records, records[0].date, milking) } by {
-      prove records[milking - 1].milking == milking
-    }
-  }
-}
-
 proof fn has_no_gap(records: [Record], count: Int) {
   require is_one_day(records) and 0 <= count <= records.size
   require every record in records {
@@ -39,8 +27,6 @@ proof fn has_no_gap(records: [Record], count: Int) {
 
   if count == 0 { return }
   has_no_gap(records, count - 1)
-  prove count == 1 or records[count - 2].milking < records[count - 1].milking
-  prove is_read(records, records[count - 1].date, count)
 }
 
 proof fn complete_days_count_up(records: [Record], due_by_pen: [Milking]) {
@@ -54,9 +40,6 @@ proof fn complete_days_count_up(records: [Record], due_by_pen: [Milking]) {
       and is_one_day(records)
       and is_complete(records, records[0].date, due_by_pen) {
     has_no_gap(records, records.size)
-    prove every record in records { (due_by_pen.get(record.pen) else 1) <= records.size } by {
-      prove is_read(records, records[0].date, due_by_pen.get(record.pen) else 1)
-    }
   }
 }
 
@@ -76,7 +59,6 @@ proof fn runs_are_days(records: [Record]) {
   first = records[..end]
   rest = records[end..]
   prove runs == [first] + rest.chunks_by(record => record.date)
-  prove every record in first { record.date == records[0].date }
   prove end == records.size or records[end].date > records[0].date
   prove every record in rest { record.date > records[0].date }
   runs_are_days(rest)
@@ -84,13 +66,11 @@ proof fn runs_are_days(records: [Record]) {
   prove on_date(records, records[0].date) == first by {
     filter_join(first, rest, record => record.date == records[0].date)
     filter_all(first, record => record.date == records[0].date)
-    filter_none(rest, record => record.date == records[0].date)
   }
 
   prove every run in rest.chunks_by(record => record.date) {
     run[0].date > records[0].date and on_date(records, run[0].date) == on_date(rest, run[0].date)
   } by {
-    prove rest.has(run[0])
     filter_join(first, rest, record => record.date == run[0].date)
     filter_none(first, record => record.date == run[0].date)
   }
@@ -108,10 +88,6 @@ proof fn repeats_change_nothing(
     == is_complete(on_date(distinct, date), date, due_by_pen)
 
   day = on_date(distinct, date)
-  prove every record in day { given.has(record) and record.date == date }
-  prove every record in given {
-    if record.date == date { has_repeat_of(day, record) }
-  }
 
   prove every milking in 1..25 { is_read(given, date, milking) == is_read(day, date, milking) }
 }

@@ -1,3 +1,4 @@
+// Why a run that is cut short, or lessened by a pen's drop, is no deeper.
 part of dips
 
 proof fn a_part_is_no_deeper(outcomes: [Outcome], from: Int, to: Int) {

@@ -1,3 +1,4 @@
+// Why gathering the herd a cow at a time gives each record one lactation.
 part of herd
 
 // Adding a new cow's lactations to the herd places her days, and moves nobody else's.
