@@ -1,16 +1,27 @@
 # Notes
 
 ## Open questions
-These were decided without the owner.
+These were decided without the owner. In the first three, a rule below doesn't always hold.
 
+- **Should a pen drop of months be found as such?** Left as it is, since that needs another way to
+  find a pen's level. A cow who calves during the drop, or has spent three quarters of her days in
+  it, gets a curve at the dropped level. Her pen mates who don't can then show the drop as their own
+  dip, against rule 4. In made-up herds of 30 that starts at about 8 weeks if the whole herd drops,
+  and at 3 months if one pen does. From about 4 months it's now and then a sharp fall, against rule 8.
+- **How exactly must rule 4 hold for a short drop?** Taken as exactly under the same curves, and from
+  where her pen stood at or under them. Two things can still tip a borderline dip, and so move her
+  up. The curves are refitted, which moves them by up to about 1%, or by several in a small herd whose
+  cows decline at very different rates. And if her pen was above its curves, that part of its drop
+  isn't allowed for, since allowing for it would count more than she fell short by, against rule 5.
+  A drop moved under 1 pen mate in 200 up like this in the sample dairy, and 3 in 100 in such herds.
+- **Is a fall sharp if it comes just as her pen recovers?** Taken as only if her own milk drops by a
+  quarter, since a pen also seems to recover when new cows join it. So a cow who goes from her pen's
+  80% to her own 62% has no sharp fall, and her dip goes once her curve sinks, despite rule 7.
 - **What is her usual level, if she began low and then rose?** Taken as the level of most of her days
   before the fall. So a rise that covers under half of them is a spell of high readings, and coming
   down from one that covers more is a fall. The records can't tell either from a poor start.
 - **Can a pen of fewer than 4 cows share a drop?** Taken as no, since it has no level. If all of its
   cows drop together, each has a sharp fall.
-- **Should a very long pen drop be found as such?** Left as it was, since cows with no sharp fall are
-  to be judged as before. Once a drop covers three quarters of a cow's days her curve sinks to it.
-  If most of her pen mates' have sunk and hers hasn't yet, it shows as her dip, against rule 4.
 
 ## Rules that must always hold
 1. A missed meter reading is never treated as zero milk.
@@ -49,7 +60,8 @@ These were decided without the owner.
   of her old pen (and at least 4 cows) moved there with her.
 - A missed day adds no loss, and doesn't end a dip unless the next reading is over 7 days later.
 - A missed day doesn't break the 3 days of a sharp fall either, within the same 7 days.
-- A rise in her pen never helps to make a sharp fall: her own milk has to be a quarter down.
+- A rise in her pen never helps to make a sharp fall: her own milk has to be a quarter down. It's
+  also allowed her pen's deepest fall since her last well day, even if the pen has recovered.
 - After a sharp fall, a stretch between dips counts as well days only once it has beaten the 8% line
   by a fifth of a day's milk, which is 3 days on her curve. Low days never count if they're most of it.
 - After a sharp fall, her pen is measured from where it stood on her well days, if that was 5% or

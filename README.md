@@ -58,21 +58,39 @@ cow who was low almost from calving, or who slid slowly, may be taken for a smal
 
 ## What's proved and what's tested
 
-Proved, for every input:
-- A day has a total only if every milking that was due has a reading, and the total is their sum.
-  Only a day with a total is compared with her curve. Working out how many were due is only tested.
-- Each of a cow's days goes to her latest calving on or before it, and to no other. Sorting the
-  rows by cow and day, and finding those with no calving, is only tested.
-- The final curves are fitted to no day that's inside one of her final dips. This holds because the
-  program checks it on every run, and refits until it's so. Telling which dates a dip covers,
-  and that her other days are used, are only tested.
-- With her curve held fixed, falling no further than her pen never adds to a day's own loss, and
-  never makes the day low. Finding the pen's level, and the effect on her place, are only tested.
-- A day's own loss and pen loss together are never more than she fell short by. Every day in a dip
-  is low, and no day is in two dips. That every dip is found, and the totals, are only tested.
-- Every cow in milk is on the list once, in the order above, and pen losses play no part in it.
-  Who counts as in milk, and the three figures that she's ordered by, are only tested.
+Each proof holds for every input, and is followed here by where it stops.
 
-Also only tested: finding a sharp fall, that her dip then lasts, that a pen's drop isn't taken for
-one, reading the files, the quality of the fit, the warnings and the drawing. The tests use made-up
-herds whose true losses are known. It hasn't been tried on a real dairy's records.
+- **Missed readings.** A day has a total just if every milking that was due has a reading, and the
+  total counts each milking once. What's due is the busiest of that day's pens' milkings, from
+  `--milkings` or else the highest in the records. A cow with a curve is compared with it on just
+  her days that have a total, and no other day is fitted. Reading the files and options, including
+  that a blank, `NA` or `0` is a missed reading, is only tested.
+- **Calvings.** Each record's day is in exactly one lactation, that of her latest calving on or
+  before it. The records with no calving are counted exactly, and refuse the run unless they're to
+  be skipped. Which one the message names is only tested.
+- **Dips.** A complete day is in a dip just if it's one of a run of low days that cost half a day's
+  milk. Every such run is found whole, and no day is in two dips.
+- **Fitting.** The final curves are fitted to no day inside a final dip. That holds because the
+  program checks it on every run, and refits until it's so. Unless she has had a sharp fall or has
+  under 5 complete days, a complete day is left out only if some round had it in a dip. That few
+  such days stay out, the milk that's fitted for a day, and the fit itself, are only tested.
+- **Totals.** Her own loss is the sum over her days in dips, and her pen loss the sum over its
+  drops, for the last 7 days and since calving. Together they're never more than she fell short by,
+  and a cow with a dip always has a loss. Printing and drawing them are only tested.
+- **The order.** Every cow in milk is ranked once, by the three figures above, each as it's defined
+  there. Pen losses play no part. `--top`, `--pen`, her status and that ties go by name are only tested.
+- **A pen's drop,** with the curves held fixed. If she falls no further than her pen's level does,
+  she has no new day in a dip and none of her three figures grows. She then only passes a cow whose
+  own loss shrank, and never one whose days are as they were. Finding the pen's level is only
+  tested. So is refitting, which moves the curves a little and **can** take her past other cows.
+- **A sharp fall,** with her group's shape and her pen's levels held fixed. She has none if, allowing
+  for her pen, no day of hers is a quarter under another, however deep or long its drop. Later days
+  never undo or move a fall that was found. While she stays 8% under her median well day, no day
+  since the fall is taken as well, however many there are, and a day that's taken as unwell is left
+  out when her days are picked. That a fall is found at all, and that her dip lasts as the shapes
+  and levels are refitted, are only tested.
+
+Sharp falls are tested against a plain model, on a real curve, in a pen and with missed days. A pen's
+drop is tested to make no dip for up to six weeks, and no sharp fall for up to three months. Longer
+ones can do both, as the open questions in NOTES.md say. The warnings are only tested too. The tests
+use made-up herds whose true losses are known, and it hasn't been tried on a real dairy's records.

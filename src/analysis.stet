@@ -379,8 +379,7 @@ pub fn analyze(herd: [Lactation]) -> Analysis {
   proved require are_by_date(herd)
   claim result.is_of(herd)
 
-  // The curves are fitted to no day in a final dip, and only a dip or a sharp fall leaves a day
-  // out.
+  // No day in a final dip is fitted, and only a dip or a sharp fall keeps a usable day out.
   claim last curves.fit(all, percentile) returned fit
     and identical(fit, result.fit)
     and percentile == 50

@@ -235,6 +235,7 @@ fn first_fall(days: [CompleteDay], levels: Levels) -> (Size, List<CompleteDay>)?
   none
 }
 
+// What a Ranked holds once it has been given these days' sizes.
 spec fn ranked_sizes(days: [CompleteDay]) -> [F64] {
   require days.size <= Size.max_items()
   claim result.size == days.size
@@ -245,6 +246,7 @@ spec fn ranked_sizes(days: [CompleteDay]) -> [F64] {
   sizes[..at] + [last.size] + sizes[at..]
 }
 
+// What `first_fall` makes of the last three of these days, going by these days alone.
 spec fn fall_ending(days: [CompleteDay], levels: Levels) -> List<CompleteDay>? {
   if not 8 <= days.size <= Size.max_items() { return none }
   earlier = Ranked { values: ranked_sizes(days[..days.size - 3]) }
@@ -310,8 +312,7 @@ pub data Fall { unwell: Set<DayNumber> }
 // `peers` is any curve with her age group's shape. Unless she `may_recover`, every day from her
 // fall on is taken as unwell.
 pub fn find(lactation: Lactation, peers: Curve, levels: Levels, may_recover: Bool) -> Fall? {
-  // However far her pen drops and for however long, she has no sharp fall while she keeps up with
-  // it.
+  // She has no sharp fall while she keeps up with her pen, however deep or long its drop.
   claim if every day in lactation.days {
     every other in lactation.days {
       day.milk is none

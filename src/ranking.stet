@@ -158,6 +158,7 @@ pub fn rank(herd: Herd, analysis: Analysis) -> List<Entry> {
     result.count(entry => entry.lactation == at) == Int(is_in_milk(lactation, herd.today))
   }
 
+  // Only a greater need takes a cow out of the herd's order.
   claim every later in 0..result.size {
     every earlier in 0..later {
       needs_more(result[earlier], result[later])
