@@ -372,3 +372,20 @@ test "a cow who has changed pens shares her new pen's drop, and not her old one'
   milks = [herd, original].map(each => analyze(each.lactations).fit.curves[0]?.milk(50) else 0)
   expect (milks[0] - milks[1]).abs() * 100 < milks[1]
 }
+
+// They arrive two days apart. Every other one milks normally there for four days before she falls.
+test "hospital cows aren't excused by those who were moved there before they fell" {
+  var herd = steady_herd(), ill = List<(Int, Int, Int)>()
+  for cow in 10..20 {
+    moved = 930 + 2 * cow
+    fell = moved + 4 * (cow % 2)
+    for edit day in herd.lactations[cow].days {
+      if day.date >= moved { day.pen = 3 }
+    }
+
+    cut_milk(edit herd, cow, fell, today, 60)
+    ill.push((cow, fell, today))
+  }
+
+  expect all_dips(herd) == ill
+}
