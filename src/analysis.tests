@@ -1,6 +1,8 @@
 import random
 import ./herd { Herd }
-import ./herds { cut_milk, cut_pen, read_dairy, steady_herd, today, uneven_herd }
+import ./herds {
+  cut_milk, cut_pen, large_herd, move_cow, read_dairy, steady_herd, today, uneven_herd,
+}
 import ./pens { full_share }
 import ./ranking { Entry, rank }
 import ./sample { Dairy }
@@ -379,13 +381,42 @@ test "hospital cows aren't excused by those who were moved there before they fel
   for cow in 10..20 {
     moved = 930 + 2 * cow
     fell = moved + 4 * (cow % 2)
-    for edit day in herd.lactations[cow].days {
-      if day.date >= moved { day.pen = 3 }
-    }
-
+    move_cow(edit herd, cow, moved, today, 3)
     cut_milk(edit herd, cow, fell, today, 60)
     ill.push((cow, fell, today))
   }
 
   expect all_dips(herd) == ill
+}
+
+// Each of these cows is ill once. A quarter are moved some days before they fall, and half stay on
+// for some days after they recover.
+test "however cows come and go in a hospital pen, each one's illness is her own dip" (seed: u8) {
+  set_time_limit(120s)
+  var herd = large_herd(noise: 0.01, seed: seed), rng = random.stream(seed, 2)
+  var ill = List<(Int, Int, Int)>()
+  for cow in 0..90 by 2 {
+    from = rng.between(max(herd.lactations[cow].calving.date + 20, 900), today - 3)
+    to = min(from + rng.between(10, 30), today)
+    early = if rng.chance(0.25) { rng.between(1, 6) } else { 0 }
+    late = if rng.chance(0.5) { rng.between(1, 6) } else { 0 }
+    move_cow(edit herd, cow, from - early, to + late, 1)
+    cut_milk(edit herd, cow, from, to, rng.between(40, 70))
+    ill.push((cow, from, to))
+  }
+
+  expect all_dips(herd) == ill
+}
+
+// No old pen goes there together, and it has been down for nearly all of its days.
+test "a new pen whose cows milked normally there, and then fell together, has dropped" (seed: u8) {
+  set_time_limit(120s)
+  var herd = large_herd(noise: 0.01, seed: seed)
+  drop = long_drop(42, seed)
+  for cow in 20..30 { move_cow(edit herd, cow, drop.from - 3, today, 1) }
+  for finding in analyze(with_drop(herd, drop).lactations).findings[20..30] {
+    for day in finding.outcomes {
+      if drop.from <= day.date <= drop.to { expect day.pen_loss() > 0 and not day.is_low() }
+    }
+  }
 }

@@ -87,3 +87,21 @@ pub fn read_dairy(dairy: Dairy) -> Herd {
 
   builder.finish(Schedule {})
 }
+
+// Ninety healthy cows in pen 0, three to a calving day.
+pub fn large_herd(noise: F64, seed: Int) -> Herd {
+  var herd = steady_herd()
+  herd.lactations = [0, 1, 2].flat_map(third => steady_herd(noise, seed * 3 + third).lactations)
+  for cow, edit lactation in herd.lactations {
+    lactation.cow = "c{cow.zero_pad(2)}"
+    for edit day in lactation.days { day.pen = 0 }
+  }
+
+  herd
+}
+
+pub fn move_cow(edit herd: Herd, cow: Size, from: Int, to: Int, pen: Size) {
+  for edit day in herd.lactations[cow].days {
+    if from <= day.date <= to { day.pen = pen }
+  }
+}
