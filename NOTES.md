@@ -44,6 +44,8 @@ These were decided without the owner. In the first three, a rule below doesn't a
 - A cow has no shape of her own, so one who dries off much faster than her peers shows as a long dip.
 - A hospital pen isn't a pen that dropped, since a moved cow doesn't count toward her new pen's level
   until she has milked normally there.
+- A pen has no level at all if, on three days in four, a third of its cows were moved there, haven't
+  yet milked normally, and are 15% down. It's taken for a hospital, so every loss in it is her own.
 - A row that repeats another counts once. Two rows that differ about one milking or calving are refused.
 - A reading over 500, or a milking over 24, is refused as an error.
 - A calving after the report's day is ignored. The day of a calving is day 0 of the new lactation.

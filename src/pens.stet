@@ -12,6 +12,10 @@ const min_cows = 4
 // Otherwise the cows in a hospital pen would excuse one another.
 const settling_days = 3
 
+// A new cow is taken to be ill at this share or less. That's well past low, which a healthy cow
+// often is for a day.
+const ill_share = 8500.0
+
 data Move { date: DayNumber, from: PenId, to: PenId }
 
 // The moves that most of a pen made together. Those cows are still the same pen.
@@ -38,8 +42,8 @@ pub fn GroupMoves.find(lactations: [Lactation]) -> GroupMoves {
 // it can be over full. That's all that shows of a drop so long that the curves have sunk to it.
 type Shares = Map<(PenId, DayNumber), F64>
 
-// Only a pen and day with enough cows has a level. A pen beats its `usual` on one day in four, and
-// `first` is its earliest share.
+// Only a pen and day with enough cows has a level, and a hospital pen has none. A pen beats its
+// `usual` on one day in four, and `first` is its earliest share.
 pub type Levels { by_day: Shares, usual: Map<PenId, Level>, first: Map<PenId, F64> }
 
 pub const full_share = F64(full_level)
@@ -86,9 +90,14 @@ fn median_share(take shares: List<F64>) -> F64? {
   if shares.size < min_cows { none } else { percentile_of(shares, 50) }
 }
 
-// `curves` has the curve of each lactation.
-pub fn Levels.find(lactations: [Lactation], curves: [Curve?], group_moves: GroupMoves) -> Levels {
-  var shares = Map<(PenId, DayNumber), List<F64>>()
+// The shares of the cows who had a complete day in a pen. The newcomers were moved there, and
+// haven't yet milked normally.
+data PenDay { residents: List<F64> = [], newcomers: List<F64> = [] }
+
+type PenDays = Map<(PenId, DayNumber), PenDay>
+
+fn pen_days(lactations: [Lactation], curves: [Curve?], group_moves: GroupMoves) -> PenDays {
+  var all: PenDays = Map()
   for number, lactation in lactations {
     curve = curves[number] else continue
     var normal_days = settling_days
@@ -100,9 +109,11 @@ pub fn Levels.find(lactations: [Lactation], curves: [Curve?], group_moves: Group
 
       milk = day.milk else continue
       share = (milk * full_level).ceil_div(curve.milk(lactation.days_in_milk(day.date)))
+      edit cows = all.get_or_insert((day.pen, day.date), PenDay {})
       if normal_days >= settling_days {
-        shares.get_or_insert((day.pen, day.date), []).push(F64(share))
+        cows.residents.push(F64(share))
       } else {
+        cows.newcomers.push(F64(share))
         normal_days = if share * 100 > full_level * (100 - low_percent) {
           normal_days + 1
         } else {
@@ -112,9 +123,31 @@ pub fn Levels.find(lactations: [Lactation], curves: [Curve?], group_moves: Group
     }
   }
 
+  all
+}
+
+// A pen is a hospital if, on three days in four, a third of its cows are ill newcomers. Its few
+// residents are then mostly cows who were moved before they fell, and they mustn't excuse the rest.
+fn hospitals(all: PenDays) -> Set<PenId> {
+  var days = Map<PenId, Int>(), ill_days = Map<PenId, Int>()
+  for (pen, _), cows in all {
+    count = cows.residents.size + cows.newcomers.size
+    if count < min_cows { continue }
+    days.increment(pen)
+    if cows.newcomers.count(share => share <= ill_share) * 3 >= count { ill_days.increment(pen) }
+  }
+
+  Set.of(ill_days.keys().filter(pen => ill_days[pen] * 4 >= days[pen] * 3))
+}
+
+// `curves` has the curve of each lactation.
+pub fn Levels.find(lactations: [Lactation], curves: [Curve?], group_moves: GroupMoves) -> Levels {
+  all = pen_days(lactations, curves, group_moves)
+  hospital_pens = hospitals(all)
   var by_day: Shares = Map()
-  for pen_day, cows in shares {
-    if median_share(cows) is some(share) { by_day[pen_day] = share }
+  for (pen, date), cows in all {
+    if hospital_pens.has(pen) { continue }
+    if median_share(cows.residents) is some(share) { by_day[(pen, date)] = share }
   }
 
   Levels.new(by_day)

@@ -76,3 +76,19 @@ test "a moved cow's three normal days have to be in a row" {
     + List.filled(6, cow(List.filled(6, (0, 1000))))
   expect level(herd, 1, 5) is none
 }
+
+// Four residents are at 70%, and the newcomers are at `milk` on the last `ill_days` of eight.
+fn has_level(newcomers: Size, milk: Int, ill_days: Size) -> Bool {
+  movers = List.filled(
+    newcomers,
+    cow(List.filled(8 - ill_days, (0, 1000)) + List.filled(ill_days, (1, milk))),
+  )
+  level(List.filled(4, cow(List.filled(8, (1, 700)))) + movers, 1, 7) is not none
+}
+
+test "a pen has no level if a third of its cows are ill newcomers on three days in four" {
+  expect not has_level(newcomers: 2, milk: 850, ill_days: 6)
+  expect has_level(newcomers: 1, milk: 850, ill_days: 6)
+  expect has_level(newcomers: 2, milk: 851, ill_days: 6)
+  expect has_level(newcomers: 2, milk: 850, ill_days: 5)
+}
