@@ -420,3 +420,20 @@ test "a new pen whose cows milked normally there, and then fell together, has dr
     }
   }
 }
+
+// Each cow is in pen 1 for `stay` days from her day 50.
+fn passing_through(take herd: Herd, stay: Int) -> Herd {
+  for edit lactation in herd.lactations {
+    for edit day in lactation.days {
+      day.pen = Int(50 <= day.date - lactation.calving.date < 50 + stay)
+    }
+  }
+
+  herd
+}
+
+test "a pen's drop is nobody's dip, though it outlasts the cows who were there when it began" {
+  var herd = passing_through(steady_herd(), stay: 30)
+  cut_pen(edit herd, 1, today - 27, today, 75)
+  expect all_dips(herd).is_empty()
+}
