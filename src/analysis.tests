@@ -437,3 +437,22 @@ test "a pen's drop is nobody's dip, though it outlasts the cows who were there w
   cut_pen(edit herd, 1, today - 27, today, 75)
   expect all_dips(herd).is_empty()
 }
+
+type Stay = Int where 30 <= it <= 60
+
+test "in a pen whose cows come and go, a drop of up to three months is the pen's and nobody's own" (
+  stay: Stay,
+  seed: u8,
+) {
+  set_time_limit(120s)
+  var herd = passing_through(large_herd(noise: 0.02, seed: seed), stay)
+  miss_readings(edit herd, seed)
+  drop = long_drop(90, seed)
+  for cow, finding in analyze(with_drop(herd, drop).lactations).findings {
+    expect finding.dips.is_empty()
+    for at, day in herd.lactations[cow].days.filter(day => day.milk is not none) {
+      is_dropped = day.pen == drop.pen and drop.from <= day.date <= drop.to
+      expect (finding.outcomes[at].pen_loss() > 0) == is_dropped
+    }
+  }
+}
