@@ -59,7 +59,8 @@ These were decided without the owner. In the first three, a rule below doesn't a
 - A pen's drop from its usual level is added back before curves are fitted, so it doesn't lower them.
 - A pen needs 4 cows with a complete day to have a level. In a smaller one, each loss is her own.
 - A moved cow counts toward her new pen after 3 normal days in a row, or at once if more than half
-  of her old pen (and at least 4 cows) moved there with her.
+  of her old pen (and at least 4 cows) moved there with her. While that pen is in a drop, a day is
+  normal if she keeps up with it.
 - A missed day adds no loss, and doesn't end a dip unless the next reading is over 7 days later.
 - A missed day doesn't break the 3 days of a sharp fall either, within the same 7 days.
 - A rise in her pen never helps to make a sharp fall: her own milk has to be a quarter down. It's

@@ -90,9 +90,19 @@ fn median_share(take shares: List<F64>) -> F64? {
   if shares.size < min_cows { none } else { percentile_of(shares, 50) }
 }
 
-// The shares of the cows who had a complete day in a pen. The newcomers were moved there, and
-// haven't yet milked normally.
-data PenDay { residents: List<F64> = [], newcomers: List<F64> = [] }
+// Returns how many normal days in a row she has had, after one with this share in a pen at `level`.
+fn count_normal(so_far: Int, share: F64, level: Level) -> Int {
+  if share > F64(level - full_level * low_percent / 100) { so_far + 1 } else { 0 }
+}
+
+// A lactation's time in one pen, from the day that she was moved there.
+data Stay { lactation: Size, from: DayNumber }
+
+// A cow who was moved, and hasn't yet had her normal days against her own curve.
+data Newcomer { stay: Stay, share: F64 }
+
+// The cows who had a complete day in a pen. `residents` has the shares of all but the newcomers.
+data PenDay { residents: List<F64> = [], newcomers: List<Newcomer> = [] }
 
 type PenDays = Map<(PenId, DayNumber), PenDay>
 
@@ -100,25 +110,21 @@ fn pen_days(lactations: [Lactation], curves: [Curve?], group_moves: GroupMoves) 
   var all: PenDays = Map()
   for number, lactation in lactations {
     curve = curves[number] else continue
-    var normal_days = settling_days
+    var normal_days = settling_days, moved_on = lactation.calving.date
     for at, day in lactation.days {
       from = if at == 0 { day.pen } else { lactation.days[at - 1].pen }
       if from != day.pen and not group_moves.moves.has(Move { date: day.date, from, to: day.pen }) {
-        normal_days = 0
+        (normal_days, moved_on) = (0, day.date)
       }
 
       milk = day.milk else continue
-      share = (milk * full_level).ceil_div(curve.milk(lactation.days_in_milk(day.date)))
+      share = F64((milk * full_level).ceil_div(curve.milk(lactation.days_in_milk(day.date))))
       edit cows = all.get_or_insert((day.pen, day.date), PenDay {})
       if normal_days >= settling_days {
-        cows.residents.push(F64(share))
+        cows.residents.push(share)
       } else {
-        cows.newcomers.push(F64(share))
-        normal_days = if share * 100 > full_level * (100 - low_percent) {
-          normal_days + 1
-        } else {
-          0
-        }
+        cows.newcomers.push(Newcomer { stay: Stay { lactation: number, from: moved_on }, share })
+        normal_days = count_normal(normal_days, share, full_level)
       }
     }
   }
@@ -134,7 +140,7 @@ fn hospitals(all: PenDays) -> Set<PenId> {
     count = cows.residents.size + cows.newcomers.size
     if count < min_cows { continue }
     days.increment(pen)
-    if cows.newcomers.count(share => share <= ill_share) * 3 >= count { ill_days.increment(pen) }
+    if cows.newcomers.count(cow => cow.share <= ill_share) * 3 >= count { ill_days.increment(pen) }
   }
 
   Set.of(ill_days.keys().filter(pen => ill_days[pen] * 4 >= days[pen] * 3))
@@ -144,10 +150,24 @@ fn hospitals(all: PenDays) -> Set<PenId> {
 pub fn Levels.find(lactations: [Lactation], curves: [Curve?], group_moves: GroupMoves) -> Levels {
   all = pen_days(lactations, curves, group_moves)
   hospital_pens = hospitals(all)
-  var by_day: Shares = Map()
-  for (pen, date), cows in all {
+
+  // While a pen is down, a newcomer's day is normal if she keeps up with it. Otherwise the pen
+  // would lose its level once its residents had moved on.
+  var by_day: Shares = Map(), normal_days = Map<Stay, Int>()
+  for (pen, date) in all.keys().sorted() {
     if hospital_pens.has(pen) { continue }
-    if median_share(cows.residents) is some(share) { by_day[(pen, date)] = share }
+    cows = all[(pen, date)]
+    joined = cows.newcomers.filter(cow => (normal_days.get(cow.stay) else 0) >= settling_days)
+    var level: Level = full_level
+    if median_share(cows.residents + joined.map(cow => cow.share)) is some(share) {
+      by_day[(pen, date)] = share
+      if is_drop(level_of(share)) { level = level_of(share) }
+    }
+
+    for cow in cows.newcomers {
+      edit days = normal_days.get_or_insert(cow.stay, 0)
+      if days < settling_days { days = count_normal(days, cow.share, level) }
+    }
   }
 
   Levels.new(by_day)

@@ -92,3 +92,11 @@ test "a pen has no level if a third of its cows are ill newcomers on three days 
   expect has_level(newcomers: 2, milk: 851, ill_days: 6)
   expect has_level(newcomers: 2, milk: 850, ill_days: 5)
 }
+
+test "a cow who joins a pen in its drop counts after three days of keeping up with it" {
+  (milk, expected) = each((621, some(6210)), (620, none))
+  residents = List.filled(4, cow(List.filled(4, (1, 1000)) + List.filled(3, (1, 700))))
+  movers = List.filled(4, cow(List.filled(4, (0, 1000)) + List.filled(5, (1, milk))))
+  others = List.filled(6, cow(List.filled(9, (0, 1000))))
+  expect level(residents + movers + others, 1, 8) == expected
+}
