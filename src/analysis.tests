@@ -456,3 +456,13 @@ test "in a pen whose cows come and go, a drop of up to three months is the pen's
     }
   }
 }
+
+// Cow 0 spends her first 20 days in pen B, which is down for all but 4 of them.
+test "a drop in her old pen takes nothing from her later dip" {
+  var herd = steady_herd()
+  move_cow(edit herd, 0, 940, 959, 1)
+  cut_pen(edit herd, 1, 944, 959, 75)
+  cut_milk(edit herd, 0, 964, today, 60)
+  last = analyze(herd.lactations).findings[0].outcomes.last() else panic("she has a curve")
+  expect last.pen_loss() == 0 and (last.own_loss() * 100 / last.expected - 40).abs() <= 1
+}
