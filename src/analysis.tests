@@ -466,3 +466,29 @@ test "a drop in her old pen takes nothing from her later dip" {
   last = analyze(herd.lactations).findings[0].outcomes.last() else panic("she has a curve")
   expect last.pen_loss() == 0 and (last.own_loss() * 100 / last.expected - 40).abs() <= 1
 }
+
+test "each loss goes to its true cause, whichever pens an ill cow was in when they dropped" (
+  seed: u8,
+) {
+  set_time_limit(120s)
+  var herd = steady_herd(noise: 0.01, seed: seed), rng = random.stream(seed, 2)
+  cow = 3 * rng.below(4)
+  calved = herd.lactations[cow].calving.date
+  moved = calved + rng.between(15, 30)
+  move_cow(edit herd, cow, calved, moved - 1, 1)
+  healthy = copy herd.lactations[cow].days
+
+  // Her old pen, her new one or both are down for most of her time in the old.
+  (first_pen, last_pen) = each((1, 1), (0, 0), (0, 1))
+  for pen in first_pen..=last_pen {
+    cut_pen(edit herd, pen, calved + rng.between(2, 6), moved - 1, rng.between(65, 85))
+  }
+
+  well = copy herd.lactations[cow].days
+  cut_milk(edit herd, cow, moved + rng.between(3, 8), today, rng.between(40, 65))
+  for at, day in analyze(herd.lactations).findings[cow].outcomes {
+    (full, with_pen) = (healthy[at].milk else 0, well[at].milk else 0)
+    expect (day.pen_loss() - (full - with_pen)).abs() * 20 < full
+    expect (day.own_loss() - (with_pen - day.milk)).abs() * 20 < full
+  }
+}
