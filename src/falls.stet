@@ -374,10 +374,13 @@ pub fn Fall.narrow_to(edit self, series: Series, lactation: Lactation) {
 fn Fall.baseline(self, pen: PenId, lactation: Lactation, curve: Curve, levels: Levels) -> F64? {
   ratios = lactation.days.filter_map(day => {
     milk = try day.milk
-    if @unwell.has(day.date) { return none }
+    correction = try @correction(day, levels)
     share = levels.share(pen, day.date)
       else if day.pen == pen { levels.first_share(pen) } else { full_share }
-    share / full_share * F64(curve.milk(lactation.days_in_milk(day.date))) / F64(milk)
+
+    // A drop that she had in another pen says nothing about this one, so it's undone.
+    given = F64(milk) * if day.pen == pen { 1.0 } else { correction }
+    share / full_share * F64(curve.milk(lactation.days_in_milk(day.date))) / given
   })
 
   percentile_of(ratios, 50)
