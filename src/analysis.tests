@@ -492,3 +492,32 @@ test "each loss goes to its true cause, whichever pens an ill cow was in when th
     expect (day.own_loss() - (with_pen - day.milk)).abs() * 20 < full
   }
 }
+
+// Each cow has had one short, deep illness.
+fn once_ill(take herd: Herd, seed: Int) -> Herd {
+  var rng = random.stream(seed, 4)
+  for cow in 0..herd.lactations.size {
+    from = rng.between(herd.lactations[cow].calving.date + 10, today - 10)
+    cut_milk(edit herd, cow, from, from + rng.between(4, 10), rng.between(40, 65))
+  }
+
+  herd
+}
+
+// Expects the median cow's curve to be within 3% of what she gives when she's well.
+fn expect_true_curves(herd: Herd) {
+  truth = large_herd(noise: 0.0, seed: 0).lactations
+  found = analyze(herd.lactations).fit.curves
+  for day in [20, 60] {
+    ratios = List.filled_by(truth.size, cow => {
+      expected = found[cow]?.milk(day) else panic("she has a curve")
+      F64(expected) / F64(truth[cow].days[day].milk else panic("none was missed"))
+    })
+
+    expect (ratios.sorted()[ratios.size / 2] - 1.0).abs() < 0.03
+  }
+}
+
+test "a pen's curves stay true though all of its cows have had a sharp fall" {
+  expect_true_curves(once_ill(large_herd(noise: 0.1, seed: 1), seed: 1))
+}
