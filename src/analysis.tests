@@ -521,3 +521,16 @@ fn expect_true_curves(herd: Herd) {
 test "a pen's curves stay true though all of its cows have had a sharp fall" {
   expect_true_curves(once_ill(large_herd(noise: 0.1, seed: 1), seed: 1))
 }
+
+type NoisePercent = Int where 0 <= it <= 10
+
+// Days that vary by more can still lift the curves. NOTES.md has that as an open question.
+test "the curves are what the cows give when well, through illness, a drop and uneven days" (
+  noise: NoisePercent,
+  has_drop: Bool,
+  seed: u8,
+) {
+  set_time_limit(120s)
+  herd = once_ill(large_herd(noise: F64(noise) / 100.0, seed: seed), seed)
+  expect_true_curves(if has_drop { with_drop(herd, some_drop(herd, "A", seed)) } else { herd })
+}
