@@ -5,7 +5,7 @@ import ./curves { Curve, Percentile, Series, percentile_of }
 import ./days { Day, DayMilk, PenId }
 import ./dips { max_days_apart }
 import ./lactations { Lactation }
-import ./losses { Outcome, full_level, is_drop, low_percent }
+import ./losses { Level, Outcome, full_level, is_drop, low_percent }
 import ./pens { Levels, full_share, level_of }
 
 part proofs/falls
@@ -306,8 +306,9 @@ fn well_after(before: [CompleteDay], days: [CompleteDay]) -> List<CompleteDay> {
   well
 }
 
-// A cow who has had a sharp fall. `unwell` has the days that her curve isn't fitted to.
-pub data Fall { unwell: Set<DayNumber> }
+// A cow who has had a sharp fall. `unwell` has the days that her curve isn't fitted to, and
+// `pen_level` is where her pen stood on her well days before the fall.
+pub data Fall { unwell: Set<DayNumber>, pen_level: Level }
 
 // `peers` is any curve with her age group's shape. Unless she `may_recover`, every day from her
 // fall on is taken as unwell.
@@ -351,15 +352,14 @@ pub fn find(lactation: Lactation, peers: Curve, levels: Levels, may_recover: Boo
     for day in well_after(before, days[start..]) { _ = unwell.swap_remove(day.date) }
   }
 
-  Fall { unwell }
+  Fall { unwell, pen_level: level_of(median(before, day => day.share)) }
 }
 
 // Returns what to multiply a day's milk by before her curve is fitted, or none to leave it out. A
-// drop is undone even if it's usual for her pen, or it would pull her curve down in time.
+// drop since her fall is undone even if it's usual for her pen, or it would pull her curve down.
 pub fn Fall.correction(self, day: Day, levels: Levels) -> F64? {
   if @unwell.has(day.date) { return none }
-  level = levels.get(day.pen, day.date) else full_level
-  if is_drop(level) { full_share / F64(level) } else { 1.0 }
+  levels.correction(day.pen, day.date, once_at: @pen_level)
 }
 
 // Marks as unwell the days that `series` left out, so that the rest are those behind her curve.

@@ -64,11 +64,12 @@ pub fn Levels.share_over(self, pen: PenId, dates: [DayNumber]) -> F64 {
 }
 
 // Returns what to multiply a day's milk by to undo her pen's drop, before a curve is fitted to it.
-// This goes by the pen's usual level and not by the curves. Otherwise curves that were all too high
-// would look like one long drop, and undoing it would keep them too high.
-pub fn Levels.correction(self, pen: PenId, date: DayNumber) -> F64 {
+// This goes by the pen's usual level, or one that it was `once_at` if that's higher, and not by the
+// curves. Otherwise curves that were all too high would look like one long drop, and undoing it
+// would keep them too high.
+pub fn Levels.correction(self, pen: PenId, date: DayNumber, once_at: Level? = none) -> F64 {
   level = @get(pen, date) else return 1.0
-  usual = @usual[pen]
+  usual = max(@usual[pen], once_at else 1)
   if level < usual and is_drop(level * full_level / usual) { F64(usual) / F64(level) } else { 1.0 }
 }
 
