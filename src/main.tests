@@ -305,3 +305,11 @@ test "her own losses and her pen's are kept apart on the list and the sheet" wit
     ],
   )
 }
+
+// Ada's second milking has no row on one day, so that day would pass for half of her milk.
+test "milkings for a pen that the records don't have are refused" with scenarios {
+  with_tool(() => {
+    expect run_command("list m.csv c.csv --milkings 1 --milkings north=2")
+      == refusal(2, "the records have no pen named north")
+  })
+}
