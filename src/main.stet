@@ -92,6 +92,11 @@ fn read_herd(options: Options) -> Herd {
   claim if succeeds { options.skip_unmatched or result.unmatched is none }
   claim if succeeds { are_by_date(result.lactations) }
 
+  // Every pen's number of milkings is put to use.
+  claim if succeeds and parse_schedule(options.milkings) returns asked {
+    every pen, _ in asked.by_pen { result.pens.has(pen) }
+  }
+
   schedule = parse_schedule(options.milkings)
   var builder = Builder.new(options.as_of?.day_number())
   read_rows(options.calvings, rows => builder.add_calving(rows.calving_row()))
