@@ -74,4 +74,5 @@ These were decided without the owner. In the first three, a rule below doesn't a
 - The heading and the two panels are always for the whole herd, and a cow keeps her rank in it.
 - Warnings go to standard error and on the sheet: for skipped records, a pen that's mostly unread,
   milk after what looks like a dry period, and a report day long after most cows' last record.
+- A pen in `--pen` or `--milkings` has to be in the records, up to the report's day.
 - `--out` can't be an input, and `sample` never replaces a file.

@@ -88,6 +88,14 @@ fn parse_schedule(settings: [Text]) -> Schedule {
   schedule
 }
 
+fn check_pen(herd: Herd, pen: Text) {
+  claim succeeds == herd.pens.has(pen)
+
+  if not herd.pens.has(pen) {
+    fail Failure { trouble: :bad_command, message: "the records have no pen named {pen}" }
+  }
+}
+
 fn read_herd(options: Options) -> Herd {
   claim if succeeds { options.skip_unmatched or result.unmatched is none }
   claim if succeeds { are_by_date(result.lactations) }
@@ -119,6 +127,7 @@ fn read_herd(options: Options) -> Herd {
     })
   }
 
+  for pen, _ in schedule.by_pen { check_pen(herd, pen) }
   herd
 }
 
@@ -139,10 +148,7 @@ fn check_output(options: Options) {
 fn publish(options: Options, render: fn(Report, [Size]) -> Text) {
   check_output(options)
   herd = read_herd(options)
-  if options.pen is some(pen) and not herd.pens.has(pen) {
-    fail Failure { trouble: :bad_command, message: "the records have no pen named {pen}" }
-  }
-
+  if options.pen is some(pen) { check_pen(herd, pen) }
   report = Report.new(herd, options.unit)
   for warning in report.warnings { Log.line("milksheet: {system.unquoted_line(warning)}") }
   text = render(report, report.select(options.pen, options.top))
