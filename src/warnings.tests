@@ -1,5 +1,5 @@
 import ./days { Day }
-import ./herds { cut_pen, read_dairy, steady_herd, today }
+import ./herds { cut_milk, cut_pen, read_dairy, steady_herd, today }
 import ./sample { Dairy }
 
 test "sound records give no warning" {
@@ -31,4 +31,11 @@ test "a stray date far in the future is pointed out" {
   herd.lactations[0].days.push(Day { date: herd.today, pen: 0, milk: 3000 })
   expect find(herd)
     == ["Most cows have no record after 1972-09-27. To report on that day, pass it as --as-of."]
+}
+
+test "a dry period that's recorded as zeros suggests a missing calving too" {
+  var herd = steady_herd()
+  cut_milk(edit herd, 29, 950, 995, 0)
+  expect find(herd)
+    == ["A calving may be missing for cow c29: milking starts again after a month's break."]
 }
