@@ -39,3 +39,23 @@ test "a dry period that's recorded as zeros suggests a missing calving too" {
   expect find(herd)
     == ["A calving may be missing for cow c29: milking starts again after a month's break."]
 }
+
+type LastDay = Int where 145 <= it <= 155
+type BreakDays = Int where 25 <= it <= 60
+
+// Cow 29 is 205 days in milk, so the longer breaks haven't ended.
+test "milk after a month's break from day 150 is noticed, whether the days are blank or absent" (
+  last_day: LastDay,
+  length: BreakDays,
+) {
+  var herd = steady_herd()
+  from = herd.lactations[29].calving.date + last_day + 1
+  if each(true, false) {
+    cut_milk(edit herd, 29, from, from + length - 1, 0)
+  } else {
+    herd.lactations[29].days.retain(day => not (from <= day.date < from + length))
+  }
+
+  expect (missing_calvings(herd) is not none)
+    == (last_day >= 150 and length >= 30 and from + length <= today)
+}
