@@ -45,10 +45,12 @@ fn unread_pens(herd: Herd) -> Text? {
     + "If that's because it's milked less often, pass --milkings."
 }
 
+// A dry cow may have no rows, or rows of 0, so this goes by her complete days.
 fn has_dry_period(lactation: Lactation) -> Bool {
-  for at in 1..lactation.days.size {
-    before = lactation.days[at - 1].date
-    if lactation.days_in_milk(before) >= late_day and lactation.days[at].date - before > dry_days {
+  days = lactation.days.filter(day => day.milk is not none)
+  for at in 1..days.size {
+    before = days[at - 1].date
+    if lactation.days_in_milk(before) >= late_day and days[at].date - before > dry_days {
       return true
     }
   }
