@@ -59,3 +59,11 @@ test "a calving needs its lactation number" {
     problem: "the header has no column named lactation",
   }
 }
+
+test "two columns that could both be the milk are refused" {
+  expect table_of("cow,date,pen,Milk,milk\n7,1970-01-03,A,30,3").milking_row() fails BadLine { .. }
+}
+
+test "other columns are ignored even if they share a name" {
+  expect table_of("cow,date,pen,milk,note,note\n7,1970-01-03,A,30,a,b").milking_row().milk == 3000
+}
