@@ -67,3 +67,26 @@ test "two columns that could both be the milk are refused" {
 test "other columns are ignored even if they share a name" {
   expect table_of("cow,date,pen,milk,note,note\n7,1970-01-03,A,30,a,b").milking_row().milk == 3000
 }
+
+table Column | title: Str  | is_used: Bool {
+  milk       | "milk"      | true
+  loud_milk  | " MILK"     | true
+  cow        | "Cow"       | true
+  milking    | "milking"   | true
+  note       | "note"      | false
+  loud_note  | "NOTE"      | false
+  lactation  | "lactation" | false
+  unnamed    | ""          | false
+}
+
+fn read_milking_row(text: Str) { _ = table_of(text).milking_row() }
+
+test "more columns change nothing, unless one repeats a column that's used" (more: List<Column>) {
+  (header, row) = ("cow,date,milking,pen,milk", "7,1970-01-03,2,A,30")
+  text = "{header}{more.map(column => ",{column.title}").join("")}\n{row}{",9".repeat(more.size)}"
+  if more.any(column => column.is_used) {
+    expect read_milking_row(text) fails BadLine { .. }
+  } else {
+    expect table_of(text).milking_row() == table_of("{header}\n{row}").milking_row()
+  }
+}
