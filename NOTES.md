@@ -47,6 +47,7 @@ These were decided without the owner. In the first three, a rule below doesn't a
 - A pen has no level at all if, on three days in four, a third of its cows were moved there, haven't
   yet milked normally, and are 15% down. It's taken for a hospital, so every loss in it is her own.
 - A row that repeats another counts once. Two rows that differ about one milking or calving are refused.
+- Two columns with one name, in either case, are refused if that column is used.
 - A reading over 500, or a milking over 24, is refused as an error.
 - A calving after the report's day is ignored. The day of a calving is day 0 of the new lactation.
 - On a day that she changes pens, she needs the busier pen's milkings, and counts in the later pen.

@@ -18,12 +18,27 @@ pub data MilkingRow {
 }
 
 // A CSV file with a header. Columns are found by name, in any order and either case.
-pub unique type Table { reader: csv.LineReader }
+// `is_repeated` says of each column whether another has its name, which only matters if it's used.
+pub unique type Table { reader: csv.LineReader, is_repeated: List<Bool> = [] }
 
-pub fn Table.new() -> Table { Table { reader: csv.named_line_reader(',') } }
+pub fn Table.new() -> Table {
+  options = csv.Options { header_rules: csv.HeaderRules { duplicate_names: :first } }
+  Table { reader: csv.named_line_reader_with(options) }
+}
+
+fn repeats(names: [Text]) -> List<Bool> {
+  columns = names.map(name => name.trim().lower_ascii())
+  var counts = Map<Text, Int>()
+  for column in columns { counts.increment(column) }
+  columns.map(column => counts[column] > 1)
+}
 
 // Returns true if this line ends a row, which can then be read.
-pub fn Table.add_line(edit self, line: [u8]) -> Bool { @has_row(@reader.add_line(line)) }
+pub fn Table.add_line(edit self, line: [u8]) -> Bool {
+  has_row = @has_row(@reader.add_line(line))
+  if @is_repeated.is_empty() { @is_repeated = repeats(@reader.names) }
+  has_row
+}
 
 // Fails if the file ended in the middle of a row.
 pub fn Table.end(edit self) { _ = @has_row(@reader.end()) }
@@ -40,6 +55,7 @@ fn Table.bad(self, problem: Str) -> BadLine { BadLine { line: @reader.line, prob
 
 fn Table.optional_cell(self, column: Str) -> Str? {
   at = try @reader.names.find_where(name => name.trim().equals_no_case_ascii(column))
+  if @is_repeated[at] { fail @bad("the header has two columns named {column}") }
   @reader.row[at].trim()
 }
 
