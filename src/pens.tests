@@ -100,3 +100,14 @@ test "a cow who joins a pen in its drop counts after three days of keeping up wi
   others = List.filled(6, cow(List.filled(9, (0, 1000))))
   expect level(residents + movers + others, 1, 8) == expected
 }
+
+// They join pen 2 in its drop, keep up with it, and then go on together to `last_pen`.
+test "a pen's level doesn't depend on how the pens are numbered" {
+  last_pen = each(1, 3)
+  movers =
+    List.filled(5, cow(List.filled(2, (0, 1000)) + List.filled(3, (2, 700)) + [(last_pen, 700)]))
+  residents = List.filled(4, cow(List.filled(2, (2, 1000)) + List.filled(4, (2, 700))))
+  others = List.filled(6, cow(List.filled(6, (0, 1000))))
+  leavers = List.filled(4, cow(List.filled(5, (last_pen, 1000))))
+  expect level(movers + residents + others + leavers, last_pen, 5) == 7000
+}
