@@ -105,7 +105,7 @@ data Newcomer { stay: Stay, share: F64 }
 // The cows who had a complete day in a pen. `residents` has the shares of all but the newcomers.
 data PenDay { residents: List<F64> = [], newcomers: List<Newcomer> = [] }
 
-type PenDays = Map<(PenId, DayNumber), PenDay>
+type PenDays = Map<(DayNumber, PenId), PenDay>
 
 fn pen_days(lactations: [Lactation], curves: [Curve?], group_moves: GroupMoves) -> PenDays {
   var all: PenDays = Map()
@@ -120,7 +120,7 @@ fn pen_days(lactations: [Lactation], curves: [Curve?], group_moves: GroupMoves) 
 
       milk = day.milk else continue
       share = F64((milk * full_level).ceil_div(curve.milk(lactation.days_in_milk(day.date))))
-      edit cows = all.get_or_insert((day.pen, day.date), PenDay {})
+      edit cows = all.get_or_insert((day.date, day.pen), PenDay {})
       if normal_days >= settling_days {
         cows.residents.push(share)
       } else {
@@ -137,7 +137,7 @@ fn pen_days(lactations: [Lactation], curves: [Curve?], group_moves: GroupMoves) 
 // residents are then mostly cows who were moved before they fell, and they mustn't excuse the rest.
 fn hospitals(all: PenDays) -> Set<PenId> {
   var days = Map<PenId, Int>(), ill_days = Map<PenId, Int>()
-  for (pen, _), cows in all {
+  for (_, pen), cows in all {
     count = cows.residents.size + cows.newcomers.size
     if count < min_cows { continue }
     days.increment(pen)
@@ -155,9 +155,9 @@ pub fn Levels.find(lactations: [Lactation], curves: [Curve?], group_moves: Group
   // While a pen is down, a newcomer's day is normal if she keeps up with it. Otherwise the pen
   // would lose its level once its residents had moved on.
   var by_day: Shares = Map(), normal_days = Map<Stay, Int>()
-  for (pen, date) in all.keys().sorted() {
+  for (date, pen) in all.keys().sorted() {
     if hospital_pens.has(pen) { continue }
-    cows = all[(pen, date)]
+    cows = all[(date, pen)]
     joined = cows.newcomers.filter(cow => (normal_days.get(cow.stay) else 0) >= settling_days)
     var level: Level = full_level
     if median_share(cows.residents + joined.map(cow => cow.share)) is some(share) {
