@@ -534,3 +534,15 @@ test "the curves are what the cows give when well, through illness, a drop and u
   herd = once_ill(large_herd(noise: F64(noise) / 100.0, seed: seed), seed)
   expect_true_curves(if has_drop { with_drop(herd, some_drop(herd, "A", seed)) } else { herd })
 }
+
+// Settles a herd in which `factor` gives what the trials made of each of cow 0's days.
+fn settle_from(herd: [Lactation], factor: fn(Day) -> F64?) -> Analysis {
+  var all = herd.map(lactation => series_of(lactation, _ => 1.0))
+  all[0] = series_of(herd[0], factor)
+  settle(herd, edit all, List<Fall?>.filled(herd.size, none), GroupMoves.find(herd))
+}
+
+// In a small pen, a drop that the last trial undid may be gone once the curves are fitted again.
+test "a cow keeps her curve if all of her days were raised for a drop that's no longer there" {
+  expect settle_from(steady_herd().lactations, _ => 1.3).fit.curves[0] is not none
+}
