@@ -546,3 +546,20 @@ fn settle_from(herd: [Lactation], factor: fn(Day) -> F64?) -> Analysis {
 test "a cow keeps her curve if all of her days were raised for a drop that's no longer there" {
   expect settle_from(steady_herd().lactations, _ => 1.3).fit.curves[0] is not none
 }
+
+type RaisedPercent = Int where 100 <= it <= 300
+type KeptPercent = Int where 0 <= it <= 100
+
+test "a cow with five complete days has a curve, whichever of them the trials kept or raised" (
+  raised: RaisedPercent,
+  kept: KeptPercent,
+  seed: u8,
+) {
+  set_time_limit(120s)
+  herd = uneven_herd(spread: 0.001, noise: 0.03, seed: seed).lactations
+  found = settle_from(herd, day => {
+    if random.stream(seed, day.date).below(100) < kept { F64(raised) / 100.0 } else { none }
+  })
+
+  expect found.fit.curves.all(curve => curve is not none)
+}
