@@ -301,8 +301,25 @@ spec fn was_in_dip(at: Int, date: Int) -> Bool {
   }
 }
 
+// Gives each cow who has no sample left her days as they were read, or just her well ones after a
+// fall. Undoing a drop that's no longer there can put all of her days under her curve, but the milk
+// that was read can't. A cow only gets this once.
+fn start_over(edit all: List<Series>, herd: [Lactation], fell: [Fall?], edit done: Set<Size>) {
+  proved require are_by_date(herd) and are_series_of(all, herd)
+  claim are_series_of(all, herd)
+  claim every at, series in old all { series.samples.is_empty() or identical(all[at], series) }
+
+  for at, edit series in all {
+    if not series.samples.is_empty() or done.has(at) { continue }
+    done.add(at)
+    series = series_of(herd[at], day => {
+      if fell[at] is some(fall) and fall.unwell.has(day.date) { none } else { 1.0 }
+    })
+  }
+}
+
 // Refits until none of the samples is inside a dip of the curves that they give. A round that
-// doesn't end the loop removes a sample, so it does end.
+// doesn't end the loop removes a sample, and no cow starts over twice, so it does end.
 fn settle(
   herd: [Lactation],
   edit all: List<Series>,
@@ -332,6 +349,7 @@ fn settle(
     }
   }
 
+  var started_over = Set<Size>()
   loop {
     invariant every at, series in old all {
       every sample in series.samples {
@@ -340,6 +358,7 @@ fn settle(
       }
     }
 
+    start_over(edit all, herd, fell, edit started_over)
     analysis = compare_all(herd, curves.fit(all), fell, group_moves)
     var is_settled = true
     for at, series in all {
