@@ -1,13 +1,28 @@
 # Notes
 
 ## Open questions
-These were decided without the owner. In the first three, a rule below doesn't always hold.
+These were decided without the owner. In the first six, a rule below doesn't always hold.
 
+- **Should the user name the hospital pens?** They're guessed from the milk, which goes wrong both
+  ways. If nearly all cows are regrouped during a drop, each gets it as her own dip, against rule 4.
+  So do the cows of a pen that had fewer than 4 settled ones when it dropped. And if the records are
+  no longer than a hospital stay, cows who were moved there before they fell can still excuse up to
+  four ill cows in five, against rule 6. With an option that named them, no guess would be needed.
+- **Should a pen that has just gone unread get a warning?** Taken as only once most of its days are.
+  So if its meters fail for weeks, its cows show as unread and few reach the top of the sheet. After
+  14 days with no rows they leave the list in silence, despite rule 6. Nor can `--milkings` say that
+  a herd went from 3 milkings to 2. With 3 it's unread from then on, and with 2 an absent third row
+  from before counts as no milk, against rule 1.
+- **Should the 8% line widen for cows whose days vary a lot?** Taken as no. If healthy cows' days vary
+  by 10%, one in eight has a false dip somewhere, and at 15% two in three do. From about 12%, in a pen
+  where most have had a sharp fall, the curves can end up a quarter too high and show a pen drop that
+  never happened, against rule 5.
 - **Should a pen drop of months be found as such?** Left as it is, since that needs another way to
   find a pen's level. A cow who calves during the drop, or has spent three quarters of her days in
   it, gets a curve at the dropped level. Her pen mates who don't can then show the drop as their own
   dip, against rule 4. In made-up herds of 30 that starts at about 8 weeks if the whole herd drops,
   and at 3 months if one pen does. From about 4 months it's now and then a sharp fall, against rule 8.
+  In a herd of any size it also happens once a drop covers most of the records, as 25 days of 30 do.
 - **How exactly must rule 4 hold for a short drop?** Taken as exactly under the same curves, and from
   where her pen stood at or under them. Two things can still tip a borderline dip, and so move her
   up. The curves are refitted, which moves them by up to about 1%, or by several in a small herd whose
@@ -17,6 +32,8 @@ These were decided without the owner. In the first three, a rule below doesn't a
 - **Is a fall sharp if it comes just as her pen recovers?** Taken as only if her own milk drops by a
   quarter, since a pen also seems to recover when new cows join it. So a cow who goes from her pen's
   80% to her own 62% has no sharp fall, and her dip goes once her curve sinks, despite rule 7.
+  One who fell on day 20 was 137th on day 153, with nothing lost, and would otherwise have been first.
+  Counting the recovery would mend that, but break rule 8 in a drop of months.
 - **What is her usual level, if she began low and then rose?** Taken as the level of most of her days
   before the fall. So a rise that covers under half of them is a spell of high readings, and coming
   down from one that covers more is a fall. The records can't tell either from a poor start.

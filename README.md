@@ -32,9 +32,9 @@ A year of 10,000 cows (9 million records) takes about 5 seconds and 550 MB.
     1001,2026-11-30,1,North,14.2     1001,2026-09-12,2
     1001,2026-11-30,2,North,
 
-Rows and columns may be in any order, and other columns are ignored. `milking` counts from 1 each
-day. Leave that column out if each row is a whole day, as for robots. A blank, `NA`, `0` or an
-absent row is a missed reading, and a day with one has no total and shows as a gap.
+Both are UTF-8. Rows and columns may be in any order, and other columns are ignored. `milking` counts
+from 1 each day. Leave that column out if each row is a whole day, as for robots. A blank, `NA`, `0`
+or an absent row is a missed reading, and a day with one has no total and shows as a gap.
 
 ## How it decides
 
@@ -42,6 +42,7 @@ absent row is a missed reading, and a day with one has no total and shows as a g
   third and later lactation), and it's scaled to her median day outside her dips.
 - **Her pen's level** on a day is its median cow's milk against that cow's curve. What she'd have
   lost by falling as far as her pen is never counted as hers. At 5% down or more, it's a pen drop.
+  A hospital pen, which is known by its many ill newcomers, has no level.
 - **A dip** is a run of days on which she is a further 8% or more under her curve, and which
   together cost at least half a day's milk.
 - **A sharp fall** is 3 complete days running, after at least 5 outside dips, on which her milk is a
@@ -62,9 +63,10 @@ Each proof holds for every input, and is followed here by where it stops.
 
 - **Missed readings.** A day has a total just if every milking that was due has a reading, and the
   total counts each milking once. What's due is the busiest of that day's pens' milkings, from
-  `--milkings` or else the highest in the records. A cow with a curve is compared with it on just
-  her days that have a total, and no other day is fitted. Reading the files and options, including
-  that a blank, `NA` or `0` is a missed reading, is only tested.
+  `--milkings` or else the highest in the records, and every pen that `--milkings` names is in them.
+  A cow with a curve is compared with it on just her days that have a total, and no other day is
+  fitted. Reading the files and options, including that a blank, `NA` or `0` is a missed reading, is
+  only tested.
 - **Calvings.** Each record's day is in exactly one lactation, that of her latest calving on or
   before it. The records with no calving are counted exactly, and refuse the run unless they're to
   be skipped. Which one the message names is only tested.
@@ -73,7 +75,8 @@ Each proof holds for every input, and is followed here by where it stops.
 - **Fitting.** The final curves are fitted to no day inside a final dip. That holds because the
   program checks it on every run, and refits until it's so. Unless she has had a sharp fall or has
   under 5 complete days, a complete day is left out only if some round had it in a dip. That few
-  such days stay out, the milk that's fitted for a day, and the fit itself, are only tested.
+  such days stay out, that she's left with a curve at all, the milk that's fitted for a day, and the
+  fit itself, are only tested.
 - **Totals.** Her own loss is the sum over her days in dips, and her pen loss the sum over its
   drops, for the last 7 days and since calving. Together they're never more than she fell short by,
   and a cow with a dip always has a loss. Printing and drawing them are only tested.
@@ -81,8 +84,9 @@ Each proof holds for every input, and is followed here by where it stops.
   there. Pen losses play no part. `--top`, `--pen`, her status and that ties go by name are only tested.
 - **A pen's drop,** with the curves held fixed. If she falls no further than her pen's level does,
   she has no new day in a dip and none of her three figures grows. She then only passes a cow whose
-  own loss shrank, and never one whose days are as they were. Finding the pen's level is only
-  tested. So is refitting, which moves the curves a little and **can** take her past other cows.
+  own loss shrank, and never one whose days are as they were. Finding the pen's level, which cows
+  count toward it and which pens are hospitals is only tested. So is refitting, which moves the
+  curves a little and **can** take her past other cows.
 - **A sharp fall,** with her group's shape and her pen's levels held fixed. She has none if, allowing
   for her pen, no day of hers is a quarter under another, however deep or long its drop. Later days
   never undo or move a fall that was found. While she stays 8% under her median well day, no day
@@ -92,5 +96,6 @@ Each proof holds for every input, and is followed here by where it stops.
 
 Sharp falls are tested against a plain model, on a real curve, in a pen and with missed days. A pen's
 drop is tested to make no dip for up to six weeks, and no sharp fall for up to three months. Longer
-ones can do both, as the open questions in NOTES.md say. The warnings are only tested too. The tests
-use made-up herds whose true losses are known, and it hasn't been tried on a real dairy's records.
+ones can do both, as the open questions in NOTES.md say. The curves are tested on days that vary by up
+to 10%. The warnings are only tested too. The tests use made-up herds whose true losses are known,
+and it hasn't been tried on a real dairy's records.
