@@ -1,7 +1,7 @@
 # Notes
 
 ## Open questions
-These were decided without the owner. In the first six, a rule below doesn't always hold.
+These were decided without the owner. In each, a rule below doesn't always hold.
 
 - **Should the user name the hospital pens?** They're guessed from the milk, which goes wrong both
   ways. If nearly all cows are regrouped during a drop, each gets it as her own dip, against rule 4.
@@ -13,32 +13,12 @@ These were decided without the owner. In the first six, a rule below doesn't alw
   14 days with no rows they leave the list in silence, despite rule 6. Nor can `--milkings` say that
   a herd went from 3 milkings to 2. With 3 it's unread from then on, and with 2 an absent third row
   from before counts as no milk, against rule 1.
-- **Should the 8% line widen for cows whose days vary a lot?** Taken as no. If healthy cows' days vary
-  by 10%, one in eight has a false dip somewhere, and at 15% two in three do. From about 12%, in a pen
-  where most have had a sharp fall, the curves can end up a quarter too high and show a pen drop that
-  never happened, against rule 5.
 - **Should a pen drop of months be found as such?** Left as it is, since that needs another way to
   find a pen's level. A cow who calves during the drop, or has spent three quarters of her days in
   it, gets a curve at the dropped level. Her pen mates who don't can then show the drop as their own
   dip, against rule 4. In made-up herds of 30 that starts at about 8 weeks if the whole herd drops,
   and at 3 months if one pen does. From about 4 months it's now and then a sharp fall, against rule 8.
   In a herd of any size it also happens once a drop covers most of the records, as 25 days of 30 do.
-- **How exactly must rule 4 hold for a short drop?** Taken as exactly under the same curves, and from
-  where her pen stood at or under them. Two things can still tip a borderline dip, and so move her
-  up. The curves are refitted, which moves them by up to about 1%, or by several in a small herd whose
-  cows decline at very different rates. And if her pen was above its curves, that part of its drop
-  isn't allowed for, since allowing for it would count more than she fell short by, against rule 5.
-  A drop moved under 1 pen mate in 200 up like this in the sample dairy, and 3 in 100 in such herds.
-- **Is a fall sharp if it comes just as her pen recovers?** Taken as only if her own milk drops by a
-  quarter, since a pen also seems to recover when new cows join it. So a cow who goes from her pen's
-  80% to her own 62% has no sharp fall, and her dip goes once her curve sinks, despite rule 7.
-  One who fell on day 20 was 137th on day 153, with nothing lost, and would otherwise have been first.
-  Counting the recovery would mend that, but break rule 8 in a drop of months.
-- **What is her usual level, if she began low and then rose?** Taken as the level of most of her days
-  before the fall. So a rise that covers under half of them is a spell of high readings, and coming
-  down from one that covers more is a fall. The records can't tell either from a poor start.
-- **Can a pen of fewer than 4 cows share a drop?** Taken as no, since it has no level. If all of its
-  cows drop together, each has a sharp fall.
 
 ## Rules that must always hold
 1. A missed meter reading is never treated as zero milk.
@@ -75,7 +55,11 @@ These were decided without the owner. In the first six, a rule below doesn't alw
   own shape. Otherwise it takes the whole herd's, or else a textbook one, and the sheet says which.
 - Only the first 365 days of a lactation shape a curve, and a curve is level after day 730.
 - A pen's drop from its usual level is added back before curves are fitted, so it doesn't lower them.
-- A pen needs 4 cows with a complete day to have a level. In a smaller one, each loss is her own.
+- A pen needs 4 cows with a complete day to have a level. In a smaller one, each loss is her own,
+  and if all of its cows drop together, each can have a sharp fall.
+- For a short drop, rule 4 is exact under the same curves, and from where her pen stood at or under
+  them. The part of a drop that only takes a pen down to its curves isn't allowed for, by rule 5.
+- The 8% line is the same for every cow, however much her days vary.
 - A moved cow counts toward her new pen after 3 normal days in a row, or at once if more than half
   of her old pen (and at least 4 cows) moved there with her. While that pen is in a drop, a day is
   normal if she keeps up with it.
@@ -83,6 +67,9 @@ These were decided without the owner. In the first six, a rule below doesn't alw
 - A missed day doesn't break the 3 days of a sharp fall either, within the same 7 days.
 - A rise in her pen never helps to make a sharp fall: her own milk has to be a quarter down. It's
   also allowed her pen's deepest fall since her last well day, even if the pen has recovered.
+- So a fall that comes just as her pen recovers is sharp only if her own milk drops by a quarter.
+- Her usual level is that of most of her days before a fall. A rise that covers under half of them is
+  a spell of high readings, and coming down from one that covers more is a fall.
 - After a sharp fall, a stretch between dips counts as well days only once it has beaten the 8% line
   by a fifth of a day's milk, which is 3 days on her curve. Low days never count if they're most of it.
 - After a sharp fall, her pen is measured from where it stood on her well days, if that was 5% or

@@ -52,10 +52,27 @@ or an absent row is a missed reading, and a day with one has no total and shows 
 - **The order** is by her own loss on her last complete day if she's still in a dip, then in the
   last 7 days, and then since calving.
 
-Without a sharp fall, her curve sinks to her low days once they're about three quarters of all. So a
-cow who was low almost from calving, or who slid slowly, may be taken for a small milker.
-
 [NOTES.md](NOTES.md) has the finer rules and the open questions.
+
+## Limits
+
+The figures here are from made-up herds.
+
+- **A slow slide.** Without a sharp fall, her curve sinks to her low days once they're about three
+  quarters of all. So a cow who was low almost from calving, or who slid slowly, may be taken for a
+  small milker.
+- **Uneven days.** The 8% line doesn't widen for them. If healthy cows' days vary by 10%, one in eight
+  has a false dip somewhere, and at 15% two in three do. From about 12%, in a pen where most have had
+  a sharp fall, the curves can end up a quarter too high and show a pen drop that never happened.
+- **A borderline dip** can be tipped by a short pen drop, which then moves her up the list. Refitting
+  moves the curves by up to about 1%, or by several in a small herd whose cows decline at very
+  different rates. And if her pen stood above its curves, that part of its drop isn't allowed for.
+  This moved under 1 pen mate in 200 in the sample dairy, and 3 in 100 in such small herds.
+- **A fall just as her pen recovers** is sharp only if her own milk drops by a quarter. A cow who goes
+  from her pen's 80% to her own 62% has no sharp fall, so her dip goes once her curve sinks.
+- **A poor start** can't be told from a later spell of high readings. Her usual level is taken to be
+  whichever covers most of her days before a fall.
+- **A pen of fewer than 4 cows** has no level, so a drop that they share is each one's own.
 
 ## What's proved and what's tested
 
