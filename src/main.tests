@@ -313,3 +313,112 @@ test "milkings for a pen that the records don't have are refused" with scenarios
       == refusal(2, "the records have no pen named north")
   })
 }
+
+// A cow in her second lactation on the textbook curve. `days_in_milk` is on 2026-11-30.
+data TextbookCow { name: Int, size: F64, days_in_milk: Size }
+
+// Makes cows who are numbered from `first`, and each of whom calved a day before the last.
+fn pen_mates(first: Int, days_in_milk: Size, sizes: [F64]) -> List<TextbookCow> {
+  List.filled_by(sizes.size, at => TextbookCow {
+    name: first + at,
+    size: sizes[at],
+    days_in_milk: days_in_milk + at,
+  })
+}
+
+// She gave `percent` of her curve, where 0 is a missed reading.
+data Milked { pen: Text, percent: Int = 100 }
+
+data Files { records: Text, calved: Text }
+
+fn with_files(files: Files, scene: fn()) {
+  scenarios.run(
+    main,
+    autostart: false,
+    files: [("m.csv", files.records), ("c.csv", files.calved)],
+    scene,
+  )
+}
+
+// `milked` is given a cow's name and how many days ago it is, and returns none if she has no row.
+fn textbook_files(cows: [TextbookCow], milked: fn(Int, Int) -> Milked?) -> Files {
+  last = time.Date.parse("2026-11-30")?.day_number() else panic("a date")
+  var records = "cow,date,pen,milk\n", calved = "cow,date,lactation\n"
+  for cow in cows {
+    calved += "{cow.name},{time.Date.from_day_number(last - cow.days_in_milk)},2\n"
+    for ago in 0..=cow.days_in_milk {
+      day = milked(cow.name, ago) else continue
+      t = F64(cow.days_in_milk - ago + 1)
+      milk = cow.size * F64(day.percent) / 100.0 * t.pow(0.2) * (-0.0035 * t).exp()
+      records += "{cow.name},{time.Date.from_day_number(last - ago)},{day.pen},{milk.to_fixed(2)}\n"
+    }
+  }
+
+  Files { records, calved }
+}
+
+// The first two cows come from pen A, and the others from pen B.
+fn regrouped(cow: Int, ago: Int, days: Int) -> Milked {
+  if ago < days { return Milked { pen: "New", percent: 80 } }
+  Milked { pen: if cow % 10 <= 2 { "A" } else { "B" } }
+}
+
+test "with no hospital, cows who are regrouped during a drop share it" with scenarios {
+  cows = pen_mates(11, 19, [23.9, 26.1, 22.7, 24.7])
+  rows = """
+    1,11,New,2,19,pen drop,0,0.0,0.0,0.0,32.1,32.1
+    2,12,New,2,20,pen drop,0,0.0,0.0,0.0,35.3,35.3
+    3,13,New,2,21,pen drop,0,0.0,0.0,0.0,30.9,30.9
+    4,14,New,2,22,pen drop,0,0.0,0.0,0.0,33.8,33.8
+
+    """
+
+  files = textbook_files(cows, (cow, ago) => regrouped(cow, ago, 4))
+  with_files(files, () => {
+    expect run_command("list m.csv c.csv --no-hospital") == CommandResult { stdout: header + rows }
+    expect run_command("sheet m.csv c.csv --no-hospital").stdout.count(">pen drop<") == 4
+
+    // Left to guess, it takes the new pen for a hospital.
+    expect run_command("list m.csv c.csv").stdout.count(",in a dip,") == 4
+  })
+}
+
+test "every loss in a named hospital is her own, and other pens keep their drops" with scenarios {
+  cows = pen_mates(21, 19, [25.1, 21.0, 23.0, 22.6]) + pen_mates(31, 19, [24.2, 25.3, 19.8, 25.7])
+  files = textbook_files(cows, (cow, ago) => {
+    if cow > 30 { return regrouped(cow, ago, 3) }
+    Milked { pen: "Sick", percent: if ago < 3 { 80 } else { 100 } }
+  })
+
+  rows = """
+    1,21,Sick,2,19,in a dip,1,8.5,25.4,25.4,0.0,0.0
+    2,23,Sick,2,21,in a dip,1,7.9,23.6,23.6,0.0,0.0
+    3,24,Sick,2,22,in a dip,1,7.8,23.3,23.3,0.0,0.0
+    4,22,Sick,2,20,in a dip,1,7.2,21.4,21.4,0.0,0.0
+    5,31,New,2,19,pen drop,0,0.0,0.0,0.0,26.9,26.9
+    6,32,New,2,20,pen drop,0,0.0,0.0,0.0,28.3,28.3
+    7,33,New,2,21,pen drop,0,0.0,0.0,0.0,22.3,22.3
+    8,34,New,2,22,pen drop,0,0.0,0.0,0.0,29.1,29.1
+
+    """
+
+  with_files(files, () => {
+    expect run_command("list m.csv c.csv --hospital Sick")
+      == CommandResult { stdout: header + rows }
+    expect run_command("sheet m.csv c.csv --hospital Sick").stdout.count(">in a dip for") == 4
+    both = run_command("list m.csv c.csv --hospital New --hospital Sick")
+    expect both.stdout.count(",in a dip,") == 8
+  })
+}
+
+test "a hospital has to be in the records, and can't be named with --no-hospital" with scenarios {
+  files = textbook_files(pen_mates(21, 5, [22.0]), (_, _) => Milked { pen: "Sick" })
+  with_files(files, () => {
+    command = each("list m.csv c.csv", "sheet m.csv c.csv")
+    mistyped = refusal(2, "the records have no pen named Sik")
+    expect run_command("{command} --hospital Sik") == mistyped
+    expect run_command("{command} --hospital Sick --hospital Sik") == mistyped
+    expect run_command("{command} --hospital Sick --no-hospital")
+      == refusal(2, "--hospital and --no-hospital can't both be given")
+  })
+}
