@@ -1,4 +1,5 @@
 // These tests run the real main on a simulated machine.
+import random
 import time
 import server/scenarios { CommandResult, read_file, run_command, write_file }
 
@@ -420,5 +421,44 @@ test "a hospital has to be in the records, and can't be named with --no-hospital
     expect run_command("{command} --hospital Sick --hospital Sik") == mistyped
     expect run_command("{command} --hospital Sick --no-hospital")
       == refusal(2, "--hospital and --no-hospital can't both be given")
+  })
+}
+
+// Returns the cows on a list who have had a dip, in order of name.
+fn cows_with_dips(list: CommandResult) -> List<Int> {
+  expect list.exit_code == 0
+  list.stdout.lines()[1..]
+    .filter_map(line => {
+      cells = line.split(',').list()
+      if cells[6] == "0" { none } else { cells[1].to_int() }
+    })
+    .sorted()
+}
+
+// On a day in its drop, the herd is dealt into two pens, which may be new. The cows under `ill` go
+// to the hospital on that day or up to 6 earlier, and then fall ill together.
+test "once the hospitals are named, just the ill cows have dips, however the herd is regrouped" (
+  seed: u8,
+) with scenarios {
+  set_time_limit(120s)
+  var rng = random.new(seed), places = List.filled_by(24, at => at)
+  rng.shuffle(edit places)
+  cows = List.filled_by(24, name => TextbookCow { name, size: 22.0, days_in_milk: 36 + name })
+  (ill, first_pen) = (rng.between(0, 8), rng.between(1, 3))
+  (drop_days, depth) = (rng.between(4, 12), rng.between(50, 90))
+  moved = rng.between(4, drop_days)
+  (admitted, fell) = (moved + rng.between(0, 6), moved - rng.between(0, 1))
+  files = textbook_files(cows, (cow, ago) => {
+    if cow < ill and ago < admitted {
+      return Milked { pen: "Sick", percent: if ago < fell { 70 } else { 100 } }
+    }
+
+    pen = if ago >= moved { cow % 3 } else { first_pen + places[cow] % 2 }
+    Milked { pen: "{pen}", percent: if ago < drop_days { depth } else { 100 } }
+  })
+
+  option = if ill == 0 { "--no-hospital" } else { "--hospital Sick" }
+  with_files(files, () => {
+    expect cows_with_dips(run_command("list m.csv c.csv {option}")) == List.filled_by(ill, at => at)
   })
 }
