@@ -3,11 +3,6 @@
 ## Open questions
 These were decided without the owner. In each, a rule below doesn't always hold.
 
-- **Should the user name the hospital pens?** They're guessed from the milk, which goes wrong both
-  ways. If nearly all cows are regrouped during a drop, each gets it as her own dip, against rule 4.
-  So do the cows of a pen that had fewer than 4 settled ones when it dropped. And if the records are
-  no longer than a hospital stay, cows who were moved there before they fell can still excuse up to
-  four ill cows in five, against rule 6. With an option that named them, no guess would be needed.
 - **Should a pen that has just gone unread get a warning?** Taken as only once most of its days are.
   So if its meters fail for weeks, its cows show as unread and few reach the top of the sheet. After
   14 days with no rows they leave the list in silence, despite rule 6. Nor can `--milkings` say that
@@ -30,6 +25,8 @@ These were decided without the owner. In each, a rule below doesn't always hold.
 6. The cows most in need of attention come first, and no cow in milk is left off the list.
 7. After a sharp fall, a dip never ends or disappears just because it has lasted long.
 8. A drop shared by her pen, however long, is never her sharp fall.
+9. Cows in a named hospital never excuse one another.
+10. Once the hospitals are named, moving into any other pen never makes its drop her own.
 
 ## Other rules
 - A reading of 0 is a missed reading, so a cow who truly gave nothing shows as unread.
@@ -39,10 +36,8 @@ These were decided without the owner. In each, a rule below doesn't always hold.
 - The cows still in a dip come first, by their own loss on their last complete day. The rest follow
   by their own loss in the last 7 days, and then since calving.
 - A cow has no shape of her own, so one who dries off much faster than her peers shows as a long dip.
-- A hospital pen isn't a pen that dropped, since a moved cow doesn't count toward her new pen's level
-  until she has milked normally there.
-- A pen has no level at all if, on three days in four, a third of its cows were moved there, haven't
-  yet milked normally, and are 15% down. It's taken for a hospital, so every loss in it is her own.
+- While hospitals are guessed, a pen is taken for one if, on three days in four, a third of its cows
+  were moved there, haven't yet milked normally, and are 15% down. It then has no level at all.
 - A row that repeats another counts once. Two rows that differ about one milking or calving are refused.
 - Two columns with one name, in either case, are refused if that column is used.
 - A reading over 500, or a milking over 24, is refused as an error.
@@ -60,9 +55,9 @@ These were decided without the owner. In each, a rule below doesn't always hold.
 - For a short drop, rule 4 is exact under the same curves, and from where her pen stood at or under
   them. The part of a drop that only takes a pen down to its curves isn't allowed for, by rule 5.
 - The 8% line is the same for every cow, however much her days vary.
-- A moved cow counts toward her new pen after 3 normal days in a row, or at once if more than half
-  of her old pen (and at least 4 cows) moved there with her. While that pen is in a drop, a day is
-  normal if she keeps up with it.
+- While hospitals are guessed, a moved cow counts toward her new pen after 3 normal days in a row, or
+  at once if more than half of her old pen (and at least 4 cows) moved there with her. While that pen
+  is in a drop, a day is normal if she keeps up with it.
 - A missed day adds no loss, and doesn't end a dip unless the next reading is over 7 days later.
 - A missed day doesn't break the 3 days of a sharp fall either, within the same 7 days.
 - A rise in her pen never helps to make a sharp fall: her own milk has to be a quarter down. It's
@@ -79,5 +74,5 @@ These were decided without the owner. In each, a rule below doesn't always hold.
 - The heading and the two panels are always for the whole herd, and a cow keeps her rank in it.
 - Warnings go to standard error and on the sheet: for skipped records, a pen that's mostly unread,
   milk after what looks like a dry period, and a report day long after most cows' last record.
-- A pen in `--pen` or `--milkings` has to be in the records, up to the report's day.
+- A pen in `--pen`, `--hospital` or `--milkings` has to be in the records, up to the report's day.
 - `--out` can't be an input, and `sample` never replaces a file.

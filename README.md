@@ -20,6 +20,7 @@ are totaled. The cows most in need of attention come first.
 | `--top N`, `--pen NAME` | Show only the first N cows, or one pen's. The default is every cow in milk, so use these on a large herd. |
 | `--as-of DATE` | Report on that day, and not the last in the records. |
 | `--milkings N`, `--milkings PEN=N` | Milkings a day, for the herd or a pen. The default is the highest `milking` in the records. |
+| `--hospital PEN`, `--no-hospital` | Name a hospital pen, which may be repeated, or say that there's none. With neither, they're guessed. Giving both is a bad command. |
 | `--skip-unmatched` | Leave out records with no calving before them, instead of refusing them. |
 | `--unit lb` | Label the milk as pounds and not kg. |
 
@@ -42,7 +43,9 @@ or an absent row is a missed reading, and a day with one has no total and shows 
   third and later lactation), and it's scaled to her median day outside her dips.
 - **Her pen's level** on a day is its median cow's milk against that cow's curve. What she'd have
   lost by falling as far as her pen is never counted as hers. At 5% down or more, it's a pen drop.
-  A hospital pen, which is known by its many ill newcomers, has no level.
+- **A hospital pen** has no level, so every loss in it is her own. Once you've said which pens are
+  hospitals, a cow counts toward any other pen's level from her first day there. Until then, a
+  hospital is guessed from its many ill newcomers, and a moved cow first has to milk normally.
 - **A dip** is a run of days on which she is a further 8% or more under her curve, and which
   together cost at least half a day's milk.
 - **A sharp fall** is 3 complete days running, after at least 5 outside dips, on which her milk is a
@@ -58,6 +61,10 @@ or an absent row is a missed reading, and a day with one has no total and shows 
 
 The figures here are from made-up herds.
 
+- **Guessing the hospitals** goes wrong both ways, so pass `--hospital` or `--no-hospital`. If nearly
+  all cows are regrouped during a drop, each gets it as her own dip. So do the cows of a pen that had
+  fewer than 4 settled ones when it dropped. And if the records are no longer than a hospital stay,
+  cows who were moved there before they fell can excuse up to four ill cows in five.
 - **A slow slide.** Without a sharp fall, her curve sinks to her low days once they're about three
   quarters of all. So a cow who was low almost from calving, or who slid slowly, may be taken for a
   small milker.
@@ -99,10 +106,12 @@ Each proof holds for every input, and is followed here by where it stops.
   and a cow with a dip always has a loss. Printing and drawing them are only tested.
 - **The order.** Every cow in milk is ranked once, by the three figures above, each as it's defined
   there. Pen losses play no part. `--top`, `--pen`, her status and that ties go by name are only tested.
+- **A named hospital.** On each day that she ends in one, all that she's short of her curve is her
+  own loss, and none is her pen's. Reading the pens' names from the options is only tested.
 - **A pen's drop,** with the curves held fixed. If she falls no further than her pen's level does,
   she has no new day in a dip and none of her three figures grows. She then only passes a cow whose
   own loss shrank, and never one whose days are as they were. Finding the pen's level, which cows
-  count toward it and which pens are hospitals is only tested. So is refitting, which moves the
+  count toward it and guessing the hospitals are only tested. So is refitting, which moves the
   curves a little and **can** take her past other cows.
 - **A sharp fall,** with her group's shape and her pen's levels held fixed. She has none if, allowing
   for her pen, no day of hers is a quarter under another, however deep or long its drop. Later days

@@ -1,11 +1,11 @@
 // Settles the curves, the pens' levels and the dips, each of which depends on the others.
 import ./curves { Curve, Fit, Percentile, Sample, Series }
-import ./days { Day, is_by_date }
+import ./days { Day, PenId, is_by_date }
 import ./dips { Dip, are_dips_of, is_dip_day }
 import ./falls { Fall }
 import ./lactations { Lactation, are_by_date }
 import ./losses { Outcome, full_level }
-import ./pens { GroupMoves, Levels }
+import ./pens { Hospitals, Levels }
 
 // A lactation with fewer complete days than this gets no curve.
 pub const min_days = 5
@@ -73,6 +73,22 @@ pub spec fn Analysis.is_of(self, herd: [Lactation]) -> Bool {
     and every at, lactation in herd { is_compared(@findings[at], lactation, @fit.curves[at]) }
 }
 
+// Whether every loss on a day in a named hospital is her own.
+pub spec fn Analysis.excuses_nobody_in(self, hospitals: Hospitals, herd: [Lactation]) -> Bool {
+  @findings.size == herd.size
+    and every at, lactation in herd { is_unexcused(@findings[at], lactation, hospitals) }
+}
+
+spec fn is_unexcused(finding: Finding, lactation: Lactation, hospitals: Hospitals) -> Bool {
+  every outcome in finding.outcomes {
+    every day in lactation.days {
+      if day.date == outcome.date and hospitals.names(day.pen) {
+        outcome.own_loss() == max(outcome.expected - outcome.milk, 0) and outcome.pen_loss() == 0
+      }
+    }
+  }
+}
+
 fn compare(lactation: Lactation, fitted: Curve?, levels: Levels, fall: Fall?) -> Finding {
   proved require is_by_date(lactation.days)
 
@@ -82,6 +98,15 @@ fn compare(lactation: Lactation, fitted: Curve?, levels: Levels, fall: Fall?) ->
   }
 
   claim is_compared(result, lactation, fitted)
+
+  // Nothing is allowed for her pen on a day that it has no level.
+  claim every outcome in result.outcomes {
+    every day in lactation.days {
+      if day.date == outcome.date and levels.share(day.pen, day.date) is none {
+        outcome.pen_level == full_level
+      }
+    }
+  }
 
   curve = fitted else return Finding {}
   sunken = fall?.sunken_pens(lactation, curve, levels) else Map()
@@ -102,17 +127,12 @@ fn compare(lactation: Lactation, fitted: Curve?, levels: Levels, fall: Fall?) ->
   Finding.of(outcomes)
 }
 
-fn compare_all(
-  herd: [Lactation],
-  take fit: Fit,
-  fell: [Fall?],
-  group_moves: GroupMoves,
-) -> Analysis {
+fn compare_all(herd: [Lactation], take fit: Fit, fell: [Fall?], hospitals: Hospitals) -> Analysis {
   proved require are_by_date(herd)
   claim identical(result.fit, old fit)
-  claim result.is_of(herd)
+  claim result.is_of(herd) and result.excuses_nobody_in(hospitals, herd)
 
-  levels = Levels.find(herd, fit.curves, group_moves)
+  levels = Levels.find(herd, fit.curves, hospitals)
   var findings = List.filled(herd.size, Finding {})
   findings.parallel_each((at, edit finding) => {
     finding = compare(herd[at], fit.curves[at], levels, fell[at])
@@ -243,7 +263,7 @@ fn pick_days(
 }
 
 // Returns the days to fit each curve to, and each cow's sharp fall.
-fn trial_samples(herd: [Lactation], group_moves: GroupMoves) -> (List<Series>, List<Fall?>) {
+fn trial_samples(herd: [Lactation], hospitals: Hospitals) -> (List<Series>, List<Fall?>) {
   proved require are_by_date(herd)
   claim are_series_of(result.0, herd)
   claim last compare_all returned trial and follow(result.0, herd, trial.findings, result.1)
@@ -255,7 +275,7 @@ fn trial_samples(herd: [Lactation], group_moves: GroupMoves) -> (List<Series>, L
 
   // In a small herd a long fall bends the shape, so it's taken out before the other cows are
   // judged. Nobody is taken to have recovered yet, since that shape can make low days look normal.
-  rough = compare_all(herd, curves.fit(all, first_percentile), no_falls, group_moves)
+  rough = compare_all(herd, curves.fit(all, first_percentile), no_falls, hospitals)
   var fell = find_falls(herd, rough, may_recover: false)
   for at, fall in fell {
     if fall is not none {
@@ -270,7 +290,7 @@ fn trial_samples(herd: [Lactation], group_moves: GroupMoves) -> (List<Series>, L
       or (last compare_all returned latest and follow(all, herd, latest.findings, fell))
 
     percentile: Percentile = if round == 0 { first_percentile } else { 50 }
-    trial = compare_all(herd, curves.fit(all, percentile), no_falls, group_moves)
+    trial = compare_all(herd, curves.fit(all, percentile), no_falls, hospitals)
     if (round + 1) % rounds_between_falls == 0 { fell = find_falls(herd, trial, may_recover: true) }
 
     // A cow who fell has only well days left, so the first curve is too high for her.
@@ -324,10 +344,10 @@ fn settle(
   herd: [Lactation],
   edit all: List<Series>,
   fell: [Fall?],
-  group_moves: GroupMoves,
+  hospitals: Hospitals,
 ) -> Analysis {
   proved require are_by_date(herd) and are_series_of(all, herd)
-  claim result.is_of(herd)
+  claim result.is_of(herd) and result.excuses_nobody_in(hospitals, herd)
 
   // The curves are fitted to just the samples that are left, and none of those is inside a dip.
   claim identical(result.fit, curves.fit(all))
@@ -359,7 +379,7 @@ fn settle(
     }
 
     start_over(edit all, herd, fell, edit started_over)
-    analysis = compare_all(herd, curves.fit(all), fell, group_moves)
+    analysis = compare_all(herd, curves.fit(all), fell, hospitals)
     var is_settled = true
     for at, series in all {
       if series.samples.any(sample => is_in_dip(sample, herd[at], analysis.findings[at])) {
@@ -394,9 +414,11 @@ spec fn has_her_other_days(all: [Series], herd: [Lactation], fell: [Fall?]) -> B
   }
 }
 
-pub fn analyze(herd: [Lactation]) -> Analysis {
+// `named` has the hospital pens, or is none if they're to be guessed.
+pub fn analyze(herd: [Lactation], named: Set<PenId>? = none) -> Analysis {
   proved require are_by_date(herd)
   claim result.is_of(herd)
+  claim if named is some(pens) { result.excuses_nobody_in(:named(pens), herd) }
 
   // No day in a final dip is fitted, and only a dip or a sharp fall keeps a usable day out.
   claim last curves.fit(all, percentile) returned fit
@@ -407,7 +429,7 @@ pub fn analyze(herd: [Lactation]) -> Analysis {
     and last trial_samples returned trials
     and has_her_other_days(all, herd, trials.1)
 
-  group_moves = GroupMoves.find(herd)
-  var (all, fell) = trial_samples(herd, group_moves)
-  settle(herd, edit all, fell, group_moves)
+  hospitals: Hospitals = if named is some(pens) { :named(pens) } else { Hospitals.guess(herd) }
+  var (all, fell) = trial_samples(herd, hospitals)
+  settle(herd, edit all, fell, hospitals)
 }

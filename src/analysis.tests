@@ -175,9 +175,9 @@ test "in a made-up dairy, the losses found are close to the true ones" {
 test "in a made-up dairy, each curve is fitted to nearly all of her days outside its dips" {
   set_time_limit(120s)
   herd = read_dairy(Dairy { cows: 150, days: 200, seed: each(1, 2, 3) }).lactations
-  group_moves = GroupMoves.find(herd)
-  var (all, fell) = trial_samples(herd, group_moves)
-  analysis = settle(herd, edit all, fell, group_moves)
+  hospitals = Hospitals.guess(herd)
+  var (all, fell) = trial_samples(herd, hospitals)
+  analysis = settle(herd, edit all, fell, hospitals)
   var outside = 0, fitted = 0
   for at, finding in analysis.findings {
     complete = herd[at].days.count(day => day.milk is not none)
@@ -212,7 +212,7 @@ fn figures(entry: Entry) -> (Int, Int, Int) {
 
 fn rank_under(fit: Fit, herd: Herd) -> List<Entry> {
   no_falls = List<Fall?>.filled(herd.lactations.size, none)
-  rank(herd, compare_all(herd.lactations, fit, no_falls, GroupMoves.find(herd.lactations)))
+  rank(herd, compare_all(herd.lactations, fit, no_falls, Hospitals.guess(herd.lactations)))
 }
 
 // Unlike the proof of this rule, it works out the pen's level from the cows' milk.
@@ -322,7 +322,7 @@ fn long_drop(max_days: Int, seed: Int) -> Drop {
 }
 
 fn has_any_fall(herd: Herd) -> Bool {
-  trial_samples(herd.lactations, GroupMoves.find(herd.lactations)).1.any(fall => fall is not none)
+  trial_samples(herd.lactations, Hospitals.guess(herd.lactations)).1.any(fall => fall is not none)
 }
 
 // Longer drops can break these two rules. NOTES.md has that as an open question.
@@ -539,7 +539,7 @@ test "the curves are what the cows give when well, through illness, a drop and u
 fn settle_from(herd: [Lactation], factor: fn(Day) -> F64?) -> Analysis {
   var all = herd.map(lactation => series_of(lactation, _ => 1.0))
   all[0] = series_of(herd[0], factor)
-  settle(herd, edit all, List<Fall?>.filled(herd.size, none), GroupMoves.find(herd))
+  settle(herd, edit all, List<Fall?>.filled(herd.size, none), Hospitals.guess(herd))
 }
 
 // In a small pen, a drop that the last trial undid may be gone once the curves are fitted again.

@@ -1,7 +1,7 @@
 import random { Rng }
 import ./curves { Shape }
 import ./lactations { Calving }
-import ./pens { GroupMoves }
+import ./pens { Hospitals }
 
 // It expects 1,000 on every day.
 const flat = Curve { shape: Shape { rise: 0.0, decline: 0.0 }, log_scale: F64(999.5).ln() }
@@ -24,7 +24,7 @@ fn cow(stretches: [(Int, Int)]) -> Lactation {
 
 // `mates` were given the flat curve, so a percentage over 100 is a pen whose curves have sunk.
 fn fall_in(mates: [Lactation], lactation: Lactation, peers: Curve = flat) -> Fall? {
-  levels = Levels.find(mates, List<Curve?>.filled(mates.size, flat), GroupMoves.find(mates))
+  levels = Levels.find(mates, List<Curve?>.filled(mates.size, flat), Hospitals.guess(mates))
   find(lactation, peers, levels, may_recover: true)
 }
 
@@ -253,7 +253,7 @@ test "a sharp fall is as the rule says on a real curve, in a pen, and with misse
     days = model_days(edit rng, shape, first_date: [0, 30, 250][rng.below(3)])
     her = model_cow(days, has_blanks: rng.chance(0.5), day => day.milk)
     mates = List.filled(4, model_cow(days, has_blanks: true, day => day.pen * 10))
-    levels = Levels.find(mates, List<Curve?>.filled(4, flat), GroupMoves.find(mates))
+    levels = Levels.find(mates, List<Curve?>.filled(4, flat), Hospitals.guess(mates))
     found = find(her, Curve { shape, log_scale: 10.0 }, levels, may_recover: false)
     expect found.map(fall => fall.unwell.map(date => Int(date)).sorted()) == model_unwell(days)
     falls += Int(found is not none)
@@ -266,7 +266,7 @@ test "a pen has sunk if it stood 5% above her curve on her well days" {
   her = cow([(10, 100), (90, 30)])
   for (percent, baseline) in [(105, 1.0), (200, 2.0)] {
     mates = List.filled(4, cow([(10, percent), (90, 100)]))
-    levels = Levels.find(mates, List<Curve?>.filled(4, flat), GroupMoves.find(mates))
+    levels = Levels.find(mates, List<Curve?>.filled(4, flat), Hospitals.guess(mates))
     fall = find(her, flat, levels, may_recover: true) else panic("she fell")
     expect (fall.sunken_pens(her, flat, levels).get(0) else 1.0) == baseline
   }

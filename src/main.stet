@@ -3,7 +3,7 @@ import cli
 import io
 import system
 import time
-import ./days
+import ./days { PenId }
 import ./herd { Builder, Herd, NoRecords, Schedule }
 import ./lactations { are_by_date }
 import ./report { Report, Unit }
@@ -25,6 +25,8 @@ data Options {
   pen: Text?,            // show only the cows now in this pen
   as_of: time.Date?,     // report on this day, and not the last in the records
   milkings: List<Text>,  // milkings a day, as N for the herd or PEN=N for one pen
+  hospital: List<Text>,  // this pen is a hospital, and any that isn't named is not
+  no_hospital: Bool,     // no pen is a hospital
   skip_unmatched: Bool,  // leave out records that have no calving before them
   unit: Unit = :kg,      // what the milk is measured in
 }
@@ -40,7 +42,11 @@ data SampleOptions {
 Command is cli.Cli
 
 Options is cli.Cli {
-  records as "MILKINGS", calvings as "CALVINGS", out as "-o --out", unit as "--unit"
+  records as "MILKINGS",
+  calvings as "CALVINGS",
+  out as "-o --out",
+  unit as "--unit",
+  hospital as "--hospital PEN"
 }
 
 SampleOptions is cli.Cli
@@ -88,12 +94,17 @@ fn parse_schedule(settings: [Text]) -> Schedule {
   schedule
 }
 
-fn check_pen(herd: Herd, pen: Text) {
-  claim succeeds == herd.pens.has(pen)
+fn find_pen(herd: Herd, name: Text) -> PenId {
+  claim succeeds == herd.pens.has(name)
 
-  if not herd.pens.has(pen) {
-    fail Failure { trouble: :bad_command, message: "the records have no pen named {pen}" }
-  }
+  herd.pens.find(name)
+    else fail Failure { trouble: :bad_command, message: "the records have no pen named {name}" }
+}
+
+// Returns none if the hospitals are to be guessed.
+fn named_hospitals(options: Options, herd: Herd) -> Set<PenId>? {
+  if options.hospital.is_empty() and not options.no_hospital { return none }
+  Set.of(options.hospital.map(name => find_pen(herd, name)))
 }
 
 fn read_herd(options: Options) -> Herd {
@@ -127,7 +138,7 @@ fn read_herd(options: Options) -> Herd {
     })
   }
 
-  for pen, _ in schedule.by_pen { check_pen(herd, pen) }
+  for pen, _ in schedule.by_pen { _ = find_pen(herd, pen) }
   herd
 }
 
@@ -146,10 +157,18 @@ fn check_output(options: Options) {
 
 // Reads the herd, and writes what `render` makes of the chosen cows.
 fn publish(options: Options, render: fn(Report, [Size]) -> Text) {
+  if options.no_hospital and not options.hospital.is_empty() {
+    fail Failure {
+      trouble: :bad_command,
+      message: "--hospital and --no-hospital can't both be given",
+    }
+  }
+
   check_output(options)
   herd = read_herd(options)
-  if options.pen is some(pen) { check_pen(herd, pen) }
-  report = Report.new(herd, options.unit)
+  if options.pen is some(pen) { _ = find_pen(herd, pen) }
+  hospitals = named_hospitals(options, herd)
+  report = Report.new(herd, options.unit, hospitals)
   for warning in report.warnings { Log.line("milksheet: {system.unquoted_line(warning)}") }
   text = render(report, report.select(options.pen, options.top))
   io.save_or_print(options.out?.path(), add => add(text)) catch e {

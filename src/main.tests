@@ -359,8 +359,8 @@ fn textbook_files(cows: [TextbookCow], milked: fn(Int, Int) -> Milked?) -> Files
 }
 
 // The first two cows come from pen A, and the others from pen B.
-fn regrouped(cow: Int, ago: Int, days: Int) -> Milked {
-  if ago < days { return Milked { pen: "New", percent: 80 } }
+fn regrouped(cow: Int, ago: Int, days: Int, percent: Int) -> Milked {
+  if ago < days { return Milked { pen: "New", percent } }
   Milked { pen: if cow % 10 <= 2 { "A" } else { "B" } }
 }
 
@@ -374,7 +374,7 @@ test "with no hospital, cows who are regrouped during a drop share it" with scen
 
     """
 
-  files = textbook_files(cows, (cow, ago) => regrouped(cow, ago, 4))
+  files = textbook_files(cows, (cow, ago) => regrouped(cow, ago, days: 4, percent: 80))
   with_files(files, () => {
     expect run_command("list m.csv c.csv --no-hospital") == CommandResult { stdout: header + rows }
     expect run_command("sheet m.csv c.csv --no-hospital").stdout.count(">pen drop<") == 4
@@ -387,7 +387,7 @@ test "with no hospital, cows who are regrouped during a drop share it" with scen
 test "every loss in a named hospital is her own, and other pens keep their drops" with scenarios {
   cows = pen_mates(21, 19, [25.1, 21.0, 23.0, 22.6]) + pen_mates(31, 19, [24.2, 25.3, 19.8, 25.7])
   files = textbook_files(cows, (cow, ago) => {
-    if cow > 30 { return regrouped(cow, ago, 3) }
+    if cow > 30 { return regrouped(cow, ago, days: 3, percent: 78) }
     Milked { pen: "Sick", percent: if ago < 3 { 80 } else { 100 } }
   })
 

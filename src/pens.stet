@@ -8,8 +8,8 @@ import ./losses { Level, full_level, is_drop, low_percent }
 // With fewer cows than this, a pen's drop can't be told from a few sick cows.
 const min_cows = 4
 
-// A cow who is moved counts toward her new pen after this many normal readings in a row there.
-// Otherwise the cows in a hospital pen would excuse one another.
+// While the hospitals are guessed, a cow who is moved counts toward her new pen after this many
+// normal readings in a row there. Otherwise the cows in a hospital would excuse one another.
 const settling_days = 3
 
 // A new cow is taken to be ill at this share or less. That's well past low, which a healthy cow
@@ -21,7 +21,10 @@ data Move { date: DayNumber, from: PenId, to: PenId }
 // The moves that most of a pen made together. Those cows are still the same pen.
 pub type GroupMoves { moves: Set<Move> }
 
-pub fn GroupMoves.find(lactations: [Lactation]) -> GroupMoves {
+// The user has named the hospital pens, or else they're guessed from the milk of cows who moved.
+pub type Hospitals = named(Set<PenId>) | guessed(GroupMoves)
+
+pub fn Hospitals.guess(lactations: [Lactation]) -> Hospitals {
   var headcounts = Map<(DayNumber, PenId), Int>(), movers = Map<Move, Int>()
   for lactation in lactations {
     for at in 1..lactation.days.size {
@@ -35,8 +38,15 @@ pub fn GroupMoves.find(lactations: [Lactation]) -> GroupMoves {
   movers.retain(
     (move, count) => count >= min_cows and count * 2 > headcounts[(move.date, move.from)]
   )
-  GroupMoves { moves: Set.of(movers.keys()) }
+  :guessed(GroupMoves { moves: Set.of(movers.keys()) })
 }
+
+// Whether a cow who makes this move has to milk normally before she counts toward her new pen.
+fn Hospitals.doubts(self, move: Move) -> Bool {
+  self is :guessed(together) and not together.moves.has(move)
+}
+
+pub spec fn Hospitals.names(self, pen: PenId) -> Bool { self is :named(pens) and pens.has(pen) }
 
 // A pen's share on a day is its median cow's milk, in ten-thousandths of her curve. Unlike a level,
 // it can be over full. That's all that shows of a drop so long that the curves have sunk to it.
@@ -107,14 +117,14 @@ data PenDay { residents: List<F64> = [], newcomers: List<Newcomer> = [] }
 
 type PenDays = Map<(DayNumber, PenId), PenDay>
 
-fn pen_days(lactations: [Lactation], curves: [Curve?], group_moves: GroupMoves) -> PenDays {
+fn pen_days(lactations: [Lactation], curves: [Curve?], hospitals: Hospitals) -> PenDays {
   var all: PenDays = Map()
   for number, lactation in lactations {
     curve = curves[number] else continue
     var normal_days = settling_days, moved_on = lactation.calving.date
     for at, day in lactation.days {
       from = if at == 0 { day.pen } else { lactation.days[at - 1].pen }
-      if from != day.pen and not group_moves.moves.has(Move { date: day.date, from, to: day.pen }) {
+      if from != day.pen and hospitals.doubts(Move { date: day.date, from, to: day.pen }) {
         (normal_days, moved_on) = (0, day.date)
       }
 
@@ -135,7 +145,7 @@ fn pen_days(lactations: [Lactation], curves: [Curve?], group_moves: GroupMoves) 
 
 // A pen is a hospital if, on three days in four, a third of its cows are ill newcomers. Its few
 // residents are then mostly cows who were moved before they fell, and they mustn't excuse the rest.
-fn hospitals(all: PenDays) -> Set<PenId> {
+fn likely_hospitals(all: PenDays) -> Set<PenId> {
   var days = Map<PenId, Int>(), ill_days = Map<PenId, Int>()
   for (_, pen), cows in all {
     count = cows.residents.size + cows.newcomers.size
@@ -147,10 +157,17 @@ fn hospitals(all: PenDays) -> Set<PenId> {
   Set.of(ill_days.keys().filter(pen => ill_days[pen] * 4 >= days[pen] * 3))
 }
 
+// Whether no named hospital has a level on any day.
+pub spec fn Levels.leave_out(self, hospitals: Hospitals) -> Bool {
+  every key, _ in @by_day { not hospitals.names(key.0) }
+}
+
 // `curves` has the curve of each lactation.
-pub fn Levels.find(lactations: [Lactation], curves: [Curve?], group_moves: GroupMoves) -> Levels {
-  all = pen_days(lactations, curves, group_moves)
-  hospital_pens = hospitals(all)
+pub fn Levels.find(lactations: [Lactation], curves: [Curve?], hospitals: Hospitals) -> Levels {
+  claim result.leave_out(hospitals)
+
+  all = pen_days(lactations, curves, hospitals)
+  hospital_pens = if hospitals is :named(pens) { pens } else { likely_hospitals(all) }
 
   // While a pen is down, a newcomer's day is normal if she keeps up with it. Otherwise the pen
   // would lose its level once its residents had moved on.

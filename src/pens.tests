@@ -16,7 +16,7 @@ fn cow(her_days: [(PenId, Int)]) -> Lactation {
 }
 
 fn levels_of(herd: [Lactation]) -> Levels {
-  Levels.find(herd, List<Curve?>.filled(herd.size, flat), GroupMoves.find(herd))
+  Levels.find(herd, List<Curve?>.filled(herd.size, flat), Hospitals.guess(herd))
 }
 
 fn level(herd: [Lactation], pen: PenId, date: DayNumber) -> Level? {
@@ -110,4 +110,17 @@ test "a pen's level doesn't depend on how the pens are numbered" {
   others = List.filled(6, cow(List.filled(6, (0, 1000))))
   leavers = List.filled(4, cow(List.filled(5, (last_pen, 1000))))
   expect level(movers + residents + others + leavers, last_pen, 5) == 7000
+}
+
+fn named_level(herd: [Lactation], hospitals: [PenId], pen: PenId, date: DayNumber) -> Level? {
+  Levels.find(herd, List<Curve?>.filled(herd.size, flat), :named(Set.of(hospitals))).get(pen, date)
+}
+
+test "a named hospital has no level, and any other pen has one from its first day with 4 cows" {
+  movers = each(3, 4)
+  herd =
+    List.filled(movers, cow([(0, 1000), (1, 600)])) + List.filled(6, cow([(0, 1000), (0, 900)]))
+  expect named_level(herd, [], 1, 1) == if movers == 4 { some(6000) } else { none }
+  expect named_level(herd, [0], 1, 1) == named_level(herd, [], 1, 1)
+  expect named_level(herd, [0], 0, each(0, 1)) is none and named_level(herd, [1], 1, 1) is none
 }

@@ -1,7 +1,7 @@
 // Everything that the sheet and the list show, and the list itself.
 import csv
 import ./analysis { Analysis }
-import ./days { milk_per_unit }
+import ./days { PenId, milk_per_unit }
 import ./herd { Herd }
 import ./lactations { are_by_date }
 import ./ranking { Entry }
@@ -19,12 +19,17 @@ pub data Report {
   unit: Unit,
 }
 
-pub fn Report.new(take herd: Herd, unit: Unit) -> Report {
+// `hospitals` is none if they're to be guessed.
+pub fn Report.new(take herd: Herd, unit: Unit, hospitals: Set<PenId>? = none) -> Report {
   proved require are_by_date(herd.lactations)
   claim identical(result.herd, old herd) and result.analysis.is_of(result.herd.lactations)
+  claim if hospitals is some(pens) {
+    result.analysis.excuses_nobody_in(:named(pens), result.herd.lactations)
+  }
+
   claim result.entries == ranking.rank(result.herd, result.analysis)
 
-  found = analysis.analyze(herd.lactations)
+  found = analysis.analyze(herd.lactations, hospitals)
   entries = ranking.rank(herd, found)
   Report { warnings: warnings.find(herd), herd, analysis: found, entries, unit }
 }
