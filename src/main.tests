@@ -462,3 +462,54 @@ test "once the hospitals are named, just the ill cows have dips, however the her
     expect cows_with_dips(run_command("list m.csv c.csv {option}")) == List.filled_by(ill, at => at)
   })
 }
+
+// Expects the list to have these rows, and it and the sheet to warn of one pen's 4 unread cows.
+fn expect_north_unread(files: Files, rows: Str) {
+  warning =
+    "Cows have gone unread in pen North (4 cows). Check the meters, unless they were dried off."
+  stderr = "milksheet: {warning}\n"
+  with_files(files, () => {
+    expect run_command("list m.csv c.csv") == CommandResult { stdout: header + rows, stderr }
+    picture = run_command("sheet m.csv c.csv")
+    expect picture.exit_code == 0 and picture.stderr == stderr
+    expect picture.stdout.count(">{warning}<") == 1
+  })
+}
+
+test "a pen whose rows have stopped is named, though its cows have left the list" with scenarios {
+  sizes = [21.0, 22.0, 23.0, 24.0]
+  files = textbook_files(pen_mates(41, 22, sizes) + pen_mates(51, 20, sizes), (cow, ago) => {
+    if cow > 50 { return Milked { pen: "South" } }
+    if ago < 14 { none } else { Milked { pen: "North" } }
+  })
+
+  rows = """
+    1,51,South,2,20,no dip now,0,0.0,0.0,0.0,0.0,0.0
+    2,52,South,2,21,no dip now,0,0.0,0.0,0.0,0.0,0.0
+    3,53,South,2,22,no dip now,0,0.0,0.0,0.0,0.0,0.0
+    4,54,South,2,23,no dip now,0,0.0,0.0,0.0,0.0,0.0
+
+    """
+
+  expect_north_unread(files, rows)
+}
+
+test "a pen is named once most of its cows have had three blank days" with scenarios {
+  cows = pen_mates(61, 14, [20.0, 21.0, 22.0, 23.0, 24.0, 25.0, 26.0])
+  files = textbook_files(cows, (cow, ago) => {
+    Milked { pen: "North", percent: if cow <= 64 and ago < 3 { 0 } else { 100 } }
+  })
+
+  rows = """
+    1,61,North,2,14,no reading,0,0.0,0.0,0.0,0.0,0.0
+    2,62,North,2,15,no reading,0,0.0,0.0,0.0,0.0,0.0
+    3,63,North,2,16,no reading,0,0.0,0.0,0.0,0.0,0.0
+    4,64,North,2,17,no reading,0,0.0,0.0,0.0,0.0,0.0
+    5,65,North,2,18,no dip now,0,0.0,0.0,0.0,0.0,0.0
+    6,66,North,2,19,no dip now,0,0.0,0.0,0.0,0.0,0.0
+    7,67,North,2,20,no dip now,0,0.0,0.0,0.0,0.0,0.0
+
+    """
+
+  expect_north_unread(files, rows)
+}
