@@ -1,5 +1,6 @@
+import random
 import ./days { Day }
-import ./herds { cut_milk, cut_pen, read_dairy, steady_herd, today }
+import ./herds { cut_milk, cut_pen, move_cow, read_dairy, steady_herd, today }
 import ./sample { Dairy }
 
 test "sound records give no warning" {
@@ -58,4 +59,49 @@ test "milk after a month's break from day 150 is noticed, whether the days are b
 
   expect (missing_calvings(herd) is not none)
     == (last_day >= 150 and length >= 30 and from + length <= today)
+}
+
+// Each cow's rows stop, or turn blank, around one of the limits. A few are moved on their last day,
+// and a few have since calved again.
+fn fading_herd(seed: Int) -> Herd {
+  var herd = steady_herd(), rng = random.new(seed)
+  herd.pens = ["E", "D", "C", "B", "A"]
+  pens = rng.between(2, 5)
+  stops = List.filled_by(pens, _ => today - [0, 0, 2, 3, 14, 40][rng.below(6)])
+  for cow in 0..herd.lactations.size {
+    move_cow(edit herd, cow, 0, today, cow % pens)
+    last = stops[cow % pens] - [0, 0, 0, 1, 13, 14][rng.below(6)]
+    herd.lactations[cow].days.retain(day => day.date <= last)
+    cut_milk(edit herd, cow, last + 1 - [0, 0, 2, 3, 20][rng.below(5)], last, 0)
+    if rng.chance(0.03) { move_cow(edit herd, cow, last, last, rng.below(pens)) }
+    if rng.chance(0.1) { herd.lactations[cow].is_current = false }
+  }
+
+  herd
+}
+
+// Returns how the warning should name a pen, or none if it hasn't gone unread.
+fn model_unread(herd: Herd, pen: Size) -> Text? {
+  records = herd.lactations.flat_map(each => each.days).filter(day => day.pen == pen)
+  cows = herd.lactations.filter(cow => {
+    last = cow.days[cow.days.size - 1]
+    cow.is_current and last.pen == pen and records.all(day => day.date < last.date + 14)
+  })
+
+  unread = cows.count(cow => cow.days.all(day => day.date < today - 2 or day.milk is none))
+  if unread >= 4 and unread > cows.size - unread {
+    "{herd.pens[pen]} ({unread} cows)"
+  } else {
+    none
+  }
+}
+
+test "one warning names just the pens that have gone unread, each with its unread cows" (
+  seed: u32,
+) {
+  herd = fading_herd(seed)
+  pens = [4, 3, 2, 1, 0].filter_map(pen => model_unread(herd, pen))
+  found = find(herd).filter(warning => warning.contains("gone unread"))
+  expect found.size == Int(not pens.is_empty())
+  expect found.all(warning => warning.contains(" pen {pens.join(", ")}. "))
 }
