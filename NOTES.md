@@ -3,11 +3,8 @@
 ## Open questions
 These were decided without the owner. In each, a rule below doesn't always hold.
 
-- **Should a pen that has just gone unread get a warning?** Taken as only once most of its days are.
-  So if its meters fail for weeks, its cows show as unread and few reach the top of the sheet. After
-  14 days with no rows they leave the list in silence, despite rule 6. Nor can `--milkings` say that
-  a herd went from 3 milkings to 2. With 3 it's unread from then on, and with 2 an absent third row
-  from before counts as no milk, against rule 1.
+- **Can `--milkings` say that a herd went from 3 milkings to 2?** Not yet. With 3 it's unread from
+  then on, and with 2 an absent third row from before counts as no milk, against rule 1.
 - **Should a pen drop of months be found as such?** Left as it is, since that needs another way to
   find a pen's level. A cow who calves during the drop, or has spent three quarters of her days in
   it, gets a curve at the dropped level. Her pen mates who don't can then show the drop as their own
@@ -73,6 +70,9 @@ These were decided without the owner. In each, a rule below doesn't always hold.
 - Ties on the list go by the cow's name, compared as text.
 - The heading and the two panels are always for the whole herd, and a cow keeps her rank in it.
 - Warnings go to standard error and on the sheet: for skipped records, a pen that's mostly unread,
-  milk after what looks like a dry period, and a report day long after most cows' last record.
+  milk after what looks like a dry period, a report day long after most cows' last record, and pens
+  that have gone unread. The last names them in order of name, and changes nothing on the list.
+- For that warning, a pen's cows are those whose last record since their latest calving is in it, and
+  is less than 14 days older than the pen's last record. A day that she moves counts in the later pen.
 - A pen in `--pen`, `--hospital` or `--milkings` has to be in the records, up to the report's day.
 - `--out` can't be an input, and `sample` never replaces a file.

@@ -54,6 +54,9 @@ or an absent row is a missed reading, and a day with one has no total and shows 
   many low days follow. Coming back to her usual level after a spell of high readings isn't a fall.
 - **The order** is by her own loss on her last complete day if she's still in a dip, then in the
   last 7 days, and then since calving.
+- **A pen has gone unread** if at least 4 of its cows, and more than half, have no complete day on the
+  report's day or the two before. One warning names every such pen with its number of unread cows,
+  even after they've left the list. A pen that was dried off together gets this warning too.
 
 [NOTES.md](NOTES.md) has the finer rules and the open questions.
 

@@ -513,3 +513,21 @@ test "a pen is named once most of its cows have had three blank days" with scena
 
   expect_north_unread(files, rows)
 }
+
+test "every pen that has gone unread is named, in lines that fit the sheet" with scenarios {
+  files = textbook_files(pen_mates(0, 3, List.filled(400, 22.0)), (cow, ago) => {
+    if ago > 3 { return none }
+    Milked { pen: "Barn {cow / 4}", percent: if ago < 3 { 0 } else { 100 } }
+  })
+
+  with_files(files, () => {
+    picture = run_command("sheet m.csv c.csv --top 1")
+    for pen in 0..100 {
+      expect picture.stderr.contains("Barn {pen} (4 cows)")
+      expect picture.stdout.contains("Barn {pen} (4 cows)")
+    }
+
+    lines = picture.stdout.split('>').filter(text => text.contains("(4 cows)"))
+    expect lines.all(line => line.trim_suffix("</text").size <= 161)
+  })
+}

@@ -259,7 +259,7 @@ pub proof fn a_shared_drop_passes_only_a_smaller_loss(
 }
 
 // A cow is shown as unread, and not as well, after this many days with no complete day.
-const unread_days = 3
+pub const unread_days = 3
 
 pub fn Entry.status(self, finding: Finding, today: DayNumber) -> Status {
   last = finding.outcomes.last() else return :no_curve

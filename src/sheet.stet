@@ -1,6 +1,7 @@
 // Lays out the sheet: a heading, an overview, a key and a card for each cow.
 import markup
 import time
+import unicode
 import ./card
 import ./overview
 import ./ranking { recent_days }
@@ -13,6 +14,9 @@ const columns = 3
 const margin = 24.0
 const gutter = 12.0
 const page_width = 2.0 * margin + F64(columns) * (card.width + gutter) - gutter
+
+// About as many letters as fit across the page.
+const notice_letters = 160
 
 // A band of the page. Its parts are placed from its own top left corner.
 data Section { class: Str, height: F64, parts: List<Html> }
@@ -53,12 +57,33 @@ fn heading(report: Report) -> Section {
   }
 }
 
+// Breaks a long warning at its commas, so that each pen that it names stays with its figure.
+fn notice_lines(warning: Str) -> List<Text> {
+  var lines = List<Text>()
+  for phrase in warning.split_text(", ") {
+    if edit lines.last() is some(line) {
+      line.add(",")
+      if unicode.display_width("{line} {phrase}") <= notice_letters {
+        line.add(" {phrase}")
+        continue
+      }
+    }
+
+    lines.push(phrase)
+  }
+
+  lines
+}
+
 fn notice(warning: Str) -> Section {
-  parts: List<Html> = [
-    svg.box("notice", 0.0, 0.0, page_width - 2.0 * margin, 26.0),
-    svg.label("strong", 12.0, 17.0, warning),
-  ]
-  Section { class: "warning", height: 26.0, parts }
+  lines = notice_lines(warning)
+  height = 10.0 + 16.0 * F64(lines.size)
+  var parts: List<Html> = [svg.box("notice", 0.0, 0.0, page_width - 2.0 * margin, height)]
+  for at, line in lines {
+    parts.push(svg.label("strong", 12.0, 17.0 + 16.0 * F64(at), line))
+  }
+
+  Section { class: "warning", height, parts }
 }
 
 fn key(report: Report, shown: Size) -> Section {

@@ -2,10 +2,13 @@
 import time { DayNumber }
 import ./herd { Herd }
 import ./lactations { Lactation }
-import ./ranking { in_milk_days }
+import ./ranking { in_milk_days, is_in_milk, unread_days }
 
 // A pen with fewer cow-days than this says little about its meters.
 const min_pen_days = 10
+
+// Fewer unread cows than this may just have been dried off or sold.
+const min_unread_cows = 4
 
 // A break this long, this late in a lactation, looks like a dry period.
 const dry_days = 30
@@ -43,6 +46,44 @@ fn unread_pens(herd: Herd) -> Text? {
   if pens.is_empty() { return none }
   "Most days lack a reading in pen {some_names(pens)}. "
     + "If that's because it's milked less often, pass --milkings."
+}
+
+data PenCows { all: Int = 0, unread: Int = 0 }
+
+// A pen's cows are those who were in milk there at its own last record, and not on the report's
+// day. Otherwise the warning would stop just as they left the list.
+fn silent_pens(herd: Herd) -> Text? {
+  var last_dates = List<DayNumber?>.filled(herd.pens.size, none)
+  for lactation in herd.lactations {
+    for day in lactation.days {
+      last_dates[day.pen] = max(last_dates[day.pen] else day.date, day.date)
+    }
+  }
+
+  var counts = List.filled(herd.pens.size, PenCows {})
+  for lactation in herd.lactations {
+    last = lactation.days.last() else continue
+    if not is_in_milk(lactation, last_dates[last.pen] else panic("she has a record there")) {
+      continue
+    }
+
+    edit count = counts[last.pen]
+    count.all += 1
+    if not lactation.days.any(day => day.milk is not none and herd.today - day.date < unread_days) {
+      count.unread += 1
+    }
+  }
+
+  var pens = List<(Text, Int)>()
+  for pen, count in counts {
+    if count.unread >= min_unread_cows and count.unread * 2 > count.all {
+      pens.push((herd.pens[pen], count.unread))
+    }
+  }
+
+  if pens.is_empty() { return none }
+  names = pens.sorted().map(((name, cows)) => "{name} ({cows} cows)").join(", ")
+  "Cows have gone unread in pen {names}. Check the meters, unless they were dried off."
 }
 
 // A dry cow may have no rows, or rows of 0, so this goes by her complete days.
@@ -88,7 +129,11 @@ fn stray_dates(herd: Herd) -> Text? {
 }
 
 pub fn find(herd: Herd) -> List<Text> {
-  [skipped_records(herd), stray_dates(herd), unread_pens(herd), missing_calvings(herd)].filter_map(
-    each => each
-  )
+  [
+    skipped_records(herd),
+    stray_dates(herd),
+    unread_pens(herd),
+    missing_calvings(herd),
+    silent_pens(herd),
+  ].filter_map(each => each)
 }

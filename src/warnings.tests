@@ -30,8 +30,10 @@ test "a stray date far in the future is pointed out" {
   var herd = steady_herd()
   herd.today = 20_000
   herd.lactations[0].days.push(Day { date: herd.today, pen: 0, milk: 3000 })
-  expect find(herd)
-    == ["Most cows have no record after 1972-09-27. To report on that day, pass it as --as-of."]
+  expect find(herd) == [
+    "Most cows have no record after 1972-09-27. To report on that day, pass it as --as-of.",
+    "Cows have gone unread in pen B (10 cows), C (10 cows). Check the meters, unless they were dried off.",
+  ]
 }
 
 test "a dry period that's recorded as zeros suggests a missing calving too" {
