@@ -327,8 +327,8 @@ fn pen_mates(first: Int, days_in_milk: Size, sizes: [F64]) -> List<TextbookCow> 
   })
 }
 
-// She gave `percent` of her curve, where 0 is a missed reading.
-data Milked { pen: Text, percent: Int = 100 }
+// She gave `percent` of her curve, where 0 is a missed reading, in a number of equal `milkings`.
+data Milked { pen: Text, percent: Int = 100, milkings: Int = 1, lacks_last_row: Bool = false }
 
 data Files { records: Text, calved: Text }
 
@@ -344,14 +344,19 @@ fn with_files(files: Files, scene: fn()) {
 // `milked` is given a cow's name and how many days ago it is, and returns none if she has no row.
 fn textbook_files(cows: [TextbookCow], milked: fn(Int, Int) -> Milked?) -> Files {
   last = time.Date.parse("2026-11-30")?.day_number() else panic("a date")
-  var records = "cow,date,pen,milk\n", calved = "cow,date,lactation\n"
+  var records = "cow,date,milking,pen,milk\n", calved = "cow,date,lactation\n"
   for cow in cows {
     calved += "{cow.name},{time.Date.from_day_number(last - cow.days_in_milk)},2\n"
     for ago in 0..=cow.days_in_milk {
       day = milked(cow.name, ago) else continue
       t = F64(cow.days_in_milk - ago + 1)
-      milk = cow.size * F64(day.percent) / 100.0 * t.pow(0.2) * (-0.0035 * t).exp()
-      records += "{cow.name},{time.Date.from_day_number(last - ago)},{day.pen},{milk.to_fixed(2)}\n"
+      milk = cow.size * F64(day.percent) * t.pow(0.2) * (-0.0035 * t).exp()
+      hundredths = milk.round().to_int() else panic("finite")
+      date = time.Date.from_day_number(last - ago)
+      for at in 0..day.milkings - Int(day.lacks_last_row) {
+        reading = F64((hundredths + at) / day.milkings) / 100.0
+        records += "{cow.name},{date},{at + 1},{day.pen},{reading.to_fixed(2)}\n"
+      }
     }
   }
 
@@ -529,5 +534,71 @@ test "every pen that has gone unread is named, in lines that fit the sheet" with
 
     lines = picture.stdout.split('>').filter(text => text.contains("(4 cows)"))
     expect lines.all(line => line.trim_suffix("</text").size <= 161)
+  })
+}
+
+// Cow 71 lacks her third row on the last three days that it was due.
+test "a herd can go from three milkings to two, and no absent row counts as no milk"
+    with scenarios {
+  cows = pen_mates(71, 24, [20.9]) + pen_mates(72, 22, [23.4])
+  files = textbook_files(cows, (cow, ago) => Milked {
+    pen: "North",
+    percent: if cow == 72 and ago < 5 { 80 } else { 100 },
+    milkings: if ago < 5 { 2 } else { 3 },
+    lacks_last_row: cow == 71 and 5 <= ago < 8,
+  })
+
+  rows = """
+    1,72,North,2,22,in a dip,1,8.1,40.0,40.0,0.0,0.0
+    2,71,North,2,24,no dip now,0,0.0,0.0,0.0,0.0,0.0
+
+    """
+
+  with_files(files, () => {
+    expect run_command("list m.csv c.csv --milkings 2@2026-11-26")
+      == CommandResult { stdout: header + rows }
+    picture = run_command("sheet m.csv c.csv --milkings 2@2026-11-26").stdout
+    expect picture.contains(">in a dip for 5 days<") and picture.contains(">no dip now<")
+  })
+}
+
+test "a pen's own milkings come before the herd's, from the day that they begin" with scenarios {
+  cows = pen_mates(81, 24, [21.6]) + pen_mates(82, 22, [20.2, 24.2])
+  files = textbook_files(cows, (cow, ago) => match cow {
+    81 => Milked { pen: "Fresh", milkings: 3, lacks_last_row: ago < 3 }
+    82 => Milked {
+      pen: "Low",
+      percent: if 6 <= ago < 10 { 80 } else { 100 },
+      milkings: if ago < 10 { 2 } else { 3 },
+      lacks_last_row: 10 <= ago < 12,
+    }
+    else => Milked {
+      pen: "High",
+      percent: if ago < 3 { 80 } else { 100 },
+      milkings: if ago < 5 { 2 } else { 3 },
+    }
+  })
+
+  rows = """
+    1,83,High,2,23,in a dip,1,8.4,25.1,25.1,0.0,0.0
+    2,82,Low,2,22,recovering,1,0.0,6.7,26.5,0.0,0.0
+    3,81,Fresh,2,24,no reading,0,0.0,0.0,0.0,0.0,0.0
+
+    """
+
+  options = "--milkings 2@2026-11-26 --milkings 3 --milkings Fresh=3 --milkings Low=2@2026-11-21"
+  with_files(files, () => {
+    expect run_command("list m.csv c.csv {options}") == CommandResult { stdout: header + rows }
+  })
+}
+
+test "milkings from a date that isn't valid, or in an unknown pen, are refused" with scenarios {
+  with_tool(() => {
+    setting = each("2@2026-02-30", "North=2@2026-9-1", "2@", "2@2026-09-01@2026-09-02")
+    expect run_command("list m.csv c.csv --milkings {setting}")
+      == refusal(2, "--milkings {setting} needs a date such as 2026-11-30 after the @")
+    expect run_command("list m.csv c.csv --milkings @2026-09-01").exit_code == 2
+    expect run_command("list m.csv c.csv --milkings West=2@2030-01-01")
+      == refusal(2, "the records have no pen named West")
   })
 }
