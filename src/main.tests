@@ -602,3 +602,53 @@ test "milkings from a date that isn't valid, or in an unknown pen, are refused" 
       == refusal(2, "the records have no pen named West")
   })
 }
+
+table Scope | prefix: Str {
+  herd      | ""
+  hers      | "a@b=c="
+  other     | "Other="
+}
+
+type Count = Int where 1 <= it <= 4
+type LateDay = Int where 26 <= it <= 30
+
+// `from` is a day in November.
+data Setting { scope: Scope, count: Count, from: LateDay? }
+
+fn Setting.option(self) -> Text {
+  " --milkings {@scope.prefix}{@count}" + if @from is some(day) { "@2026-11-{day}" } else { "" }
+}
+
+// Walks back from the day to the first on which a setting began.
+fn model_due(settings: [Setting], day: Int) -> Int? {
+  for scope in [Scope.hers, Scope.herd] {
+    for from in reverse 0..=day {
+      for setting in reverse settings {
+        if setting.scope == scope and (setting.from else 0) == from { return setting.count }
+      }
+    }
+  }
+
+  none
+}
+
+// Cow 1 is read on just five days, so she has a curve just if each has all the rows that were due.
+// Cow 2 is in the other pen, and has the highest milking in the records.
+test "each day is held to its latest setting, whatever order they're given in" (
+  settings: List<Setting>,
+) with scenarios {
+  set_time_limit(120s)
+  short_day = each(25..=30)
+  files = textbook_files(pen_mates(1, 4, [22.0, 22.0]), (cow, ago) => {
+    if cow == 2 { return Milked { pen: "Other", milkings: 4 } }
+    due = model_due(settings, 30 - ago) else 4
+    Milked { pen: "a@b=c", milkings: due, lacks_last_row: 30 - ago == short_day }
+  })
+
+  options = settings.map(setting => setting.option()).join("")
+  with_files(files, () => {
+    status = if short_day == 25 { "no dip now" } else { "too few readings" }
+    list = run_command("list m.csv c.csv{options}")
+    expect list.exit_code == 0 and list.stdout.contains("\"a@b=c\",\"2\",\"4\",\"{status}\"")
+  })
+}
