@@ -3,8 +3,6 @@
 ## Open questions
 These were decided without the owner. In each, a rule below doesn't always hold.
 
-- **Can `--milkings` say that a herd went from 3 milkings to 2?** Not yet. With 3 it's unread from
-  then on, and with 2 an absent third row from before counts as no milk, against rule 1.
 - **Should a pen drop of months be found as such?** Left as it is, since that needs another way to
   find a pen's level. A cow who calves during the drop, or has spent three quarters of her days in
   it, gets a curve at the dropped level. Her pen mates who don't can then show the drop as their own
@@ -13,7 +11,7 @@ These were decided without the owner. In each, a rule below doesn't always hold.
   In a herd of any size it also happens once a drop covers most of the records, as 25 days of 30 do.
 
 ## Rules that must always hold
-1. A missed meter reading is never treated as zero milk.
+1. A missed meter reading is never treated as zero milk, before or after a change in milkings.
 2. Every record belongs to exactly one calving.
 3. Days inside a dip are left out when fitting that cow's curve.
 4. A drop shared by her pen is never counted as her own, so it doesn't move her up the list, except
@@ -39,6 +37,7 @@ These were decided without the owner. In each, a rule below doesn't always hold.
 - Two columns with one name, in either case, are refused if that column is used.
 - A reading over 500, or a milking over 24, is refused as an error.
 - A calving after the report's day is ignored. The day of a calving is day 0 of the new lactation.
+- A row beyond the milkings that were due is still added to her day, which then needs all before it.
 - On a day that she changes pens, she needs the busier pen's milkings, and counts in the later pen.
 - A cow is in milk if her latest calving has a record, even a missed one, in the last 14 days.
   Earlier lactations and other cows help to fit the shapes and pen levels, but aren't shown.
@@ -75,4 +74,5 @@ These were decided without the owner. In each, a rule below doesn't always hold.
 - For that warning, a pen's cows are those whose last record since their latest calving is in it, and
   is less than 14 days older than the pen's last record. A day that she moves counts in the later pen.
 - A pen in `--pen`, `--hospital` or `--milkings` has to be in the records, up to the report's day.
+  That goes for a setting that hasn't begun, too.
 - `--out` can't be an input, and `sample` never replaces a file.

@@ -20,6 +20,7 @@ are totaled. The cows most in need of attention come first.
 | `--top N`, `--pen NAME` | Show only the first N cows, or one pen's. The default is every cow in milk, so use these on a large herd. |
 | `--as-of DATE` | Report on that day, and not the last in the records. |
 | `--milkings N`, `--milkings PEN=N` | Milkings a day, for the herd or a pen. The default is the highest `milking` in the records. |
+| `--milkings N@DATE`, `--milkings PEN=N@DATE` | The same, from that date on, as in `--milkings 3 --milkings 2@2026-11-26`. On each day a pen takes its own latest setting that has begun, else the herd's, else the default. Of two with the same pen and date, the last given wins. |
 | `--hospital PEN`, `--no-hospital` | Name a hospital pen, which may be repeated, or say that there's none. With neither, they're guessed. Giving both is a bad command. |
 | `--skip-unmatched` | Leave out records with no calving before them, instead of refusing them. |
 | `--unit lb` | Label the milk as pounds and not kg. |
@@ -89,11 +90,11 @@ The figures here are from made-up herds.
 Each proof holds for every input, and is followed here by where it stops.
 
 - **Missed readings.** A day has a total just if every milking that was due has a reading, and the
-  total counts each milking once. What's due is the busiest of that day's pens' milkings, from
-  `--milkings` or else the highest in the records, and every pen that `--milkings` names is in them.
-  A cow with a curve is compared with it on just her days that have a total, and no other day is
-  fitted. Reading the files and options, including that a blank, `NA` or `0` is a missed reading, is
-  only tested.
+  total counts each milking once. What's due is the busiest of that day's pens' milkings, each from
+  its own latest setting that has begun, else the herd's, else the highest in the records. Every pen
+  that `--milkings` names is in them. A cow with a curve is compared with it on just her days that
+  have a total, and no other day is fitted. Reading the files and options, including that a blank,
+  `NA` or `0` is a missed reading, is only tested.
 - **Calvings.** Each record's day is in exactly one lactation, that of her latest calving on or
   before it. The records with no calving are counted exactly, and refuse the run unless they're to
   be skipped. Which one the message names is only tested.

@@ -1,5 +1,6 @@
 // Turns a cow's meter readings into her milk for each day.
 import time { DayNumber }
+import ./routines { Routine }
 
 part proofs/days
 
@@ -119,12 +120,16 @@ spec fn is_read(records: [Record], date: Int, milking: Int) -> Bool {
   }
 }
 
+spec fn due_in_pen(record: Record, routines: [Routine]) -> Int {
+  if routines.get(record.pen) is some(routine) { routine.due(record.date) } else { 1 }
+}
+
 // Whether every milking that was due on a date has a reading. Each of that day's rows makes due the
-// milkings of its pen, and those up to its own.
-pub spec fn is_complete(records: [Record], date: Int, due_by_pen: [Milking]) -> Bool {
+// milkings of its pen on that day, and those up to its own.
+pub spec fn is_complete(records: [Record], date: Int, routines: [Routine]) -> Bool {
   every record in records {
     if record.date == date {
-      every milking in 1..max(due_by_pen.get(record.pen) else 1, record.milking) + 1 {
+      every milking in 1..max(due_in_pen(record, routines), record.milking) + 1 {
         is_read(records, date, milking)
       }
     }
@@ -144,10 +149,10 @@ pub spec fn is_by_date(days: [Day]) -> Bool {
 
 // On a day that she moves, she's held to the busier pen's number of milkings, and counted in the
 // pen that she ends in.
-fn day_of(milkings: [Record], due_by_pen: [Milking]) -> Day {
+fn day_of(milkings: [Record], routines: [Routine]) -> Day {
   claim milkings.size > 0 and result.date == milkings[milkings.size - 1].date
   claim if is_one_day(milkings) {
-    (result.milk is not none) == is_complete(milkings, result.date, due_by_pen)
+    (result.milk is not none) == is_complete(milkings, result.date, routines)
   }
 
   claim if result.milk is some(total) { total == milkings.sum(record => record.milk else 0) }
@@ -156,20 +161,20 @@ fn day_of(milkings: [Record], due_by_pen: [Milking]) -> Day {
   var due: Milking = 1
   for at, record in milkings {
     invariant every seen in milkings[..at] {
-      seen.pen < due_by_pen.size and due_by_pen[seen.pen] <= due
+      seen.pen < routines.size and due_in_pen(seen, routines) <= due
     }
 
-    invariant due == 1 or any seen in milkings[..at] { due_by_pen[seen.pen] == due }
+    invariant due == 1 or any seen in milkings[..at] { due_in_pen(seen, routines) == due }
 
-    due = max(due, due_by_pen[record.pen])
+    due = max(due, routines[record.pen].due(record.date))
   }
 
-  proof complete_days_count_up(milkings, due_by_pen)
+  proof complete_days_count_up(milkings, routines)
   Day { date: last.date, pen: last.pen, milk: day_total(milkings, due) }
 }
 
-// Returns one cow's days in order. `due_by_pen` has each pen's number of milkings a day.
-pub fn from_records(take records: List<Record>, due_by_pen: [Milking]) -> List<Day> {
+// Returns one cow's days in order. `routines` has an item for each pen.
+pub fn from_records(take records: List<Record>, routines: [Routine]) -> List<Day> {
   // Each date in her records makes one day, and no other date does.
   claim if succeeds { is_by_date(result) }
   claim if succeeds {
@@ -183,7 +188,7 @@ pub fn from_records(take records: List<Record>, due_by_pen: [Milking]) -> List<D
   // A day has a total just if all that was due was read, and the total counts each milking once.
   claim if succeeds {
     every day in result {
-      (day.milk is not none) == is_complete(old records, day.date, due_by_pen)
+      (day.milk is not none) == is_complete(old records, day.date, routines)
     }
   }
 
@@ -198,11 +203,11 @@ pub fn from_records(take records: List<Record>, due_by_pen: [Milking]) -> List<D
   spec given = records
   ordered = in_order(records)
   proof runs_are_days(ordered)
-  days = ordered.chunks_by(record => record.date).map(milkings => day_of(milkings, due_by_pen))
+  days = ordered.chunks_by(record => record.date).map(milkings => day_of(milkings, routines))
   prove every day in days {
-    (day.milk is not none) == is_complete(given, day.date, due_by_pen)
+    (day.milk is not none) == is_complete(given, day.date, routines)
   } by {
-    repeats_change_nothing(given, ordered, day.date, due_by_pen)
+    repeats_change_nothing(given, ordered, day.date, routines)
   }
 
   days

@@ -1,5 +1,7 @@
+import ./routines { Setting }
+
 // Pen 0 is milked three times a day, and pen 1 twice.
-const due_by_pen: List<Milking> = [3, 2]
+const by_pen: List<Routine> = [Routine { highest: 3 }, Routine { highest: 2 }]
 
 fn row(
   date: DayNumber,
@@ -12,7 +14,7 @@ fn row(
 }
 
 fn totals(take records: List<Record>) -> List<DayMilk?> {
-  from_records(records, due_by_pen).map(day => day.milk)
+  from_records(records, by_pen).map(day => day.milk)
 }
 
 test "a day's milkings are added up, in whatever order they come" {
@@ -39,7 +41,7 @@ test "each pen has its own number of milkings" {
 }
 
 test "a cow who moves is held to the busier pen's milkings, and counted in her new pen" {
-  expect from_records([row(1, 1, 10), row(1, 2, 20, pen: 1)], due_by_pen)
+  expect from_records([row(1, 1, 10), row(1, 2, 20, pen: 1)], by_pen)
     == [Day { date: 1, pen: 1, milk: none }]
 }
 
@@ -49,4 +51,13 @@ test "a repeated row counts once, and a contradiction is refused" {
     first_line: 4,
     second_line: 9,
   }
+}
+
+test "on the day that she moves, each pen's milkings are those of that day" {
+  changed = [
+    Routine { own: [Setting { from: 2, milkings: 2 }], highest: 3 },
+    Routine { highest: 2 },
+  ]
+  records = [1, 2].flat_map(date => [row(date, 1, 10), row(date, 2, 20, pen: 1)])
+  expect from_records(records, changed).map(day => day.milk) == [none, 30]
 }

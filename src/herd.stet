@@ -2,6 +2,7 @@
 import time { DayNumber }
 import ./days { Milking, PenId, Record, is_by_date, is_complete }
 import ./lactations { Calving, Calvings, Lactation, has_calved, holders, is_latest }
+import ./routines { Routine, Setting }
 import ./rows { BadLine, CalvingRow, MilkingRow }
 
 part proofs/herd
@@ -16,9 +17,9 @@ pub data Herd {
   unmatched: Unmatched? = none,
 }
 
-// How many times a day the cows are milked. If `usual` is none, it's the highest milking in the
+// How many times a day the cows are milked. Until a setting begins, it's the highest milking in the
 // records. It's never guessed for a pen or a day, since an absent row would then pass for no milk.
-pub data Schedule { usual: Milking? = none, by_pen: Map<Text, Milking> = Map() }
+pub data Schedule { herd: List<Setting> = [], by_pen: Map<Text, List<Setting>> = Map() }
 
 pub type NoRecords {}
 
@@ -124,13 +125,13 @@ fn count_unmatched(edit unmatched: Unmatched?, cow: Str, calvings: Calvings, rec
 
 // Whether a lactation's days are her recorded dates from this calving until her next, each with a
 // total just if all that was due was read.
-spec fn is_made_from(lactation: Lactation, cow: CowRows, due_by_pen: [Milking]) -> Bool {
+spec fn is_made_from(lactation: Lactation, cow: CowRows, routines: [Routine]) -> Bool {
   cow.calvings.has(lactation.calving)
     and is_by_date(lactation.days)
     and every day in lactation.days {
       is_latest(cow.calvings, lactation.calving, day.date)
         and cow.records.any(record => record.date == day.date)
-        and (day.milk is not none) == is_complete(cow.records, day.date, due_by_pen)
+        and (day.milk is not none) == is_complete(cow.records, day.date, routines)
     }
 }
 
@@ -146,13 +147,13 @@ fn lactations_of(
   name: Str,
   take cow: CowRows,
   today: DayNumber,
-  due_by_pen: [Milking],
+  routines: [Routine],
   edit unmatched: Unmatched?,
 ) -> List<Lactation> {
   proved require every record in cow.records { record.date <= today }
   claim if succeeds {
     every lactation in result {
-      lactation.cow == name and is_made_from(lactation, old cow, due_by_pen)
+      lactation.cow == name and is_made_from(lactation, old cow, routines)
     }
   }
 
@@ -182,7 +183,7 @@ fn lactations_of(
   }
 
   count_unmatched(edit unmatched, name, calvings, cow.records)
-  her_days = days.from_records(take cow.records, due_by_pen) catch conflict {
+  her_days = days.from_records(take cow.records, routines) catch conflict {
     fail BadLine {
       line: conflict.second_line,
       problem: "line {conflict.first_line} has a different record of the same milking",
@@ -192,15 +193,18 @@ fn lactations_of(
   lactations.split(name, calvings, her_days)
 }
 
-// How many milkings a day each pen is due.
-spec fn Builder.due_by_pen(self, schedule: Schedule) -> [Milking] {
-  @pen_ids.entry_list()
-    .map(pen => schedule.by_pen.get(pen.key) else schedule.usual else @highest_milking)
+// Each pen has its own settings, and the herd's.
+spec fn Builder.routines(self, schedule: Schedule) -> [Routine] {
+  @pen_ids.entry_list().map(pen => Routine {
+    own: schedule.by_pen.get(pen.key) else [],
+    herd: schedule.herd,
+    highest: @highest_milking,
+  })
 }
 
 pub fn Builder.finish(take self, schedule: Schedule) -> Herd {
   spec given = old self
-  spec due = given.due_by_pen(schedule)
+  spec due = given.routines(schedule)
   claim if succeeds {
     every lactation in result.lactations {
       is_made_from(lactation, given.rows_of(lactation.cow), due)
@@ -224,9 +228,13 @@ pub fn Builder.finish(take self, schedule: Schedule) -> Herd {
 
   last_date = @last_date else fail NoRecords {}
   var herd = Herd { today: @as_of else last_date, pens: @pen_ids.keys(), lactations: [] }
-  usual = schedule.usual else @highest_milking
-  due_by_pen = herd.pens.map(pen => schedule.by_pen.get(pen) else usual)
-  prove due_by_pen == due
+  routines = herd.pens.map(pen => Routine {
+    own: schedule.by_pen.get(pen) else [],
+    herd: schedule.herd,
+    highest: @highest_milking,
+  })
+
+  prove routines == due
 
   names = @cows.keys().sorted()
   prove names.all_distinct(name => name)
@@ -249,7 +257,7 @@ pub fn Builder.finish(take self, schedule: Schedule) -> Herd {
     invariant count_of(herd.unmatched) == names[..at].sum(done => unmatched_in(given.rows_of(done)))
 
     cow = @cows.swap_remove(name) else panic("the name is one of the keys")
-    hers = lactations_of(name, cow, herd.today, due_by_pen, edit herd.unmatched)
+    hers = lactations_of(name, cow, herd.today, routines, edit herd.unmatched)
     proof adding_a_cow(herd.lactations, hers, name)
     prove every done in names[..at] { done != name }
     herd.lactations.append(hers)

@@ -50,7 +50,7 @@ test "a pen with fewer milkings has no totals until its schedule is given" {
   milkings = [milking("7", 6, 1), milking("7", 6, 2), milking("8", 6, 1, pen: "H")]
   expect build(calvings, milkings).lactations.map(each => each.days[0].milk) == [2000, none]
 
-  schedule = Schedule { by_pen: Map.of_pairs([("H", 1)]) }
+  schedule = Schedule { by_pen: Map.of_pairs([("H", [Setting { from: 0, milkings: 1 }])]) }
   expect build(calvings, milkings, schedule: schedule).lactations.map(each => each.days[0].milk)
     == [2000, 1000]
 }

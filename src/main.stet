@@ -7,6 +7,7 @@ import ./days { PenId }
 import ./herd { Builder, Herd, NoRecords, Schedule }
 import ./lactations { are_by_date }
 import ./report { Report, Unit }
+import ./routines { Setting, from_the_start }
 import ./rows { BadLine, Table }
 import ./sample { CowCount, Dairy, DayCount }
 import ./sheet
@@ -24,7 +25,7 @@ data Options {
   top: Top?,             // show only the first N cows
   pen: Text?,            // show only the cows now in this pen
   as_of: time.Date?,     // report on this day, and not the last in the records
-  milkings: List<Text>,  // milkings a day, as N for the herd or PEN=N for one pen
+  milkings: List<Text>,  // milkings a day, as N or PEN=N, with @DATE if it's from that day on
   hospital: List<Text>,  // this pen is a hospital, and any that isn't named is not
   no_hospital: Bool,     // no pen is a hospital
   skip_unmatched: Bool,  // leave out records that have no calving before them
@@ -79,16 +80,30 @@ fn read_rows(file: cli.File, handle: fn(Table) fails BadLine) {
   }
 }
 
+// A pen's name may have an = or an @ in it, so it's cut off first.
 fn parse_schedule(settings: [Text]) -> Schedule {
   var schedule = Schedule {}
-  for setting in settings {
-    (first, second) = setting.cut_last('=')
-    count = rows.parse_milking(second else first) else fail Failure {
+  for text in settings {
+    (first, second) = text.cut_last('=')
+    (count, date) = (second else first).cut('@')
+    milkings = rows.parse_milking(count) else fail Failure {
       trouble: :bad_command,
       message: "--milkings takes N or PEN=N, where N is from 1 to {days.max_milkings}",
     }
 
-    if second is none { schedule.usual = count } else { schedule.by_pen[first] = count }
+    var setting = Setting { from: from_the_start, milkings }
+    if date is some(day) {
+      setting.from = time.Date.parse(day)?.day_number() else fail Failure {
+        trouble: :bad_command,
+        message: "--milkings {text} needs a date such as 2026-11-30 after the @",
+      }
+    }
+
+    if second is none {
+      schedule.herd.push(setting)
+    } else {
+      schedule.by_pen.get_or_insert(first, []).push(setting)
+    }
   }
 
   schedule

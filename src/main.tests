@@ -613,14 +613,14 @@ type Count = Int where 1 <= it <= 4
 type LateDay = Int where 26 <= it <= 30
 
 // `from` is a day in November.
-data Setting { scope: Scope, count: Count, from: LateDay? }
+data Given { scope: Scope, count: Count, from: LateDay? }
 
-fn Setting.option(self) -> Text {
+fn Given.option(self) -> Text {
   " --milkings {@scope.prefix}{@count}" + if @from is some(day) { "@2026-11-{day}" } else { "" }
 }
 
 // Walks back from the day to the first on which a setting began.
-fn model_due(settings: [Setting], day: Int) -> Int? {
+fn model_due(settings: [Given], day: Int) -> Int? {
   for scope in [Scope.hers, Scope.herd] {
     for from in reverse 0..=day {
       for setting in reverse settings {
@@ -635,7 +635,7 @@ fn model_due(settings: [Setting], day: Int) -> Int? {
 // Cow 1 is read on just five days, so she has a curve just if each has all the rows that were due.
 // Cow 2 is in the other pen, and has the highest milking in the records.
 test "each day is held to its latest setting, whatever order they're given in" (
-  settings: List<Setting>,
+  settings: List<Given>,
 ) with scenarios {
   set_time_limit(120s)
   short_day = each(25..=30)

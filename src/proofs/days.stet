@@ -6,11 +6,11 @@ spec fn is_one_day(records: [Record]) -> Bool {
 }
 
 // Whether the records are milkings 1, 2, 3 and so on, all read, and as many as each pen is due.
-spec fn counts_up(records: [Record], due_by_pen: [Milking]) -> Bool {
+spec fn counts_up(records: [Record], routines: [Routine]) -> Bool {
   every at, record in records {
     record.milking == at + 1
       and record.milk is not none
-      and (due_by_pen.get(record.pen) else 1) <= records.size
+      and due_in_pen(record, routines) <= records.size
   }
 }
 
@@ -29,16 +29,14 @@ proof fn has_no_gap(records: [Record], count: Int) {
   has_no_gap(records, count - 1)
 }
 
-proof fn complete_days_count_up(records: [Record], due_by_pen: [Milking]) {
+proof fn complete_days_count_up(records: [Record], routines: [Routine]) {
   claim if records.size > 0
       and is_one_day(records)
-      and is_complete(records, records[0].date, due_by_pen) {
-    counts_up(records, due_by_pen)
+      and is_complete(records, records[0].date, routines) {
+    counts_up(records, routines)
   }
 
-  if records.size > 0
-      and is_one_day(records)
-      and is_complete(records, records[0].date, due_by_pen) {
+  if records.size > 0 and is_one_day(records) and is_complete(records, records[0].date, routines) {
     has_no_gap(records, records.size)
   }
 }
@@ -80,12 +78,11 @@ proof fn repeats_change_nothing(
   given: [Record],
   distinct: [Record],
   date: Int,
-  due_by_pen: [Milking],
+  routines: [Routine],
 ) {
   require every record in distinct { given.has(record) }
   require every record in given { has_repeat_of(distinct, record) }
-  claim is_complete(given, date, due_by_pen)
-    == is_complete(on_date(distinct, date), date, due_by_pen)
+  claim is_complete(given, date, routines) == is_complete(on_date(distinct, date), date, routines)
 
   day = on_date(distinct, date)
 
