@@ -563,3 +563,15 @@ test "a cow with five complete days has a curve, whichever of them the trials ke
 
   expect found.fit.curves.all(curve => curve is not none)
 }
+
+fn recorded_from(take herd: Herd, first_date: Int) -> Herd {
+  for edit lactation in herd.lactations { lactation.days.retain(day => day.date >= first_date) }
+  herd
+}
+
+test "a drop over the last 23 of 30 days of records is nobody's dip" {
+  var herd = recorded_from(large_herd(noise: 0.03, seed: 1), today - 29)
+  miss_readings(edit herd, seed: 1)
+  cut_pen(edit herd, 0, today - 22, today, 70)
+  expect all_dips(herd).is_empty()
+}

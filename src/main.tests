@@ -652,3 +652,28 @@ test "each day is held to its latest setting, whatever order they're given in" (
     expect list.exit_code == 0 and list.stdout.contains("\"a@b=c\",\"2\",\"4\",\"{status}\"")
   })
 }
+
+// North has been 20% down for 24 days. That's under half of cow 91's days, and most of the others'.
+test "a long drop is no dip for the cow who calved first" with scenarios {
+  cows = pen_mates(91, 55, [23.0])
+    + pen_mates(92, 29, [23.5])
+    + pen_mates(93, 29, [24.0, 24.5])
+    + pen_mates(95, 30, [25.0])
+    + pen_mates(99, 20, [22.5])
+  files = textbook_files(cows, (cow, ago) => {
+    if cow == 99 {
+      return Milked { pen: "South", percent: if ago < 3 { 80 } else { 100 } }
+    }
+
+    Milked { pen: "North", percent: if ago < 24 { 80 } else { 100 } }
+  })
+
+  with_files(files, () => {
+    expect run_command("list m.csv c.csv --top 1")
+      == CommandResult { stdout: header + "1,99,South,2,20,in a dip,1,7.7,22.9,22.9,0.0,0.0\n" }
+    list = run_command("list m.csv c.csv")
+    expect cows_with_dips(list) == [99]
+      and list.stdout.contains(",91,North,2,55,pen drop,0,0.0,0.0,0.0,")
+    expect run_command("sheet m.csv c.csv").stdout.count(">in a dip for") == 1
+  })
+}
