@@ -8,9 +8,9 @@ import ./ranking { Entry, rank }
 import ./sample { Dairy }
 
 // Returns the cow, the first date and the last date of every dip.
-fn all_dips(herd: Herd) -> List<(Int, Int, Int)> {
+fn all_dips(herd: Herd, hospitals: Set<PenId>? = none) -> List<(Int, Int, Int)> {
   var found = List<(Int, Int, Int)>()
-  for cow, finding in analyze(herd.lactations).findings {
+  for cow, finding in analyze(herd.lactations, hospitals).findings {
     for dip in finding.dips {
       found.push((cow, finding.outcomes[dip.from].date, finding.outcomes[dip.to - 1].date))
     }
@@ -574,4 +574,54 @@ test "a drop over the last 23 of 30 days of records is nobody's dip" {
   miss_readings(edit herd, seed: 1)
   cut_pen(edit herd, 0, today - 22, today, 70)
   expect all_dips(herd).is_empty()
+}
+
+// Moves a cow's lactation so that it begins on this date.
+fn calve_on(edit herd: Herd, cow: Size, date: Int) {
+  edit lactation = herd.lactations[cow]
+  shift = date - lactation.calving.date
+  lactation.calving.date = date
+  for edit day in lactation.days { day.date += shift }
+  lactation.days.retain(day => day.date <= today)
+}
+
+type DaysBefore = Int where 5 <= it <= 15
+type Latecomers = Int where 0 <= it <= 40
+
+// Of 90 cows, the latecomers calve during the drop, and the last 5 have records from long before
+// it. Cow 89 falls by half again on its last 6 days.
+test "if most of a pen had 5 days before its drop, just a cow who fell further has a dip" (
+  days_before: DaysBefore,
+  latecomers: Latecomers,
+  seed: u8,
+) {
+  set_time_limit(120s)
+  var herd = large_herd(noise: 0.01, seed: seed), rng = random.stream(seed, 5)
+  to = today - rng.below(2) * rng.below(10)
+  drop = Drop { pen: 0, from: to - rng.between(10, 45), to, percent: rng.between(40, 90) }
+  for cow in 0..latecomers { calve_on(edit herd, cow, rng.between(drop.from, drop.to)) }
+  for edit lactation in herd.lactations[..85] {
+    lactation.days.retain(day => day.date >= drop.from - days_before)
+  }
+
+  cut_milk(edit herd, 89, to - 5, to, 50)
+  expect all_dips(with_drop(herd, drop)) == [(89, to - 5, to)]
+}
+
+// Pen 1 is down from its first day. Ten cows open it, and others come and go later.
+test "once the hospitals are named, no move makes a pen's drop her own, however long it lasts" (
+  days_before: DaysBefore,
+  seed: u8,
+) {
+  set_time_limit(120s)
+  var rng = random.stream(seed, 5)
+  drop = Drop { pen: 1, from: today - rng.between(3, 45), to: today, percent: rng.between(40, 90) }
+  var herd = recorded_from(large_herd(noise: 0.01, seed: seed), drop.from - days_before)
+  for cow in 0..10 { move_cow(edit herd, cow, drop.from, today, 1) }
+  for cow in 10..rng.between(10, 80) {
+    came = rng.between(drop.from, today)
+    move_cow(edit herd, cow, came, came + rng.between(1, 60), 1)
+  }
+
+  expect all_dips(with_drop(herd, drop), hospitals: Set<PenId>()).is_empty()
 }
