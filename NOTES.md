@@ -1,21 +1,15 @@
 # Notes
 
 ## Open questions
-These were decided without the owner. In each, a rule below doesn't always hold.
-
-- **Should a pen drop of months be found as such?** Left as it is, since that needs another way to
-  find a pen's level. A cow who calves during the drop, or has spent three quarters of her days in
-  it, gets a curve at the dropped level. Her pen mates who don't can then show the drop as their own
-  dip, against rule 4. In made-up herds of 30 that starts at about 8 weeks if the whole herd drops,
-  and at 3 months if one pen does. From about 4 months it's now and then a sharp fall, against rule 8.
-  In a herd of any size it also happens once a drop covers most of the records, as 25 days of 30 do.
+None.
 
 ## Rules that must always hold
 1. A missed meter reading is never treated as zero milk, before or after a change in milkings.
 2. Every record belongs to exactly one calving.
 3. Days inside a dip are left out when fitting that cow's curve.
 4. A drop shared by her pen is never counted as her own, so it doesn't move her up the list, except
-   past a pen mate whose own loss it shrank.
+   past a pen mate whose own loss it shrank. That holds however long it lasts, while most of the
+   pen's cows had 5 complete days before it began.
 5. No lost milk is counted twice, and no more is counted than she fell short by.
 6. The cows most in need of attention come first, and no cow in milk is left off the list.
 7. After a sharp fall, a dip never ends or disappears just because it has lasted long.
@@ -46,6 +40,9 @@ These were decided without the owner. In each, a rule below doesn't always hold.
   own shape. Otherwise it takes the whole herd's, or else a textbook one, and the sheet says which.
 - Only the first 365 days of a lactation shape a curve, and a curve is level after day 730.
 - A pen's drop from its usual level is added back before curves are fitted, so it doesn't lower them.
+- So is a drop of 3 days or more in which most of its cows are 5% under their own median day before it.
+  It lasts until most of those recover, or until they're under a third of the pen.
+- Such a drop is then shown as the pen's loss, unless every curve in the pen had already sunk to it.
 - A pen needs 4 cows with a complete day to have a level. In a smaller one, each loss is her own,
   and if all of its cows drop together, each can have a sharp fall.
 - For a short drop, rule 4 is exact under the same curves, and from where her pen stood at or under

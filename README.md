@@ -44,6 +44,9 @@ or an absent row is a missed reading, and a day with one has no total and shows 
   third and later lactation), and it's scaled to her median day outside her dips.
 - **Her pen's level** on a day is its median cow's milk against that cow's curve. What she'd have
   lost by falling as far as her pen is never counted as hers. At 5% down or more, it's a pen drop.
+- **A long drop** would pull the pen's curves down with it, so each cow is also compared with her own
+  earlier days. While most of a pen's cows had 5 complete days before its drop began, a cow who fell
+  no further than they did gets no dip from it. So long a drop isn't always shown as the pen's loss.
 - **A hospital pen** has no level, so every loss in it is her own. Once you've said which pens are
   hospitals, a cow counts toward any other pen's level from her first day there. Until then, a
   hospital is guessed from its many ill newcomers, and a moved cow first has to milk normally.
@@ -69,6 +72,12 @@ The figures here are from made-up herds.
   all cows are regrouped during a drop, each gets it as her own dip. So do the cows of a pen that had
   fewer than 4 settled ones when it dropped. And if the records are no longer than a hospital stay,
   cows who were moved there before they fell can excuse up to four ill cows in five.
+- **A drop during which most of the pen calved** can't be told from a pen of small milkers, so a cow
+  who didn't calve then, or who has since moved on, may get it as her own dip or even a sharp fall.
+  That's soon so of a pen for fresh cows. With one, a drop of weeks in the whole herd gave up to one
+  healthy cow in twenty a dip.
+- **A pen that began high,** as in the first days of the records, can't be told from one that has been
+  down ever since, and may be shown so.
 - **A slow slide.** Without a sharp fall, her curve sinks to her low days once they're about three
   quarters of all. So a cow who was low almost from calving, or who slid slowly, may be taken for a
   small milker.

@@ -2,6 +2,7 @@
 import ./curves { Curve, Fit, Percentile, Sample, Series }
 import ./days { Day, PenId, is_by_date }
 import ./dips { Dip, are_dips_of, is_dip_day }
+import ./drops { Drops }
 import ./falls { Fall }
 import ./lactations { Lactation, are_by_date }
 import ./losses { Outcome, full_level }
@@ -19,8 +20,9 @@ const first_percentile = 75
 const min_trials = 10
 const max_trials = 60
 
-// Sharp falls are looked for before the trials, and again in one round out of this many.
-const rounds_between_falls = 4
+// Sharp falls and the pens' drops are looked for before the trials, and again in one round out of
+// this many.
+const rounds_between_searches = 4
 
 // How one lactation compares with its curve. Both lists are empty if it has no curve.
 pub type Finding { pub readonly outcomes: List<Outcome> = [], pub readonly dips: List<Dip> = [] }
@@ -127,12 +129,18 @@ fn compare(lactation: Lactation, fitted: Curve?, levels: Levels, fall: Fall?) ->
   Finding.of(outcomes)
 }
 
-fn compare_all(herd: [Lactation], take fit: Fit, fell: [Fall?], hospitals: Hospitals) -> Analysis {
+fn compare_all(
+  herd: [Lactation],
+  take fit: Fit,
+  fell: [Fall?],
+  hospitals: Hospitals,
+  known: Drops? = none,
+) -> Analysis {
   proved require are_by_date(herd)
   claim identical(result.fit, old fit)
   claim result.is_of(herd) and result.excuses_nobody_in(hospitals, herd)
 
-  levels = Levels.find(herd, fit.curves, hospitals)
+  levels = Levels.find(herd, fit.curves, hospitals, known)
   var findings = List.filled(herd.size, Finding {})
   findings.parallel_each((at, edit finding) => {
     finding = compare(herd[at], fit.curves[at], levels, fell[at])
@@ -283,15 +291,19 @@ fn trial_samples(herd: [Lactation], hospitals: Hospitals) -> (List<Series>, List
     }
   }
 
-  var last_groups = copy rough.fit.groups
+  var last_groups = copy rough.fit.groups, known: Drops? = rough.levels.drops
   for round in 0..max_trials {
     invariant are_series_of(all, herd) and fell.size == herd.size
     invariant round == 0
       or (last compare_all returned latest and follow(all, herd, latest.findings, fell))
 
     percentile: Percentile = if round == 0 { first_percentile } else { 50 }
-    trial = compare_all(herd, curves.fit(all, percentile), no_falls, hospitals)
-    if (round + 1) % rounds_between_falls == 0 { fell = find_falls(herd, trial, may_recover: true) }
+    searches = (round + 1) % rounds_between_searches == 0
+    if searches { known = none }
+    trial = compare_all(herd, curves.fit(all, percentile), no_falls, hospitals, known)
+    if searches {
+      (fell, known) = (find_falls(herd, trial, may_recover: true), trial.levels.drops)
+    }
 
     // A cow who fell has only well days left, so the first curve is too high for her.
     pick_days(edit all, herd, trial, fell, skips_fallen: round == 0)
@@ -369,7 +381,7 @@ fn settle(
     }
   }
 
-  var started_over = Set<Size>()
+  var started_over = Set<Size>(), known: Drops? = none
   loop {
     invariant every at, series in old all {
       every sample in series.samples {
@@ -379,7 +391,8 @@ fn settle(
     }
 
     start_over(edit all, herd, fell, edit started_over)
-    analysis = compare_all(herd, curves.fit(all), fell, hospitals)
+    analysis = compare_all(herd, curves.fit(all), fell, hospitals, known)
+    known = analysis.levels.drops
     var is_settled = true
     for at, series in all {
       if series.samples.any(sample => is_in_dip(sample, herd[at], analysis.findings[at])) {

@@ -677,3 +677,20 @@ test "a long drop is no dip for the cow who calved first" with scenarios {
     expect run_command("sheet m.csv c.csv").stdout.count(">in a dip for") == 1
   })
 }
+
+// North's own four cows have been 20% down for 30 days, after 6 to 9 normal ones.
+test "a drop that every curve has sunk to isn't shown, but is still no dip for a newcomer"
+    with scenarios {
+  joined = each(0, 5)
+  cows = pen_mates(1, 35, [21.0, 22.0, 23.0, 24.0]) + pen_mates(5, 50, [25.0])
+  files = textbook_files(cows, (cow, ago) => {
+    if cow == 5 and ago >= joined { return Milked { pen: "South" } }
+    Milked { pen: "North", percent: if ago < 30 { 80 } else { 100 } }
+  })
+
+  with_files(files, () => {
+    list = run_command("list m.csv c.csv {each("", "--no-hospital")}")
+    expect cows_with_dips(list).is_empty()
+    expect list.stdout.count(",pen drop,") == if joined == 0 { 0 } else { 5 }
+  })
+}

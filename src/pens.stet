@@ -2,6 +2,7 @@
 import time { DayNumber }
 import ./curves { Curve, percentile_of }
 import ./days { PenId }
+import ./drops { CowDay, Drops, Search }
 import ./lactations { Lactation }
 import ./losses { Level, full_level, is_drop, low_percent }
 
@@ -54,7 +55,12 @@ type Shares = Map<(PenId, DayNumber), F64>
 
 // Only a pen and day with enough cows has a level, and a hospital pen has none. A pen beats its
 // `usual` on one day in four, and `first` is its earliest share.
-pub type Levels { by_day: Shares, usual: Map<PenId, Level>, first: Map<PenId, F64> }
+pub type Levels {
+  by_day: Shares,
+  usual: Map<PenId, Level>,
+  first: Map<PenId, F64>,
+  pub readonly drops: Drops,
+}
 
 pub const full_share = F64(full_level)
 
@@ -80,10 +86,15 @@ pub fn Levels.share_over(self, pen: PenId, dates: [DayNumber]) -> F64 {
 pub fn Levels.correction(self, pen: PenId, date: DayNumber, once_at: Level? = none) -> F64 {
   level = @get(pen, date) else return 1.0
   usual = max(@usual[pen], once_at else 1)
-  if level < usual and is_drop(level * full_level / usual) { F64(usual) / F64(level) } else { 1.0 }
+  is_down = level < usual and is_drop(level * full_level / usual)
+  factor = if is_down { F64(usual) / F64(level) } else { 1.0 }
+
+  // That misses a drop that has become usual, or that most of the curves have sunk to.
+  kept = @drops.kept(pen, date) else return factor
+  if is_drop(level_of(kept * factor)) { full_share / kept } else { factor }
 }
 
-fn Levels.new(take by_day: Shares) -> Levels {
+fn Levels.new(take by_day: Shares, take drops: Drops) -> Levels {
   var by_pen = Map<PenId, List<(DayNumber, F64)>>()
   for (pen, date), share in by_day { by_pen.get_or_insert(pen, []).push((date, share)) }
   var usual = Map<PenId, Level>(), first = Map<PenId, F64>()
@@ -93,7 +104,7 @@ fn Levels.new(take by_day: Shares) -> Levels {
     first[pen] = shares[0]
   }
 
-  Levels { by_day, usual, first }
+  Levels { by_day, usual, first, drops }
 }
 
 // Returns the share that more than half of the cows were at or under.
@@ -112,8 +123,13 @@ data Stay { lactation: Size, from: DayNumber }
 // A cow who was moved, and hasn't yet had her normal days against her own curve.
 data Newcomer { stay: Stay, share: F64 }
 
-// The cows who had a complete day in a pen. `residents` has the shares of all but the newcomers.
-data PenDay { residents: List<F64> = [], newcomers: List<Newcomer> = [] }
+// The cows who had a complete day in a pen. `residents` has all but the newcomers.
+data PenDay { residents: List<CowDay> = [], newcomers: List<Newcomer> = [] }
+
+fn PenDay.has_low_cow(self) -> Bool {
+  low = full_share * F64(100 - low_percent) / 100.0
+  @residents.any(cow => cow.share <= low) or @newcomers.any(cow => cow.share <= low)
+}
 
 type PenDays = Map<(DayNumber, PenId), PenDay>
 
@@ -132,7 +148,7 @@ fn pen_days(lactations: [Lactation], curves: [Curve?], hospitals: Hospitals) -> 
       share = F64((milk * full_level).ceil_div(curve.milk(lactation.days_in_milk(day.date))))
       edit cows = all.get_or_insert((day.date, day.pen), PenDay {})
       if normal_days >= settling_days {
-        cows.residents.push(share)
+        cows.residents.push(CowDay { lactation: number, share })
       } else {
         cows.newcomers.push(Newcomer { stay: Stay { lactation: number, from: moved_on }, share })
         normal_days = count_normal(normal_days, share, full_level)
@@ -162,8 +178,13 @@ pub spec fn Levels.leave_out(self, hospitals: Hospitals) -> Bool {
   every key, _ in @by_day { not hospitals.names(key.0) }
 }
 
-// `curves` has the curve of each lactation.
-pub fn Levels.find(lactations: [Lactation], curves: [Curve?], hospitals: Hospitals) -> Levels {
+// `curves` has the curve of each lactation. The drops are searched for unless they're `known`.
+pub fn Levels.find(
+  lactations: [Lactation],
+  curves: [Curve?],
+  hospitals: Hospitals,
+  known: Drops? = none,
+) -> Levels {
   claim result.leave_out(hospitals)
 
   all = pen_days(lactations, curves, hospitals)
@@ -172,21 +193,25 @@ pub fn Levels.find(lactations: [Lactation], curves: [Curve?], hospitals: Hospita
   // While a pen is down, a newcomer's day is normal if she keeps up with it. Otherwise the pen
   // would lose its level once its residents had moved on.
   var by_day: Shares = Map(), normal_days = Map<Stay, Int>()
+  var search = Search.new(lactations.size)
   for (date, pen) in all.keys().sorted() {
-    if hospital_pens.has(pen) { continue }
     cows = all[(date, pen)]
     joined = cows.newcomers.filter(cow => (normal_days.get(cow.stay) else 0) >= settling_days)
+    counted =
+      cows.residents + joined.map(cow => CowDay { lactation: cow.stay.lactation, share: cow.share })
     var level: Level = full_level
-    if median_share(cows.residents + joined.map(cow => cow.share)) is some(share) {
+    if not hospital_pens.has(pen) and median_share(counted.map(cow => cow.share)) is some(share) {
       by_day[(pen, date)] = share
       if is_drop(level_of(share)) { level = level_of(share) }
+      if known is none { search.judge(pen, date, counted, cows.has_low_cow()) }
     }
 
+    if known is none { search.remember(pen, counted) }
     for cow in cows.newcomers {
       edit days = normal_days.get_or_insert(cow.stay, 0)
       if days < settling_days { days = count_normal(days, cow.share, level) }
     }
   }
 
-  Levels.new(by_day)
+  Levels.new(by_day, known else search.finish())
 }
