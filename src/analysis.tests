@@ -625,3 +625,10 @@ test "once the hospitals are named, no move makes a pen's drop her own, however 
 
   expect all_dips(with_drop(herd, drop), hospitals: Set<PenId>()).is_empty()
 }
+
+test "a drop of eleven weeks in a whole small herd bends no shape, and is nobody's dip" {
+  var herd = steady_herd(noise: 0.02)
+  for pen in 0..3 { cut_pen(edit herd, pen, today - 79, today, 70) }
+  expect all_dips(herd).is_empty()
+  expect (analyze(herd.lactations).fit.curves[29]?.shape.decline else 0.0) < 0.0043
+}
