@@ -325,10 +325,15 @@ fn has_any_fall(herd: Herd) -> Bool {
   trial_samples(herd.lactations, Hospitals.guess(herd.lactations)).1.any(fall => fall is not none)
 }
 
-// Longer drops can break these two rules. NOTES.md has that as an open question.
 test "a pen's drop of up to six weeks is nobody's dip" (layout: Layout, seed: u8) {
   set_time_limit(120s)
   expect all_dips(with_drop(patchy_herd(layout, seed), long_drop(42, seed))).is_empty()
+}
+
+// Most of the pen's cows calved before any of these drops.
+test "a pen's drop of up to 110 days is nobody's dip" (layout: Layout, seed: u8) {
+  set_time_limit(120s)
+  expect all_dips(with_drop(patchy_herd(layout, seed), long_drop(110, seed))).is_empty()
 }
 
 test "a pen's drop of up to three months is nobody's sharp fall" (layout: Layout, seed: u8) {
@@ -524,7 +529,7 @@ test "a pen's curves stay true though all of its cows have had a sharp fall" {
 
 type NoisePercent = Int where 0 <= it <= 10
 
-// Days that vary by more can still lift the curves. NOTES.md has that as an open question.
+// Days that vary by more can still lift the curves. README.md gives that limit.
 test "the curves are what the cows give when well, through illness, a drop and uneven days" (
   noise: NoisePercent,
   has_drop: Bool,
