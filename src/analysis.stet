@@ -270,6 +270,22 @@ fn pick_days(
   })
 }
 
+// A long drop can bend a small herd's shapes until the pen seems to recover, and the trials would
+// never undo the rest. So this fits each cow's days before any, and returns that if the shapes
+// differ.
+fn fit_before_long_drops(herd: [Lactation], rough: Analysis) -> Fit? {
+  proved require are_by_date(herd)
+
+  if not rough.levels.drops.has_long() { return none }
+  before = herd.map(lactation => {
+    began = rough.levels.drops.first_long_day(lactation)
+    series_of(lactation, day => if began is some(date) and day.date >= date { none } else { 1.0 })
+  })
+
+  fit = curves.fit(before, first_percentile)
+  if fit.keeps_shapes(rough.fit.groups) { none } else { fit }
+}
+
 // Returns the days to fit each curve to, and each cow's sharp fall.
 fn trial_samples(herd: [Lactation], hospitals: Hospitals) -> (List<Series>, List<Fall?>) {
   proved require are_by_date(herd)
@@ -281,9 +297,16 @@ fn trial_samples(herd: [Lactation], hospitals: Hospitals) -> (List<Series>, List
   // Trials make no allowance for a sunken pen, so that her days in its drop stay out of the fit.
   no_falls = List<Fall?>.filled(herd.size, none)
 
+  var rough = compare_all(herd, curves.fit(all, first_percentile), no_falls, hospitals)
+  if fit_before_long_drops(herd, rough) is some(fit) {
+    rough = compare_all(herd, fit, no_falls, hospitals)
+    all = herd.map(
+      lactation => series_of(lactation, day => rough.levels.correction(day.pen, day.date))
+    )
+  }
+
   // In a small herd a long fall bends the shape, so it's taken out before the other cows are
   // judged. Nobody is taken to have recovered yet, since that shape can make low days look normal.
-  rough = compare_all(herd, curves.fit(all, first_percentile), no_falls, hospitals)
   var fell = find_falls(herd, rough, may_recover: false)
   for at, fall in fell {
     if fall is not none {

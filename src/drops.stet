@@ -4,6 +4,7 @@ import sorted
 import time { DayNumber }
 import ./curves { percentile_of }
 import ./days { PenId }
+import ./lactations { Lactation }
 import ./losses { is_drop }
 import ./pens { full_share, level_of }
 
@@ -12,6 +13,9 @@ const min_days_before = 5
 
 // A shorter drop sinks no curve, and in a small pen it may be chance.
 const min_drop_days = 3
+
+// A drop of this many days can bend a small herd's shapes.
+const min_long_days = 14
 
 // A cow's milk on a day, in ten-thousandths of her curve.
 pub data CowDay { lactation: Size, share: F64 }
@@ -31,13 +35,26 @@ fn Past.add(edit self, share: F64) {
 // `kept` is the median cow's share, in ten-thousandths of what hers was before the drop.
 data DropDay { date: DayNumber, kept: F64, has_low_cow: Bool }
 
-pub type Drops { kept_by_day: Map<(PenId, DayNumber), F64> = Map() }
+pub type Drops {
+  kept_by_day: Map<(PenId, DayNumber), F64> = Map(),
+  long_days: Set<(PenId, DayNumber)> = Set(),
+}
 
 // Returns how much of its milk a pen kept, or none if it wasn't in a drop.
 pub fn Drops.kept(self, pen: PenId, date: DayNumber) -> F64? { try @kept_by_day.get((pen, date)) }
 
-// If every curve has sunk to a drop, it can give nobody a dip, and the curves are left as they are.
+pub fn Drops.has_long(self) -> Bool { not @long_days.is_empty() }
+
+// Returns the first day that she spent in a long drop.
+pub fn Drops.first_long_day(self, lactation: Lactation) -> DayNumber? {
+  lactation.days.first_where(day => @long_days.has((day.pen, day.date)))?.date
+}
+
 fn Drops.add(edit self, pen: PenId, days: [DropDay]) {
+  if days.size >= min_long_days { @long_days.extend(days.map(day => (pen, day.date))) }
+
+  // If every curve has sunk to a drop, it can give nobody a dip, and the curves are left as they
+  // are.
   if days.size < min_drop_days or not days.any(day => day.has_low_cow) { return }
   for day in days { @kept_by_day[(pen, day.date)] = day.kept }
 }
