@@ -330,10 +330,34 @@ test "a pen's drop of up to six weeks is nobody's dip" (layout: Layout, seed: u8
   expect all_dips(with_drop(patchy_herd(layout, seed), long_drop(42, seed))).is_empty()
 }
 
+fn cows_read(herd: Herd, pen: Size, date: Int) -> Int {
+  herd.lactations.count(
+    lactation => lactation.days.any(
+      day => day.date == date and day.pen == pen and day.milk is not none
+    )
+  )
+}
+
+// Returns the dips that aren't wholly on days when too few cows were read to give the pen a level.
+fn dips_despite_level(herd: Herd, drop: Drop) -> List<(Int, Int, Int)> {
+  all_dips(with_drop(herd, drop)).filter(((_, from, to)) => {
+    from < drop.from
+      or to > drop.to
+      or any date in from..=to { cows_read(herd, drop.pen, date) >= 4 }
+  })
+}
+
 // Most of the pen's cows calved before any of these drops.
 test "a pen's drop of up to 110 days is nobody's dip" (layout: Layout, seed: u8) {
   set_time_limit(120s)
-  expect all_dips(with_drop(patchy_herd(layout, seed), long_drop(110, seed))).is_empty()
+  expect dips_despite_level(patchy_herd(layout, seed), long_drop(110, seed)).is_empty()
+}
+
+test "a deep drop is each cow's own on a day that only three were read" {
+  herd = patchy_herd(:mixed, seed: 81)
+  expect cows_read(herd, 1, 901) == 3
+  expect all_dips(with_drop(herd, long_drop(110, seed: 81)))
+    == [(19, 901, 901), (22, 901, 901), (25, 901, 901)]
 }
 
 test "a pen's drop of up to three months is nobody's sharp fall" (layout: Layout, seed: u8) {
