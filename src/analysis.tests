@@ -661,3 +661,22 @@ test "a drop of eleven weeks in a whole small herd bends no shape, and is nobody
   expect all_dips(herd).is_empty()
   expect (analyze(herd.lactations).fit.curves[29]?.shape.decline else 0.0) < 0.0043
 }
+
+// Every seventh cow falls by half early in her lactation, and never recovers.
+fn healthy_cows_with_dips(seed: Int) -> List<(Int, Int, Int)> {
+  var herd = patchy_herd(:whole_herd, seed), rng = random.stream(seed, 6)
+  for cow in 6..30 by 7 {
+    cut_milk(edit herd, cow, herd.lactations[cow].calving.date + rng.between(15, 50), today, 50)
+  }
+
+  dips_despite_level(herd, long_drop(110, seed)).filter(dip => dip.0 % 7 != 6)
+}
+
+test "cows who stay ill through a long drop bend no shape for the others" {
+  expect healthy_cows_with_dips(seed: 3).is_empty()
+}
+
+test "a drop of up to 110 days gives no healthy cow a dip, though others are ill" (seed: u8) {
+  set_time_limit(120s)
+  expect healthy_cows_with_dips(seed).is_empty()
+}
