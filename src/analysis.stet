@@ -270,20 +270,20 @@ fn pick_days(
   })
 }
 
-// A long drop can bend a small herd's shapes until the pen seems to recover, and the trials would
-// never undo the rest. So this fits each cow's days before any, and returns that if the shapes
-// differ.
-fn fit_before_long_drops(herd: [Lactation], rough: Analysis) -> Fit? {
+// Fits each cow's well days from before any long drop.
+fn fit_before(drops: Drops, herd: [Lactation], fell: [Fall?]) -> Fit {
   proved require are_by_date(herd)
 
-  if not rough.levels.drops.has_long() { return none }
-  before = herd.map(lactation => {
-    began = rough.levels.drops.first_long_day(lactation)
-    series_of(lactation, day => if began is some(date) and day.date >= date { none } else { 1.0 })
-  })
+  var before = List<Series>()
+  for at, lactation in herd {
+    began = drops.first_long_day(lactation)
+    before.push(series_of(lactation, day => {
+      if began is some(date) and day.date >= date { return none }
+      if fell[at] is some(fall) and fall.unwell.has(day.date) { none } else { 1.0 }
+    }))
+  }
 
-  fit = curves.fit(before, first_percentile)
-  if fit.keeps_shapes(rough.fit.groups) { none } else { fit }
+  curves.fit(before, first_percentile)
 }
 
 // Returns the days to fit each curve to, and each cow's sharp fall.
@@ -298,7 +298,12 @@ fn trial_samples(herd: [Lactation], hospitals: Hospitals) -> (List<Series>, List
   no_falls = List<Fall?>.filled(herd.size, none)
 
   var rough = compare_all(herd, curves.fit(all, first_percentile), no_falls, hospitals)
-  if fit_before_long_drops(herd, rough) is some(fit) {
+
+  // A long drop can bend a small herd's shapes until the pen seems to recover, and the trials would
+  // never undo the rest of it. They then start from the days before it.
+  drops = rough.levels.drops
+  if drops.has_long() and not fit_before(drops, herd, no_falls).keeps_shapes(rough.fit.groups) {
+    fit = fit_before(drops, herd, find_falls(herd, rough, may_recover: false))
     rough = compare_all(herd, fit, no_falls, hospitals)
     all = herd.map(
       lactation => series_of(lactation, day => rough.levels.correction(day.pen, day.date))
@@ -467,5 +472,10 @@ pub fn analyze(herd: [Lactation], named: Set<PenId>? = none) -> Analysis {
 
   hospitals: Hospitals = if named is some(pens) { :named(pens) } else { Hospitals.guess(herd) }
   var (all, fell) = trial_samples(herd, hospitals)
-  settle(herd, edit all, fell, hospitals)
+
+  // The trials leave out just the days in their last dips, and settling only takes more dips out.
+  prove has_her_other_days(all, herd, fell)
+  analysis = settle(herd, edit all, fell, hospitals)
+  prove has_her_other_days(all, herd, fell)
+  analysis
 }
