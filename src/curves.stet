@@ -169,7 +169,10 @@ pub fn fit(all: [Series], percentile: Percentile = 50) -> Fit {
   claim every at, series in all { (result.curves[at] is none) == series.samples.is_empty() }
 
   shapes = AgeGroup.all.map(group => group_shape(all, group))
-  curves = all.map(series => scale(shapes[Int(series.group)].0, series.samples, percentile))
+  var curves = List<Curve?>.filled(all.size, none)
+  curves.parallel_each((at, edit curve) => {
+    curve = scale(shapes[Int(all[at].group)].0, all[at].samples, percentile)
+  })
 
   var groups = List<GroupFit>()
   for group in AgeGroup.all {
