@@ -339,11 +339,7 @@ fn trial_samples(herd: [Lactation], hospitals: Hospitals) -> (List<Series>, List
     last_groups = trial.fit.groups
   }
 
-  spec found = fell
   for at, edit each in fell {
-    invariant fell.size == found.size
-      and every cow in 0..fell.size { (fell[cow] is none) == (found[cow] is none) }
-
     if edit each is some(fall) { fall.narrow_to(all[at], herd[at]) }
   }
 

@@ -84,6 +84,7 @@ pub fn find(outcomes: [Outcome]) -> List<Dip> {
 
   var dips = List<Dip>(), from = 0
   while from < outcomes.size {
+    // Each dip so far is a deep run, and each deep run so far is within a dip.
     invariant every dip in dips { dip.to <= from and is_deep_run(outcomes, dip.from, dip.to) }
     invariant every first in 0..from {
       every end in first + 1..outcomes.size + 1 {
