@@ -6,6 +6,8 @@ set -eu
 "$PROGRAM" sample farm --cows 10000
 "$PROGRAM" list farm/milkings.csv farm/calvings.csv > list.csv
 "$PROGRAM" sheet farm/milkings.csv farm/calvings.csv --out sheet.svg
+"$PROGRAM" list farm/milkings.csv farm/calvings.csv --hospital Hospital \
+  --milkings 4@2026-12-29 --milkings 2=3 > named.csv 2> warnings.txt
 rm -r farm
 
 python3 - <<'END'
@@ -26,5 +28,12 @@ def share(pen, status):
     return sum(row["status"] == status for row in cows) / len(cows)
 
 assert share("Hospital", "in a dip") > 0.8, share("Hospital", "in a dip")
+assert share("2", "pen drop") > 0.8, share("2", "pen drop")
+
+# With a fourth milking due on the last three days, every pen but 2 has gone unread.
+rows = list(csv.DictReader(open("named.csv")))
+warning = open("warnings.txt").read()
+assert warning.count("gone unread") == 1
+assert {pen for pen in range(1, 201) if f" {pen} (" not in warning} == {2}
 assert share("2", "pen drop") > 0.8, share("2", "pen drop")
 END
