@@ -1,7 +1,11 @@
 # Notes
 
 ## Open questions
-None.
+- **Should a long drop be shown as the pen's loss?** Taken as yes, unless every curve has sunk to it,
+  since curves at the level from before it are what keep it from being a cow's own. The price is that
+  a pen which only began high may be shown as down ever since. And in a drop of the whole herd, a few
+  cows who calved in a fresh pen during it can get a dip there, against rule 4, where sunken curves
+  would have given them none. README.md has both among its limits.
 
 ## Rules that must always hold
 1. A missed meter reading is never treated as zero milk, before or after a change in milkings.
@@ -42,7 +46,6 @@ None.
 - A pen's drop from its usual level is added back before curves are fitted, so it doesn't lower them.
 - So is a drop of 3 days or more in which most of its cows are 5% under their own median day before it.
   It lasts until most of those recover, or until they're under a third of the pen.
-- Such a drop is then shown as the pen's loss, unless every curve in the pen had already sunk to it.
 - A pen needs 4 cows with a complete day to have a level. In a smaller one, each loss is her own,
   and if all of its cows drop together, each can have a sharp fall.
 - For a short drop, rule 4 is exact under the same curves, and from where her pen stood at or under

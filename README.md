@@ -76,6 +76,9 @@ The figures here are from made-up herds.
   who didn't calve then, or who has since moved on, may get it as her own dip or even a sharp fall.
   That's soon so of a pen for fresh cows. With one, a drop of weeks in the whole herd gave up to one
   healthy cow in twenty a dip.
+- **A long drop can still bend a shape** where there's little else to fit it to, as in a herd of under
+  ten, or one that calved together just before it. Of 2,700 herds with a drop of up to five months,
+  under 1 in 100 had more cows with a dip than without the drop.
 - **A pen that began high,** as in the first days of the records, can't be told from one that has been
   down ever since, and may be shown so.
 - **A slow slide.** Without a sharp fall, her curve sinks to her low days once they're about three
@@ -92,7 +95,8 @@ The figures here are from made-up herds.
   from her pen's 80% to her own 62% has no sharp fall, so her dip goes once her curve sinks.
 - **A poor start** can't be told from a later spell of high readings. Her usual level is taken to be
   whichever covers most of her days before a fall.
-- **A pen of fewer than 4 cows** has no level, so a drop that they share is each one's own.
+- **A pen of fewer than 4 cows** has no level, so a drop that they share is each one's own. So is a
+  day of a larger pen's drop on which fewer than 4 were read.
 
 ## What's proved and what's tested
 
@@ -119,13 +123,13 @@ Each proof holds for every input, and is followed here by where it stops.
   and a cow with a dip always has a loss. Printing and drawing them are only tested.
 - **The order.** Every cow in milk is ranked once, by the three figures above, each as it's defined
   there. Pen losses play no part. `--top`, `--pen`, her status and that ties go by name are only tested.
-- **A named hospital.** On each day that she ends in one, all that she's short of her curve is her
-  own loss, and none is her pen's. Reading the pens' names from the options is only tested.
+- **A named hospital.** On each day that she ends in one, she's measured against her whole curve, and
+  no loss is put down to her pen. Reading the pens' names from the options is only tested.
 - **A pen's drop,** with the curves held fixed. If she falls no further than her pen's level does,
   she has no new day in a dip and none of her three figures grows. She then only passes a cow whose
   own loss shrank, and never one whose days are as they were. Finding the pen's level, which cows
-  count toward it and guessing the hospitals are only tested. So is refitting, which moves the
-  curves a little and **can** take her past other cows.
+  count toward it, guessing the hospitals and finding a long drop are only tested. So is refitting,
+  which moves the curves a little and **can** take her past other cows.
 - **A sharp fall,** with her group's shape and her pen's levels held fixed. She has none if, allowing
   for her pen, no day of hers is a quarter under another, however deep or long its drop. Later days
   never undo or move a fall that was found. While she stays 8% under her median well day, no day
@@ -134,7 +138,7 @@ Each proof holds for every input, and is followed here by where it stops.
   and levels are refitted, are only tested.
 
 Sharp falls are tested against a plain model, on a real curve, in a pen and with missed days. A pen's
-drop is tested to make no dip for up to six weeks, and no sharp fall for up to three months. Longer
-ones can do both, as the open questions in NOTES.md say. The curves are tested on days that vary by up
-to 10%. The warnings are only tested too. The tests use made-up herds whose true losses are known,
-and it hasn't been tried on a real dairy's records.
+drop is tested to make no dip for up to 110 days, also when it covers most of the records or cows
+move into it, and no sharp fall for up to three months. The curves are tested on days that vary by up
+to 10%. The warnings are only tested too, and the one on unread pens against a plain model. The tests
+use made-up herds whose true losses are known, and it hasn't been tried on a real dairy's records.
