@@ -1,11 +1,7 @@
 # Notes
 
 ## Open questions
-- **Should a long drop be shown as the pen's loss?** Taken as yes, unless every curve has sunk to it,
-  since curves at the level from before it are what keep it from being a cow's own. The price is that
-  a pen which only began high may be shown as down ever since. And in a drop of the whole herd, a few
-  cows who calved in a fresh pen during it can get a dip there, against rule 4, where sunken curves
-  would have given them none. README.md has both among its limits.
+None.
 
 ## Rules that must always hold
 1. A missed meter reading is never treated as zero milk, before or after a change in milkings.
@@ -20,6 +16,9 @@
 8. A drop shared by her pen, however long, is never her sharp fall.
 9. Cows in a named hospital never excuse one another.
 10. Once the hospitals are named, moving into any other pen never makes its drop her own.
+11. Her own decline is never fitted to a day in a dip, or to a missed reading.
+12. After a sharp fall, her own decline never ends a dip just because that has lasted long.
+13. A pen's drop that can't be her dip is never her own decline either.
 
 ## Other rules
 - A reading of 0 is a missed reading, so a cow who truly gave nothing shows as unread.
@@ -28,7 +27,12 @@
 - The age groups are first, second, and third or later lactation.
 - The cows still in a dip come first, by their own loss on their last complete day. The rest follow
   by their own loss in the last 7 days, and then since calving.
-- A cow has no shape of her own, so one who dries off much faster than her peers shows as a long dip.
+- Without `--own-decline`, a cow has no shape of her own, so one who dries off much faster than her
+  peers shows as a long dip.
+- With it, each lactation has one steady percentage on top of its group's shape, from -8.0 to 8.0 in
+  30 days. It's fitted to the same days as her scale, and needs 30, the first and last 45 days apart.
+- Her own decline applies only from the first of those days to the last. A step isn't a decline.
+- A cow is fading if her own decline prints as 6.0 or more. That only replaces "no dip now".
 - While hospitals are guessed, a pen is taken for one if, on three days in four, a third of its cows
   were moved there, haven't yet milked normally, and are 15% down. It then has no level at all.
 - A row that repeats another counts once. Two rows that differ about one milking or calving are refused.
@@ -46,6 +50,8 @@
 - A pen's drop from its usual level is added back before curves are fitted, so it doesn't lower them.
 - So is a drop of 3 days or more in which most of its cows are 5% under their own median day before it.
   It lasts until most of those recover, or until they're under a third of the pen.
+- A long drop is shown as the pen's loss, unless every curve has sunk to it, with the limits that
+  README.md gives.
 - A pen needs 4 cows with a complete day to have a level. In a smaller one, each loss is her own,
   and if all of its cows drop together, each can have a sharp fall.
 - For a short drop, rule 4 is exact under the same curves, and from where her pen stood at or under
