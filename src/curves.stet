@@ -1,7 +1,8 @@
 // Fits Wood's lactation curve, milk = scale × t^rise × e^(-decline × t), where t is 1 on the day of
 // calving. Each age group gets a shape, and each cow a scale. The work is done on logarithms, where
-// the curve is linear in all three numbers.
+// the curve is linear in all three numbers. A cow may also get a decline of her own.
 import sorted
+import ./declines { Decline }
 import ./lactations { AgeGroup }
 
 // Later days don't shape a group's curve. They are few, and would pull hard on its tail.
@@ -25,7 +26,11 @@ pub data Shape { rise: F64, decline: F64 }
 // What a group's shape was fitted to. It falls back when it has too little to go on.
 pub type Source = group | herd | textbook
 
-pub data Curve { shape: Shape, log_scale: F64 }
+pub data Curve { shape: Shape, log_scale: F64, own_decline: Decline? = none }
+
+// How to fit one lactation's own decline. It's fitted to the same samples as her scale, unless a
+// trial has `stand_ins` for them.
+pub data Guide { stand_ins: List<Sample>? = none }
 
 // `typical` is the curve of the group's median cow, and is none if the group is empty.
 pub data GroupFit { source: Source, lactations: Size, typical: Curve? }
@@ -64,9 +69,14 @@ pub fn Fit.keeps_shapes(self, earlier: [GroupFit]) -> Bool {
 // a plausible shape can make of any reading, and keeps the arithmetic on losses within an Int.
 pub type Expected = Int where 1 <= it <= 100_000_000_000_000
 
+fn Curve.log_height(self, days_in_milk: Size) -> F64 {
+  height = @shape.log_height(days_in_milk)
+  if @own_decline is some(decline) { height + decline.log_height(days_in_milk) } else { height }
+}
+
 pub fn Curve.milk(self, days_in_milk: Size) -> Expected {
-  milk = (@log_scale + @shape.log_height(days_in_milk)).exp()
-  milk.ceil().to_int() else panic("a plausible shape varies less than 1,500-fold")
+  milk = (@log_scale + @log_height(days_in_milk)).exp()
+  milk.ceil().to_int() else panic("a plausible shape varies less than 1,500-fold, and a decline 8")
 }
 
 // A sample as the regression sees it.
@@ -151,10 +161,21 @@ pub fn percentile_of(take values: List<F64>, percentile: Percentile) -> F64? {
   values[at]
 }
 
+// The days on which a curve is level play no part.
+fn Guide.decline(self, shape: Shape, samples: [Sample]) -> Decline? {
+  given = if @stand_ins is some(others) { others[..] } else { samples }
+  declines.fit(given.filter_map(sample => {
+    day = sample.days_in_milk
+    if day > last_falling_day { return none }
+    declines.Point { day, offset: sample.log_milk - shape.log_height(day) }
+  }))
+}
+
 // A percentile is used and not a mean, so that one wild reading can't move her curve.
-fn scale(shape: Shape, samples: [Sample], percentile: Percentile) -> Curve? {
-  offsets = samples.map(sample => sample.log_milk - shape.log_height(sample.days_in_milk))
-  Curve { shape, log_scale: try percentile_of(offsets, percentile) }
+fn scale(shape: Shape, own_decline: Decline?, samples: [Sample], percentile: Percentile) -> Curve? {
+  unscaled = Curve { shape, log_scale: 0.0, own_decline }
+  offsets = samples.map(sample => sample.log_milk - unscaled.log_height(sample.days_in_milk))
+  Curve { ..unscaled, log_scale: try percentile_of(offsets, percentile) }
 }
 
 fn group_shape(all: [Series], group: AgeGroup) -> (Shape, Source) {
@@ -163,15 +184,18 @@ fn group_shape(all: [Series], group: AgeGroup) -> (Shape, Source) {
   (textbook_shape, :textbook)
 }
 
-// Fits every curve. A cow's curve has `percentile` percent of her samples below it.
-pub fn fit(all: [Series], percentile: Percentile = 50) -> Fit {
+// Fits every curve. A cow's curve has `percentile` percent of her samples below it. She only has
+// her own decline if there are `guides`, of which each series then has one.
+pub fn fit(all: [Series], percentile: Percentile = 50, guides: List<Guide>? = none) -> Fit {
   claim result.curves.size == all.size
   claim every at, series in all { (result.curves[at] is none) == series.samples.is_empty() }
 
   shapes = AgeGroup.all.map(group => group_shape(all, group))
   var curves = List<Curve?>.filled(all.size, none)
   curves.parallel_each((at, edit curve) => {
-    curve = scale(shapes[Int(all[at].group)].0, all[at].samples, percentile)
+    shape = shapes[Int(all[at].group)].0
+    own_decline = if guides is some(each) { each[at].decline(shape, all[at].samples) } else { none }
+    curve = scale(shape, own_decline, all[at].samples, percentile)
   })
 
   var groups = List<GroupFit>()

@@ -77,3 +77,45 @@ test "days after the 365th don't shape a curve" {
   for edit sample in long.samples[366..] { sample.log_milk -= 1.0 }
   expect_follows(fit(List.filled(5, long)).curves[0], young, 1500.0)
 }
+
+// A cow on the textbook shape, of whose milk every 30 days take a further `percent`.
+fn declining(percent: F64, from: Size, to: Size) -> Series {
+  var hers = series(:first, textbook_shape, 1500.0, from, to)
+  for edit sample in hers.samples {
+    sample.log_milk += F64(sample.days_in_milk - from) / 30.0 * (1.0 - percent / 100.0).ln()
+  }
+
+  hers
+}
+
+fn own_curve(hers: Series, guide: Guide = Guide {}) -> Curve {
+  fit([hers], guides: [guide]).curves[0] else panic("she has samples")
+}
+
+test "her curve follows her own decline over her samples, and her group's shape outside them" {
+  curve = own_curve(declining(5.0, from: 40, to: 101))
+  expect curve.own_decline?.tenths() == 50
+  for (day, kept) in [(0, 1.0), (40, 1.0), (70, 0.95), (100, 0.9025), (299, 0.9025)] {
+    expect (F64(curve.milk(day)) - kept * wood(textbook_shape, 1500.0, day)).abs() <= 1.0
+  }
+}
+
+test "without a guide, or with too few samples, her curve has only her group's shape" {
+  expect fit([declining(5.0, from: 0, to: 200)]).curves[0]?.own_decline is none
+  short = declining(5.0, from: 0, to: 45)
+  expect own_curve(short) == fit([short]).curves[0]
+}
+
+test "a trial's stand-ins give her decline, and her samples her scale" {
+  stand_ins = declining(5.0, from: 0, to: 200).samples
+  curve = own_curve(series(:first, textbook_shape, 900.0, from: 0, to: 1), Guide { stand_ins })
+  expect curve.own_decline?.tenths() == 50
+  expect (F64(curve.milk(0)) - wood(textbook_shape, 900.0, 0)).abs() <= 1.0
+}
+
+test "her own decline stops where her curve is level, however late her last sample" {
+  var hers = declining(each(-8.0, 8.0), from: 0, to: 100)
+  hers.samples.push(Sample { days_in_milk: 700_000, log_milk: 8.0 })
+  curve = own_curve(hers)
+  expect curve.own_decline?.span.last == 99 and curve.milk(700_000) == curve.milk(730)
+}
