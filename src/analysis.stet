@@ -1,5 +1,5 @@
 // Settles the curves, the pens' levels and the dips, each of which depends on the others.
-import ./curves { Curve, Fit, Percentile, Sample, Series }
+import ./curves { Curve, Fit, Guide, Percentile, Sample, Series }
 import ./days { Day, PenId, is_by_date }
 import ./dips { Dip, are_dips_of, is_dip_day }
 import ./drops { Drops }
@@ -270,8 +270,21 @@ fn pick_days(
   })
 }
 
+// The trials guess her own decline from all of her days, or all of her well ones after a fall. If
+// it stopped at a dip that was only the last guess's mistake, she would never get out of that dip.
+fn trial_guides(herd: [Lactation], levels: Levels, fell: [Fall?]) -> List<Guide> {
+  proved require are_by_date(herd)
+
+  var guides = List.filled(herd.size, Guide {})
+  guides.parallel_each((at, edit guide) => {
+    guide.stand_ins = next_series(herd[at], Finding {}, fell[at], levels).samples
+  })
+
+  guides
+}
+
 // Fits each cow's well days from before any long drop.
-fn fit_before(drops: Drops, herd: [Lactation], fell: [Fall?]) -> Fit {
+fn fit_before(drops: Drops, herd: [Lactation], fell: [Fall?], guides: List<Guide>? = none) -> Fit {
   proved require are_by_date(herd)
 
   var before = List<Series>()
@@ -283,11 +296,15 @@ fn fit_before(drops: Drops, herd: [Lactation], fell: [Fall?]) -> Fit {
     }))
   }
 
-  curves.fit(before, first_percentile)
+  curves.fit(before, first_percentile, guides)
 }
 
-// Returns the days to fit each curve to, and each cow's sharp fall.
-fn trial_samples(herd: [Lactation], hospitals: Hospitals) -> (List<Series>, List<Fall?>) {
+// Returns the days to fit each curve to, each cow's sharp fall, and how to fit her own decline.
+fn trial_samples(
+  herd: [Lactation],
+  hospitals: Hospitals,
+  has_declines: Bool = false,
+) -> (List<Series>, List<Fall?>, List<Guide>?) {
   proved require are_by_date(herd)
   claim are_series_of(result.0, herd)
   claim last compare_all returned trial and follow(result.0, herd, trial.findings, result.1)
@@ -297,13 +314,14 @@ fn trial_samples(herd: [Lactation], hospitals: Hospitals) -> (List<Series>, List
   // Trials make no allowance for a sunken pen, so that her days in its drop stay out of the fit.
   no_falls = List<Fall?>.filled(herd.size, none)
 
-  var rough = compare_all(herd, curves.fit(all, first_percentile), no_falls, hospitals)
+  var guides: List<Guide>? = if has_declines { List.filled(herd.size, Guide {}) } else { none }
+  var rough = compare_all(herd, curves.fit(all, first_percentile, guides), no_falls, hospitals)
 
   // A long drop can bend a small herd's shapes until the pen seems to recover, and the trials would
   // never undo the rest of it. They then start from the days before it.
   drops = rough.levels.drops
   if drops.has_long() and not fit_before(drops, herd, no_falls).keeps_shapes(rough.fit.groups) {
-    fit = fit_before(drops, herd, find_falls(herd, rough, may_recover: false))
+    fit = fit_before(drops, herd, find_falls(herd, rough, may_recover: false), guides)
     rough = compare_all(herd, fit, no_falls, hospitals)
     all = herd.map(
       lactation => series_of(lactation, day => rough.levels.correction(day.pen, day.date))
@@ -319,6 +337,7 @@ fn trial_samples(herd: [Lactation], hospitals: Hospitals) -> (List<Series>, List
     }
   }
 
+  if has_declines { guides = trial_guides(herd, rough.levels, fell) }
   var last_groups = copy rough.fit.groups, known: Drops? = rough.levels.drops
   for round in 0..max_trials {
     invariant are_series_of(all, herd) and fell.size == herd.size
@@ -328,13 +347,14 @@ fn trial_samples(herd: [Lactation], hospitals: Hospitals) -> (List<Series>, List
     percentile: Percentile = if round == 0 { first_percentile } else { 50 }
     searches = (round + 1) % rounds_between_searches == 0
     if searches { known = none }
-    trial = compare_all(herd, curves.fit(all, percentile), no_falls, hospitals, known)
+    trial = compare_all(herd, curves.fit(all, percentile, guides), no_falls, hospitals, known)
     if searches {
       (fell, known) = (find_falls(herd, trial, may_recover: true), trial.levels.drops)
     }
 
     // A cow who fell has only well days left, so the first curve is too high for her.
     pick_days(edit all, herd, trial, fell, skips_fallen: round == 0)
+    if has_declines { guides = trial_guides(herd, trial.levels, fell) }
     if round + 1 >= min_trials and trial.fit.keeps_shapes(last_groups) { break }
     last_groups = trial.fit.groups
   }
@@ -343,7 +363,7 @@ fn trial_samples(herd: [Lactation], hospitals: Hospitals) -> (List<Series>, List
     if edit each is some(fall) { fall.narrow_to(all[at], herd[at]) }
   }
 
-  (all, fell)
+  (all, fell, guides.map(each => each.map(_ => Guide {})))
 }
 
 fn is_in_dip(sample: Sample, lactation: Lactation, finding: Finding) -> Bool {
@@ -381,18 +401,19 @@ fn settle(
   edit all: List<Series>,
   fell: [Fall?],
   hospitals: Hospitals,
+  guides: List<Guide>? = none,
 ) -> Analysis {
   proved require are_by_date(herd) and are_series_of(all, herd)
   claim result.is_of(herd) and result.excuses_nobody_in(hospitals, herd)
 
   // The curves are fitted to just the samples that are left, and none of those is inside a dip.
-  claim identical(result.fit, curves.fit(all))
+  claim identical(result.fit, curves.fit(all, 50, guides))
   claim every at, series in all {
     every sample in series.samples { not is_in_dip(sample, herd[at], result.findings[at]) }
   }
 
   claim are_series_of(all, herd)
-  claim last curves.fit(given, percentile) returned fit
+  claim last curves.fit(given, percentile, _) returned fit
     and percentile == 50
     and identical(fit, result.fit)
     and identical(given, all)
@@ -415,7 +436,7 @@ fn settle(
     }
 
     start_over(edit all, herd, fell, edit started_over)
-    analysis = compare_all(herd, curves.fit(all), fell, hospitals, known)
+    analysis = compare_all(herd, curves.fit(all, 50, guides), fell, hospitals, known)
     known = analysis.levels.drops
     var is_settled = true
     for at, series in all {
@@ -451,27 +472,32 @@ spec fn has_her_other_days(all: [Series], herd: [Lactation], fell: [Fall?]) -> B
   }
 }
 
-// `named` has the hospital pens, or is none if they're to be guessed.
-pub fn analyze(herd: [Lactation], named: Set<PenId>? = none) -> Analysis {
+// `named` has the hospital pens, or is none if they're to be guessed. If it `has_declines`, a cow
+// with enough days gets her own.
+pub fn analyze(
+  herd: [Lactation],
+  named: Set<PenId>? = none,
+  has_declines: Bool = false,
+) -> Analysis {
   proved require are_by_date(herd)
   claim result.is_of(herd)
   claim if named is some(pens) { result.excuses_nobody_in(:named(pens), herd) }
 
   // No day in a final dip is fitted, and only a dip or a sharp fall keeps a usable day out.
-  claim last curves.fit(all, percentile) returned fit
+  claim last curves.fit(all, percentile, _) returned fit
     and identical(fit, result.fit)
     and percentile == 50
     and has_no_dip_day(all, herd, result.findings)
-  claim last curves.fit(all, _) returned _
+  claim last curves.fit(all, _, _) returned _
     and last trial_samples returned trials
     and has_her_other_days(all, herd, trials.1)
 
   hospitals: Hospitals = if named is some(pens) { :named(pens) } else { Hospitals.guess(herd) }
-  var (all, fell) = trial_samples(herd, hospitals)
+  var (all, fell, guides) = trial_samples(herd, hospitals, has_declines)
 
   // The trials leave out just the days in their last dips, and settling only takes more dips out.
   prove has_her_other_days(all, herd, fell)
-  analysis = settle(herd, edit all, fell, hospitals)
+  analysis = settle(herd, edit all, fell, hospitals, guides)
   prove has_her_other_days(all, herd, fell)
   analysis
 }

@@ -176,7 +176,7 @@ test "in a made-up dairy, each curve is fitted to nearly all of her days outside
   set_time_limit(120s)
   herd = read_dairy(Dairy { cows: 150, days: 200, seed: each(1, 2, 3) }).lactations
   hospitals = Hospitals.guess(herd)
-  var (all, fell) = trial_samples(herd, hospitals)
+  var (all, fell, _) = trial_samples(herd, hospitals)
   analysis = settle(herd, edit all, fell, hospitals)
   var outside = 0, fitted = 0
   for at, finding in analysis.findings {

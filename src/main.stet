@@ -28,6 +28,7 @@ data Options {
   milkings: List<Text>,  // milkings a day, as N or PEN=N, with @DATE if it's from that day on
   hospital: List<Text>,  // this pen is a hospital, and any that isn't named is not
   no_hospital: Bool,     // no pen is a hospital
+  own_decline: Bool,     // let each cow's curve decline at her own rate
   skip_unmatched: Bool,  // leave out records that have no calving before them
   unit: Unit = :kg,      // what the milk is measured in
 }
@@ -183,7 +184,7 @@ fn publish(options: Options, render: fn(Report, [Size]) -> Text) {
   herd = read_herd(options)
   if options.pen is some(pen) { _ = find_pen(herd, pen) }
   hospitals = named_hospitals(options, herd)
-  report = Report.new(herd, options.unit, hospitals)
+  report = Report.new(herd, options.unit, hospitals, options.own_decline)
   for warning in report.warnings { Log.line("milksheet: {system.unquoted_line(warning)}") }
   text = render(report, report.select(options.pen, options.top))
   io.save_or_print(options.out?.path(), add => add(text)) catch e {

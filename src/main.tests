@@ -315,8 +315,15 @@ test "milkings for a pen that the records don't have are refused" with scenarios
   })
 }
 
-// A cow in her second lactation on the textbook curve. `days_in_milk` is on 2026-11-30.
-data TextbookCow { name: Int, size: F64, days_in_milk: Size }
+// A cow on the textbook curve, less `decline` percent in every 30 days. `days_in_milk` is on
+// 2026-11-30.
+data TextbookCow {
+  name: Int,
+  size: F64,
+  days_in_milk: Size,
+  decline: F64 = 0.0,
+  lactation: Int = 2,
+}
 
 // Makes cows who are numbered from `first`, and each of whom calved a day before the last.
 fn pen_mates(first: Int, days_in_milk: Size, sizes: [F64]) -> List<TextbookCow> {
@@ -346,11 +353,12 @@ fn textbook_files(cows: [TextbookCow], milked: fn(Int, Int) -> Milked?) -> Files
   last = time.Date.parse("2026-11-30")?.day_number() else panic("a date")
   var records = "cow,date,milking,pen,milk\n", calved = "cow,date,lactation\n"
   for cow in cows {
-    calved += "{cow.name},{time.Date.from_day_number(last - cow.days_in_milk)},2\n"
+    calved += "{cow.name},{time.Date.from_day_number(last - cow.days_in_milk)},{cow.lactation}\n"
     for ago in 0..=cow.days_in_milk {
       day = milked(cow.name, ago) else continue
       t = F64(cow.days_in_milk - ago + 1)
-      milk = cow.size * F64(day.percent) * t.pow(0.2) * (-0.0035 * t).exp()
+      kept = (1.0 - cow.decline / 100.0).pow((t - 1.0) / 30.0)
+      milk = cow.size * F64(day.percent) * t.pow(0.2) * (-0.0035 * t).exp() * kept
       hundredths = milk.round().to_int() else panic("finite")
       date = time.Date.from_day_number(last - ago)
       for at in 0..day.milkings - Int(day.lacks_last_row) {
@@ -693,4 +701,62 @@ test "a drop that every curve has sunk to isn't shown, but is still no dip for a
     expect cows_with_dips(list).is_empty()
     expect list.stdout.count(",pen drop,") == if joined == 0 { 0 } else { 5 }
   })
+}
+
+const header_with_declines = header.replace("\n", ",own_decline_pct\n")
+
+// `percent` is given a cow's name and how many days ago it is, and returns none if she has no row.
+fn north_files(cows: [TextbookCow], percent: fn(Int, Int) -> Int?) -> Files {
+  textbook_files(cows, (cow, ago) => Milked { pen: "North", percent: try percent(cow, ago) })
+}
+
+fn expect_declines(files: Files, rows: Str, options: Str = "") {
+  with_files(files, () => {
+    expect run_command("list m.csv c.csv --own-decline {options}")
+      == CommandResult { stdout: header_with_declines + rows }
+  })
+}
+
+test "her own decline needs 30 days, the first and last 45 apart" with scenarios {
+  cows = [(141, 17.94), (142, 22.93), (143, 22.35)].map(((name, size)) => TextbookCow {
+    name,
+    size,
+    days_in_milk: 100,
+    decline: 3.0,
+  })
+
+  files = north_files(cows, (cow, ago) => {
+    is_read = match cow {
+      141 => ago <= 45 and (ago <= 10 or ago >= 42 or ago % 2 == 0)
+      142 => ago <= 44
+      else => ago <= 84 and ago % 3 == 0
+    }
+
+    if is_read { 100 } else { none }
+  })
+
+  rows = """
+    1,141,North,2,100,no dip now,0,0.0,0.0,0.0,0.0,0.0,3.0
+    2,142,North,2,100,no dip now,0,0.0,0.0,0.0,0.0,0.0,
+    3,143,North,2,100,no dip now,0,0.0,0.0,0.0,0.0,0.0,
+
+    """
+
+  expect_declines(files, rows)
+}
+
+test "a step isn't a decline" with scenarios {
+  cow = TextbookCow { name: 131, size: 22.93, days_in_milk: 120 }
+  expect_declines(
+    north_files([cow], (_, ago) => if ago < 24 { 85 } else { 100 }),
+    "1,131,North,2,120,in a dip,1,5.9,41.4,144.0,0.0,0.0,0.0\n",
+  )
+}
+
+test "a decline is printed plainly, and never as -0.0" with scenarios {
+  (decline, printed) = each((-0.04, "0.0"), (-0.1, "-0.1"), (-4.0, "-4.0"), (-12.0, "-8.0"))
+  expect_declines(
+    north_files([TextbookCow { name: 7, size: 22.0, days_in_milk: 60, decline }], (_, _) => 100),
+    "1,7,North,2,60,no dip now,0,0.0,0.0,0.0,0.0,0.0,{printed}\n",
+  )
 }

@@ -2,6 +2,7 @@
 import csv
 import ./analysis { Analysis }
 import ./days { PenId, milk_per_unit }
+import ./declines { Tenths }
 import ./herd { Herd }
 import ./lactations { are_by_date }
 import ./ranking { Entry }
@@ -17,10 +18,16 @@ pub data Report {
   entries: List<Entry>,
   warnings: List<Text>,
   unit: Unit,
+  has_declines: Bool,
 }
 
 // `hospitals` is none if they're to be guessed.
-pub fn Report.new(take herd: Herd, unit: Unit, hospitals: Set<PenId>? = none) -> Report {
+pub fn Report.new(
+  take herd: Herd,
+  unit: Unit,
+  hospitals: Set<PenId>? = none,
+  has_declines: Bool = false,
+) -> Report {
   proved require are_by_date(herd.lactations)
   claim identical(result.herd, old herd) and result.analysis.is_of(result.herd.lactations)
   claim if hospitals is some(pens) {
@@ -29,9 +36,13 @@ pub fn Report.new(take herd: Herd, unit: Unit, hospitals: Set<PenId>? = none) ->
 
   claim result.entries == ranking.rank(result.herd, result.analysis)
 
-  found = analysis.analyze(herd.lactations, hospitals)
+  found = analysis.analyze(herd.lactations, hospitals, has_declines)
   entries = ranking.rank(herd, found)
-  Report { warnings: warnings.find(herd), herd, analysis: found, entries, unit }
+  Report { warnings: warnings.find(herd), herd, analysis: found, entries, unit, has_declines }
+}
+
+pub fn Report.own_decline(self, entry: Entry) -> Tenths? {
+  @analysis.fit.curves[entry.lactation]?.own_decline?.tenths()
 }
 
 // Returns the positions in `entries` of the cows to show. A cow keeps her place in the whole herd.
@@ -52,9 +63,12 @@ pub fn Report.amount(self, milk: Int) -> Text {
   "{((milk + milk_per_unit / 2) / milk_per_unit).with_commas()} {@unit}"
 }
 
+// It goes by whole tenths, so it's never -0.0.
+pub fn percent(tenths: Int) -> Text { (F64(tenths) / 10.0).to_fixed(1) }
+
 pub fn Report.list(self, places: [Size]) -> Text {
   var out = csv.Writer.for_people(',', line_ending: :lf)
-  out.write_row([
+  var header: List<Text> = [
     "rank",
     "cow",
     "pen",
@@ -67,8 +81,11 @@ pub fn Report.list(self, places: [Size]) -> Text {
     "own_total_{@unit}",
     "pen_week_{@unit}",
     "pen_total_{@unit}",
-  ])
+  ]
 
+  if @has_declines { header.push("own_decline_pct") }
+  out.write_row(header)
+  var text = out.take_text()
   for place in places {
     entry = @entries[place]
     lactation = @herd.lactations[entry.lactation]
@@ -95,7 +112,15 @@ pub fn Report.list(self, places: [Size]) -> Text {
     }
 
     out.write_row(row)
+    text.add(out.take_text().trim_suffix("\n"))
+
+    // The writer would put a whole row in quotes for the sign of a negative decline.
+    if @has_declines {
+      text.add(",{@own_decline(entry).map(tenths => percent(tenths)) else ""}")
+    }
+
+    text.add("\n")
   }
 
-  out.take_text()
+  text
 }
