@@ -189,11 +189,20 @@ fn series_of(lactation: Lactation, factor: fn(Day) -> F64?) -> Series {
   Series { group: lactation.age_group(), samples }
 }
 
-fn find_falls(herd: [Lactation], trial: Analysis, may_recover: Bool) -> List<Fall?> {
+fn find_falls(
+  herd: [Lactation],
+  trial: Analysis,
+  may_recover: Bool,
+  has_declines: Bool,
+) -> List<Fall?> {
   var fell = List<Fall?>.filled(herd.size, none)
   fell.parallel_each((at, edit fall) => {
     peers = trial.fit.groups[Int(herd[at].age_group())].typical else return
-    fall = falls.find(herd[at], peers, trial.levels, may_recover)
+    fall = if has_declines {
+      falls.find_with_decline(herd[at], peers, trial.levels, may_recover)
+    } else {
+      falls.find(herd[at], peers, trial.levels, may_recover)
+    }
   })
 
   fell
@@ -321,7 +330,12 @@ fn trial_samples(
   // never undo the rest of it. They then start from the days before it.
   drops = rough.levels.drops
   if drops.has_long() and not fit_before(drops, herd, no_falls).keeps_shapes(rough.fit.groups) {
-    fit = fit_before(drops, herd, find_falls(herd, rough, may_recover: false), guides)
+    fit = fit_before(
+      drops,
+      herd,
+      find_falls(herd, rough, may_recover: false, has_declines: has_declines),
+      guides,
+    )
     rough = compare_all(herd, fit, no_falls, hospitals)
     all = herd.map(
       lactation => series_of(lactation, day => rough.levels.correction(day.pen, day.date))
@@ -330,7 +344,7 @@ fn trial_samples(
 
   // In a small herd a long fall bends the shape, so it's taken out before the other cows are
   // judged. Nobody is taken to have recovered yet, since that shape can make low days look normal.
-  var fell = find_falls(herd, rough, may_recover: false)
+  var fell = find_falls(herd, rough, may_recover: false, has_declines: has_declines)
   for at, fall in fell {
     if fall is not none {
       all[at] = next_series(herd[at], rough.findings[at], fall, rough.levels)
@@ -349,7 +363,8 @@ fn trial_samples(
     if searches { known = none }
     trial = compare_all(herd, curves.fit(all, percentile, guides), no_falls, hospitals, known)
     if searches {
-      (fell, known) = (find_falls(herd, trial, may_recover: true), trial.levels.drops)
+      (fell, known) =
+        (find_falls(herd, trial, may_recover: true, has_declines: has_declines), trial.levels.drops)
     }
 
     // A cow who fell has only well days left, so the first curve is too high for her.

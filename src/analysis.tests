@@ -1,7 +1,9 @@
 import random
+import ./declines { Tenths }
 import ./herd { Herd }
 import ./herds {
-  cut_milk, cut_pen, large_herd, move_cow, read_dairy, steady_herd, today, uneven_herd,
+  cut_milk, cut_pen, decline, large_herd, lone_cow, move_cow, read_dairy, steady_herd, today,
+  uneven_herd,
 }
 import ./pens { full_share }
 import ./ranking { Entry, rank }
@@ -9,8 +11,12 @@ import ./sample { Dairy }
 
 // Returns the cow, the first date and the last date of every dip.
 fn all_dips(herd: Herd, hospitals: Set<PenId>? = none) -> List<(Int, Int, Int)> {
+  dips_in(analyze(herd.lactations, hospitals))
+}
+
+fn dips_in(analysis: Analysis) -> List<(Int, Int, Int)> {
   var found = List<(Int, Int, Int)>()
-  for cow, finding in analyze(herd.lactations, hospitals).findings {
+  for cow, finding in analysis.findings {
     for dip in finding.dips {
       found.push((cow, finding.outcomes[dip.from].date, finding.outcomes[dip.to - 1].date))
     }
@@ -679,4 +685,87 @@ test "cows who stay ill through a long drop bend no shape for the others" {
 test "a drop of up to 110 days gives no healthy cow a dip, though others are ill" (seed: u8) {
   set_time_limit(120s)
   expect healthy_cows_with_dips(seed).is_empty()
+}
+
+fn with_declines(herd: Herd) -> Analysis { analyze(herd.lactations, has_declines: true) }
+
+fn tenths_in(analysis: Analysis) -> List<Int?> {
+  analysis.fit.curves.map(curve => Int(try curve?.own_decline?.tenths()))
+}
+
+fn declining_cow(days_in_milk: Size, tenths: Int, noise: F64 = 0.0, seed: Int = 1) -> Herd {
+  var herd = lone_cow(days_in_milk, noise, seed)
+  decline(edit herd, 0, F64(tenths) / 10.0)
+  herd
+}
+
+type DaysInMilk = Int where 45 <= it <= 500
+
+test "a steady decline is her own, and is no dip and no sharp fall" (
+  tenths: Tenths,
+  days: DaysInMilk,
+) {
+  herd = declining_cow(days, tenths)
+  found = with_declines(herd)
+  expect dips_in(found).is_empty() and tenths_in(found) == [tenths]
+  expect trial_samples(herd.lactations, :named(Set()), has_declines: true).1[0] is none
+}
+
+test "a slide that's much steeper than the limit still becomes a dip" {
+  found = with_declines(declining_cow(200, tenths: each(140, 300)))
+  expect dips_in(found).any(dip => dip.2 == today)
+}
+
+type FallDay = Int where 10 <= it <= 150
+
+// In a longer dip, the steepest decline would take her low line down by a whole sharp fall.
+type DaysIll = Int where 3 <= it <= 70
+
+test "a cow who comes back from a sharp fall to her own decline is well again" (
+  tenths: Tenths,
+  fall_day: FallDay,
+  days_ill: DaysIll,
+  percent: FallenPercent,
+) {
+  var herd = declining_cow(300, tenths)
+  from = today - 300 + fall_day
+  cut_milk(edit herd, 0, from, from + days_ill - 1, percent)
+  found = with_declines(herd)
+  expect dips_in(found) == [(0, from, from + days_ill - 1)] and tenths_in(found) == [tenths]
+}
+
+type FastTenths = Int where 0 <= it <= 80
+
+// A decline that was carried on from before her fall, or back from after it, would reach her.
+test "a dip from a sharp fall lasts, however she declined before it or has since" (
+  before: Tenths,
+  since: FastTenths,
+  fall_day: FallDay,
+  seed: u8,
+) {
+  var herd = lone_cow(500, noise: each(0.0, 0.03), seed: seed)
+  from = today - 500 + fall_day
+  decline(edit herd, 0, F64(before) / 10.0, to: from)
+  decline(edit herd, 0, F64(since) / 10.0, from: from)
+  cut_milk(edit herd, 0, from, today, 65)
+  for as_of in [today, today - 150, today - 300, from + 5] {
+    herd.lactations[0].days.retain(day => day.date <= as_of)
+    expect dips_in(with_declines(herd)).map(dip => dip.2) == [as_of]
+  }
+}
+
+type DaysLater = Int where 5 <= it <= 150
+
+test "neither a wild reading nor a part of a recovery carries her decline through her dip" (
+  tenths: FastTenths,
+  later: DaysLater,
+) {
+  var herd = lone_cow(300)
+  from = today - 200
+  decline(edit herd, 0, F64(tenths) / 10.0, to: from - 1)
+  cut_milk(edit herd, 0, from, today, 60)
+  (to, percent) = each((from + later, 300), (today, 120))
+  cut_milk(edit herd, 0, from + later, to, percent)
+  last = with_declines(herd).findings[0].outcomes.last() else panic("she has a curve")
+  expect last.own_loss() * 100 >= last.expected * 8
 }

@@ -2,7 +2,7 @@
 // calving. Each age group gets a shape, and each cow a scale. The work is done on logarithms, where
 // the curve is linear in all three numbers. A cow may also get a decline of her own.
 import sorted
-import ./declines { Decline }
+import ./declines { Decline, Span }
 import ./lactations { AgeGroup }
 
 // Later days don't shape a group's curve. They are few, and would pull hard on its tail.
@@ -72,6 +72,11 @@ pub type Expected = Int where 1 <= it <= 100_000_000_000_000
 fn Curve.log_height(self, days_in_milk: Size) -> F64 {
   height = @shape.log_height(days_in_milk)
   if @own_decline is some(decline) { height + decline.log_height(days_in_milk) } else { height }
+}
+
+// How much her own decline leaves of her group's shape on a day.
+pub fn Curve.kept(self, days_in_milk: Size) -> F64 {
+  (@own_decline?.log_height(days_in_milk) else 0.0).exp()
 }
 
 pub fn Curve.milk(self, days_in_milk: Size) -> Expected {
@@ -162,12 +167,21 @@ pub fn percentile_of(take values: List<F64>, percentile: Percentile) -> F64? {
 }
 
 // The days on which a curve is level play no part.
+pub fn fit_decline(points: [declines.Point]) -> Decline? {
+  declines.fit(points[..points.partition_point(point => point.day <= last_falling_day)])
+}
+
+// Returns this curve with `decline` carried on over the whole lactation.
+pub fn Curve.carrying(self, decline: Decline?) -> Curve {
+  span = Span { first: 0, last: last_falling_day }
+  Curve { ..self, own_decline: decline.map(each => Decline { ..each, span }) }
+}
+
 fn Guide.decline(self, shape: Shape, samples: [Sample]) -> Decline? {
   given = if @stand_ins is some(others) { others[..] } else { samples }
-  declines.fit(given.filter_map(sample => {
-    day = sample.days_in_milk
-    if day > last_falling_day { return none }
-    declines.Point { day, offset: sample.log_milk - shape.log_height(day) }
+  fit_decline(given.map(sample => declines.Point {
+    day: sample.days_in_milk,
+    offset: sample.log_milk - shape.log_height(sample.days_in_milk),
   }))
 }
 

@@ -8,7 +8,7 @@ import ./lactations { Lactation }
 import ./losses { Level, Outcome, full_level, is_drop, low_percent }
 import ./pens { Levels, full_share, level_of }
 
-part proofs/falls
+part declining_falls, proofs/falls
 
 // A sharp fall is `fall_days` complete days running on which she gave at most `fallen` of her milk,
 // after at least `min_well_days` outside dips.
@@ -308,7 +308,7 @@ fn well_after(before: [CompleteDay], days: [CompleteDay]) -> List<CompleteDay> {
 
 // A cow who has had a sharp fall. `unwell` has the days that her curve isn't fitted to, and
 // `pen_level` is where her pen stood on her well days before the fall.
-pub data Fall { unwell: Set<DayNumber>, pen_level: Level }
+pub data Fall { began: DayNumber, unwell: Set<DayNumber>, pen_level: Level }
 
 // `peers` is any curve with her age group's shape. Unless she `may_recover`, every day from her
 // fall on is taken as unwell.
@@ -352,7 +352,7 @@ pub fn find(lactation: Lactation, peers: Curve, levels: Levels, may_recover: Boo
     for day in well_after(before, days[start..]) { _ = unwell.swap_remove(day.date) }
   }
 
-  Fall { unwell, pen_level: level_of(median(before, day => day.share)) }
+  Fall { began: days[start].date, unwell, pen_level: level_of(median(before, day => day.share)) }
 }
 
 // Returns what to multiply a day's milk by before her curve is fitted, or none to leave it out. A

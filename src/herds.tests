@@ -53,6 +53,30 @@ pub fn cut_pen(edit herd: Herd, pen: Size, from: Int, to: Int, percent: Int) {
   }
 }
 
+// From the date `from` to `to`, every 30 days take `percent` of her milk. Later days stay so low.
+pub fn decline(edit herd: Herd, cow: Size, percent: F64, from: Int = 0, to: Int = today) {
+  edit lactation = herd.lactations[cow]
+  first = max(from, lactation.calving.date)
+  for edit day in lactation.days {
+    milk = day.milk else continue
+    kept = (1.0 - percent / 100.0).pow(F64(max(min(day.date, to) - first, 0)) / 30.0)
+    day.milk = (F64(milk) * kept).round().to_int() else panic("finite")
+  }
+}
+
+// One healthy cow on the textbook curve, which is the shape that a herd of one gets.
+pub fn lone_cow(days_in_milk: Size, noise: F64 = 0.0, seed: Int = 1) -> Herd {
+  var rng = random.new(seed)
+  calving = Calving { date: today - days_in_milk, number: 2 }
+  days = List.filled_by(days_in_milk + 1, day => {
+    t = F64(day + 1)
+    milk = 2200.0 * t.pow(0.2) * (-0.0035 * t + noise * rng.normal()).exp()
+    Day { date: calving.date + day, pen: 0, milk: milk.round().to_int() else panic("finite") }
+  })
+
+  Herd { today, pens: ["A"], lactations: [Lactation { cow: "c", calving, is_current: true, days }] }
+}
+
 // A steady herd whose cows each decline at their own rate, so that they drift in and out of dips.
 // `spread` is how far the rates vary, as a part of a day's milk. Half of the cows also have a spell
 // of 7% to 40% down, which may or may not make a dip, and a few readings are missed.

@@ -760,3 +760,19 @@ test "a decline is printed plainly, and never as -0.0" with scenarios {
     "1,7,North,2,60,no dip now,0,0.0,0.0,0.0,0.0,0.0,{printed}\n",
   )
 }
+
+test "her dips are measured from her own decline, and aren't fitted to it" with scenarios {
+  cow = TextbookCow { name: 111, size: 20.03, days_in_milk: 170, decline: 5.0 }
+  expect_declines(
+    north_files([cow], (_, ago) => if ago < 3 or 80 <= ago <= 84 { 80 } else { 100 }),
+    "1,111,North,2,170,in a dip,2,4.7,14.1,45.1,0.0,0.0,5.0\n",
+  )
+}
+
+test "her own decline isn't carried into a dip that's still open" with scenarios {
+  cow = TextbookCow { name: 121, size: 22.49, days_in_milk: 140, decline: 4.0 }
+  expect_declines(
+    north_files([cow], (_, ago) => if ago < 30 { 60 } else { 100 }),
+    "1,121,North,2,140,in a dip,1,13.5,94.5,405.1,0.0,0.0,4.0\n",
+  )
+}
