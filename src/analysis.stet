@@ -284,9 +284,13 @@ fn pick_days(
 fn trial_guides(herd: [Lactation], levels: Levels, fell: [Fall?]) -> List<Guide> {
   proved require are_by_date(herd)
 
+  steps = levels.steps()
   var guides = List.filled(herd.size, Guide {})
   guides.parallel_each((at, edit guide) => {
-    guide.stand_ins = next_series(herd[at], Finding {}, fell[at], levels).samples
+    guide = Guide {
+      basis: :trial(next_series(herd[at], Finding {}, fell[at], levels).samples),
+      pen_stairs: levels.stairs_of(herd[at], steps),
+    }
   })
 
   guides
@@ -323,8 +327,18 @@ fn trial_samples(
   // Trials make no allowance for a sunken pen, so that her days in its drop stay out of the fit.
   no_falls = List<Fall?>.filled(herd.size, none)
 
-  var guides: List<Guide>? = if has_declines { List.filled(herd.size, Guide {}) } else { none }
-  var rough = compare_all(herd, curves.fit(all, first_percentile, guides), no_falls, hospitals)
+  var rough = compare_all(herd, curves.fit(all, first_percentile), no_falls, hospitals)
+
+  // The pens' drops are first found without the cows' own declines, which could soak them up.
+  var guides: List<Guide>? = none
+  if has_declines {
+    guides = List.filled_by(herd.size, at => Guide {
+      basis: :as_read(all[at].samples),
+      pen_stairs: rough.levels.drops_of(herd[at]),
+    })
+
+    rough = compare_all(herd, curves.fit(all, first_percentile, guides), no_falls, hospitals)
+  }
 
   // A long drop can bend a small herd's shapes until the pen seems to recover, and the trials would
   // never undo the rest of it. They then start from the days before it.
@@ -369,7 +383,7 @@ fn trial_samples(
 
     // A cow who fell has only well days left, so the first curve is too high for her.
     pick_days(edit all, herd, trial, fell, skips_fallen: round == 0)
-    if has_declines { guides = trial_guides(herd, trial.levels, fell) }
+    if has_declines and searches { guides = trial_guides(herd, trial.levels, fell) }
     if round + 1 >= min_trials and trial.fit.keeps_shapes(last_groups) { break }
     last_groups = trial.fit.groups
   }
@@ -378,7 +392,7 @@ fn trial_samples(
     if edit each is some(fall) { fall.narrow_to(all[at], herd[at]) }
   }
 
-  (all, fell, guides.map(each => each.map(_ => Guide {})))
+  (all, fell, guides.map(each => each.map(guide => Guide { pen_stairs: guide.pen_stairs })))
 }
 
 fn is_in_dip(sample: Sample, lactation: Lactation, finding: Finding) -> Bool {

@@ -769,3 +769,64 @@ test "neither a wild reading nor a part of a recovery carries her decline throug
   last = with_declines(herd).findings[0].outcomes.last() else panic("she has a curve")
   expect last.own_loss() * 100 >= last.expected * 8
 }
+
+// Four cows in one pen, who calved ten days apart.
+fn declining_pen(tenths: [Int], days_in_milk: Size, noise: F64 = 0.0, seed: Int = 1) -> Herd {
+  var herd = lone_cow(0)
+  herd.lactations = List.filled_by(4, cow => {
+    declining_cow(days_in_milk + 10 * cow, tenths[cow], noise, 4 * seed + cow).lactations[0]
+  })
+
+  herd
+}
+
+type DropDays = Int where 1 <= it <= 140
+type DropPercent = Int where 30 <= it <= 97
+
+test "a pen's drop is nobody's own decline, however long or deep, and hides none" (
+  tenths: [Tenths; 4],
+  days: DropDays,
+  days_back: DaysBack,
+  percent: DropPercent,
+) {
+  set_time_limit(120s)
+  var herd = declining_pen(tenths.map(each => Int(each)), 170)
+  cut_pen(edit herd, 0, today - days_back - days + 1, today - days_back, percent)
+  found = with_declines(herd)
+  expect dips_in(found).is_empty()
+  for cow, each in tenths_in(found) { expect each == tenths[cow] }
+}
+
+test "a pen's drop that fades away is no decline either" {
+  var herd = declining_pen([0, 0, 0, 0], 130)
+  for ago in 0..100 {
+    cut_pen(edit herd, 0, today - ago, today - ago, 99 - ago / 5)
+  }
+
+  expect tenths_in(with_declines(herd)).all(tenths => (tenths else 80).abs() <= 10)
+}
+
+// How far the drop moves the own decline of the median cow in its pen, in tenths.
+fn shift_by(drop: Drop, herd: Herd) -> Int {
+  (before, after) = (with_declines(herd), with_declines(with_drop(herd, drop)))
+  var shifts = List<Int>()
+  for cow, tenths in tenths_in(before) {
+    if herd.lactations[cow].days[0].pen != drop.pen { continue }
+    shifts.push((tenths_in(after)[cow] else panic("she has enough days")) - (tenths else 0))
+  }
+
+  shifts.sorted()[shifts.size / 2]
+}
+
+type ShallowPercent = Int where 70 <= it <= 95
+
+// A line through a drop of 6% like these would be about 20 tenths.
+test "on uneven days, a pen's drop is no decline, even if it's too shallow to be added back" (
+  percent: ShallowPercent,
+  seed: u8,
+) {
+  set_time_limit(120s)
+  var herd = recorded_from(large_herd(noise: 0.04, seed: seed), today - 119)
+  for cow in 0..90 by 3 { move_cow(edit herd, cow, 0, today, 1) }
+  expect shift_by(Drop { pen: 1, from: today - 45, to: today, percent }, herd).abs() <= 10
+}

@@ -28,9 +28,12 @@ pub type Source = group | herd | textbook
 
 pub data Curve { shape: Shape, log_scale: F64, own_decline: Decline? = none }
 
-// How to fit one lactation's own decline. It's fitted to the same samples as her scale, unless a
-// trial has `stand_ins` for them.
-pub data Guide { stand_ins: List<Sample>? = none }
+// In the end her own decline is fitted to the same samples as her scale. A trial has other days for
+// it, and at first they're as they were read, with no drop added back.
+pub type Basis = samples | trial(List<Sample>) | as_read(List<Sample>)
+
+// How to fit one lactation's own decline. Her pen was at another level on each of `pen_stairs`.
+pub data Guide { basis: Basis = :samples, pen_stairs: List<Span> = [] }
 
 // `typical` is the curve of the group's median cow, and is none if the group is empty.
 pub data GroupFit { source: Source, lactations: Size, typical: Curve? }
@@ -166,9 +169,9 @@ pub fn percentile_of(take values: List<F64>, percentile: Percentile) -> F64? {
   values[at]
 }
 
-// The days on which a curve is level play no part.
-pub fn fit_decline(points: [declines.Point]) -> Decline? {
-  declines.fit(points[..points.partition_point(point => point.day <= last_falling_day)])
+// The days on which a curve is level play no part in her own decline.
+pub fn falling_days(points: [declines.Point]) -> [declines.Point] {
+  points[..points.partition_point(point => point.day <= last_falling_day)]
 }
 
 // Returns this curve with `decline` carried on over the whole lactation.
@@ -177,12 +180,19 @@ pub fn Curve.carrying(self, decline: Decline?) -> Curve {
   Curve { ..self, own_decline: decline.map(each => Decline { ..each, span }) }
 }
 
-fn Guide.decline(self, shape: Shape, samples: [Sample]) -> Decline? {
-  given = if @stand_ins is some(others) { others[..] } else { samples }
-  fit_decline(given.map(sample => declines.Point {
+fn Shape.points(self, samples: [Sample]) -> List<declines.Point> {
+  samples.map(sample => declines.Point {
     day: sample.days_in_milk,
-    offset: sample.log_milk - shape.log_height(sample.days_in_milk),
-  }))
+    offset: sample.log_milk - @log_height(sample.days_in_milk),
+  })
+}
+
+fn Guide.decline(self, shape: Shape, samples: [Sample]) -> Decline? {
+  match @basis {
+    :samples => declines.fit(falling_days(shape.points(samples)), @pen_stairs)
+    :trial(days) => declines.fit(falling_days(shape.points(days)), @pen_stairs)
+    :as_read(days) => declines.guess(falling_days(shape.points(days)), @pen_stairs)
+  }
 }
 
 // A percentile is used and not a mean, so that one wild reading can't move her curve.

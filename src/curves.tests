@@ -106,9 +106,10 @@ test "without a guide, or with too few samples, her curve has only her group's s
   expect own_curve(short) == fit([short]).curves[0]
 }
 
-test "a trial's stand-ins give her decline, and her samples her scale" {
-  stand_ins = declining(5.0, from: 0, to: 200).samples
-  curve = own_curve(series(:first, textbook_shape, 900.0, from: 0, to: 1), Guide { stand_ins })
+test "a trial's days give her decline, and her samples her scale" {
+  days = declining(5.0, from: 0, to: 200).samples
+  curve =
+    own_curve(series(:first, textbook_shape, 900.0, from: 0, to: 1), Guide { basis: :trial(days) })
   expect curve.own_decline?.tenths() == 50
   expect (F64(curve.milk(0)) - wood(textbook_shape, 900.0, 0)).abs() <= 1.0
 }

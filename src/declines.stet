@@ -19,11 +19,16 @@ const step_errors = 4.5
 const min_stair_days = 3
 const max_steps = 8
 
+// About how much a pen's drop may deepen or fade in a day.
+const drop_slope = 0.0007
+
 // `offset` is the logarithm of her milk over her group's shape.
 pub data Point { day: Size, offset: F64 }
 
 // Days in milk, from the first to the last.
 pub data Span { first: Size, last: Size }
+
+fn Span.has(self, day: Size) -> Bool { @first <= day <= @last }
 
 pub type Tenths = Int where -80 <= it <= 80
 
@@ -137,32 +142,73 @@ fn best_step(stairs: [List<Point>]) -> Step? {
   best
 }
 
-fn slope_of(points: [Point]) -> F64 {
+// Returns the stairs that the points are on, and their noise. Each is on the first of the `known`
+// stairs that has its day, or else with the rest, until more steps are found.
+fn find_stairs(points: [Point], known: [Span], min_height: F64 = 0.0) -> (List<List<Point>>, F64) {
   near = if_most(without_strays(points), points)
 
   // For days that vary normally, this is about their standard deviation.
   noise = 1.05 * median_change(near, (a, b) => (b.offset - a.offset).abs())
-  var stairs: List<List<Point>> = [if_most(without_wild(near, noise), near)]
-  for _ in 0..max_steps {
-    step = best_step(stairs) else break
-    if step.gain <= (step_errors * noise).powi(2) or step.height.abs() <= noise { break }
-    upper = stairs[step.stair].split_off(step.at)
-    stairs.push(upper)
+  var stairs = List.filled(known.size + 1, List<Point>())
+  for point in if_most(without_wild(near, noise), near) {
+    stairs[known.find_where(span => span.has(point.day)) else known.size].push(point)
   }
 
-  line_through(stairs).slope
+  // The last days of a drop may have passed for normal ones.
+  if edit stairs.last() is some(rest) and known.size > 0 and rest.size >= neighborhood {
+    rest = if_most(without_strays(rest), rest)
+  }
+
+  stairs.retain(stair => not stair.is_empty())
+  for _ in 0..max_steps {
+    step = best_step(stairs) else break
+    is_clear = step.gain > (step_errors * noise).powi(2)
+    if not is_clear or step.height.abs() <= max(noise, min_height) { break }
+    later = stairs[step.stair].split_off(step.at)
+    stairs.push(later)
+  }
+
+  (stairs, noise)
 }
 
-// `points` are in order of day.
-pub fn fit(points: [Point]) -> Decline? {
+// Returns the days on which the points step up or down by more than `min_height`.
+pub fn steps(points: [Point], min_height: F64) -> List<Size> {
+  if points.size < min_days { return [] }
+  find_stairs(points, [], min_height).0[1..].map(stair => stair[0].day)
+}
+
+fn span_of(points: [Point]) -> Span? {
+  if points.size < min_days { return none }
+  span = Span { first: points[0].day, last: points[points.size - 1].day }
+  if span.last - span.first < min_span_days { none } else { span }
+}
+
+fn held(slope: F64, span: Span) -> Decline {
+  Decline.new(percent_of(slope).clamp(-max_percent, max_percent), span)
+}
+
+// `points` are in order of day. Those on one of her pen's stairs are only compared with one
+// another, so it doesn't matter how much of a drop has been added back.
+pub fn fit(points: [Point], pen_stairs: [Span] = []) -> Decline? {
   claim (result is not none)
     == (points.size >= 30 and points[points.size - 1].day - points[0].day >= 45)
   claim if result is some(decline) {
     decline.span.first == points[0].day and decline.span.last == points[points.size - 1].day
   }
 
-  if points.size < min_days { return none }
-  span = Span { first: points[0].day, last: points[points.size - 1].day }
-  if span.last - span.first < min_span_days { return none }
-  Decline.new(percent_of(slope_of(points)).clamp(-max_percent, max_percent), span)
+  span = try span_of(points)
+  held(line_through(find_stairs(points, pen_stairs).0).slope, span)
+}
+
+// As `fit`, before her pen's drops have been added back at all. A drop may deepen or fade, so this
+// goes by her other days as far as they can be trusted.
+pub fn guess(points: [Point], pen_drops: [Span]) -> Decline? {
+  whole = try fit(points, pen_drops)
+  others = points.filter(point => not pen_drops.any(drop => drop.has(point.day)))
+  if others.size < neighborhood or others.size == points.size { return whole }
+  (stairs, noise) = find_stairs(others, [])
+  line = line_through(stairs)
+  evidence = line.spread * drop_slope.powi(2)
+  trust = evidence / (evidence + noise.powi(2))
+  held(trust * line.slope + (1.0 - trust) * whole.slope, whole.span)
 }

@@ -97,3 +97,28 @@ test "any readings give a decline within the limits" (readings: List<(Gap, u8)>)
 
   expect tenths_of(points).abs() <= 80
 }
+
+test "days on one of her pen's stairs are only compared with one another" (seed: u8) {
+  days = noisy(steady(120, 3.0), seed)
+  drop = [Span { first: 50, last: 119 }]
+  expect (fit(times(days, 50, 120, 0.97), drop)?.tenths() else 80)
+      - (fit(days, drop)?.tenths() else 0)
+    is -3..=3
+}
+
+test "the first guess goes by her days outside a drop that fades, if there are enough" {
+  var days = steady(140, 3.0)
+  for day in 40..140 {
+    days = times(days, day, day + 1, 0.7 + 0.002 * F64(day - 40))
+  }
+
+  expect guess(days, [Span { first: 40, last: 139 }])?.tenths() == 30
+  expect guess(days[37..], [Span { first: 40, last: 139 }])
+    == fit(days[37..], [Span { first: 40, last: 139 }])
+}
+
+test "only a step that's high enough is given" {
+  days = times(times(steady(120, 3.0), 40, 120, 0.96), 80, 120, 0.99)
+  expect steps(days, min_height: 0.025) == [40]
+  expect steps(days[30..59], min_height: 0.025).is_empty()
+}

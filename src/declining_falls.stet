@@ -16,10 +16,8 @@ const min_standing_days = 7
 const clearly_low = 0.88
 
 fn decline_of(days: [CompleteDay], lactation: Lactation) -> Decline? {
-  curves.fit_decline(days.map(day => Point {
-    day: lactation.days_in_milk(day.date),
-    offset: day.size.ln(),
-  }))
+  points = days.map(day => Point { day: lactation.days_in_milk(day.date), offset: day.size.ln() })
+  declines.fit(curves.falling_days(points))
 }
 
 // Returns the days of `after` that she's well on by her own doing. `seem_well` are those that are

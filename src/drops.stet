@@ -45,9 +45,11 @@ pub fn Drops.kept(self, pen: PenId, date: DayNumber) -> F64? { try @kept_by_day.
 
 pub fn Drops.has_long(self) -> Bool { not @long_days.is_empty() }
 
+pub fn Drops.is_long(self, pen: PenId, date: DayNumber) -> Bool { @long_days.has((pen, date)) }
+
 // Returns the first day that she spent in a long drop.
 pub fn Drops.first_long_day(self, lactation: Lactation) -> DayNumber? {
-  lactation.days.first_where(day => @long_days.has((day.pen, day.date)))?.date
+  lactation.days.first_where(day => @is_long(day.pen, day.date))?.date
 }
 
 fn Drops.add(edit self, pen: PenId, days: [DropDay]) {

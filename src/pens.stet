@@ -2,6 +2,8 @@
 import time { DayNumber }
 import ./curves { Curve, percentile_of }
 import ./days { PenId }
+import ./declines { Point, Span }
+import ./dips { max_days_apart }
 import ./drops { CowDay, Drops, Search }
 import ./lactations { Lactation }
 import ./losses { Level, full_level, is_drop, low_percent }
@@ -16,6 +18,9 @@ const settling_days = 3
 // A new cow is taken to be ill at this share or less. That's well past low, which a healthy cow
 // often is for a day.
 const ill_share = 8500.0
+
+// A smaller step in a pen's share may only be its cows coming and going.
+const min_step = 0.025
 
 data Move { date: DayNumber, from: PenId, to: PenId }
 
@@ -92,6 +97,60 @@ pub fn Levels.correction(self, pen: PenId, date: DayNumber, once_at: Level? = no
   // That misses a drop that has become usual, or that most of the curves have sunk to.
   kept = @drops.kept(pen, date) else return factor
   if is_drop(level_of(kept * factor)) { full_share / kept } else { factor }
+}
+
+fn Levels.is_down(self, pen: PenId, date: DayNumber) -> Bool {
+  @correction(pen, date) > 1.0 or @drops.is_long(pen, date)
+}
+
+// Returns the stretches that she spent in her pens' drops. A drop that's near the line comes and
+// goes, so a short break doesn't end one.
+pub fn Levels.drops_of(self, lactation: Lactation) -> List<Span> {
+  var spans = List<Span>()
+  for record in lactation.days {
+    if not @is_down(record.pen, record.date) { continue }
+    day = lactation.days_in_milk(record.date)
+    if edit spans.last() is some(span) and day - span.last <= max_days_apart {
+      span.last = day
+    } else {
+      spans.push(Span { first: day, last: day })
+    }
+  }
+
+  spans
+}
+
+// A pen's share stepped up or down on this day, apart from its drops.
+pub data PenStep { pen: PenId, date: DayNumber }
+
+// A drop that's near the line may not be added back, and one cow's days are too uneven to show it
+// as a step. A whole pen's aren't.
+pub fn Levels.steps(self) -> List<PenStep> {
+  var by_pen = Map<PenId, List<(DayNumber, F64)>>(), steps = List<PenStep>()
+  for (pen, date), share in @by_day {
+    if not @is_down(pen, date) { by_pen.get_or_insert(pen, []).push((date, share)) }
+  }
+
+  for pen, days in by_pen {
+    first = days[0].0
+    points = days.map(((date, share)) => Point { day: date - first, offset: share.ln() })
+    for day in declines.steps(points, min_step) { steps.push(PenStep { pen, date: first + day }) }
+  }
+
+  steps.sorted_by(step => step.date)
+}
+
+// Returns her pens' drops, and then the stretch that leads up to each of their `steps`.
+pub fn Levels.stairs_of(self, lactation: Lactation, steps: [PenStep]) -> List<Span> {
+  var stairs = @drops_of(lactation)
+  for step in steps {
+    at = lactation.days.partition_point(day => day.date < step.date)
+    if at > 0 and lactation.days.get(at)?.pen == step.pen {
+      stairs.push(Span { first: 0, last: lactation.days_in_milk(lactation.days[at - 1].date) })
+    }
+  }
+
+  stairs
 }
 
 fn Levels.new(take by_day: Shares, take drops: Drops) -> Levels {
