@@ -830,3 +830,26 @@ test "on uneven days, a pen's drop is no decline, even if it's too shallow to be
   for cow in 0..90 by 3 { move_cow(edit herd, cow, 0, today, 1) }
   expect shift_by(Drop { pen: 1, from: today - 45, to: today, percent }, herd).abs() <= 10
 }
+
+type HerdTenths = Int where -40 <= it <= 40
+
+// Their declines are measured from their group's, which is about the average of theirs.
+test "cows who decline at different rates bend no shape in a small herd" (tenths: [HerdTenths; 6]) {
+  set_time_limit(120s)
+  var herd = steady_herd()
+  herd.lactations = List.filled_by(6, cow => herd.lactations[5 * cow])
+  for cow, each in tenths { decline(edit herd, cow, F64(each) / 10.0) }
+  found = with_declines(herd)
+  expect dips_in(found).is_empty()
+  if found.fit.groups[1].source is :group {
+    expect ((found.fit.curves[0]?.shape.rise else 0.0) - 0.22).abs() < 0.01
+  }
+}
+
+test "a shallow drop in the whole herd is no part of its shape, so no decline makes up for it" (
+  seed: u8,
+) {
+  set_time_limit(120s)
+  herd = recorded_from(large_herd(noise: 0.04, seed: seed), today - 69)
+  expect shift_by(Drop { pen: 0, from: today - 32, to: today, percent: 94 }, herd).abs() <= 10
+}

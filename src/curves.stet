@@ -15,6 +15,10 @@ const last_falling_day = 730
 const min_lactations = 5
 const min_span_days = 60
 
+// When her days' sum of squares is this, their slope is as much chance as her own decline. That's
+// for days that vary by 4%, and declines that vary by 3%.
+const even_spread = 1600.0
+
 // A day's milk that a curve is fitted to.
 pub data Sample { days_in_milk: Size, log_milk: F64 }
 
@@ -138,25 +142,70 @@ fn Scatter.solve(self) -> Shape {
   }
 }
 
+// Returns how her points vary, and how much of their slope is her own and not chance. If she can
+// have a decline, they're compared just as for that, or it would make up for a bend in the shape.
+fn Guide.scatter(self, samples: [Sample]) -> (Scatter, F64) {
+  var hers = Scatter {}
+  if declines.span_of(samples, sample => sample.days_in_milk) is none {
+    _ = hers.add(samples.map(sample => sample.point()))
+    return (hers, 0.0)
+  }
+
+  for stair in declines.by_stair(samples, @pen_stairs, sample => sample.days_in_milk) {
+    if not stair.is_empty() { _ = hers.add(stair.map(sample => sample.point())) }
+  }
+
+  (hers, hers.vv / (hers.vv + even_spread))
+}
+
+// Adds `other`, less the part `freed` of what a slope of its own would explain.
+fn Scatter.add_freed(edit self, other: Scatter, freed: F64) {
+  kept = 1.0 - freed
+  share = if freed > 0.0 { freed * other.uv / other.vv } else { 0.0 }
+  @uu += other.uu - share * other.uv
+  @uv += kept * other.uv
+  @vv += kept * other.vv
+  @uy += other.uy - share * other.vy
+  @vy += kept * other.vy
+}
+
 // Each cow is compared with herself, so that culling the poor milkers doesn't lift the tail. The
 // cows' means then count as one point each, which carries the fit when the records are only a few
 // weeks long.
-fn fit_shape(all: [Series], is_member: fn(Series) -> Bool) -> Shape? {
+fn fit_shape(all: [Series], guides: List<Guide>?, is_member: fn(Series) -> Bool) -> Shape? {
   var scatter = Scatter {}, means = List<Point>(), first_day = last_shaping_day, last_day = 0
-  for series in all {
+
+  // The cows' own declines would bend the rise, so it's fitted to what they leave unexplained.
+  var for_rise = Scatter {}
+  for at, series in all {
     if not is_member(series) { continue }
     samples = series.samples[
       ..series.samples.partition_point(each => each.days_in_milk <= last_shaping_day)
     ]
     if samples.is_empty() { continue }
-    means.push(scatter.add(samples.map(sample => sample.point())))
+    points = samples.map(sample => sample.point())
+    if guides is some(each) {
+      (hers, freed) = each[at].scatter(samples)
+      scatter.add_freed(hers, 0.0)
+      for_rise.add_freed(hers, freed)
+      means.push(mean(points))
+    } else {
+      means.push(scatter.add(points))
+    }
+
     first_day = min(first_day, samples[0].days_in_milk)
     last_day = max(last_day, samples[samples.size - 1].days_in_milk)
   }
 
   if means.size < min_lactations or last_day - first_day < min_span_days { return none }
   _ = scatter.add(means)
-  shape = scatter.solve()
+  var shape = scatter.solve()
+  if guides is not none {
+    _ = for_rise.add(means)
+    shape.rise = for_rise.solve().rise
+    shape.decline = (shape.rise * scatter.uv - scatter.vy) / scatter.vv
+  }
+
   if shape.is_plausible() { shape } else { none }
 }
 
@@ -202,9 +251,12 @@ fn scale(shape: Shape, own_decline: Decline?, samples: [Sample], percentile: Per
   Curve { ..unscaled, log_scale: try percentile_of(offsets, percentile) }
 }
 
-fn group_shape(all: [Series], group: AgeGroup) -> (Shape, Source) {
-  if fit_shape(all, series => series.group == group) is some(shape) { return (shape, :group) }
-  if fit_shape(all, _ => true) is some(shape) { return (shape, :herd) }
+fn group_shape(all: [Series], guides: List<Guide>?, group: AgeGroup) -> (Shape, Source) {
+  if fit_shape(all, guides, series => series.group == group) is some(shape) {
+    return (shape, :group)
+  }
+
+  if fit_shape(all, guides, _ => true) is some(shape) { return (shape, :herd) }
   (textbook_shape, :textbook)
 }
 
@@ -214,7 +266,7 @@ pub fn fit(all: [Series], percentile: Percentile = 50, guides: List<Guide>? = no
   claim result.curves.size == all.size
   claim every at, series in all { (result.curves[at] is none) == series.samples.is_empty() }
 
-  shapes = AgeGroup.all.map(group => group_shape(all, group))
+  shapes = AgeGroup.all.map(group => group_shape(all, guides, group))
   var curves = List<Curve?>.filled(all.size, none)
   curves.parallel_each((at, edit curve) => {
     shape = shapes[Int(all[at].group)].0

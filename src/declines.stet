@@ -142,17 +142,23 @@ fn best_step(stairs: [List<Point>]) -> Step? {
   best
 }
 
-// Returns the stairs that the points are on, and their noise. Each is on the first of the `known`
-// stairs that has its day, or else with the rest, until more steps are found.
+// Puts each item on the first of the stairs that has its day. The last list has the rest.
+pub fn by_stair<T: Copy>(items: [T], stairs: [Span], day: fn(T) -> Size) -> List<List<T>> {
+  var lists = List.filled(stairs.size + 1, List<T>())
+  for item in items {
+    lists[stairs.find_where(span => span.has(day(item))) else stairs.size].push(item)
+  }
+
+  lists
+}
+
+// Returns the stairs that the points are on, starting from the `known` ones, and their noise.
 fn find_stairs(points: [Point], known: [Span], min_height: F64 = 0.0) -> (List<List<Point>>, F64) {
   near = if_most(without_strays(points), points)
 
   // For days that vary normally, this is about their standard deviation.
   noise = 1.05 * median_change(near, (a, b) => (b.offset - a.offset).abs())
-  var stairs = List.filled(known.size + 1, List<Point>())
-  for point in if_most(without_wild(near, noise), near) {
-    stairs[known.find_where(span => span.has(point.day)) else known.size].push(point)
-  }
+  var stairs = by_stair(if_most(without_wild(near, noise), near), known, point => point.day)
 
   // The last days of a drop may have passed for normal ones.
   if edit stairs.last() is some(rest) and known.size > 0 and rest.size >= neighborhood {
@@ -177,9 +183,10 @@ pub fn steps(points: [Point], min_height: F64) -> List<Size> {
   find_stairs(points, [], min_height).0[1..].map(stair => stair[0].day)
 }
 
-fn span_of(points: [Point]) -> Span? {
-  if points.size < min_days { return none }
-  span = Span { first: points[0].day, last: points[points.size - 1].day }
+// Returns the days that a decline would apply to, or none if there are too few for one.
+pub fn span_of<T>(items: [T], day: fn(T) -> Size) -> Span? {
+  if items.size < min_days { return none }
+  span = Span { first: day(items[0]), last: day(items[items.size - 1]) }
   if span.last - span.first < min_span_days { none } else { span }
 }
 
@@ -196,7 +203,7 @@ pub fn fit(points: [Point], pen_stairs: [Span] = []) -> Decline? {
     decline.span.first == points[0].day and decline.span.last == points[points.size - 1].day
   }
 
-  span = try span_of(points)
+  span = try span_of(points, point => point.day)
   held(line_through(find_stairs(points, pen_stairs).0).slope, span)
 }
 
