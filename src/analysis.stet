@@ -297,7 +297,7 @@ fn trial_guides(herd: [Lactation], levels: Levels, fell: [Fall?]) -> List<Guide>
 }
 
 // Fits each cow's well days from before any long drop.
-fn fit_before(drops: Drops, herd: [Lactation], fell: [Fall?], guides: List<Guide>? = none) -> Fit {
+fn fit_before(drops: Drops, herd: [Lactation], fell: [Fall?], guides: List<Guide>?) -> Fit {
   proved require are_by_date(herd)
 
   var before = List<Series>()
@@ -312,6 +312,51 @@ fn fit_before(drops: Drops, herd: [Lactation], fell: [Fall?], guides: List<Guide
   curves.fit(before, first_percentile, guides)
 }
 
+// Returns the first analysis, and the days that the trials start from.
+fn rough_start(
+  herd: [Lactation],
+  hospitals: Hospitals,
+  guides: List<Guide>? = none,
+) -> (Analysis, List<Series>) {
+  proved require are_by_date(herd)
+  claim are_series_of(result.1, herd) and result.0.findings.size == herd.size
+
+  all = herd.map(lactation => series_of(lactation, _ => 1.0))
+  no_falls = List<Fall?>.filled(herd.size, none)
+  rough = compare_all(herd, curves.fit(all, first_percentile, guides), no_falls, hospitals)
+
+  // A long drop can bend a small herd's shapes until the pen seems to recover, and the trials would
+  // never undo the rest of it. They then start from the days before it.
+  drops = rough.levels.drops
+  if not drops.has_long()
+      or fit_before(drops, herd, no_falls, guides).keeps_shapes(rough.fit.groups) {
+    return (rough, all)
+  }
+
+  fell = find_falls(herd, rough, may_recover: false, has_declines: guides is not none)
+  again = compare_all(herd, fit_before(drops, herd, fell, guides), no_falls, hospitals)
+  corrected =
+    herd.map(lactation => series_of(lactation, day => again.levels.correction(day.pen, day.date)))
+
+  (again, corrected)
+}
+
+// The pens' drops are first found without the cows' own declines, which could soak them up.
+fn first_guides(herd: [Lactation], hospitals: Hospitals) -> List<Guide> {
+  proved require are_by_date(herd)
+
+  (plain, _) = rough_start(herd, hospitals)
+  var guides = List.filled(herd.size, Guide {})
+  guides.parallel_each((at, edit guide) => {
+    guide = Guide {
+      basis: :as_read(series_of(herd[at], _ => 1.0).samples),
+      pen_stairs: plain.levels.drops_of(herd[at]),
+    }
+  })
+
+  guides
+}
+
 // Returns the days to fit each curve to, each cow's sharp fall, and how to fit her own decline.
 fn trial_samples(
   herd: [Lactation],
@@ -322,39 +367,11 @@ fn trial_samples(
   claim are_series_of(result.0, herd)
   claim last compare_all returned trial and follow(result.0, herd, trial.findings, result.1)
 
-  var all = herd.map(lactation => series_of(lactation, _ => 1.0))
+  var guides: List<Guide>? = if has_declines { first_guides(herd, hospitals) } else { none }
+  var (rough, all) = rough_start(herd, hospitals, guides)
 
   // Trials make no allowance for a sunken pen, so that her days in its drop stay out of the fit.
   no_falls = List<Fall?>.filled(herd.size, none)
-
-  var rough = compare_all(herd, curves.fit(all, first_percentile), no_falls, hospitals)
-
-  // The pens' drops are first found without the cows' own declines, which could soak them up.
-  var guides: List<Guide>? = none
-  if has_declines {
-    guides = List.filled_by(herd.size, at => Guide {
-      basis: :as_read(all[at].samples),
-      pen_stairs: rough.levels.drops_of(herd[at]),
-    })
-
-    rough = compare_all(herd, curves.fit(all, first_percentile, guides), no_falls, hospitals)
-  }
-
-  // A long drop can bend a small herd's shapes until the pen seems to recover, and the trials would
-  // never undo the rest of it. They then start from the days before it.
-  drops = rough.levels.drops
-  if drops.has_long() and not fit_before(drops, herd, no_falls).keeps_shapes(rough.fit.groups) {
-    fit = fit_before(
-      drops,
-      herd,
-      find_falls(herd, rough, may_recover: false, has_declines: has_declines),
-      guides,
-    )
-    rough = compare_all(herd, fit, no_falls, hospitals)
-    all = herd.map(
-      lactation => series_of(lactation, day => rough.levels.correction(day.pen, day.date))
-    )
-  }
 
   // In a small herd a long fall bends the shape, so it's taken out before the other cows are
   // judged. Nobody is taken to have recovered yet, since that shape can make low days look normal.

@@ -853,3 +853,15 @@ test "a shallow drop in the whole herd is no part of its shape, so no decline ma
   herd = recorded_from(large_herd(noise: 0.04, seed: seed), today - 69)
   expect shift_by(Drop { pen: 0, from: today - 32, to: today, percent: 94 }, herd).abs() <= 10
 }
+
+test "a long drop that takes two weeks to set in is still the whole herd's, and no decline" {
+  var herd = large_herd(noise: 0.0, seed: 1)
+  herd.lactations.retain(lactation => lactation.calving.date < today - 107)
+  for day in 0..101 {
+    cut_pen(edit herd, 0, today - 100 + day, today - 100 + day, 100 - 2 * min(day + 1, 14))
+  }
+
+  found = with_declines(herd)
+  expect dips_in(found).is_empty()
+  expect tenths_in(found).all(tenths => (tenths else 80).abs() <= 10)
+}
