@@ -92,6 +92,31 @@ fn CompleteDay.against(self, curve: Curve, lactation: Lactation) -> CompleteDay 
   CompleteDay { ..self, size: @size / curve.kept(lactation.days_in_milk(@date)) }
 }
 
+// Whether she's ever a quarter under an earlier day for three days, faster than a decline could go.
+fn has_plunged(days: [CompleteDay]) -> Bool {
+  kept_in_a_day = steepest(max_percent).slope.exp()
+  var highest = 0.0, running = 0
+  for day in days {
+    running = if day.size <= fallen * highest { running + 1 } else { 0 }
+    if running == fall_days { return true }
+    highest = max(highest * kept_in_a_day, day.size)
+  }
+
+  false
+}
+
+fn steepest(percent: F64) -> Decline { Decline.new(percent, Span { first: 0, last: 0 }) }
+
+// Returns a fall that her own decline may yet explain.
+fn possible_fall(days: [CompleteDay], lactation: Lactation, peers: Curve, levels: Levels) -> Fall? {
+  if find(lactation, peers, levels, may_recover: false) is some(fall) { return fall }
+
+  // If she holds up well, a fall may only show against a curve that does too. That search is slow
+  // for any other cow.
+  if not has_plunged(days) { return none }
+  find(lactation, peers.carrying(steepest(-max_percent)), levels, may_recover: false)
+}
+
 // As `find`, on a curve that has the decline of her days before the fall.
 pub fn find_with_decline(
   lactation: Lactation,
@@ -99,11 +124,8 @@ pub fn find_with_decline(
   levels: Levels,
   may_recover: Bool,
 ) -> Fall? {
-  // If she holds up well, a fall may only show against a curve that does too.
-  rising = peers.carrying(Decline.new(-max_percent, Span { first: 0, last: 0 }))
-  var fall = try (find(lactation, peers, levels, may_recover: false)
-    else find(lactation, rising, levels, may_recover: false))
   days = complete_days(lactation, peers, levels)
+  var fall = try possible_fall(days, lactation, peers, levels)
   for _ in 0..passes {
     began = fall.began
     curve = peers.carrying(decline_of(days.filter(day => day.date < began), lactation))
