@@ -18,6 +18,7 @@ table status_class(status: Status) -> Str {
   :in_dip                           => "end strong own"
   :recovering                       => "end own"
   :pen_drop                         => "end strong pen"
+  :fading                           => "end strong"
   :unread or :on_curve or :no_curve => "end quiet"
 }
 
@@ -71,7 +72,7 @@ pub fn draw(report: Report, place: Size, shared_top: Int) -> List<Html> {
   curve = report.analysis.fit.curves[entry.lactation]
   peers = report.analysis.fit.groups[Int(lactation.age_group())].typical
   today = lactation.days_in_milk(report.herd.today)
-  status = entry.status(finding, report.herd.today)
+  status = report.status(entry)
 
   var highest = shared_top
   for day in lactation.days {

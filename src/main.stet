@@ -29,6 +29,7 @@ data Options {
   hospital: List<Text>,  // this pen is a hospital, and any that isn't named is not
   no_hospital: Bool,     // no pen is a hospital
   own_decline: Bool,     // let each cow's curve decline at her own rate
+  fading: Bool,          // show only the cows whose own decline is 6.0 or more
   skip_unmatched: Bool,  // leave out records that have no calving before them
   unit: Unit = :kg,      // what the milk is measured in
 }
@@ -180,13 +181,17 @@ fn publish(options: Options, render: fn(Report, [Size]) -> Text) {
     }
   }
 
+  if options.fading and not options.own_decline {
+    fail Failure { trouble: :bad_command, message: "--fading needs --own-decline" }
+  }
+
   check_output(options)
   herd = read_herd(options)
   if options.pen is some(pen) { _ = find_pen(herd, pen) }
   hospitals = named_hospitals(options, herd)
   report = Report.new(herd, options.unit, hospitals, options.own_decline)
   for warning in report.warnings { Log.line("milksheet: {system.unquoted_line(warning)}") }
-  text = render(report, report.select(options.pen, options.top))
+  text = render(report, report.select(options.pen, options.top, options.fading))
   io.save_or_print(options.out?.path(), add => add(text)) catch e {
     fail Failure { trouble: :bad_output, message: "{e}" }
   }

@@ -776,3 +776,92 @@ test "her own decline isn't carried into a dip that's still open" with scenarios
     "1,121,North,2,140,in a dip,1,13.5,94.5,405.1,0.0,0.0,4.0\n",
   )
 }
+
+// Cow 102 misses three readings. Cow 103 is only read from day 40, and has one wild reading.
+test "a cow is fading if her own decline is printed as 6.0 or more" with scenarios {
+  cows = [
+    TextbookCow { name: 101, size: 17.94, days_in_milk: 200, decline: 5.9 },
+    TextbookCow {
+      name: 102,
+      size: 22.93,
+      days_in_milk: 180,
+      decline: each(6.0, 5.96),
+      lactation: 1,
+    },
+    TextbookCow { name: 103, size: 22.35, days_in_milk: 220, decline: -4.0, lactation: 3 },
+  ]
+
+  files = north_files(cows, (cow, ago) => match (cow, ago) {
+    (102, 1 | 40 | 41) => 0
+    (103, 2) => 300
+    (103, 181..=220) => none
+    else => 100
+  })
+
+  rows = """
+    1,101,North,2,200,no dip now,0,0.0,0.0,0.0,0.0,0.0,5.9
+    2,102,North,1,180,fading,0,0.0,0.0,0.0,0.0,0.0,6.0
+    3,103,North,3,220,no dip now,0,0.0,0.0,0.0,0.0,0.0,-4.0
+
+    """
+
+  expect_declines(files, rows)
+}
+
+test "a steeper slide is held at 8.0" with scenarios {
+  cow = TextbookCow { name: 151, size: 17.94, days_in_milk: 110, decline: 9.0 }
+  expect_declines(
+    north_files([cow], (_, _) => 100),
+    "1,151,North,2,110,fading,0,0.0,0.0,0.0,0.0,0.0,8.0\n",
+  )
+}
+
+test "--fading shows a fading cow whatever her status" with scenarios {
+  cows = [
+    TextbookCow { name: 161, size: 18.53, days_in_milk: 130, decline: 6.5 },
+    TextbookCow { name: 162, size: 20.22, days_in_milk: 125 },
+    TextbookCow { name: 163, size: 19.03, days_in_milk: 120 },
+    TextbookCow { name: 164, size: 17.15, days_in_milk: 115 },
+  ]
+
+  files = north_files(cows, (cow, ago) => {
+    if cows[cow - 161].days_in_milk - ago < 20 { return none }
+    if ago < 12 { 80 } else { 100 }
+  })
+
+  expect_declines(files, "1,161,North,2,130,pen drop,0,0.0,0.0,0.0,32.9,57.0,6.5\n", "--fading")
+}
+
+// Cows 2, 3 and 4 are fading, and cow 4 has just dipped. Cows 1 and 2 are in pen A, and 5 in C.
+fn fading_files() -> Files {
+  cows = [1, 2, 3, 4, 5].map(name => TextbookCow {
+    name,
+    size: 22.0,
+    days_in_milk: if name == 5 { 20 } else { 55 },
+    decline: if name == 1 { -3.0 } else { 7.0 },
+  })
+
+  textbook_files(cows, (cow, ago) => Milked {
+    pen: ["A", "B", "C"][(cow - 1) / 2],
+    percent: if cow == 4 and ago < 3 { 70 } else { 100 },
+  })
+}
+
+test "--fading keeps the herd's ranks, and --pen and --top choose among those cows" with scenarios {
+  with_files(fading_files(), () => {
+    (options, shown) =
+      each(("", "1,4 3,2 4,3"), ("--top 2", "1,4 3,2"), ("--pen A --top 1", "3,2"), ("--pen C", ""))
+
+    list = run_command("list m.csv c.csv --own-decline --fading {options}").stdout
+    expect list.starts_with(header_with_declines)
+    expect list.lines()[1..].map(row => Text(row[..3])).join(" ") == shown
+  })
+}
+
+test "--fading needs --own-decline" with scenarios {
+  cow = TextbookCow { name: 171, size: 20.0, days_in_milk: 5 }
+  with_files(north_files([cow], (_, _) => 100), () => {
+    expect run_command("{each("list", "sheet")} m.csv c.csv --fading")
+      == refusal(2, "--fading needs --own-decline")
+  })
+}

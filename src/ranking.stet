@@ -2,6 +2,7 @@
 import time { DayNumber }
 import ./analysis { Analysis, Finding }
 import ./days { PenId, is_by_date }
+import ./declines { Tenths }
 import ./dips { a_shared_drop_makes_no_dip, are_shared_drops }
 import ./herd { Herd }
 import ./lactations { Lactation }
@@ -22,6 +23,7 @@ pub table Status | label: Str {
   recovering     | "recovering"
   unread         | "no reading"
   pen_drop       | "pen drop"
+  fading         | "fading"
   on_curve       | "no dip now"
   no_curve       | "too few readings"
 }
@@ -261,10 +263,19 @@ pub proof fn a_shared_drop_passes_only_a_smaller_loss(
 // A cow is shown as unread, and not as well, after this many days with no complete day.
 pub const unread_days = 3
 
-pub fn Entry.status(self, finding: Finding, today: DayNumber) -> Status {
+// A cow is fading if her own decline is printed as 6.0 or more.
+pub fn is_fading(own_decline: Tenths?) -> Bool { own_decline is some(tenths) and tenths >= 60 }
+
+pub fn Entry.status(
+  self,
+  finding: Finding,
+  today: DayNumber,
+  own_decline: Tenths? = none,
+) -> Status {
   last = finding.outcomes.last() else return :no_curve
   if @is_in_dip() { return :in_dip }
   if today - last.date >= unread_days { return :unread }
   if @recent.own > 0 { return :recovering }
-  if last.pen_loss() > 0 { :pen_drop } else { :on_curve }
+  if last.pen_loss() > 0 { return :pen_drop }
+  if is_fading(own_decline) { :fading } else { :on_curve }
 }

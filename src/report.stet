@@ -5,7 +5,7 @@ import ./days { PenId, milk_per_unit }
 import ./declines { Tenths }
 import ./herd { Herd }
 import ./lactations { are_by_date }
-import ./ranking { Entry }
+import ./ranking { Entry, Status, is_fading }
 import ./warnings
 
 // The unit of the records. It's only a label, and nothing is converted.
@@ -45,10 +45,15 @@ pub fn Report.own_decline(self, entry: Entry) -> Tenths? {
   @analysis.fit.curves[entry.lactation]?.own_decline?.tenths()
 }
 
+pub fn Report.status(self, entry: Entry) -> Status {
+  entry.status(@analysis.findings[entry.lactation], @herd.today, @own_decline(entry))
+}
+
 // Returns the positions in `entries` of the cows to show. A cow keeps her place in the whole herd.
-pub fn Report.select(self, pen: Text?, top: Int?) -> List<Size> {
+pub fn Report.select(self, pen: Text?, top: Int?, only_fading: Bool = false) -> List<Size> {
   var places = List<Size>()
   for place, entry in @entries {
+    if only_fading and not is_fading(@own_decline(entry)) { continue }
     if pen is none or pen == @herd.pens[entry.pen] { places.push(place) }
   }
 
@@ -96,7 +101,7 @@ pub fn Report.list(self, places: [Size]) -> Text {
       @herd.pens[entry.pen],
       "{lactation.calving.number}",
       "{lactation.days_in_milk(@herd.today)}",
-      entry.status(finding, @herd.today).label,
+      @status(entry).label,
       "{finding.dips.size}",
     ]
 
