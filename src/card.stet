@@ -3,14 +3,19 @@ import markup
 import ./analysis { Finding }
 import ./curves { Curve }
 import ./days { milk_per_unit }
+import ./declines { Tenths }
 import ./lactations { Lactation }
 import ./plot { Frame }
-import ./ranking { Status, recent_days }
-import ./report { Report }
+import ./ranking { Status, is_fading, recent_days }
+import ./report { Report, percent }
 import ./svg
 
 pub const width = 376.0
-pub const height = 196.0
+
+// With own declines, every card has one more line.
+pub fn height(report: Report) -> F64 {
+  if report.has_declines { 214.0 } else { 196.0 }
+}
 
 const close_up_days = 14
 
@@ -23,7 +28,14 @@ table status_class(status: Status) -> Str {
 }
 
 pub fn peak(curve: Curve, last_day: Size) -> Int {
-  curve.milk(curve.shape.peak_day().to_int_clamped(0, last_day))
+  var highest: Int = curve.milk(curve.shape.peak_day().to_int_clamped(0, last_day))
+
+  // Her own decline can move her peak to any day that it applies to.
+  if curve.own_decline?.span is some(span) {
+    for day in span.first..=min(span.last, last_day) { highest = max(highest, curve.milk(day)) }
+  }
+
+  highest
 }
 
 // Returns a height for a milk axis that has room for `milk`.
@@ -37,6 +49,21 @@ fn status_text(status: Status, finding: Finding, today: Int) -> Text {
   if last.date < today - 1 { return "in a dip, {unread}" }
   first = finding.outcomes[finding.dips[finding.dips.size - 1].from]
   "in a dip for {(last.date - first.date + 1).with_noun("day", "days")}"
+}
+
+fn decline_line(tenths: Tenths) -> Html {
+  pace = match tenths.sign() {
+    1 => " faster than"
+    0 => ", the same as"
+    else => " slower than"
+  }
+
+  text = "Own decline: {percent(tenths.abs())}% a month{pace} her group"
+  if is_fading(tenths) {
+    svg.label("strong", 12.0, 205.0, "{text} (fading)")
+  } else {
+    svg.label("quiet", 12.0, 205.0, text)
+  }
 }
 
 fn chart(
@@ -99,7 +126,7 @@ pub fn draw(report: Report, place: Size, shared_top: Int) -> List<Html> {
 
   pen = svg.shorten(report.herd.pens[entry.pen], 12)
   var parts: List<Html> = [
-    svg.box("panel", 0.0, 0.0, width, height),
+    svg.box("panel", 0.0, 0.0, width, height(report)),
     svg.label("name", 12.0, 21.0, "{place + 1}. Cow {svg.shorten(lactation.cow, 15)}"),
     svg.label(
       status_class(status),
@@ -143,5 +170,6 @@ pub fn draw(report: Report, place: Size, shared_top: Int) -> List<Html> {
     )
   }
 
+  if report.own_decline(entry) is some(tenths) { parts.push(decline_line(tenths)) }
   parts
 }

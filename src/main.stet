@@ -212,7 +212,8 @@ fn write_sample(folder: Path, dairy: Dairy) {
 
 fn run(command: Command) {
   match command {
-    :sheet(options) => publish(options, sheet.draw)
+    :sheet(options) =>
+      publish(options, (report, places) => sheet.draw(report, places, options.fading))
     :list(options) => publish(options, (report, places) => report.list(places))
     :sample(folder, options) => {
       dairy = Dairy { cows: options.cows, days: options.days, seed: options.seed }

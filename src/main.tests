@@ -865,3 +865,35 @@ test "--fading needs --own-decline" with scenarios {
       == refusal(2, "--fading needs --own-decline")
   })
 }
+
+fn cards_of(options: Str) -> List<Text> {
+  run_command("sheet m.csv c.csv {options}").stdout
+    .split_text(`<g class="card"`)
+    .map(card => Text(card))
+}
+
+test "each card gives her own decline if she has one, and the key explains it" with scenarios {
+  with_files(fading_files(), () => {
+    cards = cards_of("--own-decline")
+    expect cards[0].contains("Own decline is how much faster or slower")
+    expect cards[1].contains(">in a dip for 3 days<")
+    expect cards[1].contains(">Own decline: 7.0% a month faster than her group (fading)<")
+    expect cards[2].contains(">Own decline: 3.0% a month slower than her group<")
+    expect cards[3].contains(">fading<")
+    expect cards[5].contains("Cow 5") and not cards[5].contains("Own decline")
+    expect not cards_of("").any(card => card.contains("decline") or card.contains("fading"))
+  })
+}
+
+test "the sheet says how many fading cows it shows, or that there are none" with scenarios {
+  with_files(fading_files(), () => {
+    (options, count, title) = each(
+      ("--top 2", 2, "2 of 3 fading cows, most in need first"),
+      ("--pen C", 0, "No cow in this pen is fading"),
+      ("--as-of 2026-11-15", 0, "No cow is fading"),
+    )
+
+    cards = cards_of("--own-decline --fading {options}")
+    expect cards.size == count + 1 and cards[0].contains(">{title}<")
+  })
+}

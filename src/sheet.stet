@@ -4,7 +4,7 @@ import time
 import unicode
 import ./card
 import ./overview
-import ./ranking { recent_days }
+import ./ranking { is_fading, recent_days }
 import ./report { Report }
 import ./svg { Outline }
 
@@ -86,8 +86,21 @@ fn notice(warning: Str) -> Section {
   Section { class: "warning", height, parts }
 }
 
-fn key(report: Report, shown: Size) -> Section {
-  title: Text = if report.entries.is_empty() {
+fn fading_title(report: Report, shown: Size) -> Text {
+  all = report.entries.count(entry => is_fading(report.own_decline(entry)))
+  if all == 0 { return "No cow is fading" }
+  if shown == 0 { return "No cow in this pen is fading" }
+  "{shown.with_commas()} of {all.with_noun("fading cow", "fading cows")}, most in need first"
+}
+
+const decline_key = "Own decline is how much faster or slower her milk falls off than her age "
+  + "group's. At 5.0% faster, every 30 days leave her 95% of what their shape would. "
+  + "From 6.0% faster, she's fading."
+
+fn key(report: Report, shown: Size, only_fading: Bool) -> Section {
+  title: Text = if only_fading {
+    fading_title(report, shown)
+  } else if report.entries.is_empty() {
     "No cow is in milk"
   } else if shown == report.entries.size {
     "Most in need first"
@@ -112,7 +125,8 @@ fn key(report: Report, shown: Size) -> Section {
     x += 52.0 + 6.0 * F64(text.size)
   }
 
-  Section { class: "key", height: 18.0, parts }
+  if report.has_declines { parts.push(svg.label("quiet", 0.0, 38.0, decline_key)) }
+  Section { class: "key", height: if report.has_declines { 40.0 } else { 18.0 }, parts }
 }
 
 // A milk axis with room for most cows, so that their cards can be compared.
@@ -141,14 +155,14 @@ fn card_row(report: Report, places: [Size]) -> Section {
     )
   })
 
-  Section { class: "row", height: card.height, parts }
+  Section { class: "row", height: card.height(report), parts }
 }
 
 // `places` are the positions in the report's entries of the cows to show.
-pub fn draw(report: Report, places: [Size]) -> Text {
+pub fn draw(report: Report, places: [Size], only_fading: Bool = false) -> Text {
   var sections: List<Section> = [heading(report)]
   sections.append(report.warnings.map(warning => notice(warning)))
-  sections.append([panels(report), key(report, places.size)])
+  sections.append([panels(report), key(report, places.size, only_fading)])
   for row in places.chunks(columns) { sections.push(card_row(report, row)) }
 
   var body = List<Html>(), y = margin

@@ -50,7 +50,7 @@ test "any odd herd gets a well-formed sheet" (runs: List<Run>, start: Start, as_
     }
   }
 
-  report = Report.new(builder.finish(Schedule {}), :kg)
+  report = Report.new(builder.finish(Schedule {}), :kg, has_declines: each(false, true))
   picture = draw(report, report.select(none, none))
   expect picture.count(`class="card"`) == report.entries.size
   expect not picture.contains("NaN") and not picture.contains("Infinity")
