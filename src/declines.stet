@@ -16,8 +16,10 @@ const neighborhood = 5
 
 // A step has to be this many standard errors, which chance seldom gives.
 const step_errors = 4.5
-const min_stair_days = 3
-const max_steps = 8
+const max_steps = 12
+
+// A shorter stair is left out. It may be the end of an illness, with a steep slope of its own.
+const min_stair_days = 8
 
 // About how much a pen's drop may deepen or fade in a day.
 const drop_slope = 0.0007
@@ -125,13 +127,13 @@ fn best_step(stairs: [List<Point>]) -> Step? {
   for number, stair in stairs {
     (day, offset) = center(stair)
     var days = 0.0, errors = 0.0
-    for at in 1..=stair.size - min_stair_days {
+    for at in 1..stair.size {
       days += F64(stair[at - 1].day) - day
       errors += stair[at - 1].offset - offset - line.slope * (F64(stair[at - 1].day) - day)
 
       // This is how many days' evidence there is for a step here that the slope can't mimic.
       weight = F64(at * (stair.size - at)) / F64(stair.size) - days * days / line.spread
-      if at < min_stair_days or weight <= 0.0 { continue }
+      if weight <= 0.0 { continue }
       gain = errors * errors / weight
       if gain > (best?.gain else 0.0) {
         best = Step { stair: number, at, height: -errors / weight, gain }
@@ -157,7 +159,9 @@ fn find_stairs(points: [Point], known: [Span], min_height: F64 = 0.0) -> (List<L
   near = if_most(without_strays(points), points)
 
   // For days that vary normally, this is about their standard deviation.
-  noise = 1.05 * median_change(near, (a, b) => (b.offset - a.offset).abs())
+  trend = median_change(near, (a, b) => (b.offset - a.offset) / F64(b.day - a.day))
+  noise =
+    1.05 * median_change(near, (a, b) => (b.offset - a.offset - trend * F64(b.day - a.day)).abs())
   var stairs = by_stair(if_most(without_wild(near, noise), near), known, point => point.day)
 
   // The last days of a drop may have passed for normal ones.
@@ -172,6 +176,9 @@ fn find_stairs(points: [Point], known: [Span], min_height: F64 = 0.0) -> (List<L
     if not is_clear or step.height.abs() <= max(noise, min_height) { break }
     later = stairs[step.stair].split_off(step.at)
     stairs.push(later)
+    if stairs.any(stair => stair.size >= min_stair_days) {
+      stairs.retain(stair => stair.size >= min_stair_days)
+    }
   }
 
   (stairs, noise)
@@ -180,7 +187,7 @@ fn find_stairs(points: [Point], known: [Span], min_height: F64 = 0.0) -> (List<L
 // Returns the days on which the points step up or down by more than `min_height`.
 pub fn steps(points: [Point], min_height: F64) -> List<Size> {
   if points.size < min_days { return [] }
-  find_stairs(points, [], min_height).0[1..].map(stair => stair[0].day)
+  find_stairs(points, [], min_height).0.map(stair => stair[0].day).sorted().split_off(1)
 }
 
 // Returns the days that a decline would apply to, or none if there are too few for one.

@@ -122,3 +122,29 @@ test "only a step that's high enough is given" {
   expect steps(days, min_height: 0.025) == [40]
   expect steps(days[30..59], min_height: 0.025).is_empty()
 }
+
+type FadingDays = Int where 2 <= it <= 14
+
+test "the last days of an illness that fades are no part of a decline" (
+  tenths: Tenths,
+  from: Place,
+  count: FadingDays,
+) {
+  var days = steady(140, F64(tenths) / 10.0)
+  for at in 0..count {
+    days = times(days, from + at, from + at + 1, 0.92 + 0.08 * F64(at) / F64(count))
+  }
+
+  expect tenths_of(days) == tenths
+}
+
+test "nor are those just after a gap, though they pull hardest" {
+  var days = steady(146, 2.1)
+  for from in [55, 112] {
+    for at in 0..4 {
+      days = times(days, from + at, from + at + 1, 0.935 + 0.016 * F64(at))
+    }
+  }
+
+  expect tenths_of(days[..23] + days[55..83] + days[112..]) == 21
+}
