@@ -865,3 +865,23 @@ test "a long drop that takes two weeks to set in is still the whole herd's, and 
   expect dips_in(found).is_empty()
   expect tenths_in(found).all(tenths => (tenths else 80).abs() <= 10)
 }
+
+test "after a sharp fall, she can still come back from a later dip that's shallow and long" {
+  var herd = declining_cow(264, tenths: 65)
+  cut_milk(edit herd, 0, today - 244, today - 219, 68)
+  cut_milk(edit herd, 0, today - 159, today - 131, 88)
+  expect dips_in(with_declines(herd))
+    == [(0, today - 244, today - 219), (0, today - 159, today - 131)]
+}
+
+type StepDay = Int where 5 <= it <= 196
+
+test "a step keeps the dip that it has without own declines" (
+  day: StepDay,
+  percent: ShallowPercent,
+) {
+  var herd = lone_cow(200)
+  cut_milk(edit herd, 0, today - 200 + day, today, percent)
+  found = with_declines(herd)
+  expect dips_in(found) == all_dips(herd) and (tenths_in(found)[0] else 0) == 0
+}

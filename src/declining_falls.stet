@@ -11,13 +11,23 @@ const passes = 3
 const standing_days = 21
 const min_standing_days = 7
 
-// To recover, she has to come up from at least this far under her curve. That's clear of low, since
-// near that line her uneven days alone would take her over it.
+// To recover, she has to come up from this far under her curve, or stay this much above where she
+// stood for two weeks. Otherwise her uneven days alone could take her over the low line.
 const clearly_low = 0.88
+const clear_rise = 1.06
+const rise_days = 14
 
 fn decline_of(days: [CompleteDay], lactation: Lactation) -> Decline? {
   points = days.map(day => Point { day: lactation.days_in_milk(day.date), offset: day.size.ln() })
-  declines.fit(curves.falling_days(points))
+  decline = try declines.fit(curves.falling_days(points))
+
+  // One that would print as 0.0 mustn't tip a fall that's right on the line.
+  if decline.tenths() == 0 { Decline { ..decline, slope: 0.0 } } else { decline }
+}
+
+fn rises_from(standing: F64, days: [CompleteDay]) -> Bool {
+  days.size >= min_well_days
+    and median(days.first_items(rise_days), day => day.size) >= clear_rise * standing
 }
 
 // Returns the days of `after` that she's well on by her own doing. `seem_well` are those that are
@@ -42,7 +52,8 @@ fn truly_well(
       if low * now <= fallen * then { break }
 
       // Her curve has come down to her. If that's by a whole dip's depth, it's no longer hers.
-      if now < then and clearly_low * now < standing <= low * then {
+      is_reached = now < then and clearly_low * now < standing <= low * then
+      if is_reached and not rises_from(standing, after[at..]) {
         if now <= low * then { break }
         continue
       }
