@@ -148,3 +148,9 @@ test "nor are those just after a gap, though they pull hardest" {
 
   expect tenths_of(days[..23] + days[55..83] + days[112..]) == 21
 }
+
+test "a small milker's readings in whole units aren't taken for steps" (seed: u8) {
+  var days = noisy(steady(200, 4.0), seed)
+  for edit point in days { point.offset = (point.offset.exp() / 200.0).round().ln() }
+  expect (tenths_of(days) - 40).abs() <= 10
+}
