@@ -1,4 +1,5 @@
 import random
+import ./days { Reading }
 import ./declines { Tenths }
 import ./herd { Herd }
 import ./herds {
@@ -345,8 +346,8 @@ fn cows_read(herd: Herd, pen: Size, date: Int) -> Int {
 }
 
 // Returns the dips that aren't wholly on days when too few cows were read to give the pen a level.
-fn dips_despite_level(herd: Herd, drop: Drop) -> List<(Int, Int, Int)> {
-  all_dips(with_drop(herd, drop)).filter(((_, from, to)) => {
+fn dips_despite_level(herd: Herd, drop: Drop, has_declines: Bool = false) -> List<(Int, Int, Int)> {
+  dips_in(analyze(with_drop(herd, drop).lactations, none, has_declines)).filter(((_, from, to)) => {
     from < drop.from
       or to > drop.to
       or any date in from..=to { cows_read(herd, drop.pen, date) >= 4 }
@@ -884,4 +885,77 @@ test "a step keeps the dip that it has without own declines" (
   cut_milk(edit herd, 0, today - 200 + day, today, percent)
   found = with_declines(herd)
   expect dips_in(found) == all_dips(herd) and (tenths_in(found)[0] else 0) == 0
+}
+
+test "with own declines, a pen's drop of up to 110 days is still nobody's dip" (
+  layout: Layout,
+  seed: u8,
+) {
+  set_time_limit(120s)
+  herd = patchy_herd(layout, seed)
+  expect dips_despite_level(herd, long_drop(110, seed), has_declines: true).is_empty()
+}
+
+test "neither how deep a dip goes nor a missed reading makes any difference to her decline" (
+  tenths: Tenths,
+  percent: FallenPercent,
+  seed: u8,
+) {
+  var ill = declining_cow(200, tenths, noise: 0.01, seed: seed), unread = copy ill
+  cut_milk(edit ill, 0, today - 100, today - 80, percent)
+  cut_milk(edit unread, 0, today - 100, today - 80, 0)
+  expect tenths_in(with_declines(ill)) == tenths_in(with_declines(unread))
+}
+
+// The rates vary by 3% a month, and the days by 4%. One cow in 11 has been 20% down for a week.
+test "in a herd of 720 like the owner's, the well cows aren't in a dip, and the ill ones are" {
+  set_time_limit(120s)
+  var herd = steady_herd(), rng = random.new(1)
+  herd.lactations =
+    List.filled_by(24, seed => seed).flat_map(seed => steady_herd(0.04, seed).lactations)
+  for cow in 0..720 {
+    decline(edit herd, cow, 3.0 * rng.normal())
+    if cow % 11 == 0 { cut_milk(edit herd, cow, today - 6, today, 80) }
+  }
+
+  (well, ill) = open_dips(with_declines(herd))
+  (well_without, ill_without) = open_dips(analyze(herd.lactations))
+  expect well <= 2 and well_without * 50 > 720
+  expect ill >= 64 and ill >= ill_without
+}
+
+// Returns how many well cows, and how many ill ones, are in a dip today.
+fn open_dips(analysis: Analysis) -> (Int, Int) {
+  open = dips_in(analysis).filter(dip => dip.2 == today)
+  (open.count(dip => dip.0 % 11 != 0), open.count(dip => dip.0 % 11 == 0))
+}
+
+// Some days in a row, after a gap, on which the first `cows` gave the same milk.
+data OddRun { gap: u8, days: u8, cows: FewCows, milk: Reading? }
+
+type FewCows = Int where 1 <= it <= 6
+
+test "any odd herd gets declines within the limits, on days that were read" (runs: List<OddRun>) {
+  set_time_limit(120s)
+  var herd = steady_herd(), date = today + 1
+  herd.lactations.truncate(6)
+  for cow in 0..6 { move_cow(edit herd, cow, 0, today, 0) }
+  for run in runs.first_items(6) {
+    date += Int(run.gap) * Int(run.gap) / 64
+    for _ in 0..Int(run.days) / 4 {
+      for edit lactation in herd.lactations[..run.cows] {
+        lactation.days.push(Day { date, pen: 0, milk: run.milk.map(milk => Int(milk)) })
+      }
+
+      date += 1
+    }
+  }
+
+  found = with_declines(herd)
+  for cow, curve in found.fit.curves {
+    own = curve?.own_decline else continue
+    last = herd.lactations[cow].calving.date + own.span.last
+    expect own.tenths().abs() <= 80 and not found.findings[cow].is_in_dip(last)
+    expect found.findings[cow].outcomes.any(day => day.date == last)
+  }
 }

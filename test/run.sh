@@ -8,6 +8,8 @@ set -eu
 "$PROGRAM" sheet farm/milkings.csv farm/calvings.csv --out sheet.svg
 "$PROGRAM" list farm/milkings.csv farm/calvings.csv --hospital Hospital \
   --milkings 4@2026-12-29 --milkings 2=3 > named.csv 2> warnings.txt
+"$PROGRAM" list farm/milkings.csv farm/calvings.csv --own-decline > own.csv
+"$PROGRAM" sheet farm/milkings.csv farm/calvings.csv --own-decline --out own.svg
 rm -r farm
 
 python3 - <<'END'
@@ -29,6 +31,15 @@ def share(pen, status):
 
 assert share("Hospital", "in a dip") > 0.8, share("Hospital", "in a dip")
 assert share("2", "pen drop") > 0.8, share("2", "pen drop")
+
+# The sample's cows all decline much as their groups do, so their own declines change little.
+rows = list(csv.DictReader(open("own.csv")))
+declines = [float(row["own_decline_pct"]) for row in rows if row["own_decline_pct"]]
+assert len(declines) > 6000 and sum(abs(each) < 2 for each in declines) > 0.95 * len(declines)
+assert share("Hospital", "in a dip") > 0.8, share("Hospital", "in a dip")
+assert share("2", "pen drop") > 0.8, share("2", "pen drop")
+labels = [text.text for text in xml.parse("own.svg").iterfind(".//{*}text")]
+assert sum(label.startswith("Own decline:") for label in labels) == len(declines)
 
 # With a fourth milking due on the last three days, every pen but 2 has gone unread.
 rows = list(csv.DictReader(open("named.csv")))
