@@ -1,6 +1,7 @@
 // Settles the curves, the pens' levels and the dips, each of which depends on the others.
 import ./curves { Curve, Fit, Guide, Percentile, Sample, Series }
 import ./days { Day, PenId, is_by_date }
+import ./declines { Decline }
 import ./dips { Dip, are_dips_of, is_dip_day }
 import ./drops { Drops }
 import ./falls { Fall }
@@ -366,6 +367,7 @@ fn trial_samples(
   proved require are_by_date(herd)
   claim are_series_of(result.0, herd)
   claim last compare_all returned trial and follow(result.0, herd, trial.findings, result.1)
+  claim curves.use_samples(result.2) and (result.2 is not none) == has_declines
 
   var guides: List<Guide>? = if has_declines { first_guides(herd, hospitals) } else { none }
   var (rough, all) = rough_start(herd, hospitals, guides)
@@ -386,6 +388,7 @@ fn trial_samples(
   var last_groups = copy rough.fit.groups, known: Drops? = rough.levels.drops
   for round in 0..max_trials {
     invariant are_series_of(all, herd) and fell.size == herd.size
+    invariant (guides is not none) == has_declines
     invariant round == 0
       or (last compare_all returned latest and follow(all, herd, latest.findings, fell))
 
@@ -459,10 +462,18 @@ fn settle(
   }
 
   claim are_series_of(all, herd)
-  claim last curves.fit(given, percentile, _) returned fit
+  claim last curves.fit(given, percentile, guided) returned fit
+    and identical(guided, guides)
     and percentile == 50
     and identical(fit, result.fit)
     and identical(given, all)
+
+  claim every at, series in all {
+    if result.fit.curves[at]?.own_decline is some(decline) {
+      guides is not none
+        and if curves.use_samples(guides) { curves.is_within(decline, series.samples) }
+    }
+  }
 
   // A sample is only removed for being in a dip.
   claim every at, series in old all {
@@ -518,6 +529,18 @@ spec fn has_her_other_days(all: [Series], herd: [Lactation], fell: [Fall?]) -> B
   }
 }
 
+// Whether a decline starts and stops on complete days outside her dips, so that it isn't carried
+// into one that's still open.
+spec fn ends_on_well_days(decline: Decline, lactation: Lactation, finding: Finding) -> Bool {
+  (first, last) =
+    (lactation.calving.date + decline.span.first, lactation.calving.date + decline.span.last)
+  last - first >= 45
+    and not finding.is_in_dip(first)
+    and not finding.is_in_dip(last)
+    and lactation.days.any(day => day.date == first and day.milk is not none)
+    and lactation.days.any(day => day.date == last and day.milk is not none)
+}
+
 // `named` has the hospital pens, or is none if they're to be guessed. If it `has_declines`, a cow
 // with enough days gets her own.
 pub fn analyze(
@@ -534,6 +557,15 @@ pub fn analyze(
     and identical(fit, result.fit)
     and percentile == 50
     and has_no_dip_day(all, herd, result.findings)
+
+  // Her own decline is fitted to those same days, and only if it was asked for.
+  claim last curves.fit(_, _, guides) returned _ and curves.use_samples(guides)
+  claim every at, lactation in herd {
+    if result.fit.curves[at]?.own_decline is some(decline) {
+      has_declines and ends_on_well_days(decline, lactation, result.findings[at])
+    }
+  }
+
   claim last curves.fit(all, _, _) returned _
     and last trial_samples returned trials
     and has_her_other_days(all, herd, trials.1)

@@ -236,7 +236,22 @@ fn Shape.points(self, samples: [Sample]) -> List<declines.Point> {
   })
 }
 
+// Whether there are enough samples for a decline, and it runs from one of them to another.
+pub spec fn is_within(decline: Decline, samples: [Sample]) -> Bool {
+  samples.size >= 30
+    and decline.span.last - decline.span.first >= 45
+    and samples[0].days_in_milk == decline.span.first
+    and samples.any(sample => sample.days_in_milk == decline.span.last)
+}
+
+// Whether no guide has other days to fit a decline to.
+pub spec fn use_samples(guides: List<Guide>?) -> Bool {
+  guides is not some(each) or every guide in each { guide.basis is :samples }
+}
+
 fn Guide.decline(self, shape: Shape, samples: [Sample]) -> Decline? {
+  claim if @basis is :samples and result is some(decline) { is_within(decline, samples) }
+
   match @basis {
     :samples => declines.fit(falling_days(shape.points(samples)), @pen_stairs)
     :trial(days) => declines.fit(falling_days(shape.points(days)), @pen_stairs)
@@ -265,6 +280,11 @@ fn group_shape(all: [Series], guides: List<Guide>?, group: AgeGroup) -> (Shape, 
 pub fn fit(all: [Series], percentile: Percentile = 50, guides: List<Guide>? = none) -> Fit {
   claim result.curves.size == all.size
   claim every at, series in all { (result.curves[at] is none) == series.samples.is_empty() }
+  claim every at, series in all {
+    if result.curves[at]?.own_decline is some(decline) {
+      guides is not none and if use_samples(guides) { is_within(decline, series.samples) }
+    }
+  }
 
   shapes = AgeGroup.all.map(group => group_shape(all, guides, group))
   var curves = List<Curve?>.filled(all.size, none)

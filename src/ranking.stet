@@ -272,6 +272,13 @@ pub fn Entry.status(
   today: DayNumber,
   own_decline: Tenths? = none,
 ) -> Status {
+  // Only a fading cow reads "fading", and never in place of a dip or as "no dip now".
+  claim if result is :fading {
+    own_decline is some(tenths) and tenths >= 60 and not @is_in_dip()
+  }
+
+  claim if own_decline is some(tenths) and tenths >= 60 { result is not :on_curve }
+
   last = finding.outcomes.last() else return :no_curve
   if @is_in_dip() { return :in_dip }
   if today - last.date >= unread_days { return :unread }
