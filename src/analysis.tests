@@ -959,3 +959,15 @@ test "any odd herd gets declines within the limits, on days that were read" (run
     expect found.findings[cow].outcomes.any(day => day.date == last)
   }
 }
+
+test "a long spell of missed readings ends no dip from a sharp fall" (
+  tenths: FastTenths,
+  missed: DaysLater,
+) {
+  var herd = lone_cow(300)
+  from = today - 200
+  decline(edit herd, 0, F64(tenths) / 10.0, to: from - 1)
+  cut_milk(edit herd, 0, from, today, 72)
+  cut_milk(edit herd, 0, from + 4, from + 3 + missed, 0)
+  expect with_declines(herd).findings[0].is_in_dip(today)
+}

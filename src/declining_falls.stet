@@ -7,9 +7,8 @@ import ./declines { Decline, Point, Span, max_percent }
 // A decline and the days that it's fitted to depend on each other, so each is found this often.
 const passes = 3
 
-// Where she stands in a dip is the median of its last days, once it has had enough.
+// Where she stands in a dip is the median of this many of its last days.
 const standing_days = 21
-const min_standing_days = 7
 
 // To recover, she has to come up from this far under her curve, or stay this much above where she
 // stood for two weeks. Otherwise her uneven days alone could take her over the low line.
@@ -43,7 +42,8 @@ fn truly_well(
     // One wild reading mustn't carry her decline through a dip.
     is_alone = at > first_low and after.get(at + 1) is some(next) and not seem_well.has(next.date)
     if not seem_well.has(day.date) or is_alone { continue }
-    if at - first_low >= min_standing_days {
+    if at > first_low and day.date - well[well.size - 1].date > max_days_apart {
+      // It has been long enough for her curve to have moved.
       size = median(well, each => each.size / kept(each))
       (then, now) = (size * kept(well[well.size - 1]), size * kept(day))
       standing = median(after[first_low..at].last_items(standing_days), each => each.size)
