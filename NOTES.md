@@ -32,6 +32,13 @@ None.
 - With it, each lactation has one steady percentage on top of its group's shape, from -8.0 to 8.0 in
   30 days. It's fitted to the same days as her scale, and needs 30, the first and last 45 days apart.
 - Her own decline applies only from the first of those days to the last. A step isn't a decline.
+- One wild reading, a few days far from any others, and under 8 days between steps don't set its rate.
+  Nor do days after 730, where every curve is level, and they don't count toward the 30.
+- Her days in a pen's drop, or on one side of a step of 2.5% in its level, are only compared with one
+  another for her decline. With the option, the groups' shapes are fitted in the same way.
+- With the option, a sharp fall is measured from the decline of her days before it. She's well again
+  when she rises to that decline, but not when it comes down to her, nor on one wild reading, nor
+  while milk a quarter under where she fell from would pass.
 - A cow is fading if her own decline prints as 6.0 or more. That only replaces "no dip now".
 - While hospitals are guessed, a pen is taken for one if, on three days in four, a third of its cows
   were moved there, haven't yet milked normally, and are 15% down. It then has no level at all.

@@ -22,11 +22,14 @@ are totaled. The cows most in need of attention come first.
 | `--milkings N`, `--milkings PEN=N` | Milkings a day, for the herd or a pen. The default is the highest `milking` in the records. |
 | `--milkings N@DATE`, `--milkings PEN=N@DATE` | The same, from that date on, as in `--milkings 3 --milkings 2@2026-11-26`. On each day a pen takes its own latest setting that has begun, else the herd's, else the default. Of two with the same pen and date, the last given wins. |
 | `--hospital PEN`, `--no-hospital` | Name a hospital pen, which may be repeated, or say that there's none. With neither, they're guessed. Giving both is a bad command. |
+| `--own-decline` | Let each cow's curve decline at her own rate. The list gets a last column, `own_decline_pct`, and each card gives the figure. |
+| `--fading` | Show only the fading cows, whatever their status. `--pen` and `--top` choose among those. It needs `--own-decline`. |
 | `--skip-unmatched` | Leave out records with no calving before them, instead of refusing them. |
 | `--unit lb` | Label the milk as pounds and not kg. |
 
 It exits with 1 for bad data, 2 for a bad command or an unreadable file, and 3 if it can't write.
-A year of 10,000 cows (9 million records) takes about 5 seconds and 550 MB.
+A year of 10,000 cows (9 million records) takes about 5 seconds and 550 MB, and about half as long
+again with `--own-decline`.
 
 ## The two files
 
@@ -42,6 +45,11 @@ or an absent row is a missed reading, and a day with one has no total and shows 
 
 - **Her curve** is Wood's lactation curve. Its shape is fitted to her age group (first, second, or
   third and later lactation), and it's scaled to her median day outside her dips.
+- **Her own decline,** with `--own-decline`, is one steady percentage on top of that shape. At 5.0,
+  every 30 days leave her 95% of what the shape would, and it's negative if she holds up better. It's
+  fitted to the same days as her scale, leaving out wild readings and steps, and is held between -8.0
+  and 8.0. It needs 30 such days, the first and last 45 days apart, and applies only between those two.
+- **A cow is fading** if her own decline is 6.0 or more. She then reads "fading" and not "no dip now".
 - **Her pen's level** on a day is its median cow's milk against that cow's curve. What she'd have
   lost by falling as far as her pen is never counted as hers. At 5% down or more, it's a pen drop.
 - **A long drop** would pull the pen's curves down with it, so each cow is also compared with her own
@@ -98,6 +106,24 @@ The figures here are from made-up herds.
 - **A pen of fewer than 4 cows** has no level, so a drop that they share is each one's own. So is a
   day of a larger pen's drop on which fewer than 4 were read.
 
+With `--own-decline`, in herds of 700 whose rates vary by 3% a month and days by 4%, none of 5,000
+well cows was in a dip, where 539 were without it. Cows who had dropped 20% or more were all found.
+It has limits of its own:
+
+- **Uneven days can blur a step and a decline.** When days vary by 4%, a cow who dropped 15% and stayed
+  there loses about one in seven of the open dips that she'd have without the option, and gains fewer.
+  At 2% she loses almost none. With only 45 days her figure can be 1.5 out, or more after long illnesses.
+- **A slide that covers most of her days is her decline,** up to 8.0, and not a dip. With 50 days of
+  records, that took over half of the cows who were sliding by 20% a month out of their dips. Use
+  `--fading` to look for them.
+- **A pen's slow slide may pass for its cows' own declines,** and so may a slow recovery from a drop.
+  That's worst in a small pen, or when the records have only a few weeks outside the drop. A sudden
+  drop moved the figures by about 0.2 in pens of 40, and by 0.5 in pens of 4, but at worst by 5.
+- **A recovery can be missed.** After a sharp fall, she stays in her dip if she only creeps back to her
+  own decline, or if that has taken nearly a fifth of her milk meanwhile, as in 75 days at 8.0. Of cows
+  with up to three illnesses of up to 40 days, under 1 in 100 was left in a dip.
+- **It's measured from her group,** so in a herd of a few cows, one fast decliner lowers the others'.
+
 ## What's proved and what's tested
 
 Each proof holds for every input, and is followed here by where it stops.
@@ -118,6 +144,11 @@ Each proof holds for every input, and is followed here by where it stops.
   under 5 complete days, a complete day is left out only if some round had it in a dip. That few
   such days stay out, that she's left with a curve at all, the milk that's fitted for a day, and the
   fit itself, are only tested.
+- **Her own decline.** She has none without the option. With it, the final one is fitted to the same
+  days as her scale, so to no missed reading and no day in a final dip. It starts and stops on complete
+  days outside her dips, at least 45 apart. Only a cow at 6.0 or more reads "fading", never one in a
+  dip, and such a cow never reads "no dip now". The figure itself, that she gets one when she has
+  enough days, that a step or a pen's drop is no part of it, and `--fading` are only tested.
 - **Totals.** Her own loss is the sum over her days in dips, and her pen loss the sum over its
   drops, for the last 7 days and since calving. Together they're never more than she fell short by,
   and a cow with a dip always has a loss. Printing and drawing them are only tested.
@@ -135,7 +166,8 @@ Each proof holds for every input, and is followed here by where it stops.
   never undo or move a fall that was found. While she stays 8% under her median well day, no day
   since the fall is taken as well, however many there are, and a day that's taken as unwell is left
   out when her days are picked. That a fall is found at all, and that her dip lasts as the shapes
-  and levels are refitted, are only tested.
+  and levels are refitted, are only tested. So is all of this with `--own-decline`, including that her
+  own decline never ends a dip for having lasted long.
 
 Sharp falls are tested against a plain model, on a real curve, in a pen and with missed days. A pen's
 drop is tested to make no dip for up to 110 days, also when it covers most of the records or cows
