@@ -1,7 +1,9 @@
 # Notes
 
 ## Open questions
-None.
+- **Has a cow recovered if, months after a sharp fall, she's back on her own decline?** Taken as no,
+  once milk a quarter under where she fell from would pass for that, since rule 12 comes first. The
+  price is that a fast decliner who really did recover after 75 days or more stays in her dip.
 
 ## Rules that must always hold
 1. A missed meter reading is never treated as zero milk, before or after a change in milkings.
