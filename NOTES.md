@@ -1,9 +1,9 @@
 # Notes
 
 ## Open questions
-- **Has a cow recovered if, months after a sharp fall, she's back on her own decline?** Taken as no,
-  once milk a quarter under where she fell from would pass for that, since rule 12 comes first. The
-  price is that a fast decliner who really did recover after 75 days or more stays in her dip.
+- **If the report's day is only part milked, should `--alert` look at the day before?** Taken as no,
+  since no earlier day counts. A run after just the morning milking finds no cow down today, unless
+  `--as-of` names the day before.
 
 ## Rules that must always hold
 1. A missed meter reading is never treated as zero milk, before or after a change in milkings.
@@ -21,14 +21,23 @@
 11. Her own decline is never fitted to a day in a dip, or to a missed reading.
 12. After a sharp fall, her own decline never ends a dip just because that has lasted long.
 13. A pen's drop that can't be her dip is never her own decline either.
+14. One bad day isn't a dip: `--alert` changes no curve, no dip, and no loss for the week or since
+    calving.
+15. Without `--alert`, no cow is down today, and neither the list nor the sheet shows anything of it.
 
 ## Other rules
 - A reading of 0 is a missed reading, so a cow who truly gave nothing shows as unread.
 - A record with no calving on or before its date refuses the run. `--skip-unmatched` leaves such
   records out, and says how many.
 - The age groups are first, second, and third or later lactation.
-- The cows still in a dip come first, by their own loss on their last complete day. The rest follow
-  by their own loss in the last 7 days, and then since calving.
+- The cows still in a dip come first, by their own loss on their last complete day. Those who are
+  down today are among them, by how much they were short. The rest, and any ties, go by their own
+  loss in the last 7 days, and then since calving.
+- With `--alert N`, from 10 to 50, a cow is down today if she has a curve, isn't in a dip, and on the
+  report's day was short by N% of her curve or more. That replaces any other status.
+- What she should have given is her curve less her pen's fall that day, by rule 4. The N% is still of
+  her whole curve. By rule 1, a cow with a missed reading on that day isn't down today.
+- A cow who is down today isn't counted as in a dip, and that day isn't shaded as one.
 - Without `--own-decline`, a cow has no shape of her own, so one who dries off much faster than her
   peers shows as a long dip.
 - With it, each lactation has one steady percentage on top of its group's shape, from -8.0 to 8.0 in
@@ -41,6 +50,7 @@
 - With the option, a sharp fall is measured from the decline of her days before it. She's well again
   when she rises to that decline, but not when it comes down to her, nor on one wild reading, nor
   while milk a quarter under where she fell from would pass.
+- So a fast decliner who really does recover, 75 days or more after a sharp fall, stays in her dip.
 - A cow is fading if her own decline prints as 6.0 or more. That only replaces "no dip now".
 - While hospitals are guessed, a pen is taken for one if, on three days in four, a third of its cows
   were moved there, haven't yet milked normally, and are 15% down. It then has no level at all.
