@@ -20,7 +20,7 @@ pub fn height(report: Report) -> F64 {
 const close_up_days = 14
 
 table status_class(status: Status) -> Str {
-  :in_dip                           => "end strong own"
+  :in_dip or :down_today            => "end strong own"
   :recovering                       => "end own"
   :pen_drop                         => "end strong pen"
   :fading                           => "end strong"

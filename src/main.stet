@@ -6,6 +6,7 @@ import time
 import ./days { PenId }
 import ./herd { Builder, Herd, NoRecords, Schedule }
 import ./lactations { are_by_date }
+import ./ranking { Alert }
 import ./report { Report, Unit }
 import ./routines { Setting, from_the_start }
 import ./rows { BadLine, Table }
@@ -30,6 +31,7 @@ data Options {
   no_hospital: Bool,     // no pen is a hospital
   own_decline: Bool,     // let each cow's curve decline at her own rate
   fading: Bool,          // show only the cows whose own decline is 6.0 or more
+  alert: Alert?,         // mark a cow who is short today by N% of her curve
   skip_unmatched: Bool,  // leave out records that have no calving before them
   unit: Unit = :kg,      // what the milk is measured in
 }
@@ -189,7 +191,7 @@ fn publish(options: Options, render: fn(Report, [Size]) -> Text) {
   herd = read_herd(options)
   if options.pen is some(pen) { _ = find_pen(herd, pen) }
   hospitals = named_hospitals(options, herd)
-  report = Report.new(herd, options.unit, hospitals, options.own_decline)
+  report = Report.new(herd, options.unit, hospitals, options.own_decline, options.alert)
   for warning in report.warnings { Log.line("milksheet: {system.unquoted_line(warning)}") }
   text = render(report, report.select(options.pen, options.top, options.fading))
   io.save_or_print(options.out?.path(), add => add(text)) catch e {

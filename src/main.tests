@@ -335,7 +335,13 @@ fn pen_mates(first: Int, days_in_milk: Size, sizes: [F64]) -> List<TextbookCow> 
 }
 
 // She gave `percent` of her curve, where 0 is a missed reading, in a number of equal `milkings`.
-data Milked { pen: Text, percent: Int = 100, milkings: Int = 1, lacks_last_row: Bool = false }
+data Milked {
+  pen: Text,
+  percent: Int = 100,
+  fraction: F64 = 0.0,  // of one percent more
+  milkings: Int = 1,
+  lacks_last_row: Bool = false,
+}
 
 data Files { records: Text, calved: Text }
 
@@ -358,7 +364,7 @@ fn textbook_files(cows: [TextbookCow], milked: fn(Int, Int) -> Milked?) -> Files
       day = milked(cow.name, ago) else continue
       t = F64(cow.days_in_milk - ago + 1)
       kept = (1.0 - cow.decline / 100.0).pow((t - 1.0) / 30.0)
-      milk = cow.size * F64(day.percent) * t.pow(0.2) * (-0.0035 * t).exp() * kept
+      milk = cow.size * (F64(day.percent) + day.fraction) * t.pow(0.2) * (-0.0035 * t).exp() * kept
       hundredths = milk.round().to_int() else panic("finite")
       date = time.Date.from_day_number(last - ago)
       for at in 0..day.milkings - Int(day.lacks_last_row) {
@@ -895,5 +901,167 @@ test "the sheet says how many fading cows it shows, or that there are none" with
 
     cards = cards_of("--own-decline --fading {options}")
     expect cards.size == count + 1 and cards[0].contains(">{title}<")
+  })
+}
+
+const pens_apart: List<Text> = ["North", "South", "East", "West"]
+
+fn expect_rows(files: Files, options: Str, rows: Str) {
+  with_files(files, () => {
+    expect run_command("list m.csv c.csv {options}") == CommandResult { stdout: header + rows }
+  })
+}
+
+// Today, cow 201 is 19.5% down, 202 is 20.5% and 203 is 47%. Cow 204 is at half, but has no curve.
+fn first_bad_day_files(sizes: [F64]) -> Files {
+  cows = [(201, 80, 2), (202, 120, 1), (203, 60, 3), (204, 3, 2)].map(
+    ((name, days_in_milk, lactation)) => TextbookCow {
+      name,
+      size: sizes[name - 201],
+      days_in_milk,
+      lactation,
+    }
+  )
+
+  textbook_files(cows, (cow, ago) => {
+    if ago >= 24 { return none }
+    pen: Text = if cow == 204 { "Fresh" } else { pens_apart[cow - 201] }
+    if ago > 0 { return Milked { pen } }
+    Milked {
+      pen,
+      percent: [80, 79, 53, 50][cow - 201],
+      fraction: if cow <= 202 { 0.5 } else { 0.0 },
+    }
+  })
+}
+
+test "a cow who is short by the alert's percentage is down today, if she has a curve"
+    with scenarios {
+  rows = """
+    1,203,East,3,60,down today,0,17.2,0.0,0.0,0.0,0.0
+    2,202,South,1,120,down today,0,6.8,0.0,0.0,0.0,0.0
+    3,201,North,2,80,no dip now,0,0.0,0.0,0.0,0.0,0.0
+    4,204,Fresh,2,3,too few readings,0,,,,,
+
+    """
+
+  expect_rows(first_bad_day_files([20.314, 19.402, 19.933, 20.269]), "--alert 20", rows)
+}
+
+test "without --alert, one bad day doesn't show" with scenarios {
+  rows = """
+    1,201,North,2,80,no dip now,0,0.0,0.0,0.0,0.0,0.0
+    2,202,South,1,120,no dip now,0,0.0,0.0,0.0,0.0,0.0
+    3,203,East,3,60,no dip now,0,0.0,0.0,0.0,0.0,0.0
+    4,204,Fresh,2,3,too few readings,0,,,,,
+
+    """
+
+  expect_rows(first_bad_day_files([19.561, 20.418, 20.316, 19.707]), "", rows)
+}
+
+// Cow 212 has been 20% down for five days. Today 211 is 25% down, 213 is 30% and 214 is 60%.
+fn down_and_dipped_files() -> Files {
+  cows = [(211, 13.294, 1), (212, 19.444, 2), (213, 20.383, 2), (214, 20.555, 2)].map(
+    ((name, size, lactation)) => TextbookCow { name, size, days_in_milk: 100, lactation }
+  )
+
+  textbook_files(cows, (cow, ago) => {
+    if ago >= 24 { return none }
+    is_ill = ago == 0 or (cow == 212 and ago < 5)
+    Milked {
+      pen: pens_apart[cow - 211],
+      percent: if is_ill { [75, 80, 70, 40][cow - 211] } else { 100 },
+    }
+  })
+}
+
+test "cows who are down today take their places among those in a dip" with scenarios {
+  rows = """
+    1,214,West,2,100,in a dip,1,21.8,21.8,21.8,0.0,0.0
+    2,213,East,2,100,down today,0,10.8,0.0,0.0,0.0,0.0
+    3,212,South,2,100,in a dip,1,6.9,34.5,34.5,0.0,0.0
+    4,211,North,1,100,down today,0,5.9,0.0,0.0,0.0,0.0
+
+    """
+
+  expect_rows(down_and_dipped_files(), "--alert 20", rows)
+}
+
+// Cow 221 was 40% down yesterday. After a dip each, 222 is 30% down today, and 223 was 12%
+// yesterday.
+fn relapse_files(sizes: [F64]) -> Files {
+  cows = [(221, 90), (222, 140), (223, 70)].map(((name, days_in_milk)) => TextbookCow {
+    name,
+    size: sizes[name - 221],
+    days_in_milk,
+  })
+
+  textbook_files(cows, (cow, ago) => {
+    if ago >= 24 { return none }
+    percent = match (cow, ago) {
+      (221, 1) | (223, 4 | 5) => 60
+      (222, 0 | 4..=6) => 70
+      (223, 1) => 88
+      else => 100
+    }
+
+    Milked { pen: pens_apart[cow - 221], percent }
+  })
+}
+
+test "a recovering cow can be down today, and no earlier day counts" with scenarios {
+  rows = """
+    1,222,South,2,140,down today,1,9.9,30.0,30.0,0.0,0.0
+    2,223,East,2,70,recovering,1,0.0,29.6,29.6,0.0,0.0
+    3,221,North,2,90,no dip now,0,0.0,0.0,0.0,0.0,0.0
+
+    """
+
+  expect_rows(relapse_files([20.406, 20.068, 20.171]), "--alert 25", rows)
+}
+
+test "--alert goes by the report's day, and a cow keeps her rank in the herd" with scenarios {
+  expect_rows(
+    relapse_files([19.624, 20.591, 20.432]),
+    "--alert 10 --as-of 2026-11-29 --pen East",
+    "2,223,East,2,69,down today,1,4.5,30.0,30.0,0.0,0.0\n",
+  )
+}
+
+// Cows 231 and 233 are fading. Today 231 is 30% down, and 232 is 40%.
+fn down_and_fading_files() -> Files {
+  cows = [(231, 19.706, 7.0), (232, 20.0, 2.0), (233, 19.939, 7.0)].map(
+    ((name, size, decline)) => TextbookCow { name, size, days_in_milk: 110, decline }
+  )
+
+  textbook_files(cows, (cow, ago) => {
+    if ago > 90 { return none }
+    Milked {
+      pen: pens_apart[cow - 231],
+      percent: if ago == 0 { [70, 60, 100][cow - 231] } else { 100 },
+    }
+  })
+}
+
+test "she's measured from her own decline, and --fading shows her when she's down" with scenarios {
+  rows = """
+    2,231,North,2,110,down today,0,7.9,0.0,0.0,0.0,0.0,7.0
+    3,233,East,2,110,fading,0,0.0,0.0,0.0,0.0,0.0,7.0
+
+    """
+
+  expect_declines(down_and_fading_files(), rows, "--alert 20 --fading")
+}
+
+test "--alert takes a whole number from 10 to 50" with scenarios {
+  cow = TextbookCow { name: 241, size: 19.56, days_in_milk: 5 }
+  with_files(north_files([cow], (_, _) => 100), () => {
+    command = each("list m.csv c.csv --alert", "sheet m.csv c.csv --alert")
+    for percent in [10, 50] { expect run_command("{command} {percent}").exit_code == 0 }
+    for percent in ["9", "51", "0", "-20", "20.5", "20%", "many", ""] {
+      refused = run_command("{command} {percent}")
+      expect refused.exit_code == 2 and refused.stdout == "" and refused.stderr.contains("--alert")
+    }
   })
 }

@@ -15,11 +15,15 @@ pub const recent_days = 7
 // A cow with no record in this many days is taken to be dry or gone.
 pub const in_milk_days = 14
 
+// How far short a cow has to be to be down today, as a percentage of her curve.
+pub type Alert = Int where 10 <= it <= 50
+
 // Milk lost in her own dips, and in her pen's drops.
 pub data Losses { own: Int = 0, pen: Int = 0 }
 
 pub table Status | label: Str {
   in_dip         | "in a dip"
+  down_today     | "down today"
   recovering     | "recovering"
   unread         | "no reading"
   pen_drop       | "pen drop"
@@ -32,12 +36,13 @@ pub table Status | label: Str {
 pub data Entry {
   lactation: Size,  // a position in the herd's list
   pen: PenId,
-  latest_loss: Int,  // her own loss on her last complete day, or 0 unless she's still in a dip
+  latest_loss: Int,  // her own loss on her last complete day if she's in a dip or down today, or 0
+  is_down_today: Bool,
   recent: Losses,
   total: Losses,  // since she calved
 }
 
-pub fn Entry.is_in_dip(self) -> Bool { @latest_loss > 0 }
+pub fn Entry.is_in_dip(self) -> Bool { @latest_loss > 0 and not @is_down_today }
 
 // A day's own loss only counts if it's in a dip.
 spec fn counted_loss(finding: Finding, day: Outcome) -> Int {
@@ -86,17 +91,35 @@ fn latest_loss(finding: Finding, today: DayNumber) -> Int {
   }
 }
 
+// Returns how much she was short, or none unless she's down today.
+fn short_today(finding: Finding, today: DayNumber, alert: Alert?) -> Int? {
+  percent = try alert
+  last = try finding.outcomes.last()
+  if last.date != today or finding.is_in_dip(today) { return none }
+  if last.own_loss() * 100 >= last.expected * percent { last.own_loss() } else { none }
+}
+
+// Whether her last complete day is today, is in no dip, and is short by the alert's percentage.
+spec fn is_down(finding: Finding, today: Int, alert: Alert?) -> Bool {
+  alert is some(percent)
+    and finding.outcomes.last() is some(last)
+    and last.date == today
+    and not finding.is_in_dip(last.date)
+    and last.own_loss() * 100 >= last.expected * percent
+}
+
 // Whether an entry's figures are those of these days.
-spec fn Entry.adds_up(self, finding: Finding, today: Int) -> Bool {
+spec fn Entry.adds_up(self, finding: Finding, today: Int, alert: Alert?) -> Bool {
   days = finding.outcomes
   @total.own == days.sum(day => counted_loss(finding, day))
     and @total.pen == days.sum(day => day.pen_loss())
     and @recent.own
       == days.sum(day => if today - day.date < 7 { counted_loss(finding, day) } else { 0 })
     and @recent.pen == days.sum(day => if today - day.date < 7 { day.pen_loss() } else { 0 })
+    and @is_down_today == is_down(finding, today, alert)
     and @latest_loss
       == if days.last() is some(last) and today - last.date < 14 {
-        counted_loss(finding, last)
+        if @is_down_today { last.own_loss() } else { counted_loss(finding, last) }
       } else {
         0
       }
@@ -121,20 +144,22 @@ spec fn has_findings(herd: Herd, analysis: Analysis) -> Bool {
   }
 }
 
-fn entry_for(herd: Herd, analysis: Analysis, at: Size) -> Entry {
+fn entry_for(herd: Herd, analysis: Analysis, at: Size, alert: Alert?) -> Entry {
   proved require has_findings(herd, analysis)
-  claim result.lactation == at and result.adds_up(analysis.findings[at], herd.today)
+  claim result.lactation == at and result.adds_up(analysis.findings[at], herd.today, alert)
   claim result.is_fair(analysis.findings[at], herd.today) by {
-    totals_are_fair(result, analysis.findings[at], herd.today)
+    totals_are_fair(result, analysis.findings[at], herd.today, alert)
   }
 
   lactation = herd.lactations[at]
   finding = analysis.findings[at]
+  short = short_today(finding, herd.today, alert)
 
   Entry {
     lactation: at,
     pen: lactation.days[lactation.days.size - 1].pen,
-    latest_loss: latest_loss(finding, herd.today),
+    latest_loss: short else latest_loss(finding, herd.today),
+    is_down_today: short is not none,
     recent: losses_since(finding, herd.today - recent_days + 1),
     total: losses_since(finding, lactation.calving.date),
   }
@@ -150,7 +175,7 @@ spec fn needs_more(a: Entry, b: Entry) -> Bool {
 
 // Returns the cows in milk, the most in need first. Ties stay in the herd's order, which is by
 // name.
-pub fn rank(herd: Herd, analysis: Analysis) -> List<Entry> {
+pub fn rank(herd: Herd, analysis: Analysis, alert: Alert? = none) -> List<Entry> {
   proved require has_findings(herd, analysis)
   claim every later in 0..result.size {
     every earlier in 0..later { not needs_more(result[later], result[earlier]) }
@@ -170,7 +195,7 @@ pub fn rank(herd: Herd, analysis: Analysis) -> List<Entry> {
 
   claim every entry in result {
     entry.lactation < analysis.findings.size
-      and entry.adds_up(analysis.findings[entry.lactation], herd.today)
+      and entry.adds_up(analysis.findings[entry.lactation], herd.today, alert)
       and entry.is_fair(analysis.findings[entry.lactation], herd.today)
   }
 
@@ -181,7 +206,7 @@ pub fn rank(herd: Herd, analysis: Analysis) -> List<Entry> {
         == Int(other < at and is_in_milk(herd.lactations[other], herd.today))
     }
 
-    if is_in_milk(lactation, herd.today) { entries.push(entry_for(herd, analysis, at)) }
+    if is_in_milk(lactation, herd.today) { entries.push(entry_for(herd, analysis, at, alert)) }
   }
 
   entries.sort_by(entry => (-entry.latest_loss, -entry.recent.own, -entry.total.own))
@@ -210,6 +235,7 @@ pub proof fn a_shared_drop_passes_only_a_smaller_loss(
   after: Analysis,
   her: Size,
   other: Size,
+  alert: Alert?,
 ) {
   require has_findings(herd, before)
     and has_findings(dropped, after)
@@ -218,7 +244,7 @@ pub proof fn a_shared_drop_passes_only_a_smaller_loss(
   require are_shared_drops(before.findings[her].outcomes, after.findings[her].outcomes)
 
   // None of the figures that she's ordered by grows.
-  claim if rank(herd, before) returns was and rank(dropped, after) returns now {
+  claim if rank(herd, before, alert) returns was and rank(dropped, after, alert) returns now {
     every a in was {
       every b in now {
         if a.lactation == her and b.lactation == her { is_no_worse(b, a) }
@@ -226,8 +252,8 @@ pub proof fn a_shared_drop_passes_only_a_smaller_loss(
     }
   }
 
-  claim if rank(herd, before) returns was
-      and rank(dropped, after) returns now
+  claim if rank(herd, before, alert) returns was
+      and rank(dropped, after, alert) returns now
       and is_above(was, other, her)
       and is_above(now, her, other) {
     after.findings[other].outcomes != before.findings[other].outcomes and any earlier in was {
@@ -237,13 +263,13 @@ pub proof fn a_shared_drop_passes_only_a_smaller_loss(
     }
   }
 
-  if rank(herd, before) returns was and rank(dropped, after) returns now {
+  if rank(herd, before, alert) returns was and rank(dropped, after, alert) returns now {
     prove every a in was {
       every b in now {
         if a.lactation == her and b.lactation == her { is_no_worse(b, a) }
       }
     } by {
-      no_figure_grows(a, before.findings[her], b, after.findings[her], herd.today)
+      no_figure_grows(a, before.findings[her], b, after.findings[her], herd.today, alert)
     }
 
     prove every a in was {
@@ -255,7 +281,7 @@ pub proof fn a_shared_drop_passes_only_a_smaller_loss(
         }
       }
     } by {
-      no_figure_grows(b, after.findings[other], a, before.findings[other], herd.today)
+      no_figure_grows(b, after.findings[other], a, before.findings[other], herd.today, alert)
     }
   }
 }
@@ -281,6 +307,7 @@ pub fn Entry.status(
 
   last = finding.outcomes.last() else return :no_curve
   if @is_in_dip() { return :in_dip }
+  if @is_down_today { return :down_today }
   if today - last.date >= unread_days { return :unread }
   if @recent.own > 0 { return :recovering }
   if last.pen_loss() > 0 { return :pen_drop }

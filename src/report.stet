@@ -5,7 +5,7 @@ import ./days { PenId, milk_per_unit }
 import ./declines { Tenths }
 import ./herd { Herd }
 import ./lactations { are_by_date }
-import ./ranking { Entry, Status, is_fading }
+import ./ranking { Alert, Entry, Status, is_fading }
 import ./warnings
 
 // The unit of the records. It's only a label, and nothing is converted.
@@ -27,6 +27,7 @@ pub fn Report.new(
   unit: Unit,
   hospitals: Set<PenId>? = none,
   has_declines: Bool = false,
+  alert: Alert? = none,
 ) -> Report {
   proved require are_by_date(herd.lactations)
   claim identical(result.herd, old herd) and result.analysis.is_of(result.herd.lactations)
@@ -34,10 +35,10 @@ pub fn Report.new(
     result.analysis.excuses_nobody_in(:named(pens), result.herd.lactations)
   }
 
-  claim result.entries == ranking.rank(result.herd, result.analysis)
+  claim result.entries == ranking.rank(result.herd, result.analysis, alert)
 
   found = analysis.analyze(herd.lactations, hospitals, has_declines)
-  entries = ranking.rank(herd, found)
+  entries = ranking.rank(herd, found, alert)
   Report { warnings: warnings.find(herd), herd, analysis: found, entries, unit, has_declines }
 }
 

@@ -1,8 +1,8 @@
 // Why the totals are fair, and why a shared drop adds to none of her figures.
 part of ranking
 
-proof fn totals_are_fair(entry: Entry, finding: Finding, today: Int) {
-  claim if entry.adds_up(finding, today) { entry.is_fair(finding, today) }
+proof fn totals_are_fair(entry: Entry, finding: Finding, today: Int, alert: Alert?) {
+  claim if entry.adds_up(finding, today, alert) { entry.is_fair(finding, today) }
 
   prove every day in finding.outcomes {
     if finding.is_in_dip(day.date) { day.own_loss() > 0 }
@@ -19,8 +19,15 @@ proof fn totals_are_fair(entry: Entry, finding: Finding, today: Int) {
   }
 }
 
-proof fn no_figure_grows(was: Entry, before: Finding, now: Entry, after: Finding, today: Int) {
-  require was.adds_up(before, today) and now.adds_up(after, today)
+proof fn no_figure_grows(
+  was: Entry,
+  before: Finding,
+  now: Entry,
+  after: Finding,
+  today: Int,
+  alert: Alert?,
+) {
+  require was.adds_up(before, today, alert) and now.adds_up(after, today, alert)
   require are_shared_drops(before.outcomes, after.outcomes)
   claim is_no_worse(now, was)
 
