@@ -150,9 +150,10 @@ pub fn draw(report: Report, place: Size, shared_top: Int) -> List<Html> {
     whole.day_labels(),
   ]
 
-  if entry.is_in_dip() {
+  if entry.latest_loss > 0 {
+    words = if entry.is_down_today { "short" } else { "a day down" }
     parts.push(
-      svg.label("end own", width - 12.0, 37.0, "{report.amount(entry.latest_loss)} a day down")
+      svg.label("end own", width - 12.0, 37.0, "{report.amount(entry.latest_loss)} {words}")
     )
   }
 

@@ -1065,3 +1065,44 @@ test "--alert takes a whole number from 10 to 50" with scenarios {
     }
   })
 }
+
+test "her card says that she's down today and how much, as boldly as for a dip" with scenarios {
+  with_files(down_and_dipped_files(), () => {
+    unit = each("kg", "lb")
+    cards = cards_of("--alert 20 --unit {unit}")
+    for (card, status, amount) in [
+      (cards[1], "in a dip for 1 day", "22 {unit} a day down"),
+      (cards[2], "down today", "11 {unit} short"),
+    ] {
+      expect card.contains(`class="end strong own" x="364" y="21">` + "{status}<")
+      expect card.contains(`class="end own" x="364" y="37">` + "{amount}<")
+    }
+
+    expect cards[2].contains("2. Cow 213") and not cards[2].contains("own-loss")
+    expect not cards_of("").any(card => card.contains("down today") or card.contains(" short<"))
+  })
+}
+
+test "a fading cow's card still says so when she's down today" with scenarios {
+  with_files(down_and_fading_files(), () => {
+    card = cards_of("--alert 20 --own-decline --fading")[1]
+    expect [">down today<", ">8 kg short<", "(fading)<"].all(text => card.contains(text))
+  })
+}
+
+// Returns the figure that stands over this caption.
+fn figure_over(heading: Str, caption: Str) -> Text {
+  texts = heading.split_text("</text>").map(label => Text(label.cut_last('>').1 else ""))
+  texts[(texts.find(caption) else panic("no caption says {caption}")) - 1]
+}
+
+test "the heading counts the whole herd's cows who are down today, apart from those in a dip"
+    with scenarios {
+  with_files(down_and_dipped_files(), () => {
+    (percent, count) = each((20, "2"), (28, "1"), (50, "0"))
+    heading = cards_of("--alert {percent} {each("", "--top 1", "--pen South")}")[0]
+    expect figure_over(heading, "down today by {percent}% or more") == count
+    expect figure_over(heading, "in a dip now") == "2"
+    expect figure_over(heading, "lost in dips, last 7 days") == "56 kg"
+  })
+}

@@ -19,6 +19,7 @@ pub data Report {
   warnings: List<Text>,
   unit: Unit,
   has_declines: Bool,
+  alert: Alert?,
 }
 
 // `hospitals` is none if they're to be guessed.
@@ -39,7 +40,15 @@ pub fn Report.new(
 
   found = analysis.analyze(herd.lactations, hospitals, has_declines)
   entries = ranking.rank(herd, found, alert)
-  Report { warnings: warnings.find(herd), herd, analysis: found, entries, unit, has_declines }
+  Report {
+    warnings: warnings.find(herd),
+    herd,
+    analysis: found,
+    entries,
+    unit,
+    has_declines,
+    alert,
+  }
 }
 
 pub fn Report.own_decline(self, entry: Entry) -> Tenths? {

@@ -34,27 +34,30 @@ fn heading(report: Report) -> Section {
   right = page_width - 2.0 * margin
   own = report.amount(entries.sum(entry => entry.recent.own))
   pen = report.amount(entries.sum(entry => entry.recent.pen))
-  Section {
-    class: "heading",
-    height: 52.0,
-    parts: [
-      svg.label("title", 0.0, 24.0, "Milk yield curves"),
-      svg.label(
-        "quiet",
-        0.0,
-        44.0,
-        "{date} · {entries.size.with_noun("cow", "cows")} in milk · {report.unit} a day, by days since calving",
-      ),
-      figure(
-        right - 440.0,
-        "own",
-        entries.count(entry => entry.is_in_dip()).with_commas(),
-        "in a dip now",
-      ),
-      figure(right - 230.0, "own", own, "lost in dips, last {recent_days} days"),
-      figure(right, "pen", pen, "lost in pen drops, last {recent_days} days"),
-    ],
+  var parts: List<Html> = [
+    svg.label("title", 0.0, 24.0, "Milk yield curves"),
+    svg.label(
+      "quiet",
+      0.0,
+      44.0,
+      "{date} · {entries.size.with_noun("cow", "cows")} in milk · {report.unit} a day, by days since calving",
+    ),
+    figure(
+      right - 440.0,
+      "own",
+      entries.count(entry => entry.is_in_dip()).with_commas(),
+      "in a dip now",
+    ),
+    figure(right - 230.0, "own", own, "lost in dips, last {recent_days} days"),
+    figure(right, "pen", pen, "lost in pen drops, last {recent_days} days"),
+  ]
+
+  if report.alert is some(percent) {
+    down = entries.count(entry => entry.is_down_today).with_commas()
+    parts.push(figure(right - 560.0, "own", down, "down today by {percent}% or more"))
   }
+
+  Section { class: "heading", height: 52.0, parts }
 }
 
 // Breaks a long warning at its commas, so that each pen that it names stays with its figure.

@@ -2,6 +2,7 @@ import time { DayNumber }
 import ./days { Reading }
 import ./herd { Builder, Schedule }
 import ./lactations { Calving }
+import ./ranking { Alert }
 import ./rows { CalvingRow, MilkingRow }
 
 type Small = Int where 0 <= it <= 11
@@ -50,7 +51,8 @@ test "any odd herd gets a well-formed sheet" (runs: List<Run>, start: Start, as_
     }
   }
 
-  report = Report.new(builder.finish(Schedule {}), :kg, has_declines: each(false, true))
+  (has_declines, alert) = each<(Bool, Alert?)>((false, none), (true, none), (true, 10))
+  report = Report.new(builder.finish(Schedule {}), :kg, has_declines: has_declines, alert: alert)
   picture = draw(report, report.select(none, none))
   expect picture.count(`class="card"`) == report.entries.size
   expect not picture.contains("NaN") and not picture.contains("Infinity")
