@@ -641,7 +641,10 @@ test "if most of a pen had 5 days before its drop, just a cow who fell further h
   }
 
   cut_milk(edit herd, 89, to - 5, to, 50)
-  expect all_dips(with_drop(herd, drop)) == [(89, to - 5, to)]
+  dropped = with_drop(herd, drop)
+  found = analyze(dropped.lactations)
+  expect dips_in(found) == [(89, to - 5, to)]
+  expect not rank(dropped, found, alert: 10).any(entry => entry.is_down_today)
 }
 
 // Pen 1 is down from its first day. Ten cows open it, and others come and go later.
@@ -659,7 +662,10 @@ test "once the hospitals are named, no move makes a pen's drop her own, however 
     move_cow(edit herd, cow, came, came + rng.between(1, 60), 1)
   }
 
-  expect all_dips(with_drop(herd, drop), hospitals: Set<PenId>()).is_empty()
+  dropped = with_drop(herd, drop)
+  found = analyze(dropped.lactations, Set<PenId>())
+  expect dips_in(found).is_empty()
+  expect not rank(dropped, found, alert: 10).any(entry => entry.is_down_today)
 }
 
 test "a drop of eleven weeks in a whole small herd bends no shape, and is nobody's dip" {

@@ -695,7 +695,7 @@ test "a long drop is no dip for the cow who calved first" with scenarios {
 // North's own four cows have been 20% down for 30 days, after 6 to 9 normal ones.
 test "a drop that every curve has sunk to isn't shown, but is still no dip for a newcomer"
     with scenarios {
-  joined = each(0, 5)
+  joined = each(0, 1, 5)
   cows = pen_mates(1, 35, [21.0, 22.0, 23.0, 24.0]) + pen_mates(5, 50, [25.0])
   files = textbook_files(cows, (cow, ago) => {
     if cow == 5 and ago >= joined { return Milked { pen: "South" } }
@@ -706,6 +706,7 @@ test "a drop that every curve has sunk to isn't shown, but is still no dip for a
     list = run_command("list m.csv c.csv {each("", "--no-hospital")}")
     expect cows_with_dips(list).is_empty()
     expect list.stdout.count(",pen drop,") == if joined == 0 { 0 } else { 5 }
+    expect run_command("list m.csv c.csv --alert 10") == list
   })
 }
 

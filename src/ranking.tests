@@ -1,4 +1,4 @@
-import ./herds { cut_milk, cut_pen, steady_herd, today }
+import ./herds { cut_milk, cut_pen, move_cow, steady_herd, today, uneven_herd }
 
 fn ranked(herd: Herd) -> List<Entry> { rank(herd, analysis.analyze(herd.lactations)) }
 fn order(herd: Herd) -> List<Size> { ranked(herd).map(entry => entry.lactation) }
@@ -166,4 +166,91 @@ test "a cow shows as unread on her third day with no total" {
   cut_milk(edit herd, 0, today - 1, today, 0)
   cut_milk(edit herd, 1, today - 2, today, 0)
   expect [0, 1].map(cow => status_of(herd, cow)) == [:on_curve, :unread]
+}
+
+fn down_today(herd: Herd, alert: Alert, hospitals: Set<PenId>? = none) -> List<Size> {
+  rank(herd, analysis.analyze(herd.lactations, hospitals), alert)
+    .filter_map(entry => if entry.is_down_today { entry.lactation } else { none })
+    .sorted()
+}
+
+test "she's down at just the percentage of her whole curve, under her pen's level" {
+  (pen_level, line) = each((10_000, 3200), (7000, 2000))
+  (milk, short) = each<(Int, Int?)>((line, 800), (line + 1, none))
+  finding = Finding.of([Outcome { date: today, milk, expected: 4000, pen_level }])
+  expect short_today(finding, today, 20) == short
+}
+
+test "a pen's drop makes no cow down today, even on its first day" (
+  percent: Percent,
+  length: Days,
+  has_declines: Bool,
+) {
+  set_time_limit(120s)
+  var herd = steady_herd()
+  cut_pen(edit herd, 1, today - each(0, length), today, percent)
+  found = analysis.analyze(herd.lactations, none, has_declines)
+  expect rank(herd, found, alert: 10) == rank(herd, found)
+}
+
+test "a cow who falls further than her pen is down by only the difference" {
+  var herd = steady_herd()
+  healthy = herd.lactations[4].days.last()?.milk else panic("none was missed")
+  cut_pen(edit herd, 1, today, today, 70)
+  cut_milk(edit herd, 4, today, today, 50)
+  expect down_today(herd, 34) == [4] and down_today(herd, 36).is_empty()
+  entry = rank(herd, analysis.analyze(herd.lactations), alert: 20)[0]
+  expect (entry.latest_loss - healthy * 35 / 100).abs() <= 2
+}
+
+test "cows who fall together in a named hospital are all down today" {
+  var herd = steady_herd()
+  herd.pens.push("Hospital")
+  for cow in 20..26 { move_cow(edit herd, cow, 990, today, 3) }
+  cut_pen(edit herd, 3, today, today, 70)
+  expect down_today(herd, 20, Set<PenId>.of([3])) == [20, 21, 22, 23, 24, 25]
+  expect down_today(herd, 20, Set<PenId>()).is_empty()
+}
+
+test "a cow with no total today isn't down today, however bad yesterday was" {
+  var herd = steady_herd()
+  cut_milk(edit herd, 4, today - 1, today - 1, each(100, 60))
+  cut_milk(edit herd, 4, today, today, 0)
+  expect down_today(herd, 10).is_empty()
+}
+
+// A plain model of the ticket's words, which looks at all of her days.
+fn model_short(finding: Finding, alert: Int) -> Int? {
+  if finding.dips.any(dip => finding.outcomes[dip.to - 1].date == today) { return none }
+  day = try finding.outcomes.first_where(each => each.date == today)
+  short = (day.expected * day.pen_level).ceil_div(10_000) - day.milk
+  if F64(100 * short) / F64(day.expected) >= F64(alert) { short } else { none }
+}
+
+test "an alert changes just the latest figure and the status of the cows who are down today" (
+  alert: Alert,
+  seed: u8,
+) {
+  set_time_limit(120s)
+  var herd = uneven_herd(spread: 0.001, noise: 0.04, seed: seed)
+  for cow in 0..30 by 4 { cut_milk(edit herd, cow, today, today, 90 - cow * 3 / 2) }
+  cut_pen(edit herd, 1, today - 1, today, 85)
+  found = analysis.analyze(herd.lactations)
+  (before, after) = (rank(herd, found), rank(herd, found, alert))
+  expect after.size == before.size
+  expect after
+    .map(entry => (-entry.latest_loss, -entry.recent.own, -entry.total.own, entry.lactation))
+    .is_sorted()
+
+  for was in before {
+    finding = found.findings[was.lactation]
+    now = after.first_where(entry => entry.lactation == was.lactation) else panic("she's listed")
+    expect not was.is_down_today and now.is_in_dip() == was.is_in_dip()
+    if model_short(finding, alert) is some(short) {
+      expect now == Entry { ..was, latest_loss: short, is_down_today: true }
+      expect now.status(finding, today, own_decline: 70) is :down_today
+    } else {
+      expect now == was
+    }
+  }
 }
