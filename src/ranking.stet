@@ -144,11 +144,33 @@ spec fn has_findings(herd: Herd, analysis: Analysis) -> Bool {
   }
 }
 
+// Whether a bad day today is never passed over, and no alarm is raised without a reading that is
+// that far under her curve, and under her pen too.
+spec fn Entry.warns_truly(self, finding: Finding, today: Int, percent: Int) -> Bool {
+  days = finding.outcomes
+  every day in days {
+    if day.date == today
+        and day.milk * 10_000 <= day.expected * (day.pen_level - 100 * percent)
+        and days.all(other => other.date <= today) {
+      @is_in_dip() or @is_down_today
+    }
+  }
+    and (not @is_down_today or any day in days {
+      day.date == today
+        and 0 < @latest_loss <= day.expected - day.milk
+        and (day.milk - 1) * 10_000 < day.expected * (day.pen_level - 100 * percent)
+    })
+}
+
 fn entry_for(herd: Herd, analysis: Analysis, at: Size, alert: Alert?) -> Entry {
   proved require has_findings(herd, analysis)
   claim result.lactation == at and result.adds_up(analysis.findings[at], herd.today, alert)
   claim result.is_fair(analysis.findings[at], herd.today) by {
     totals_are_fair(result, analysis.findings[at], herd.today, alert)
+  }
+
+  claim if alert is some(percent) {
+    result.warns_truly(analysis.findings[at], herd.today, percent)
   }
 
   lactation = herd.lactations[at]
@@ -199,11 +221,22 @@ pub fn rank(herd: Herd, analysis: Analysis, alert: Alert? = none) -> List<Entry>
       and entry.is_fair(analysis.findings[entry.lactation], herd.today)
   }
 
+  claim if alert is some(percent) {
+    every entry in result {
+      entry.warns_truly(analysis.findings[entry.lactation], herd.today, percent)
+    }
+  }
+
   var entries = List<Entry>()
   for at, lactation in herd.lactations {
     invariant every other in 0..herd.lactations.size {
       entries.count(entry => entry.lactation == other)
         == Int(other < at and is_in_milk(herd.lactations[other], herd.today))
+    }
+
+    invariant every later in 0..entries.size {
+      entries[later].lactation < at
+        and every earlier in 0..later { entries[earlier].lactation < entries[later].lactation }
     }
 
     if is_in_milk(lactation, herd.today) { entries.push(entry_for(herd, analysis, at, alert)) }
@@ -286,6 +319,23 @@ pub proof fn a_shared_drop_passes_only_a_smaller_loss(
   }
 }
 
+// One bad day isn't a dip. An alert only changes the latest figure of a cow who is down today.
+pub proof fn an_alert_changes_no_loss(herd: Herd, analysis: Analysis, alert: Alert) {
+  require has_findings(herd, analysis)
+  claim if rank(herd, analysis, none) returns was and rank(herd, analysis, alert) returns now {
+    every a in was {
+      not a.is_down_today and every b in now {
+        if a.lactation == b.lactation {
+          b.recent == a.recent
+            and b.total == a.total
+            and b.is_in_dip() == a.is_in_dip()
+            and (b.is_down_today or b.latest_loss == a.latest_loss)
+        }
+      }
+    }
+  }
+}
+
 // A cow is shown as unread, and not as well, after this many days with no complete day.
 pub const unread_days = 3
 
@@ -304,6 +354,11 @@ pub fn Entry.status(
   }
 
   claim if own_decline is some(tenths) and tenths >= 60 { result is not :on_curve }
+
+  // "Down today" replaces any other status, but never "in a dip".
+  claim if finding.outcomes.size > 0 {
+    (result is :down_today) == @is_down_today and (result is :in_dip) == @is_in_dip()
+  }
 
   last = finding.outcomes.last() else return :no_curve
   if @is_in_dip() { return :in_dip }

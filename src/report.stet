@@ -38,6 +38,13 @@ pub fn Report.new(
 
   claim result.entries == ranking.rank(result.herd, result.analysis, alert)
 
+  // The alert has no part in finding the curves and the dips.
+  claim last analysis.analyze(cows, named, with_declines) returned found
+    and identical(found, result.analysis)
+    and identical(cows, result.herd.lactations)
+    and identical(named, hospitals)
+    and with_declines == has_declines
+
   found = analysis.analyze(herd.lactations, hospitals, has_declines)
   entries = ranking.rank(herd, found, alert)
   Report {

@@ -37,4 +37,11 @@ proof fn no_figure_grows(
   } by {
     a_shared_drop_is_not_hers(day, after.outcomes[at])
   }
+
+  // If she's down today after the drop, she was at least as short before it.
+  if before.outcomes.size > 0 {
+    last = before.outcomes.size - 1
+    a_shared_drop_is_not_hers(before.outcomes[last], after.outcomes[last])
+    prove if now.is_down_today { was.latest_loss == before.outcomes[last].own_loss() }
+  }
 }
