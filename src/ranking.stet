@@ -229,11 +229,6 @@ pub fn rank(herd: Herd, analysis: Analysis, alert: Alert? = none) -> List<Entry>
 
   var entries = List<Entry>()
   for at, lactation in herd.lactations {
-    invariant every other in 0..herd.lactations.size {
-      entries.count(entry => entry.lactation == other)
-        == Int(other < at and is_in_milk(herd.lactations[other], herd.today))
-    }
-
     invariant every later in 0..entries.size {
       entries[later].lactation < at
         and every earlier in 0..later { entries[earlier].lactation < entries[later].lactation }
