@@ -24,6 +24,7 @@ are totaled. The cows most in need of attention come first.
 | `--hospital PEN`, `--no-hospital` | Name a hospital pen, which may be repeated, or say that there's none. With neither, they're guessed. Giving both is a bad command. |
 | `--own-decline` | Let each cow's curve decline at her own rate. The list gets a last column, `own_decline_pct`, and each card gives the figure. |
 | `--fading` | Show only the fading cows, whatever their status. `--pen` and `--top` choose among those. It needs `--own-decline`. |
+| `--alert N` | Mark a cow "down today" on her first bad day, if she's short by N% of her curve. N is a whole number from 10 to 50. Her card says how much, and the heading counts those cows in the whole herd. |
 | `--skip-unmatched` | Leave out records with no calving before them, instead of refusing them. |
 | `--unit lb` | Label the milk as pounds and not kg. |
 
@@ -64,8 +65,11 @@ or an absent row is a missed reading, and a day with one has no total and shows 
   quarter or more under both the curve that those earlier days give her and the median of the last
   5 of them, allowing for her pen. After one, her curve stays scaled to her median well day, however
   many low days follow. Coming back to her usual level after a spell of high readings isn't a fall.
-- **The order** is by her own loss on her last complete day if she's still in a dip, then in the
-  last 7 days, and then since calving.
+- **A cow is down today,** with `--alert N`, if she isn't in a dip, and on the report's day was short
+  by N% of her curve or more, after allowing for her pen. That replaces any other status, and
+  `own_latest_kg` is how much she was short. It's no dip, so it isn't shaded or added to her losses.
+- **The order** is by her own loss on her last complete day if she's still in a dip or is down today,
+  then in the last 7 days, and then since calving.
 - **A pen has gone unread** if at least 4 of its cows, and more than half, have no complete day on the
   report's day or the two before. One warning names every such pen with its number of unread cows,
   even after they've left the list. A pen that was dried off together gets this warning too.
@@ -124,6 +128,16 @@ It has limits of its own:
   with up to three illnesses of up to 40 days, under 1 in 100 was left in a dip.
 - **It's measured from her group,** so in a herd of a few cows, one fast decliner lowers the others'.
 
+With `--alert 20`, in herds of 700 of that kind, 310 of 323 cows who lost 25% to 47% overnight were down
+today or in a dip, and 1 of 5,277 well cows was down today. Its limits are these:
+
+- **It needs her whole day.** Until the last milking of the report's day is in, no cow is down today.
+  `--as-of` gives the day before.
+- **A low N catches well cows.** At 10, 160 of those well cows were down today, or 14 with `--own-decline`.
+- **In a pen that has dropped,** N% is still of her whole curve. A cow who gives a quarter less than
+  a pen at 70% is 17.5% short. That was 8 of the 13 who were missed.
+- **Where a pen's drop can be taken for her own dip,** as above, it can make her down today on its first day.
+
 ## What's proved and what's tested
 
 Each proof holds for every input, and is followed here by where it stops.
@@ -153,14 +167,21 @@ Each proof holds for every input, and is followed here by where it stops.
   drops, for the last 7 days and since calving. Together they're never more than she fell short by,
   and a cow with a dip always has a loss. Printing and drawing them are only tested.
 - **The order.** Every cow in milk is ranked once, by the three figures above, each as it's defined
-  there. Pen losses play no part. `--top`, `--pen`, her status and that ties go by name are only tested.
+  there. Pen losses play no part. `--top`, `--pen`, her status (but for "in a dip" and "down today")
+  and that ties go by name are only tested.
+- **Down today.** She reads so just if there's an alert, and her last complete day is the report's
+  day, is in no dip, and is short by that much of her curve after allowing for her pen. Her latest
+  figure is then that shortfall, and never more than she's under her curve. The curves and dips are
+  found without the alert, and it changes nobody's losses for the week or since calving, or whether
+  she's in a dip. Reading the option, the card and the heading are only tested.
 - **A named hospital.** On each day that she ends in one, she's measured against her whole curve, and
   no loss is put down to her pen. Reading the pens' names from the options is only tested.
 - **A pen's drop,** with the curves held fixed. If she falls no further than her pen's level does,
-  she has no new day in a dip and none of her three figures grows. She then only passes a cow whose
-  own loss shrank, and never one whose days are as they were. Finding the pen's level, which cows
-  count toward it, guessing the hospitals and finding a long drop are only tested. So is refitting,
-  which moves the curves a little and **can** take her past other cows.
+  she has no new day in a dip and none of her three figures grows, with or without an alert. She
+  then only passes a cow whose own loss shrank, and never one whose days are as they were. Finding
+  the pen's level, which cows count toward it, guessing the hospitals and finding a long drop are
+  only tested. So is refitting, which moves the curves a little and **can** take her past other
+  cows.
 - **A sharp fall,** with her group's shape and her pen's levels held fixed. She has none if, allowing
   for her pen, no day of hers is a quarter under another, however deep or long its drop. Later days
   never undo or move a fall that was found. While she stays 8% under her median well day, no day
