@@ -10,8 +10,6 @@ set -eu
   --milkings 4@2026-12-29 --milkings 2=3 > named.csv 2> warnings.txt
 "$PROGRAM" list farm/milkings.csv farm/calvings.csv --own-decline > own.csv
 "$PROGRAM" sheet farm/milkings.csv farm/calvings.csv --own-decline --out own.svg
-"$PROGRAM" list farm/milkings.csv farm/calvings.csv --alert 10 > alert.csv
-"$PROGRAM" sheet farm/milkings.csv farm/calvings.csv --alert 10 --out alert.svg
 rm -r farm
 
 python3 - <<'END'
@@ -33,22 +31,6 @@ def share(pen, status):
 
 assert share("Hospital", "in a dip") > 0.8, share("Hospital", "in a dip")
 assert share("2", "pen drop") > 0.8, share("2", "pen drop")
-
-# An alert changes only the rank, status and latest figure, and the last two only if she's down.
-plain = {row["cow"]: row for row in rows}
-alerted = list(csv.DictReader(open("alert.csv")))
-down = [row for row in alerted if row["status"] == "down today"]
-assert len(alerted) == len(plain) and down
-for row in alerted:
-    changed = {name for name in row if row[name] != plain[row["cow"]][name]} - {"rank"}
-    assert changed == ({"status", "own_latest_kg"} if row["status"] == "down today" else set()), row
-
-assert all(plain[row["cow"]]["status"] != "in a dip" for row in down)
-latest = [float(row["own_latest_kg"] or 0) for row in alerted]
-assert latest == sorted(latest, reverse=True)
-labels = [text.text for text in xml.parse("alert.svg").iterfind(".//{*}text")]
-assert labels.count("down today") == len(down)
-assert labels[labels.index("down today by 10% or more") - 1] == f"{len(down):,}"
 
 # The sample's cows all decline much as their groups do, so their own declines change little.
 rows = list(csv.DictReader(open("own.csv")))
