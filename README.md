@@ -140,58 +140,64 @@ today or in a dip, and 1 of 5,277 well cows was down today. Its limits are these
 
 ## What's proved and what's tested
 
-Each proof holds for every input, and is followed here by where it stops.
+The proofs cover the steps from her readings to her place on the list. These steps are only tested,
+and every rule below depends on some of them:
 
-- **Missed readings.** A day has a total just if every milking that was due has a reading, and the
-  total counts each milking once. What's due is the busiest of that day's pens' milkings, each from
-  its own latest setting that has begun, else the herd's, else the highest in the records. Every pen
-  that `--milkings` names is in them. A cow with a curve is compared with it on just her days that
-  have a total, and no other day is fitted. Reading the files and options, including that a blank,
-  `NA` or `0` is a missed reading, is only tested.
-- **Calvings.** Each record's day is in exactly one lactation, that of her latest calving on or
-  before it. The records with no calving are counted exactly, and refuse the run unless they're to
-  be skipped. Which one the message names is only tested.
-- **Dips.** A complete day is in a dip just if it's one of a run of low days that cost half a day's
-  milk. Every such run is found whole, and no day is in two dips.
-- **Fitting.** The final curves are fitted to no day inside a final dip. That holds because the
-  program checks it on every run, and refits until it's so. Unless she has had a sharp fall or has
-  under 5 complete days, a complete day is left out only if some round had it in a dip. That few
-  such days stay out, that she's left with a curve at all, the milk that's fitted for a day, and the
-  fit itself, are only tested.
-- **Her own decline.** She has none without the option. With it, the final one is fitted to the same
-  days as her scale, so to no missed reading and no day in a final dip. It starts and stops on complete
-  days outside her dips, at least 45 apart. Only a cow at 6.0 or more reads "fading", never one in a
-  dip, and such a cow never reads "no dip now". The figure itself, that she gets one when she has
-  enough days, that a step or a pen's drop is no part of it, and `--fading` are only tested.
-- **Totals.** Her own loss is the sum over her days in dips, and her pen loss the sum over its
-  drops, for the last 7 days and since calving. Together they're never more than she fell short by,
-  and a cow with a dip always has a loss. Printing and drawing them are only tested.
-- **The order.** Every cow in milk is ranked once, by the three figures above, each as it's defined
-  there. Pen losses play no part. `--top`, `--pen`, her status (but for "in a dip" and "down today")
-  and that ties go by name are only tested.
-- **Down today.** She reads so just if there's an alert, and her last complete day is the report's
-  day, is in no dip, and is short by that much of her curve after allowing for her pen. Her latest
-  figure is then that shortfall, and never more than she's under her curve. The curves and dips are
-  found without the alert, and it changes nobody's losses for the week or since calving, or whether
-  she's in a dip. Reading the option, the card and the heading are only tested.
-- **A named hospital.** On each day that she ends in one, she's measured against her whole curve, and
-  no loss is put down to her pen. Reading the pens' names from the options is only tested.
-- **A pen's drop,** with the curves held fixed. If she falls no further than her pen's level does,
-  she has no new day in a dip and none of her three figures grows, with or without an alert. She
-  then only passes a cow whose own loss shrank, and never one whose days are as they were. Finding
-  the pen's level, which cows count toward it, guessing the hospitals and finding a long drop are
-  only tested. So is refitting, which moves the curves a little and **can** take her past other
-  cows.
-- **A sharp fall,** with her group's shape and her pen's levels held fixed. She has none if, allowing
-  for her pen, no day of hers is a quarter under another, however deep or long its drop. Later days
-  never undo or move a fall that was found. While she stays 8% under her median well day, no day
-  since the fall is taken as well, however many there are, and a day that's taken as unwell is left
-  out when her days are picked. That a fall is found at all, and that her dip lasts as the shapes
-  and levels are refitted, are only tested. So is all of this with `--own-decline`, including that her
-  own decline never ends a dip for having lasted long.
+- Reading the files and options, including that a blank, `NA` or `0` is a missed reading.
+- Choosing the report's day, and the pen that each of her days counts in.
+- How well a curve or her own decline fits her. A wrong curve can give a well cow a dip, or hide one.
+- Finding the pens' levels and long drops, guessing the hospitals, and giving her day its pen's level.
+- Printing the list, drawing the sheet, and choosing cows by `--top`, `--pen` or `--fading`.
+
+Given those, these rules are proved for every input:
+
+- **Missed readings.** A day has a total if, and only if, every milking that was due has a reading.
+  What's due is set by `--milkings`, as above, and by the busier pen on a day that she moves. A row for
+  a later milking, even a blank or `0`, makes it and those before it due too. A total counts each
+  milking once. A day with no total is never fitted, and shows no loss. A run is refused if
+  `--milkings` names a pen that isn't in the records.
+- **Calvings.** Each record belongs to exactly one calving, her latest on or before its day. Records
+  with none are counted exactly, and refuse the run unless they're to be skipped. Which one the message
+  names is only tested.
+- **Dips.** Every run of low days that cost half a day's milk is found whole, and nothing else is a
+  dip. No day is in two dips.
+- **Fitting.** Days in a dip are left out of the fit. That's checked on every run, and the curves are
+  refitted until it's so. If she has 5 complete days and no sharp fall, a complete day is left out only
+  if it was in a dip at some point in the refitting. That few good days are left out, and that she
+  gets a curve at all, are only tested.
+- **Her own decline.** She has none without the option. With it, it's fitted to no missed reading and
+  no day in a dip. It starts and stops on complete days outside her dips, at least 45 days apart. That
+  she gets one when she has enough days, and that a step or a pen's drop is no part of it, are only
+  tested.
+- **Totals.** Her own loss is the sum over her days in dips, and her pen loss the sum over its drops,
+  both for the last 7 days and since calving. Together they're never more than she fell short of her
+  curve by, and a cow with a dip always has a loss.
+- **The order.** Every cow in milk is ranked once, by her own loss on her last complete day, then in
+  the last 7 days, and then since calving, as above. Pen losses play no part. That ties go by name is
+  only tested.
+- **Her status.** She reads "in a dip" if, and only if, her last complete day is in one and is under
+  14 days old. She reads "fading" only at 6.0 or more, and at that figure never reads "no dip now".
+  When she reads "recovering", "pen drop" or "no reading" is only tested.
+- **Down today.** She reads so if, and only if, there's an alert, the report's day is complete and in
+  no dip, and she's short by N% of her curve after allowing for her pen. Her latest figure is then that
+  shortfall. The alert changes no curve, no dip, and no loss for the week or since calving.
+- **A named hospital.** On each day that counts in one, she's measured against her whole curve, and no
+  loss is put down to her pen.
+- **A pen's drop is never her own,** but that's proved only if the drop leaves the curves as they were,
+  and only for the part of it that takes the pen under them. Then a cow who falls no further than her
+  pen gets no new day in a dip, and passes only cows whose own loss shrank, with or without an alert.
+  In a real run a drop does move the curves. A long one **can** put a cow who held up better than her
+  pen in a dip, and at the top of the list (see [REVIEWS.md](REVIEWS.md)).
+- **After a sharp fall, her dip lasts,** but only parts of that are proved, and only without
+  `--own-decline` and while her group's shape and her pen's levels stay as they were. Later days never
+  undo or move a fall. If every day since it is 8% or more under her median well day, none is taken as
+  well, however many there are. And she has no sharp fall if, allowing for her curve's shape and her
+  pen, no day of hers is a quarter under another. That a fall is found at all, that her final curve
+  keeps to her well days, and so that her dip lasts, are only tested.
 
 Sharp falls are tested against a plain model, on a real curve, in a pen and with missed days. A pen's
-drop is tested to make no dip for up to 110 days, also when it covers most of the records or cows
-move into it, and no sharp fall for up to three months. The curves are tested on days that vary by up
-to 10%. The warnings are only tested too, and the one on unread pens against a plain model. The tests
-use made-up herds whose true losses are known, and it hasn't been tried on a real dairy's records.
+drop is tested to give the cows who fall with it no dip for up to 110 days, also when it covers most of
+the records or cows move into it, and no sharp fall for up to three months. The curves are tested on
+days that vary by up to 10%. The warnings are only tested too, and the one on unread pens against a
+plain model. The tests use made-up herds whose true losses are known, and the program hasn't been tried
+on a real dairy's records.
