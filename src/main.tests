@@ -1107,3 +1107,46 @@ test "the heading counts the whole herd's cows who are down today, apart from th
     expect figure_over(heading, "lost in dips, last 7 days") == "56 kg"
   })
 }
+
+// Cow 502 is 30% down today.
+fn two_cow_files() -> Files {
+  cows = [(501, 80), (502, 90)].map(((name, days_in_milk)) => TextbookCow {
+    name,
+    size: 20.0,
+    days_in_milk,
+  })
+
+  textbook_files(cows, (cow, ago) => {
+    if ago >= 10 { return none }
+    percent = if cow == 502 and ago == 0 { 70 } else { 100 }
+    Milked { pen: pens_apart[cow - 501], percent, milkings: 2 }
+  })
+}
+
+test "a record that's left out sets no day and no milkings, and contradicts nothing"
+    with scenarios {
+  strays = """
+    9999,2026-12-01,1,North,12.0
+    9999,2026-11-25,4,Test,1.0
+    0,2026-11-28,1,North,12.0
+    0,2026-11-28,1,North,31.5
+
+    """
+
+  rows = """
+    1,502,South,2,90,down today,0,10.8,0.0,0.0,0.0,0.0
+    2,501,North,2,80,no dip now,0,0.0,0.0,0.0,0.0,0.0
+
+    """
+
+  files = two_cow_files()
+  with_files(Files { ..files, records: files.records + strays }, () => {
+    warning = "Left out 4 records with no calving, the first for cow 9999 on line 42."
+    expect run_command("list m.csv c.csv --skip-unmatched --alert 20")
+      == CommandResult { stdout: header + rows, stderr: "milksheet: {warning}\n" }
+
+    write_file("m.csv", files.records + "9999,2026-11-30,1,North,lots\n")
+    expect run_command("list m.csv c.csv --skip-unmatched")
+      == refusal(1, "m.csv, line 42: expected milk from 0 to 500, or a blank for a missed reading")
+  })
+}
