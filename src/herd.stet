@@ -34,6 +34,10 @@ pub type Builder {
 }
   // A pen's id is its position.
   claim every at, entry in @pen_ids.entry_list() { entry.value == at }
+  // Every record that's kept has a calving.
+  claim every _, cow in @cows {
+    every record in cow.records { has_calved(cow.calvings, record.date) }
+  }
   // No record is after the report's day, or has a milking above the highest.
   claim if @as_of is some(as_of) and @last_date is some(last) { last <= as_of }
   claim every _, cow in @cows {
@@ -79,6 +83,14 @@ pub fn Builder.add_milking(edit self, row: MilkingRow) {
         == (old self).rows_of(row.cow).records
           + [Record { date: row.date, milking: row.milking, pen, milk: row.milk, line: row.line }]
       and @highest_milking == max(old @highest_milking, row.milking)
+  }
+
+  // A row with no calving leaves no trace in anything that the report is made from.
+  claim if not has_calved((old self).rows_of(row.cow).calvings, row.date) {
+    identical(@cows, old @cows)
+      and identical(@pen_ids, old @pen_ids)
+      and @last_date == old @last_date
+      and @highest_milking == old @highest_milking
   }
 
   claim @rows_of(row.cow).calvings == (old self).rows_of(row.cow).calvings

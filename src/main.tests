@@ -1150,3 +1150,42 @@ test "a record that's left out sets no day and no milkings, and contradicts noth
       == refusal(1, "m.csv, line 42: expected milk from 0 to 500, or a blank for a missed reading")
   })
 }
+
+// A row of one of three cows, for a day before she had calved.
+data Stray { cow: StrayCow, day: u8, milking: days.Milking, pen: u8, milk: u8 }
+
+table StrayCow | name_in_file: Str | last_day: Str {
+  unknown      | "9999"            | "2026-12-05"
+  unborn       | "503"             | "2026-12-02"
+  listed       | "501"             | "2026-09-10"
+}
+
+const stray_pens: List<Text> = ["North", "South", "Test"]
+
+fn Stray.row(self) -> Text {
+  last = time.Date.parse(@cow.last_day)?.day_number() else panic("a date")
+  date = time.Date.from_day_number(last - Int(@day) % 8)
+  "{@cow.name_in_file},{date},{@milking},{stray_pens[Int(@pen) % 3]},{@milk}\n"
+}
+
+test "apart from its warning, a run is the same without the records that it leaves out" (
+  strays: List<Stray>,
+  has_others: Bool,
+) with scenarios {
+  set_time_limit(120s)
+  files = two_cow_files()
+  (heading, others) = files.records.cut('\n')
+  kept = if has_others { others else "" } else { "" }
+  option = each("--alert 20", "--as-of 2026-12-01", "--pen Test", "--hospital Test")
+  with_files(
+    Files { records: "{heading}\n{kept}", calved: files.calved + "503,2026-12-03,1\n" },
+    () => {
+      without = run_command("list m.csv c.csv {option}")
+      write_file("m.csv", "{heading}\n{strays.map(stray => stray.row()).join("")}{kept}")
+      found = run_command("list m.csv c.csv --skip-unmatched {option}")
+      expect found.exit_code == without.exit_code and found.stdout == without.stdout
+      expect found.stderr.lines().filter(line => not line.contains("Left out"))
+        == without.stderr.lines()
+    },
+  )
+}
