@@ -24,11 +24,13 @@
 14. One bad day isn't a dip: `--alert` changes no curve, no dip, and no loss for the week or since
     calving.
 15. Without `--alert`, no cow is down today, and neither the list nor the sheet shows anything of it.
+16. A record that's left out changes no cow's answer.
 
 ## Other rules
 - A reading of 0 is a missed reading, so a cow who truly gave nothing shows as unread.
 - A record with no calving on or before its date refuses the run. `--skip-unmatched` leaves such
-  records out, and says how many.
+  records out, and says how many. The run is otherwise the one that the files give without those rows,
+  even if that's a refusal for having no records or no such pen. A row that can't be read is refused.
 - The age groups are first, second, and third or later lactation.
 - The cows still in a dip come first, by their own loss on their last complete day. Those who are
   down today are among them, by how much they were short. The rest, and any ties, go by their own

@@ -157,8 +157,9 @@ Given those, these rules are proved for every input:
   milking once. A day with no total is never fitted, and shows no loss. A run is refused if
   `--milkings` names a pen that isn't in the records.
 - **Calvings.** Each record belongs to exactly one calving, her latest on or before its day. Records
-  with none are counted exactly, and refuse the run unless they're to be skipped. Which one the message
-  names is only tested.
+  with none are counted exactly, and refuse the run unless they're to be skipped. A skipped one changes
+  nothing that the report is made from: no cow's records, no pen, and neither the last day nor the
+  highest milking. Which one the message names is only tested.
 - **Dips.** Every run of low days that cost half a day's milk is found whole, and nothing else is a
   dip. No day is in two dips.
 - **Fitting.** Days in a dip are left out of the fit. That's checked on every run, and the curves are

@@ -21,7 +21,8 @@ pub data Herd {
 // records. It's never guessed for a pen or a day, since an absent row would then pass for no milk.
 pub data Schedule { herd: List<Setting> = [], by_pen: Map<Text, List<Setting>> = Map() }
 
-pub type NoRecords {}
+// Every record was too late, or was left out.
+pub data NoRecords { unmatched: Unmatched? }
 
 type CowRows { calvings: List<Calving> = [], records: List<Record> = [] }
 
@@ -31,6 +32,7 @@ pub type Builder {
   pen_ids: Map<Text, PenId> = Map(),
   last_date: DayNumber? = none,
   highest_milking: Milking = 1,
+  unmatched: Unmatched? = none,
 }
   // A pen's id is its position.
   claim every at, entry in @pen_ids.entry_list() { entry.value == at }
@@ -73,16 +75,28 @@ pub fn Builder.add_calving(edit self, row: CalvingRow) {
   calvings.push_unique(row.calving)
 }
 
+spec fn count_of(unmatched: Unmatched?) -> Int {
+  if unmatched is some(found) { found.count } else { 0 }
+}
+
+fn Builder.has_calving(self, row: MilkingRow) -> Bool {
+  @cows.get(row.cow) is some(cow) and cow.calvings.any(calving => calving.date <= row.date)
+}
+
+// Her calvings have to be added first.
 pub fn Builder.add_milking(edit self, row: MilkingRow) {
-  // The row is added to her records as it stands, unless it's too late.
+  // The row is added to her records as it stands, unless it's too late or has no calving.
   claim if old @as_of is some(as_of) and row.date > as_of {
     identical(self, old self)
+  } else if not has_calved((old self).rows_of(row.cow).calvings, row.date) {
+    @unmatched is not none and count_of(@unmatched) == count_of(old @unmatched) + 1
   } else {
     @pen_ids.get(row.pen) is some(pen)
       and @rows_of(row.cow).records
         == (old self).rows_of(row.cow).records
           + [Record { date: row.date, milking: row.milking, pen, milk: row.milk, line: row.line }]
       and @highest_milking == max(old @highest_milking, row.milking)
+      and @unmatched == old @unmatched
   }
 
   // A row with no calving leaves no trace in anything that the report is made from.
@@ -101,38 +115,18 @@ pub fn Builder.add_milking(edit self, row: MilkingRow) {
   claim every name, pen in old @pen_ids { @pen_ids.get(name) == pen }
 
   if @as_of is some(as_of) and row.date > as_of { return }
+  if not @has_calving(row) {
+    first = @unmatched else Unmatched { count: 0, cow: row.cow, line: row.line }
+    @unmatched = Unmatched { ..first, count: first.count + 1 }
+    return
+  }
+
   next_pen = @pen_ids.size
   pen = @pen_ids.get_or_insert(row.pen, next_pen)
   record = Record { date: row.date, milking: row.milking, pen, milk: row.milk, line: row.line }
   @cows.get_or_insert(row.cow, CowRows {}).records.push(record)
   @last_date = max(@last_date else row.date, row.date)
   @highest_milking = max(@highest_milking, row.milking)
-}
-
-spec fn unmatched_in(cow: CowRows) -> Int {
-  cow.records.count(record => not has_calved(cow.calvings, record.date))
-}
-
-spec fn count_of(unmatched: Unmatched?) -> Int {
-  if unmatched is some(found) { found.count } else { 0 }
-}
-
-fn count_unmatched(edit unmatched: Unmatched?, cow: Str, calvings: Calvings, records: [Record]) {
-  claim count_of(unmatched)
-    == count_of(old unmatched) + records.count(record => not has_calved(calvings, record.date))
-  claim (unmatched is none)
-    == (old unmatched is none and every record in records { has_calved(calvings, record.date) })
-
-  for record in records {
-    if calvings.first() is some(first) and first.date <= record.date { continue }
-    edit found = unmatched else {
-      unmatched = Unmatched { count: 1, cow, line: record.line }
-      continue
-    }
-
-    found.count += 1
-    if record.line < found.line { (found.cow, found.line) = (cow, record.line) }
-  }
 }
 
 // Whether a lactation's days are her recorded dates from this calving until her next, each with a
@@ -147,22 +141,22 @@ spec fn is_made_from(lactation: Lactation, cow: CowRows, routines: [Routine]) ->
     }
 }
 
-// Whether each record is in just one of her lactations, or in none if she hadn't calved.
+// Whether each record is in just one of her lactations.
 spec fn is_placed(herd: [Lactation], name: Str, cow: CowRows) -> Bool {
-  every record in cow.records {
-    holders(herd, name, record.date) == Int(has_calved(cow.calvings, record.date))
-  }
+  every record in cow.records { holders(herd, name, record.date) == 1 }
 }
 
-// Returns one cow's lactations, and counts her records that are in none of them.
+// Returns one cow's lactations.
 fn lactations_of(
   name: Str,
   take cow: CowRows,
   today: DayNumber,
   routines: [Routine],
-  edit unmatched: Unmatched?,
 ) -> List<Lactation> {
-  proved require every record in cow.records { record.date <= today }
+  proved require every record in cow.records {
+    record.date <= today and has_calved(cow.calvings, record.date)
+  }
+
   claim if succeeds {
     every lactation in result {
       lactation.cow == name and is_made_from(lactation, old cow, routines)
@@ -176,8 +170,6 @@ fn lactations_of(
   }
 
   claim if succeeds { is_placed(result, name, old cow) }
-  claim count_of(unmatched) == count_of(old unmatched) + unmatched_in(old cow)
-  claim (unmatched is none) == (old unmatched is none and unmatched_in(old cow) == 0)
 
   // allow(slow-guard): a cow has only a few calvings
   calvings: Calvings = cow.calvings.filter(each => each.date <= today).sorted_by(each => each.date)
@@ -194,7 +186,6 @@ fn lactations_of(
       or (cow.calvings.has(calvings[at + 1]) and calving.date < calvings[at + 1].date <= today)
   }
 
-  count_unmatched(edit unmatched, name, calvings, cow.records)
   her_days = days.from_records(take cow.records, routines) catch conflict {
     fail BadLine {
       line: conflict.second_line,
@@ -225,21 +216,21 @@ pub fn Builder.finish(take self, schedule: Schedule) -> Herd {
     }
   }
 
-  // Every record belongs to exactly one calving, or else is counted as having none.
+  // Every record belongs to exactly one calving, and those that had none are still counted.
   claim if succeeds {
     every name, cow in given.cows { is_placed(result.lactations, name, cow) }
   }
 
-  claim if succeeds {
-    (result.unmatched is none) == every _, cow in given.cows { unmatched_in(cow) == 0 }
+  claim if succeeds { result.unmatched == given.unmatched }
+
+  last_date = @last_date else fail NoRecords { unmatched: copy @unmatched }
+  var herd = Herd {
+    today: @as_of else last_date,
+    pens: @pen_ids.keys(),
+    lactations: [],
+    unmatched: copy @unmatched,
   }
 
-  claim if succeeds {
-    count_of(result.unmatched) == given.cows.keys().sum(name => unmatched_in(given.rows_of(name)))
-  }
-
-  last_date = @last_date else fail NoRecords {}
-  var herd = Herd { today: @as_of else last_date, pens: @pen_ids.keys(), lactations: [] }
   routines = herd.pens.map(pen => Routine {
     own: schedule.by_pen.get(pen) else [],
     herd: schedule.herd,
@@ -264,12 +255,9 @@ pub fn Builder.finish(take self, schedule: Schedule) -> Herd {
     }
 
     invariant every done in names[..at] { is_placed(herd.lactations, done, given.rows_of(done)) }
-    invariant (herd.unmatched is none)
-      == every done in names[..at] { unmatched_in(given.rows_of(done)) == 0 }
-    invariant count_of(herd.unmatched) == names[..at].sum(done => unmatched_in(given.rows_of(done)))
 
     cow = @cows.swap_remove(name) else panic("the name is one of the keys")
-    hers = lactations_of(name, cow, herd.today, routines, edit herd.unmatched)
+    hers = lactations_of(name, cow, herd.today, routines)
     proof adding_a_cow(herd.lactations, hers, name)
     prove every done in names[..at] { done != name }
     herd.lactations.append(hers)

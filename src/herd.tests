@@ -42,7 +42,7 @@ test "a calving that's still to come doesn't end her lactation" {
 test "an earlier day's report ignores later rows" {
   herd = build([calving("7", 5)], [milking("7", 6), milking("7", 9)], as_of: 7)
   expect herd.today == 7 and herd.lactations[0].days.size == 1
-  expect build([calving("7", 5)], [milking("7", 6)], as_of: 5) fails NoRecords {}
+  expect build([calving("7", 5)], [milking("7", 6)], as_of: 5) fails NoRecords { unmatched: none }
 }
 
 test "a pen with fewer milkings has no totals until its schedule is given" {
@@ -66,11 +66,12 @@ test "every record is under its cow's latest calving, or else counted as unmatch
   calved: Set<(Cow, SmallDate)>,
   milked: Set<(Cow, SmallDate)>,
 ) {
-  if milked.is_empty() { return }
   herd = build(
     calved.map(((cow, date)) => calving(cow.name, date)),
     milked.map(((cow, date)) => milking(cow.name, date)),
-  )
+  ) catch NoRecords(empty) {
+    Herd { today: 0, pens: [], lactations: [], unmatched: empty.unmatched }
+  }
 
   var unmatched = 0
   for (cow, date) in milked {

@@ -4,7 +4,7 @@ import io
 import system
 import time
 import ./days { PenId }
-import ./herd { Builder, Herd, NoRecords, Schedule }
+import ./herd { Builder, Herd, NoRecords, Schedule, Unmatched }
 import ./lactations { are_by_date }
 import ./ranking { Alert }
 import ./report { Report, Unit }
@@ -12,6 +12,7 @@ import ./routines { Setting, from_the_start }
 import ./rows { BadLine, Table }
 import ./sample { CowCount, Dairy, DayCount }
 import ./sheet
+import ./warnings
 
 // Charts each cow's milk against her own lactation curve.
 type Command =
@@ -126,9 +127,24 @@ fn named_hospitals(options: Options, herd: Herd) -> Set<PenId>? {
   Set.of(options.hospital.map(name => find_pen(herd, name)))
 }
 
+fn warn(warning: Str) { Log.line("milksheet: {system.unquoted_line(warning)}") }
+
+fn check_unmatched(options: Options, found: Unmatched?) {
+  if found is some(unmatched) and not options.skip_unmatched {
+    fail bad_line(options.records, BadLine {
+      line: unmatched.line,
+      problem: "cow {unmatched.cow} has no calving on or before this date. Add it, or pass "
+        + "--skip-unmatched to leave out {unmatched.count.with_noun("such record", "such records")}",
+    })
+  }
+}
+
 fn read_herd(options: Options) -> Herd {
   claim if succeeds { options.skip_unmatched or result.unmatched is none }
   claim if succeeds { are_by_date(result.lactations) }
+
+  // A record is only matched once every calving is known.
+  claim before Builder.add_calving(_, _) { Builder.add_milking never called }
 
   // Every pen's number of milkings is put to use.
   claim if succeeds and parse_schedule(options.milkings) returns asked {
@@ -142,21 +158,18 @@ fn read_herd(options: Options) -> Herd {
   herd = builder.finish(schedule) catch e {
     match e {
       BadLine(bad) => fail bad_line(options.records, bad)
-      NoRecords(_) => fail Failure {
-        trouble: :bad_data,
-        message: "{options.records.text()} has no records to report on",
+      NoRecords(empty) => {
+        check_unmatched(options, empty.unmatched)
+        if warnings.skipped_records(empty.unmatched) is some(warning) { warn(warning) }
+        fail Failure {
+          trouble: :bad_data,
+          message: "{options.records.text()} has no records to report on",
+        }
       }
     }
   }
 
-  if herd.unmatched is some(unmatched) and not options.skip_unmatched {
-    fail bad_line(options.records, BadLine {
-      line: unmatched.line,
-      problem: "cow {unmatched.cow} has no calving on or before this date. Add it, or pass "
-        + "--skip-unmatched to leave out {unmatched.count.with_noun("such record", "such records")}",
-    })
-  }
-
+  check_unmatched(options, herd.unmatched)
   for pen, _ in schedule.by_pen { _ = find_pen(herd, pen) }
   herd
 }
@@ -192,7 +205,7 @@ fn publish(options: Options, render: fn(Report, [Size]) -> Text) {
   if options.pen is some(pen) { _ = find_pen(herd, pen) }
   hospitals = named_hospitals(options, herd)
   report = Report.new(herd, options.unit, hospitals, options.own_decline, options.alert)
-  for warning in report.warnings { Log.line("milksheet: {system.unquoted_line(warning)}") }
+  for warning in report.warnings { warn(warning) }
   text = render(report, report.select(options.pen, options.top, options.fading))
   io.save_or_print(options.out?.path(), add => add(text)) catch e {
     fail Failure { trouble: :bad_output, message: "{e}" }

@@ -1189,3 +1189,15 @@ test "apart from its warning, a run is the same without the records that it leav
     },
   )
 }
+
+test "if no record has a calving, the run says so, whether or not they're skipped" with scenarios {
+  with_tool(() => {
+    write_file("m.csv", "cow,date,pen,milk\nDot,2026-09-30,North,9\n")
+    expect run_command("list m.csv c.csv").stderr.contains("line 2: cow Dot has no calving")
+    expect run_command("list m.csv c.csv --skip-unmatched") == refusal(
+      1,
+      "Left out 1 record with no calving, the first for cow Dot on line 2.\n"
+        + "milksheet: m.csv has no records to report on",
+    )
+  })
+}

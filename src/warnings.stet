@@ -1,6 +1,6 @@
 // Spots faults in the records that would quietly hide cows or skew their curves.
 import time { DayNumber }
-import ./herd { Herd }
+import ./herd { Herd, Unmatched }
 import ./lactations { Lactation }
 import ./ranking { in_milk_days, is_in_milk, unread_days }
 
@@ -21,8 +21,8 @@ fn some_names(names: [Text]) -> Text {
   if names.size > max_names { "{listed} and {names.size - max_names} more" } else { listed }
 }
 
-fn skipped_records(herd: Herd) -> Text? {
-  unmatched = try herd.unmatched
+pub fn skipped_records(found: Unmatched?) -> Text? {
+  unmatched = try found
   "Left out {unmatched.count.with_noun("record", "records")} with no calving, "
     + "the first for cow {unmatched.cow} on line {unmatched.line}."
 }
@@ -130,7 +130,7 @@ fn stray_dates(herd: Herd) -> Text? {
 
 pub fn find(herd: Herd) -> List<Text> {
   [
-    skipped_records(herd),
+    skipped_records(herd.unmatched),
     stray_dates(herd),
     unread_pens(herd),
     missing_calvings(herd),
