@@ -1201,3 +1201,49 @@ test "if no record has a calving, the run says so, whether or not they're skippe
     )
   })
 }
+
+// Cow 203 is 40% down today, but the evening's rows may not be in.
+fn half_milked_files(lacks_evening: Bool) -> Files {
+  cows =
+    List.filled_by(4, at => TextbookCow { name: 201 + at, size: 20.0, days_in_milk: 60 + 10 * at })
+  textbook_files(cows, (cow, ago) => {
+    if ago >= 8 { return none }
+    percent = if cow == 203 and ago == 0 { 60 } else { 100 }
+    Milked { pen: "North", percent, milkings: 2, lacks_last_row: lacks_evening and ago == 0 }
+  })
+}
+
+test "--alert warns of a pen that it couldn't check" with scenarios {
+  rows = """
+    1,201,North,2,60,no dip now,0,0.0,0.0,0.0,0.0,0.0
+    2,202,North,2,70,no dip now,0,0.0,0.0,0.0,0.0,0.0
+    3,203,North,2,80,no dip now,0,0.0,0.0,0.0,0.0,0.0
+    4,204,North,2,90,no dip now,0,0.0,0.0,0.0,0.0,0.0
+
+    """
+
+  warning = "Cows were not checked for the alert in pen North (4 cows), "
+    + "since they have no complete day on 2026-11-30. To check an earlier day, pass it as --as-of."
+  stderr = "milksheet: {warning}\n"
+  with_files(half_milked_files(lacks_evening: true), () => {
+    expect run_command("list m.csv c.csv --alert 20")
+      == CommandResult { stdout: header + rows, stderr }
+    expect run_command("list m.csv c.csv") == CommandResult { stdout: header + rows }
+    expect run_command("list m.csv c.csv --alert 20 --as-of 2026-11-29").stderr == ""
+    picture = run_command("sheet m.csv c.csv --alert 20 --top 1")
+    expect picture.stderr == stderr and picture.stdout.count(">{warning}<") == 1
+  })
+}
+
+test "one row that's dated a day late leaves its pen not checked" with scenarios {
+  files = half_milked_files(lacks_evening: false)
+  with_files(files, () => {
+    whole = run_command("list m.csv c.csv --alert 20")
+    expect whole.stderr == "" and whole.stdout.contains("1,203,North,2,80,down today,")
+    write_file("m.csv", files.records + "201,2026-12-01,1,North,18.0\n")
+    late = run_command("list m.csv c.csv --alert 20")
+    expect late.exit_code == 0
+      and late.stderr.contains("not checked")
+      and late.stderr.contains("2026-12-01")
+  })
+}
