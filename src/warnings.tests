@@ -1,6 +1,7 @@
 import random
 import ./days { Day }
 import ./herds { cut_milk, cut_pen, move_cow, read_dairy, steady_herd, today }
+import ./report { Report }
 import ./sample { Dairy }
 
 test "sound records give no warning" {
@@ -106,4 +107,29 @@ test "one warning names just the pens that have gone unread, each with its unrea
   found = find(herd).filter(warning => warning.contains("gone unread"))
   expect found.size == Int(not pens.is_empty())
   expect found.all(warning => warning.contains(" pen {pens.join(", ")}. "))
+}
+
+// Returns how the warning should name a pen, or none if the alert could check it.
+fn model_unchecked(report: Report, pen: Size) -> Text? {
+  cows = report.entries.filter(entry => entry.pen == pen)
+  unseen = cows.count(cow => {
+    report.herd.lactations[cow.lactation].days.all(day => day.date != today or day.milk is none)
+  })
+
+  if unseen >= 4 and unseen > cows.size - unseen {
+    "{report.herd.pens[pen]} ({unseen} cows)"
+  } else {
+    none
+  }
+}
+
+test "with an alert, one warning names just the pens that it couldn't check" (seed: u32) {
+  set_time_limit(120s)
+  herd = fading_herd(seed)
+  (plain, alerted) = (Report.new(herd, :kg), Report.new(herd, :kg, alert: 20))
+  pens = [4, 3, 2, 1, 0].filter_map(pen => model_unchecked(alerted, pen))
+  found = alerted.warnings.filter(warning => warning.contains("not checked"))
+  expect found.size == Int(not pens.is_empty())
+  expect found.all(warning => warning.contains(" pen {pens.join(", ")}, since "))
+  expect alerted.warnings.filter(warning => not found.has(warning)) == plain.warnings
 }
