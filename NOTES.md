@@ -1,9 +1,7 @@
 # Notes
 
 ## Open questions
-- **If the report's day is only part milked, should `--alert` look at the day before?** Taken as no,
-  since no earlier day counts. A run after just the morning milking finds no cow down today, unless
-  `--as-of` names the day before.
+None.
 
 ## Rules that must always hold
 1. A missed meter reading is never treated as zero milk, before or after a change in milkings.
@@ -39,6 +37,7 @@
   report's day was short by N% of her curve or more. That replaces any other status.
 - What she should have given is her curve less her pen's fall that day, by rule 4. The N% is still of
   her whole curve. By rule 1, a cow with a missed reading on that day isn't down today.
+- No earlier day counts for the alert, even if the report's day is only part milked. The run warns instead.
 - A cow who is down today isn't counted as in a dip, and that day isn't shaded as one.
 - Without `--own-decline`, a cow has no shape of her own, so one who dries off much faster than her
   peers shows as a long dip.
@@ -96,9 +95,10 @@
 - Ties on the list go by the cow's name, compared as text.
 - The heading and the two panels are always for the whole herd, and a cow keeps her rank in it.
 - Warnings go to standard error and on the sheet: for skipped records, a pen that's mostly unread,
-  milk after what looks like a dry period, a report day long after most cows' last record, and pens
-  that have gone unread. The last names them in order of name, and changes nothing on the list.
-- For that warning, a pen's cows are those whose last record since their latest calving is in it, and
+  milk after what looks like a dry period, a report day long after most cows' last record, pens that
+  have gone unread, and pens that `--alert` couldn't check. The last two name them in order of name,
+  and change nothing on the list. A pen can be in both.
+- For the warning on unread pens, a pen's cows are those whose last record since their latest calving is in it, and
   is less than 14 days older than the pen's last record. A day that she moves counts in the later pen.
 - A pen in `--pen`, `--hospital` or `--milkings` has to be in the records, up to the report's day.
   That goes for a setting that hasn't begun, too.

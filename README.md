@@ -73,6 +73,9 @@ or an absent row is a missed reading, and a day with one has no total and shows 
 - **A pen has gone unread** if at least 4 of its cows, and more than half, have no complete day on the
   report's day or the two before. One warning names every such pen with its number of unread cows,
   even after they've left the list. A pen that was dried off together gets this warning too.
+- **A pen is not checked,** with `--alert`, if at least 4 of its cows on the whole herd's list, and more
+  than half, have no complete day on the report's day. One warning names every such pen with its
+  number of such cows, and gives that day.
 
 [NOTES.md](NOTES.md) has the finer rules and the open questions.
 
@@ -132,7 +135,7 @@ With `--alert 20`, in herds of 700 of that kind, 310 of 323 cows who lost 25% to
 today or in a dip, and 1 of 5,277 well cows was down today. Its limits are these:
 
 - **It needs her whole day.** Until the last milking of the report's day is in, no cow is down today.
-  `--as-of` gives the day before.
+  The run warns of the pens that were not checked, and `--as-of` gives the day before.
 - **A low N catches well cows.** At 10, 160 of those well cows were down today, or 14 with `--own-decline`.
 - **In a pen that has dropped,** N% is still of her whole curve. A cow who gives a quarter less than
   a pen at 70% is 17.5% short. That was 8 of the 13 who were missed.
@@ -199,6 +202,6 @@ Given those, these rules are proved for every input:
 Sharp falls are tested against a plain model, on a real curve, in a pen and with missed days. A pen's
 drop is tested to give the cows who fall with it no dip for up to 110 days, also when it covers most of
 the records or cows move into it, and no sharp fall for up to three months. The curves are tested on
-days that vary by up to 10%. The warnings are only tested too, and the one on unread pens against a
-plain model. The tests use made-up herds whose true losses are known, and the program hasn't been tried
+days that vary by up to 10%. The warnings are only tested too, and those on unread and unchecked pens against
+plain models. The tests use made-up herds whose true losses are known, and the program hasn't been tried
 on a real dairy's records.

@@ -48,7 +48,7 @@ pub fn Report.new(
   found = analysis.analyze(herd.lactations, hospitals, has_declines)
   entries = ranking.rank(herd, found, alert)
   Report {
-    warnings: warnings.find(herd),
+    warnings: warnings.find(herd, has_alert: alert is not none),
     herd,
     analysis: found,
     entries,

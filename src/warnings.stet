@@ -50,6 +50,19 @@ fn unread_pens(herd: Herd) -> Text? {
 
 data PenCows { all: Int = 0, unread: Int = 0 }
 
+// Names the pens in which most cows are unread, in order of name. `counts` is by PenId.
+fn mostly_unread(herd: Herd, counts: [PenCows]) -> Text? {
+  var pens = List<(Text, Int)>()
+  for pen, count in counts {
+    if count.unread >= min_unread_cows and count.unread * 2 > count.all {
+      pens.push((herd.pens[pen], count.unread))
+    }
+  }
+
+  if pens.is_empty() { return none }
+  pens.sorted().map(((name, cows)) => "{name} ({cows} cows)").join(", ")
+}
+
 // A pen's cows are those who were in milk there at its own last record, and not on the report's
 // day. Otherwise the warning would stop just as they left the list.
 fn silent_pens(herd: Herd) -> Text? {
@@ -74,16 +87,24 @@ fn silent_pens(herd: Herd) -> Text? {
     }
   }
 
-  var pens = List<(Text, Int)>()
-  for pen, count in counts {
-    if count.unread >= min_unread_cows and count.unread * 2 > count.all {
-      pens.push((herd.pens[pen], count.unread))
-    }
+  names = try mostly_unread(herd, counts)
+  "Cows have gone unread in pen {names}. Check the meters, unless they were dried off."
+}
+
+// The alert can't see a cow on the list who has no total on the report's day.
+fn unchecked_pens(herd: Herd) -> Text? {
+  var counts = List.filled(herd.pens.size, PenCows {})
+  for lactation in herd.lactations {
+    if not is_in_milk(lactation, herd.today) { continue }
+    last = lactation.days[lactation.days.size - 1]
+    edit count = counts[last.pen]
+    count.all += 1
+    if last.date != herd.today or last.milk is none { count.unread += 1 }
   }
 
-  if pens.is_empty() { return none }
-  names = pens.sorted().map(((name, cows)) => "{name} ({cows} cows)").join(", ")
-  "Cows have gone unread in pen {names}. Check the meters, unless they were dried off."
+  names = try mostly_unread(herd, counts)
+  "Cows were not checked for the alert in pen {names}, since they have no complete day on "
+    + "{time.Date.from_day_number(herd.today)}. To check an earlier day, pass it as --as-of."
 }
 
 // A dry cow may have no rows, or rows of 0, so this goes by her complete days.
@@ -128,12 +149,13 @@ fn stray_dates(herd: Herd) -> Text? {
   none
 }
 
-pub fn find(herd: Herd) -> List<Text> {
+pub fn find(herd: Herd, has_alert: Bool = false) -> List<Text> {
   [
     skipped_records(herd.unmatched),
     stray_dates(herd),
     unread_pens(herd),
     missing_calvings(herd),
     silent_pens(herd),
+    if has_alert { unchecked_pens(herd) } else { none },
   ].filter_map(each => each)
 }
