@@ -1247,3 +1247,33 @@ test "one row that's dated a day late leaves its pen not checked" with scenarios
       and late.stderr.contains("2026-12-01")
   })
 }
+
+// Cows numbered from `first`, each of whom calved `apart` days before the last.
+fn staggered(first: Int, count: Size, days_in_milk: Size, apart: Size) -> List<TextbookCow> {
+  List.filled_by(count, at => TextbookCow {
+    name: first + at,
+    size: 20.0,
+    days_in_milk: days_in_milk + apart * at,
+  })
+}
+
+// She's alone in South, and heads the list just if no other cow has lost any milk of her own.
+const bystander = TextbookCow { name: 100, size: 20.0, days_in_milk: 70 }
+
+fn bystander_day(ago: Int) -> Milked? {
+  if ago < 10 { Milked { pen: "South" } } else { none }
+}
+
+test "a cow who milks normally through her pen's long drop has no dip" with scenarios {
+  files = textbook_files([bystander] + staggered(101, 8, 50, apart: 12), (cow, ago) => {
+    if cow == 100 { return bystander_day(ago) }
+    if ago >= 42 { return none }
+    Milked { pen: "North", percent: if cow != 102 and 7 <= ago < 22 { 80 } else { 100 } }
+  })
+
+  expect_rows(files, "--top 1", "1,100,South,2,70,no dip now,0,0.0,0.0,0.0,0.0,0.0\n")
+  with_files(files, () => {
+    expect run_command("list m.csv c.csv").stdout
+      .contains(",102,North,2,62,no dip now,0,0.0,0.0,0.0,0.0,0.0\n")
+  })
+}
