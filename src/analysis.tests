@@ -977,3 +977,38 @@ test "a long spell of missed readings ends no dip from a sharp fall" (
   cut_milk(edit herd, 0, from + 4, from + 3 + missed, 0)
   expect with_declines(herd).findings[0].is_in_dip(today)
 }
+
+// One cow in five keeps up her milk, falls less than the others, falls later or recovers sooner.
+type Holding = wholly | partly | at_first | at_last
+
+// Some of those who hold up calve during the drop. Cow 89 falls with her pen, and then on her own.
+test "holding up better than her pen never gives a cow a dip, and hides nobody else's" (
+  holding: Holding,
+  has_declines: Bool,
+  seed: u8,
+) {
+  set_time_limit(120s)
+  var rng = random.stream(seed, 7)
+  to = today - rng.below(2) * rng.between(5, 20)
+  drop = Drop { pen: 0, from: to - rng.between(8, 35), to, percent: rng.between(55, 90) }
+  var herd = recorded_from(large_herd(noise: 0.01, seed: seed), drop.from - rng.between(6, 40))
+  for cow in 0..90 {
+    var hers = copy drop
+    if cow % 5 == 0 {
+      match holding {
+        :wholly => hers.percent = 100
+        :partly => hers.percent = rng.between(drop.percent, 100)
+        :at_first => hers.from = rng.between(drop.from, drop.to)
+        :at_last => hers.to = rng.between(drop.from, drop.to)
+      }
+    }
+
+    if cow % 30 == 0 { calve_on(edit herd, cow, rng.between(drop.from, drop.to)) }
+    cut_milk(edit herd, cow, hers.from, hers.to, hers.percent)
+  }
+
+  cut_milk(edit herd, 89, today - 3, today, 60)
+  found = analyze(herd.lactations, none, has_declines)
+  expect dips_in(found) == [(89, today - 3, today)]
+  expect not rank(herd, found, alert: 10).any(entry => entry.is_down_today)
+}
