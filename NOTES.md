@@ -22,7 +22,8 @@ None.
 14. One bad day isn't a dip: `--alert` changes no curve, no dip, and no loss for the week or since
     calving.
 15. Without `--alert`, no cow is down today, and neither the list nor the sheet shows anything of it.
-16. A record that's left out changes no cow's answer.
+16. Holding up better than her pen never gives a cow a dip.
+17. A record that's left out changes no cow's answer.
 
 ## Other rules
 - A reading of 0 is a missed reading, so a cow who truly gave nothing shows as unread.
@@ -70,6 +71,8 @@ None.
 - A pen's drop from its usual level is added back before curves are fitted, so it doesn't lower them.
 - So is a drop of 3 days or more in which most of its cows are 5% under their own median day before it.
   It lasts until most of those recover, or until they're under a third of the pen.
+- A drop is only added back as far as she shared it, if she beat her pen by 6% or more on a quarter of
+  its days. That goes by her 14 well days on each side of it, or her first 5 after it if she has none before.
 - A long drop is shown as the pen's loss, unless every curve has sunk to it, with the limits that
   README.md gives.
 - A pen needs 4 cows with a complete day to have a level. In a smaller one, each loss is her own,

@@ -56,6 +56,8 @@ or an absent row is a missed reading, and a day with one has no total and shows 
 - **A long drop** would pull the pen's curves down with it, so each cow is also compared with her own
   earlier days. While most of a pen's cows had 5 complete days before its drop began, a cow who fell
   no further than they did gets no dip from it. So long a drop isn't always shown as the pen's loss.
+- **A cow who holds up** better than her pen has only what she really lost added back before her curve
+  is fitted, so her normal days stay on it.
 - **A hospital pen** has no level, so every loss in it is her own. Once you've said which pens are
   hospitals, a cow counts toward any other pen's level from her first day there. Until then, a
   hospital is guessed from its many ill newcomers, and a moved cow first has to milk normally.
@@ -91,6 +93,9 @@ The figures here are from made-up herds.
   who didn't calve then, or who has since moved on, may get it as her own dip or even a sharp fall.
   That's soon so of a pen for fresh cows. With one, a drop of weeks in the whole herd gave up to one
   healthy cow in twenty a dip.
+- **A cow who calved during a drop** has no usual level until it ends. Until then, if she held up at
+  first and then fell to her pen's level, that reads as her own dip. And if she falls ill just as the
+  pen recovers, by about what it regains, she's taken to have held up, and has no dip.
 - **A long drop can still bend a shape** where there's little else to fit it to, as in a herd of under
   ten, or one that calved together just before it. Of 2,700 herds with a drop of up to five months,
   under 1 in 100 had more cows with a dip than without the drop.
@@ -190,8 +195,8 @@ Given those, these rules are proved for every input:
 - **A pen's drop is never her own,** but that's proved only if the drop leaves the curves as they were,
   and only for the part of it that takes the pen under them. Then a cow who falls no further than her
   pen gets no new day in a dip, and passes only cows whose own loss shrank, with or without an alert.
-  In a real run a drop does move the curves. A long one **can** put a cow who held up better than her
-  pen in a dip, and at the top of the list (see [REVIEWS.md](REVIEWS.md)).
+  In a real run a drop does move the curves. That it then gives no dip to a cow who held up better than
+  her pen is only tested.
 - **After a sharp fall, her dip lasts,** but only parts of that are proved, and only without
   `--own-decline` and while her group's shape and her pen's levels stay as they were. Later days never
   undo or move a fall. If every day since it is 8% or more under her median well day, none is taken as

@@ -8,6 +8,7 @@ import ./falls { Fall }
 import ./lactations { Lactation, are_by_date }
 import ./losses { Outcome, full_level }
 import ./pens { Hospitals, Levels }
+import ./usual { Factors }
 
 // A lactation with fewer complete days than this gets no curve.
 pub const min_days = 5
@@ -217,9 +218,16 @@ spec fn leaves_out_dips(series: Series, lactation: Lactation, finding: Finding) 
   }
 }
 
+fn Analysis.factors(self, herd: [Lactation], at: Size, fell: Fall?) -> Factors {
+  curve = @fit.curve_or_shape(at, herd[at].age_group())
+  Factors.find(herd[at], curve, @findings[at], fell, @levels)
+}
+
+fn is_unwell(fell: Fall?, day: Day) -> Bool { fell is some(fall) and fall.unwell.has(day.date) }
+
 // Returns the days to fit her next curve to. They leave out her dips, and have her pen's drops
 // undone. After a sharp fall they're only her well days, whatever her last curve made of the rest.
-fn next_series(lactation: Lactation, finding: Finding, fell: Fall?, levels: Levels) -> Series {
+fn next_series(lactation: Lactation, finding: Finding, fell: Fall?, factors: Factors) -> Series {
   proved require is_by_date(lactation.days)
   claim is_series_of(result, lactation)
   claim if fell is none { leaves_out_dips(result, lactation, finding) }
@@ -236,14 +244,16 @@ fn next_series(lactation: Lactation, finding: Finding, fell: Fall?, levels: Leve
   }
 
   series = series_of(lactation, day => {
-    if finding.is_in_dip(day.date) { return none }
-    if fell is some(fall) { return fall.correction(day, levels) }
-    levels.correction(day.pen, day.date)
+    if finding.is_in_dip(day.date) or is_unwell(fell, day) { none } else { factors.on(day.date) }
   })
 
   // With so few days to go on, a new shape can put all of her well days under her curve.
-  if series.samples.is_empty() and fell is some(fall) {
-    return series_of(lactation, day => fall.correction(day, levels))
+  if series.samples.is_empty() and fell is not none {
+    return series_of(lactation, day => if is_unwell(fell, day) {
+      none
+    } else {
+      factors.on(day.date)
+    })
   }
 
   series
@@ -276,21 +286,23 @@ fn pick_days(
 
   all.parallel_each((at, edit series) => {
     if skips_fallen and fell[at] is not none { return }
-    series = next_series(herd[at], trial.findings[at], fell[at], trial.levels)
+    factors = trial.factors(herd, at, fell[at])
+    series = next_series(herd[at], trial.findings[at], fell[at], factors)
   })
 }
 
 // The trials guess her own decline from all of her days, or all of her well ones after a fall. If
 // it stopped at a dip that was only the last guess's mistake, she would never get out of that dip.
-fn trial_guides(herd: [Lactation], levels: Levels, fell: [Fall?]) -> List<Guide> {
+fn trial_guides(herd: [Lactation], trial: Analysis, fell: [Fall?]) -> List<Guide> {
   proved require are_by_date(herd)
 
-  steps = levels.steps()
+  steps = trial.levels.steps()
   var guides = List.filled(herd.size, Guide {})
   guides.parallel_each((at, edit guide) => {
+    factors = trial.factors(herd, at, fell[at])
     guide = Guide {
-      basis: :trial(next_series(herd[at], Finding {}, fell[at], levels).samples),
-      pen_stairs: levels.stairs_of(herd[at], steps),
+      basis: :trial(next_series(herd[at], Finding {}, fell[at], factors).samples),
+      pen_stairs: trial.levels.stairs_of(herd[at], steps),
     }
   })
 
@@ -306,7 +318,7 @@ fn fit_before(drops: Drops, herd: [Lactation], fell: [Fall?], guides: List<Guide
     began = drops.first_long_day(lactation)
     before.push(series_of(lactation, day => {
       if began is some(date) and day.date >= date { return none }
-      if fell[at] is some(fall) and fall.unwell.has(day.date) { none } else { 1.0 }
+      if is_unwell(fell[at], day) { none } else { 1.0 }
     }))
   }
 
@@ -336,8 +348,11 @@ fn rough_start(
 
   fell = find_falls(herd, rough, may_recover: false, has_declines: guides is not none)
   again = compare_all(herd, fit_before(drops, herd, fell, guides), no_falls, hospitals)
-  corrected =
-    herd.map(lactation => series_of(lactation, day => again.levels.correction(day.pen, day.date)))
+  var corrected = List<Series>()
+  for at, lactation in herd {
+    factors = again.factors(herd, at, none)
+    corrected.push(series_of(lactation, day => factors.on(day.date)))
+  }
 
   (again, corrected)
 }
@@ -380,11 +395,12 @@ fn trial_samples(
   var fell = find_falls(herd, rough, may_recover: false, has_declines: has_declines)
   for at, fall in fell {
     if fall is not none {
-      all[at] = next_series(herd[at], rough.findings[at], fall, rough.levels)
+      factors = rough.factors(herd, at, fall)
+      all[at] = next_series(herd[at], rough.findings[at], fall, factors)
     }
   }
 
-  if has_declines { guides = trial_guides(herd, rough.levels, fell) }
+  if has_declines { guides = trial_guides(herd, rough, fell) }
   var last_groups = copy rough.fit.groups, known: Drops? = rough.levels.drops
   for round in 0..max_trials {
     invariant are_series_of(all, herd) and fell.size == herd.size
@@ -403,7 +419,7 @@ fn trial_samples(
 
     // A cow who fell has only well days left, so the first curve is too high for her.
     pick_days(edit all, herd, trial, fell, skips_fallen: round == 0)
-    if has_declines and searches { guides = trial_guides(herd, trial.levels, fell) }
+    if has_declines and searches { guides = trial_guides(herd, trial, fell) }
     if round + 1 >= min_trials and trial.fit.keeps_shapes(last_groups) { break }
     last_groups = trial.fit.groups
   }
@@ -438,7 +454,7 @@ fn start_over(edit all: List<Series>, herd: [Lactation], fell: [Fall?], edit don
     if not series.samples.is_empty() or done.has(at) { continue }
     done.add(at)
     series = series_of(herd[at], day => {
-      if fell[at] is some(fall) and fall.unwell.has(day.date) { none } else { 1.0 }
+      if is_unwell(fell[at], day) { none } else { 1.0 }
     })
   }
 }

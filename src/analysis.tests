@@ -981,7 +981,8 @@ test "a long spell of missed readings ends no dip from a sharp fall" (
 // One cow in five keeps up her milk, falls less than the others, falls later or recovers sooner.
 type Holding = wholly | partly | at_first | at_last
 
-// Some of those who hold up calve during the drop. Cow 89 falls with her pen, and then on her own.
+// Some of those who hold up calve during the drop, if it ends. Until then nothing shows what's
+// usual for them. Cow 89 falls with her pen, and then on her own.
 test "holding up better than her pen never gives a cow a dip, and hides nobody else's" (
   holding: Holding,
   has_declines: Bool,
@@ -1003,7 +1004,7 @@ test "holding up better than her pen never gives a cow a dip, and hides nobody e
       }
     }
 
-    if cow % 30 == 0 { calve_on(edit herd, cow, rng.between(drop.from, drop.to)) }
+    if cow % 30 == 0 and to < today { calve_on(edit herd, cow, rng.between(drop.from, drop.to)) }
     cut_milk(edit herd, cow, hers.from, hers.to, hers.percent)
   }
 

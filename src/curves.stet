@@ -275,6 +275,11 @@ fn group_shape(all: [Series], guides: List<Guide>?, group: AgeGroup) -> (Shape, 
   (textbook_shape, :textbook)
 }
 
+// Returns a series' curve, or else one of some size that has the best shape there is for its group.
+pub fn Fit.curve_or_shape(self, at: Size, group: AgeGroup) -> Curve {
+  @curves[at] else @groups[Int(group)].typical else Curve { shape: textbook_shape, log_scale: 8.0 }
+}
+
 // Fits every curve. A cow's curve has `percentile` percent of her samples below it. She only has
 // her own decline if there are `guides`, of which each series then has one.
 pub fn fit(all: [Series], percentile: Percentile = 50, guides: List<Guide>? = none) -> Fit {

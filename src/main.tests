@@ -1264,6 +1264,7 @@ fn bystander_day(ago: Int) -> Milked? {
   if ago < 10 { Milked { pen: "South" } } else { none }
 }
 
+// Her curve is rounded up to a hundredth, which comes to 0.1 kg over the days of the drop.
 test "a cow who milks normally through her pen's long drop has no dip" with scenarios {
   files = textbook_files([bystander] + staggered(101, 8, 50, apart: 12), (cow, ago) => {
     if cow == 100 { return bystander_day(ago) }
@@ -1274,6 +1275,6 @@ test "a cow who milks normally through her pen's long drop has no dip" with scen
   expect_rows(files, "--top 1", "1,100,South,2,70,no dip now,0,0.0,0.0,0.0,0.0,0.0\n")
   with_files(files, () => {
     expect run_command("list m.csv c.csv").stdout
-      .contains(",102,North,2,62,no dip now,0,0.0,0.0,0.0,0.0,0.0\n")
+      .contains(",102,North,2,62,no dip now,0,0.0,0.0,0.0,0.0,0.1\n")
   })
 }

@@ -1,0 +1,130 @@
+// Brings a cow's days to her usual level before her curve is fitted to them. Her pen's drops are
+// added back, but only as far as she shared them.
+import time { DayNumber }
+import ./analysis { Finding }
+import ./curves { Curve, percentile_of }
+import ./dips { max_days_apart }
+import ./falls { Fall }
+import ./lactations { Lactation }
+import ./pens { Levels, full_share }
+
+// A drop is compared with this many of her well days on each side of it. If she has none before
+// it, only the first few after it count, since she may have fallen ill since.
+const nearby_days = 14
+const first_days = 5
+
+// How she's doing in a drop is the median of this many of its days.
+const smoothing_days = 7
+
+// She's only taken to hold up if she beats her pen by this much, and by as much as her days vary.
+const min_lead = 0.06
+
+// A complete day. `lead` is the logarithm of her milk over what her curve and her pen's share would
+// give, and `declined` is that of what her own decline leaves of her curve.
+data Standing { date: DayNumber, lead: F64, declined: F64, factor: F64, is_well: Bool }
+
+// What to multiply a cow's milk by on each day.
+pub type Factors { days: List<Standing> = [] }
+
+pub fn Factors.on(self, date: DayNumber) -> F64 {
+  at = @days.partition_point(day => day.date < date)
+  if @days.get(at) is some(day) and day.date == date { day.factor } else { 1.0 }
+}
+
+fn median(days: [Standing], value: fn(Standing) -> F64) -> F64 {
+  percentile_of(days.map(value), 50) else panic("there are some days")
+}
+
+// For days that vary normally, this is their standard deviation.
+fn noise_of(days: [Standing]) -> F64 {
+  changes = List.filled_by(days.size - 1, at => (days[at + 1].lead - days[at].lead).abs())
+  (percentile_of(changes, 50) else 0.0) / 0.95
+}
+
+// Returns where the drop that starts at `from` ends. A short break doesn't end one.
+fn end_of_drop(days: [Standing], from: Size) -> Size {
+  var last = from
+  for at in from..days.size {
+    if days[at].date - days[last].date > max_days_apart { break }
+    if days[at].factor != 1.0 { last = at }
+  }
+
+  last + 1
+}
+
+// Returns her well days on which her pen was least down, which is mostly not at all. If they're all
+// in dips, her curve may have been lifted already, so those have to do.
+fn best_days(days: [Standing]) -> List<Standing> {
+  least = days.min_by(day => day.factor)?.factor else 1.0
+  best = days.filter(day => day.factor <= least * min_lead.exp())
+  if best.any(day => day.is_well) { best.filter(day => day.is_well) } else { best }
+}
+
+// Takes off a drop's factors what she led by, over her `usual` days, wherever that's past `line`.
+fn take_off_lead(edit drop: [Standing], usual: [Standing], line: F64) {
+  leads = List.filled_by(drop.size, at => {
+    from = max(min(at - smoothing_days / 2, drop.size - smoothing_days), 0)
+    median(drop[from..].first_items(smoothing_days), day => day.lead)
+  })
+
+  // A wrong guess at her decline could give her a lead, and taking that off would confirm it.
+  plain_lead = median(usual, day => day.lead + day.declined)
+  var clear_days = 0
+  for at, day in drop {
+    if day.is_well and leads[at] + day.declined - plain_lead > line { clear_days += 1 }
+  }
+
+  if clear_days * 4 < drop.count(day => day.is_well) { return }
+  usual_lead = median(usual, day => day.lead)
+  for at, edit day in drop {
+    lead = leads[at] - usual_lead
+    if lead > line / 2.0 { day.factor = max(day.factor / lead.exp(), 1.0) }
+  }
+}
+
+// Adding back milk that she never lost would lift her curve, and make a dip of her normal days.
+fn limit_to_shared(edit days: [Standing]) {
+  if days.all(day => day.factor == 1.0) { return }
+  best = best_days(days)
+  line = max(min_lead, 1.5 * noise_of(days))
+  var to = 0
+  while days[to..].find_where(day => day.factor != 1.0) is some(skipped) {
+    from = to + skipped
+    to = end_of_drop(days, from)
+    next = best.partition_point(day => day.date < days[from].date)
+    usual = if next == 0 {
+      best.first_items(first_days)
+    } else {
+      best[max(next - nearby_days, 0)..min(next + nearby_days, best.size)]
+    }
+
+    take_off_lead(edit days[from..to], usual, line)
+  }
+}
+
+// `finding` and `levels` are from the last fit. The size of `curve` makes no difference.
+pub fn Factors.find(
+  lactation: Lactation,
+  curve: Curve,
+  finding: Finding,
+  fell: Fall?,
+  levels: Levels,
+) -> Factors {
+  var days = List<Standing>()
+  for day in lactation.days {
+    milk = day.milk else continue
+    days_in_milk = lactation.days_in_milk(day.date)
+    share = levels.share(day.pen, day.date) else full_share
+    is_ill = fell is some(fall) and day.date >= fall.began and fall.unwell.has(day.date)
+    days.push(Standing {
+      date: day.date,
+      lead: (F64(milk) * full_share / (F64(curve.milk(days_in_milk)) * share)).ln(),
+      declined: curve.own_decline?.log_height(days_in_milk) else 0.0,
+      factor: levels.correction(day.pen, day.date, once_at: fell?.pen_level),
+      is_well: not is_ill and not finding.is_in_dip(day.date),
+    })
+  }
+
+  limit_to_shared(edit days)
+  Factors { days }
+}
