@@ -1278,3 +1278,33 @@ test "a cow who milks normally through her pen's long drop has no dip" with scen
       .contains(",102,North,2,62,no dip now,0,0.0,0.0,0.0,0.0,0.1\n")
   })
 }
+
+// Cows 301 and 302 had 22 days that were 15% higher. 302 has since fallen, and 303 once did.
+test "a spell of high readings makes no loss of her normal days, and hides no dip" with scenarios {
+  cows = List.filled_by(3, at => TextbookCow {
+    name: 301 + at,
+    size: [20.0, 20.029, 20.011][at],
+    days_in_milk: 110 + 10 * at,
+  })
+
+  files = textbook_files(cows, (cow, ago) => {
+    if ago >= 70 { return none }
+    percent = match (cow, ago) {
+      (301 | 302, 8..=29) => 115
+      (302, 0..=2) => 70
+      (303, 46..=49) => 80
+      else => 100
+    }
+
+    Milked { pen: pens_apart[cow - 301], percent }
+  })
+
+  rows = """
+    1,302,South,2,120,in a dip,1,10.3,30.9,30.9,0.0,0.0
+    2,303,East,2,130,no dip now,1,0.0,0.0,29.0,0.0,0.0
+    3,301,North,2,110,no dip now,0,0.0,0.0,0.0,0.0,0.0
+
+    """
+
+  expect_rows(files, "", rows)
+}
