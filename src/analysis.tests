@@ -1013,3 +1013,74 @@ test "holding up better than her pen never gives a cow a dip, and hides nobody e
   expect dips_in(found) == [(89, today - 3, today)]
   expect not rank(herd, found, alert: 10).any(entry => entry.is_down_today)
 }
+
+// A spell of 10% to 30% more milk, over under half of the last 100 days and none of their first 10.
+// It may still be going on.
+fn some_spell(seed: Int) -> Drop {
+  var rng = random.stream(seed, 8)
+  days = rng.between(5, 47)
+  to = today - rng.below(2) * rng.below(90 - days)
+  Drop { pen: 0, from: to - days + 1, to, percent: rng.between(110, 130) }
+}
+
+// Expects each cow to lose what she does in `plain`, to within 2% of her curve on each day.
+fn expect_same_losses(found: Analysis, plain: Analysis) {
+  expect dips_in(found) == dips_in(plain)
+  for cow, finding in found.findings {
+    for at, day in finding.outcomes {
+      was = plain.findings[cow].outcomes[at]
+      expect day.pen_loss() == 0
+      if finding.is_in_dip(day.date) {
+        expect (day.own_loss() - was.own_loss()).abs() * 50 <= was.expected
+      }
+    }
+  }
+}
+
+// She's ill just before the spell, or just after it, or not at all.
+fn ill_beside(take herd: Herd, cow: Size, spell: Drop, seed: Int) -> Herd {
+  var rng = random.stream(seed, 9)
+  from = [spell.from - 4, spell.to + 1, today + 1][rng.below(3)]
+  cut_milk(edit herd, cow, from, from + 3, rng.between(50, 80))
+  herd
+}
+
+test "a rise over under half of her days changes none of her losses" (
+  has_declines: Bool,
+  seed: u8,
+) {
+  set_time_limit(120s)
+  spell = some_spell(seed)
+  plain = ill_beside(recorded_from(steady_herd(0.01, seed), today - 99), 20, spell, seed)
+  var risen = copy plain
+  cut_milk(edit risen, 20, spell.from, spell.to, spell.percent)
+  expect_same_losses(
+    analyze(risen.lactations, none, has_declines),
+    analyze(plain.lactations, none, has_declines),
+  )
+}
+
+type FirstDays = Int where 3 <= it <= 20
+type LowDays = Int where 10 <= it <= 60
+type LowPercent = Int where 50 <= it <= 85
+
+test "a cow who fell first keeps her dip, though her recovery covers under half of her days" (
+  first: FirstDays,
+  low: LowDays,
+  percent: LowPercent,
+) {
+  var herd = lone_cow(99, noise: 0.01)
+  from = today - 99 + first
+  cut_milk(edit herd, 0, from, from + low - 1, percent)
+  expect all_dips(herd) == [(0, from, from + low - 1)]
+}
+
+// Her poor start and her milk since the fall are alike, so all between could pass for a spell.
+test "a sharp fall from most of her days until then is still a fall, however long it lasts" {
+  var herd = lone_cow(200)
+  cut_milk(edit herd, 0, 0, today - 181, 70)
+  cut_milk(edit herd, 0, today - 150, today, 70)
+  as_of = each(today - 140, today)
+  herd.lactations[0].days.retain(day => day.date <= as_of)
+  expect all_dips(herd).has((0, today - 150, as_of))
+}
