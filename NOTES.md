@@ -1,7 +1,10 @@
 # Notes
 
 ## Open questions
-None.
+- **Should coming down by a quarter from a long rise be a sharp fall?** Say that she has 20 days at one
+  level, 30 far above it, and then the first level again. Once the rise is under half of her days it
+  should make no loss, but by rule 7 her dip can't go just because it has lasted. Rule 7 is kept,
+  since that's also how a poor start and a lasting illness look.
 
 ## Rules that must always hold
 1. A missed meter reading is never treated as zero milk, before or after a change in milkings.
@@ -88,8 +91,12 @@ None.
 - A rise in her pen never helps to make a sharp fall: her own milk has to be a quarter down. It's
   also allowed her pen's deepest fall since her last well day, even if the pen has recovered.
 - So a fall that comes just as her pen recovers is sharp only if her own milk drops by a quarter.
-- Her usual level is that of most of her days before a fall. A rise that covers under half of them is
-  a spell of high readings, and coming down from one that covers more is a fall.
+- A rise that covers under half of her days is a spell of high readings, which is taken off before her
+  curve is fitted. It has to be over 7%, clear of her days' noise, and above any level that she kept before.
+- It also needs 3 days before it, and half as many normal days as it has high ones. A gradual rise in
+  her first 4 weeks of records is the end of a poor start.
+- Coming down by a quarter from a rise that was most of her days until then is a sharp fall, and that rise
+  stays her usual level. It's only a spell if she fell to 15% under where it began, or came back.
 - After a sharp fall, a stretch between dips counts as well days only once it has beaten the 8% line
   by a fifth of a day's milk, which is 3 days on her curve. Low days never count if they're most of it.
 - After a sharp fall, her pen is measured from where it stood on her well days, if that was 5% or

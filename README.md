@@ -58,6 +58,8 @@ or an absent row is a missed reading, and a day with one has no total and shows 
   no further than they did gets no dip from it. So long a drop isn't always shown as the pen's loss.
 - **A cow who holds up** better than her pen has only what she really lost added back before her curve
   is fitted, so her normal days stay on it.
+- **A spell of high readings** is a rise that covers under half of her days. It's taken off too, so it
+  makes no loss of her normal days, and her dips are measured from those.
 - **A hospital pen** has no level, so every loss in it is her own. Once you've said which pens are
   hospitals, a cow counts toward any other pen's level from her first day there. Until then, a
   hospital is guessed from its many ill newcomers, and a moved cow first has to milk normally.
@@ -113,8 +115,8 @@ The figures here are from made-up herds.
   This moved under 1 pen mate in 200 in the sample dairy, and 3 in 100 in such small herds.
 - **A fall just as her pen recovers** is sharp only if her own milk drops by a quarter. A cow who goes
   from her pen's 80% to her own 62% has no sharp fall, so her dip goes once her curve sinks.
-- **A poor start** can't be told from a later spell of high readings. Her usual level is taken to be
-  whichever covers most of her days before a fall.
+- **A poor start** can't be told from a later spell of high readings. If she rises abruptly from one,
+  and falls back for longer than she was up, she has no dip unless that was a sharp fall.
 - **A pen of fewer than 4 cows** has no level, so a drop that they share is each one's own. So is a
   day of a larger pen's drop on which fewer than 4 were read.
 

@@ -14,7 +14,7 @@ part declining_falls, proofs/falls
 // after at least `min_well_days` outside dips.
 const min_well_days = 5
 const fall_days = 3
-const fallen = 0.75
+pub const fallen = 0.75
 
 // A day is low at this much of her curve, or less.
 const low = F64(100 - low_percent) / 100.0

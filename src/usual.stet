@@ -1,12 +1,13 @@
 // Brings a cow's days to her usual level before her curve is fitted to them. Her pen's drops are
-// added back, but only as far as she shared them.
+// added back, but only as far as she shared them, and her spells of high readings are taken off.
 import time { DayNumber }
 import ./analysis { Finding }
 import ./curves { Curve, percentile_of }
 import ./dips { max_days_apart }
-import ./falls { Fall }
+import ./falls { Fall, fallen }
 import ./lactations { Lactation }
 import ./pens { Levels, full_share }
+import ./spells
 
 // A drop is compared with this many of her well days on each side of it. If she has none before
 // it, only the first few after it count, since she may have fallen ill since.
@@ -19,9 +20,21 @@ const smoothing_days = 7
 // She's only taken to hold up if she beats her pen by this much, and by as much as her days vary.
 const min_lead = 0.06
 
+// A lower spell leaves her normal days above the low line, even if her curve rises to it.
+const min_spell = 0.07
+
+// A sharp fall from a long rise is only measured from before the rise if it's this far under that.
+const clearly_fallen = 0.85
+
 // A complete day. `lead` is the logarithm of her milk over what her curve and her pen's share would
 // give, and `declined` is that of what her own decline leaves of her curve.
 data Standing { date: DayNumber, lead: F64, declined: F64, factor: F64, is_well: Bool }
+
+// Her lead is what's left of it once the factor has been applied.
+fn Standing.set_factor(edit self, factor: F64) {
+  @lead += (factor / @factor).ln()
+  @factor = factor
+}
 
 // What to multiply a cow's milk by on each day.
 pub type Factors { days: List<Standing> = [] }
@@ -33,12 +46,6 @@ pub fn Factors.on(self, date: DayNumber) -> F64 {
 
 fn median(days: [Standing], value: fn(Standing) -> F64) -> F64 {
   percentile_of(days.map(value), 50) else panic("there are some days")
-}
-
-// For days that vary normally, this is their standard deviation.
-fn noise_of(days: [Standing]) -> F64 {
-  changes = List.filled_by(days.size - 1, at => (days[at + 1].lead - days[at].lead).abs())
-  (percentile_of(changes, 50) else 0.0) / 0.95
 }
 
 // Returns where the drop that starts at `from` ends. A short break doesn't end one.
@@ -78,7 +85,7 @@ fn take_off_lead(edit drop: [Standing], usual: [Standing], line: F64) {
   usual_lead = median(usual, day => day.lead)
   for at, edit day in drop {
     lead = leads[at] - usual_lead
-    if lead > line / 2.0 { day.factor = max(day.factor / lead.exp(), 1.0) }
+    if lead > line / 2.0 { day.set_factor(max(day.factor / lead.exp(), 1.0)) }
   }
 }
 
@@ -86,7 +93,7 @@ fn take_off_lead(edit drop: [Standing], usual: [Standing], line: F64) {
 fn limit_to_shared(edit days: [Standing]) {
   if days.all(day => day.factor == 1.0) { return }
   best = best_days(days)
-  line = max(min_lead, 1.5 * noise_of(days))
+  line = max(min_lead, 1.5 * spells.noise_of(days.map(day => day.lead)))
   var to = 0
   while days[to..].find_where(day => day.factor != 1.0) is some(skipped) {
     from = to + skipped
@@ -100,6 +107,29 @@ fn limit_to_shared(edit days: [Standing]) {
 
     take_off_lead(edit days[from..to], usual, line)
   }
+}
+
+// Whether she fell sharply from a rise that was most of her days until then, to about where she had
+// been. Taking that rise for a spell would end her dip just because it had lasted long.
+fn fell_from(found: [spells.Spell], days: [Standing], fall: Fall) -> Bool {
+  start = days.partition_point(day => day.date < fall.began)
+  earlier = found.filter(spell => spell.from < start)
+  if earlier.sum(spell => min(spell.to, start) - spell.from) * 2 < start { return false }
+  rise = earlier[earlier.size - 1]
+  since = median(days[start..].first_items(nearby_days), day => day.lead) - rise.usual
+  clearly_fallen.ln() < since <= rise.height + fallen.ln()
+}
+
+// Spells would lift her curve too, unless they're few of her well days.
+pub fn Factors.without_spells(take self, fell: Fall?) -> Factors {
+  found = spells.find(@days.map(day => day.lead), min_spell)
+  if found.sum(spell => spell.to - spell.from) * 5 < @days.count(day => day.is_well) { return self }
+  if fell is some(fall) and fell_from(found, @days, fall) { return self }
+  for spell in found {
+    for edit day in @days[spell.from..spell.to] { day.set_factor(day.factor / spell.height.exp()) }
+  }
+
+  self
 }
 
 // `finding` and `levels` are from the last fit. The size of `curve` makes no difference.
