@@ -1308,3 +1308,19 @@ test "a spell of high readings makes no loss of her normal days, and hides no di
 
   expect_rows(files, "", rows)
 }
+
+test "a whole pen's spell of high readings makes no drop of its normal milk" with scenarios {
+  files = north_files(staggered(311, 4, 60, apart: 10), (_, ago) => {
+    if ago >= 42 { none } else if 7 <= ago < 22 { 115 } else { 100 }
+  })
+
+  rows = """
+    1,311,North,2,60,no dip now,0,0.0,0.0,0.0,0.0,0.0
+    2,312,North,2,70,no dip now,0,0.0,0.0,0.0,0.0,0.0
+    3,313,North,2,80,no dip now,0,0.0,0.0,0.0,0.0,0.0
+    4,314,North,2,90,no dip now,0,0.0,0.0,0.0,0.0,0.0
+
+    """
+
+  expect_rows(files, "", rows)
+}
