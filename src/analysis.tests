@@ -1084,3 +1084,38 @@ test "a sharp fall from most of her days until then is still a fall, however lon
   herd.lactations[0].days.retain(day => day.date <= as_of)
   expect all_dips(herd).has((0, today - 150, as_of))
 }
+
+// The pen is a third of the herd, or all of it, and then its spell tilts the shape. Its cow 22 may
+// be ill, cow 25 may not share the rise, and cows 1 and 4 calve during these days.
+test "a rise over under half of a pen's days changes nobody's losses" (
+  is_whole_herd: Bool,
+  has_declines: Bool,
+  seed: u8,
+) {
+  set_time_limit(120s)
+  spell = Drop { ..some_spell(seed), pen: 1 }
+  var plain = ill_beside(recorded_from(steady_herd(0.01, seed), today - 99), 22, spell, seed)
+  if is_whole_herd {
+    for cow in 0..30 { move_cow(edit plain, cow, 0, today, 1) }
+  }
+
+  var risen = with_drop(plain, spell)
+  if seed % 2 == 0 { risen.lactations[25] = plain.lactations[25] }
+  expect_same_losses(
+    analyze(risen.lactations, none, has_declines),
+    analyze(plain.lactations, none, has_declines),
+  )
+}
+
+test "a pen that fell first keeps its drop, though its recovery covers under half of its days" (
+  first: DaysBefore,
+  low: LowDays,
+  percent: LowPercent,
+) {
+  set_time_limit(120s)
+  drop = Drop { pen: 1, from: today - 99 + first, to: today - 100 + first + low, percent }
+  found = analyze(with_drop(recorded_from(steady_herd(0.01), today - 99), drop).lactations)
+  for day in found.findings[22].outcomes {
+    expect (day.pen_loss() > 0) == (drop.from <= day.date <= drop.to)
+  }
+}
