@@ -59,7 +59,7 @@ or an absent row is a missed reading, and a day with one has no total and shows 
 - **A cow who holds up** better than her pen has only what she really lost added back before her curve
   is fitted, so her normal days stay on it.
 - **A spell of high readings** is a rise that covers under half of her days. It's taken off too, so it
-  makes no loss of her normal days, and her dips are measured from those.
+  makes no loss of her normal days, and her dips are measured from those. The same goes for a pen.
 - **A hospital pen** has no level, so every loss in it is her own. Once you've said which pens are
   hospitals, a cow counts toward any other pen's level from her first day there. Until then, a
   hospital is guessed from its many ill newcomers, and a moved cow first has to milk normally.
@@ -102,7 +102,11 @@ The figures here are from made-up herds.
   ten, or one that calved together just before it. Of 2,700 herds with a drop of up to five months,
   under 1 in 100 had more cows with a dip than without the drop.
 - **A pen that began high,** as in the first days of the records, can't be told from one that has been
-  down ever since, and may be shown so.
+  down ever since, and may be shown so. One that began low, for over half of the records, has had a
+  spell since, so its cows' dips are measured from the low level.
+- **A spell can be missed** if it bends its own shape, as in a herd of under ten, or if it's under about
+  10% and days vary by 4%. That was so for 1 in 200 cows' spells, and 1 in 100 pens'. And if the whole
+  herd slides slowly and then recovers at once, that can pass for a spell, and hide a dip during it.
 - **A slow slide.** Without a sharp fall, her curve sinks to her low days once they're about three
   quarters of all. So a cow who was low almost from calving, or who slid slowly, may be taken for a
   small milker.

@@ -92,6 +92,8 @@ pub fn Search.remember(edit self, pen: PenId, cows: [CowDay]) {
   for cow in cows { @pasts[cow.lactation].add(cow.share) }
 }
 
+pub fn Drops.new() -> Drops { Drops {} }
+
 pub fn Search.finish(take self) -> Drops {
   for pen, days in @open { @found.add(pen, days) }
   @found

@@ -7,6 +7,7 @@ import ./dips { max_days_apart }
 import ./drops { CowDay, Drops, Search }
 import ./lactations { Lactation }
 import ./losses { Level, full_level, is_drop, low_percent }
+import ./spells
 
 // With fewer cows than this, a pen's drop can't be told from a few sick cows.
 const min_cows = 4
@@ -21,6 +22,12 @@ const ill_share = 8500.0
 
 // A smaller step in a pen's share may only be its cows coming and going.
 const min_step = 0.025
+
+// A smaller rise in a pen's share can't make a drop of its normal days.
+const min_rise = 0.04
+
+// The tilt of the shapes is measured over stretches of a tenth of a pen's days.
+const tilt_parts = 10
 
 data Move { date: DayNumber, from: PenId, to: PenId }
 
@@ -59,9 +66,11 @@ pub spec fn Hospitals.names(self, pen: PenId) -> Bool { self is :named(pens) and
 type Shares = Map<(PenId, DayNumber), F64>
 
 // Only a pen and day with enough cows has a level, and a hospital pen has none. A pen beats its
-// `usual` on one day in four, and `first` is its earliest share.
+// `usual` on one day in four, and `first` is its earliest share. `risen` has how many times its
+// usual share it gave, on each day of a spell of high readings.
 pub type Levels {
   by_day: Shares,
+  risen: Map<(PenId, DayNumber), F64>,
   usual: Map<PenId, Level>,
   first: Map<PenId, F64>,
   pub readonly drops: Drops,
@@ -84,11 +93,14 @@ pub fn Levels.share_over(self, pen: PenId, dates: [DayNumber]) -> F64 {
   percentile_of(dates.filter_map(date => @share(pen, date)), 50) else @first_share(pen)
 }
 
-// Returns what to multiply a day's milk by to undo her pen's drop, before a curve is fitted to it.
-// This goes by the pen's usual level, or one that it was `once_at` if that's higher, and not by the
-// curves. Otherwise curves that were all too high would look like one long drop, and undoing it
-// would keep them too high.
+fn Levels.rise(self, pen: PenId, date: DayNumber) -> F64 { @risen.get((pen, date)) else 1.0 }
+
+// Returns what to multiply a day's milk by to undo her pen's drop or rise, before a curve is
+// fitted. This goes by the pen's usual level, or one that it was `once_at` if that's higher, and
+// not by the curves. Otherwise curves that were all too high would look like one long drop, and
+// undoing it would keep them too high.
 pub fn Levels.correction(self, pen: PenId, date: DayNumber, once_at: Level? = none) -> F64 {
+  if @risen.get((pen, date)) is some(rise) { return 1.0 / rise }
   level = @get(pen, date) else return 1.0
   usual = max(@usual[pen], once_at else 1)
   is_down = level < usual and is_drop(level * full_level / usual)
@@ -153,17 +165,54 @@ pub fn Levels.stairs_of(self, lactation: Lactation, steps: [PenStep]) -> List<Sp
   stairs
 }
 
-fn Levels.new(take by_day: Shares, take drops: Drops) -> Levels {
-  var by_pen = Map<PenId, List<(DayNumber, F64)>>()
-  for (pen, date), share in by_day { by_pen.get_or_insert(pen, []).push((date, share)) }
-  var usual = Map<PenId, Level>(), first = Map<PenId, F64>()
-  for pen, days in by_pen {
-    shares = days.sorted_by(day => day.0).map(day => day.1)
-    usual[pen] = level_of(shares.sorted()[shares.size * 3 / 4])
-    first[pen] = shares[0]
+// A pen's shares, in order of date.
+type History = List<(DayNumber, F64)>
+
+// Returns what a day typically adds to the logarithm of every pen's share. A rise in much of the
+// herd tilts the shapes, and would then look like the end of a slide.
+fn tilt_of(histories: Map<PenId, History>) -> F64 {
+  var slopes = List<F64>()
+  for _, days in histories {
+    apart = max(days.size / tilt_parts, 1)
+    for at in apart..days.size {
+      (then, now) = (days[at - apart], days[at])
+      slopes.push((now.1 / then.1).ln() / F64(now.0 - then.0))
+    }
   }
 
-  Levels { by_day, usual, first, drops }
+  percentile_of(slopes, 50) else 0.0
+}
+
+fn Levels.new(take by_day: Shares) -> Levels {
+  var histories = Map<PenId, History>()
+  for (pen, date), share in by_day { histories.get_or_insert(pen, []).push((date, share)) }
+  tilt = tilt_of(histories)
+  var levels = Levels { by_day, risen: Map(), usual: Map(), first: Map(), drops: Drops.new() }
+  for pen, days in histories {
+    readings = days.map(((date, share)) => share.ln() - tilt * F64(date - days[0].0))
+    for spell in spells.find(readings, min_rise) {
+      for (date, _) in days[spell.from..spell.to] { levels.risen[(pen, date)] = spell.height.exp() }
+    }
+
+    shares = days.map(((date, share)) => share / levels.rise(pen, date))
+    levels.usual[pen] = level_of(shares.sorted()[shares.size * 3 / 4])
+    levels.first[pen] = shares[0]
+  }
+
+  levels
+}
+
+// `all` has each pen's days in order of date.
+fn Levels.find_drops(self, all: [Counted], lactations: Size) -> Drops {
+  var search = Search.new(lactations)
+  for day in all {
+    rise = @rise(day.pen, day.date)
+    cows = day.cows.map(cow => CowDay { ..cow, share: cow.share / rise })
+    if @by_day.has((day.pen, day.date)) { search.judge(day.pen, day.date, cows, day.has_low_cow) }
+    search.remember(day.pen, cows)
+  }
+
+  search.finish()
 }
 
 // Returns the share that more than half of the cows were at or under.
@@ -189,6 +238,9 @@ fn PenDay.has_low_cow(self) -> Bool {
   low = full_share * F64(100 - low_percent) / 100.0
   @residents.any(cow => cow.share <= low) or @newcomers.any(cow => cow.share <= low)
 }
+
+// The cows who count toward a pen on a day.
+data Counted { pen: PenId, date: DayNumber, cows: List<CowDay>, has_low_cow: Bool }
 
 type PenDays = Map<(DayNumber, PenId), PenDay>
 
@@ -252,7 +304,7 @@ pub fn Levels.find(
   // While a pen is down, a newcomer's day is normal if she keeps up with it. Otherwise the pen
   // would lose its level once its residents had moved on.
   var by_day: Shares = Map(), normal_days = Map<Stay, Int>()
-  var search = Search.new(lactations.size)
+  var searched = List<Counted>()
   for (date, pen) in all.keys().sorted() {
     cows = all[(date, pen)]
     joined = cows.newcomers.filter(cow => (normal_days.get(cow.stay) else 0) >= settling_days)
@@ -262,15 +314,19 @@ pub fn Levels.find(
     if not hospital_pens.has(pen) and median_share(counted.map(cow => cow.share)) is some(share) {
       by_day[(pen, date)] = share
       if is_drop(level_of(share)) { level = level_of(share) }
-      if known is none { search.judge(pen, date, counted, cows.has_low_cow()) }
     }
 
-    if known is none { search.remember(pen, counted) }
+    if known is none {
+      searched.push(Counted { pen, date, cows: counted, has_low_cow: cows.has_low_cow() })
+    }
+
     for cow in cows.newcomers {
       edit days = normal_days.get_or_insert(cow.stay, 0)
       if days < settling_days { days = count_normal(days, cow.share, level) }
     }
   }
 
-  Levels.new(by_day, known else search.finish())
+  var levels = Levels.new(by_day)
+  levels.drops = known else levels.find_drops(searched, lactations.size)
+  levels
 }

@@ -1,5 +1,6 @@
-// Brings a cow's days to her usual level before her curve is fitted to them. Her pen's drops are
-// added back, but only as far as she shared them, and her spells of high readings are taken off.
+// Brings a cow's days to her usual level before her curve is fitted to them. Her pen's drops and
+// rises are undone, but only as far as she shared them, and her own spells of high readings are
+// too.
 import time { DayNumber }
 import ./analysis { Finding }
 import ./curves { Curve, percentile_of }
@@ -48,44 +49,54 @@ fn median(days: [Standing], value: fn(Standing) -> F64) -> F64 {
   percentile_of(days.map(value), 50) else panic("there are some days")
 }
 
-// Returns where the drop that starts at `from` ends. A short break doesn't end one.
-fn end_of_drop(days: [Standing], from: Size) -> Size {
+// Her pen was down if this is 1, and in a spell of high readings if it's -1.
+fn Standing.direction(self) -> F64 { F64(Int(@factor > 1.0) - Int(@factor < 1.0)) }
+
+// Returns where the drop or rise that starts at `from` ends. A short break doesn't end one.
+fn end_of_change(days: [Standing], from: Size) -> Size {
   var last = from
   for at in from..days.size {
     if days[at].date - days[last].date > max_days_apart { break }
+    if days[at].direction() == -days[from].direction() { break }
     if days[at].factor != 1.0 { last = at }
   }
 
   last + 1
 }
 
-// Returns her well days on which her pen was least down, which is mostly not at all. If they're all
+// Returns her well days on which her pen was nearest to its usual level. If they're all
 // in dips, her curve may have been lifted already, so those have to do.
 fn best_days(days: [Standing]) -> List<Standing> {
-  least = days.min_by(day => day.factor)?.factor else 1.0
-  best = days.filter(day => day.factor <= least * min_lead.exp())
+  least = days.map(day => day.factor.ln().abs()).min() else 0.0
+  best = days.filter(day => day.factor.ln().abs() <= least + min_lead)
   if best.any(day => day.is_well) { best.filter(day => day.is_well) } else { best }
 }
 
-// Takes off a drop's factors what she led by, over her `usual` days, wherever that's past `line`.
-fn take_off_lead(edit drop: [Standing], usual: [Standing], line: F64) {
-  leads = List.filled_by(drop.size, at => {
-    from = max(min(at - smoothing_days / 2, drop.size - smoothing_days), 0)
-    median(drop[from..].first_items(smoothing_days), day => day.lead)
+// Shrinks the factors of her pen's drop or rise by what she didn't share of it, going by her
+// `usual` days. That has to be past `line` on a quarter of its days.
+fn take_off_lead(edit change: [Standing], usual: [Standing], line: F64) {
+  direction = change[0].direction()
+  leads = List.filled_by(change.size, at => {
+    from = max(min(at - smoothing_days / 2, change.size - smoothing_days), 0)
+    median(change[from..].first_items(smoothing_days), day => day.lead)
   })
 
   // A wrong guess at her decline could give her a lead, and taking that off would confirm it.
   plain_lead = median(usual, day => day.lead + day.declined)
   var clear_days = 0
-  for at, day in drop {
-    if day.is_well and leads[at] + day.declined - plain_lead > line { clear_days += 1 }
+  for at, day in change {
+    if day.is_well and direction * (leads[at] + day.declined - plain_lead) > line {
+      clear_days += 1
+    }
   }
 
-  if clear_days * 4 < drop.count(day => day.is_well) { return }
+  if clear_days * 4 < change.count(day => day.is_well) { return }
   usual_lead = median(usual, day => day.lead)
-  for at, edit day in drop {
-    lead = leads[at] - usual_lead
-    if lead > line / 2.0 { day.set_factor(max(day.factor / lead.exp(), 1.0)) }
+  for at, edit day in change {
+    lead = direction * (leads[at] - usual_lead)
+    if lead > line / 2.0 {
+      day.set_factor((direction * max(day.factor.ln().abs() - lead, 0.0)).exp())
+    }
   }
 }
 
@@ -97,7 +108,7 @@ fn limit_to_shared(edit days: [Standing]) {
   var to = 0
   while days[to..].find_where(day => day.factor != 1.0) is some(skipped) {
     from = to + skipped
-    to = end_of_drop(days, from)
+    to = end_of_change(days, from)
     next = best.partition_point(day => day.date < days[from].date)
     usual = if next == 0 {
       best.first_items(first_days)
