@@ -1119,3 +1119,37 @@ test "a pen that fell first keeps its drop, though its recovery covers under hal
     expect (day.pen_loss() > 0) == (drop.from <= day.date <= drop.to)
   }
 }
+
+// A year of 200 cows in two pens, who calved in the `calving_days` before it. Each falls ill about
+// every 100 days, by 20% to 55%, and mends over 3 to 14 days. No pen drops.
+fn sickly_herd(noise: F64, calving_days: Size, seed: Int) -> Herd {
+  var herd = lone_cow(0), rng = random.stream(seed, 10)
+  herd.lactations = List.filled_by(200, cow => {
+    lone_cow(364 + rng.between(0, calving_days), noise, 200 * seed + cow).lactations[0]
+  })
+
+  for cow in 0..200 {
+    move_cow(edit herd, cow, 0, today, cow % 2)
+    for from in today - 364..=today {
+      if not rng.chance(0.01) { continue }
+      (lost, days) = (rng.between(20, 55), rng.between(3, 14))
+      for day in 0..days {
+        cut_milk(edit herd, cow, from + day, from + day, 100 - lost * (days - day) / days)
+      }
+    }
+  }
+
+  recorded_from(herd, today - 364)
+}
+
+// A chance day costs a pen about 150 kg, so this allows for some twenty of its 730.
+fn expect_only_chance_drops(found: Analysis) {
+  expect found.findings.sum(finding => finding.outcomes.sum(day => day.pen_loss())) <= 300_000
+}
+
+test "a year of illness and very uneven days makes no pen drop" {
+  set_time_limit(120s)
+  expect_only_chance_drops(
+    analyze(sickly_herd(0.15, calving_days: 200, seed: each(1, 2, 3, 4)).lactations)
+  )
+}
