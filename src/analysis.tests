@@ -558,7 +558,7 @@ test "a pen's curves stay true though all of its cows have had a sharp fall" {
   expect_true_curves(once_ill(large_herd(noise: 0.1, seed: 1), seed: 1))
 }
 
-type NoisePercent = Int where 0 <= it <= 10
+type NoisePercent = Int where 0 <= it <= 15
 
 // Days that vary by more can still lift the curves. README.md gives that limit.
 test "the curves are what the cows give when well, through illness, a drop and uneven days" (
@@ -1152,4 +1152,14 @@ test "a year of illness and very uneven days makes no pen drop" {
   expect_only_chance_drops(
     analyze(sickly_herd(0.15, calving_days: 200, seed: each(1, 2, 3, 4)).lactations)
   )
+}
+
+test "however uneven their days, ill cows make no pen drop, and are still found" {
+  set_time_limit(120s)
+  noise = each(0.1, 0.13, 0.16)
+  var herd = sickly_herd(noise, calving_days: each(0, 200), seed: 5)
+  for cow in 0..200 by 10 { cut_milk(edit herd, cow, today - 3, today, 55) }
+  found = analyze(herd.lactations, none, has_declines: each(false, true))
+  expect_only_chance_drops(found)
+  expect dips_in(found).count(dip => dip.0 % 10 == 0 and dip.2 == today) >= 19
 }
