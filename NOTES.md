@@ -82,7 +82,8 @@
   and if all of its cows drop together, each can have a sharp fall.
 - For a short drop, rule 4 is exact under the same curves, and from where her pen stood at or under
   them. The part of a drop that only takes a pen down to its curves isn't allowed for, by rule 5.
-- The 8% line is the same for every cow, however much her days vary.
+- The 8% line is the same for every cow, however much her days vary. But if 30 or more of them vary by
+  over 10%, her curve is put a little under her median well day, 3% at 15%, to make up for chance dips.
 - While hospitals are guessed, a moved cow counts toward her new pen after 3 normal days in a row, or
   at once if more than half of her old pen (and at least 4 cows) moved there with her. While that pen
   is in a drop, a day is normal if she keeps up with it.
@@ -101,6 +102,7 @@
   stays her usual level. It's only a spell if she fell to 15% under where it began, or came back.
 - After a sharp fall, a stretch between dips counts as well days only once it has beaten the 8% line
   by a fifth of a day's milk, which is 3 days on her curve. Low days never count if they're most of it.
+- Between two such well days that are up to 28 days apart, every day that makes no dip counts too.
 - After a sharp fall, her pen is measured from where it stood on her well days, if that was 5% or
   more higher. So she may show a long pen drop when her pen mates no longer do.
 - A cow who goes unread in a dip keeps her place for 14 days. Any other shows as unread after 3.

@@ -45,7 +45,8 @@ or an absent row is a missed reading, and a day with one has no total and shows 
 ## How it decides
 
 - **Her curve** is Wood's lactation curve. Its shape is fitted to her age group (first, second, or
-  third and later lactation), and it's scaled to her median day outside her dips.
+  third and later lactation), and it's scaled to her median day outside her dips, or just under
+  it if her days vary by over 10%.
 - **Her own decline,** with `--own-decline`, is one steady percentage on top of that shape. At 5.0,
   every 30 days leave her 95% of what the shape would, and it's negative if she holds up better. It's
   fitted to the same days as her scale, leaving out wild readings and steps, and is held between -8.0
@@ -111,8 +112,9 @@ The figures here are from made-up herds.
   quarters of all. So a cow who was low almost from calving, or who slid slowly, may be taken for a
   small milker.
 - **Uneven days.** The 8% line doesn't widen for them. If healthy cows' days vary by 10%, one in eight
-  has a false dip somewhere, and at 15% two in three do. From about 12%, in a pen where most have had
-  a sharp fall, the curves can end up a quarter too high and show a pen drop that never happened.
+  has a false dip somewhere, and at 15% two in three do. A pen of 100 such cows also has a few chance
+  days 5% down in a year. From about 20%, the curves can end up too high, and show a long pen drop that
+  never happened.
 - **A borderline dip** can be tipped by a short pen drop, which then moves her up the list. Refitting
   moves the curves by up to about 1%, or by several in a small herd whose cows decline at very
   different rates. And if her pen stood above its curves, that part of its drop isn't allowed for.
@@ -213,6 +215,6 @@ Given those, these rules are proved for every input:
 Sharp falls are tested against a plain model, on a real curve, in a pen and with missed days. A pen's
 drop is tested to give the cows who fall with it no dip for up to 110 days, also when it covers most of
 the records or cows move into it, and no sharp fall for up to three months. The curves are tested on
-days that vary by up to 10%. The warnings are only tested too, and those on unread and unchecked pens against
+days that vary by up to 15%. The warnings are only tested too, and those on unread and unchecked pens against
 plain models. The tests use made-up herds whose true losses are known, and the program hasn't been tried
 on a real dairy's records.

@@ -286,7 +286,7 @@ fn pick_days(
 
   all.parallel_each((at, edit series) => {
     if skips_fallen and fell[at] is not none { return }
-    factors = trial.factors(herd, at, fell[at]).without_spells(fell[at])
+    factors = trial.factors(herd, at, fell[at]).at_usual_level(fell[at])
     series = next_series(herd[at], trial.findings[at], fell[at], factors)
   })
 }
@@ -395,7 +395,7 @@ fn trial_samples(
   var fell = find_falls(herd, rough, may_recover: false, has_declines: has_declines)
   for at, fall in fell {
     if fall is not none {
-      factors = rough.factors(herd, at, fall).without_spells(fall)
+      factors = rough.factors(herd, at, fall).at_usual_level(fall)
       all[at] = next_series(herd[at], rough.findings[at], fall, factors)
     }
   }

@@ -23,6 +23,9 @@ const low = F64(100 - low_percent) / 100.0
 // three days on her curve. Otherwise a long dip's best days would pile up and pull her curve down.
 const recovery = 0.2
 
+// Between well days that are further apart than this, even her better days are part of a long dip.
+const max_chance_days = 28
+
 // `size` is her milk against her age group's curve, allowing for her pen. It's steady while she's
 // well, and a curve of hers is just a size.
 data CompleteDay { date: DayNumber, pen: PenId, milk: DayMilk, share: F64, size: F64 }
@@ -303,7 +306,27 @@ fn well_after(before: [CompleteDay], days: [CompleteDay]) -> List<CompleteDay> {
     (first_waiting, margin) = (at + 1, margin.clamp(0.0, recovery))
   }
 
-  well
+  with_chance_days(well, days, sizes.at(50))
+}
+
+// Returns her `well` days among `days`, with those between them that don't make a dip under
+// `curve`. Her low days would otherwise be left out far more often than her high ones, and lift her
+// curve.
+fn with_chance_days(well: [CompleteDay], days: [CompleteDay], curve: F64) -> List<CompleteDay> {
+  claim if well.is_empty() { result.is_empty() }
+
+  var all = List<CompleteDay>()
+  for day in well {
+    if all.last() is some(last) and day.date - last.date <= max_chance_days {
+      from = days.partition_point(each => each.date <= last.date)
+      between = days[from..days.partition_point(each => each.date < day.date)]
+      if not between.is_empty() { all.extend(outside_dips(between, between.size, curve)) }
+    }
+
+    all.push(day)
+  }
+
+  all
 }
 
 // A cow who has had a sharp fall. `unwell` has the days that her curve isn't fitted to, and

@@ -27,6 +27,15 @@ const min_spell = 0.07
 // A sharp fall from a long rise is only measured from before the rise if it's this far under that.
 const clearly_fallen = 0.85
 
+// Leaving out her chance dips lifts her median day by about `chance_lift` of how much more than
+// `even_noise` her days vary. That was measured on made-up herds, up to `max_noise`.
+const chance_lift = 0.6
+const even_noise = 0.1
+const max_noise = 0.25
+
+// Fewer days don't tell how much she varies.
+const min_noise_days = 30
+
 // A complete day. `lead` is the logarithm of her milk over what her curve and her pen's share would
 // give, and `declined` is that of what her own decline leaves of her curve.
 data Standing { date: DayNumber, lead: F64, declined: F64, factor: F64, is_well: Bool }
@@ -132,14 +141,29 @@ fn fell_from(found: [spells.Spell], days: [Standing], fall: Fall) -> Bool {
 }
 
 // Spells would lift her curve too, unless they're few of her well days.
-pub fn Factors.without_spells(take self, fell: Fall?) -> Factors {
-  found = spells.find(@days.map(day => day.lead), min_spell)
-  if found.sum(spell => spell.to - spell.from) * 5 < @days.count(day => day.is_well) { return self }
-  if fell is some(fall) and fell_from(found, @days, fall) { return self }
+fn take_off_spells(edit days: [Standing], fell: Fall?) {
+  found = spells.find(days.map(day => day.lead), min_spell)
+  if found.sum(spell => spell.to - spell.from) * 5 < days.count(day => day.is_well) { return }
+  if fell is some(fall) and fell_from(found, days, fall) { return }
   for spell in found {
-    for edit day in @days[spell.from..spell.to] { day.set_factor(day.factor / spell.height.exp()) }
+    for edit day in days[spell.from..spell.to] { day.set_factor(day.factor / spell.height.exp()) }
   }
+}
 
+// On uneven days, many runs of low days are dips by chance. Leaving those out lifts her median day,
+// so every day is brought down by as much.
+fn take_off_chance(edit days: [Standing]) {
+  if days.size < min_noise_days { return }
+  noise = spells.noise_of(days.map(day => day.lead))
+  lifted = (chance_lift * (noise.clamp(even_noise, max_noise) - even_noise)).exp()
+  for edit day in days { day.factor /= lifted }
+}
+
+// Returns the factors for her scale. Her own decline goes by steps instead, since a wrong guess at
+// it could make a spell, and taking that off would confirm it.
+pub fn Factors.at_usual_level(take self, fell: Fall?) -> Factors {
+  take_off_spells(edit @days, fell)
+  take_off_chance(edit @days)
   self
 }
 
