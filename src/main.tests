@@ -1324,3 +1324,41 @@ test "a whole pen's spell of high readings makes no drop of its normal milk" wit
 
   expect_rows(files, "", rows)
 }
+
+// Late slides to 20% down over the last 80 days. Six days ago cow 421 was moved there, and so was
+// 422, who has fallen by 40% more, if she's in the herd.
+fn slide_files(has_ill_cow: Bool) -> Files {
+  cows = [bystander]
+    + staggered(401, 4, 110, apart: 10)
+    + staggered(411, 5, 200, apart: 10)
+    + staggered(421, 1 + Int(has_ill_cow), 155, apart: 10)
+  textbook_files(cows, (cow, ago) => {
+    if cow == 100 { return bystander_day(ago) }
+    if ago >= 100 { return none }
+    if cow < 411 or (cow > 420 and ago >= 6) { return Milked { pen: "Early" } }
+    percent = (100.0 - 0.25 * F64(max(80 - ago, 0))) * if cow == 422 { 0.6 } else { 1.0 }
+    Milked { pen: "Late", percent: 0, fraction: percent }
+  })
+}
+
+test "a cow who is moved into a pen that has slid slowly has no dip" with scenarios {
+  expect_rows(
+    slide_files(has_ill_cow: false),
+    "--no-hospital --top 1",
+    "1,100,South,2,70,no dip now,0,0.0,0.0,0.0,0.0,0.0\n",
+  )
+}
+
+test "of the cows who are moved into a slow slide, just one who falls further has a dip"
+    with scenarios {
+  files = slide_files(has_ill_cow: true)
+  expect_declines(
+    files,
+    "2,100,South,2,70,no dip now,0,0.0,0.0,0.0,0.0,0.0,\n",
+    "--no-hospital --pen South",
+  )
+  with_files(files, () => {
+    expect cows_with_dips(run_command("list m.csv c.csv --no-hospital {each("", "--own-decline")}"))
+      == [422]
+  })
+}
