@@ -1163,3 +1163,63 @@ test "however uneven their days, ill cows make no pen drop, and are still found"
   expect_only_chance_drops(found)
   expect dips_in(found).count(dip => dip.0 % 10 == 0 and dip.2 == today) >= 19
 }
+
+// Pen 1 has every other cow, or the older half, or each cow from her day 150.
+type Penning = by_turns | by_age | by_stage
+
+type SlidePercent = Int where 10 <= it <= 35
+type SlideDays = Int where 1 <= it <= 90
+
+// Some cows are moved in at any time, and some of those go back. Cow 40 came 5 days ago, and has
+// fallen by 30% more.
+test "once the hospitals are named, no move makes a pen's slide her own, however slow" (
+  penning: Penning,
+  percent: SlidePercent,
+  days: SlideDays,
+  has_declines: Bool,
+  seed: u8,
+) {
+  set_time_limit(120s)
+  var herd = recorded_from(large_herd(noise: 0.01, seed: seed), today - 99)
+  var rng = random.stream(seed, 11)
+  for cow in 0..90 {
+    late = herd.lactations[cow].calving.date + 150
+    from = match penning {
+      :by_turns => if cow % 2 == 1 { 0 } else { today + 1 }
+      :by_age => if cow % 30 >= 15 { 0 } else { today + 1 }
+      :by_stage => if cow % 30 >= 26 { 0 } else { late }
+    }
+
+    move_cow(edit herd, cow, from, today, 1)
+    if cow % 8 == 4 {
+      came = today - rng.below(60)
+      move_cow(edit herd, cow, came, came + rng.between(1, 90), 1)
+    }
+  }
+
+  move_cow(edit herd, 40, today - 4, today, 1)
+  cut_milk(edit herd, 40, today - 4, today, 70)
+  began = today - rng.between(days, 90)
+  for date in began..=today {
+    cut_pen(edit herd, 1, date, date, 100 - percent * min(date - began, days) / days)
+  }
+
+  found = analyze(herd.lactations, Set<PenId>(), has_declines)
+  moved = dips_in(found).filter(dip => herd.lactations[dip.0].days[0].pen == 0)
+  expect moved == [(40, today - 4, today)]
+  expect not rank(herd, found, alert: 10).any(entry => entry.is_down_today)
+}
+
+test "a cow who falls as she's moved into a steady pen has her whole dip" (
+  has_declines: Bool,
+  seed: u8,
+) {
+  set_time_limit(120s)
+  var herd = steady_herd(noise: 0.01, seed: seed), rng = random.stream(seed, 11)
+  from = today - rng.between(4, 40)
+  move_cow(edit herd, 21, from, today, 1)
+  cut_milk(edit herd, 21, from, today, rng.between(50, 85))
+  found = analyze(herd.lactations, Set<PenId>(), has_declines)
+  expect dips_in(found) == [(21, from, today)]
+  expect found.findings[21].outcomes.all(day => day.pen_loss() == 0)
+}
