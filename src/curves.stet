@@ -49,9 +49,15 @@ const textbook_shape = Shape { rise: 0.2, decline: 0.0035 }
 
 const log_times: List<F64> = List.filled_by(last_falling_day + 1, day => F64(day + 1).ln())
 
-fn Shape.log_height(self, days_in_milk: Size) -> F64 {
+// What a shape's rise and its decline are multiplied by on a day.
+pub fn wood_terms(days_in_milk: Size) -> (F64, F64) {
   day = min(days_in_milk, last_falling_day)
-  @rise * log_times[day] - @decline * F64(day + 1)
+  (log_times[day], F64(day + 1))
+}
+
+pub fn Shape.log_height(self, days_in_milk: Size) -> F64 {
+  (log_time, time) = wood_terms(days_in_milk)
+  @rise * log_time - @decline * time
 }
 
 // Whether it rises and then falls, no more steeply than a cow's milk can.
@@ -278,6 +284,11 @@ fn group_shape(all: [Series], guides: List<Guide>?, group: AgeGroup) -> (Shape, 
 // Returns a series' curve, or else one of some size that has the best shape there is for its group.
 pub fn Fit.curve_or_shape(self, at: Size, group: AgeGroup) -> Curve {
   @curves[at] else @groups[Int(group)].typical else Curve { shape: textbook_shape, log_scale: 8.0 }
+}
+
+// Returns the shape of each age group.
+pub fn shapes_of(all: [Series]) -> List<Shape> {
+  AgeGroup.all.map(group => group_shape(all, none, group).0)
 }
 
 // Fits every curve. A cow's curve has `percentile` percent of her samples below it. She only has
