@@ -18,7 +18,8 @@
 7. After a sharp fall, a dip never ends or disappears just because it has lasted long.
 8. A drop shared by her pen, however long, is never her sharp fall.
 9. Cows in a named hospital never excuse one another.
-10. Once the hospitals are named, moving into any other pen never makes its drop her own.
+10. Once the hospitals are named, moving into any other pen never makes its drop her own, however
+    slowly it came.
 11. Her own decline is never fitted to a day in a dip, or to a missed reading.
 12. After a sharp fall, her own decline never ends a dip just because that has lasted long.
 13. A pen's drop that can't be her dip is never her own decline either.
@@ -78,6 +79,10 @@
   its days. That goes by her 14 well days on each side of it, or her first 5 after it if she has none before.
 - A long drop is shown as the pen's loss, unless every curve has sunk to it, with the limits that
   README.md gives.
+- Once the hospitals are named, a moved cow is allowed what her pen has slid beside the highest of her
+  earlier pens, since those two first both had cows. It's no more than she fell by in her best 14 days there.
+- That has to be 3% past the pen's level, and more than its cows' own declines could give by chance.
+  It's then her pen loss, though her pen mates may show none, and it's no part of her curve or decline.
 - A pen needs 4 cows with a complete day to have a level. In a smaller one, each loss is her own,
   and if all of its cows drop together, each can have a sharp fall.
 - For a short drop, rule 4 is exact under the same curves, and from where her pen stood at or under

@@ -64,6 +64,8 @@ or an absent row is a missed reading, and a day with one has no total and shows 
 - **A hospital pen** has no level, so every loss in it is her own. Once you've said which pens are
   hospitals, a cow counts toward any other pen's level from her first day there. Until then, a
   hospital is guessed from its many ill newcomers, and a moved cow first has to milk normally.
+- **A pen's slow slide** may not show in its level, since its cows' curves follow it. Once you've named
+  the hospitals, a cow who is moved there is still allowed what it has slid beside the pen she came from.
 - **A dip** is a run of days on which she is a further 8% or more under her curve, and which
   together cost at least half a day's milk.
 - **A sharp fall** is 3 complete days running, after at least 5 outside dips, on which her milk is a
@@ -102,6 +104,11 @@ The figures here are from made-up herds.
 - **A long drop can still bend a shape** where there's little else to fit it to, as in a herd of under
   ten, or one that calved together just before it. Of 2,700 herds with a drop of up to five months,
   under 1 in 100 had more cows with a dip than without the drop.
+- **Some slides can't be told from the records,** and a cow who is moved into one gets it as her own dip.
+  That's so of what came before the records, or before her old pen had cows, and of a slide in a pen that
+  has nearly all of an age group. So it is of one that's within chance: if cows' rates vary by 3% a
+  month, that's about 5% over 100 days in pens of 40, and 12% over a year. Chance beyond that can
+  excuse part of the dip of a cow who falls just as she's moved.
 - **A pen that began high,** as in the first days of the records, can't be told from one that has been
   down ever since, and may be shown so. One that began low, for over half of the records, has had a
   spell since, so its cows' dips are measured from the low level.

@@ -8,6 +8,7 @@ import ./falls { Fall }
 import ./lactations { Lactation, are_by_date }
 import ./losses { Outcome, full_level }
 import ./pens { Hospitals, Levels }
+import ./slides { Slid }
 import ./usual { Factors }
 
 // A lactation with fewer complete days than this gets no curve.
@@ -93,7 +94,13 @@ spec fn is_unexcused(finding: Finding, lactation: Lactation, hospitals: Hospital
   }
 }
 
-fn compare(lactation: Lactation, fitted: Curve?, levels: Levels, fall: Fall?) -> Finding {
+fn compare(
+  lactation: Lactation,
+  fitted: Curve?,
+  levels: Levels,
+  fall: Fall?,
+  slid: Slid,
+) -> Finding {
   proved require is_by_date(lactation.days)
 
   // Only a day that was read in full can show a loss, and it's judged by the milk that was read.
@@ -124,7 +131,8 @@ fn compare(lactation: Lactation, fitted: Curve?, levels: Levels, fall: Fall?) ->
 
     milk = day.milk else continue
     expected = curve.milk(lactation.days_in_milk(day.date))
-    pen_level = levels.get(day.pen, day.date, sunken.get(day.pen) else 1.0) else full_level
+    shown = levels.get(day.pen, day.date, sunken.get(day.pen) else 1.0) else full_level
+    pen_level = min(shown, slid.on(day, levels)?.level(levels) else full_level)
     outcomes.push(Outcome { date: day.date, milk, expected, pen_level })
   }
 
@@ -137,6 +145,7 @@ fn compare_all(
   fell: [Fall?],
   hospitals: Hospitals,
   known: Drops? = none,
+  slid: [Slid] = [],
 ) -> Analysis {
   proved require are_by_date(herd)
   claim identical(result.fit, old fit)
@@ -145,7 +154,7 @@ fn compare_all(
   levels = Levels.find(herd, fit.curves, hospitals, known)
   var findings = List.filled(herd.size, Finding {})
   findings.parallel_each((at, edit finding) => {
-    finding = compare(herd[at], fit.curves[at], levels, fell[at])
+    finding = compare(herd[at], fit.curves[at], levels, fell[at], slid.get(at) else Slid {})
   })
 
   Analysis { fit, levels, findings }
@@ -218,9 +227,9 @@ spec fn leaves_out_dips(series: Series, lactation: Lactation, finding: Finding) 
   }
 }
 
-fn Analysis.factors(self, herd: [Lactation], at: Size, fell: Fall?) -> Factors {
+fn Analysis.factors(self, herd: [Lactation], at: Size, fell: Fall?, slid: [Slid] = []) -> Factors {
   curve = @fit.curve_or_shape(at, herd[at].age_group())
-  Factors.find(herd[at], curve, @findings[at], fell, @levels)
+  Factors.find(herd[at], curve, @findings[at], fell, @levels, slid.get(at) else Slid {})
 }
 
 fn is_unwell(fell: Fall?, day: Day) -> Bool { fell is some(fall) and fall.unwell.has(day.date) }
@@ -278,6 +287,7 @@ fn pick_days(
   herd: [Lactation],
   trial: Analysis,
   fell: [Fall?],
+  slid: [Slid],
   skips_fallen: Bool,
 ) {
   proved require are_by_date(herd) and are_series_of(all, herd)
@@ -286,20 +296,20 @@ fn pick_days(
 
   all.parallel_each((at, edit series) => {
     if skips_fallen and fell[at] is not none { return }
-    factors = trial.factors(herd, at, fell[at]).at_usual_level(fell[at])
+    factors = trial.factors(herd, at, fell[at], slid).at_usual_level(fell[at])
     series = next_series(herd[at], trial.findings[at], fell[at], factors)
   })
 }
 
 // The trials guess her own decline from all of her days, or all of her well ones after a fall. If
 // it stopped at a dip that was only the last guess's mistake, she would never get out of that dip.
-fn trial_guides(herd: [Lactation], trial: Analysis, fell: [Fall?]) -> List<Guide> {
+fn trial_guides(herd: [Lactation], trial: Analysis, fell: [Fall?], slid: [Slid]) -> List<Guide> {
   proved require are_by_date(herd)
 
   steps = trial.levels.steps()
   var guides = List.filled(herd.size, Guide {})
   guides.parallel_each((at, edit guide) => {
-    factors = trial.factors(herd, at, fell[at])
+    factors = trial.factors(herd, at, fell[at], slid)
     guide = Guide {
       basis: :trial(next_series(herd[at], Finding {}, fell[at], factors).samples),
       pen_stairs: trial.levels.stairs_of(herd[at], steps),
@@ -378,6 +388,7 @@ fn trial_samples(
   herd: [Lactation],
   hospitals: Hospitals,
   has_declines: Bool = false,
+  slid: [Slid] = [],
 ) -> (List<Series>, List<Fall?>, List<Guide>?) {
   proved require are_by_date(herd)
   claim are_series_of(result.0, herd)
@@ -400,7 +411,7 @@ fn trial_samples(
     }
   }
 
-  if has_declines { guides = trial_guides(herd, rough, fell) }
+  if has_declines { guides = trial_guides(herd, rough, fell, slid) }
   var last_groups = copy rough.fit.groups, known: Drops? = rough.levels.drops
   for round in 0..max_trials {
     invariant are_series_of(all, herd) and fell.size == herd.size
@@ -411,15 +422,15 @@ fn trial_samples(
     percentile: Percentile = if round == 0 { first_percentile } else { 50 }
     searches = (round + 1) % rounds_between_searches == 0
     if searches { known = none }
-    trial = compare_all(herd, curves.fit(all, percentile, guides), no_falls, hospitals, known)
+    trial = compare_all(herd, curves.fit(all, percentile, guides), no_falls, hospitals, known, slid)
     if searches {
       (fell, known) =
         (find_falls(herd, trial, may_recover: true, has_declines: has_declines), trial.levels.drops)
     }
 
     // A cow who fell has only well days left, so the first curve is too high for her.
-    pick_days(edit all, herd, trial, fell, skips_fallen: round == 0)
-    if has_declines and searches { guides = trial_guides(herd, trial, fell) }
+    pick_days(edit all, herd, trial, fell, slid, skips_fallen: round == 0)
+    if has_declines and searches { guides = trial_guides(herd, trial, fell, slid) }
     if round + 1 >= min_trials and trial.fit.keeps_shapes(last_groups) { break }
     last_groups = trial.fit.groups
   }
@@ -467,6 +478,7 @@ fn settle(
   fell: [Fall?],
   hospitals: Hospitals,
   guides: List<Guide>? = none,
+  slid: [Slid] = [],
 ) -> Analysis {
   proved require are_by_date(herd) and are_series_of(all, herd)
   claim result.is_of(herd) and result.excuses_nobody_in(hospitals, herd)
@@ -509,7 +521,7 @@ fn settle(
     }
 
     start_over(edit all, herd, fell, edit started_over)
-    analysis = compare_all(herd, curves.fit(all, 50, guides), fell, hospitals, known)
+    analysis = compare_all(herd, curves.fit(all, 50, guides), fell, hospitals, known, slid)
     known = analysis.levels.drops
     var is_settled = true
     for at, series in all {
@@ -557,6 +569,13 @@ spec fn ends_on_well_days(decline: Decline, lactation: Lactation, finding: Findi
     and lactation.days.any(day => day.date == last and day.milk is not none)
 }
 
+fn find_slides(herd: [Lactation], hospitals: Set<PenId>, has_declines: Bool) -> List<Slid> {
+  proved require are_by_date(herd)
+
+  shapes = curves.shapes_of(herd.map(lactation => series_of(lactation, _ => 1.0)))
+  slides.find(herd, shapes, hospitals, has_declines)
+}
+
 // `named` has the hospital pens, or is none if they're to be guessed. If it `has_declines`, a cow
 // with enough days gets her own.
 pub fn analyze(
@@ -587,11 +606,12 @@ pub fn analyze(
     and has_her_other_days(all, herd, trials.1)
 
   hospitals: Hospitals = if named is some(pens) { :named(pens) } else { Hospitals.guess(herd) }
-  var (all, fell, guides) = trial_samples(herd, hospitals, has_declines)
+  slid = if named is some(pens) { find_slides(herd, pens, has_declines) } else { [] }
+  var (all, fell, guides) = trial_samples(herd, hospitals, has_declines, slid)
 
   // The trials leave out just the days in their last dips, and settling only takes more dips out.
   prove has_her_other_days(all, herd, fell)
-  analysis = settle(herd, edit all, fell, hospitals, guides)
+  analysis = settle(herd, edit all, fell, hospitals, guides, slid)
   prove has_her_other_days(all, herd, fell)
   analysis
 }

@@ -8,6 +8,7 @@ import ./dips { max_days_apart }
 import ./falls { Fall, fallen }
 import ./lactations { Lactation }
 import ./pens { Levels, full_share }
+import ./slides { Slid }
 import ./spells
 
 // A drop is compared with this many of her well days on each side of it. If she has none before
@@ -37,8 +38,9 @@ const max_noise = 0.25
 const min_noise_days = 30
 
 // A complete day. `lead` is the logarithm of her milk over what her curve and her pen's share would
-// give, and `declined` is that of what her own decline leaves of her curve.
-data Standing { date: DayNumber, lead: F64, declined: F64, factor: F64, is_well: Bool }
+// give, and `declined` is that of what her own decline leaves of her curve. `kept` is what a slide
+// in her pen leaves of her milk.
+data Standing { date: DayNumber, lead: F64, declined: F64, kept: F64, factor: F64, is_well: Bool }
 
 // Her lead is what's left of it once the factor has been applied.
 fn Standing.set_factor(edit self, factor: F64) {
@@ -51,7 +53,7 @@ pub type Factors { days: List<Standing> = [] }
 
 pub fn Factors.on(self, date: DayNumber) -> F64 {
   at = @days.partition_point(day => day.date < date)
-  if @days.get(at) is some(day) and day.date == date { day.factor } else { 1.0 }
+  if @days.get(at) is some(day) and day.date == date { day.factor / day.kept } else { 1.0 }
 }
 
 fn median(days: [Standing], value: fn(Standing) -> F64) -> F64 {
@@ -174,18 +176,24 @@ pub fn Factors.find(
   finding: Finding,
   fell: Fall?,
   levels: Levels,
+  slid: Slid,
 ) -> Factors {
   var days = List<Standing>()
   for day in lactation.days {
     milk = day.milk else continue
     days_in_milk = lactation.days_in_milk(day.date)
-    share = levels.share(day.pen, day.date) else full_share
+
+    // In a pen that has slid, her milk is taken as it would have been in her home pen.
+    allowed = slid.on(day, levels)
+    (pen, kept) = (allowed?.home else day.pen, allowed?.kept else 1.0)
+    share = kept * (levels.share(pen, day.date) else full_share)
     is_ill = fell is some(fall) and day.date >= fall.began and fall.unwell.has(day.date)
     days.push(Standing {
       date: day.date,
       lead: (F64(milk) * full_share / (F64(curve.milk(days_in_milk)) * share)).ln(),
       declined: curve.own_decline?.log_height(days_in_milk) else 0.0,
-      factor: levels.correction(day.pen, day.date, once_at: fell?.pen_level),
+      kept,
+      factor: levels.correction(pen, day.date, once_at: fell?.pen_level),
       is_well: not is_ill and not finding.is_in_dip(day.date),
     })
   }
