@@ -29,7 +29,7 @@ are totaled. The cows most in need of attention come first.
 | `--unit lb` | Label the milk as pounds and not kg. |
 
 It exits with 1 for bad data, 2 for a bad command or an unreadable file, and 3 if it can't write.
-A year of 10,000 cows (9 million records) takes about 5 seconds and 550 MB, and about half as long
+A year of 10,000 cows (9 million records) takes about 7 seconds and 550 MB, and about half as long
 again with `--own-decline`.
 
 ## The two files

@@ -71,6 +71,7 @@ type Shares = Map<(PenId, DayNumber), F64>
 pub type Levels {
   by_day: Shares,
   risen: Map<(PenId, DayNumber), F64>,
+  corrections: Map<(PenId, DayNumber), F64> = Map(),  // those that aren't 1
   usual: Map<PenId, Level>,
   first: Map<PenId, F64>,
   pub readonly drops: Drops,
@@ -100,6 +101,14 @@ fn Levels.rise(self, pen: PenId, date: DayNumber) -> F64 { @risen.get((pen, date
 // not by the curves. Otherwise curves that were all too high would look like one long drop, and
 // undoing it would keep them too high.
 pub fn Levels.correction(self, pen: PenId, date: DayNumber, once_at: Level? = none) -> F64 {
+  if once_at is some(level) and level > (@usual.get(pen) else full_level) {
+    return @find_correction(pen, date, level)
+  }
+
+  @corrections.get((pen, date)) else 1.0
+}
+
+fn Levels.find_correction(self, pen: PenId, date: DayNumber, once_at: Level? = none) -> F64 {
   if @risen.get((pen, date)) is some(rise) { return 1.0 / rise }
   level = @get(pen, date) else return 1.0
   usual = max(@usual[pen], once_at else 1)
@@ -190,7 +199,7 @@ fn Levels.new(take by_day: Shares) -> Levels {
   var levels = Levels { by_day, risen: Map(), usual: Map(), first: Map(), drops: Drops.new() }
   for pen, days in histories {
     readings = days.map(((date, share)) => share.ln() - tilt * F64(date - days[0].0))
-    for spell in spells.find(readings, min_rise) {
+    for spell in spells.find(readings, spells.noise_of(readings), min_rise) {
       for (date, _) in days[spell.from..spell.to] { levels.risen[(pen, date)] = spell.height.exp() }
     }
 
@@ -328,5 +337,10 @@ pub fn Levels.find(
 
   var levels = Levels.new(by_day)
   levels.drops = known else levels.find_drops(searched, lactations.size)
+  for (pen, date) in levels.by_day.keys() {
+    factor = levels.find_correction(pen, date)
+    if factor != 1.0 { levels.corrections[(pen, date)] = factor }
+  }
+
   levels
 }

@@ -115,8 +115,7 @@ fn rose_from_level(spell: Spell, days: [F64], from: Size) -> Bool {
 }
 
 // Returns the rises of over `min_height`, in order, which together cover under half of the days.
-pub fn find(days: [F64], min_height: F64) -> List<Spell> {
-  noise = noise_of(days)
+pub fn find(days: [F64], noise: F64, min_height: F64) -> List<Spell> {
   var from = 0
   while from + first_days < days.size {
     found = rises(days, from, noise, min_height)

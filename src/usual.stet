@@ -48,8 +48,8 @@ fn Standing.set_factor(edit self, factor: F64) {
   @factor = factor
 }
 
-// What to multiply a cow's milk by on each day.
-pub type Factors { days: List<Standing> = [] }
+// What to multiply a cow's milk by on each day. `noise` is how much her days vary.
+pub type Factors { days: List<Standing>, noise: F64 }
 
 pub fn Factors.on(self, date: DayNumber) -> F64 {
   at = @days.partition_point(day => day.date < date)
@@ -62,6 +62,9 @@ fn median(days: [Standing], value: fn(Standing) -> F64) -> F64 {
 
 // Her pen was down if this is 1, and in a spell of high readings if it's -1.
 fn Standing.direction(self) -> F64 { F64(Int(@factor > 1.0) - Int(@factor < 1.0)) }
+
+// How many times higher or lower than usual her pen was.
+fn Standing.change(self) -> F64 { max(@factor, 1.0 / @factor) }
 
 // Returns where the drop or rise that starts at `from` ends. A short break doesn't end one.
 fn end_of_change(days: [Standing], from: Size) -> Size {
@@ -78,8 +81,8 @@ fn end_of_change(days: [Standing], from: Size) -> Size {
 // Returns her well days on which her pen was nearest to its usual level. If they're all
 // in dips, her curve may have been lifted already, so those have to do.
 fn best_days(days: [Standing]) -> List<Standing> {
-  least = days.map(day => day.factor.ln().abs()).min() else 0.0
-  best = days.filter(day => day.factor.ln().abs() <= least + min_lead)
+  least = days.map(day => day.change()).min() else 1.0
+  best = days.filter(day => day.change() <= least * (1.0 + min_lead))
   if best.any(day => day.is_well) { best.filter(day => day.is_well) } else { best }
 }
 
@@ -112,10 +115,10 @@ fn take_off_lead(edit change: [Standing], usual: [Standing], line: F64) {
 }
 
 // Adding back milk that she never lost would lift her curve, and make a dip of her normal days.
-fn limit_to_shared(edit days: [Standing]) {
+fn limit_to_shared(edit days: [Standing], noise: F64) {
   if days.all(day => day.factor == 1.0) { return }
   best = best_days(days)
-  line = max(min_lead, 1.5 * spells.noise_of(days.map(day => day.lead)))
+  line = max(min_lead, 1.5 * noise)
   var to = 0
   while days[to..].find_where(day => day.factor != 1.0) is some(skipped) {
     from = to + skipped
@@ -143,8 +146,8 @@ fn fell_from(found: [spells.Spell], days: [Standing], fall: Fall) -> Bool {
 }
 
 // Spells would lift her curve too, unless they're few of her well days.
-fn take_off_spells(edit days: [Standing], fell: Fall?) {
-  found = spells.find(days.map(day => day.lead), min_spell)
+fn take_off_spells(edit days: [Standing], noise: F64, fell: Fall?) {
+  found = spells.find(days.map(day => day.lead), noise, min_spell)
   if found.sum(spell => spell.to - spell.from) * 5 < days.count(day => day.is_well) { return }
   if fell is some(fall) and fell_from(found, days, fall) { return }
   for spell in found {
@@ -154,9 +157,8 @@ fn take_off_spells(edit days: [Standing], fell: Fall?) {
 
 // On uneven days, many runs of low days are dips by chance. Leaving those out lifts her median day,
 // so every day is brought down by as much.
-fn take_off_chance(edit days: [Standing]) {
+fn take_off_chance(edit days: [Standing], noise: F64) {
   if days.size < min_noise_days { return }
-  noise = spells.noise_of(days.map(day => day.lead))
   lifted = (chance_lift * (noise.clamp(even_noise, max_noise) - even_noise)).exp()
   for edit day in days { day.factor /= lifted }
 }
@@ -164,8 +166,8 @@ fn take_off_chance(edit days: [Standing]) {
 // Returns the factors for her scale. Her own decline goes by steps instead, since a wrong guess at
 // it could make a spell, and taking that off would confirm it.
 pub fn Factors.at_usual_level(take self, fell: Fall?) -> Factors {
-  take_off_spells(edit @days, fell)
-  take_off_chance(edit @days)
+  take_off_spells(edit @days, @noise, fell)
+  take_off_chance(edit @days, @noise)
   self
 }
 
@@ -179,6 +181,7 @@ pub fn Factors.find(
   slid: Slid,
 ) -> Factors {
   var days = List<Standing>()
+  days.reserve(lactation.days.size)
   for day in lactation.days {
     milk = day.milk else continue
     days_in_milk = lactation.days_in_milk(day.date)
@@ -198,6 +201,7 @@ pub fn Factors.find(
     })
   }
 
-  limit_to_shared(edit days)
-  Factors { days }
+  noise = spells.noise_of(days.map(day => day.lead))
+  limit_to_shared(edit days, noise)
+  Factors { days, noise }
 }
