@@ -79,8 +79,9 @@
   its days. That goes by her 14 well days on each side of it, or her first 5 after it if she has none before.
 - A long drop is shown as the pen's loss, unless every curve has sunk to it, with the limits that
   README.md gives.
-- Once the hospitals are named, a moved cow is allowed what her pen has slid beside the highest of her
-  earlier pens, since those two first both had cows. It's no more than she fell by in her best 14 days there.
+- Once the hospitals are named, a moved cow is allowed what her pen has slid beside her last pen that
+  needed no allowance, since those two first both had cows. It's no more than she fell by in her best
+  14 days there, nor than the cows who made that move about then fell by, if there were 3 or more.
 - That has to be 3% past the pen's level, and more than its cows' own declines could give by chance.
   It's then her pen loss, though her pen mates may show none, and it's no part of her curve or decline.
 - A pen needs 4 cows with a complete day to have a level. In a smaller one, each loss is her own,

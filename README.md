@@ -107,7 +107,8 @@ The figures here are from made-up herds.
 - **Some slides can't be told from the records,** and a cow who is moved into one gets it as her own dip.
   That's so of what came before the records, or before her old pen had cows, and of a slide in a pen that
   has nearly all of an age group. So it is of one that's within chance: if cows' rates vary by 3% a
-  month, that's about 5% over 100 days in pens of 40, and 12% over a year. Chance beyond that can
+  month, that's about 5% over 100 days in pens of 40, and 12% over a year. It's more where
+  one pen's cows come and go much faster, unless several made the same move. Chance beyond that can
   excuse part of the dip of a cow who falls just as she's moved.
 - **A pen that began high,** as in the first days of the records, can't be told from one that has been
   down ever since, and may be shown so. One that began low, for over half of the records, has had a

@@ -1223,3 +1223,44 @@ test "a cow who falls as she's moved into a steady pen has her whole dip" (
   expect dips_in(found) == [(21, from, today)]
   expect found.findings[21].outcomes.all(day => day.pen_loss() == 0)
 }
+
+// Each cow has her first 3 weeks in pen 0, and then goes to pen 1. Her milk rises to a hump that no
+// shape has, so in pen 0 every cow gains on her curve, and they keep coming.
+fn fresh_pen_herd(hump: F64, seed: Int) -> Herd {
+  var herd = large_herd(noise: 0.02, seed: seed)
+  for cow in 0..90 {
+    if cow < 60 { calve_on(edit herd, cow, today - 6 - 2 * cow) }
+    calved = herd.lactations[cow].calving.date
+    move_cow(edit herd, cow, calved + 21, today, 1)
+    for day in 0..70 {
+      more = hump * ((-(F64(day - 35) / 20.0).powi(2)).exp() - (-F64(day) / 12.0).exp())
+      cut_milk(
+        edit herd,
+        cow,
+        calved + day,
+        calved + day,
+        100 + (100.0 * more).round().to_int_clamped(-99, 99),
+      )
+    }
+  }
+
+  herd.lactations.retain(lactation => lactation.days.last()?.date == today)
+  recorded_from(herd, today - 119)
+}
+
+test "cows who pass through a fresh pen are allowed their next pen's slide, and nothing else" (
+  has_declines: Bool,
+  seed: u8,
+) {
+  set_time_limit(120s)
+  var herd = fresh_pen_herd(hump: each(0.0, 0.06), seed: seed)
+  found = analyze(herd.lactations, Set<PenId>(), has_declines)
+  expect found.findings.all(finding => finding.outcomes.all(day => day.pen_level > 9000))
+
+  for ago in 0..80 {
+    cut_pen(edit herd, 1, today - ago, today - ago, 80 + ago / 4)
+  }
+
+  expect not dips_in(analyze(herd.lactations, Set<PenId>(), has_declines))
+    .any(dip => dip.2 == today)
+}

@@ -1,5 +1,5 @@
 import time { DayNumber }
-import ./days { Reading }
+import ./days { PenId, Reading }
 import ./herd { Builder, Schedule }
 import ./lactations { Calving }
 import ./ranking { Alert }
@@ -52,7 +52,8 @@ test "any odd herd gets a well-formed sheet" (runs: List<Run>, start: Start, as_
   }
 
   (has_declines, alert) = each<(Bool, Alert?)>((false, none), (true, none), (true, 10))
-  report = Report.new(builder.finish(Schedule {}), :kg, has_declines: has_declines, alert: alert)
+  hospitals = each<Set<PenId>?>(none, Set())
+  report = Report.new(builder.finish(Schedule {}), :kg, hospitals, has_declines, alert)
   picture = draw(report, report.select(none, none))
   expect picture.count(`class="card"`) == report.entries.size
   expect not picture.contains("NaN") and not picture.contains("Infinity")

@@ -21,6 +21,18 @@ const first_days = 7
 // What she can give in a pen is the median of her best run of this many days there.
 const proving_days = 14
 
+// A move is measured over this many days on each side.
+const move_days = 5
+
+// The moves between two pens near a day are up to this many on each side of it, and at least
+// `min_moves` in all.
+const nearby_moves = 4
+const min_moves = 3
+
+// Where the shapes fit badly, each cow in a pen may gain this much on hers while she's there. That
+// adds up in its height, as one cow follows another.
+const misfit = 0.15
+
 // On this day she was allowed to give the part `kept` of what she would have in her `home` pen.
 // Chance could account for `doubt` of that.
 pub data Allowance { date: DayNumber, home: PenId, kept: F64, doubt: F64 }
@@ -45,6 +57,10 @@ pub fn Slid.on(self, day: Day, levels: Levels) -> Allowance? {
 // Returns the height on the last day up to this one, or else the first.
 fn height_on(days: [Height], date: DayNumber) -> Height {
   days[max(days.partition_point(day => day.date <= date) - 1, 0)]
+}
+
+fn median_lead(days: [StayDay]) -> F64 {
+  percentile_of(days.map(day => day.lead), 50) else panic("a stay has a day")
 }
 
 fn height_from(days: [Height], date: DayNumber) -> F64 {
@@ -87,36 +103,78 @@ fn best_leads(stay: [StayDay]) -> List<F64> {
   var best = -F64.infinity(), all = List<F64>()
   for from in 0..stay.size by proving_days {
     run = stay.first_items(from + proving_days).last_items(proving_days)
-    best = max(best, percentile_of(run.map(day => day.lead), 50) else panic("it has a day"))
+    best = max(best, median_lead(run))
     all.grow_to(min(from + proving_days, stay.size), best)
   }
 
   all
 }
 
-// Her home is the highest pen that she has been in. She's allowed what a later one has slid beside
-// it, but no more than she has herself.
-fn Slid.find(lactation: Lactation, trends: Trends, has_declines: Bool) -> Slid {
-  var days = stay_days(lactation, trends), slid = Slid {}
-  if days.all(day => day.pen == days[0].pen) { return slid }
-  if has_declines { take_off_decline(edit days, lactation) }
-  var home = days[0].pen, home_lead = 0.0
+// A cow gave `gain` more after a move than the two pens' heights would have it.
+data Move { date: DayNumber, gain: F64 }
+
+// The moves from one pen to another, in order of date.
+type Moves = Map<(PenId, PenId), List<Move>>
+
+fn moves_of(herd: [List<StayDay>], trends: Trends) -> Moves {
+  var moves: Moves = Map()
+  for days in herd {
+    stays = days.chunks_by(day => day.pen)
+    for at in 1..stays.size {
+      (before, after) = (stays[at - 1].last_items(move_days), stays[at].first_items(move_days))
+      (from, to) = (before[0].pen, after[0].pen)
+      gain = median_lead(after) - median_lead(before) + first_gap(trends.of(to), trends.of(from))
+      moves.get_or_insert((from, to), []).push(Move { date: after[0].date, gain })
+    }
+  }
+
+  for _, edit each in moves { each.sort_by(move => move.date) }
+  moves
+}
+
+// Returns the typical move near a day, or none if there are too few.
+fn typical_move(moves: [Move], date: DayNumber) -> Move? {
+  next = moves.partition_point(move => move.date <= date)
+  near = moves[max(next - nearby_moves, 0)..].first_items(min(next, nearby_moves) + nearby_moves)
+  if near.size < min_moves { return none }
+  Move { date: near[near.size / 2].date, gain: try percentile_of(near.map(move => move.gain), 50) }
+}
+
+// How many more times one pen's cows have been replaced than another's, by a date.
+fn turnover_gap(pen: [Height], other: [Height], date: DayNumber) -> F64 {
+  height_on(pen, date).turnover - height_on(other, date).turnover
+}
+
+// Her home is the last pen in which she needed no allowance. She's allowed what a later one has
+// slid beside it, but no more than she has herself, nor than the cows who made the same move about
+// then.
+fn Slid.find(days: [StayDay], trends: Trends, moves: Moves) -> Slid {
+  var slid = Slid {}, home = days.first()?.pen else 0, home_lead = 0.0
   for stay in days.chunks_by(day => day.pen) {
-    (heights, at_home) = (trends.of(stay[0].pen), trends.of(home))
-    start = first_gap(heights, at_home)
-    leads = best_leads(stay)
-    var gap = 0.0
-    for number, day in stay {
-      (here, there) = (height_on(heights, day.date), height_on(at_home, day.date))
-      gap = here.height - there.height - start
-      doubt = max(min_slide, slide_errors * (here.variance + there.variance).sqrt())
-      kept = gap + max(leads[number] + start - home_lead, 0.0)
-      if kept < -doubt {
-        slid.days.push(Allowance { date: day.date, home, kept: kept.exp(), doubt })
+    (pen, leads) = (stay[0].pen, best_leads(stay))
+    if pen != home {
+      (heights, at_home) = (trends.of(pen), trends.of(home))
+      start = first_gap(heights, at_home)
+      others = moves.get((home, pen)) else []
+      for at, day in stay {
+        (here, there) = (height_on(heights, day.date), height_on(at_home, day.date))
+        usual = typical_move(others, day.date)
+          else Move { date: max(heights[0].date, at_home[0].date), gain: 0.0 }
+        gain = max(max(leads[at] + start - home_lead, usual.gain), 0.0)
+        kept = here.height - there.height - start + gain
+        unchecked =
+          turnover_gap(heights, at_home, day.date) - turnover_gap(heights, at_home, usual.date)
+        chance = slide_errors * (here.variance + there.variance).sqrt()
+        doubt = max(min_slide, chance + misfit * unchecked.abs())
+        if kept < -doubt {
+          slid.days.push(Allowance { date: day.date, home, kept: kept.exp(), doubt })
+        }
       }
     }
 
-    if gap >= 0.0 { (home, home_lead) = (stay[0].pen, leads[stay.size - 1]) }
+    if slid.days.last()?.date != stay[stay.size - 1].date {
+      (home, home_lead) = (pen, leads[stay.size - 1])
+    }
   }
 
   slid
@@ -130,7 +188,17 @@ pub fn find(
   has_declines: Bool,
 ) -> List<Slid> {
   trends = Trends.find(herd, shapes, hospitals)
+  var days = List.filled(herd.size, List<StayDay>())
+  days.parallel_each((at, edit hers) => {
+    hers = stay_days(herd[at], trends)
+
+    // A cow who never moved is allowed nothing.
+    if hers.all(day => day.pen == hers[0].pen) { hers.clear() }
+    if has_declines { take_off_decline(edit hers, herd[at]) }
+  })
+
+  moves = moves_of(days, trends)
   var all = List.filled(herd.size, Slid {})
-  all.parallel_each((at, edit slid) => { slid = Slid.find(herd[at], trends, has_declines) })
+  all.parallel_each((at, edit slid) => { slid = Slid.find(days[at], trends, moves) })
   all
 }

@@ -6,7 +6,7 @@ import ./days { DayMilk, PenId }
 import ./lactations { Lactation }
 
 // A shape is least sure in her first days, so those are left out.
-const first_day = 10
+const first_day = 5
 
 // A cow who is this far from her pen mates on a day is ill, or was before.
 const stray = 0.15
@@ -55,13 +55,19 @@ fn CowDay.terms(self) -> Terms {
 
 // A pen's `height` is a logarithm. Only its changes mean anything, and only beside another pen's,
 // since a trend in all of them could be the shapes'. Its cows' own drifts give it this `variance`.
-pub data Height { date: DayNumber, height: F64, variance: F64 }
+// `turnover` is how many times over its cows have been replaced so far.
+pub data Height { date: DayNumber, height: F64, variance: F64, turnover: F64 }
 
 // How far a cow has been from her pen since she came to it, in all, and how far she had drifted
 // from that on her last day.
 data Stay { pen: PenId, total: Terms = no_terms, days: Int = 0, drift: F64 = 0.0 }
 
-data PenTrend { standing: Terms = no_terms, variance: F64 = 0.0, days: List<Height> = [] }
+data PenTrend {
+  standing: Terms = no_terms,
+  variance: F64 = 0.0,
+  turnover: F64 = 0.0,
+  days: List<Height> = [],
+}
 
 // `products` has the sums of the products of the terms, less the cows' and the pens' parts.
 type Chain {
@@ -85,6 +91,7 @@ fn Chain.add(edit self, pen: PenId, date: DayNumber, cows: [CowDay]) {
   }
 
   edit trend = @pens.get_or_insert(pen, PenTrend {})
+  if not trend.days.is_empty() { trend.turnover += F64(counted.size) / F64(cows.size) }
   if percentile_of(known.map(each => each.1[last]), 50) is some(middle) {
     known.retain(each => (each.1[last] - middle).abs() <= stray)
     trend.standing = no_terms
@@ -107,7 +114,13 @@ fn Chain.add(edit self, pen: PenId, date: DayNumber, cows: [CowDay]) {
     stay.drift = left[last]
   }
 
-  trend.days.push(Height { date, height: trend.standing[last], variance: max(trend.variance, 0.0) })
+  trend.days.push(Height {
+    date,
+    height: trend.standing[last],
+    variance: max(trend.variance, 0.0),
+    turnover: trend.turnover,
+  })
+
   for cow in counted {
     edit stay = @stays[cow.lactation]
     stay.total = plus(plus(stay.total, cow.terms()), trend.standing, -1.0)
