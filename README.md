@@ -114,8 +114,11 @@ The figures here are from made-up herds.
   down ever since, and may be shown so. One that began low, for over half of the records, has had a
   spell since, so its cows' dips are measured from the low level.
 - **A spell can be missed** if it bends its own shape, as in a herd of under ten, or if it's under about
-  10% and days vary by 4%. That was so for 1 in 200 cows' spells, and 1 in 100 pens'. And if the whole
-  herd slides slowly and then recovers at once, that can pass for a spell, and hide a dip during it.
+  10% and days vary by 4%. That was so for 1 in 200 cows' spells, and 1 in 100 pens'. A whole herd's spell
+  can also be missed if its milk normally falls 4.5% a month faster than the textbook shape. A slower
+  slide in the whole herd passes for its shape, so a sudden recovery from it is taken for a spell.
+- **A slow slide in the whole herd** passes for its shape too, so a cow who holds up through it seems to
+  rise, and her earlier days can be a dip. That was so in 1 of about 100 such herds.
 - **A slow slide.** Without a sharp fall, her curve sinks to her low days once they're about three
   quarters of all. So a cow who was low almost from calving, or who slid slowly, may be taken for a
   small milker.

@@ -1264,3 +1264,19 @@ test "cows who pass through a fresh pen are allowed their next pen's slide, and 
   expect not dips_in(analyze(herd.lactations, Set<PenId>(), has_declines))
     .any(dip => dip.2 == today)
 }
+
+// Her curve takes in the slide, so the recovery is a sudden rise above it.
+test "the whole herd's recovery from a slow slide is no spell that hides a dip" (
+  percent: SlidePercent,
+  has_declines: Bool,
+  seed: u8,
+) {
+  set_time_limit(120s)
+  var herd = recorded_from(large_herd(noise: 0.01, seed: seed), today - 99)
+  for day in 0..80 {
+    cut_pen(edit herd, 0, today - 85 + day, today - 85 + day, 100 - percent * day / 80)
+  }
+
+  cut_milk(edit herd, 89, today - 4, today, 65)
+  expect dips_in(analyze(herd.lactations, none, has_declines)).has((89, today - 4, today))
+}

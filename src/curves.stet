@@ -97,6 +97,12 @@ pub fn Curve.milk(self, days_in_milk: Size) -> Expected {
   milk.ceil().to_int() else panic("a plausible shape varies less than 1,500-fold, and a decline 8")
 }
 
+// How much more a day adds to its logarithm than to the textbook shape's, from one day to another.
+pub fn Curve.extra_slope(self, from: Size, to: Size) -> F64 {
+  textbook = textbook_shape.log_height(to) - textbook_shape.log_height(from)
+  (@log_height(to) - @log_height(from) - textbook) / F64(to - from)
+}
+
 // A sample as the regression sees it.
 data Point { log_time: F64 = 0.0, time: F64 = 0.0, log_milk: F64 = 0.0 }
 

@@ -29,6 +29,9 @@ const min_rise = 0.04
 // The tilt of the shapes is measured over stretches of a tenth of a pen's days.
 const tilt_parts = 10
 
+// A healthy herd may lose this much more of its milk in a day than the textbook shape does.
+const max_extra_decline = 0.0015
+
 data Move { date: DayNumber, from: PenId, to: PenId }
 
 // The moves that most of a pen made together. Those cows are still the same pen.
@@ -192,10 +195,27 @@ fn tilt_of(histories: Map<PenId, History>) -> F64 {
   percentile_of(slopes, 50) else 0.0
 }
 
-fn Levels.new(take by_day: Shares) -> Levels {
+// Returns the tilt that would take the median cow's curve to the textbook shape.
+fn textbook_tilt(lactations: [Lactation], curves: [Curve?]) -> F64 {
+  var slopes = List<F64>()
+  for at, lactation in lactations {
+    curve = curves[at] else continue
+    [first, .., last] = lactation.days else continue
+    slopes.push(
+      curve.extra_slope(lactation.days_in_milk(first.date), lactation.days_in_milk(last.date))
+    )
+  }
+
+  -(percentile_of(slopes, 50) else 0.0)
+}
+
+fn Levels.new(take by_day: Shares, to_textbook: F64) -> Levels {
   var histories = Map<PenId, History>()
   for (pen, date), share in by_day { histories.get_or_insert(pen, []).push((date, share)) }
-  tilt = tilt_of(histories)
+
+  // Milk that falls faster than a healthy herd's is sliding, and coming back from that is no spell.
+  var tilt = tilt_of(histories)
+  if tilt < to_textbook - max_extra_decline { tilt = to_textbook }
   var levels = Levels { by_day, risen: Map(), usual: Map(), first: Map(), drops: Drops.new() }
   for pen, days in histories {
     readings = days.map(((date, share)) => share.ln() - tilt * F64(date - days[0].0))
@@ -335,7 +355,7 @@ pub fn Levels.find(
     }
   }
 
-  var levels = Levels.new(by_day)
+  var levels = Levels.new(by_day, textbook_tilt(lactations, curves))
   levels.drops = known else levels.find_drops(searched, lactations.size)
   for (pen, date) in levels.by_day.keys() {
     factor = levels.find_correction(pen, date)
