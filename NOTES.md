@@ -42,7 +42,8 @@
   report's day was short by N% of her curve or more. That replaces any other status.
 - What she should have given is her curve less her pen's fall that day, by rule 4. The N% is still of
   her whole curve. By rule 1, a cow with a missed reading on that day isn't down today.
-- No earlier day counts for the alert, even if the report's day is only part milked. The run warns instead.
+- No earlier day counts for the alert, even if the report's day is only part milked. The run warns
+  instead.
 - A cow who is down today isn't counted as in a dip, and that day isn't shaded as one.
 - Without `--own-decline`, a cow has no shape of her own, so one who dries off much faster than her
   peers shows as a long dip.
@@ -76,7 +77,8 @@
 - So is a drop of 3 days or more in which most of its cows are 5% under their own median day before it.
   It lasts until most of those recover, or until they're under a third of the pen.
 - A drop is only added back as far as she shared it, if she beat her pen by 6% or more on a quarter of
-  its days. That goes by her 14 well days on each side of it, or her first 5 after it if she has none before.
+  its days. That goes by her 14 well days on each side of it, or her first 5 after it if she has none
+  before.
 - A long drop is shown as the pen's loss, unless every curve has sunk to it, with the limits that
   README.md gives.
 - Once the hospitals are named, a moved cow is allowed what her pen has slid beside her last pen that
@@ -99,14 +101,15 @@
   also allowed her pen's deepest fall since her last well day, even if the pen has recovered.
 - So a fall that comes just as her pen recovers is sharp only if her own milk drops by a quarter.
 - A rise that covers under half of her days is a spell of high readings, which is taken off before her
-  curve is fitted. It has to be over 7%, clear of her days' noise, and above any level that she kept before.
+  curve is fitted. It has to be over 7%, clear of her days' noise, and above any level that she kept
+  before.
 - It also needs 3 days before it, and half as many normal days as it has high ones. A gradual rise in
   her first 4 weeks of records is the end of a poor start.
 - A pen has spells in the same way, from 4%, and they're taken off the cows who shared them. A steady
   trend in all of the pens is put down to the shapes, so a sudden rise after one is a spell. But if
   that leaves milk falling 0.15% a day faster than the textbook shape, the rise is a recovery.
-- Coming down by a quarter from a rise that was most of her days until then is a sharp fall, and that rise
-  stays her usual level. It's only a spell if she fell to 15% under where it began, or came back.
+- Coming down by a quarter from a rise that was most of her days until then is a sharp fall, and that
+  rise stays her usual level. It's only a spell if she fell to 15% under where it began, or came back.
 - After a sharp fall, a stretch between dips counts as well days only once it has beaten the 8% line
   by a fifth of a day's milk, which is 3 days on her curve. Low days never count if they're most of it.
 - Between two such well days that are up to 28 days apart, every day that makes no dip counts too.
@@ -119,8 +122,9 @@
   milk after what looks like a dry period, a report day long after most cows' last record, pens that
   have gone unread, and pens that `--alert` couldn't check. The last two name them in order of name,
   and change nothing on the list. A pen can be in both.
-- For the warning on unread pens, a pen's cows are those whose last record since their latest calving is in it, and
-  is less than 14 days older than the pen's last record. A day that she moves counts in the later pen.
+- For the warning on unread pens, a pen's cows are those whose last record since their latest calving
+  is in it, and is less than 14 days older than the pen's last record. A day that she moves counts in
+  the later pen.
 - A pen in `--pen`, `--hospital` or `--milkings` has to be in the records, up to the report's day.
   That goes for a setting that hasn't begun, too.
 - `--out` can't be an input, and `sample` never replaces a file.

@@ -113,17 +113,18 @@ The figures here are from made-up herds.
 - **A pen that began high,** as in the first days of the records, can't be told from one that has been
   down ever since, and may be shown so. One that began low, for over half of the records, has had a
   spell since, so its cows' dips are measured from the low level.
-- **A spell can be missed** if it bends its own shape, as in a herd of under ten, or if it's under about
-  10% and days vary by 4%. That was so for 1 in 200 cows' spells, and 1 in 100 pens'. A whole herd's spell
-  can also be missed if its milk normally falls 4.5% a month faster than the textbook shape. A slower
-  slide in the whole herd passes for its shape, so a sudden recovery from it is taken for a spell.
+- **A spell can be missed** if it bends its own shape, as in a herd of under ten, or if it's under
+  about 10% and days vary by 4%. That was so for 1 in 200 cows' spells, and 1 in 100 pens'. A whole
+  herd's spell can also be missed if its milk normally falls 4.5% a month faster than the textbook
+  shape. A slower slide in the whole herd passes for its shape, so a sudden recovery from it is taken
+  for a spell.
 - **A slow slide in the whole herd** passes for its shape too, so a cow who holds up through it seems to
   rise, and her earlier days can be a dip. That was so in 1 of about 100 such herds.
 - **A slow slide.** Without a sharp fall, her curve sinks to her low days once they're about three
   quarters of all. So a cow who was low almost from calving, or who slid slowly, may be taken for a
   small milker.
 - **Uneven days.** The 8% line doesn't widen for them. If healthy cows' days vary by 10%, one in eight
-  has a false dip somewhere, and at 15% two in three do. A pen of 100 such cows also has a few chance
+  has a false dip somewhere, and at 15% about half do. A pen of 100 such cows also has a few chance
   days 5% down in a year. From about 20%, the curves can end up too high, and show a long pen drop that
   never happened.
 - **A borderline dip** can be tipped by a short pen drop, which then moves her up the list. Refitting
@@ -160,10 +161,12 @@ today or in a dip, and 1 of 5,277 well cows was down today. Its limits are these
 
 - **It needs her whole day.** Until the last milking of the report's day is in, no cow is down today.
   The run warns of the pens that were not checked, and `--as-of` gives the day before.
-- **A low N catches well cows.** At 10, 160 of those well cows were down today, or 14 with `--own-decline`.
+- **A low N catches well cows.** At 10, 160 of those well cows were down today, or 14 with
+  `--own-decline`.
 - **In a pen that has dropped,** N% is still of her whole curve. A cow who gives a quarter less than
   a pen at 70% is 17.5% short. That was 8 of the 13 who were missed.
-- **Where a pen's drop can be taken for her own dip,** as above, it can make her down today on its first day.
+- **Where a pen's drop can be taken for her own dip,** as above, it can make her down today on its
+  first day.
 
 ## What's proved and what's tested
 
@@ -173,7 +176,9 @@ and every rule below depends on some of them:
 - Reading the files and options, including that a blank, `NA` or `0` is a missed reading.
 - Choosing the report's day, and the pen that each of her days counts in.
 - How well a curve or her own decline fits her. A wrong curve can give a well cow a dip, or hide one.
-- Finding the pens' levels and long drops, guessing the hospitals, and giving her day its pen's level.
+- Finding the pens' levels, long drops and slides, guessing the hospitals, and giving her day its pen's
+  level.
+- Finding spells of high readings, and how much of her pen's drop or rise she shared.
 - Printing the list, drawing the sheet, and choosing cows by `--top`, `--pen` or `--fading`.
 
 Given those, these rules are proved for every input:
@@ -183,10 +188,10 @@ Given those, these rules are proved for every input:
   a later milking, even a blank or `0`, makes it and those before it due too. A total counts each
   milking once. A day with no total is never fitted, and shows no loss. A run is refused if
   `--milkings` names a pen that isn't in the records.
-- **Calvings.** Each record belongs to exactly one calving, her latest on or before its day. Records
-  with none are counted exactly, and refuse the run unless they're to be skipped. A skipped one changes
-  nothing that the report is made from: no cow's records, no pen, and neither the last day nor the
-  highest milking. Which one the message names is only tested.
+- **Calvings.** Each record belongs to exactly one calving, her latest on or before its day. Each
+  record with none is counted once as it's read, and refuses the run unless it's to be skipped. A
+  skipped one changes nothing that the report is made from: no cow's records, no pen, and neither the
+  last day nor the highest milking. Which one the message names is only tested.
 - **Dips.** Every run of low days that cost half a day's milk is found whole, and nothing else is a
   dip. No day is in two dips.
 - **Fitting.** Days in a dip are left out of the fit. That's checked on every run, and the curves are
@@ -225,7 +230,8 @@ Given those, these rules are proved for every input:
 
 Sharp falls are tested against a plain model, on a real curve, in a pen and with missed days. A pen's
 drop is tested to give the cows who fall with it no dip for up to 110 days, also when it covers most of
-the records or cows move into it, and no sharp fall for up to three months. The curves are tested on
-days that vary by up to 15%. The warnings are only tested too, and those on unread and unchecked pens against
-plain models. The tests use made-up herds whose true losses are known, and the program hasn't been tried
+the records or cows move into it, and no sharp fall for up to three months. Cows who hold up, spells and
+moves into a slide are tested on drawn herds of 30 to 90, and the curves on days that vary by up to 15%.
+The warnings are only tested too, and those on unread and unchecked pens against plain models.
+The tests use made-up herds whose true losses are known, and the program hasn't been tried
 on a real dairy's records.

@@ -62,6 +62,7 @@ pub fn Builder.add_calving(edit self, row: CalvingRow) {
     }
   }
 
+  claim @unmatched == old @unmatched
   claim @rows_of(row.cow).records == (old self).rows_of(row.cow).records
   claim every other: Text {
     other == row.cow or @rows_of(other) == (old self).rows_of(other)
