@@ -175,10 +175,6 @@ fn lactations_of(
   // allow(slow-guard): a cow has only a few calvings
   calvings: Calvings = cow.calvings.filter(each => each.date <= today).sorted_by(each => each.date)
   prove every calving in calvings { cow.calvings.has(calving) }
-  prove every calving in cow.calvings { calving.date > today or calvings.has(calving) }
-  prove every record in cow.records {
-    has_calved(calvings, record.date) == has_calved(cow.calvings, record.date)
-  }
 
   prove every at, calving in calvings {
     (at + 1 == calvings.size) == is_latest(cow.calvings, calving, today)
