@@ -647,6 +647,18 @@ test "if most of a pen had 5 days before its drop, just a cow who fell further h
   expect not rank(dropped, found, alert: 10).any(entry => entry.is_down_today)
 }
 
+// The new cows' curves start out sunk to the drop, so the pen's share jumps when they come.
+test "cows whose records start 5 days before a deep drop give their pen no spell" {
+  var herd = large_herd(noise: 0.01, seed: 184)
+  for edit lactation in herd.lactations[..85] {
+    lactation.days.retain(day => day.date >= today - 30)
+  }
+
+  cut_milk(edit herd, 89, today - 6, today - 1, 50)
+  cut_pen(edit herd, 0, today - 25, today - 1, 45)
+  expect all_dips(herd) == [(89, today - 6, today - 1)]
+}
+
 // Pen 1 is down from its first day. Ten cows open it, and others come and go later.
 test "once the hospitals are named, no move makes a pen's drop her own, however long it lasts" (
   days_before: DaysBefore,
