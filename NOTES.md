@@ -108,6 +108,7 @@
 - A pen has spells in the same way, from 4%, and they're taken off the cows who shared them. A steady
   trend in all of the pens is put down to the shapes, so a sudden rise after one is a spell. But if
   that leaves milk falling 0.15% a day faster than the textbook shape, the rise is a recovery.
+- When cows with under a week of records become half of a pen, its spells are looked for afresh.
 - Coming down by a quarter from a rise that was most of her days until then is a sharp fall, and that
   rise stays her usual level. It's only a spell if she fell to 15% under where it began, or came back.
 - After a sharp fall, a stretch between dips counts as well days only once it has beaten the 8% line

@@ -26,6 +26,9 @@ const min_step = 0.025
 // A smaller rise in a pen's share can't make a drop of its normal days.
 const min_rise = 0.04
 
+// A cow is new for her first days of records.
+const new_days = 7
+
 // The tilt of the shapes is measured over stretches of a tenth of a pen's days.
 const tilt_parts = 10
 
@@ -209,7 +212,37 @@ fn textbook_tilt(lactations: [Lactation], curves: [Curve?]) -> F64 {
   -(percentile_of(slopes, 50) else 0.0)
 }
 
-fn Levels.new(take by_day: Shares, to_textbook: F64) -> Levels {
+// Whether half of these cows or more are new.
+fn are_mostly_new(cows: [CowDay], date: DayNumber, lactations: [Lactation]) -> Bool {
+  cows.count(cow => date - lactations[cow.lactation].days[0].date < new_days) * 2 >= cows.size
+}
+
+// Splits a pen's days wherever new cows take it over. Their curves may have sunk to a drop that's
+// still to come, so the step in its share says nothing about its milk.
+fn eras_of(pen: PenId, days: History, mostly_new: Set<(PenId, DayNumber)>) -> List<History> {
+  var eras = List<History>(), was_new = false
+  for day in days {
+    is_new = mostly_new.has((pen, day.0))
+    if eras.is_empty() or (is_new and not was_new) { eras.push([]) }
+    eras[eras.size - 1].push(day)
+    was_new = is_new
+  }
+
+  eras
+}
+
+fn Levels.add_spells(edit self, pen: PenId, days: History, tilt: F64) {
+  readings = days.map(((date, share)) => share.ln() - tilt * F64(date - days[0].0))
+  for spell in spells.find(readings, spells.noise_of(readings), min_rise) {
+    for (date, _) in days[spell.from..spell.to] { @risen[(pen, date)] = spell.height.exp() }
+  }
+}
+
+fn Levels.new(
+  take by_day: Shares,
+  mostly_new: Set<(PenId, DayNumber)>,
+  to_textbook: F64,
+) -> Levels {
   var histories = Map<PenId, History>()
   for (pen, date), share in by_day { histories.get_or_insert(pen, []).push((date, share)) }
 
@@ -218,11 +251,7 @@ fn Levels.new(take by_day: Shares, to_textbook: F64) -> Levels {
   if tilt < to_textbook - max_extra_decline { tilt = to_textbook }
   var levels = Levels { by_day, risen: Map(), usual: Map(), first: Map(), drops: Drops.new() }
   for pen, days in histories {
-    readings = days.map(((date, share)) => share.ln() - tilt * F64(date - days[0].0))
-    for spell in spells.find(readings, spells.noise_of(readings), min_rise) {
-      for (date, _) in days[spell.from..spell.to] { levels.risen[(pen, date)] = spell.height.exp() }
-    }
-
+    for era in eras_of(pen, days, mostly_new) { levels.add_spells(pen, era, tilt) }
     shares = days.map(((date, share)) => share / levels.rise(pen, date))
     levels.usual[pen] = level_of(shares.sorted()[shares.size * 3 / 4])
     levels.first[pen] = shares[0]
@@ -333,7 +362,7 @@ pub fn Levels.find(
   // While a pen is down, a newcomer's day is normal if she keeps up with it. Otherwise the pen
   // would lose its level once its residents had moved on.
   var by_day: Shares = Map(), normal_days = Map<Stay, Int>()
-  var searched = List<Counted>()
+  var searched = List<Counted>(), mostly_new = Set<(PenId, DayNumber)>()
   for (date, pen) in all.keys().sorted() {
     cows = all[(date, pen)]
     joined = cows.newcomers.filter(cow => (normal_days.get(cow.stay) else 0) >= settling_days)
@@ -342,6 +371,7 @@ pub fn Levels.find(
     var level: Level = full_level
     if not hospital_pens.has(pen) and median_share(counted.map(cow => cow.share)) is some(share) {
       by_day[(pen, date)] = share
+      if are_mostly_new(counted, date, lactations) { mostly_new.add((pen, date)) }
       if is_drop(level_of(share)) { level = level_of(share) }
     }
 
@@ -355,7 +385,7 @@ pub fn Levels.find(
     }
   }
 
-  var levels = Levels.new(by_day, textbook_tilt(lactations, curves))
+  var levels = Levels.new(by_day, mostly_new, textbook_tilt(lactations, curves))
   levels.drops = known else levels.find_drops(searched, lactations.size)
   for (pen, date) in levels.by_day.keys() {
     factor = levels.find_correction(pen, date)
