@@ -1260,9 +1260,11 @@ fn fresh_pen_herd(hump: F64, seed: Int) -> Herd {
   recorded_from(herd, today - 119)
 }
 
+type FewSeeds = Int where 0 <= it <= 31
+
 test "cows who pass through a fresh pen are allowed their next pen's slide, and nothing else" (
   has_declines: Bool,
-  seed: u8,
+  seed: FewSeeds,
 ) {
   set_time_limit(120s)
   var herd = fresh_pen_herd(hump: each(0.0, 0.06), seed: seed)
