@@ -766,7 +766,9 @@ test "a dip from a sharp fall lasts, however she declined before it or has since
   from = today - 500 + fall_day
   decline(edit herd, 0, F64(before) / 10.0, to: from)
   decline(edit herd, 0, F64(since) / 10.0, from: from)
-  cut_milk(edit herd, 0, from, today, 65)
+
+  // While her milk is still rising fast, it takes a deeper cut to fall by a quarter.
+  cut_milk(edit herd, 0, from, today, if fall_day < 20 { 60 } else { 65 })
   for as_of in [today, today - 150, today - 300, from + 5] {
     herd.lactations[0].days.retain(day => day.date <= as_of)
     expect dips_in(with_declines(herd)).map(dip => dip.2) == [as_of]
