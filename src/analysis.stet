@@ -1,5 +1,5 @@
 // Settles the curves, the pens' levels and the dips, each of which depends on the others.
-import ./curves { Curve, Fit, Guide, Percentile, Sample, Series }
+import ./curves { Curve, Fit, Guide, Sample, Series }
 import ./days { Day, PenId, is_by_date }
 import ./declines { Decline }
 import ./dips { Dip, are_dips_of, is_dip_day }
@@ -9,6 +9,7 @@ import ./lactations { Lactation, are_by_date }
 import ./losses { Outcome, full_level }
 import ./pens { Hospitals, Levels }
 import ./slides { Slid }
+import ./stats { Percentile }
 import ./usual { Factors }
 
 // A lactation with fewer complete days than this gets no curve.

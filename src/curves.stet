@@ -1,9 +1,9 @@
 // Fits Wood's lactation curve, milk = scale × t^rise × e^(-decline × t), where t is 1 on the day of
 // calving. Each age group gets a shape, and each cow a scale. The work is done on logarithms, where
 // the curve is linear in all three numbers. A cow may also get a decline of her own.
-import sorted
 import ./declines { Decline, Span }
 import ./lactations { AgeGroup }
+import ./stats { Percentile, percentile_of }
 
 // Later days don't shape a group's curve. They are few, and would pull hard on its tail.
 const last_shaping_day = 365
@@ -219,15 +219,6 @@ fn fit_shape(all: [Series], guides: List<Guide>?, is_member: fn(Series) -> Bool)
   }
 
   if shape.is_plausible() { shape } else { none }
-}
-
-pub type Percentile = Int where 0 <= it < 100
-
-pub fn percentile_of(take values: List<F64>, percentile: Percentile) -> F64? {
-  if values.is_empty() { return none }
-  at = values.size * percentile / 100
-  sorted.select_nth(edit values, at, (a, b) => a < b)
-  values[at]
 }
 
 // The days on which a curve is level play no part in her own decline.

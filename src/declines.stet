@@ -1,6 +1,6 @@
 // Finds how much faster than her group's shape a cow's milk falls off. Her days are fitted as
 // stairs that all have one slope, so that a step from one stair to the next is no part of it.
-import ./curves { Percentile, percentile_of }
+import ./stats { noise_of_gaps, percentile_of }
 
 // A decline needs this many days, with the first and last this far apart.
 const min_days = 30
@@ -53,24 +53,25 @@ pub fn Decline.log_height(self, day: Size) -> F64 {
   @slope * (F64(min(max(day, @span.first), @span.last)) - F64(@span.first + @span.last) / 2.0)
 }
 
-// Returns a percentile of how each point differs from the one before.
-fn usual_change(points: [Point], percentile: Percentile, change: fn(Point, Point) -> F64) -> F64 {
-  changes = List.filled_by(points.size - 1, at => change(points[at], points[at + 1]))
-  percentile_of(changes, percentile) else panic("there are several points")
+// Returns how each point differs from the one before.
+fn changes(points: [Point], change: fn(Point, Point) -> F64) -> List<F64> {
+  List.filled_by(points.size - 1, at => change(points[at], points[at + 1]))
 }
 
-// For days that vary normally, this is their standard deviation. The median wouldn't do, since
-// milk that's read in whole units may be the same on most days.
-fn noise_of(points: [Point]) -> F64 {
-  trend = usual_change(points, 50, (a, b) => (b.offset - a.offset) / F64(b.day - a.day))
-  usual_change(points, 80, (a, b) => (b.offset - a.offset - trend * F64(b.day - a.day)).abs())
-    / 1.81
+fn median_change(points: [Point], change: fn(Point, Point) -> F64) -> F64 {
+  percentile_of(changes(points, change), 50) else panic("there are several points")
+}
+
+// Returns how much the points vary, apart from a steady trend.
+fn noise_about_trend(points: [Point]) -> F64 {
+  trend = median_change(points, (a, b) => (b.offset - a.offset) / F64(b.day - a.day))
+  noise_of_gaps(changes(points, (a, b) => (b.offset - a.offset - trend * F64(b.day - a.day)).abs()))
 }
 
 // Leaves out a few days that are far from any others. They're mostly the best days of a long dip,
 // and would pull hard on the slope.
 fn without_strays(points: [Point]) -> List<Point> {
-  usual_gap = usual_change(points, 50, (a, b) => F64(b.day - a.day))
+  usual_gap = median_change(points, (a, b) => F64(b.day - a.day))
   var kept = List<Point>(), from = 0
   for to in 1..=points.size {
     if to < points.size and F64(points[to].day - points[to - 1].day) <= 4.0 * usual_gap { continue }
@@ -166,7 +167,7 @@ pub fn by_stair<T: Copy>(items: [T], stairs: [Span], day: fn(T) -> Size) -> List
 fn find_stairs(points: [Point], known: [Span], min_height: F64 = 0.0) -> (List<List<Point>>, F64) {
   near = if_most(without_strays(points), points)
 
-  noise = noise_of(near)
+  noise = noise_about_trend(near)
   var stairs = by_stair(if_most(without_wild(near, noise), near), known, point => point.day)
 
   // The last days of a drop may have passed for normal ones.

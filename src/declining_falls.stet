@@ -26,7 +26,7 @@ fn decline_of(days: [CompleteDay], lactation: Lactation) -> Decline? {
 
 fn rises_from(standing: F64, days: [CompleteDay]) -> Bool {
   days.size >= min_well_days
-    and median(days.first_items(rise_days), day => day.size) >= clear_rise * standing
+    and median_by(days.first_items(rise_days), day => day.size) >= clear_rise * standing
 }
 
 // Returns the days of `after` that she's well on by her own doing. `seem_well` are those that are
@@ -44,9 +44,9 @@ fn truly_well(
     if not seem_well.has(day.date) or is_alone { continue }
     if at > first_low and day.date - well[well.size - 1].date > max_days_apart {
       // It has been long enough for her curve to have moved.
-      size = median(well, each => each.size / kept(each))
+      size = median_by(well, each => each.size / kept(each))
       (then, now) = (size * kept(well[well.size - 1]), size * kept(day))
-      standing = median(after[first_low..at].last_items(standing_days), each => each.size)
+      standing = median_by(after[first_low..at].last_items(standing_days), each => each.size)
 
       // However she came by it, milk that's still a sharp fall from then is no recovery.
       if low * now <= fallen * then { break }

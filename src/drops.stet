@@ -2,11 +2,11 @@
 // a drop that its cows' curves have sunk to, but this doesn't depend on the size of any curve.
 import sorted
 import time { DayNumber }
-import ./curves { percentile_of }
 import ./days { PenId }
 import ./lactations { Lactation }
 import ./losses { is_drop }
 import ./pens { full_share, level_of }
+import ./stats { percentile_of }
 
 // A cow can show a drop once she has had this many complete days outside any.
 const min_days_before = 5

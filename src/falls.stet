@@ -1,12 +1,13 @@
 // Finds whether a cow has had a sharp fall, and if so on which days she was well. It doesn't go by
 // her own curve, which sinks to her low days once there are enough of them.
 import time { DayNumber }
-import ./curves { Curve, Percentile, Series, percentile_of }
+import ./curves { Curve, Series }
 import ./days { Day, DayMilk, PenId }
 import ./dips { max_days_apart }
 import ./lactations { Lactation }
 import ./losses { Level, Outcome, full_level, is_drop, low_percent }
 import ./pens { Levels, full_share, level_of }
+import ./stats { Percentile, median_by, percentile_of }
 
 part declining_falls, proofs/falls
 
@@ -41,12 +42,6 @@ fn Ranked.at(self, percentile: Percentile) -> F64 { @values[@values.size * perce
 
 fn Ranked.median_above(self, floor: F64) -> F64 {
   @values[(@values.partition_point(value => value <= floor) + @values.size) / 2]
-}
-
-fn median(days: [CompleteDay], value: fn(CompleteDay) -> F64) -> F64 {
-  claim days.any(day => identical(value(day), result))
-
-  days.map(value).sorted()[days.size / 2]
 }
 
 // Her milk as a part of what `peers` would give, if it kept just the share that her pen did.
@@ -103,7 +98,7 @@ fn outside_dips(days: [CompleteDay], start: Size, curve: F64) -> List<CompleteDa
 fn well_before(days: [CompleteDay], start: Size, guess: F64) -> List<CompleteDay> {
   claim start <= days.size and every day in result { is_among(days[..start], day) }
 
-  outside_dips(days, start, median(outside_dips(days, start, guess), day => day.size))
+  outside_dips(days, start, median_by(outside_dips(days, start, guess), day => day.size))
 }
 
 // Returns how much of its milk her pen has kept, from her `recent` well days to `day`. That goes by
@@ -144,10 +139,10 @@ fn is_sharp(
   }
 
   if well.size < min_well_days { return false }
-  curve = median(well, day => day.size)
+  curve = median_by(well, day => day.size)
   recent = well.last_items(min_well_days)
-  recent_milk = median(recent, day => F64(day.milk))
-  recent_share = median(recent, day => day.share)
+  recent_milk = median_by(recent, day => F64(day.milk))
+  recent_share = median_by(recent, day => day.share)
   between = earlier.filter(day => day.date > well[well.size - 1].date)
   run.all(day => {
     kept = pen_kept(recent, between, day, levels)
@@ -219,7 +214,7 @@ fn first_fall(days: [CompleteDay], levels: Levels) -> (Size, List<CompleteDay>)?
   }
 
   if days.size < min_well_days + fall_days { return none }
-  first_size = median(days[..min_well_days], day => day.size)
+  first_size = median_by(days[..min_well_days], day => day.size)
   var earlier = Ranked {}
   for at in 0..days.size - fall_days {
     invariant identical(earlier.values, ranked_sizes(days[..at]))
@@ -253,7 +248,7 @@ spec fn ranked_sizes(days: [CompleteDay]) -> [F64] {
 spec fn fall_ending(days: [CompleteDay], levels: Levels) -> List<CompleteDay>? {
   if not 8 <= days.size <= Size.max_items() { return none }
   earlier = Ranked { values: ranked_sizes(days[..days.size - 3]) }
-  fall_at_end(days, earlier, median(days[..5], day => day.size), levels)
+  fall_at_end(days, earlier, median_by(days[..5], day => day.size), levels)
 }
 
 // With her peers' curve and her pen's levels held fixed, later days never undo or move a fall.
@@ -276,7 +271,7 @@ fn well_part(stretch: [CompleteDay], curve: F64) -> List<CompleteDay> {
 
 // Whether she's 8% or more under her median well day on every one of `days`.
 spec fn stays_low(well: [CompleteDay], days: [CompleteDay]) -> Bool {
-  well.size > 0 and every day in days { day.size / median(well, each => each.size) <= 0.92 }
+  well.size > 0 and every day in days { day.size / median_by(well, each => each.size) <= 0.92 }
 }
 
 // Returns her well days from a fall on. Each is judged by the median well day before it, so a later
@@ -290,7 +285,7 @@ fn well_after(before: [CompleteDay], days: [CompleteDay]) -> List<CompleteDay> {
     invariant if stays_low(before, days) {
       well.is_empty()
         and margin == 0.0
-        and identical(sizes.at(50), median(before, each => each.size))
+        and identical(sizes.at(50), median_by(before, each => each.size))
     }
 
     curve = sizes.at(50)
@@ -375,7 +370,7 @@ pub fn find(lactation: Lactation, peers: Curve, levels: Levels, may_recover: Boo
     for day in well_after(before, days[start..]) { _ = unwell.swap_remove(day.date) }
   }
 
-  Fall { began: days[start].date, unwell, pen_level: level_of(median(before, day => day.share)) }
+  Fall { began: days[start].date, unwell, pen_level: level_of(median_by(before, day => day.share)) }
 }
 
 // Returns what to multiply a day's milk by before her curve is fitted, or none to leave it out. A

@@ -1,6 +1,6 @@
 // Works out how well each pen milked on each day, from how its cows did against their own curves.
 import time { DayNumber }
-import ./curves { Curve, percentile_of }
+import ./curves { Curve }
 import ./days { PenId }
 import ./declines { Point, Span }
 import ./dips { max_days_apart }
@@ -8,6 +8,7 @@ import ./drops { CowDay, Drops, Search }
 import ./lactations { Lactation }
 import ./losses { Level, full_level, is_drop, low_percent }
 import ./spells
+import ./stats { noise_of, percentile_of }
 
 // With fewer cows than this, a pen's drop can't be told from a few sick cows.
 const min_cows = 4
@@ -233,7 +234,7 @@ fn eras_of(pen: PenId, days: History, mostly_new: Set<(PenId, DayNumber)>) -> Li
 
 fn Levels.add_spells(edit self, pen: PenId, days: History, tilt: F64) {
   readings = days.map(((date, share)) => share.ln() - tilt * F64(date - days[0].0))
-  for spell in spells.find(readings, spells.noise_of(readings), min_rise) {
+  for spell in spells.find(readings, noise_of(readings), min_rise) {
     for (date, _) in days[spell.from..spell.to] { @risen[(pen, date)] = spell.height.exp() }
   }
 }

@@ -1,12 +1,13 @@
 // Works out what a moved cow is allowed for a slow slide in her new pen. Its own cows' curves
 // follow such a slide, so its level doesn't show it, but she meets all of it when she comes.
 import time { DayNumber }
-import ./curves { Shape, percentile_of }
+import ./curves { Shape }
 import ./days { Day, PenId }
 import ./declines { Point, Span }
 import ./lactations { Lactation }
 import ./losses { Level, full_level }
 import ./pens { Levels, level_of }
+import ./stats { median_by }
 import ./trends { Height, Trends }
 
 // A smaller slide gives her no dip.
@@ -59,14 +60,9 @@ fn height_on(days: [Height], date: DayNumber) -> Height {
   days[max(days.partition_point(day => day.date <= date) - 1, 0)]
 }
 
-fn median_lead(days: [StayDay]) -> F64 {
-  percentile_of(days.map(day => day.lead), 50) else panic("a stay has a day")
-}
-
 fn height_from(days: [Height], date: DayNumber) -> F64 {
   from = min(days.partition_point(day => day.date < date), days.size - 1)
-  percentile_of(days[from..].first_items(first_days).map(day => day.height), 50)
-    else panic("it has a day")
+  median_by(days[from..].first_items(first_days), day => day.height)
 }
 
 // Returns how far `pen` was above `other` when they first both had cows.
@@ -103,7 +99,7 @@ fn best_leads(stay: [StayDay]) -> List<F64> {
   var best = -F64.infinity(), all = List<F64>()
   for from in 0..stay.size by proving_days {
     run = stay.first_items(from + proving_days).last_items(proving_days)
-    best = max(best, median_lead(run))
+    best = max(best, median_by(run, day => day.lead))
     all.grow_to(min(from + proving_days, stay.size), best)
   }
 
@@ -123,7 +119,8 @@ fn moves_of(herd: [List<StayDay>], trends: Trends) -> Moves {
     for at in 1..stays.size {
       (before, after) = (stays[at - 1].last_items(move_days), stays[at].first_items(move_days))
       (from, to) = (before[0].pen, after[0].pen)
-      gain = median_lead(after) - median_lead(before) + first_gap(trends.of(to), trends.of(from))
+      change = median_by(after, day => day.lead) - median_by(before, day => day.lead)
+      gain = change + first_gap(trends.of(to), trends.of(from))
       moves.get_or_insert((from, to), []).push(Move { date: after[0].date, gain })
     }
   }
@@ -137,7 +134,7 @@ fn typical_move(moves: [Move], date: DayNumber) -> Move? {
   next = moves.partition_point(move => move.date <= date)
   near = moves[max(next - nearby_moves, 0)..].first_items(min(next, nearby_moves) + nearby_moves)
   if near.size < min_moves { return none }
-  Move { date: near[near.size / 2].date, gain: try percentile_of(near.map(move => move.gain), 50) }
+  Move { date: near[near.size / 2].date, gain: median_by(near, move => move.gain) }
 }
 
 // How many more times one pen's cows have been replaced than another's, by a date.

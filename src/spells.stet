@@ -1,6 +1,6 @@
 // Finds the spells of high readings in a cow's or a pen's days. Each day is a logarithm of milk
 // against a curve, whose size makes no difference.
-import ./curves { percentile_of }
+import ./stats { median }
 
 // The usual level is the median of this many normal days, and is found again every week.
 const usual_days = 28
@@ -25,16 +25,6 @@ const low = 0.08
 
 // The days `from..to` were `height` above the `usual` level before them.
 pub data Spell { from: Size, to: Size, usual: F64, height: F64 } where from < to
-
-fn median(days: [F64]) -> F64 {
-  percentile_of(copy days, 50) else panic("there are some days")
-}
-
-// For days that vary normally, this is their standard deviation.
-pub fn noise_of(days: [F64]) -> F64 {
-  changes = List.filled_by(max(days.size - 1, 0), at => (days[at + 1] - days[at]).abs())
-  (percentile_of(changes, 50) else 0.0) / 0.95
-}
 
 // The level follows a slow rise, but never goes back by more than chance. Otherwise recovering
 // from a slide would be a spell.

@@ -1,9 +1,10 @@
 // Follows each pen's milk through the records, by comparing each cow with her own earlier days in
 // it. A slow slide bends the shapes, so those are first mended by comparing pen mates.
 import time { DayNumber }
-import ./curves { Shape, percentile_of }
+import ./curves { Shape }
 import ./days { DayMilk, PenId }
 import ./lactations { Lactation }
+import ./stats { percentile_of }
 
 // A shape is least sure in her first days, so those are left out.
 const first_day = 5

@@ -3,13 +3,14 @@
 // too.
 import time { DayNumber }
 import ./analysis { Finding }
-import ./curves { Curve, percentile_of }
+import ./curves { Curve }
 import ./dips { max_days_apart }
 import ./falls { Fall, fallen }
 import ./lactations { Lactation }
 import ./pens { Levels, full_share }
 import ./slides { Slid }
 import ./spells
+import ./stats { median_by, noise_of }
 
 // A drop is compared with this many of her well days on each side of it. If she has none before
 // it, only the first few after it count, since she may have fallen ill since.
@@ -56,10 +57,6 @@ pub fn Factors.on(self, date: DayNumber) -> F64 {
   if @days.get(at) is some(day) and day.date == date { day.factor / day.kept } else { 1.0 }
 }
 
-fn median(days: [Standing], value: fn(Standing) -> F64) -> F64 {
-  percentile_of(days.map(value), 50) else panic("there are some days")
-}
-
 // Her pen was down if this is 1, and in a spell of high readings if it's -1.
 fn Standing.direction(self) -> F64 { F64(Int(@factor > 1.0) - Int(@factor < 1.0)) }
 
@@ -92,11 +89,11 @@ fn take_off_lead(edit change: [Standing], usual: [Standing], line: F64) {
   direction = change[0].direction()
   leads = List.filled_by(change.size, at => {
     from = max(min(at - smoothing_days / 2, change.size - smoothing_days), 0)
-    median(change[from..].first_items(smoothing_days), day => day.lead)
+    median_by(change[from..].first_items(smoothing_days), day => day.lead)
   })
 
   // A wrong guess at her decline could give her a lead, and taking that off would confirm it.
-  plain_lead = median(usual, day => day.lead + day.declined)
+  plain_lead = median_by(usual, day => day.lead + day.declined)
   var clear_days = 0
   for at, day in change {
     if day.is_well and direction * (leads[at] + day.declined - plain_lead) > line {
@@ -105,7 +102,7 @@ fn take_off_lead(edit change: [Standing], usual: [Standing], line: F64) {
   }
 
   if clear_days * 4 < change.count(day => day.is_well) { return }
-  usual_lead = median(usual, day => day.lead)
+  usual_lead = median_by(usual, day => day.lead)
   for at, edit day in change {
     lead = direction * (leads[at] - usual_lead)
     if lead > line / 2.0 {
@@ -141,7 +138,7 @@ fn fell_from(found: [spells.Spell], days: [Standing], fall: Fall) -> Bool {
   earlier = found.filter(spell => spell.from < start)
   if earlier.sum(spell => min(spell.to, start) - spell.from) * 2 < start { return false }
   rise = earlier[earlier.size - 1]
-  since = median(days[start..].first_items(nearby_days), day => day.lead) - rise.usual
+  since = median_by(days[start..].first_items(nearby_days), day => day.lead) - rise.usual
   clearly_fallen.ln() < since <= rise.height + fallen.ln()
 }
 
@@ -201,7 +198,7 @@ pub fn Factors.find(
     })
   }
 
-  noise = spells.noise_of(days.map(day => day.lead))
+  noise = noise_of(days.map(day => day.lead))
   limit_to_shared(edit days, noise)
   Factors { days, noise }
 }
