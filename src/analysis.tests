@@ -474,10 +474,10 @@ test "a pen's drop is nobody's dip, though it outlasts the cows who were there w
   expect all_dips(herd).is_empty()
 }
 
-type Stay = Int where 30 <= it <= 60
+type DaysInPen = Int where 30 <= it <= 60
 
 test "in a pen whose cows come and go, a drop of up to three months is the pen's and nobody's own" (
-  stay: Stay,
+  stay: DaysInPen,
   seed: u8,
 ) {
   set_time_limit(120s)

@@ -1,7 +1,7 @@
 // Fits Wood's lactation curve, milk = scale × t^rise × e^(-decline × t), where t is 1 on the day of
 // calving. Each age group gets a shape, and each cow a scale. The work is done on logarithms, where
 // the curve is linear in all three numbers. A cow may also get a decline of her own.
-import ./declines { Decline, Span }
+import ./declines { Decline, Point, Span }
 import ./lactations { AgeGroup }
 import ./stats { Percentile, percentile_of }
 
@@ -104,22 +104,26 @@ pub fn Curve.extra_slope(self, from: Size, to: Size) -> F64 {
 }
 
 // A sample as the regression sees it.
-data Point { log_time: F64 = 0.0, time: F64 = 0.0, log_milk: F64 = 0.0 }
+data Observation { log_time: F64 = 0.0, time: F64 = 0.0, log_milk: F64 = 0.0 }
 
-fn Sample.point(self) -> Point {
-  Point { log_time: log_times[@days_in_milk], time: F64(@days_in_milk + 1), log_milk: @log_milk }
+fn Sample.observation(self) -> Observation {
+  Observation {
+    log_time: log_times[@days_in_milk],
+    time: F64(@days_in_milk + 1),
+    log_milk: @log_milk,
+  }
 }
 
-fn mean(points: [Point]) -> Point {
-  var total = Point {}
-  for point in points {
-    total.log_time += point.log_time
-    total.time += point.time
-    total.log_milk += point.log_milk
+fn mean(observations: [Observation]) -> Observation {
+  var total = Observation {}
+  for observation in observations {
+    total.log_time += observation.log_time
+    total.time += observation.time
+    total.log_milk += observation.log_milk
   }
 
-  count = F64(points.size)
-  Point {
+  count = F64(observations.size)
+  Observation {
     log_time: total.log_time / count,
     time: total.time / count,
     log_milk: total.log_milk / count,
@@ -129,13 +133,13 @@ fn mean(points: [Point]) -> Point {
 // The sums of products for a least-squares fit of y = log_milk to u = log_time and v = time.
 data Scatter { uu: F64 = 0.0, uv: F64 = 0.0, vv: F64 = 0.0, uy: F64 = 0.0, vy: F64 = 0.0 }
 
-// Adds how the points vary around their own mean, and returns that mean.
-fn Scatter.add(edit self, points: [Point]) -> Point {
-  center = mean(points)
-  for point in points {
-    u = point.log_time - center.log_time
-    v = point.time - center.time
-    y = point.log_milk - center.log_milk
+// Adds how the observations vary around their own mean, and returns that mean.
+fn Scatter.add(edit self, observations: [Observation]) -> Observation {
+  center = mean(observations)
+  for observation in observations {
+    u = observation.log_time - center.log_time
+    v = observation.time - center.time
+    y = observation.log_milk - center.log_milk
     @uu += u * u
     @uv += u * v
     @vv += v * v
@@ -154,17 +158,18 @@ fn Scatter.solve(self) -> Shape {
   }
 }
 
-// Returns how her points vary, and how much of their slope is her own and not chance. If she can
-// have a decline, they're compared just as for that, or it would make up for a bend in the shape.
+// Returns how her observations vary, and how much of their slope is her own and not chance. If she
+// can have a decline, they're compared just as for that, or it would make up for a bend in the
+// shape.
 fn Guide.scatter(self, samples: [Sample]) -> (Scatter, F64) {
   var hers = Scatter {}
   if declines.span_of(samples, sample => sample.days_in_milk) is none {
-    _ = hers.add(samples.map(sample => sample.point()))
+    _ = hers.add(samples.map(sample => sample.observation()))
     return (hers, 0.0)
   }
 
   for stair in declines.by_stair(samples, @pen_stairs, sample => sample.days_in_milk) {
-    if not stair.is_empty() { _ = hers.add(stair.map(sample => sample.point())) }
+    if not stair.is_empty() { _ = hers.add(stair.map(sample => sample.observation())) }
   }
 
   (hers, hers.vv / (hers.vv + even_spread))
@@ -182,10 +187,10 @@ fn Scatter.add_freed(edit self, other: Scatter, freed: F64) {
 }
 
 // Each cow is compared with herself, so that culling the poor milkers doesn't lift the tail. The
-// cows' means then count as one point each, which carries the fit when the records are only a few
-// weeks long.
+// cows' means then count as one observation each, which carries the fit when the records are only a
+// few weeks long.
 fn fit_shape(all: [Series], guides: List<Guide>?, is_member: fn(Series) -> Bool) -> Shape? {
-  var scatter = Scatter {}, means = List<Point>(), first_day = last_shaping_day, last_day = 0
+  var scatter = Scatter {}, means = List<Observation>(), first_day = last_shaping_day, last_day = 0
 
   // The cows' own declines would bend the rise, so it's fitted to what they leave unexplained.
   var for_rise = Scatter {}
@@ -195,14 +200,14 @@ fn fit_shape(all: [Series], guides: List<Guide>?, is_member: fn(Series) -> Bool)
       ..series.samples.partition_point(each => each.days_in_milk <= last_shaping_day)
     ]
     if samples.is_empty() { continue }
-    points = samples.map(sample => sample.point())
+    observations = samples.map(sample => sample.observation())
     if guides is some(each) {
       (hers, freed) = each[at].scatter(samples)
       scatter.add_freed(hers, 0.0)
       for_rise.add_freed(hers, freed)
-      means.push(mean(points))
+      means.push(mean(observations))
     } else {
-      means.push(scatter.add(points))
+      means.push(scatter.add(observations))
     }
 
     first_day = min(first_day, samples[0].days_in_milk)
@@ -222,7 +227,7 @@ fn fit_shape(all: [Series], guides: List<Guide>?, is_member: fn(Series) -> Bool)
 }
 
 // The days on which a curve is level play no part in her own decline.
-pub fn falling_days(points: [declines.Point]) -> [declines.Point] {
+pub fn falling_days(points: [Point]) -> [Point] {
   points[..points.partition_point(point => point.day <= last_falling_day)]
 }
 
@@ -232,8 +237,8 @@ pub fn Curve.carrying(self, decline: Decline?) -> Curve {
   Curve { ..self, own_decline: decline.map(each => Decline { ..each, span }) }
 }
 
-fn Shape.points(self, samples: [Sample]) -> List<declines.Point> {
-  samples.map(sample => declines.Point {
+fn Shape.points(self, samples: [Sample]) -> List<Point> {
+  samples.map(sample => Point {
     day: sample.days_in_milk,
     offset: sample.log_milk - @log_height(sample.days_in_milk),
   })

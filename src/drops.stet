@@ -18,7 +18,7 @@ const min_drop_days = 3
 const min_long_days = 14
 
 // A cow's milk on a day, in ten-thousandths of her curve.
-pub data CowDay { lactation: Size, share: F64 }
+pub data CowShare { lactation: Size, share: F64 }
 
 // Her shares on the days so far that her pen wasn't down.
 data Past { shares: List<F64> = [], median: F64? = none, next_count: Size = min_days_before }
@@ -73,7 +73,7 @@ pub fn Search.new(lactations: Size) -> Search { Search { pasts: List.filled(lact
 
 // A drop begins when most of the pen's cows are down. It goes on while most of those with a past
 // are, so long as they're a third of all. Otherwise a few missed readings could end it.
-pub fn Search.judge(edit self, pen: PenId, date: DayNumber, cows: [CowDay], has_low_cow: Bool) {
+pub fn Search.judge(edit self, pen: PenId, date: DayNumber, cows: [CowShare], has_low_cow: Bool) {
   kept = cows.filter_map(cow => full_share * cow.share / try @pasts[cow.lactation].median)
   down = kept.count(share => is_drop(level_of(share)))
   goes_on = @open.has(pen) and down * 2 > kept.size and kept.size * 3 >= cows.size
@@ -87,7 +87,7 @@ pub fn Search.judge(edit self, pen: PenId, date: DayNumber, cows: [CowDay], has_
 
 // A cow who calves during a drop gets no past from it. Giving her one with the drop undone would
 // pass a false drop on from cow to cow for ever.
-pub fn Search.remember(edit self, pen: PenId, cows: [CowDay]) {
+pub fn Search.remember(edit self, pen: PenId, cows: [CowShare]) {
   if @open.has(pen) { return }
   for cow in cows { @pasts[cow.lactation].add(cow.share) }
 }

@@ -2,9 +2,9 @@
 fn search(days: [[Int; 6]]) -> Drops {
   var found = Search.new(6)
   for date, percents in days {
-    var cows = List<CowDay>()
+    var cows = List<CowShare>()
     for lactation, percent in percents {
-      if percent > 0 { cows.push(CowDay { lactation, share: F64(percent * 100) }) }
+      if percent > 0 { cows.push(CowShare { lactation, share: F64(percent * 100) }) }
     }
 
     if cows.size >= 4 {

@@ -4,7 +4,7 @@ import ./curves { Curve }
 import ./days { PenId }
 import ./declines { Point, Span }
 import ./dips { max_days_apart }
-import ./drops { CowDay, Drops, Search }
+import ./drops { CowShare, Drops, Search }
 import ./lactations { Lactation }
 import ./losses { Level, full_level, is_drop, low_percent }
 import ./spells
@@ -214,7 +214,7 @@ fn textbook_tilt(lactations: [Lactation], curves: [Curve?]) -> F64 {
 }
 
 // Whether half of these cows or more are new.
-fn are_mostly_new(cows: [CowDay], date: DayNumber, lactations: [Lactation]) -> Bool {
+fn are_mostly_new(cows: [CowShare], date: DayNumber, lactations: [Lactation]) -> Bool {
   cows.count(cow => date - lactations[cow.lactation].days[0].date < new_days) * 2 >= cows.size
 }
 
@@ -266,7 +266,7 @@ fn Levels.find_drops(self, all: [Counted], lactations: Size) -> Drops {
   var search = Search.new(lactations)
   for day in all {
     rise = @rise(day.pen, day.date)
-    cows = day.cows.map(cow => CowDay { ..cow, share: cow.share / rise })
+    cows = day.cows.map(cow => CowShare { ..cow, share: cow.share / rise })
     if @by_day.has((day.pen, day.date)) { search.judge(day.pen, day.date, cows, day.has_low_cow) }
     search.remember(day.pen, cows)
   }
@@ -284,14 +284,14 @@ fn count_normal(so_far: Int, share: F64, level: Level) -> Int {
   if share > F64(level - full_level * low_percent / 100) { so_far + 1 } else { 0 }
 }
 
-// A lactation's time in one pen, from the day that she was moved there.
-data Stay { lactation: Size, from: DayNumber }
+// A cow was moved to a pen on this day.
+data Arrival { lactation: Size, date: DayNumber }
 
 // A cow who was moved, and hasn't yet had her normal days against her own curve.
-data Newcomer { stay: Stay, share: F64 }
+data Newcomer { arrival: Arrival, share: F64 }
 
 // The cows who had a complete day in a pen. `residents` has all but the newcomers.
-data PenDay { residents: List<CowDay> = [], newcomers: List<Newcomer> = [] }
+data PenDay { residents: List<CowShare> = [], newcomers: List<Newcomer> = [] }
 
 fn PenDay.has_low_cow(self) -> Bool {
   low = full_share * F64(100 - low_percent) / 100.0
@@ -299,7 +299,7 @@ fn PenDay.has_low_cow(self) -> Bool {
 }
 
 // The cows who count toward a pen on a day.
-data Counted { pen: PenId, date: DayNumber, cows: List<CowDay>, has_low_cow: Bool }
+data Counted { pen: PenId, date: DayNumber, cows: List<CowShare>, has_low_cow: Bool }
 
 type PenDays = Map<(DayNumber, PenId), PenDay>
 
@@ -318,9 +318,13 @@ fn pen_days(lactations: [Lactation], curves: [Curve?], hospitals: Hospitals) -> 
       share = F64((milk * full_level).ceil_div(curve.milk(lactation.days_in_milk(day.date))))
       edit cows = all.get_or_insert((day.date, day.pen), PenDay {})
       if normal_days >= settling_days {
-        cows.residents.push(CowDay { lactation: number, share })
+        cows.residents.push(CowShare { lactation: number, share })
       } else {
-        cows.newcomers.push(Newcomer { stay: Stay { lactation: number, from: moved_on }, share })
+        cows.newcomers.push(Newcomer {
+          arrival: Arrival { lactation: number, date: moved_on },
+          share,
+        })
+
         normal_days = count_normal(normal_days, share, full_level)
       }
     }
@@ -362,13 +366,13 @@ pub fn Levels.find(
 
   // While a pen is down, a newcomer's day is normal if she keeps up with it. Otherwise the pen
   // would lose its level once its residents had moved on.
-  var by_day: Shares = Map(), normal_days = Map<Stay, Int>()
+  var by_day: Shares = Map(), normal_days = Map<Arrival, Int>()
   var searched = List<Counted>(), mostly_new = Set<(PenId, DayNumber)>()
   for (date, pen) in all.keys().sorted() {
     cows = all[(date, pen)]
-    joined = cows.newcomers.filter(cow => (normal_days.get(cow.stay) else 0) >= settling_days)
-    counted =
-      cows.residents + joined.map(cow => CowDay { lactation: cow.stay.lactation, share: cow.share })
+    joined = cows.newcomers.filter(cow => (normal_days.get(cow.arrival) else 0) >= settling_days)
+    counted = cows.residents
+      + joined.map(cow => CowShare { lactation: cow.arrival.lactation, share: cow.share })
     var level: Level = full_level
     if not hospital_pens.has(pen) and median_share(counted.map(cow => cow.share)) is some(share) {
       by_day[(pen, date)] = share
@@ -381,7 +385,7 @@ pub fn Levels.find(
     }
 
     for cow in cows.newcomers {
-      edit days = normal_days.get_or_insert(cow.stay, 0)
+      edit days = normal_days.get_or_insert(cow.arrival, 0)
       if days < settling_days { days = count_normal(days, cow.share, level) }
     }
   }

@@ -107,13 +107,13 @@ fn best_leads(stay: [StayDay]) -> List<F64> {
 }
 
 // A cow gave `gain` more after a move than the two pens' heights would have it.
-data Move { date: DayNumber, gain: F64 }
+data MoveGain { date: DayNumber, gain: F64 }
 
 // The moves from one pen to another, in order of date.
-type Moves = Map<(PenId, PenId), List<Move>>
+type MoveGains = Map<(PenId, PenId), List<MoveGain>>
 
-fn moves_of(herd: [List<StayDay>], trends: Trends) -> Moves {
-  var moves: Moves = Map()
+fn moves_of(herd: [List<StayDay>], trends: Trends) -> MoveGains {
+  var moves: MoveGains = Map()
   for days in herd {
     stays = days.chunks_by(day => day.pen)
     for at in 1..stays.size {
@@ -121,7 +121,7 @@ fn moves_of(herd: [List<StayDay>], trends: Trends) -> Moves {
       (from, to) = (before[0].pen, after[0].pen)
       change = median_by(after, day => day.lead) - median_by(before, day => day.lead)
       gain = change + first_gap(trends.of(to), trends.of(from))
-      moves.get_or_insert((from, to), []).push(Move { date: after[0].date, gain })
+      moves.get_or_insert((from, to), []).push(MoveGain { date: after[0].date, gain })
     }
   }
 
@@ -130,11 +130,11 @@ fn moves_of(herd: [List<StayDay>], trends: Trends) -> Moves {
 }
 
 // Returns the typical move near a day, or none if there are too few.
-fn typical_move(moves: [Move], date: DayNumber) -> Move? {
+fn typical_move(moves: [MoveGain], date: DayNumber) -> MoveGain? {
   next = moves.partition_point(move => move.date <= date)
   near = moves[max(next - nearby_moves, 0)..].first_items(min(next, nearby_moves) + nearby_moves)
   if near.size < min_moves { return none }
-  Move { date: near[near.size / 2].date, gain: median_by(near, move => move.gain) }
+  MoveGain { date: near[near.size / 2].date, gain: median_by(near, move => move.gain) }
 }
 
 // How many more times one pen's cows have been replaced than another's, by a date.
@@ -145,7 +145,7 @@ fn turnover_gap(pen: [Height], other: [Height], date: DayNumber) -> F64 {
 // Her home is the last pen in which she needed no allowance. She's allowed what a later one has
 // slid beside it, but no more than she has herself, nor than the cows who made the same move about
 // then.
-fn Slid.find(days: [StayDay], trends: Trends, moves: Moves) -> Slid {
+fn Slid.find(days: [StayDay], trends: Trends, moves: MoveGains) -> Slid {
   var slid = Slid {}, home = days.first()?.pen else 0, home_lead = 0.0
   for stay in days.chunks_by(day => day.pen) {
     (pen, leads) = (stay[0].pen, best_leads(stay))
@@ -156,7 +156,7 @@ fn Slid.find(days: [StayDay], trends: Trends, moves: Moves) -> Slid {
       for at, day in stay {
         (here, there) = (height_on(heights, day.date), height_on(at_home, day.date))
         usual = typical_move(others, day.date)
-          else Move { date: max(heights[0].date, at_home[0].date), gain: 0.0 }
+          else MoveGain { date: max(heights[0].date, at_home[0].date), gain: 0.0 }
         gain = max(max(leads[at] + start - home_lead, usual.gain), 0.0)
         kept = here.height - there.height - start + gain
         unchecked =

@@ -44,9 +44,9 @@ fn unbent(terms: Terms, bend: Terms) -> F64 {
 }
 
 // A complete day. `offset` is the logarithm of her milk over her group's shape.
-data CowDay { lactation: Size, group: Size, days_in_milk: Size, offset: F64 }
+data CowOffset { lactation: Size, group: Size, days_in_milk: Size, offset: F64 }
 
-fn CowDay.terms(self) -> Terms {
+fn CowOffset.terms(self) -> Terms {
   var terms = no_terms
   (log_time, time) = curves.wood_terms(@days_in_milk)
   (terms[2 * @group], terms[2 * @group + 1]) = (log_time, -time / decline_days)
@@ -61,7 +61,7 @@ pub data Height { date: DayNumber, height: F64, variance: F64, turnover: F64 }
 
 // How far a cow has been from her pen since she came to it, in all, and how far she had drifted
 // from that on her last day.
-data Stay { pen: PenId, total: Terms = no_terms, days: Int = 0, drift: F64 = 0.0 }
+data Residence { pen: PenId, total: Terms = no_terms, days: Int = 0, drift: F64 = 0.0 }
 
 data PenTrend {
   standing: Terms = no_terms,
@@ -72,22 +72,22 @@ data PenTrend {
 
 // `products` has the sums of the products of the terms, less the cows' and the pens' parts.
 type Chain {
-  stays: List<Stay>,
+  residences: List<Residence>,
   pens: Map<PenId, PenTrend> = Map(),
   products: [Terms; 7] = [no_terms; 7],
   count: Int = 0,
 }
 
 // A pen stands where the cows who have been in it before put it. The days have to come in order.
-fn Chain.add(edit self, pen: PenId, date: DayNumber, cows: [CowDay]) {
-  var known = List<(CowDay, Terms)>(), counted = List<CowDay>()
+fn Chain.add(edit self, pen: PenId, date: DayNumber, cows: [CowOffset]) {
+  var known = List<(CowOffset, Terms)>(), counted = List<CowOffset>()
   for cow in cows {
-    edit stay = @stays[cow.lactation]
-    if stay.pen != pen { stay = Stay { pen } }
-    if stay.days == 0 {
+    edit residence = @residences[cow.lactation]
+    if residence.pen != pen { residence = Residence { pen } }
+    if residence.days == 0 {
       counted.push(cow)
     } else {
-      known.push((cow, plus(cow.terms(), stay.total, -1.0 / F64(stay.days))))
+      known.push((cow, plus(cow.terms(), residence.total, -1.0 / F64(residence.days))))
     }
   }
 
@@ -109,10 +109,10 @@ fn Chain.add(edit self, pen: PenId, date: DayNumber, cows: [CowDay]) {
 
     // A steady drift is twice what her mean day shows of it, and its square grows by two parts in
     // `days`. One day's drift is multiplied by the last, so that her days' noise cancels out.
-    edit stay = @stays[cow.lactation]
-    growth = 8.0 * left[last] * stay.drift / F64(max(stay.days, min_drift_days))
+    edit residence = @residences[cow.lactation]
+    growth = 8.0 * left[last] * residence.drift / F64(max(residence.days, min_drift_days))
     trend.variance += growth / F64(known.size).powi(2)
-    stay.drift = left[last]
+    residence.drift = left[last]
   }
 
   trend.days.push(Height {
@@ -123,9 +123,9 @@ fn Chain.add(edit self, pen: PenId, date: DayNumber, cows: [CowDay]) {
   })
 
   for cow in counted {
-    edit stay = @stays[cow.lactation]
-    stay.total = plus(plus(stay.total, cow.terms()), trend.standing, -1.0)
-    stay.days += 1
+    edit residence = @residences[cow.lactation]
+    residence.total = plus(plus(residence.total, cow.terms()), trend.standing, -1.0)
+    residence.days += 1
   }
 }
 
@@ -150,14 +150,14 @@ pub type Trends { shapes: List<Shape>, bend: Terms = no_terms, pens: Map<PenId, 
 pub fn Trends.offset(self, lactation: Lactation, date: DayNumber, milk: DayMilk) -> F64 {
   (group, days_in_milk) = (Int(lactation.age_group()), lactation.days_in_milk(date))
   offset = F64(milk).ln() - @shapes[group].log_height(days_in_milk)
-  unbent(CowDay { lactation: 0, group, days_in_milk, offset }.terms(), @bend)
+  unbent(CowOffset { lactation: 0, group, days_in_milk, offset }.terms(), @bend)
 }
 
 // Returns a pen's heights in order of date. A hospital has none.
 pub fn Trends.of(self, pen: PenId) -> [Height] { @pens.get(pen)?.days else [] }
 
 pub fn Trends.find(herd: [Lactation], take shapes: List<Shape>, hospitals: Set<PenId>) -> Trends {
-  var trends = Trends { shapes }, all = Map<(DayNumber, PenId), List<CowDay>>()
+  var trends = Trends { shapes }, all = Map<(DayNumber, PenId), List<CowOffset>>()
   for at, lactation in herd {
     group = Int(lactation.age_group())
     for day in lactation.days {
@@ -165,7 +165,7 @@ pub fn Trends.find(herd: [Lactation], take shapes: List<Shape>, hospitals: Set<P
       if hospitals.has(day.pen) or days_in_milk < first_day { continue }
       offset = trends.offset(lactation, day.date, day.milk else continue)
       all.get_or_insert((day.date, day.pen), [])
-        .push(CowDay { lactation: at, group, days_in_milk, offset })
+        .push(CowOffset { lactation: at, group, days_in_milk, offset })
     }
   }
 
@@ -178,8 +178,8 @@ pub fn Trends.find(herd: [Lactation], take shapes: List<Shape>, hospitals: Set<P
   trends
 }
 
-fn follow(all: Map<(DayNumber, PenId), List<CowDay>>, lactations: Size) -> Chain {
-  var chain = Chain { stays: List.filled(lactations, Stay { pen: 0 }) }
+fn follow(all: Map<(DayNumber, PenId), List<CowOffset>>, lactations: Size) -> Chain {
+  var chain = Chain { residences: List.filled(lactations, Residence { pen: 0 }) }
   for (date, pen) in all.keys().sorted() { chain.add(pen, date, all[(date, pen)]) }
   chain
 }

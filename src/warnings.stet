@@ -27,10 +27,10 @@ pub fn skipped_records(found: Unmatched?) -> Text? {
     + "the first for cow {unmatched.cow} on line {unmatched.line}."
 }
 
-data PenDays { all: Int = 0, missed: Int = 0 }
+data DayCounts { all: Int = 0, missed: Int = 0 }
 
-fn unread_pens(herd: Herd) -> Text? {
-  var counts = List.filled(herd.pens.size, PenDays {})
+fn pens_lacking_readings(herd: Herd) -> Text? {
+  var counts = List.filled(herd.pens.size, DayCounts {})
   for lactation in herd.lactations {
     for day in lactation.days {
       counts[day.pen].all += 1
@@ -48,10 +48,10 @@ fn unread_pens(herd: Herd) -> Text? {
     + "If that's because it's milked less often, pass --milkings."
 }
 
-data PenCows { all: Int = 0, unread: Int = 0 }
+data CowCounts { all: Int = 0, unread: Int = 0 }
 
 // Names the pens in which most cows are unread, in order of name. `counts` is by PenId.
-fn mostly_unread(herd: Herd, counts: [PenCows]) -> Text? {
+fn mostly_unread(herd: Herd, counts: [CowCounts]) -> Text? {
   var pens = List<(Text, Int)>()
   for pen, count in counts {
     if count.unread >= min_unread_cows and count.unread * 2 > count.all {
@@ -65,7 +65,7 @@ fn mostly_unread(herd: Herd, counts: [PenCows]) -> Text? {
 
 // A pen's cows are those who were in milk there at its own last record, and not on the report's
 // day. Otherwise the warning would stop just as they left the list.
-fn silent_pens(herd: Herd) -> Text? {
+fn unread_pens(herd: Herd) -> Text? {
   var last_dates = List<DayNumber?>.filled(herd.pens.size, none)
   for lactation in herd.lactations {
     for day in lactation.days {
@@ -73,7 +73,7 @@ fn silent_pens(herd: Herd) -> Text? {
     }
   }
 
-  var counts = List.filled(herd.pens.size, PenCows {})
+  var counts = List.filled(herd.pens.size, CowCounts {})
   for lactation in herd.lactations {
     last = lactation.days.last() else continue
     if not is_in_milk(lactation, last_dates[last.pen] else panic("she has a record there")) {
@@ -93,7 +93,7 @@ fn silent_pens(herd: Herd) -> Text? {
 
 // The alert can't see a cow on the list who has no total on the report's day.
 fn unchecked_pens(herd: Herd) -> Text? {
-  var counts = List.filled(herd.pens.size, PenCows {})
+  var counts = List.filled(herd.pens.size, CowCounts {})
   for lactation in herd.lactations {
     if not is_in_milk(lactation, herd.today) { continue }
     last = lactation.days[lactation.days.size - 1]
@@ -153,9 +153,9 @@ pub fn find(herd: Herd, has_alert: Bool = false) -> List<Text> {
   [
     skipped_records(herd.unmatched),
     stray_dates(herd),
-    unread_pens(herd),
+    pens_lacking_readings(herd),
     missing_calvings(herd),
-    silent_pens(herd),
+    unread_pens(herd),
     if has_alert { unchecked_pens(herd) } else { none },
   ].filter_map(each => each)
 }
