@@ -105,10 +105,6 @@ fn compare(
   proved require is_by_date(lactation.days)
 
   // Only a day that was read in full can show a loss, and it's judged by the milk that was read.
-  claim every outcome in result.outcomes {
-    lactation.days.any(day => day.date == outcome.date and day.milk == outcome.milk)
-  }
-
   claim is_compared(result, lactation, fitted)
 
   // Nothing is allowed for her pen on a day that it has no level.
@@ -485,17 +481,16 @@ fn settle(
   claim result.is_of(herd) and result.excuses_nobody_in(hospitals, herd)
 
   // The curves are fitted to just the samples that are left, and none of those is inside a dip.
-  claim identical(result.fit, curves.fit(all, 50, guides))
-  claim every at, series in all {
-    every sample in series.samples { not is_in_dip(sample, herd[at], result.findings[at]) }
-  }
-
-  claim are_series_of(all, herd)
   claim last curves.fit(given, percentile, guided) returned fit
     and identical(guided, guides)
     and percentile == 50
     and identical(fit, result.fit)
     and identical(given, all)
+
+  claim are_series_of(all, herd)
+  claim every at, series in all {
+    every sample in series.samples { not is_in_dip(sample, herd[at], result.findings[at]) }
+  }
 
   claim every at, series in all {
     if result.fit.curves[at]?.own_decline is some(decline) {

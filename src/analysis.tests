@@ -928,7 +928,7 @@ test "neither how deep a dip goes nor a missed reading makes any difference to h
 }
 
 // The rates vary by 3% a month, and the days by 4%. One cow in 11 has been 20% down for a week.
-test "in a herd of 720 like the owner's, the well cows aren't in a dip, and the ill ones are" {
+test "in a herd of 720 with uneven days and declines, the well cows aren't in a dip, and the ill ones are" {
   set_time_limit(120s)
   var herd = steady_herd(), rng = random.new(1)
   herd.lactations =

@@ -70,10 +70,6 @@ fn end_of_run(outcomes: [Outcome], from: Size) -> Size {
 
 // Returns one lactation's dips, in order.
 pub fn find(outcomes: [Outcome]) -> List<Dip> {
-  claim every dip in result {
-    dip.to <= outcomes.size and every at in dip.from..dip.to { outcomes[at].is_low() }
-  }
-
   // Every dip is found, whole, and nothing else is taken for one.
   claim are_dips_of(result, outcomes)
 

@@ -219,7 +219,7 @@ test "a cow with no total today isn't down today, however bad yesterday was" {
   expect down_today(herd, 10).is_empty()
 }
 
-// A plain model of the ticket's words, which looks at all of her days.
+// A plain model of being down today, which looks at all of her days.
 fn model_short(finding: Finding, alert: Int) -> Int? {
   if finding.dips.any(dip => finding.outcomes[dip.to - 1].date == today) { return none }
   day = try finding.outcomes.first_where(each => each.date == today)

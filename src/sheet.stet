@@ -6,7 +6,7 @@ import ./card
 import ./overview
 import ./ranking { is_fading, recent_days }
 import ./report { Report }
-import ./svg { Outline }
+import ./svg
 
 const style: Html = embed "style.html"
 

@@ -66,7 +66,7 @@ test "milk after a month's break from day 150 is noticed, whether the days are b
 
 // Each cow's rows stop, or turn blank, around one of the limits. A few are moved on their last day,
 // and a few have since calved again.
-fn fading_herd(seed: Int) -> Herd {
+fn partly_unread_herd(seed: Int) -> Herd {
   var herd = steady_herd(), rng = random.new(seed)
   herd.pens = ["E", "D", "C", "B", "A"]
   pens = rng.between(2, 5)
@@ -102,7 +102,7 @@ fn model_unread(herd: Herd, pen: Size) -> Text? {
 test "one warning names just the pens that have gone unread, each with its unread cows" (
   seed: u32,
 ) {
-  herd = fading_herd(seed)
+  herd = partly_unread_herd(seed)
   pens = [4, 3, 2, 1, 0].filter_map(pen => model_unread(herd, pen))
   found = find(herd).filter(warning => warning.contains("gone unread"))
   expect found.size == Int(not pens.is_empty())
@@ -125,7 +125,7 @@ fn model_unchecked(report: Report, pen: Size) -> Text? {
 
 test "with an alert, one warning names just the pens that it couldn't check" (seed: u32) {
   set_time_limit(120s)
-  herd = fading_herd(seed)
+  herd = partly_unread_herd(seed)
   (plain, alerted) = (Report.new(herd, :kg), Report.new(herd, :kg, alert: 20))
   pens = [4, 3, 2, 1, 0].filter_map(pen => model_unchecked(alerted, pen))
   found = alerted.warnings.filter(warning => warning.contains("not checked"))
