@@ -5,9 +5,10 @@ import ./declines { Decline }
 import ./dips { Dip, are_dips_of, is_dip_day }
 import ./drops { Drops }
 import ./falls { Fall }
+import ./hospitals { Hospitals }
 import ./lactations { Lactation, are_by_date }
 import ./losses { Outcome, full_level }
-import ./pens { Hospitals, Levels }
+import ./pens { Levels }
 import ./slides { Slid }
 import ./stats { Percentile }
 import ./usual { Factors }

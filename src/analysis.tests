@@ -6,9 +6,9 @@ import ./herds {
   cut_milk, cut_pen, decline, large_herd, lone_cow, move_cow, read_dairy, steady_herd, today,
   uneven_herd,
 }
-import ./pens { full_share }
 import ./ranking { Entry, rank }
 import ./sample { Dairy }
+import ./shares { full_share }
 
 // Returns the cow, the first date and the last date of every dip.
 fn all_dips(herd: Herd, hospitals: Set<PenId>? = none) -> List<(Int, Int, Int)> {

@@ -5,7 +5,7 @@ import time { DayNumber }
 import ./days { PenId }
 import ./lactations { Lactation }
 import ./losses { is_drop }
-import ./pens { full_share, level_of }
+import ./shares { CowShare, full_share, level_of }
 import ./stats { percentile_of }
 
 // A cow can show a drop once she has had this many complete days outside any.
@@ -16,9 +16,6 @@ const min_drop_days = 3
 
 // A drop of this many days can bend a small herd's shapes.
 const min_long_days = 14
-
-// A cow's milk on a day, in ten-thousandths of her curve.
-pub data CowShare { lactation: Size, share: F64 }
 
 // Her shares on the days so far that her pen wasn't down.
 data Past { shares: List<F64> = [], median: F64? = none, next_count: Size = min_days_before }

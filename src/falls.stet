@@ -6,7 +6,8 @@ import ./days { Day, DayMilk, PenId }
 import ./dips { max_days_apart }
 import ./lactations { Lactation }
 import ./losses { Level, Outcome, full_level, is_drop, low_percent }
-import ./pens { Levels, full_share, level_of }
+import ./pens { Levels }
+import ./shares { full_share, level_of }
 import ./stats { Percentile, median_by, percentile_of }
 
 part declining_falls, proofs/falls

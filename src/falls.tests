@@ -1,7 +1,7 @@
 import random { Rng }
 import ./curves { Shape }
+import ./hospitals { Hospitals }
 import ./lactations { Calving }
-import ./pens { Hospitals }
 
 // It expects 1,000 on every day.
 const flat = Curve { shape: Shape { rise: 0.0, decline: 0.0 }, log_scale: F64(999.5).ln() }

@@ -4,22 +4,13 @@ import ./curves { Curve }
 import ./days { PenId }
 import ./declines { Point, Span }
 import ./dips { max_days_apart }
-import ./drops { CowShare, Drops, Search }
+import ./drops { Drops, Search }
+import ./hospitals { Hospitals }
 import ./lactations { Lactation }
-import ./losses { Level, full_level, is_drop, low_percent }
+import ./losses { Level, full_level, is_drop }
+import ./shares { CowShare, Tally, full_share, level_of, tallies_of }
 import ./spells
 import ./stats { noise_of, percentile_of }
-
-// With fewer cows than this, a pen's drop can't be told from a few sick cows.
-const min_cows = 4
-
-// While the hospitals are guessed, a cow who is moved counts toward her new pen after this many
-// normal readings in a row there. Otherwise the cows in a hospital would excuse one another.
-const settling_days = 3
-
-// A new cow is taken to be ill at this share or less. That's well past low, which a healthy cow
-// often is for a day.
-const ill_share = 8500.0
 
 // A smaller step in a pen's share may only be its cows coming and going.
 const min_step = 0.025
@@ -36,40 +27,6 @@ const tilt_parts = 10
 // A healthy herd may lose this much more of its milk in a day than the textbook shape does.
 const max_extra_decline = 0.0015
 
-data Move { date: DayNumber, from: PenId, to: PenId }
-
-// The moves that most of a pen made together. Those cows are still the same pen.
-pub type GroupMoves { moves: Set<Move> }
-
-// The user has named the hospital pens, or else they're guessed from the milk of cows who moved.
-pub type Hospitals = named(Set<PenId>) | guessed(GroupMoves)
-
-pub fn Hospitals.guess(lactations: [Lactation]) -> Hospitals {
-  var headcounts = Map<(DayNumber, PenId), Int>(), movers = Map<Move, Int>()
-  for lactation in lactations {
-    for at in 1..lactation.days.size {
-      from = lactation.days[at - 1].pen
-      day = lactation.days[at]
-      headcounts.increment((day.date, from))
-      if day.pen != from { movers.increment(Move { date: day.date, from, to: day.pen }) }
-    }
-  }
-
-  movers.retain(
-    (move, count) => count >= min_cows and count * 2 > headcounts[(move.date, move.from)]
-  )
-  :guessed(GroupMoves { moves: Set.of(movers.keys()) })
-}
-
-// Whether a cow who makes this move has to milk normally before she counts toward her new pen.
-fn Hospitals.doubts(self, move: Move) -> Bool {
-  self is :guessed(together) and not together.moves.has(move)
-}
-
-pub spec fn Hospitals.names(self, pen: PenId) -> Bool { self is :named(pens) and pens.has(pen) }
-
-// A pen's share on a day is its median cow's milk, in ten-thousandths of her curve. Unlike a level,
-// it can be over full. That's all that shows of a drop so long that the curves have sunk to it.
 type Shares = Map<(PenId, DayNumber), F64>
 
 // Only a pen and day with enough cows has a level, and a hospital pen has none. A pen beats its
@@ -83,10 +40,6 @@ pub type Levels {
   first: Map<PenId, F64>,
   pub readonly drops: Drops,
 }
-
-pub const full_share = F64(full_level)
-
-pub fn level_of(share: F64) -> Level { share.ceil().to_int_clamped(1, full_level) }
 
 pub fn Levels.share(self, pen: PenId, date: DayNumber) -> F64? { try @by_day.get((pen, date)) }
 
@@ -262,7 +215,7 @@ fn Levels.new(
 }
 
 // `all` has each pen's days in order of date.
-fn Levels.find_drops(self, all: [Counted], lactations: Size) -> Drops {
+fn Levels.find_drops(self, all: [Tally], lactations: Size) -> Drops {
   var search = Search.new(lactations)
   for day in all {
     rise = @rise(day.pen, day.date)
@@ -272,79 +225,6 @@ fn Levels.find_drops(self, all: [Counted], lactations: Size) -> Drops {
   }
 
   search.finish()
-}
-
-// Returns the share that more than half of the cows were at or under.
-fn median_share(take shares: List<F64>) -> F64? {
-  if shares.size < min_cows { none } else { percentile_of(shares, 50) }
-}
-
-// Returns how many normal days in a row she has had, after one with this share in a pen at `level`.
-fn count_normal(so_far: Int, share: F64, level: Level) -> Int {
-  if share > F64(level - full_level * low_percent / 100) { so_far + 1 } else { 0 }
-}
-
-// A cow was moved to a pen on this day.
-data Arrival { lactation: Size, date: DayNumber }
-
-// A cow who was moved, and hasn't yet had her normal days against her own curve.
-data Newcomer { arrival: Arrival, share: F64 }
-
-// The cows who had a complete day in a pen. `residents` has all but the newcomers.
-data PenDay { residents: List<CowShare> = [], newcomers: List<Newcomer> = [] }
-
-fn PenDay.has_low_cow(self) -> Bool {
-  low = full_share * F64(100 - low_percent) / 100.0
-  @residents.any(cow => cow.share <= low) or @newcomers.any(cow => cow.share <= low)
-}
-
-// The cows who count toward a pen on a day.
-data Counted { pen: PenId, date: DayNumber, cows: List<CowShare>, has_low_cow: Bool }
-
-type PenDays = Map<(DayNumber, PenId), PenDay>
-
-fn pen_days(lactations: [Lactation], curves: [Curve?], hospitals: Hospitals) -> PenDays {
-  var all: PenDays = Map()
-  for number, lactation in lactations {
-    curve = curves[number] else continue
-    var normal_days = settling_days, moved_on = lactation.calving.date
-    for at, day in lactation.days {
-      from = if at == 0 { day.pen } else { lactation.days[at - 1].pen }
-      if from != day.pen and hospitals.doubts(Move { date: day.date, from, to: day.pen }) {
-        (normal_days, moved_on) = (0, day.date)
-      }
-
-      milk = day.milk else continue
-      share = F64((milk * full_level).ceil_div(curve.milk(lactation.days_in_milk(day.date))))
-      edit cows = all.get_or_insert((day.date, day.pen), PenDay {})
-      if normal_days >= settling_days {
-        cows.residents.push(CowShare { lactation: number, share })
-      } else {
-        cows.newcomers.push(Newcomer {
-          arrival: Arrival { lactation: number, date: moved_on },
-          share,
-        })
-
-        normal_days = count_normal(normal_days, share, full_level)
-      }
-    }
-  }
-
-  all
-}
-
-// A pen is a hospital if, on three days in four, a third of its cows are ill newcomers. Its few
-// residents are then mostly cows who were moved before they fell, and they mustn't excuse the rest.
-fn likely_hospitals(all: PenDays) -> Set<PenId> {
-  var days = Map<PenId, Int>(), ill_days = Map<PenId, Int>()
-  for (_, pen), cows in all {
-    count = cows.residents.size + cows.newcomers.size
-    if count < min_cows { continue }
-    days.increment(pen)
-    if cows.newcomers.count(cow => cow.share <= ill_share) * 3 >= count { ill_days.increment(pen) }
-  }
-
-  Set.of(ill_days.keys().filter(pen => ill_days[pen] * 4 >= days[pen] * 3))
 }
 
 // Whether no named hospital has a level on any day.
@@ -361,37 +241,15 @@ pub fn Levels.find(
 ) -> Levels {
   claim result.leave_out(hospitals)
 
-  all = pen_days(lactations, curves, hospitals)
-  hospital_pens = if hospitals is :named(pens) { pens } else { likely_hospitals(all) }
-
-  // While a pen is down, a newcomer's day is normal if she keeps up with it. Otherwise the pen
-  // would lose its level once its residents had moved on.
-  var by_day: Shares = Map(), normal_days = Map<Arrival, Int>()
-  var searched = List<Counted>(), mostly_new = Set<(PenId, DayNumber)>()
-  for (date, pen) in all.keys().sorted() {
-    cows = all[(date, pen)]
-    joined = cows.newcomers.filter(cow => (normal_days.get(cow.arrival) else 0) >= settling_days)
-    counted = cows.residents
-      + joined.map(cow => CowShare { lactation: cow.arrival.lactation, share: cow.share })
-    var level: Level = full_level
-    if not hospital_pens.has(pen) and median_share(counted.map(cow => cow.share)) is some(share) {
-      by_day[(pen, date)] = share
-      if are_mostly_new(counted, date, lactations) { mostly_new.add((pen, date)) }
-      if is_drop(level_of(share)) { level = level_of(share) }
-    }
-
-    if known is none {
-      searched.push(Counted { pen, date, cows: counted, has_low_cow: cows.has_low_cow() })
-    }
-
-    for cow in cows.newcomers {
-      edit days = normal_days.get_or_insert(cow.arrival, 0)
-      if days < settling_days { days = count_normal(days, cow.share, level) }
-    }
+  tallies = tallies_of(lactations, curves, hospitals)
+  var by_day: Shares = Map(), mostly_new = Set<(PenId, DayNumber)>()
+  for day in tallies {
+    by_day[(day.pen, day.date)] = day.share else continue
+    if are_mostly_new(day.cows, day.date, lactations) { mostly_new.add((day.pen, day.date)) }
   }
 
   var levels = Levels.new(by_day, mostly_new, textbook_tilt(lactations, curves))
-  levels.drops = known else levels.find_drops(searched, lactations.size)
+  levels.drops = known else levels.find_drops(tallies, lactations.size)
   for (pen, date) in levels.by_day.keys() {
     factor = levels.find_correction(pen, date)
     if factor != 1.0 { levels.corrections[(pen, date)] = factor }

@@ -6,7 +6,8 @@ import ./days { Day, PenId }
 import ./declines { Point, Span }
 import ./lactations { Lactation }
 import ./losses { Level, full_level }
-import ./pens { Levels, level_of }
+import ./pens { Levels }
+import ./shares { level_of }
 import ./stats { median_by }
 import ./trends { Height, Trends }
 

@@ -7,7 +7,8 @@ import ./curves { Curve }
 import ./dips { max_days_apart }
 import ./falls { Fall, fallen }
 import ./lactations { Lactation }
-import ./pens { Levels, full_share }
+import ./pens { Levels }
+import ./shares { full_share }
 import ./slides { Slid }
 import ./spells
 import ./stats { median_by, noise_of }
