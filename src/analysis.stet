@@ -10,6 +10,7 @@ import ./lactations { Lactation, are_by_date }
 import ./losses { Outcome, full_level }
 import ./pens { Levels }
 import ./slides { Slid }
+import ./stairs { pen_drops, pen_stairs, pen_steps }
 import ./stats { Percentile }
 import ./usual { Factors }
 
@@ -304,13 +305,13 @@ fn pick_days(
 fn trial_guides(herd: [Lactation], trial: Analysis, fell: [Fall?], slid: [Slid]) -> List<Guide> {
   proved require are_by_date(herd)
 
-  steps = trial.levels.steps()
+  steps = pen_steps(trial.levels)
   var guides = List.filled(herd.size, Guide {})
   guides.parallel_each((at, edit guide) => {
     factors = trial.factors(herd, at, fell[at], slid)
     guide = Guide {
       basis: :trial(next_series(herd[at], Finding {}, fell[at], factors).samples),
-      pen_stairs: trial.levels.stairs_of(herd[at], steps),
+      pen_stairs: pen_stairs(herd[at], trial.levels, steps),
     }
   })
 
@@ -374,7 +375,7 @@ fn first_guides(herd: [Lactation], hospitals: Hospitals) -> List<Guide> {
   guides.parallel_each((at, edit guide) => {
     guide = Guide {
       basis: :as_read(series_of(herd[at], _ => 1.0).samples),
-      pen_stairs: plain.levels.drops_of(herd[at]),
+      pen_stairs: pen_drops(herd[at], plain.levels),
     }
   })
 

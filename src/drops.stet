@@ -5,7 +5,8 @@ import time { DayNumber }
 import ./days { PenId }
 import ./lactations { Lactation }
 import ./losses { is_drop }
-import ./shares { CowShare, full_share, level_of }
+import ./pen_spells { Rises }
+import ./shares { CowShare, Tally, full_share, level_of }
 import ./stats { percentile_of }
 
 // A cow can show a drop once she has had this many complete days outside any.
@@ -60,17 +61,13 @@ fn Drops.add(edit self, pen: PenId, days: [DropDay]) {
 
 // Goes through the pens' days in order of date, with the cows who count toward each. A day is
 // judged if it has a level, and then remembered. `open` has the drops that haven't yet ended.
-pub type Search {
-  pasts: List<Past>,
-  open: Map<PenId, List<DropDay>> = Map(),
-  found: Drops = Drops {},
-}
+type Search { pasts: List<Past>, open: Map<PenId, List<DropDay>> = Map(), found: Drops = Drops {} }
 
-pub fn Search.new(lactations: Size) -> Search { Search { pasts: List.filled(lactations, Past {}) } }
+fn Search.new(lactations: Size) -> Search { Search { pasts: List.filled(lactations, Past {}) } }
 
 // A drop begins when most of the pen's cows are down. It goes on while most of those with a past
 // are, so long as they're a third of all. Otherwise a few missed readings could end it.
-pub fn Search.judge(edit self, pen: PenId, date: DayNumber, cows: [CowShare], has_low_cow: Bool) {
+fn Search.judge(edit self, pen: PenId, date: DayNumber, cows: [CowShare], has_low_cow: Bool) {
   kept = cows.filter_map(cow => full_share * cow.share / try @pasts[cow.lactation].median)
   down = kept.count(share => is_drop(level_of(share)))
   goes_on = @open.has(pen) and down * 2 > kept.size and kept.size * 3 >= cows.size
@@ -84,14 +81,26 @@ pub fn Search.judge(edit self, pen: PenId, date: DayNumber, cows: [CowShare], ha
 
 // A cow who calves during a drop gets no past from it. Giving her one with the drop undone would
 // pass a false drop on from cow to cow for ever.
-pub fn Search.remember(edit self, pen: PenId, cows: [CowShare]) {
+fn Search.remember(edit self, pen: PenId, cows: [CowShare]) {
   if @open.has(pen) { return }
   for cow in cows { @pasts[cow.lactation].add(cow.share) }
 }
 
-pub fn Drops.new() -> Drops { Drops {} }
-
-pub fn Search.finish(take self) -> Drops {
+fn Search.finish(take self) -> Drops {
   for pen, days in @open { @found.add(pen, days) }
   @found
+}
+
+// `tallies` are in order of date. A pen's spells are taken off first, so that the end of one isn't
+// a drop.
+pub fn Drops.find(tallies: [Tally], rises: Rises, lactations: Size) -> Drops {
+  var search = Search.new(lactations)
+  for day in tallies {
+    rise = rises.on(day.pen, day.date)
+    cows = day.cows.map(cow => CowShare { ..cow, share: cow.share / rise })
+    if day.share is not none { search.judge(day.pen, day.date, cows, day.has_low_cow) }
+    search.remember(day.pen, cows)
+  }
+
+  search.finish()
 }

@@ -187,14 +187,15 @@ pub fn Factors.find(
     // In a pen that has slid, her milk is taken as it would have been in her home pen.
     allowed = slid.on(day, levels)
     (pen, kept) = (allowed?.home else day.pen, allowed?.kept else 1.0)
-    share = kept * (levels.share(pen, day.date) else full_share)
+    pen_day = levels.by_day.get((pen, day.date))
+    share = kept * (pen_day?.share else full_share)
     is_ill = fell is some(fall) and day.date >= fall.began and fall.unwell.has(day.date)
     days.push(Standing {
       date: day.date,
       lead: (F64(milk) * full_share / (F64(curve.milk(days_in_milk)) * share)).ln(),
       declined: curve.own_decline?.log_height(days_in_milk) else 0.0,
       kept,
-      factor: levels.correction(pen, day.date, once_at: fell?.pen_level),
+      factor: pen_day?.correction(once_at: fell?.pen_level) else 1.0,
       is_well: not is_ill and not finding.is_in_dip(day.date),
     })
   }
