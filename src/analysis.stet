@@ -233,8 +233,9 @@ fn Analysis.factors(self, herd: [Lactation], at: Size, fell: Fall?, slid: [Slid]
 
 fn is_unwell(fell: Fall?, day: Day) -> Bool { fell is some(fall) and fall.unwell.has(day.date) }
 
-// Returns the days to fit her next curve to. They leave out her dips, and have her pen's drops
-// undone. After a sharp fall they're only her well days, whatever her last curve made of the rest.
+// Returns the days to fit her next curve to. They leave out her dips, and `factors` bring them to
+// her usual level, from her pen's drops and slides and from any spells. After a sharp fall they're
+// only her well days, whatever her last curve made of the rest.
 fn next_series(lactation: Lactation, finding: Finding, fell: Fall?, factors: Factors) -> Series {
   proved require is_by_date(lactation.days)
   claim is_series_of(result, lactation)

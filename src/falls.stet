@@ -326,7 +326,8 @@ fn with_chance_days(well: [CompleteDay], days: [CompleteDay], curve: F64) -> Lis
 }
 
 // A cow who has had a sharp fall. `unwell` has the days that her curve isn't fitted to, and
-// `pen_level` is where her pen stood on her well days before the fall.
+// `pen_level` is where her pen stood on her well days before the fall. A drop from there is undone
+// even if it has become usual for her pen, or it would pull her curve down.
 pub data Fall { began: DayNumber, unwell: Set<DayNumber>, pen_level: Level }
 
 // `peers` is any curve with her age group's shape. Unless she `may_recover`, every day from her
@@ -374,13 +375,6 @@ pub fn find(lactation: Lactation, peers: Curve, levels: Levels, may_recover: Boo
   Fall { began: days[start].date, unwell, pen_level: level_of(median_by(before, day => day.share)) }
 }
 
-// Returns what to multiply a day's milk by before her curve is fitted, or none to leave it out. A
-// drop since her fall is undone even if it's usual for her pen, or it would pull her curve down.
-pub fn Fall.correction(self, day: Day, levels: Levels) -> F64? {
-  if @unwell.has(day.date) { return none }
-  levels.correction(day.pen, day.date, once_at: @pen_level)
-}
-
 // Marks as unwell the days that `series` left out, so that the rest are those behind her curve.
 pub fn Fall.narrow_to(edit self, series: Series, lactation: Lactation) {
   fitted = Set.of(series.samples.map(sample => sample.days_in_milk))
@@ -393,12 +387,13 @@ pub fn Fall.narrow_to(edit self, series: Series, lactation: Lactation) {
 fn Fall.baseline(self, pen: PenId, lactation: Lactation, curve: Curve, levels: Levels) -> F64? {
   ratios = lactation.days.filter_map(day => {
     milk = try day.milk
-    correction = try @correction(day, levels)
+    if @unwell.has(day.date) { return none }
     share = levels.share(pen, day.date)
       else if day.pen == pen { levels.first_share(pen) } else { full_share }
 
     // A drop that she had in another pen says nothing about this one, so it's undone.
-    given = F64(milk) * if day.pen == pen { 1.0 } else { correction }
+    correction = if day.pen == pen { 1.0 } else { levels.correction(day.pen, day.date, @pen_level) }
+    given = F64(milk) * correction
     share / full_share * F64(curve.milk(lactation.days_in_milk(day.date))) / given
   })
 

@@ -50,12 +50,13 @@ fn Standing.set_factor(edit self, factor: F64) {
   @factor = factor
 }
 
-// What to multiply a cow's milk by on each day. `noise` is how much her days vary.
-pub type Factors { days: List<Standing>, noise: F64 }
+// What to multiply a cow's milk by on each day. `noise` is how much her days vary, and every day is
+// brought down by `lift`.
+pub type Factors { days: List<Standing>, noise: F64, lift: F64 = 1.0 }
 
 pub fn Factors.on(self, date: DayNumber) -> F64 {
   at = @days.partition_point(day => day.date < date)
-  if @days.get(at) is some(day) and day.date == date { day.factor / day.kept } else { 1.0 }
+  if @days.get(at) is some(day) and day.date == date { day.factor / @lift / day.kept } else { 1.0 }
 }
 
 // Her pen was down if this is 1, and in a spell of high readings if it's -1.
@@ -153,19 +154,18 @@ fn take_off_spells(edit days: [Standing], noise: F64, fell: Fall?) {
   }
 }
 
-// On uneven days, many runs of low days are dips by chance. Leaving those out lifts her median day,
-// so every day is brought down by as much.
-fn take_off_chance(edit days: [Standing], noise: F64) {
-  if days.size < min_noise_days { return }
-  lifted = (chance_lift * (noise.clamp(even_noise, max_noise) - even_noise)).exp()
-  for edit day in days { day.factor /= lifted }
+// On uneven days, many runs of low days are dips by chance. Returns how many times higher her
+// median day is for leaving those out.
+fn lift_by_chance(days: Size, noise: F64) -> F64 {
+  if days < min_noise_days { return 1.0 }
+  (chance_lift * (noise.clamp(even_noise, max_noise) - even_noise)).exp()
 }
 
 // Returns the factors for her scale. Her own decline goes by steps instead, since a wrong guess at
 // it could make a spell, and taking that off would confirm it.
 pub fn Factors.at_usual_level(take self, fell: Fall?) -> Factors {
   take_off_spells(edit @days, @noise, fell)
-  take_off_chance(edit @days, @noise)
+  @lift = lift_by_chance(@days.size, @noise)
   self
 }
 
