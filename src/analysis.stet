@@ -1,21 +1,21 @@
 // Settles the curves, the pens' levels and the dips, each of which depends on the others.
-import ./curves { Curve, Fit, Guide, Sample, Series }
-import ./days { Day, PenId, is_by_date }
+import ./curves { Fit, Guide, Sample, Series }
+import ./days { PenId }
 import ./declines { Decline }
-import ./dips { Dip, are_dips_of, is_dip_day }
 import ./drops { Drops }
 import ./falls { Fall }
+import ./findings { Analysis, Finding, compare }
+import ./fitted_days {
+  are_series_of, as_read, has_day, is_fitted, is_usable, leaves_out_dips, next_series, series_of,
+  well_series,
+}
 import ./hospitals { Hospitals }
 import ./lactations { Lactation, are_by_date }
-import ./losses { Outcome, full_level }
 import ./pens { Levels }
 import ./slides { Slid }
 import ./stairs { pen_drops, pen_stairs, pen_steps }
 import ./stats { Percentile }
 import ./usual { Factors }
-
-// A lactation with fewer complete days than this gets no curve.
-pub const min_days = 5
 
 // The first curves are drawn high, so that a cow who has been ill for half of her days is still
 // measured against her healthy ones.
@@ -30,114 +30,6 @@ const max_trials = 60
 // this many.
 const rounds_between_searches = 4
 
-// How one lactation compares with its curve. Both lists are empty if it has no curve.
-pub type Finding { pub readonly outcomes: List<Outcome> = [], pub readonly dips: List<Dip> = [] }
-  claim are_in_order(@outcomes)
-  claim are_dips_of(@dips, @outcomes)
-
-spec fn are_in_order(outcomes: [Outcome]) -> Bool {
-  every later in 0..outcomes.size {
-    every earlier in 0..later { outcomes[earlier].date < outcomes[later].date }
-  }
-}
-
-pub fn Finding.of(take outcomes: List<Outcome>) -> Finding {
-  proved require are_in_order(outcomes)
-  claim result.outcomes == old outcomes
-
-  Finding { dips: dips.find(outcomes), outcomes }
-}
-
-pub fn Finding.is_in_dip(self, date: Int) -> Bool {
-  claim never panics
-
-  // A complete day is in a dip just if it's one of a run of low days that cost half a day's milk.
-  claim every at, outcome in @outcomes {
-    if outcome.date == date { result == is_dip_day(@outcomes, at) }
-  }
-
-  @dips.any(dip => @outcomes[dip.from].date <= date <= @outcomes[dip.to - 1].date)
-}
-
-// `fit.curves` and `findings` have an item for each lactation.
-pub data Analysis { fit: Fit, levels: Levels, findings: List<Finding> }
-
-// Whether her complete days, and no others, are each set beside what her curve expects of that day.
-spec fn is_compared(finding: Finding, lactation: Lactation, fitted: Curve?) -> Bool {
-  curve = fitted else return finding.outcomes.size == 0
-  every outcome in finding.outcomes {
-    lactation.days.any(day => day.date == outcome.date and day.milk == outcome.milk)
-      and outcome.date >= lactation.calving.date
-      and outcome.expected == curve.milk(outcome.date - lactation.calving.date)
-  }
-    and every day in lactation.days {
-      day.milk is none or finding.outcomes.any(outcome => outcome.date == day.date)
-    }
-}
-
-pub spec fn Analysis.is_of(self, herd: [Lactation]) -> Bool {
-  @findings.size == herd.size
-    and @fit.curves.size >= herd.size
-    and every at, lactation in herd { is_compared(@findings[at], lactation, @fit.curves[at]) }
-}
-
-// Whether every loss on a day in a named hospital is her own.
-pub spec fn Analysis.excuses_nobody_in(self, hospitals: Hospitals, herd: [Lactation]) -> Bool {
-  @findings.size == herd.size
-    and every at, lactation in herd { is_unexcused(@findings[at], lactation, hospitals) }
-}
-
-spec fn is_unexcused(finding: Finding, lactation: Lactation, hospitals: Hospitals) -> Bool {
-  every outcome in finding.outcomes {
-    every day in lactation.days {
-      if day.date == outcome.date and hospitals.names(day.pen) {
-        outcome.own_loss() == max(outcome.expected - outcome.milk, 0) and outcome.pen_loss() == 0
-      }
-    }
-  }
-}
-
-fn compare(
-  lactation: Lactation,
-  fitted: Curve?,
-  levels: Levels,
-  fall: Fall?,
-  slid: Slid,
-) -> Finding {
-  proved require is_by_date(lactation.days)
-
-  // Only a day that was read in full can show a loss, and it's judged by the milk that was read.
-  claim is_compared(result, lactation, fitted)
-
-  // Nothing is allowed for her pen on a day that it has no level.
-  claim every outcome in result.outcomes {
-    every day in lactation.days {
-      if day.date == outcome.date and levels.share(day.pen, day.date) is none {
-        outcome.pen_level == full_level
-      }
-    }
-  }
-
-  curve = fitted else return Finding {}
-  sunken = fall?.sunken_pens(lactation, curve, levels) else Map()
-  var outcomes = List<Outcome>()
-  for at, day in lactation.days {
-    invariant every outcome in outcomes {
-      lactation.days[..at].any(each => each.date == outcome.date and each.milk == outcome.milk)
-        and outcome.date >= lactation.calving.date
-        and outcome.expected == curve.milk(outcome.date - lactation.calving.date)
-    }
-
-    milk = day.milk else continue
-    expected = curve.milk(lactation.days_in_milk(day.date))
-    shown = levels.get(day.pen, day.date, sunken.get(day.pen) else 1.0) else full_level
-    pen_level = min(shown, slid.on(day, levels)?.level(levels) else full_level)
-    outcomes.push(Outcome { date: day.date, milk, expected, pen_level })
-  }
-
-  Finding.of(outcomes)
-}
-
 fn compare_all(
   herd: [Lactation],
   take fit: Fit,
@@ -151,52 +43,12 @@ fn compare_all(
   claim result.is_of(herd) and result.excuses_nobody_in(hospitals, herd)
 
   levels = Levels.find(herd, fit.curves, hospitals, known)
-  var findings = List.filled(herd.size, Finding {})
+  var findings = List.filled(herd.size, Finding.of([]))
   findings.parallel_each((at, edit finding) => {
     finding = compare(herd[at], fit.curves[at], levels, fell[at], slid.get(at) else Slid {})
   })
 
   Analysis { fit, levels, findings }
-}
-
-spec fn has_day(series: Series, days_in_milk: Int) -> Bool {
-  series.samples.any(sample => sample.days_in_milk == days_in_milk)
-}
-
-spec fn is_fitted(day: Day, lactation: Lactation, series: Series) -> Bool {
-  has_day(series, day.date - lactation.calving.date)
-}
-
-// Whether a day was read in full, and she has enough such days for a curve.
-spec fn is_usable(day: Day, lactation: Lactation) -> Bool {
-  day.milk is not none and lactation.days.count(each => each.milk is not none) >= 5
-}
-
-// Whether the series is for her age group, and has only days of hers that were read in full.
-spec fn is_series_of(series: Series, lactation: Lactation) -> Bool {
-  series.group == lactation.age_group() and every sample in series.samples {
-    lactation.days.any(
-      day => day.milk is not none and day.date == lactation.calving.date + sample.days_in_milk
-    )
-  }
-}
-
-// `factor` gives what to multiply a day's milk by, or none to leave the day out.
-fn series_of(lactation: Lactation, factor: fn(Day) -> F64?) -> Series {
-  proved require is_by_date(lactation.days)
-  claim is_series_of(result, lactation)
-  claim every day in lactation.days {
-    is_fitted(day, lactation, result) == (is_usable(day, lactation) and factor(day) is not none)
-  }
-
-  has_enough = lactation.days.count(day => day.milk is not none) >= min_days
-  samples = lactation.days.filter_map(day => {
-    if not has_enough { return none }
-    milk = F64(try day.milk) * try factor(day)
-    Sample { days_in_milk: lactation.days_in_milk(day.date), log_milk: milk.ln() }
-  })
-
-  Series { group: lactation.age_group(), samples }
 }
 
 fn find_falls(
@@ -218,54 +70,15 @@ fn find_falls(
   fell
 }
 
-// Whether the series has all of her usable days, except for those in these dips.
-spec fn leaves_out_dips(series: Series, lactation: Lactation, finding: Finding) -> Bool {
-  every day in lactation.days {
-    is_fitted(day, lactation, series)
-      == (is_usable(day, lactation) and not finding.is_in_dip(day.date))
-  }
-}
-
-fn Analysis.factors(self, herd: [Lactation], at: Size, fell: Fall?, slid: [Slid] = []) -> Factors {
-  curve = @fit.curve_or_shape(at, herd[at].age_group())
-  Factors.find(herd[at], curve, @findings[at], fell, @levels, slid.get(at) else Slid {})
-}
-
-fn is_unwell(fell: Fall?, day: Day) -> Bool { fell is some(fall) and fall.unwell.has(day.date) }
-
-// Returns the days to fit her next curve to. They leave out her dips, and `factors` bring them to
-// her usual level, from her pen's drops and slides and from any spells. After a sharp fall they're
-// only her well days, whatever her last curve made of the rest.
-fn next_series(lactation: Lactation, finding: Finding, fell: Fall?, factors: Factors) -> Series {
-  proved require is_by_date(lactation.days)
-  claim is_series_of(result, lactation)
-  claim if fell is none { leaves_out_dips(result, lactation, finding) }
-
-  // After a sharp fall, she's fitted to no unwell day, and to every well one that's in no dip.
-  claim if fell is some(fall) {
-    every day in lactation.days {
-      if fall.unwell.has(day.date) {
-        not is_fitted(day, lactation, result)
-      } else if is_usable(day, lactation) and not finding.is_in_dip(day.date) {
-        is_fitted(day, lactation, result)
-      }
-    }
-  }
-
-  series = series_of(lactation, day => {
-    if finding.is_in_dip(day.date) or is_unwell(fell, day) { none } else { factors.on(day.date) }
-  })
-
-  // With so few days to go on, a new shape can put all of her well days under her curve.
-  if series.samples.is_empty() and fell is not none {
-    return series_of(lactation, day => if is_unwell(fell, day) {
-      none
-    } else {
-      factors.on(day.date)
-    })
-  }
-
-  series
+fn factors_of(
+  trial: Analysis,
+  herd: [Lactation],
+  at: Size,
+  fell: Fall?,
+  slid: [Slid] = [],
+) -> Factors {
+  curve = trial.fit.curve_or_shape(at, herd[at].age_group())
+  Factors.find(herd[at], curve, trial.findings[at], fell, trial.levels, slid.get(at) else Slid {})
 }
 
 // Whether each cow who has had no sharp fall is fitted to just her days outside these dips.
@@ -276,10 +89,6 @@ spec fn follow(all: [Series], herd: [Lactation], findings: [Finding], fell: [Fal
     and every at, lactation in herd {
       if fell[at] is none { leaves_out_dips(all[at], lactation, findings[at]) }
     }
-}
-
-spec fn are_series_of(all: [Series], herd: [Lactation]) -> Bool {
-  all.size == herd.size and every at, lactation in herd { is_series_of(all[at], lactation) }
 }
 
 fn pick_days(
@@ -296,7 +105,7 @@ fn pick_days(
 
   all.parallel_each((at, edit series) => {
     if skips_fallen and fell[at] is not none { return }
-    factors = trial.factors(herd, at, fell[at], slid).at_usual_level(fell[at])
+    factors = factors_of(trial, herd, at, fell[at], slid).at_usual_level(fell[at])
     series = next_series(herd[at], trial.findings[at], fell[at], factors)
   })
 }
@@ -309,9 +118,9 @@ fn trial_guides(herd: [Lactation], trial: Analysis, fell: [Fall?], slid: [Slid])
   steps = pen_steps(trial.levels)
   var guides = List.filled(herd.size, Guide {})
   guides.parallel_each((at, edit guide) => {
-    factors = trial.factors(herd, at, fell[at], slid)
+    factors = factors_of(trial, herd, at, fell[at], slid)
     guide = Guide {
-      basis: :trial(next_series(herd[at], Finding {}, fell[at], factors).samples),
+      basis: :trial(well_series(herd[at], fell[at], day => factors.on(day.date)).samples),
       pen_stairs: pen_stairs(herd[at], trial.levels, steps),
     }
   })
@@ -326,9 +135,8 @@ fn fit_before(drops: Drops, herd: [Lactation], fell: [Fall?], guides: List<Guide
   var before = List<Series>()
   for at, lactation in herd {
     began = drops.first_long_day(lactation)
-    before.push(series_of(lactation, day => {
-      if began is some(date) and day.date >= date { return none }
-      if is_unwell(fell[at], day) { none } else { 1.0 }
+    before.push(well_series(lactation, fell[at], day => {
+      if began is some(date) and day.date >= date { none } else { 1.0 }
     }))
   }
 
@@ -344,7 +152,7 @@ fn rough_start(
   proved require are_by_date(herd)
   claim are_series_of(result.1, herd) and result.0.findings.size == herd.size
 
-  all = herd.map(lactation => series_of(lactation, _ => 1.0))
+  all = herd.map(lactation => as_read(lactation))
   no_falls = List<Fall?>.filled(herd.size, none)
   rough = compare_all(herd, curves.fit(all, first_percentile, guides), no_falls, hospitals)
 
@@ -360,7 +168,7 @@ fn rough_start(
   again = compare_all(herd, fit_before(drops, herd, fell, guides), no_falls, hospitals)
   var corrected = List<Series>()
   for at, lactation in herd {
-    factors = again.factors(herd, at, none)
+    factors = factors_of(again, herd, at, none)
     corrected.push(series_of(lactation, day => factors.on(day.date)))
   }
 
@@ -375,7 +183,7 @@ fn first_guides(herd: [Lactation], hospitals: Hospitals) -> List<Guide> {
   var guides = List.filled(herd.size, Guide {})
   guides.parallel_each((at, edit guide) => {
     guide = Guide {
-      basis: :as_read(series_of(herd[at], _ => 1.0).samples),
+      basis: :as_read(as_read(herd[at]).samples),
       pen_stairs: pen_drops(herd[at], plain.levels),
     }
   })
@@ -406,7 +214,7 @@ fn trial_samples(
   var fell = find_falls(herd, rough, may_recover: false, has_declines: has_declines)
   for at, fall in fell {
     if fall is not none {
-      factors = rough.factors(herd, at, fall).at_usual_level(fall)
+      factors = factors_of(rough, herd, at, fall).at_usual_level(fall)
       all[at] = next_series(herd[at], rough.findings[at], fall, factors)
     }
   }
@@ -464,9 +272,7 @@ fn start_over(edit all: List<Series>, herd: [Lactation], fell: [Fall?], edit don
   for at, edit series in all {
     if not series.samples.is_empty() or done.has(at) { continue }
     done.add(at)
-    series = series_of(herd[at], day => {
-      if is_unwell(fell[at], day) { none } else { 1.0 }
-    })
+    series = well_series(herd[at], fell[at], _ => 1.0)
   }
 }
 
@@ -571,7 +377,7 @@ spec fn ends_on_well_days(decline: Decline, lactation: Lactation, finding: Findi
 fn find_slides(herd: [Lactation], hospitals: Set<PenId>, has_declines: Bool) -> List<Slid> {
   proved require are_by_date(herd)
 
-  shapes = curves.shapes_of(herd.map(lactation => series_of(lactation, _ => 1.0)))
+  shapes = curves.shapes_of(herd.map(lactation => as_read(lactation)))
   slides.find(herd, shapes, hospitals, has_declines)
 }
 

@@ -1,5 +1,5 @@
 import random
-import ./days { Reading }
+import ./days { Day, Reading }
 import ./declines { Tenths }
 import ./herd { Herd }
 import ./herds {

@@ -1,9 +1,9 @@
 // Draws one cow's card: her whole lactation, her last two weeks, and her losses.
 import markup
-import ./analysis { Finding }
 import ./curves { Curve }
 import ./days { milk_per_unit }
 import ./declines { Tenths }
+import ./findings { Finding }
 import ./lactations { Lactation }
 import ./plot { Frame }
 import ./ranking { Status, is_fading, recent_days }

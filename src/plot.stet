@@ -1,8 +1,8 @@
 // Draws a lactation's milk, curve and losses over a range of days.
 import markup
-import ./analysis { Finding }
 import ./curves { Curve }
 import ./days { milk_per_unit }
+import ./findings { Finding }
 import ./lactations { Lactation }
 import ./svg { Outline }
 

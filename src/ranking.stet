@@ -1,9 +1,9 @@
 // Totals each cow's losses, and puts the cows in order of need.
 import time { DayNumber }
-import ./analysis { Analysis, Finding }
 import ./days { PenId, is_by_date }
 import ./declines { Tenths }
 import ./dips { a_shared_drop_makes_no_dip, are_shared_drops }
+import ./findings { Analysis, Finding }
 import ./herd { Herd }
 import ./lactations { Lactation }
 import ./losses { Outcome, a_shared_drop_is_not_hers }

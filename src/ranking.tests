@@ -1,4 +1,5 @@
 import ./herds { cut_milk, cut_pen, move_cow, steady_herd, today, uneven_herd }
+import ./analysis
 
 fn ranked(herd: Herd) -> List<Entry> { rank(herd, analysis.analyze(herd.lactations)) }
 fn order(herd: Herd) -> List<Size> { ranked(herd).map(entry => entry.lactation) }

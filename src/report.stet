@@ -1,8 +1,9 @@
 // Everything that the sheet and the list show, and the list itself.
 import csv
-import ./analysis { Analysis }
+import ./analysis
 import ./days { PenId, milk_per_unit }
 import ./declines { Tenths }
+import ./findings { Analysis }
 import ./herd { Herd }
 import ./lactations { are_by_date }
 import ./ranking { Alert, Entry, Status, is_fading }

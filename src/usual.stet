@@ -2,10 +2,10 @@
 // rises are undone, but only as far as she shared them, and her own spells of high readings are
 // too.
 import time { DayNumber }
-import ./analysis { Finding }
 import ./curves { Curve }
 import ./dips { max_days_apart }
 import ./falls { Fall, fallen }
+import ./findings { Finding }
 import ./lactations { Lactation }
 import ./pens { Levels }
 import ./shares { full_share }
