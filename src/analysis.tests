@@ -1,6 +1,8 @@
 import random
+import ./curves { Fit }
 import ./days { Day, Reading }
 import ./declines { Tenths }
+import ./fitted_days { as_read, series_of }
 import ./herd { Herd }
 import ./herds {
   cut_milk, cut_pen, decline, large_herd, lone_cow, move_cow, read_dairy, steady_herd, today,
@@ -9,6 +11,7 @@ import ./herds {
 import ./ranking { Entry, rank }
 import ./sample { Dairy }
 import ./shares { full_share }
+import ./study { Plan }
 
 // Returns the cow, the first date and the last date of every dip.
 fn all_dips(herd: Herd, hospitals: Set<PenId>? = none) -> List<(Int, Int, Int)> {
@@ -25,6 +28,8 @@ fn dips_in(analysis: Analysis) -> List<(Int, Int, Int)> {
 
   found
 }
+
+fn after_trials(study: Study) -> Plan { trials.run(study, Start.find(study)) }
 
 fn expect_same_curves(changed: Herd, original: Herd = steady_herd()) {
   before = analyze(original.lactations).fit.curves
@@ -182,17 +187,17 @@ test "in a made-up dairy, the losses found are close to the true ones" {
 test "in a made-up dairy, each curve is fitted to nearly all of her days outside its dips" {
   set_time_limit(120s)
   herd = read_dairy(Dairy { cows: 150, days: 200, seed: each(1, 2, 3) }).lactations
-  hospitals = Hospitals.guess(herd)
-  var (all, fell, _) = trial_samples(herd, hospitals)
-  analysis = settle(herd, edit all, fell, hospitals)
+  study = Study.new(herd)
+  var plan = after_trials(study)
+  analysis = settle(study, edit plan)
   var outside = 0, fitted = 0
   for at, finding in analysis.findings {
     complete = herd[at].days.count(day => day.milk is not none)
     expect finding.outcomes.size == if complete >= 5 { complete } else { 0 }
     hers = finding.outcomes.count(day => not finding.is_in_dip(day.date))
-    expect all[at].samples.size * 10 >= hers * 8
+    expect plan.series[at].samples.size * 10 >= hers * 8
     outside += hers
-    fitted += all[at].samples.size
+    fitted += plan.series[at].samples.size
   }
 
   expect fitted * 100 >= outside * 99
@@ -218,8 +223,8 @@ fn figures(entry: Entry) -> (Int, Int, Int) {
 }
 
 fn rank_under(fit: Fit, herd: Herd) -> List<Entry> {
-  no_falls = List<Fall?>.filled(herd.lactations.size, none)
-  rank(herd, compare_all(herd.lactations, fit, no_falls, Hospitals.guess(herd.lactations)))
+  study = Study.new(herd.lactations)
+  rank(herd, study.compare(fit, study.no_falls()))
 }
 
 // Unlike the proof of this rule, it works out the pen's level from the cows' milk.
@@ -329,7 +334,7 @@ fn long_drop(max_days: Int, seed: Int) -> Drop {
 }
 
 fn has_any_fall(herd: Herd) -> Bool {
-  trial_samples(herd.lactations, Hospitals.guess(herd.lactations)).1.any(fall => fall is not none)
+  after_trials(Study.new(herd.lactations)).falls.any(fall => fall is not none)
 }
 
 test "a pen's drop of up to six weeks is nobody's dip" (layout: Layout, seed: u8) {
@@ -573,9 +578,15 @@ test "the curves are what the cows give when well, through illness, a drop and u
 
 // Settles a herd in which `factor` gives what the trials made of each of cow 0's days.
 fn settle_from(herd: [Lactation], factor: fn(Day) -> F64?) -> Analysis {
-  var all = herd.map(lactation => series_of(lactation, _ => 1.0))
-  all[0] = series_of(herd[0], factor)
-  settle(herd, edit all, List<Fall?>.filled(herd.size, none), Hospitals.guess(herd))
+  study = Study.new(herd)
+  var plan = Plan {
+    series: herd.map(lactation => as_read(lactation)),
+    falls: study.no_falls(),
+    guides: none,
+  }
+
+  plan.series[0] = series_of(herd[0], factor)
+  settle(study, edit plan)
 }
 
 // In a small pen, a drop that the last trial undid may be gone once the curves are fitted again.
@@ -727,7 +738,7 @@ test "a steady decline is her own, and is no dip and no sharp fall" (
   herd = declining_cow(days, tenths)
   found = with_declines(herd)
   expect dips_in(found).is_empty() and tenths_in(found) == [tenths]
-  expect trial_samples(herd.lactations, :named(Set()), has_declines: true).1[0] is none
+  expect after_trials(Study.new(herd.lactations, Set<PenId>(), has_declines: true)).falls[0] is none
 }
 
 test "a slide that's much steeper than the limit still becomes a dip" {
