@@ -5,8 +5,8 @@ import ./declines { Tenths }
 import ./fitted_days { as_read, series_of }
 import ./herd { Herd }
 import ./herds {
-  cut_milk, cut_pen, decline, large_herd, lone_cow, move_cow, read_dairy, steady_herd, today,
-  uneven_herd,
+  decline, end_records, large_herd, lone_cow, miss_days, miss_pen_days, move_cow, read_dairy,
+  recorded_from, scale_milk, scale_pen, start_records, steady_herd, today, uneven_herd,
 }
 import ./ranking { Entry, rank }
 import ./sample { Dairy }
@@ -49,7 +49,7 @@ test "a healthy herd has no dips" {
 test "a dip is found, and moves no curve, even if it's most of her lactation" {
   var herd = steady_herd()
   from = today - each(2, 15, 40)
-  cut_milk(edit herd, 0, from, today, 70)
+  scale_milk(edit herd, 0, from, today, 70)
   expect all_dips(herd) == [(0, from, today)]
   expect_same_curves(herd)
 }
@@ -66,8 +66,8 @@ fn expect_lasting_dip(cows: Size, well_days: Int, percent: Int, days_back: Int, 
   var unread = copy ill
   cow = cows - 1
   (from, to) = (ill.lactations[cow].calving.date + well_days, today - days_back)
-  cut_milk(edit ill, cow, from, to, percent)
-  cut_milk(edit unread, cow, from, to, 0)
+  scale_milk(edit ill, cow, from, to, percent)
+  miss_days(edit unread, cow, from, to)
   expect all_dips(ill) == [(cow, from, to)]
   expect_same_curves(ill, unread)
 }
@@ -90,9 +90,9 @@ test "a cow who all but dries up leaves no trace in a small herd's shape" {
 test "after a spell of high readings, a long fall is measured from her usual level" {
   var ill = steady_herd(), unread = copy ill
   calved = ill.lactations[29].calving.date
-  cut_milk(edit ill, 29, calved + 15, calved + 20, 145)
-  cut_milk(edit ill, 29, calved + 21, today, 55)
-  cut_milk(edit unread, 29, calved + 15, today, 0)
+  scale_milk(edit ill, 29, calved + 15, calved + 20, 145)
+  scale_milk(edit ill, 29, calved + 21, today, 55)
+  miss_days(edit unread, 29, calved + 15, today)
   expect all_dips(ill) == [(29, calved + 21, today)]
   milks = [ill, unread].map(herd => analyze(herd.lactations).fit.curves[29]?.milk(100) else 0)
   expect (milks[0] - milks[1]).abs() * 100 < milks[1]
@@ -101,17 +101,17 @@ test "after a spell of high readings, a long fall is measured from her usual lev
 test "a cow who only comes part of the way back keeps her curve, though some days look normal" {
   var ill = steady_herd(noise: 0.04, seed: each(1, 2, 3)), unread = copy ill
   from = ill.lactations[29].calving.date + 12
-  cut_milk(edit ill, 29, from, from + 9, 55)
-  cut_milk(edit ill, 29, from + 10, today, 85)
-  cut_milk(edit unread, 29, from, today, 0)
+  scale_milk(edit ill, 29, from, from + 9, 55)
+  scale_milk(edit ill, 29, from + 10, today, 85)
+  miss_days(edit unread, 29, from, today)
   milks = [ill, unread].map(herd => analyze(herd.lactations).fit.curves[29]?.milk(100) else 0)
   expect (milks[0] - milks[1]).abs() * 100 < milks[1]
 }
 
 test "how deep a dip goes makes no difference to any curve" (seed: u8) {
   var shallow = steady_herd(noise: 0.02, seed: seed), deep = copy shallow
-  cut_milk(edit shallow, 4, 960, 980, 60)
-  cut_milk(edit deep, 4, 960, 980, 20)
+  scale_milk(edit shallow, 4, 960, 980, 60)
+  scale_milk(edit deep, 4, 960, 980, 20)
   deep_fit = analyze(deep.lactations).fit
   for cow, curve in analyze(shallow.lactations).fit.curves {
     expect (
@@ -122,22 +122,22 @@ test "how deep a dip goes makes no difference to any curve" (seed: u8) {
 
 test "a pen's drop is nobody's dip, and moves no curve" {
   var herd = steady_herd()
-  cut_pen(edit herd, 1, today - each(0, 5, 25), today, each(90, 75, 40))
+  scale_pen(edit herd, 1, today - each(0, 5, 25), today, each(90, 75, 40))
   expect all_dips(herd).is_empty()
   expect_same_curves(herd)
 }
 
 test "a cow who falls further than her pen has a dip" {
   var herd = steady_herd()
-  cut_pen(edit herd, 1, 990, 998, 80)
-  cut_milk(edit herd, 4, 993, 995, 60)
+  scale_pen(edit herd, 1, 990, 998, 80)
+  scale_milk(edit herd, 4, 993, 995, 60)
   expect all_dips(herd) == [(4, 993, 995)]
 }
 
 test "missed readings make no dip, and move no curve" {
   var herd = steady_herd()
-  cut_milk(edit herd, 0, 960, today, 0)
-  cut_pen(edit herd, 1, 990, 995, 0)
+  miss_days(edit herd, 0, 960, today)
+  miss_pen_days(edit herd, 1, 990, 995)
   expect all_dips(herd).is_empty()
   expect_same_curves(herd)
 }
@@ -145,7 +145,7 @@ test "missed readings make no dip, and move no curve" {
 test "a cow gets a curve on her fifth complete day" {
   var herd = steady_herd()
   read_days = each(4, 5)
-  cut_milk(edit herd, 0, 0, today - read_days, 0)
+  miss_days(edit herd, 0, 0, today - read_days)
   expect (analyze(herd.lactations).fit.curves[0] is not none) == (read_days == 5)
 }
 
@@ -203,18 +203,19 @@ test "in a made-up dairy, each curve is fitted to nearly all of her days outside
   expect fitted * 100 >= outside * 99
 }
 
-data Drop { pen: Size, from: Int, to: Int, percent: Int }
+// A pen gave `percent` of its milk on the days `from..=to`, which is a drop or a rise.
+data Change { pen: Size, from: Int, to: Int, percent: Int }
 
 // It's 10% to 30% for 2 to 10 days, and half of the time it's still going on.
-fn some_drop(herd: Herd, pen_name: Str, seed: Int) -> Drop {
+fn some_drop(herd: Herd, pen_name: Str, seed: Int) -> Change {
   pen = herd.pens.find(pen_name) else panic("it's one of the pens")
   var rng = random.stream(seed, 2)
   to = herd.today - rng.below(2) * rng.below(20)
-  Drop { pen, from: to - rng.between(1, 9), to, percent: rng.between(70, 90) }
+  Change { pen, from: to - rng.between(1, 9), to, percent: rng.between(70, 90) }
 }
 
-fn with_drop(take herd: Herd, drop: Drop) -> Herd {
-  cut_pen(edit herd, drop.pen, drop.from, drop.to, drop.percent)
+fn with_change(take herd: Herd, change: Change) -> Herd {
+  scale_pen(edit herd, change.pen, change.from, change.to, change.percent)
   herd
 }
 
@@ -236,8 +237,8 @@ test "under the same curves, a pen's drop only takes her past a pen mate whose l
   drop = some_drop(herd, "B", seed)
 
   // The pen is first taken down to its curves, since a drop is only measured from there.
-  shallow = with_drop(herd, Drop { ..drop, percent: 80 })
-  deep = with_drop(shallow, drop)
+  shallow = with_change(herd, Change { ..drop, percent: 80 })
+  deep = with_change(shallow, drop)
   fit = analyze(each(herd, deep).lactations).fit
   (before, after) = (rank_under(fit, shallow), rank_under(fit, deep))
   places = before.map(
@@ -264,9 +265,9 @@ test "under the same curves, a pen's drop only takes her past a pen mate whose l
 // Expects the drop to move no curve by more than `limit`, as a part of itself. A day's own loss may
 // grow by twice that, for her curve and her pen's, and by as much as her pen stood above its
 // curves.
-fn expect_little_blame(herd: Herd, drop: Drop, limit: F64) {
+fn expect_little_blame(herd: Herd, drop: Change, limit: F64) {
   before = analyze(herd.lactations)
-  after = analyze(with_drop(herd, drop).lactations)
+  after = analyze(with_change(herd, drop).lactations)
   for cow, finding in before.findings {
     days = herd.lactations[cow].days.filter(day => day.milk is not none)
     for at, was in finding.outcomes {
@@ -312,25 +313,25 @@ type Layout = mixed | oldest | whole_herd
 fn patchy_herd(layout: Layout, seed: Int) -> Herd {
   var herd = steady_herd(noise: 0.02, seed: seed)
   miss_readings(edit herd, seed)
-  for cow, edit lactation in herd.lactations {
+  for cow in 0..30 {
     is_in_pen = match layout {
       :mixed => cow % 3 == 1
       :oldest => cow >= 20
       :whole_herd => true
     }
 
-    for edit day in lactation.days { day.pen = Int(is_in_pen) }
+    move_cow(edit herd, cow, 0, today, Int(is_in_pen))
   }
 
   herd
 }
 
 // It's 10% to 70% deep, and starts once every layout's pen has enough cows to have a level.
-fn long_drop(max_days: Int, seed: Int) -> Drop {
+fn long_drop(max_days: Int, seed: Int) -> Change {
   var rng = random.stream(seed, 2)
   days = rng.between(14, max_days)
   to = max(today - rng.below(2) * rng.below(60), 890 + days)
-  Drop { pen: 1, from: to - days + 1, to, percent: rng.between(30, 90) }
+  Change { pen: 1, from: to - days + 1, to, percent: rng.between(30, 90) }
 }
 
 fn has_any_fall(herd: Herd) -> Bool {
@@ -339,7 +340,7 @@ fn has_any_fall(herd: Herd) -> Bool {
 
 test "a pen's drop of up to six weeks is nobody's dip" (layout: Layout, seed: u8) {
   set_time_limit(120s)
-  expect all_dips(with_drop(patchy_herd(layout, seed), long_drop(42, seed))).is_empty()
+  expect all_dips(with_change(patchy_herd(layout, seed), long_drop(42, seed))).is_empty()
 }
 
 fn cows_read(herd: Herd, pen: Size, date: Int) -> Int {
@@ -351,12 +352,17 @@ fn cows_read(herd: Herd, pen: Size, date: Int) -> Int {
 }
 
 // Returns the dips that aren't wholly on days when too few cows were read to give the pen a level.
-fn dips_despite_level(herd: Herd, drop: Drop, has_declines: Bool = false) -> List<(Int, Int, Int)> {
-  dips_in(analyze(with_drop(herd, drop).lactations, none, has_declines)).filter(((_, from, to)) => {
-    from < drop.from
-      or to > drop.to
-      or any date in from..=to { cows_read(herd, drop.pen, date) >= 4 }
-  })
+fn dips_despite_level(
+  herd: Herd,
+  drop: Change,
+  has_declines: Bool = false,
+) -> List<(Int, Int, Int)> {
+  dips_in(analyze(with_change(herd, drop).lactations, none, has_declines))
+    .filter(((_, from, to)) => {
+      from < drop.from
+        or to > drop.to
+        or any date in from..=to { cows_read(herd, drop.pen, date) >= 4 }
+    })
 }
 
 // Most of the pen's cows calved before any of these drops.
@@ -368,21 +374,21 @@ test "a pen's drop of up to 110 days is nobody's dip" (layout: Layout, seed: u8)
 test "a deep drop is each cow's own on a day that only three were read" {
   herd = patchy_herd(:mixed, seed: 81)
   expect cows_read(herd, 1, 901) == 3
-  expect all_dips(with_drop(herd, long_drop(110, seed: 81)))
+  expect all_dips(with_change(herd, long_drop(110, seed: 81)))
     == [(19, 901, 901), (22, 901, 901), (25, 901, 901)]
 }
 
 test "a pen's drop of up to three months is nobody's sharp fall" (layout: Layout, seed: u8) {
   set_time_limit(120s)
-  expect not has_any_fall(with_drop(patchy_herd(layout, seed), long_drop(90, seed)))
+  expect not has_any_fall(with_change(patchy_herd(layout, seed), long_drop(90, seed)))
 }
 
 test "the trials go on until a long drop has worked out of a small herd's shape" {
-  six_weeks = Drop { pen: 1, from: 959, to: today, percent: 57 }
-  expect all_dips(with_drop(patchy_herd(:whole_herd, seed: 8), six_weeks)).is_empty()
+  six_weeks = Change { pen: 1, from: 959, to: today, percent: 57 }
+  expect all_dips(with_change(patchy_herd(:whole_herd, seed: 8), six_weeks)).is_empty()
 
-  four_months = Drop { pen: 1, from: 877, to: today, percent: 33 }
-  expect not has_any_fall(with_drop(patchy_herd(:whole_herd, seed: 224), four_months))
+  four_months = Change { pen: 1, from: 877, to: today, percent: 33 }
+  expect not has_any_fall(with_change(patchy_herd(:whole_herd, seed: 224), four_months))
 }
 
 test "a cow who stays ill is in her dip on each later report, through a pen drop and missed days" (
@@ -392,14 +398,14 @@ test "a cow who stays ill is in her dip on each later report, through a pen drop
   var herd = patchy_herd(:oldest, seed), rng = random.stream(seed, 2)
   cow = 22
   fell_on = herd.lactations[cow].calving.date + rng.between(15, 30)
-  cut_milk(edit herd, cow, fell_on, today, rng.between(40, 65))
+  scale_milk(edit herd, cow, fell_on, today, rng.between(40, 65))
 
   // The drop may start before her fall, but doesn't end then, since that may leave it not sharp.
   drop_from = fell_on + rng.between(-5, 120)
   drop_to = max(drop_from, fell_on) + rng.between(2, 20)
-  cut_pen(edit herd, 1, drop_from, drop_to, rng.between(70, 90))
+  scale_pen(edit herd, 1, drop_from, drop_to, rng.between(70, 90))
   for as_of in [today, today - 50, today - 100, fell_on + 10] {
-    for edit lactation in herd.lactations { lactation.days.retain(day => day.date <= as_of) }
+    for each in 0..30 { end_records(edit herd, each, as_of) }
     finding = analyze(herd.lactations).findings[cow]
     expect finding.dips.size == 1
     expect finding.outcomes.all(day => finding.is_in_dip(day.date) == (day.date >= fell_on))
@@ -408,9 +414,9 @@ test "a cow who stays ill is in her dip on each later report, through a pen drop
 
 test "a cow who has changed pens shares her new pen's drop, and not her old one's" {
   var herd = steady_herd(noise: 0.02)
-  for edit day in herd.lactations[0].days[3..] { day.pen = 1 }
+  move_cow(edit herd, 0, herd.lactations[0].calving.date + 3, today, 1)
   original = copy herd
-  cut_pen(edit herd, each(0, 1), 960, today, 70)
+  scale_pen(edit herd, each(0, 1), 960, today, 70)
   expect all_dips(herd).is_empty()
   milks = [herd, original].map(each => analyze(each.lactations).fit.curves[0]?.milk(50) else 0)
   expect (milks[0] - milks[1]).abs() * 100 < milks[1]
@@ -423,7 +429,7 @@ test "hospital cows aren't excused by those who were moved there before they fel
     moved = 930 + 2 * cow
     fell = moved + 4 * (cow % 2)
     move_cow(edit herd, cow, moved, today, 3)
-    cut_milk(edit herd, cow, fell, today, 60)
+    scale_milk(edit herd, cow, fell, today, 60)
     ill.push((cow, fell, today))
   }
 
@@ -442,7 +448,7 @@ test "however cows come and go in a hospital pen, each one's illness is her own 
     early = if rng.chance(0.25) { rng.between(1, 6) } else { 0 }
     late = if rng.chance(0.5) { rng.between(1, 6) } else { 0 }
     move_cow(edit herd, cow, from - early, to + late, 1)
-    cut_milk(edit herd, cow, from, to, rng.between(40, 70))
+    scale_milk(edit herd, cow, from, to, rng.between(40, 70))
     ill.push((cow, from, to))
   }
 
@@ -455,7 +461,7 @@ test "a new pen whose cows milked normally there, and then fell together, has dr
   var herd = large_herd(noise: 0.01, seed: seed)
   drop = long_drop(42, seed)
   for cow in 20..30 { move_cow(edit herd, cow, drop.from - 3, today, 1) }
-  for finding in analyze(with_drop(herd, drop).lactations).findings[20..30] {
+  for finding in analyze(with_change(herd, drop).lactations).findings[20..30] {
     for day in finding.outcomes {
       if drop.from <= day.date <= drop.to { expect day.pen_loss() > 0 and not day.is_low() }
     }
@@ -464,10 +470,10 @@ test "a new pen whose cows milked normally there, and then fell together, has dr
 
 // Each cow is in pen 1 for `stay` days from her day 50.
 fn passing_through(take herd: Herd, stay: Int) -> Herd {
-  for edit lactation in herd.lactations {
-    for edit day in lactation.days {
-      day.pen = Int(50 <= day.date - lactation.calving.date < 50 + stay)
-    }
+  for cow in 0..herd.lactations.size {
+    came = herd.lactations[cow].calving.date + 50
+    move_cow(edit herd, cow, 0, today, 0)
+    move_cow(edit herd, cow, came, came + stay - 1, 1)
   }
 
   herd
@@ -475,7 +481,7 @@ fn passing_through(take herd: Herd, stay: Int) -> Herd {
 
 test "a pen's drop is nobody's dip, though it outlasts the cows who were there when it began" {
   var herd = passing_through(steady_herd(), stay: 30)
-  cut_pen(edit herd, 1, today - 27, today, 75)
+  scale_pen(edit herd, 1, today - 27, today, 75)
   expect all_dips(herd).is_empty()
 }
 
@@ -489,7 +495,7 @@ test "in a pen whose cows come and go, a drop of up to three months is the pen's
   var herd = passing_through(large_herd(noise: 0.02, seed: seed), stay)
   miss_readings(edit herd, seed)
   drop = long_drop(90, seed)
-  for cow, finding in analyze(with_drop(herd, drop).lactations).findings {
+  for cow, finding in analyze(with_change(herd, drop).lactations).findings {
     expect finding.dips.is_empty()
     for at, day in herd.lactations[cow].days.filter(day => day.milk is not none) {
       is_dropped = day.pen == drop.pen and drop.from <= day.date <= drop.to
@@ -502,8 +508,8 @@ test "in a pen whose cows come and go, a drop of up to three months is the pen's
 test "a drop in her old pen takes nothing from her later dip" {
   var herd = steady_herd()
   move_cow(edit herd, 0, 940, 959, 1)
-  cut_pen(edit herd, 1, 944, 959, 75)
-  cut_milk(edit herd, 0, 964, today, 60)
+  scale_pen(edit herd, 1, 944, 959, 75)
+  scale_milk(edit herd, 0, 964, today, 60)
   last = analyze(herd.lactations).findings[0].outcomes.last() else panic("she has a curve")
   expect last.pen_loss() == 0 and (last.own_loss() * 100 / last.expected - 40).abs() <= 1
 }
@@ -522,11 +528,11 @@ test "each loss goes to its true cause, whichever pens an ill cow was in when th
   // Her old pen, her new one or both are down for most of her time in the old.
   (first_pen, last_pen) = each((1, 1), (0, 0), (0, 1))
   for pen in first_pen..=last_pen {
-    cut_pen(edit herd, pen, calved + rng.between(2, 6), moved - 1, rng.between(65, 85))
+    scale_pen(edit herd, pen, calved + rng.between(2, 6), moved - 1, rng.between(65, 85))
   }
 
   well = copy herd.lactations[cow].days
-  cut_milk(edit herd, cow, moved + rng.between(3, 8), today, rng.between(40, 65))
+  scale_milk(edit herd, cow, moved + rng.between(3, 8), today, rng.between(40, 65))
   for at, day in analyze(herd.lactations).findings[cow].outcomes {
     (full, with_pen) = (healthy[at].milk else 0, well[at].milk else 0)
     expect (day.pen_loss() - (full - with_pen)).abs() * 20 < full
@@ -539,7 +545,7 @@ fn once_ill(take herd: Herd, seed: Int) -> Herd {
   var rng = random.stream(seed, 4)
   for cow in 0..herd.lactations.size {
     from = rng.between(herd.lactations[cow].calving.date + 10, today - 10)
-    cut_milk(edit herd, cow, from, from + rng.between(4, 10), rng.between(40, 65))
+    scale_milk(edit herd, cow, from, from + rng.between(4, 10), rng.between(40, 65))
   }
 
   herd
@@ -573,7 +579,7 @@ test "the curves are what the cows give when well, through illness, a drop and u
 ) {
   set_time_limit(120s)
   herd = once_ill(large_herd(noise: F64(noise) / 100.0, seed: seed), seed)
-  expect_true_curves(if has_drop { with_drop(herd, some_drop(herd, "A", seed)) } else { herd })
+  expect_true_curves(if has_drop { with_change(herd, some_drop(herd, "A", seed)) } else { herd })
 }
 
 // Settles a herd in which `factor` gives what the trials made of each of cow 0's days.
@@ -611,15 +617,10 @@ test "a cow with five complete days has a curve, whichever of them the trials ke
   expect found.fit.curves.all(curve => curve is not none)
 }
 
-fn recorded_from(take herd: Herd, first_date: Int) -> Herd {
-  for edit lactation in herd.lactations { lactation.days.retain(day => day.date >= first_date) }
-  herd
-}
-
 test "a drop over the last 23 of 30 days of records is nobody's dip" {
   var herd = recorded_from(large_herd(noise: 0.03, seed: 1), today - 29)
   miss_readings(edit herd, seed: 1)
-  cut_pen(edit herd, 0, today - 22, today, 70)
+  scale_pen(edit herd, 0, today - 22, today, 70)
   expect all_dips(herd).is_empty()
 }
 
@@ -645,14 +646,11 @@ test "if most of a pen had 5 days before its drop, just a cow who fell further h
   set_time_limit(120s)
   var herd = large_herd(noise: 0.01, seed: seed), rng = random.stream(seed, 5)
   to = today - rng.below(2) * rng.below(10)
-  drop = Drop { pen: 0, from: to - rng.between(10, 45), to, percent: rng.between(40, 90) }
+  drop = Change { pen: 0, from: to - rng.between(10, 45), to, percent: rng.between(40, 90) }
   for cow in 0..latecomers { calve_on(edit herd, cow, rng.between(drop.from, drop.to)) }
-  for edit lactation in herd.lactations[..85] {
-    lactation.days.retain(day => day.date >= drop.from - days_before)
-  }
-
-  cut_milk(edit herd, 89, to - 5, to, 50)
-  dropped = with_drop(herd, drop)
+  for cow in 0..85 { start_records(edit herd, cow, drop.from - days_before) }
+  scale_milk(edit herd, 89, to - 5, to, 50)
+  dropped = with_change(herd, drop)
   found = analyze(dropped.lactations)
   expect dips_in(found) == [(89, to - 5, to)]
   expect not rank(dropped, found, alert: 10).any(entry => entry.is_down_today)
@@ -661,12 +659,9 @@ test "if most of a pen had 5 days before its drop, just a cow who fell further h
 // The new cows' curves start out sunk to the drop, so the pen's share jumps when they come.
 test "cows whose records start 5 days before a deep drop give their pen no spell" {
   var herd = large_herd(noise: 0.01, seed: 184)
-  for edit lactation in herd.lactations[..85] {
-    lactation.days.retain(day => day.date >= today - 30)
-  }
-
-  cut_milk(edit herd, 89, today - 6, today - 1, 50)
-  cut_pen(edit herd, 0, today - 25, today - 1, 45)
+  for cow in 0..85 { start_records(edit herd, cow, today - 30) }
+  scale_milk(edit herd, 89, today - 6, today - 1, 50)
+  scale_pen(edit herd, 0, today - 25, today - 1, 45)
   expect all_dips(herd) == [(89, today - 6, today - 1)]
 }
 
@@ -677,7 +672,13 @@ test "once the hospitals are named, no move makes a pen's drop her own, however 
 ) {
   set_time_limit(120s)
   var rng = random.stream(seed, 5)
-  drop = Drop { pen: 1, from: today - rng.between(3, 45), to: today, percent: rng.between(40, 90) }
+  drop = Change {
+    pen: 1,
+    from: today - rng.between(3, 45),
+    to: today,
+    percent: rng.between(40, 90),
+  }
+
   var herd = recorded_from(large_herd(noise: 0.01, seed: seed), drop.from - days_before)
   for cow in 0..10 { move_cow(edit herd, cow, drop.from, today, 1) }
   for cow in 10..rng.between(10, 80) {
@@ -685,7 +686,7 @@ test "once the hospitals are named, no move makes a pen's drop her own, however 
     move_cow(edit herd, cow, came, came + rng.between(1, 60), 1)
   }
 
-  dropped = with_drop(herd, drop)
+  dropped = with_change(herd, drop)
   found = analyze(dropped.lactations, Set<PenId>())
   expect dips_in(found).is_empty()
   expect not rank(dropped, found, alert: 10).any(entry => entry.is_down_today)
@@ -693,7 +694,7 @@ test "once the hospitals are named, no move makes a pen's drop her own, however 
 
 test "a drop of eleven weeks in a whole small herd bends no shape, and is nobody's dip" {
   var herd = steady_herd(noise: 0.02)
-  for pen in 0..3 { cut_pen(edit herd, pen, today - 79, today, 70) }
+  for pen in 0..3 { scale_pen(edit herd, pen, today - 79, today, 70) }
   expect all_dips(herd).is_empty()
   expect (analyze(herd.lactations).fit.curves[29]?.shape.decline else 0.0) < 0.0043
 }
@@ -702,7 +703,7 @@ test "a drop of eleven weeks in a whole small herd bends no shape, and is nobody
 fn healthy_cows_with_dips(seed: Int) -> List<(Int, Int, Int)> {
   var herd = patchy_herd(:whole_herd, seed), rng = random.stream(seed, 6)
   for cow in 6..30 by 7 {
-    cut_milk(edit herd, cow, herd.lactations[cow].calving.date + rng.between(15, 50), today, 50)
+    scale_milk(edit herd, cow, herd.lactations[cow].calving.date + rng.between(15, 50), today, 50)
   }
 
   dips_despite_level(herd, long_drop(110, seed)).filter(dip => dip.0 % 7 != 6)
@@ -759,7 +760,7 @@ test "a cow who comes back from a sharp fall to her own decline is well again" (
 ) {
   var herd = declining_cow(300, tenths)
   from = today - 300 + fall_day
-  cut_milk(edit herd, 0, from, from + days_ill - 1, percent)
+  scale_milk(edit herd, 0, from, from + days_ill - 1, percent)
   found = with_declines(herd)
   expect dips_in(found) == [(0, from, from + days_ill - 1)] and tenths_in(found) == [tenths]
 }
@@ -779,9 +780,9 @@ test "a dip from a sharp fall lasts, however she declined before it or has since
   decline(edit herd, 0, F64(since) / 10.0, from: from)
 
   // While her milk is still rising fast, it takes a deeper cut to fall by a quarter.
-  cut_milk(edit herd, 0, from, today, if fall_day < 20 { 60 } else { 65 })
+  scale_milk(edit herd, 0, from, today, if fall_day < 20 { 60 } else { 65 })
   for as_of in [today, today - 150, today - 300, from + 5] {
-    herd.lactations[0].days.retain(day => day.date <= as_of)
+    end_records(edit herd, 0, as_of)
     expect dips_in(with_declines(herd)).map(dip => dip.2) == [as_of]
   }
 }
@@ -795,9 +796,9 @@ test "neither a wild reading nor a part of a recovery carries her decline throug
   var herd = lone_cow(300)
   from = today - 200
   decline(edit herd, 0, F64(tenths) / 10.0, to: from - 1)
-  cut_milk(edit herd, 0, from, today, 60)
+  scale_milk(edit herd, 0, from, today, 60)
   (to, percent) = each((from + later, 300), (today, 120))
-  cut_milk(edit herd, 0, from + later, to, percent)
+  scale_milk(edit herd, 0, from + later, to, percent)
   last = with_declines(herd).findings[0].outcomes.last() else panic("she has a curve")
   expect last.own_loss() * 100 >= last.expected * 8
 }
@@ -823,7 +824,7 @@ test "a pen's drop is nobody's own decline, however long or deep, and hides none
 ) {
   set_time_limit(120s)
   var herd = declining_pen(tenths.map(each => Int(each)), 170)
-  cut_pen(edit herd, 0, today - days_back - days + 1, today - days_back, percent)
+  scale_pen(edit herd, 0, today - days_back - days + 1, today - days_back, percent)
   found = with_declines(herd)
   expect dips_in(found).is_empty()
   for cow, each in tenths_in(found) { expect each == tenths[cow] }
@@ -832,15 +833,15 @@ test "a pen's drop is nobody's own decline, however long or deep, and hides none
 test "a pen's drop that fades away is no decline either" {
   var herd = declining_pen([0, 0, 0, 0], 130)
   for ago in 0..100 {
-    cut_pen(edit herd, 0, today - ago, today - ago, 99 - ago / 5)
+    scale_pen(edit herd, 0, today - ago, today - ago, 99 - ago / 5)
   }
 
   expect tenths_in(with_declines(herd)).all(tenths => (tenths else 80).abs() <= 10)
 }
 
 // How far the drop moves the own decline of the median cow in its pen, in tenths.
-fn shift_by(drop: Drop, herd: Herd) -> Int {
-  (before, after) = (with_declines(herd), with_declines(with_drop(herd, drop)))
+fn shift_by(drop: Change, herd: Herd) -> Int {
+  (before, after) = (with_declines(herd), with_declines(with_change(herd, drop)))
   var shifts = List<Int>()
   for cow, tenths in tenths_in(before) {
     if herd.lactations[cow].days[0].pen != drop.pen { continue }
@@ -860,7 +861,7 @@ test "on uneven days, a pen's drop is no decline, even if it's too shallow to be
   set_time_limit(120s)
   var herd = recorded_from(large_herd(noise: 0.04, seed: seed), today - 119)
   for cow in 0..90 by 3 { move_cow(edit herd, cow, 0, today, 1) }
-  expect shift_by(Drop { pen: 1, from: today - 45, to: today, percent }, herd).abs() <= 10
+  expect shift_by(Change { pen: 1, from: today - 45, to: today, percent }, herd).abs() <= 10
 }
 
 type HerdTenths = Int where -40 <= it <= 40
@@ -883,14 +884,14 @@ test "a shallow drop in the whole herd is no part of its shape, so no decline ma
 ) {
   set_time_limit(120s)
   herd = recorded_from(large_herd(noise: 0.04, seed: seed), today - 69)
-  expect shift_by(Drop { pen: 0, from: today - 32, to: today, percent: 94 }, herd).abs() <= 10
+  expect shift_by(Change { pen: 0, from: today - 32, to: today, percent: 94 }, herd).abs() <= 10
 }
 
 test "a long drop that takes two weeks to set in is still the whole herd's, and no decline" {
   var herd = large_herd(noise: 0.0, seed: 1)
   herd.lactations.retain(lactation => lactation.calving.date < today - 107)
   for day in 0..101 {
-    cut_pen(edit herd, 0, today - 100 + day, today - 100 + day, 100 - 2 * min(day + 1, 14))
+    scale_pen(edit herd, 0, today - 100 + day, today - 100 + day, 100 - 2 * min(day + 1, 14))
   }
 
   found = with_declines(herd)
@@ -900,8 +901,8 @@ test "a long drop that takes two weeks to set in is still the whole herd's, and 
 
 test "after a sharp fall, she can still come back from a later dip that's shallow and long" {
   var herd = declining_cow(264, tenths: 65)
-  cut_milk(edit herd, 0, today - 244, today - 219, 68)
-  cut_milk(edit herd, 0, today - 159, today - 131, 88)
+  scale_milk(edit herd, 0, today - 244, today - 219, 68)
+  scale_milk(edit herd, 0, today - 159, today - 131, 88)
   expect dips_in(with_declines(herd))
     == [(0, today - 244, today - 219), (0, today - 159, today - 131)]
 }
@@ -913,7 +914,7 @@ test "a step keeps the dip that it has without own declines" (
   percent: ShallowPercent,
 ) {
   var herd = lone_cow(200)
-  cut_milk(edit herd, 0, today - 200 + day, today, percent)
+  scale_milk(edit herd, 0, today - 200 + day, today, percent)
   found = with_declines(herd)
   expect dips_in(found) == all_dips(herd) and (tenths_in(found)[0] else 0) == 0
 }
@@ -933,8 +934,8 @@ test "neither how deep a dip goes nor a missed reading makes any difference to h
   seed: u8,
 ) {
   var ill = declining_cow(200, tenths, noise: 0.01, seed: seed), unread = copy ill
-  cut_milk(edit ill, 0, today - 100, today - 80, percent)
-  cut_milk(edit unread, 0, today - 100, today - 80, 0)
+  scale_milk(edit ill, 0, today - 100, today - 80, percent)
+  miss_days(edit unread, 0, today - 100, today - 80)
   expect tenths_in(with_declines(ill)) == tenths_in(with_declines(unread))
 }
 
@@ -946,7 +947,7 @@ test "in a herd of 720 with uneven days and declines, the well cows aren't in a 
     List.filled_by(24, seed => seed).flat_map(seed => steady_herd(0.04, seed).lactations)
   for cow in 0..720 {
     decline(edit herd, cow, 3.0 * rng.normal())
-    if cow % 11 == 0 { cut_milk(edit herd, cow, today - 6, today, 80) }
+    if cow % 11 == 0 { scale_milk(edit herd, cow, today - 6, today, 80) }
   }
 
   (well, ill) = open_dips(with_declines(herd))
@@ -998,8 +999,8 @@ test "a long spell of missed readings ends no dip from a sharp fall" (
   var herd = lone_cow(300)
   from = today - 200
   decline(edit herd, 0, F64(tenths) / 10.0, to: from - 1)
-  cut_milk(edit herd, 0, from, today, 72)
-  cut_milk(edit herd, 0, from + 4, from + 3 + missed, 0)
+  scale_milk(edit herd, 0, from, today, 72)
+  miss_days(edit herd, 0, from + 4, from + 3 + missed)
   expect with_declines(herd).findings[0].is_in_dip(today)
 }
 
@@ -1016,7 +1017,7 @@ test "holding up better than her pen never gives a cow a dip, and hides nobody e
   set_time_limit(120s)
   var rng = random.stream(seed, 7)
   to = today - rng.below(2) * rng.between(5, 20)
-  drop = Drop { pen: 0, from: to - rng.between(8, 35), to, percent: rng.between(55, 90) }
+  drop = Change { pen: 0, from: to - rng.between(8, 35), to, percent: rng.between(55, 90) }
   var herd = recorded_from(large_herd(noise: 0.01, seed: seed), drop.from - rng.between(6, 40))
   for cow in 0..90 {
     var hers = copy drop
@@ -1030,10 +1031,10 @@ test "holding up better than her pen never gives a cow a dip, and hides nobody e
     }
 
     if cow % 30 == 0 and to < today { calve_on(edit herd, cow, rng.between(drop.from, drop.to)) }
-    cut_milk(edit herd, cow, hers.from, hers.to, hers.percent)
+    scale_milk(edit herd, cow, hers.from, hers.to, hers.percent)
   }
 
-  cut_milk(edit herd, 89, today - 3, today, 60)
+  scale_milk(edit herd, 89, today - 3, today, 60)
   found = analyze(herd.lactations, none, has_declines)
   expect dips_in(found) == [(89, today - 3, today)]
   expect not rank(herd, found, alert: 10).any(entry => entry.is_down_today)
@@ -1041,11 +1042,11 @@ test "holding up better than her pen never gives a cow a dip, and hides nobody e
 
 // A spell of 10% to 30% more milk, over under half of the last 100 days and none of their first 10.
 // It may still be going on.
-fn some_spell(seed: Int) -> Drop {
+fn some_spell(seed: Int) -> Change {
   var rng = random.stream(seed, 8)
   days = rng.between(5, 47)
   to = today - rng.below(2) * rng.below(90 - days)
-  Drop { pen: 0, from: to - days + 1, to, percent: rng.between(110, 130) }
+  Change { pen: 0, from: to - days + 1, to, percent: rng.between(110, 130) }
 }
 
 // Expects each cow to lose what she does in `plain`, to within 2% of her curve on each day.
@@ -1063,10 +1064,10 @@ fn expect_same_losses(found: Analysis, plain: Analysis) {
 }
 
 // She's ill just before the spell, or just after it, or not at all.
-fn ill_beside(take herd: Herd, cow: Size, spell: Drop, seed: Int) -> Herd {
+fn ill_beside(take herd: Herd, cow: Size, spell: Change, seed: Int) -> Herd {
   var rng = random.stream(seed, 9)
   from = [spell.from - 4, spell.to + 1, today + 1][rng.below(3)]
-  cut_milk(edit herd, cow, from, from + 3, rng.between(50, 80))
+  scale_milk(edit herd, cow, from, from + 3, rng.between(50, 80))
   herd
 }
 
@@ -1078,7 +1079,7 @@ test "a rise over under half of her days changes none of her losses" (
   spell = some_spell(seed)
   plain = ill_beside(recorded_from(steady_herd(0.01, seed), today - 99), 20, spell, seed)
   var risen = copy plain
-  cut_milk(edit risen, 20, spell.from, spell.to, spell.percent)
+  scale_milk(edit risen, 20, spell.from, spell.to, spell.percent)
   expect_same_losses(
     analyze(risen.lactations, none, has_declines),
     analyze(plain.lactations, none, has_declines),
@@ -1096,17 +1097,17 @@ test "a cow who fell first keeps her dip, though her recovery covers under half 
 ) {
   var herd = lone_cow(99, noise: 0.01)
   from = today - 99 + first
-  cut_milk(edit herd, 0, from, from + low - 1, percent)
+  scale_milk(edit herd, 0, from, from + low - 1, percent)
   expect all_dips(herd) == [(0, from, from + low - 1)]
 }
 
 // Her poor start and her milk since the fall are alike, so all between could pass for a spell.
 test "a sharp fall from most of her days until then is still a fall, however long it lasts" {
   var herd = lone_cow(200)
-  cut_milk(edit herd, 0, 0, today - 181, 70)
-  cut_milk(edit herd, 0, today - 150, today, 70)
+  scale_milk(edit herd, 0, 0, today - 181, 70)
+  scale_milk(edit herd, 0, today - 150, today, 70)
   as_of = each(today - 140, today)
-  herd.lactations[0].days.retain(day => day.date <= as_of)
+  end_records(edit herd, 0, as_of)
   expect all_dips(herd).has((0, today - 150, as_of))
 }
 
@@ -1118,13 +1119,13 @@ test "a rise over under half of a pen's days changes nobody's losses" (
   seed: u8,
 ) {
   set_time_limit(120s)
-  spell = Drop { ..some_spell(seed), pen: 1 }
+  spell = Change { ..some_spell(seed), pen: 1 }
   var plain = ill_beside(recorded_from(steady_herd(0.01, seed), today - 99), 22, spell, seed)
   if is_whole_herd {
     for cow in 0..30 { move_cow(edit plain, cow, 0, today, 1) }
   }
 
-  var risen = with_drop(plain, spell)
+  var risen = with_change(plain, spell)
   if seed % 2 == 0 { risen.lactations[25] = plain.lactations[25] }
   expect_same_losses(
     analyze(risen.lactations, none, has_declines),
@@ -1138,8 +1139,8 @@ test "a pen that fell first keeps its drop, though its recovery covers under hal
   percent: LowPercent,
 ) {
   set_time_limit(120s)
-  drop = Drop { pen: 1, from: today - 99 + first, to: today - 100 + first + low, percent }
-  found = analyze(with_drop(recorded_from(steady_herd(0.01), today - 99), drop).lactations)
+  drop = Change { pen: 1, from: today - 99 + first, to: today - 100 + first + low, percent }
+  found = analyze(with_change(recorded_from(steady_herd(0.01), today - 99), drop).lactations)
   for day in found.findings[22].outcomes {
     expect (day.pen_loss() > 0) == (drop.from <= day.date <= drop.to)
   }
@@ -1159,7 +1160,7 @@ fn sickly_herd(noise: F64, calving_days: Size, seed: Int) -> Herd {
       if not rng.chance(0.01) { continue }
       (lost, days) = (rng.between(20, 55), rng.between(3, 14))
       for day in 0..days {
-        cut_milk(edit herd, cow, from + day, from + day, 100 - lost * (days - day) / days)
+        scale_milk(edit herd, cow, from + day, from + day, 100 - lost * (days - day) / days)
       }
     }
   }
@@ -1183,7 +1184,7 @@ test "however uneven their days, ill cows make no pen drop, and are still found"
   set_time_limit(120s)
   noise = each(0.1, 0.13, 0.16)
   var herd = sickly_herd(noise, calving_days: each(0, 200), seed: 5)
-  for cow in 0..200 by 10 { cut_milk(edit herd, cow, today - 3, today, 55) }
+  for cow in 0..200 by 10 { scale_milk(edit herd, cow, today - 3, today, 55) }
   found = analyze(herd.lactations, none, has_declines: each(false, true))
   expect_only_chance_drops(found)
   expect dips_in(found).count(dip => dip.0 % 10 == 0 and dip.2 == today) >= 19
@@ -1223,10 +1224,10 @@ test "once the hospitals are named, no move makes a pen's slide her own, however
   }
 
   move_cow(edit herd, 40, today - 4, today, 1)
-  cut_milk(edit herd, 40, today - 4, today, 70)
+  scale_milk(edit herd, 40, today - 4, today, 70)
   began = today - rng.between(days, 90)
   for date in began..=today {
-    cut_pen(edit herd, 1, date, date, 100 - percent * min(date - began, days) / days)
+    scale_pen(edit herd, 1, date, date, 100 - percent * min(date - began, days) / days)
   }
 
   found = analyze(herd.lactations, Set<PenId>(), has_declines)
@@ -1243,7 +1244,7 @@ test "a cow who falls as she's moved into a steady pen has her whole dip" (
   var herd = steady_herd(noise: 0.01, seed: seed), rng = random.stream(seed, 11)
   from = today - rng.between(4, 40)
   move_cow(edit herd, 21, from, today, 1)
-  cut_milk(edit herd, 21, from, today, rng.between(50, 85))
+  scale_milk(edit herd, 21, from, today, rng.between(50, 85))
   found = analyze(herd.lactations, Set<PenId>(), has_declines)
   expect dips_in(found) == [(21, from, today)]
   expect found.findings[21].outcomes.all(day => day.pen_loss() == 0)
@@ -1259,7 +1260,7 @@ fn fresh_pen_herd(hump: F64, seed: Int) -> Herd {
     move_cow(edit herd, cow, calved + 21, today, 1)
     for day in 0..70 {
       more = hump * ((-(F64(day - 35) / 20.0).powi(2)).exp() - (-F64(day) / 12.0).exp())
-      cut_milk(
+      scale_milk(
         edit herd,
         cow,
         calved + day,
@@ -1285,7 +1286,7 @@ test "cows who pass through a fresh pen are allowed their next pen's slide, and 
   expect found.findings.all(finding => finding.outcomes.all(day => day.pen_level > 9000))
 
   for ago in 0..80 {
-    cut_pen(edit herd, 1, today - ago, today - ago, 80 + ago / 4)
+    scale_pen(edit herd, 1, today - ago, today - ago, 80 + ago / 4)
   }
 
   expect not dips_in(analyze(herd.lactations, Set<PenId>(), has_declines))
@@ -1301,9 +1302,9 @@ test "the whole herd's recovery from a slow slide is no spell that hides a dip" 
   set_time_limit(120s)
   var herd = recorded_from(large_herd(noise: 0.01, seed: seed), today - 99)
   for day in 0..80 {
-    cut_pen(edit herd, 0, today - 85 + day, today - 85 + day, 100 - percent * day / 80)
+    scale_pen(edit herd, 0, today - 85 + day, today - 85 + day, 100 - percent * day / 80)
   }
 
-  cut_milk(edit herd, 89, today - 4, today, 65)
+  scale_milk(edit herd, 89, today - 4, today, 65)
   expect dips_in(analyze(herd.lactations, none, has_declines)).has((89, today - 4, today))
 }

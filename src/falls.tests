@@ -1,10 +1,8 @@
 import random { Rng }
 import ./curves { Shape }
+import ./herds { flat }
 import ./hospitals { Hospitals }
 import ./lactations { Calving }
-
-// It expects 1,000 on every day.
-const flat = Curve { shape: Shape { rise: 0.0, decline: 0.0 }, log_scale: F64(999.5).ln() }
 
 // Each stretch is a number of days, and her milk on them as a percentage, where 0 is a missed day.
 fn cow(stretches: [(Int, Int)]) -> Lactation {

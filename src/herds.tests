@@ -1,6 +1,7 @@
 // Herds for the tests to analyze.
 import random
 import time { DayNumber }
+import ./curves { Curve, Shape }
 import ./days { Day }
 import ./herd { Builder, Herd, Schedule }
 import ./lactations { Calving, Lactation }
@@ -8,6 +9,9 @@ import ./rows { Table }
 import ./sample { Dairy }
 
 pub const today: DayNumber = 1000
+
+// It expects 1,000 on every day.
+pub const flat = Curve { shape: Shape { rise: 0.0, decline: 0.0 }, log_scale: F64(999.5).ln() }
 
 // Three pens of ten healthy cows, whose calvings are five days apart. Cow n is in pen n % 3, and is
 // 60 + 5n days in milk. `noise` is how much a day's milk varies.
@@ -33,24 +37,57 @@ pub fn steady_herd(noise: F64 = 0.0, seed: Int = 1) -> Herd {
   Herd { today, pens: ["A", "B", "C"], lactations }
 }
 
-fn cut(edit day: Day, percent: Int) {
-  milk = day.milk else return
-  day.milk = if percent == 0 { none } else { milk * percent / 100 }
-}
+fn scale(edit day: Day, percent: Int) { day.milk = (day.milk else return) * percent / 100 }
 
-// Leaves a cow `percent` of her milk on the days `from..=to`. With 0, the readings are missed.
-pub fn cut_milk(edit herd: Herd, cow: Size, from: Int, to: Int, percent: Int) {
+// Lowers or raises a cow's milk to `percent` of what it was, on the days `from..=to`.
+pub fn scale_milk(edit herd: Herd, cow: Size, from: Int, to: Int, percent: Int) {
   for edit day in herd.lactations[cow].days {
-    if from <= day.date <= to { cut(edit day, percent) }
+    if from <= day.date <= to { scale(edit day, percent) }
   }
 }
 
-pub fn cut_pen(edit herd: Herd, pen: Size, from: Int, to: Int, percent: Int) {
+pub fn scale_pen(edit herd: Herd, pen: Size, from: Int, to: Int, percent: Int) {
   for edit lactation in herd.lactations {
     for edit day in lactation.days {
-      if day.pen == pen and from <= day.date <= to { cut(edit day, percent) }
+      if day.pen == pen and from <= day.date <= to { scale(edit day, percent) }
     }
   }
+}
+
+// Her readings were missed on the days `from..=to`.
+pub fn miss_days(edit herd: Herd, cow: Size, from: Int, to: Int) {
+  for edit day in herd.lactations[cow].days {
+    if from <= day.date <= to { day.milk = none }
+  }
+}
+
+pub fn miss_pen_days(edit herd: Herd, pen: Size, from: Int, to: Int) {
+  for edit lactation in herd.lactations {
+    for edit day in lactation.days {
+      if day.pen == pen and from <= day.date <= to { day.milk = none }
+    }
+  }
+}
+
+pub fn move_cow(edit herd: Herd, cow: Size, from: Int, to: Int, pen: Size) {
+  for edit day in herd.lactations[cow].days {
+    if from <= day.date <= to { day.pen = pen }
+  }
+}
+
+// Takes out her rows from before this date.
+pub fn start_records(edit herd: Herd, cow: Size, first_date: Int) {
+  herd.lactations[cow].days.retain(day => day.date >= first_date)
+}
+
+// Takes out her rows from after this date.
+pub fn end_records(edit herd: Herd, cow: Size, last_date: Int) {
+  herd.lactations[cow].days.retain(day => day.date <= last_date)
+}
+
+pub fn recorded_from(take herd: Herd, first_date: Int) -> Herd {
+  for cow in 0..herd.lactations.size { start_records(edit herd, cow, first_date) }
+  herd
 }
 
 // From the date `from` to `to`, every 30 days take `percent` of her milk. Later days stay so low.
@@ -92,7 +129,7 @@ pub fn uneven_herd(spread: F64, noise: F64, seed: Int) -> Herd {
 
     if rng.chance(0.5) {
       to = today - rng.below(2) * rng.below(30)
-      cut_milk(edit herd, cow, to - rng.between(1, 12), to, rng.between(60, 93))
+      scale_milk(edit herd, cow, to - rng.between(1, 12), to, rng.between(60, 93))
     }
   }
 
@@ -116,16 +153,10 @@ pub fn read_dairy(dairy: Dairy) -> Herd {
 pub fn large_herd(noise: F64, seed: Int) -> Herd {
   var herd = steady_herd()
   herd.lactations = [0, 1, 2].flat_map(third => steady_herd(noise, seed * 3 + third).lactations)
-  for cow, edit lactation in herd.lactations {
-    lactation.cow = "c{cow.zero_pad(2)}"
-    for edit day in lactation.days { day.pen = 0 }
+  for cow in 0..90 {
+    herd.lactations[cow].cow = "c{cow.zero_pad(2)}"
+    move_cow(edit herd, cow, 0, today, 0)
   }
 
   herd
-}
-
-pub fn move_cow(edit herd: Herd, cow: Size, from: Int, to: Int, pen: Size) {
-  for edit day in herd.lactations[cow].days {
-    if from <= day.date <= to { day.pen = pen }
-  }
 }

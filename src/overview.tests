@@ -1,10 +1,10 @@
-import ./herds { cut_pen, steady_herd, today }
+import ./herds { scale_pen, steady_herd, today }
 
 test "the pens that dropped are shown with their depth, the latest first" {
   var herd = steady_herd()
-  cut_pen(edit herd, 0, today - 27, today - 27, 60)
-  cut_pen(edit herd, 1, today - 28, today - 28, 60)
-  cut_pen(edit herd, 2, today - 1, today, 83)
+  scale_pen(edit herd, 0, today - 27, today - 27, 60)
+  scale_pen(edit herd, 1, today - 28, today - 28, 60)
+  scale_pen(edit herd, 2, today - 1, today, 83)
   report = Report.new(herd, :kg)
   expect dropped_pens(report).map(row => (row.pen, row.last_drop())) == [(2, 27), (0, 0)]
 

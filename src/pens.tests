@@ -1,11 +1,9 @@
-import ./curves { Shape }
 import ./days { Day }
+import ./herds { flat }
 import ./lactations { Calving }
 
-// It expects 1,000 on every day, so a day's milk is a tenth of her level.
-const flat = Curve { shape: Shape { rise: 0.0, decline: 0.0 }, log_scale: F64(999.5).ln() }
-
-// Each day is a pen and her milk, where 0 is a missed reading.
+// Each day is a pen and her milk, where 0 is a missed reading. Under the `flat` curve, that milk is
+// a tenth of her level.
 fn cow(her_days: [(PenId, Int)]) -> Lactation {
   days = List.filled_by(her_days.size, date => {
     (pen, milk) = her_days[date]

@@ -1,4 +1,6 @@
-import ./herds { cut_milk, cut_pen, move_cow, steady_herd, today, uneven_herd }
+import ./herds {
+  end_records, miss_days, move_cow, scale_milk, scale_pen, steady_herd, today, uneven_herd,
+}
 import ./analysis
 
 fn ranked(herd: Herd) -> List<Entry> { rank(herd, analysis.analyze(herd.lactations)) }
@@ -13,10 +15,10 @@ fn status_of(herd: Herd, cow: Size) -> Status {
 // Cow 9 is in a deep dip and 5 in a shallow one, 12 has just recovered, and 7 was ill long ago.
 fn ailing_herd(noise: F64 = 0.0, seed: Int = 1) -> Herd {
   var herd = steady_herd(noise, seed)
-  cut_milk(edit herd, 9, 997, today, 50)
-  cut_milk(edit herd, 5, 998, today, 70)
-  cut_milk(edit herd, 12, 990, 998, 40)
-  cut_milk(edit herd, 7, 950, 975, 30)
+  scale_milk(edit herd, 9, 997, today, 50)
+  scale_milk(edit herd, 5, 998, today, 70)
+  scale_milk(edit herd, 12, 990, 998, 40)
+  scale_milk(edit herd, 7, 950, 975, 30)
   herd
 }
 
@@ -27,16 +29,16 @@ test "cows still in a dip come first, then recent losses, then old ones" {
 
 test "a cow who has just fallen ill comes before one in a long, slow decline" {
   var herd = steady_herd()
-  cut_milk(edit herd, 14, 960, today, 75)
-  cut_milk(edit herd, 21, 999, today, 60)
+  scale_milk(edit herd, 14, 960, today, 75)
+  scale_milk(edit herd, 21, 999, today, 60)
   expect order(herd)[..2] == [21, 14]
 }
 
 test "the totals are the milk that was taken away" {
   var herd = steady_herd()
   healthy = herd.lactations[4].days.map(day => Int(day.milk else panic("none was missed")))
-  cut_milk(edit herd, 4, 991, today, 50)
-  cut_pen(edit herd, 1, 981, 985, 80)
+  scale_milk(edit herd, 4, 991, today, 50)
+  scale_pen(edit herd, 1, 981, 985, 80)
   entry = ranked(herd)[0]
   expect (entry.recent.own - healthy.last_items(7).sum() / 2).abs() <= 14 and entry.recent.pen == 0
   expect (entry.total.own - healthy.last_items(10).sum() / 2).abs() <= 20
@@ -55,24 +57,24 @@ test "a drop shared by her pen doesn't move her up the list" (
   set_time_limit(120s)
   var herd = ailing_herd(noise: 0.02, seed: seed)
   before = order(herd)
-  cut_pen(edit herd, 1, today - ago - length, today - ago, percent)
+  scale_pen(edit herd, 1, today - ago - length, today - ago, percent)
   after = order(herd)
   for cow in 1..30 by 3 { expect after.find(cow) == before.find(cow) }
 }
 
 test "a pen's drop and missed readings are named as such" {
   var herd = steady_herd()
-  cut_pen(edit herd, 1, 998, today, 80)
-  cut_milk(edit herd, 2, 998, today, 0)
-  cut_milk(edit herd, 3, 0, 998, 0)
+  scale_pen(edit herd, 1, 998, today, 80)
+  miss_days(edit herd, 2, 998, today)
+  miss_days(edit herd, 3, 0, 998)
   expect [1, 2, 3].map(cow => status_of(herd, cow)) == [:pen_drop, :unread, :no_curve]
   expect order(herd) == order(steady_herd())
 }
 
 test "a cow who goes unread in a dip stays at the top, and loses nothing on those days" {
   var herd = steady_herd()
-  cut_milk(edit herd, 8, 988, 990, 50)
-  cut_milk(edit herd, 8, 991, today, 0)
+  scale_milk(edit herd, 8, 988, 990, 50)
+  miss_days(edit herd, 8, 991, today)
   entry = ranked(herd)[0]
   expect entry.lactation == 8 and entry.is_in_dip() and entry.recent == Losses {}
 }
@@ -81,10 +83,8 @@ test "sick cows in a hospital pen stay at the top" {
   var herd = steady_herd()
   herd.pens.push("Hospital")
   for cow in 20..26 {
-    cut_milk(edit herd, cow, 990, today, 60)
-    for edit day in herd.lactations[cow].days {
-      if day.date >= 990 { day.pen = 3 }
-    }
+    scale_milk(edit herd, cow, 990, today, 60)
+    move_cow(edit herd, cow, 990, today, 3)
   }
 
   expect ranked(herd)[..6]
@@ -93,8 +93,8 @@ test "sick cows in a hospital pen stay at the top" {
 
 test "a cow leaves the list after 14 days with no record, or when she calves again" {
   var herd = steady_herd()
-  herd.lactations[0].days.retain(day => day.date <= today - 13)
-  herd.lactations[1].days.retain(day => day.date <= today - 14)
+  end_records(edit herd, 0, today - 13)
+  end_records(edit herd, 1, today - 14)
   herd.lactations[2].is_current = false
   expect order(herd)[..2] == [0, 3]
 }
@@ -123,7 +123,7 @@ test "a long pen drop is never counted as her own, and takes nothing from her ea
   var herd = sunken_pen(cows, each(8, 12, 15, 20, 40))
   from = herd.lactations[0].calving.date + 15
   to = each(from + 14, today)
-  for cow in 0..ill { cut_milk(edit herd, cow, from, to, 55) }
+  for cow in 0..ill { scale_milk(edit herd, cow, from, to, 55) }
 
   totals = herd.lactations.map(lactation => lactation.days.sum(day => day.milk else 0))
   for entry in ranked(herd) {
@@ -143,10 +143,8 @@ test "cows who stay ill in a hospital pen for months stay at the top" {
   herd.pens.push("Hospital")
   for cow in 20..26 {
     from = herd.lactations[cow].calving.date + 15
-    cut_milk(edit herd, cow, from, today, 60)
-    for edit day in herd.lactations[cow].days {
-      if day.date >= from { day.pen = 3 }
-    }
+    scale_milk(edit herd, cow, from, today, 60)
+    move_cow(edit herd, cow, from, today, 3)
   }
 
   expect ranked(herd)[..6]
@@ -155,17 +153,17 @@ test "cows who stay ill in a hospital pen for months stay at the top" {
 
 test "a poor start before a sharp fall isn't put down to her pen" {
   var herd = steady_herd()
-  cut_milk(edit herd, 0, 0, 977, 0)
-  cut_milk(edit herd, 0, 978, 987, 80)
-  cut_milk(edit herd, 0, 996, today, 50)
+  miss_days(edit herd, 0, 0, 977)
+  scale_milk(edit herd, 0, 978, 987, 80)
+  scale_milk(edit herd, 0, 996, today, 50)
   entry = ranked(herd)[0]
   expect entry.lactation == 0 and entry.is_in_dip() and entry.total.pen == 0
 }
 
 test "a cow shows as unread on her third day with no total" {
   var herd = steady_herd()
-  cut_milk(edit herd, 0, today - 1, today, 0)
-  cut_milk(edit herd, 1, today - 2, today, 0)
+  miss_days(edit herd, 0, today - 1, today)
+  miss_days(edit herd, 1, today - 2, today)
   expect [0, 1].map(cow => status_of(herd, cow)) == [:on_curve, :unread]
 }
 
@@ -189,7 +187,7 @@ test "a pen's drop makes no cow down today, even on its first day" (
 ) {
   set_time_limit(120s)
   var herd = steady_herd()
-  cut_pen(edit herd, 1, today - each(0, length), today, percent)
+  scale_pen(edit herd, 1, today - each(0, length), today, percent)
   found = analysis.analyze(herd.lactations, none, has_declines)
   expect rank(herd, found, alert: 10) == rank(herd, found)
 }
@@ -197,8 +195,8 @@ test "a pen's drop makes no cow down today, even on its first day" (
 test "a cow who falls further than her pen is down by only the difference" {
   var herd = steady_herd()
   healthy = herd.lactations[4].days.last()?.milk else panic("none was missed")
-  cut_pen(edit herd, 1, today, today, 70)
-  cut_milk(edit herd, 4, today, today, 50)
+  scale_pen(edit herd, 1, today, today, 70)
+  scale_milk(edit herd, 4, today, today, 50)
   expect down_today(herd, 34) == [4] and down_today(herd, 36).is_empty()
   entry = rank(herd, analysis.analyze(herd.lactations), alert: 20)[0]
   expect (entry.latest_loss - healthy * 35 / 100).abs() <= 2
@@ -208,15 +206,15 @@ test "cows who fall together in a named hospital are all down today" {
   var herd = steady_herd()
   herd.pens.push("Hospital")
   for cow in 20..26 { move_cow(edit herd, cow, 990, today, 3) }
-  cut_pen(edit herd, 3, today, today, 70)
+  scale_pen(edit herd, 3, today, today, 70)
   expect down_today(herd, 20, Set<PenId>.of([3])) == [20, 21, 22, 23, 24, 25]
   expect down_today(herd, 20, Set<PenId>()).is_empty()
 }
 
 test "a cow with no total today isn't down today, however bad yesterday was" {
   var herd = steady_herd()
-  cut_milk(edit herd, 4, today - 1, today - 1, each(100, 60))
-  cut_milk(edit herd, 4, today, today, 0)
+  scale_milk(edit herd, 4, today - 1, today - 1, each(100, 60))
+  miss_days(edit herd, 4, today, today)
   expect down_today(herd, 10).is_empty()
 }
 
@@ -234,8 +232,8 @@ test "an alert changes just the latest figure and the status of the cows who are
 ) {
   set_time_limit(120s)
   var herd = uneven_herd(spread: 0.001, noise: 0.04, seed: seed)
-  for cow in 0..30 by 4 { cut_milk(edit herd, cow, today, today, 90 - cow * 3 / 2) }
-  cut_pen(edit herd, 1, today - 1, today, 85)
+  for cow in 0..30 by 4 { scale_milk(edit herd, cow, today, today, 90 - cow * 3 / 2) }
+  scale_pen(edit herd, 1, today - 1, today, 85)
   found = analysis.analyze(herd.lactations)
   (before, after) = (rank(herd, found), rank(herd, found, alert))
   expect after.size == before.size

@@ -1,13 +1,12 @@
 import random
 import ./herd { Herd }
-import ./herds { cut_milk, cut_pen, decline, large_herd, move_cow, today }
+import ./herds { decline, large_herd, move_cow, recorded_from, scale_milk, scale_pen, today }
 
 // The older half of the cows are in pen 1, and there are 100 days of records.
 fn two_pens(noise: F64) -> Herd {
-  var herd = large_herd(noise, seed: 1)
+  var herd = recorded_from(large_herd(noise, seed: 1), today - 99)
   for cow in 0..90 {
     if cow % 30 >= 15 { move_cow(edit herd, cow, 0, today, 1) }
-    herd.lactations[cow].days.retain(day => day.date > today - 100)
   }
 
   herd
@@ -29,10 +28,10 @@ test "a slide is found in full, however the shape is bent, and whoever is ill" (
   set_time_limit(120s)
   var herd = two_pens(noise: 0.0)
   for ago in 0..80 {
-    cut_pen(edit herd, 1, today - ago, today - ago, 100 - percent * (80 - ago) / 80)
+    scale_pen(edit herd, 1, today - ago, today - ago, 100 - percent * (80 - ago) / 80)
   }
 
-  cut_milk(edit herd, 20, today - 30, today, 60)
+  scale_milk(edit herd, 20, today - 30, today, 60)
   (gap, error) = last_gap(herd, Shape { rise: F64(rise) / 100.0, decline: 0.006 })
   expect (gap - (1.0 - F64(percent) / 100.0).ln()).abs() < 0.01 and error < 0.01
 }

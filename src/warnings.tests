@@ -1,6 +1,6 @@
 import random
 import ./days { Day }
-import ./herds { cut_milk, cut_pen, move_cow, read_dairy, steady_herd, today }
+import ./herds { end_records, miss_days, miss_pen_days, move_cow, read_dairy, steady_herd, today }
 import ./report { Report }
 import ./sample { Dairy }
 
@@ -10,7 +10,7 @@ test "sound records give no warning" {
 
 test "a pen that's mostly unread is named" {
   var herd = steady_herd()
-  cut_pen(edit herd, 1, 0, today - 10, 0)
+  miss_pen_days(edit herd, 1, 0, today - 10)
   expect find(herd) == [
     "Most days lack a reading in pen B. If that's because it's milked less often, pass --milkings.",
   ]
@@ -39,7 +39,7 @@ test "a stray date far in the future is pointed out" {
 
 test "a dry period that's recorded as zeros suggests a missing calving too" {
   var herd = steady_herd()
-  cut_milk(edit herd, 29, 950, 995, 0)
+  miss_days(edit herd, 29, 950, 995)
   expect find(herd)
     == ["A calving may be missing for cow c29: milking starts again after a month's break."]
 }
@@ -55,7 +55,7 @@ test "milk after a month's break from day 150 is noticed, whether the days are b
   var herd = steady_herd()
   from = herd.lactations[29].calving.date + last_day + 1
   if each(true, false) {
-    cut_milk(edit herd, 29, from, from + length - 1, 0)
+    miss_days(edit herd, 29, from, from + length - 1)
   } else {
     herd.lactations[29].days.retain(day => not (from <= day.date < from + length))
   }
@@ -74,8 +74,8 @@ fn partly_unread_herd(seed: Int) -> Herd {
   for cow in 0..herd.lactations.size {
     move_cow(edit herd, cow, 0, today, cow % pens)
     last = stops[cow % pens] - [0, 0, 0, 1, 13, 14][rng.below(6)]
-    herd.lactations[cow].days.retain(day => day.date <= last)
-    cut_milk(edit herd, cow, last + 1 - [0, 0, 2, 3, 20][rng.below(5)], last, 0)
+    end_records(edit herd, cow, last)
+    miss_days(edit herd, cow, last + 1 - [0, 0, 2, 3, 20][rng.below(5)], last)
     if rng.chance(0.03) { move_cow(edit herd, cow, last, last, rng.below(pens)) }
     if rng.chance(0.1) { herd.lactations[cow].is_current = false }
   }
