@@ -1,123 +1,21 @@
 import random
 import ./curves { Fit }
-import ./days { Day, Reading }
+import ./days { Day, PenId, Reading }
 import ./declines { Tenths }
-import ./fitted_days { as_read, series_of }
+import ./findings { Analysis }
 import ./herd { Herd }
 import ./herds {
-  decline, end_records, large_herd, lone_cow, miss_days, miss_pen_days, move_cow, read_dairy,
-  recorded_from, scale_milk, scale_pen, start_records, steady_herd, today, uneven_herd,
+  decline, end_records, large_herd, lone_cow, miss_days, move_cow, read_dairy, recorded_from,
+  scale_milk, scale_pen, start_records, steady_herd, today, uneven_herd,
 }
 import ./ranking { Entry, rank }
 import ./sample { Dairy }
 import ./shares { full_share }
-import ./study { Plan }
-
-// Returns the cow, the first date and the last date of every dip.
-fn all_dips(herd: Herd, hospitals: Set<PenId>? = none) -> List<(Int, Int, Int)> {
-  dips_in(analyze(herd.lactations, hospitals))
-}
-
-fn dips_in(analysis: Analysis) -> List<(Int, Int, Int)> {
-  var found = List<(Int, Int, Int)>()
-  for cow, finding in analysis.findings {
-    for dip in finding.dips {
-      found.push((cow, finding.outcomes[dip.from].date, finding.outcomes[dip.to - 1].date))
-    }
-  }
-
-  found
-}
-
-fn after_trials(study: Study) -> Plan { trials.run(study, Start.find(study)) }
-
-fn expect_same_curves(changed: Herd, original: Herd = steady_herd()) {
-  before = analyze(original.lactations).fit.curves
-  for cow, curve in analyze(changed.lactations).fit.curves {
-    for day in [5, 50, 200] {
-      expect (
-        (curve?.milk(day) else 0) - (before[cow]?.milk(day) else panic("she has a curve"))
-      ).abs() <= 2
-    }
-  }
-}
-
-test "a healthy herd has no dips" {
-  expect all_dips(steady_herd(noise: each(0.0, 0.03))).is_empty()
-}
-
-test "a dip is found, and moves no curve, even if it's most of her lactation" {
-  var herd = steady_herd()
-  from = today - each(2, 15, 40)
-  scale_milk(edit herd, 0, from, today, 70)
-  expect all_dips(herd) == [(0, from, today)]
-  expect_same_curves(herd)
-}
-
-type HerdSize = Int where 6 <= it <= 30
-type WellDays = Int where 12 <= it <= 40
-type FallenPercent = Int where 5 <= it <= 60
-type DaysBack = Int where 0 <= it <= 20
-
-// The last cow is the furthest on, so in a small herd her days weigh most on the shape.
-fn expect_lasting_dip(cows: Size, well_days: Int, percent: Int, days_back: Int, seed: Int) {
-  var ill = steady_herd(noise: 0.01, seed: seed)
-  ill.lactations.truncate(cows)
-  var unread = copy ill
-  cow = cows - 1
-  (from, to) = (ill.lactations[cow].calving.date + well_days, today - days_back)
-  scale_milk(edit ill, cow, from, to, percent)
-  miss_days(edit unread, cow, from, to)
-  expect all_dips(ill) == [(cow, from, to)]
-  expect_same_curves(ill, unread)
-}
-
-test "a sharp fall is one dip, and moves no curve, however long it lasts" (
-  cows: HerdSize,
-  well_days: WellDays,
-  percent: FallenPercent,
-  days_back: DaysBack,
-  seed: u8,
-) {
-  set_time_limit(120s)
-  expect_lasting_dip(cows, well_days, percent, days_back, seed)
-}
-
-test "a cow who all but dries up leaves no trace in a small herd's shape" {
-  expect_lasting_dip(cows: 14, well_days: 23, percent: 5, days_back: 0, seed: 147)
-}
-
-test "after a spell of high readings, a long fall is measured from her usual level" {
-  var ill = steady_herd(), unread = copy ill
-  calved = ill.lactations[29].calving.date
-  scale_milk(edit ill, 29, calved + 15, calved + 20, 145)
-  scale_milk(edit ill, 29, calved + 21, today, 55)
-  miss_days(edit unread, 29, calved + 15, today)
-  expect all_dips(ill) == [(29, calved + 21, today)]
-  milks = [ill, unread].map(herd => analyze(herd.lactations).fit.curves[29]?.milk(100) else 0)
-  expect (milks[0] - milks[1]).abs() * 100 < milks[1]
-}
-
-test "a cow who only comes part of the way back keeps her curve, though some days look normal" {
-  var ill = steady_herd(noise: 0.04, seed: each(1, 2, 3)), unread = copy ill
-  from = ill.lactations[29].calving.date + 12
-  scale_milk(edit ill, 29, from, from + 9, 55)
-  scale_milk(edit ill, 29, from + 10, today, 85)
-  miss_days(edit unread, 29, from, today)
-  milks = [ill, unread].map(herd => analyze(herd.lactations).fit.curves[29]?.milk(100) else 0)
-  expect (milks[0] - milks[1]).abs() * 100 < milks[1]
-}
-
-test "how deep a dip goes makes no difference to any curve" (seed: u8) {
-  var shallow = steady_herd(noise: 0.02, seed: seed), deep = copy shallow
-  scale_milk(edit shallow, 4, 960, 980, 60)
-  scale_milk(edit deep, 4, 960, 980, 20)
-  deep_fit = analyze(deep.lactations).fit
-  for cow, curve in analyze(shallow.lactations).fit.curves {
-    expect (
-      (curve?.milk(50) else 0) - (deep_fit.curves[cow]?.milk(50) else panic("she has a curve"))
-    ).abs() <= 2
-  }
+import ./study { Study }
+import ./tests/analysis/helpers {
+  Change, DaysBack, DaysBefore, FallenPercent, Layout, ShallowPercent, SlidePercent, after_trials,
+  all_dips, calve_on, cows_read, declining_cow, dips_despite_level, dips_in, expect_same_curves,
+  long_drop, miss_readings, patchy_herd, some_drop, tenths_in, with_change, with_declines,
 }
 
 test "a pen's drop is nobody's dip, and moves no curve" {
@@ -132,91 +30,6 @@ test "a cow who falls further than her pen has a dip" {
   scale_pen(edit herd, 1, 990, 998, 80)
   scale_milk(edit herd, 4, 993, 995, 60)
   expect all_dips(herd) == [(4, 993, 995)]
-}
-
-test "missed readings make no dip, and move no curve" {
-  var herd = steady_herd()
-  miss_days(edit herd, 0, 960, today)
-  miss_pen_days(edit herd, 1, 990, 995)
-  expect all_dips(herd).is_empty()
-  expect_same_curves(herd)
-}
-
-test "a cow gets a curve on her fifth complete day" {
-  var herd = steady_herd()
-  read_days = each(4, 5)
-  miss_days(edit herd, 0, 0, today - read_days)
-  expect (analyze(herd.lactations).fit.curves[0] is not none) == (read_days == 5)
-}
-
-test "in a made-up dairy, the losses found are close to the true ones" {
-  set_time_limit(120s)
-  dairy = Dairy { cows: 150, days: 200, seed: each(1, 2, 3) }
-  herd = read_dairy(dairy)
-  analysis = analyze(herd.lactations)
-  var ill_days = 0, found_days = 0, well_days = 0, blamed_days = 0
-  var true_own = 0.0, true_pen = 0.0, own = 0, pen = 0
-  for at, lactation in herd.lactations {
-    truth = dairy.cow((lactation.cow.to_int() else panic("a number")) - 1001).days
-    finding = analysis.findings[at]
-    for outcome in finding.outcomes {
-      day = truth.first_where(each => each.date == outcome.date) else panic("she was milked")
-      is_in_dip = finding.is_in_dip(day.date)
-      if day.illness >= 0.25 {
-        ill_days += 1
-        found_days += Int(is_in_dip)
-      }
-
-      if day.illness == 0.0 {
-        well_days += 1
-        blamed_days += Int(is_in_dip)
-      }
-
-      true_own += 100.0 * day.healthy * (1.0 - day.pen_drop) * day.illness
-      true_pen += 100.0 * day.healthy * day.pen_drop
-      if is_in_dip { own += outcome.own_loss() }
-      pen += outcome.pen_loss()
-    }
-  }
-
-  expect found_days * 100 >= ill_days * 95 and blamed_days * 200 <= well_days
-  expect 0.85 < F64(own) / true_own < 1.1 and 0.85 < F64(pen) / true_pen < 1.1
-}
-
-// The claims let a day stay out of the fit if only an earlier round had it in a dip.
-test "in a made-up dairy, each curve is fitted to nearly all of her days outside its dips" {
-  set_time_limit(120s)
-  herd = read_dairy(Dairy { cows: 150, days: 200, seed: each(1, 2, 3) }).lactations
-  study = Study.new(herd)
-  var plan = after_trials(study)
-  analysis = settle(study, edit plan)
-  var outside = 0, fitted = 0
-  for at, finding in analysis.findings {
-    complete = herd[at].days.count(day => day.milk is not none)
-    expect finding.outcomes.size == if complete >= 5 { complete } else { 0 }
-    hers = finding.outcomes.count(day => not finding.is_in_dip(day.date))
-    expect plan.series[at].samples.size * 10 >= hers * 8
-    outside += hers
-    fitted += plan.series[at].samples.size
-  }
-
-  expect fitted * 100 >= outside * 99
-}
-
-// A pen gave `percent` of its milk on the days `from..=to`, which is a drop or a rise.
-data Change { pen: Size, from: Int, to: Int, percent: Int }
-
-// It's 10% to 30% for 2 to 10 days, and half of the time it's still going on.
-fn some_drop(herd: Herd, pen_name: Str, seed: Int) -> Change {
-  pen = herd.pens.find(pen_name) else panic("it's one of the pens")
-  var rng = random.stream(seed, 2)
-  to = herd.today - rng.below(2) * rng.below(20)
-  Change { pen, from: to - rng.between(1, 9), to, percent: rng.between(70, 90) }
-}
-
-fn with_change(take herd: Herd, change: Change) -> Herd {
-  scale_pen(edit herd, change.pen, change.from, change.to, change.percent)
-  herd
 }
 
 fn figures(entry: Entry) -> (Int, Int, Int) {
@@ -297,43 +110,6 @@ test "in a made-up dairy, a pen's drop barely moves the curves" {
   expect_little_blame(herd, some_drop(herd, "2", seed), limit: 0.015)
 }
 
-fn miss_readings(edit herd: Herd, seed: Int) {
-  var rng = random.stream(seed, 3)
-  for edit lactation in herd.lactations {
-    for edit day in lactation.days {
-      if rng.chance(0.1) { day.milk = none }
-    }
-  }
-}
-
-// The cows in pen 1 are every third one, the ten who calved first, or all of them.
-type Layout = mixed | oldest | whole_herd
-
-// A healthy herd that misses a tenth of its days.
-fn patchy_herd(layout: Layout, seed: Int) -> Herd {
-  var herd = steady_herd(noise: 0.02, seed: seed)
-  miss_readings(edit herd, seed)
-  for cow in 0..30 {
-    is_in_pen = match layout {
-      :mixed => cow % 3 == 1
-      :oldest => cow >= 20
-      :whole_herd => true
-    }
-
-    move_cow(edit herd, cow, 0, today, Int(is_in_pen))
-  }
-
-  herd
-}
-
-// It's 10% to 70% deep, and starts once every layout's pen has enough cows to have a level.
-fn long_drop(max_days: Int, seed: Int) -> Change {
-  var rng = random.stream(seed, 2)
-  days = rng.between(14, max_days)
-  to = max(today - rng.below(2) * rng.below(60), 890 + days)
-  Change { pen: 1, from: to - days + 1, to, percent: rng.between(30, 90) }
-}
-
 fn has_any_fall(herd: Herd) -> Bool {
   after_trials(Study.new(herd.lactations)).falls.any(fall => fall is not none)
 }
@@ -341,28 +117,6 @@ fn has_any_fall(herd: Herd) -> Bool {
 test "a pen's drop of up to six weeks is nobody's dip" (layout: Layout, seed: u8) {
   set_time_limit(120s)
   expect all_dips(with_change(patchy_herd(layout, seed), long_drop(42, seed))).is_empty()
-}
-
-fn cows_read(herd: Herd, pen: Size, date: Int) -> Int {
-  herd.lactations.count(
-    lactation => lactation.days.any(
-      day => day.date == date and day.pen == pen and day.milk is not none
-    )
-  )
-}
-
-// Returns the dips that aren't wholly on days when too few cows were read to give the pen a level.
-fn dips_despite_level(
-  herd: Herd,
-  drop: Change,
-  has_declines: Bool = false,
-) -> List<(Int, Int, Int)> {
-  dips_in(analyze(with_change(herd, drop).lactations, none, has_declines))
-    .filter(((_, from, to)) => {
-      from < drop.from
-        or to > drop.to
-        or any date in from..=to { cows_read(herd, drop.pen, date) >= 4 }
-    })
 }
 
 // Most of the pen's cows calved before any of these drops.
@@ -389,27 +143,6 @@ test "the trials go on until a long drop has worked out of a small herd's shape"
 
   four_months = Change { pen: 1, from: 877, to: today, percent: 33 }
   expect not has_any_fall(with_change(patchy_herd(:whole_herd, seed: 224), four_months))
-}
-
-test "a cow who stays ill is in her dip on each later report, through a pen drop and missed days" (
-  seed: u8,
-) {
-  set_time_limit(120s)
-  var herd = patchy_herd(:oldest, seed), rng = random.stream(seed, 2)
-  cow = 22
-  fell_on = herd.lactations[cow].calving.date + rng.between(15, 30)
-  scale_milk(edit herd, cow, fell_on, today, rng.between(40, 65))
-
-  // The drop may start before her fall, but doesn't end then, since that may leave it not sharp.
-  drop_from = fell_on + rng.between(-5, 120)
-  drop_to = max(drop_from, fell_on) + rng.between(2, 20)
-  scale_pen(edit herd, 1, drop_from, drop_to, rng.between(70, 90))
-  for as_of in [today, today - 50, today - 100, fell_on + 10] {
-    for each in 0..30 { end_records(edit herd, each, as_of) }
-    finding = analyze(herd.lactations).findings[cow]
-    expect finding.dips.size == 1
-    expect finding.outcomes.all(day => finding.is_in_dip(day.date) == (day.date >= fell_on))
-  }
 }
 
 test "a cow who has changed pens shares her new pen's drop, and not her old one's" {
@@ -582,41 +315,6 @@ test "the curves are what the cows give when well, through illness, a drop and u
   expect_true_curves(if has_drop { with_change(herd, some_drop(herd, "A", seed)) } else { herd })
 }
 
-// Settles a herd in which `factor` gives what the trials made of each of cow 0's days.
-fn settle_from(herd: [Lactation], factor: fn(Day) -> F64?) -> Analysis {
-  study = Study.new(herd)
-  var plan = Plan {
-    series: herd.map(lactation => as_read(lactation)),
-    falls: study.no_falls(),
-    guides: none,
-  }
-
-  plan.series[0] = series_of(herd[0], factor)
-  settle(study, edit plan)
-}
-
-// In a small pen, a drop that the last trial undid may be gone once the curves are fitted again.
-test "a cow keeps her curve if all of her days were raised for a drop that's no longer there" {
-  expect settle_from(steady_herd().lactations, _ => 1.3).fit.curves[0] is not none
-}
-
-type RaisedPercent = Int where 100 <= it <= 300
-type KeptPercent = Int where 0 <= it <= 100
-
-test "a cow with five complete days has a curve, whichever of them the trials kept or raised" (
-  raised: RaisedPercent,
-  kept: KeptPercent,
-  seed: u8,
-) {
-  set_time_limit(120s)
-  herd = uneven_herd(spread: 0.001, noise: 0.03, seed: seed).lactations
-  found = settle_from(herd, day => {
-    if random.stream(seed, day.date).below(100) < kept { F64(raised) / 100.0 } else { none }
-  })
-
-  expect found.fit.curves.all(curve => curve is not none)
-}
-
 test "a drop over the last 23 of 30 days of records is nobody's dip" {
   var herd = recorded_from(large_herd(noise: 0.03, seed: 1), today - 29)
   miss_readings(edit herd, seed: 1)
@@ -624,16 +322,6 @@ test "a drop over the last 23 of 30 days of records is nobody's dip" {
   expect all_dips(herd).is_empty()
 }
 
-// Moves a cow's lactation so that it begins on this date.
-fn calve_on(edit herd: Herd, cow: Size, date: Int) {
-  edit lactation = herd.lactations[cow]
-  shift = date - lactation.calving.date
-  lactation.calving.date = date
-  for edit day in lactation.days { day.date += shift }
-  lactation.days.retain(day => day.date <= today)
-}
-
-type DaysBefore = Int where 5 <= it <= 15
 type Latecomers = Int where 0 <= it <= 40
 
 // Of 90 cows, the latecomers calve during the drop, and the last 5 have records from long before
@@ -716,18 +404,6 @@ test "cows who stay ill through a long drop bend no shape for the others" {
 test "a drop of up to 110 days gives no healthy cow a dip, though others are ill" (seed: u8) {
   set_time_limit(120s)
   expect healthy_cows_with_dips(seed).is_empty()
-}
-
-fn with_declines(herd: Herd) -> Analysis { analyze(herd.lactations, has_declines: true) }
-
-fn tenths_in(analysis: Analysis) -> List<Int?> {
-  analysis.fit.curves.map(curve => Int(try curve?.own_decline?.tenths()))
-}
-
-fn declining_cow(days_in_milk: Size, tenths: Int, noise: F64 = 0.0, seed: Int = 1) -> Herd {
-  var herd = lone_cow(days_in_milk, noise, seed)
-  decline(edit herd, 0, F64(tenths) / 10.0)
-  herd
 }
 
 type DaysInMilk = Int where 45 <= it <= 500
@@ -850,8 +526,6 @@ fn shift_by(drop: Change, herd: Herd) -> Int {
 
   shifts.sorted()[shifts.size / 2]
 }
-
-type ShallowPercent = Int where 70 <= it <= 95
 
 // A line through a drop of 6% like these would be about 20 tenths.
 test "on uneven days, a pen's drop is no decline, even if it's too shallow to be added back" (
@@ -1101,16 +775,6 @@ test "a cow who fell first keeps her dip, though her recovery covers under half 
   expect all_dips(herd) == [(0, from, from + low - 1)]
 }
 
-// Her poor start and her milk since the fall are alike, so all between could pass for a spell.
-test "a sharp fall from most of her days until then is still a fall, however long it lasts" {
-  var herd = lone_cow(200)
-  scale_milk(edit herd, 0, 0, today - 181, 70)
-  scale_milk(edit herd, 0, today - 150, today, 70)
-  as_of = each(today - 140, today)
-  end_records(edit herd, 0, as_of)
-  expect all_dips(herd).has((0, today - 150, as_of))
-}
-
 // The pen is a third of the herd, or all of it, and then its spell tilts the shape. Its cow 22 may
 // be ill, cow 25 may not share the rise, and cows 1 and 4 calve during these days.
 test "a rise over under half of a pen's days changes nobody's losses" (
@@ -1193,7 +857,6 @@ test "however uneven their days, ill cows make no pen drop, and are still found"
 // Pen 1 has every other cow, or the older half, or each cow from her day 150.
 type Penning = by_turns | by_age | by_stage
 
-type SlidePercent = Int where 10 <= it <= 35
 type SlideDays = Int where 1 <= it <= 90
 
 // Some cows are moved in at any time, and some of those go back. Cow 40 came 5 days ago, and has
