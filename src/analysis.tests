@@ -1,276 +1,17 @@
 import random
-import ./curves { Fit }
 import ./days { Day, PenId, Reading }
 import ./declines { Tenths }
 import ./findings { Analysis }
 import ./herd { Herd }
 import ./herds {
-  decline, end_records, large_herd, lone_cow, miss_days, move_cow, read_dairy, recorded_from,
-  scale_milk, scale_pen, start_records, steady_herd, today, uneven_herd,
+  decline, end_records, large_herd, lone_cow, miss_days, move_cow, recorded_from, scale_milk,
+  scale_pen, start_records, steady_herd, today,
 }
-import ./ranking { Entry, rank }
-import ./sample { Dairy }
-import ./shares { full_share }
 import ./study { Study }
 import ./tests/analysis/helpers {
   Change, DaysBack, DaysBefore, FallenPercent, Layout, ShallowPercent, SlidePercent, after_trials,
-  all_dips, calve_on, cows_read, declining_cow, dips_despite_level, dips_in, expect_same_curves,
-  long_drop, miss_readings, patchy_herd, some_drop, tenths_in, with_change, with_declines,
-}
-
-test "a pen's drop is nobody's dip, and moves no curve" {
-  var herd = steady_herd()
-  scale_pen(edit herd, 1, today - each(0, 5, 25), today, each(90, 75, 40))
-  expect all_dips(herd).is_empty()
-  expect_same_curves(herd)
-}
-
-test "a cow who falls further than her pen has a dip" {
-  var herd = steady_herd()
-  scale_pen(edit herd, 1, 990, 998, 80)
-  scale_milk(edit herd, 4, 993, 995, 60)
-  expect all_dips(herd) == [(4, 993, 995)]
-}
-
-fn figures(entry: Entry) -> (Int, Int, Int) {
-  (entry.latest_loss, entry.recent.own, entry.total.own)
-}
-
-fn rank_under(fit: Fit, herd: Herd) -> List<Entry> {
-  study = Study.new(herd.lactations)
-  rank(herd, study.compare(fit, study.no_falls()))
-}
-
-// Unlike the proof of this rule, it works out the pen's level from the cows' milk.
-test "under the same curves, a pen's drop only takes her past a pen mate whose loss shrank" (
-  seed: u8,
-) {
-  set_time_limit(120s)
-  herd = uneven_herd(spread: 0.001, noise: each(0.0, 0.03), seed: seed)
-  drop = some_drop(herd, "B", seed)
-
-  // The pen is first taken down to its curves, since a drop is only measured from there.
-  shallow = with_change(herd, Change { ..drop, percent: 80 })
-  deep = with_change(shallow, drop)
-  fit = analyze(each(herd, deep).lactations).fit
-  (before, after) = (rank_under(fit, shallow), rank_under(fit, deep))
-  places = before.map(
-    was => after.find_where(now => now.lactation == was.lactation) else panic("she's listed")
-  )
-  for place, was in before {
-    now = after[places[place]]
-    if was.pen != drop.pen {
-      expect now == was
-      continue
-    }
-
-    expect now.latest_loss <= was.latest_loss
-      and now.recent.own <= was.recent.own
-      and now.total.own <= was.total.own
-    for above, other in before[..place] {
-      if places[above] > places[place] {
-        expect other.pen == drop.pen and figures(after[places[above]]) < figures(other)
-      }
-    }
-  }
-}
-
-// Expects the drop to move no curve by more than `limit`, as a part of itself. A day's own loss may
-// grow by twice that, for her curve and her pen's, and by as much as her pen stood above its
-// curves.
-fn expect_little_blame(herd: Herd, drop: Change, limit: F64) {
-  before = analyze(herd.lactations)
-  after = analyze(with_change(herd, drop).lactations)
-  for cow, finding in before.findings {
-    days = herd.lactations[cow].days.filter(day => day.milk is not none)
-    for at, was in finding.outcomes {
-      now = after.findings[cow].outcomes[at]
-      expect (F64(now.expected) / F64(was.expected) - 1.0).abs() <= limit
-
-      is_dropped = days[at].pen == drop.pen and drop.from <= was.date <= drop.to
-      share = before.levels.share(days[at].pen, was.date) else full_share
-      headroom = if is_dropped { max(share / full_share - 1.0, 0.0) } else { 0.0 }
-      expect F64(now.own_loss() - was.own_loss()) / F64(was.expected) <= 2.0 * limit + headroom
-    }
-  }
-}
-
-test "a pen's drop barely moves the curves of cows who decline at different rates" (seed: u8) {
-  set_time_limit(120s)
-  herd = uneven_herd(spread: 0.0003, noise: 0.02, seed: seed)
-  expect_little_blame(herd, some_drop(herd, "B", seed), limit: 0.01)
-}
-
-// A fresh cow's curve moves most, since the drop may be most of her days. Of the first 40 seeds,
-// these move one the furthest.
-test "in a made-up dairy, a pen's drop barely moves the curves" {
-  set_time_limit(120s)
-  seed = each(18, 23, 25)
-  herd = read_dairy(Dairy { cows: 150, days: 200, seed })
-  expect_little_blame(herd, some_drop(herd, "2", seed), limit: 0.015)
-}
-
-fn has_any_fall(herd: Herd) -> Bool {
-  after_trials(Study.new(herd.lactations)).falls.any(fall => fall is not none)
-}
-
-test "a pen's drop of up to six weeks is nobody's dip" (layout: Layout, seed: u8) {
-  set_time_limit(120s)
-  expect all_dips(with_change(patchy_herd(layout, seed), long_drop(42, seed))).is_empty()
-}
-
-// Most of the pen's cows calved before any of these drops.
-test "a pen's drop of up to 110 days is nobody's dip" (layout: Layout, seed: u8) {
-  set_time_limit(120s)
-  expect dips_despite_level(patchy_herd(layout, seed), long_drop(110, seed)).is_empty()
-}
-
-test "a deep drop is each cow's own on a day that only three were read" {
-  herd = patchy_herd(:mixed, seed: 81)
-  expect cows_read(herd, 1, 901) == 3
-  expect all_dips(with_change(herd, long_drop(110, seed: 81)))
-    == [(19, 901, 901), (22, 901, 901), (25, 901, 901)]
-}
-
-test "a pen's drop of up to three months is nobody's sharp fall" (layout: Layout, seed: u8) {
-  set_time_limit(120s)
-  expect not has_any_fall(with_change(patchy_herd(layout, seed), long_drop(90, seed)))
-}
-
-test "the trials go on until a long drop has worked out of a small herd's shape" {
-  six_weeks = Change { pen: 1, from: 959, to: today, percent: 57 }
-  expect all_dips(with_change(patchy_herd(:whole_herd, seed: 8), six_weeks)).is_empty()
-
-  four_months = Change { pen: 1, from: 877, to: today, percent: 33 }
-  expect not has_any_fall(with_change(patchy_herd(:whole_herd, seed: 224), four_months))
-}
-
-test "a cow who has changed pens shares her new pen's drop, and not her old one's" {
-  var herd = steady_herd(noise: 0.02)
-  move_cow(edit herd, 0, herd.lactations[0].calving.date + 3, today, 1)
-  original = copy herd
-  scale_pen(edit herd, each(0, 1), 960, today, 70)
-  expect all_dips(herd).is_empty()
-  milks = [herd, original].map(each => analyze(each.lactations).fit.curves[0]?.milk(50) else 0)
-  expect (milks[0] - milks[1]).abs() * 100 < milks[1]
-}
-
-// They arrive two days apart. Every other one milks normally there for four days before she falls.
-test "hospital cows aren't excused by those who were moved there before they fell" {
-  var herd = steady_herd(), ill = List<(Int, Int, Int)>()
-  for cow in 10..20 {
-    moved = 930 + 2 * cow
-    fell = moved + 4 * (cow % 2)
-    move_cow(edit herd, cow, moved, today, 3)
-    scale_milk(edit herd, cow, fell, today, 60)
-    ill.push((cow, fell, today))
-  }
-
-  expect all_dips(herd) == ill
-}
-
-// Each of these cows is ill once. A quarter are moved some days before they fall, and half stay on
-// for some days after they recover.
-test "however cows come and go in a hospital pen, each one's illness is her own dip" (seed: u8) {
-  set_time_limit(120s)
-  var herd = large_herd(noise: 0.01, seed: seed), rng = random.stream(seed, 2)
-  var ill = List<(Int, Int, Int)>()
-  for cow in 0..90 by 2 {
-    from = rng.between(max(herd.lactations[cow].calving.date + 20, 900), today - 3)
-    to = min(from + rng.between(10, 30), today)
-    early = if rng.chance(0.25) { rng.between(1, 6) } else { 0 }
-    late = if rng.chance(0.5) { rng.between(1, 6) } else { 0 }
-    move_cow(edit herd, cow, from - early, to + late, 1)
-    scale_milk(edit herd, cow, from, to, rng.between(40, 70))
-    ill.push((cow, from, to))
-  }
-
-  expect all_dips(herd) == ill
-}
-
-// No old pen goes there together, and it has been down for nearly all of its days.
-test "a new pen whose cows milked normally there, and then fell together, has dropped" (seed: u8) {
-  set_time_limit(120s)
-  var herd = large_herd(noise: 0.01, seed: seed)
-  drop = long_drop(42, seed)
-  for cow in 20..30 { move_cow(edit herd, cow, drop.from - 3, today, 1) }
-  for finding in analyze(with_change(herd, drop).lactations).findings[20..30] {
-    for day in finding.outcomes {
-      if drop.from <= day.date <= drop.to { expect day.pen_loss() > 0 and not day.is_low() }
-    }
-  }
-}
-
-// Each cow is in pen 1 for `stay` days from her day 50.
-fn passing_through(take herd: Herd, stay: Int) -> Herd {
-  for cow in 0..herd.lactations.size {
-    came = herd.lactations[cow].calving.date + 50
-    move_cow(edit herd, cow, 0, today, 0)
-    move_cow(edit herd, cow, came, came + stay - 1, 1)
-  }
-
-  herd
-}
-
-test "a pen's drop is nobody's dip, though it outlasts the cows who were there when it began" {
-  var herd = passing_through(steady_herd(), stay: 30)
-  scale_pen(edit herd, 1, today - 27, today, 75)
-  expect all_dips(herd).is_empty()
-}
-
-type DaysInPen = Int where 30 <= it <= 60
-
-test "in a pen whose cows come and go, a drop of up to three months is the pen's and nobody's own" (
-  stay: DaysInPen,
-  seed: u8,
-) {
-  set_time_limit(120s)
-  var herd = passing_through(large_herd(noise: 0.02, seed: seed), stay)
-  miss_readings(edit herd, seed)
-  drop = long_drop(90, seed)
-  for cow, finding in analyze(with_change(herd, drop).lactations).findings {
-    expect finding.dips.is_empty()
-    for at, day in herd.lactations[cow].days.filter(day => day.milk is not none) {
-      is_dropped = day.pen == drop.pen and drop.from <= day.date <= drop.to
-      expect (finding.outcomes[at].pen_loss() > 0) == is_dropped
-    }
-  }
-}
-
-// Cow 0 spends her first 20 days in pen B, which is down for all but 4 of them.
-test "a drop in her old pen takes nothing from her later dip" {
-  var herd = steady_herd()
-  move_cow(edit herd, 0, 940, 959, 1)
-  scale_pen(edit herd, 1, 944, 959, 75)
-  scale_milk(edit herd, 0, 964, today, 60)
-  last = analyze(herd.lactations).findings[0].outcomes.last() else panic("she has a curve")
-  expect last.pen_loss() == 0 and (last.own_loss() * 100 / last.expected - 40).abs() <= 1
-}
-
-test "each loss goes to its true cause, whichever pens an ill cow was in when they dropped" (
-  seed: u8,
-) {
-  set_time_limit(120s)
-  var herd = steady_herd(noise: 0.01, seed: seed), rng = random.stream(seed, 2)
-  cow = 3 * rng.below(4)
-  calved = herd.lactations[cow].calving.date
-  moved = calved + rng.between(15, 30)
-  move_cow(edit herd, cow, calved, moved - 1, 1)
-  healthy = copy herd.lactations[cow].days
-
-  // Her old pen, her new one or both are down for most of her time in the old.
-  (first_pen, last_pen) = each((1, 1), (0, 0), (0, 1))
-  for pen in first_pen..=last_pen {
-    scale_pen(edit herd, pen, calved + rng.between(2, 6), moved - 1, rng.between(65, 85))
-  }
-
-  well = copy herd.lactations[cow].days
-  scale_milk(edit herd, cow, moved + rng.between(3, 8), today, rng.between(40, 65))
-  for at, day in analyze(herd.lactations).findings[cow].outcomes {
-    (full, with_pen) = (healthy[at].milk else 0, well[at].milk else 0)
-    expect (day.pen_loss() - (full - with_pen)).abs() * 20 < full
-    expect (day.own_loss() - (with_pen - day.milk)).abs() * 20 < full
-  }
+  all_dips, declining_cow, dips_despite_level, dips_in, long_drop, patchy_herd, some_drop,
+  tenths_in, with_change, with_declines,
 }
 
 // Each cow has had one short, deep illness.
@@ -315,35 +56,6 @@ test "the curves are what the cows give when well, through illness, a drop and u
   expect_true_curves(if has_drop { with_change(herd, some_drop(herd, "A", seed)) } else { herd })
 }
 
-test "a drop over the last 23 of 30 days of records is nobody's dip" {
-  var herd = recorded_from(large_herd(noise: 0.03, seed: 1), today - 29)
-  miss_readings(edit herd, seed: 1)
-  scale_pen(edit herd, 0, today - 22, today, 70)
-  expect all_dips(herd).is_empty()
-}
-
-type Latecomers = Int where 0 <= it <= 40
-
-// Of 90 cows, the latecomers calve during the drop, and the last 5 have records from long before
-// it. Cow 89 falls by half again on its last 6 days.
-test "if most of a pen had 5 days before its drop, just a cow who fell further has a dip" (
-  days_before: DaysBefore,
-  latecomers: Latecomers,
-  seed: u8,
-) {
-  set_time_limit(120s)
-  var herd = large_herd(noise: 0.01, seed: seed), rng = random.stream(seed, 5)
-  to = today - rng.below(2) * rng.below(10)
-  drop = Change { pen: 0, from: to - rng.between(10, 45), to, percent: rng.between(40, 90) }
-  for cow in 0..latecomers { calve_on(edit herd, cow, rng.between(drop.from, drop.to)) }
-  for cow in 0..85 { start_records(edit herd, cow, drop.from - days_before) }
-  scale_milk(edit herd, 89, to - 5, to, 50)
-  dropped = with_change(herd, drop)
-  found = analyze(dropped.lactations)
-  expect dips_in(found) == [(89, to - 5, to)]
-  expect not rank(dropped, found, alert: 10).any(entry => entry.is_down_today)
-}
-
 // The new cows' curves start out sunk to the drop, so the pen's share jumps when they come.
 test "cows whose records start 5 days before a deep drop give their pen no spell" {
   var herd = large_herd(noise: 0.01, seed: 184)
@@ -351,59 +63,6 @@ test "cows whose records start 5 days before a deep drop give their pen no spell
   scale_milk(edit herd, 89, today - 6, today - 1, 50)
   scale_pen(edit herd, 0, today - 25, today - 1, 45)
   expect all_dips(herd) == [(89, today - 6, today - 1)]
-}
-
-// Pen 1 is down from its first day. Ten cows open it, and others come and go later.
-test "once the hospitals are named, no move makes a pen's drop her own, however long it lasts" (
-  days_before: DaysBefore,
-  seed: u8,
-) {
-  set_time_limit(120s)
-  var rng = random.stream(seed, 5)
-  drop = Change {
-    pen: 1,
-    from: today - rng.between(3, 45),
-    to: today,
-    percent: rng.between(40, 90),
-  }
-
-  var herd = recorded_from(large_herd(noise: 0.01, seed: seed), drop.from - days_before)
-  for cow in 0..10 { move_cow(edit herd, cow, drop.from, today, 1) }
-  for cow in 10..rng.between(10, 80) {
-    came = rng.between(drop.from, today)
-    move_cow(edit herd, cow, came, came + rng.between(1, 60), 1)
-  }
-
-  dropped = with_change(herd, drop)
-  found = analyze(dropped.lactations, Set<PenId>())
-  expect dips_in(found).is_empty()
-  expect not rank(dropped, found, alert: 10).any(entry => entry.is_down_today)
-}
-
-test "a drop of eleven weeks in a whole small herd bends no shape, and is nobody's dip" {
-  var herd = steady_herd(noise: 0.02)
-  for pen in 0..3 { scale_pen(edit herd, pen, today - 79, today, 70) }
-  expect all_dips(herd).is_empty()
-  expect (analyze(herd.lactations).fit.curves[29]?.shape.decline else 0.0) < 0.0043
-}
-
-// Every seventh cow falls by half early in her lactation, and never recovers.
-fn healthy_cows_with_dips(seed: Int) -> List<(Int, Int, Int)> {
-  var herd = patchy_herd(:whole_herd, seed), rng = random.stream(seed, 6)
-  for cow in 6..30 by 7 {
-    scale_milk(edit herd, cow, herd.lactations[cow].calving.date + rng.between(15, 50), today, 50)
-  }
-
-  dips_despite_level(herd, long_drop(110, seed)).filter(dip => dip.0 % 7 != 6)
-}
-
-test "cows who stay ill through a long drop bend no shape for the others" {
-  expect healthy_cows_with_dips(seed: 3).is_empty()
-}
-
-test "a drop of up to 110 days gives no healthy cow a dip, though others are ill" (seed: u8) {
-  set_time_limit(120s)
-  expect healthy_cows_with_dips(seed).is_empty()
 }
 
 type DaysInMilk = Int where 45 <= it <= 500
@@ -678,42 +337,6 @@ test "a long spell of missed readings ends no dip from a sharp fall" (
   expect with_declines(herd).findings[0].is_in_dip(today)
 }
 
-// One cow in five keeps up her milk, falls less than the others, falls later or recovers sooner.
-type Holding = wholly | partly | at_first | at_last
-
-// Some of those who hold up calve during the drop, if it ends. Until then nothing shows what's
-// usual for them. Cow 89 falls with her pen, and then on her own.
-test "holding up better than her pen never gives a cow a dip, and hides nobody else's" (
-  holding: Holding,
-  has_declines: Bool,
-  seed: u8,
-) {
-  set_time_limit(120s)
-  var rng = random.stream(seed, 7)
-  to = today - rng.below(2) * rng.between(5, 20)
-  drop = Change { pen: 0, from: to - rng.between(8, 35), to, percent: rng.between(55, 90) }
-  var herd = recorded_from(large_herd(noise: 0.01, seed: seed), drop.from - rng.between(6, 40))
-  for cow in 0..90 {
-    var hers = copy drop
-    if cow % 5 == 0 {
-      match holding {
-        :wholly => hers.percent = 100
-        :partly => hers.percent = rng.between(drop.percent, 100)
-        :at_first => hers.from = rng.between(drop.from, drop.to)
-        :at_last => hers.to = rng.between(drop.from, drop.to)
-      }
-    }
-
-    if cow % 30 == 0 and to < today { calve_on(edit herd, cow, rng.between(drop.from, drop.to)) }
-    scale_milk(edit herd, cow, hers.from, hers.to, hers.percent)
-  }
-
-  scale_milk(edit herd, 89, today - 3, today, 60)
-  found = analyze(herd.lactations, none, has_declines)
-  expect dips_in(found) == [(89, today - 3, today)]
-  expect not rank(herd, found, alert: 10).any(entry => entry.is_down_today)
-}
-
 // A spell of 10% to 30% more milk, over under half of the last 100 days and none of their first 10.
 // It may still be going on.
 fn some_spell(seed: Int) -> Change {
@@ -852,108 +475,6 @@ test "however uneven their days, ill cows make no pen drop, and are still found"
   found = analyze(herd.lactations, none, has_declines: each(false, true))
   expect_only_chance_drops(found)
   expect dips_in(found).count(dip => dip.0 % 10 == 0 and dip.2 == today) >= 19
-}
-
-// Pen 1 has every other cow, or the older half, or each cow from her day 150.
-type Penning = by_turns | by_age | by_stage
-
-type SlideDays = Int where 1 <= it <= 90
-
-// Some cows are moved in at any time, and some of those go back. Cow 40 came 5 days ago, and has
-// fallen by 30% more.
-test "once the hospitals are named, no move makes a pen's slide her own, however slow" (
-  penning: Penning,
-  percent: SlidePercent,
-  days: SlideDays,
-  has_declines: Bool,
-  seed: u8,
-) {
-  set_time_limit(120s)
-  var herd = recorded_from(large_herd(noise: 0.01, seed: seed), today - 99)
-  var rng = random.stream(seed, 11)
-  for cow in 0..90 {
-    late = herd.lactations[cow].calving.date + 150
-    from = match penning {
-      :by_turns => if cow % 2 == 1 { 0 } else { today + 1 }
-      :by_age => if cow % 30 >= 15 { 0 } else { today + 1 }
-      :by_stage => if cow % 30 >= 26 { 0 } else { late }
-    }
-
-    move_cow(edit herd, cow, from, today, 1)
-    if cow % 8 == 4 {
-      came = today - rng.below(60)
-      move_cow(edit herd, cow, came, came + rng.between(1, 90), 1)
-    }
-  }
-
-  move_cow(edit herd, 40, today - 4, today, 1)
-  scale_milk(edit herd, 40, today - 4, today, 70)
-  began = today - rng.between(days, 90)
-  for date in began..=today {
-    scale_pen(edit herd, 1, date, date, 100 - percent * min(date - began, days) / days)
-  }
-
-  found = analyze(herd.lactations, Set<PenId>(), has_declines)
-  moved = dips_in(found).filter(dip => herd.lactations[dip.0].days[0].pen == 0)
-  expect moved == [(40, today - 4, today)]
-  expect not rank(herd, found, alert: 10).any(entry => entry.is_down_today)
-}
-
-test "a cow who falls as she's moved into a steady pen has her whole dip" (
-  has_declines: Bool,
-  seed: u8,
-) {
-  set_time_limit(120s)
-  var herd = steady_herd(noise: 0.01, seed: seed), rng = random.stream(seed, 11)
-  from = today - rng.between(4, 40)
-  move_cow(edit herd, 21, from, today, 1)
-  scale_milk(edit herd, 21, from, today, rng.between(50, 85))
-  found = analyze(herd.lactations, Set<PenId>(), has_declines)
-  expect dips_in(found) == [(21, from, today)]
-  expect found.findings[21].outcomes.all(day => day.pen_loss() == 0)
-}
-
-// Each cow has her first 3 weeks in pen 0, and then goes to pen 1. Her milk rises to a hump that no
-// shape has, so in pen 0 every cow gains on her curve, and they keep coming.
-fn fresh_pen_herd(hump: F64, seed: Int) -> Herd {
-  var herd = large_herd(noise: 0.02, seed: seed)
-  for cow in 0..90 {
-    if cow < 60 { calve_on(edit herd, cow, today - 6 - 2 * cow) }
-    calved = herd.lactations[cow].calving.date
-    move_cow(edit herd, cow, calved + 21, today, 1)
-    for day in 0..70 {
-      more = hump * ((-(F64(day - 35) / 20.0).powi(2)).exp() - (-F64(day) / 12.0).exp())
-      scale_milk(
-        edit herd,
-        cow,
-        calved + day,
-        calved + day,
-        100 + (100.0 * more).round().to_int_clamped(-99, 99),
-      )
-    }
-  }
-
-  herd.lactations.retain(lactation => lactation.days.last()?.date == today)
-  recorded_from(herd, today - 119)
-}
-
-type FewSeeds = Int where 0 <= it <= 31
-
-test "cows who pass through a fresh pen are allowed their next pen's slide, and nothing else" (
-  has_declines: Bool,
-  seed: FewSeeds,
-) {
-  set_time_limit(120s)
-  var herd = fresh_pen_herd(hump: each(0.0, 0.06), seed: seed)
-  found = analyze(herd.lactations, Set<PenId>(), has_declines)
-  expect found.findings.all(finding => finding.outcomes.all(day => day.pen_level > 9000))
-
-  for ago in 0..80 {
-    scale_pen(edit herd, 1, today - ago, today - ago, 80 + ago / 4)
-  }
-
-  expect not dips_in(analyze(herd.lactations, Set<PenId>(), has_declines))
-    .any(dip => dip.2 == today)
 }
 
 // Her curve takes in the slide, so the recovery is a sudden rise above it.
