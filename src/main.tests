@@ -33,7 +33,7 @@ fn milkings() -> Text {
 }
 
 fn with_tool(scene: fn()) {
-  scenarios.run(main, autostart: false, files: [("m.csv", milkings()), ("c.csv", calvings)], scene)
+  with_files(Files { records: milkings(), calved: calvings }, scene)
 }
 
 const header = "rank,cow,pen,lactation,days_in_milk,status,dips,"
@@ -129,8 +129,7 @@ test "a sample never replaces records" with scenarios {
 
 test "the sheet has a card for each cow, the most in need first" with scenarios {
   with_tool(() => {
-    cards =
-      run_command("sheet m.csv c.csv").stdout.split_text(`<g class="card"`).map(card => Text(card))
+    cards = cards_of("")
     expect cards.size == 4 and cards[0].contains("2026-09-30 · 3 cows in milk")
     for text in [
       "1. Cow Bea",
@@ -162,151 +161,6 @@ test "a herd with no cow in milk still gets a sheet" with scenarios {
   })
 }
 
-// `milk` has a day's milk for each day since she calved, and NA where it was missed.
-data Cow { name: Text, calved: Text, lactation: Int, pen: Text, milk: Text }
-
-fn expect_list(cows: [Cow], rows: Str, on_sheet: [Str] = []) {
-  var records = "cow,date,pen,milk\n", calved = "cow,date,lactation\n"
-  for cow in cows {
-    calved += "{cow.name},{cow.calved},{cow.lactation}\n"
-    first = time.Date.parse(cow.calved) else panic("a date")
-    for day, milk in cow.milk.words().list() {
-      records += "{cow.name},{time.Date.from_day_number(first.day_number() + day)},{cow.pen},{milk}\n"
-    }
-  }
-
-  scenarios.run(main, autostart: false, files: [("m.csv", records), ("c.csv", calved)], () => {
-    expect run_command("list m.csv c.csv") == CommandResult { stdout: header + rows }
-    picture = run_command("sheet m.csv c.csv").stdout
-    expect picture.count(">in a dip for") == rows.count(",in a dip,")
-    for text in on_sheet { expect picture.contains(text) }
-  })
-}
-
-test "a cow who fell on day 5 is still in her dip on day 20" with scenarios {
-  milk = """
-    23.92 27.38 29.59 31.23 32.54 18.50 19.01 19.46 19.85 20.20 20.52 20.81 21.07 21.31 21.53
-    21.73 21.92 22.09 22.26 22.41 22.55
-    """
-
-  expect_list(
-    [Cow { name: "412", calved: "2026-11-10", lactation: 3, pen: "Fresh", milk }],
-    "1,412,Fresh,3,20,in a dip,1,18.5,126.5,274.4,0.0,0.0\n",
-  )
-}
-
-test "a cow who has been ill for ten weeks stays ahead of one who has just dipped" with scenarios {
-  milk_of_77 = """
-    22.92 26.24 28.35 29.93 31.18 32.23 33.12 33.90 34.59 35.20 35.75 36.25 36.71 37.13 37.51
-    37.86 38.19 38.50 38.78 39.04 26.72 26.87 27.02 27.15 27.28 27.40 27.51 27.61 27.71 27.80
-    27.89 27.97 28.04 28.11 28.17 28.23 28.29 28.34 28.39 28.43 28.48 28.51 28.55 28.58 28.61
-    28.63 28.66 28.68 28.69 28.71 28.72 28.73 28.74 28.75 28.75 28.76 28.76 28.76 28.76 28.75
-    28.75 28.74 28.73 28.72 28.71 28.70 28.68 28.67 28.65 28.63 28.61 28.59 28.57 28.55 28.53
-    28.50 28.48 28.45 28.42 28.40 28.37 28.34 28.31 28.28 28.24 28.21 28.18 28.14 28.11 28.07
-    28.04
-    """
-
-  milk_of_31 = """
-    22.02 25.21 27.24 28.76 29.96 30.97 31.83 32.57 33.23 33.82 34.35 34.83 35.27 35.67 36.04
-    36.38 36.70 36.99 37.26 37.51 37.75 37.97 38.17 38.37 38.55 38.71 38.87 39.02 31.32 31.43
-    31.52
-    """
-
-  expect_list(
-    [
-      Cow { name: "77", calved: "2026-09-01", lactation: 2, pen: "North", milk: milk_of_77 },
-      Cow { name: "31", calved: "2026-10-31", lactation: 2, pen: "North", milk: milk_of_31 },
-    ],
-    "1,77,North,2,90,in a dip,1,13.2,92.7,946.7,0.0,0.0\n"
-      + "2,31,North,2,30,in a dip,1,7.9,23.6,23.6,0.0,0.0\n",
-  )
-}
-
-test "a long dip stays in her totals after she recovers" with scenarios {
-  milk = """
-    25.61 29.32 31.68 33.44 34.84 36.01 20.36 20.83 21.26 21.63 21.97 22.28 22.56 22.82 23.05
-    23.27 23.47 23.66 23.83 23.99 24.14 24.29 24.42 24.54 24.65 24.76 24.86 24.96 25.04 25.13
-    25.20 25.27 25.34 25.40 25.46 25.52 46.49 46.57
-    """
-
-  expect_list(
-    [Cow { name: "508", calved: "2026-10-24", lactation: 4, pen: "North", milk }],
-    "1,508,North,4,37,recovering,1,0.0,103.9,584.3,0.0,0.0\n",
-  )
-}
-
-test "missed readings neither hide a sharp fall nor add to its losses" with scenarios {
-  milk = """
-    17.94 20.53 NA 23.42 24.40 25.22 25.92 14.59 14.89 15.15 15.39 15.60 15.80 15.98 16.15 NA NA
-    NA 16.69 16.81 16.91 17.01 17.10 17.19 17.27 17.34 17.41 17.48 17.54 17.60 17.65 17.70 NA
-    """
-
-  expect_list(
-    [Cow { name: "93", calved: "2026-10-29", lactation: 1, pen: "South", milk }],
-    "1,93,South,1,32,in a dip,1,14.5,86.2,298.9,0.0,0.0\n",
-  )
-}
-
-test "a cow with only four well days is taken for a small milker" with scenarios {
-  milk = """
-    31.39 35.93 38.83 40.99 28.47 29.43 30.24 30.95 31.58 32.14 32.64 33.10 33.52 33.90 34.25
-    34.57 34.87 35.15 35.41 35.65 35.87 36.08 36.27 36.46 36.63 36.79 36.94 37.08 37.21 37.33
-    37.44 37.55
-    """
-
-  expect_list(
-    [Cow { name: "260", calved: "2026-10-30", lactation: 2, pen: "South", milk }],
-    "1,260,South,2,31,no dip now,0,0.0,0.0,0.0,0.0,0.0\n",
-  )
-}
-
-test "coming back from a spell of high readings isn't a fall" with scenarios {
-  milk = """
-    21.92 25.10 27.12 28.63 29.83 30.83 31.68 32.43 33.08 33.67 34.20 34.68 35.11 35.51 35.88
-    52.52 52.97 53.39 53.78 54.15 54.49 37.80 38.00 38.19 38.37 38.54 38.69 38.84 38.98 39.11
-    39.23 39.34 39.44 39.54 39.63 39.72 39.79 39.87 39.94 40.00 40.06
-    """
-
-  expect_list(
-    [Cow { name: "615", calved: "2026-10-21", lactation: 3, pen: "South", milk }],
-    "1,615,South,3,40,no dip now,0,0.0,0.0,0.0,0.0,0.0\n",
-  )
-}
-
-// Her milk on the textbook curve, cut to a percentage on some of her days.
-fn textbook_milk(days: Size, percent: fn(Int) -> Int) -> Text {
-  List
-    .filled_by(days, day => {
-      t = F64(day + 1)
-      (0.2 * F64(percent(day)) * t.pow(0.2) * (-0.0035 * t).exp()).to_fixed(2)
-    })
-    .join(" ")
-}
-
-// The pen is 20% down on days 10, 11 and 38. Cow 1 is also at half on days 20, 21, 38 and 39.
-test "her own losses and her pen's are kept apart on the list and the sheet" with scenarios {
-  cows = List.filled_by(4, at => {
-    milk = textbook_milk(40, day => {
-      pen = if day is 10 | 11 | 38 { 80 } else { 100 }
-      if at == 0 and day is 20 | 21 | 38 | 39 { pen / 2 } else { pen }
-    })
-
-    Cow { name: "{at + 1}", calved: "2026-10-01", lactation: 2, pen: "North", milk }
-  })
-
-  mates = [2, 3, 4].map(cow => "{cow},{cow},North,2,39,no dip now,0,0.0,0.0,0.0,7.3,19.8\n")
-  expect_list(
-    cows,
-    "1,1,North,2,39,in a dip,2,18.2,32.7,67.0,7.3,19.8\n" + mates.join(""),
-    on_sheet: [
-      `class="own" x="12" y="187">33 kg in 7 days, 67 kg in all<`,
-      `class="pen" x="198" y="187">7 kg in 7 days, 20 kg in all<`,
-      `class="figure end own" x="922" y="24">33 kg<`,
-      `class="figure end pen" x="1152" y="24">29 kg<`,
-    ],
-  )
-}
-
 // Ada's second milking has no row on one day, so that day would pass for half of her milk.
 test "milkings for a pen that the records don't have are refused" with scenarios {
   with_tool(() => {
@@ -334,13 +188,14 @@ fn pen_mates(first: Int, days_in_milk: Size, sizes: [F64]) -> List<TextbookCow> 
   })
 }
 
-// She gave `percent` of her curve, where 0 is a missed reading, in a number of equal `milkings`.
+// She gave `percent` of her curve, in a number of equal `milkings`. If those were missed, each row
+// has `missed_as` in place of a reading.
 data Milked {
-  pen: Text,
-  percent: Int = 100,
-  fraction: F64 = 0.0,  // of one percent more
+  pen: Text = "North",
+  percent: F64 = 100.0,
   milkings: Int = 1,
   lacks_last_row: Bool = false,
+  missed_as: Text? = none,
 }
 
 data Files { records: Text, calved: Text }
@@ -364,12 +219,12 @@ fn textbook_files(cows: [TextbookCow], milked: fn(Int, Int) -> Milked?) -> Files
       day = milked(cow.name, ago) else continue
       t = F64(cow.days_in_milk - ago + 1)
       kept = (1.0 - cow.decline / 100.0).pow((t - 1.0) / 30.0)
-      milk = cow.size * (F64(day.percent) + day.fraction) * t.pow(0.2) * (-0.0035 * t).exp() * kept
+      milk = cow.size * day.percent * t.pow(0.2) * (-0.0035 * t).exp() * kept
       hundredths = milk.round().to_int() else panic("finite")
       date = time.Date.from_day_number(last - ago)
       for at in 0..day.milkings - Int(day.lacks_last_row) {
-        reading = F64((hundredths + at) / day.milkings) / 100.0
-        records += "{cow.name},{date},{at + 1},{day.pen},{reading.to_fixed(2)}\n"
+        reading = day.missed_as else (F64((hundredths + at) / day.milkings) / 100.0).to_fixed(2)
+        records += "{cow.name},{date},{at + 1},{day.pen},{reading}\n"
       }
     }
   }
@@ -377,8 +232,129 @@ fn textbook_files(cows: [TextbookCow], milked: fn(Int, Int) -> Milked?) -> Files
   Files { records, calved }
 }
 
+// Leaves out the `milking` column, as records do that have one row for each day.
+fn whole_days(files: Files) -> Files {
+  rows = files.records.lines().map(row => {
+    cells = row.split(',').list()
+    "{cells[0]},{cells[1]},{cells[3]},{cells[4]}\n"
+  })
+
+  Files { ..files, records: rows.join("") }
+}
+
+// Expects the list to have just these rows, and the sheet to show as many cows in a dip and all of
+// `on_sheet`. Both give the `warning`, and no other.
+fn expect_list(
+  files: Files,
+  rows: Str,
+  options: Str = "",
+  warning: Str? = none,
+  on_sheet: [Str] = [],
+) {
+  heading = if options.contains("--own-decline") { header_with_declines } else { header }
+  stderr: Text = if warning is some(text) { "milksheet: {text}\n" } else { "" }
+  with_files(files, () => {
+    expect run_command("list m.csv c.csv {options}")
+      == CommandResult { stdout: heading + rows, stderr }
+    picture = run_command("sheet m.csv c.csv {options}")
+    expect picture.exit_code == 0 and picture.stderr == stderr
+    expect picture.stdout.count(">in a dip for") == rows.count(",in a dip,")
+    if warning is some(text) { expect picture.stdout.count(">{text}<") == 1 }
+    for text in on_sheet { expect picture.stdout.contains(text) }
+  })
+}
+
+test "a cow who fell on day 5 is still in her dip on day 20" with scenarios {
+  cow = TextbookCow { name: 412, size: 24.0, days_in_milk: 20, lactation: 3 }
+  files = textbook_files([cow], (_, ago) => Milked {
+    pen: "Fresh",
+    percent: if ago < 16 { 55.0 } else { 100.0 },
+  })
+
+  expect_list(whole_days(files), "1,412,Fresh,3,20,in a dip,1,18.5,126.5,274.4,0.0,0.0\n")
+}
+
+test "a cow who has been ill for ten weeks stays ahead of one who has just dipped" with scenarios {
+  cows = [
+    TextbookCow { name: 77, size: 23.0, days_in_milk: 90 },
+    TextbookCow { name: 31, size: 22.1, days_in_milk: 30 },
+  ]
+
+  files = north_files(cows, (cow, ago) => match (cow, ago) {
+    (77, 0..=70) => 68.0
+    (31, 0..=2) => 80.0
+    else => 100.0
+  })
+
+  rows = """
+    1,77,North,2,90,in a dip,1,13.2,92.7,946.7,0.0,0.0
+    2,31,North,2,30,in a dip,1,7.9,23.6,23.6,0.0,0.0
+
+    """
+
+  expect_list(whole_days(files), rows)
+}
+
+test "a long dip stays in her totals after she recovers" with scenarios {
+  cow = TextbookCow { name: 508, size: 25.7, days_in_milk: 37, lactation: 4 }
+  files = north_files([cow], (_, ago) => if 2 <= ago < 32 { 55.0 } else { 100.0 })
+  expect_list(whole_days(files), "1,508,North,4,37,recovering,1,0.0,103.9,584.3,0.0,0.0\n")
+}
+
+test "missed readings neither hide a sharp fall nor add to its losses" with scenarios {
+  cow = TextbookCow { name: 93, size: 18.0, days_in_milk: 32, lactation: 1 }
+  files = textbook_files([cow], (_, ago) => {
+    if ago is 0 | 15..=17 | 30 { return Milked { pen: "South", missed_as: "NA" } }
+    Milked { pen: "South", percent: if ago < 26 { 55.0 } else { 100.0 } }
+  })
+
+  expect_list(whole_days(files), "1,93,South,1,32,in a dip,1,14.5,86.2,298.9,0.0,0.0\n")
+}
+
+test "a cow with only four well days is taken for a small milker" with scenarios {
+  cow = TextbookCow { name: 260, size: 31.5, days_in_milk: 31 }
+  files = textbook_files([cow], (_, ago) => Milked {
+    pen: "South",
+    percent: if ago < 28 { 200.0 / 3.0 } else { 100.0 },
+  })
+
+  expect_list(whole_days(files), "1,260,South,2,31,no dip now,0,0.0,0.0,0.0,0.0,0.0\n")
+}
+
+test "coming back from a spell of high readings isn't a fall" with scenarios {
+  cow = TextbookCow { name: 615, size: 22.0, days_in_milk: 40, lactation: 3 }
+  files = textbook_files([cow], (_, ago) => Milked {
+    pen: "South",
+    percent: if 20 <= ago < 26 { 145.0 } else { 100.0 },
+  })
+
+  expect_list(whole_days(files), "1,615,South,3,40,no dip now,0,0.0,0.0,0.0,0.0,0.0\n")
+}
+
+// The pen was 20% down 29, 28 and 1 days ago. Cow 1 was also at half 19 and 18 days ago, and on the
+// last two days.
+test "her own losses and her pen's are kept apart on the list and the sheet" with scenarios {
+  cows = [1, 2, 3, 4].map(name => TextbookCow { name, size: 20.0, days_in_milk: 39 })
+  files = north_files(cows, (cow, ago) => {
+    pen = if ago is 1 | 28 | 29 { 80.0 } else { 100.0 }
+    if cow == 1 and ago is 0 | 1 | 18 | 19 { pen / 2.0 } else { pen }
+  })
+
+  mates = [2, 3, 4].map(cow => "{cow},{cow},North,2,39,no dip now,0,0.0,0.0,0.0,7.3,19.8\n")
+  expect_list(
+    whole_days(files),
+    "1,1,North,2,39,in a dip,2,18.2,32.7,67.0,7.3,19.8\n" + mates.join(""),
+    on_sheet: [
+      `class="own" x="12" y="187">33 kg in 7 days, 67 kg in all<`,
+      `class="pen" x="198" y="187">7 kg in 7 days, 20 kg in all<`,
+      `class="figure end own" x="922" y="24">33 kg<`,
+      `class="figure end pen" x="1152" y="24">29 kg<`,
+    ],
+  )
+}
+
 // The first two cows come from pen A, and the others from pen B.
-fn regrouped(cow: Int, ago: Int, days: Int, percent: Int) -> Milked {
+fn regrouped(cow: Int, ago: Int, days: Int, percent: F64) -> Milked {
   if ago < days { return Milked { pen: "New", percent } }
   Milked { pen: if cow % 10 <= 2 { "A" } else { "B" } }
 }
@@ -393,7 +369,7 @@ test "with no hospital, cows who are regrouped during a drop share it" with scen
 
     """
 
-  files = textbook_files(cows, (cow, ago) => regrouped(cow, ago, days: 4, percent: 80))
+  files = textbook_files(cows, (cow, ago) => regrouped(cow, ago, days: 4, percent: 80.0))
   with_files(files, () => {
     expect run_command("list m.csv c.csv --no-hospital") == CommandResult { stdout: header + rows }
     expect run_command("sheet m.csv c.csv --no-hospital").stdout.count(">pen drop<") == 4
@@ -406,8 +382,8 @@ test "with no hospital, cows who are regrouped during a drop share it" with scen
 test "every loss in a named hospital is her own, and other pens keep their drops" with scenarios {
   cows = pen_mates(21, 19, [25.1, 21.0, 23.0, 22.6]) + pen_mates(31, 19, [24.2, 25.3, 19.8, 25.7])
   files = textbook_files(cows, (cow, ago) => {
-    if cow > 30 { return regrouped(cow, ago, days: 3, percent: 78) }
-    Milked { pen: "Sick", percent: if ago < 3 { 80 } else { 100 } }
+    if cow > 30 { return regrouped(cow, ago, days: 3, percent: 78.0) }
+    Milked { pen: "Sick", percent: if ago < 3 { 80.0 } else { 100.0 } }
   })
 
   rows = """
@@ -469,11 +445,11 @@ test "once the hospitals are named, just the ill cows have dips, however the her
   (admitted, fell) = (moved + rng.between(0, 6), moved - rng.between(0, 1))
   files = textbook_files(cows, (cow, ago) => {
     if cow < ill and ago < admitted {
-      return Milked { pen: "Sick", percent: if ago < fell { 70 } else { 100 } }
+      return Milked { pen: "Sick", percent: if ago < fell { 70.0 } else { 100.0 } }
     }
 
     pen = if ago >= moved { cow % 3 } else { first_pen + places[cow] % 2 }
-    Milked { pen: "{pen}", percent: if ago < drop_days { depth } else { 100 } }
+    Milked { pen: "{pen}", percent: if ago < drop_days { F64(depth) } else { 100.0 } }
   })
 
   option = if ill == 0 { "--no-hospital" } else { "--hospital Sick" }
@@ -482,18 +458,8 @@ test "once the hospitals are named, just the ill cows have dips, however the her
   })
 }
 
-// Expects the list to have these rows, and it and the sheet to warn of one pen's 4 unread cows.
-fn expect_north_unread(files: Files, rows: Str) {
-  warning =
-    "Cows have gone unread in pen North (4 cows). Check the meters, unless they were dried off."
-  stderr = "milksheet: {warning}\n"
-  with_files(files, () => {
-    expect run_command("list m.csv c.csv") == CommandResult { stdout: header + rows, stderr }
-    picture = run_command("sheet m.csv c.csv")
-    expect picture.exit_code == 0 and picture.stderr == stderr
-    expect picture.stdout.count(">{warning}<") == 1
-  })
-}
+const north_unread =
+  "Cows have gone unread in pen North (4 cows). Check the meters, unless they were dried off."
 
 test "a pen whose rows have stopped is named, though its cows have left the list" with scenarios {
   sizes = [21.0, 22.0, 23.0, 24.0]
@@ -510,13 +476,13 @@ test "a pen whose rows have stopped is named, though its cows have left the list
 
     """
 
-  expect_north_unread(files, rows)
+  expect_list(files, rows, warning: north_unread)
 }
 
 test "a pen is named once most of its cows have had three blank days" with scenarios {
   cows = pen_mates(61, 14, [20.0, 21.0, 22.0, 23.0, 24.0, 25.0, 26.0])
   files = textbook_files(cows, (cow, ago) => {
-    Milked { pen: "North", percent: if cow <= 64 and ago < 3 { 0 } else { 100 } }
+    Milked { missed_as: if cow <= 64 and ago < 3 { "0.00" } else { none } }
   })
 
   rows = """
@@ -530,13 +496,13 @@ test "a pen is named once most of its cows have had three blank days" with scena
 
     """
 
-  expect_north_unread(files, rows)
+  expect_list(files, rows, warning: north_unread)
 }
 
 test "every pen that has gone unread is named, in lines that fit the sheet" with scenarios {
   files = textbook_files(pen_mates(0, 3, List.filled(400, 22.0)), (cow, ago) => {
     if ago > 3 { return none }
-    Milked { pen: "Barn {cow / 4}", percent: if ago < 3 { 0 } else { 100 } }
+    Milked { pen: "Barn {cow / 4}", missed_as: if ago < 3 { "0.00" } else { none } }
   })
 
   with_files(files, () => {
@@ -557,7 +523,7 @@ test "a herd can go from three milkings to two, and no absent row counts as no m
   cows = pen_mates(71, 24, [20.9]) + pen_mates(72, 22, [23.4])
   files = textbook_files(cows, (cow, ago) => Milked {
     pen: "North",
-    percent: if cow == 72 and ago < 5 { 80 } else { 100 },
+    percent: if cow == 72 and ago < 5 { 80.0 } else { 100.0 },
     milkings: if ago < 5 { 2 } else { 3 },
     lacks_last_row: cow == 71 and 5 <= ago < 8,
   })
@@ -568,12 +534,10 @@ test "a herd can go from three milkings to two, and no absent row counts as no m
 
     """
 
-  with_files(files, () => {
-    expect run_command("list m.csv c.csv --milkings 2@2026-11-26")
-      == CommandResult { stdout: header + rows }
-    picture = run_command("sheet m.csv c.csv --milkings 2@2026-11-26").stdout
-    expect picture.contains(">in a dip for 5 days<") and picture.contains(">no dip now<")
-  })
+  expect_list(files, rows, "--milkings 2@2026-11-26", on_sheet: [
+    ">in a dip for 5 days<",
+    ">no dip now<",
+  ])
 }
 
 test "a pen's own milkings come before the herd's, from the day that they begin" with scenarios {
@@ -582,13 +546,13 @@ test "a pen's own milkings come before the herd's, from the day that they begin"
     81 => Milked { pen: "Fresh", milkings: 3, lacks_last_row: ago < 3 }
     82 => Milked {
       pen: "Low",
-      percent: if 6 <= ago < 10 { 80 } else { 100 },
+      percent: if 6 <= ago < 10 { 80.0 } else { 100.0 },
       milkings: if ago < 10 { 2 } else { 3 },
       lacks_last_row: 10 <= ago < 12,
     }
     else => Milked {
       pen: "High",
-      percent: if ago < 3 { 80 } else { 100 },
+      percent: if ago < 3 { 80.0 } else { 100.0 },
       milkings: if ago < 5 { 2 } else { 3 },
     }
   })
@@ -601,9 +565,7 @@ test "a pen's own milkings come before the herd's, from the day that they begin"
     """
 
   options = "--milkings 2@2026-11-26 --milkings 3 --milkings Fresh=3 --milkings Low=2@2026-11-21"
-  with_files(files, () => {
-    expect run_command("list m.csv c.csv {options}") == CommandResult { stdout: header + rows }
-  })
+  expect_list(files, rows, options)
 }
 
 test "milkings from a date that isn't valid, or in an unknown pen, are refused" with scenarios {
@@ -676,10 +638,10 @@ test "a long drop is no dip for the cow who calved first" with scenarios {
     + pen_mates(99, 20, [22.5])
   files = textbook_files(cows, (cow, ago) => {
     if cow == 99 {
-      return Milked { pen: "South", percent: if ago < 3 { 80 } else { 100 } }
+      return Milked { pen: "South", percent: if ago < 3 { 80.0 } else { 100.0 } }
     }
 
-    Milked { pen: "North", percent: if ago < 24 { 80 } else { 100 } }
+    Milked { pen: "North", percent: if ago < 24 { 80.0 } else { 100.0 } }
   })
 
   with_files(files, () => {
@@ -699,7 +661,7 @@ test "a drop that every curve has sunk to isn't shown, but is still no dip for a
   cows = pen_mates(1, 35, [21.0, 22.0, 23.0, 24.0]) + pen_mates(5, 50, [25.0])
   files = textbook_files(cows, (cow, ago) => {
     if cow == 5 and ago >= joined { return Milked { pen: "South" } }
-    Milked { pen: "North", percent: if ago < 30 { 80 } else { 100 } }
+    Milked { pen: "North", percent: if ago < 30 { 80.0 } else { 100.0 } }
   })
 
   with_files(files, () => {
@@ -713,15 +675,8 @@ test "a drop that every curve has sunk to isn't shown, but is still no dip for a
 const header_with_declines = header.replace("\n", ",own_decline_pct\n")
 
 // `percent` is given a cow's name and how many days ago it is, and returns none if she has no row.
-fn north_files(cows: [TextbookCow], percent: fn(Int, Int) -> Int?) -> Files {
-  textbook_files(cows, (cow, ago) => Milked { pen: "North", percent: try percent(cow, ago) })
-}
-
-fn expect_declines(files: Files, rows: Str, options: Str = "") {
-  with_files(files, () => {
-    expect run_command("list m.csv c.csv --own-decline {options}")
-      == CommandResult { stdout: header_with_declines + rows }
-  })
+fn north_files(cows: [TextbookCow], percent: fn(Int, Int) -> F64?) -> Files {
+  textbook_files(cows, (cow, ago) => Milked { percent: try percent(cow, ago) })
 }
 
 test "her own decline needs 30 days, the first and last 45 apart" with scenarios {
@@ -739,7 +694,7 @@ test "her own decline needs 30 days, the first and last 45 apart" with scenarios
       else => ago <= 84 and ago % 3 == 0
     }
 
-    if is_read { 100 } else { none }
+    if is_read { 100.0 } else { none }
   })
 
   rows = """
@@ -749,38 +704,42 @@ test "her own decline needs 30 days, the first and last 45 apart" with scenarios
 
     """
 
-  expect_declines(files, rows)
+  expect_list(files, rows, "--own-decline")
 }
 
 test "a step isn't a decline" with scenarios {
   cow = TextbookCow { name: 131, size: 22.93, days_in_milk: 120 }
-  expect_declines(
-    north_files([cow], (_, ago) => if ago < 24 { 85 } else { 100 }),
+  expect_list(
+    north_files([cow], (_, ago) => if ago < 24 { 85.0 } else { 100.0 }),
     "1,131,North,2,120,in a dip,1,5.9,41.4,144.0,0.0,0.0,0.0\n",
+    "--own-decline",
   )
 }
 
 test "a decline is printed plainly, and never as -0.0" with scenarios {
   (decline, printed) = each((-0.04, "0.0"), (-0.1, "-0.1"), (-4.0, "-4.0"), (-12.0, "-8.0"))
-  expect_declines(
-    north_files([TextbookCow { name: 7, size: 22.0, days_in_milk: 60, decline }], (_, _) => 100),
+  expect_list(
+    north_files([TextbookCow { name: 7, size: 22.0, days_in_milk: 60, decline }], (_, _) => 100.0),
     "1,7,North,2,60,no dip now,0,0.0,0.0,0.0,0.0,0.0,{printed}\n",
+    "--own-decline",
   )
 }
 
 test "her dips are measured from her own decline, and aren't fitted to it" with scenarios {
   cow = TextbookCow { name: 111, size: 20.03, days_in_milk: 170, decline: 5.0 }
-  expect_declines(
-    north_files([cow], (_, ago) => if ago < 3 or 80 <= ago <= 84 { 80 } else { 100 }),
+  expect_list(
+    north_files([cow], (_, ago) => if ago < 3 or 80 <= ago <= 84 { 80.0 } else { 100.0 }),
     "1,111,North,2,170,in a dip,2,4.7,14.1,45.1,0.0,0.0,5.0\n",
+    "--own-decline",
   )
 }
 
 test "her own decline isn't carried into a dip that's still open" with scenarios {
   cow = TextbookCow { name: 121, size: 22.49, days_in_milk: 140, decline: 4.0 }
-  expect_declines(
-    north_files([cow], (_, ago) => if ago < 30 { 60 } else { 100 }),
+  expect_list(
+    north_files([cow], (_, ago) => if ago < 30 { 60.0 } else { 100.0 }),
     "1,121,North,2,140,in a dip,1,13.5,94.5,405.1,0.0,0.0,4.0\n",
+    "--own-decline",
   )
 }
 
@@ -798,11 +757,11 @@ test "a cow is fading if her own decline is printed as 6.0 or more" with scenari
     TextbookCow { name: 103, size: 22.35, days_in_milk: 220, decline: -4.0, lactation: 3 },
   ]
 
-  files = north_files(cows, (cow, ago) => match (cow, ago) {
-    (102, 1 | 40 | 41) => 0
-    (103, 2) => 300
+  files = textbook_files(cows, (cow, ago) => match (cow, ago) {
+    (102, 1 | 40 | 41) => Milked { missed_as: "0.00" }
+    (103, 2) => Milked { percent: 300.0 }
     (103, 181..=220) => none
-    else => 100
+    else => Milked {}
   })
 
   rows = """
@@ -812,14 +771,15 @@ test "a cow is fading if her own decline is printed as 6.0 or more" with scenari
 
     """
 
-  expect_declines(files, rows)
+  expect_list(files, rows, "--own-decline")
 }
 
 test "a steeper slide is held at 8.0" with scenarios {
   cow = TextbookCow { name: 151, size: 17.94, days_in_milk: 110, decline: 9.0 }
-  expect_declines(
-    north_files([cow], (_, _) => 100),
+  expect_list(
+    north_files([cow], (_, _) => 100.0),
     "1,151,North,2,110,fading,0,0.0,0.0,0.0,0.0,0.0,8.0\n",
+    "--own-decline",
   )
 }
 
@@ -833,10 +793,14 @@ test "--fading shows a fading cow whatever her status" with scenarios {
 
   files = north_files(cows, (cow, ago) => {
     if cows[cow - 161].days_in_milk - ago < 20 { return none }
-    if ago < 12 { 80 } else { 100 }
+    if ago < 12 { 80.0 } else { 100.0 }
   })
 
-  expect_declines(files, "1,161,North,2,130,pen drop,0,0.0,0.0,0.0,32.9,57.0,6.5\n", "--fading")
+  expect_list(
+    files,
+    "1,161,North,2,130,pen drop,0,0.0,0.0,0.0,32.9,57.0,6.5\n",
+    "--own-decline --fading",
+  )
 }
 
 // Cows 2, 3 and 4 are fading, and cow 4 has just dipped. Cows 1 and 2 are in pen A, and 5 in C.
@@ -850,7 +814,7 @@ fn fading_files() -> Files {
 
   textbook_files(cows, (cow, ago) => Milked {
     pen: ["A", "B", "C"][(cow - 1) / 2],
-    percent: if cow == 4 and ago < 3 { 70 } else { 100 },
+    percent: if cow == 4 and ago < 3 { 70.0 } else { 100.0 },
   })
 }
 
@@ -867,7 +831,7 @@ test "--fading keeps the herd's ranks, and --pen and --top choose among those co
 
 test "--fading needs --own-decline" with scenarios {
   cow = TextbookCow { name: 171, size: 20.0, days_in_milk: 5 }
-  with_files(north_files([cow], (_, _) => 100), () => {
+  with_files(north_files([cow], (_, _) => 100.0), () => {
     expect run_command("{each("list", "sheet")} m.csv c.csv --fading")
       == refusal(2, "--fading needs --own-decline")
   })
@@ -907,12 +871,6 @@ test "the sheet says how many fading cows it shows, or that there are none" with
 
 const pens_apart: List<Text> = ["North", "South", "East", "West"]
 
-fn expect_rows(files: Files, options: Str, rows: Str) {
-  with_files(files, () => {
-    expect run_command("list m.csv c.csv {options}") == CommandResult { stdout: header + rows }
-  })
-}
-
 // Today, cow 201 is 19.5% down, 202 is 20.5% and 203 is 47%. Cow 204 is at half, but has no curve.
 fn first_bad_day_files(sizes: [F64]) -> Files {
   cows = [(201, 80, 2), (202, 120, 1), (203, 60, 3), (204, 3, 2)].map(
@@ -928,11 +886,7 @@ fn first_bad_day_files(sizes: [F64]) -> Files {
     if ago >= 24 { return none }
     pen: Text = if cow == 204 { "Fresh" } else { pens_apart[cow - 201] }
     if ago > 0 { return Milked { pen } }
-    Milked {
-      pen,
-      percent: [80, 79, 53, 50][cow - 201],
-      fraction: if cow <= 202 { 0.5 } else { 0.0 },
-    }
+    Milked { pen, percent: [80.5, 79.5, 53.0, 50.0][cow - 201] }
   })
 }
 
@@ -946,7 +900,7 @@ test "a cow who is short by the alert's percentage is down today, if she has a c
 
     """
 
-  expect_rows(first_bad_day_files([20.314, 19.402, 19.933, 20.269]), "--alert 20", rows)
+  expect_list(first_bad_day_files([20.314, 19.402, 19.933, 20.269]), rows, "--alert 20")
 }
 
 test "without --alert, one bad day doesn't show" with scenarios {
@@ -958,7 +912,7 @@ test "without --alert, one bad day doesn't show" with scenarios {
 
     """
 
-  expect_rows(first_bad_day_files([19.561, 20.418, 20.316, 19.707]), "", rows)
+  expect_list(first_bad_day_files([19.561, 20.418, 20.316, 19.707]), rows)
 }
 
 // Cow 212 has been 20% down for five days. Today 211 is 25% down, 213 is 30% and 214 is 60%.
@@ -972,7 +926,7 @@ fn down_and_dipped_files() -> Files {
     is_ill = ago == 0 or (cow == 212 and ago < 5)
     Milked {
       pen: pens_apart[cow - 211],
-      percent: if is_ill { [75, 80, 70, 40][cow - 211] } else { 100 },
+      percent: if is_ill { [75.0, 80.0, 70.0, 40.0][cow - 211] } else { 100.0 },
     }
   })
 }
@@ -986,7 +940,7 @@ test "cows who are down today take their places among those in a dip" with scena
 
     """
 
-  expect_rows(down_and_dipped_files(), "--alert 20", rows)
+  expect_list(down_and_dipped_files(), rows, "--alert 20")
 }
 
 // Cow 221 was 40% down yesterday. After a dip each, 222 is 30% down today, and 223 was 12%
@@ -1001,10 +955,10 @@ fn relapse_files(sizes: [F64]) -> Files {
   textbook_files(cows, (cow, ago) => {
     if ago >= 24 { return none }
     percent = match (cow, ago) {
-      (221, 1) | (223, 4 | 5) => 60
-      (222, 0 | 4..=6) => 70
-      (223, 1) => 88
-      else => 100
+      (221, 1) | (223, 4 | 5) => 60.0
+      (222, 0 | 4..=6) => 70.0
+      (223, 1) => 88.0
+      else => 100.0
     }
 
     Milked { pen: pens_apart[cow - 221], percent }
@@ -1019,14 +973,14 @@ test "a recovering cow can be down today, and no earlier day counts" with scenar
 
     """
 
-  expect_rows(relapse_files([20.406, 20.068, 20.171]), "--alert 25", rows)
+  expect_list(relapse_files([20.406, 20.068, 20.171]), rows, "--alert 25")
 }
 
 test "--alert goes by the report's day, and a cow keeps her rank in the herd" with scenarios {
-  expect_rows(
+  expect_list(
     relapse_files([19.624, 20.591, 20.432]),
-    "--alert 10 --as-of 2026-11-29 --pen East",
     "2,223,East,2,69,down today,1,4.5,30.0,30.0,0.0,0.0\n",
+    "--alert 10 --as-of 2026-11-29 --pen East",
   )
 }
 
@@ -1040,7 +994,7 @@ fn down_and_fading_files() -> Files {
     if ago > 90 { return none }
     Milked {
       pen: pens_apart[cow - 231],
-      percent: if ago == 0 { [70, 60, 100][cow - 231] } else { 100 },
+      percent: if ago == 0 { [70.0, 60.0, 100.0][cow - 231] } else { 100.0 },
     }
   })
 }
@@ -1052,12 +1006,12 @@ test "she's measured from her own decline, and --fading shows her when she's dow
 
     """
 
-  expect_declines(down_and_fading_files(), rows, "--alert 20 --fading")
+  expect_list(down_and_fading_files(), rows, "--own-decline --alert 20 --fading")
 }
 
 test "--alert takes a whole number from 10 to 50" with scenarios {
   cow = TextbookCow { name: 241, size: 19.56, days_in_milk: 5 }
-  with_files(north_files([cow], (_, _) => 100), () => {
+  with_files(north_files([cow], (_, _) => 100.0), () => {
     command = each("list m.csv c.csv --alert", "sheet m.csv c.csv --alert")
     for percent in [10, 50] { expect run_command("{command} {percent}").exit_code == 0 }
     for percent in ["9", "51", "0", "-20", "20.5", "20%", "many", ""] {
@@ -1118,7 +1072,7 @@ fn two_cow_files() -> Files {
 
   textbook_files(cows, (cow, ago) => {
     if ago >= 10 { return none }
-    percent = if cow == 502 and ago == 0 { 70 } else { 100 }
+    percent = if cow == 502 and ago == 0 { 70.0 } else { 100.0 }
     Milked { pen: pens_apart[cow - 501], percent, milkings: 2 }
   })
 }
@@ -1208,7 +1162,7 @@ fn half_milked_files(lacks_evening: Bool) -> Files {
     List.filled_by(4, at => TextbookCow { name: 201 + at, size: 20.0, days_in_milk: 60 + 10 * at })
   textbook_files(cows, (cow, ago) => {
     if ago >= 8 { return none }
-    percent = if cow == 203 and ago == 0 { 60 } else { 100 }
+    percent = if cow == 203 and ago == 0 { 60.0 } else { 100.0 }
     Milked { pen: "North", percent, milkings: 2, lacks_last_row: lacks_evening and ago == 0 }
   })
 }
@@ -1269,10 +1223,10 @@ test "a cow who milks normally through her pen's long drop has no dip" with scen
   files = textbook_files([bystander] + staggered(101, 8, 50, apart: 12), (cow, ago) => {
     if cow == 100 { return bystander_day(ago) }
     if ago >= 42 { return none }
-    Milked { pen: "North", percent: if cow != 102 and 7 <= ago < 22 { 80 } else { 100 } }
+    Milked { pen: "North", percent: if cow != 102 and 7 <= ago < 22 { 80.0 } else { 100.0 } }
   })
 
-  expect_rows(files, "--top 1", "1,100,South,2,70,no dip now,0,0.0,0.0,0.0,0.0,0.0\n")
+  expect_list(files, "1,100,South,2,70,no dip now,0,0.0,0.0,0.0,0.0,0.0\n", "--top 1")
   with_files(files, () => {
     expect run_command("list m.csv c.csv").stdout
       .contains(",102,North,2,62,no dip now,0,0.0,0.0,0.0,0.0,0.1\n")
@@ -1290,10 +1244,10 @@ test "a spell of high readings makes no loss of her normal days, and hides no di
   files = textbook_files(cows, (cow, ago) => {
     if ago >= 70 { return none }
     percent = match (cow, ago) {
-      (301 | 302, 8..=29) => 115
-      (302, 0..=2) => 70
-      (303, 46..=49) => 80
-      else => 100
+      (301 | 302, 8..=29) => 115.0
+      (302, 0..=2) => 70.0
+      (303, 46..=49) => 80.0
+      else => 100.0
     }
 
     Milked { pen: pens_apart[cow - 301], percent }
@@ -1306,12 +1260,12 @@ test "a spell of high readings makes no loss of her normal days, and hides no di
 
     """
 
-  expect_rows(files, "", rows)
+  expect_list(files, rows)
 }
 
 test "a whole pen's spell of high readings makes no drop of its normal milk" with scenarios {
   files = north_files(staggered(311, 4, 60, apart: 10), (_, ago) => {
-    if ago >= 42 { none } else if 7 <= ago < 22 { 115 } else { 100 }
+    if ago >= 42 { none } else if 7 <= ago < 22 { 115.0 } else { 100.0 }
   })
 
   rows = """
@@ -1322,7 +1276,7 @@ test "a whole pen's spell of high readings makes no drop of its normal milk" wit
 
     """
 
-  expect_rows(files, "", rows)
+  expect_list(files, rows)
 }
 
 // Late slides to 20% down over the last 80 days. Six days ago cow 421 was moved there, and so was
@@ -1337,25 +1291,25 @@ fn slide_files(has_ill_cow: Bool) -> Files {
     if ago >= 100 { return none }
     if cow < 411 or (cow > 420 and ago >= 6) { return Milked { pen: "Early" } }
     percent = (100.0 - 0.25 * F64(max(80 - ago, 0))) * if cow == 422 { 0.6 } else { 1.0 }
-    Milked { pen: "Late", percent: 0, fraction: percent }
+    Milked { pen: "Late", percent }
   })
 }
 
 test "a cow who is moved into a pen that has slid slowly has no dip" with scenarios {
-  expect_rows(
+  expect_list(
     slide_files(has_ill_cow: false),
-    "--no-hospital --top 1",
     "1,100,South,2,70,no dip now,0,0.0,0.0,0.0,0.0,0.0\n",
+    "--no-hospital --top 1",
   )
 }
 
 test "of the cows who are moved into a slow slide, just one who falls further has a dip"
     with scenarios {
   files = slide_files(has_ill_cow: true)
-  expect_declines(
+  expect_list(
     files,
     "2,100,South,2,70,no dip now,0,0.0,0.0,0.0,0.0,0.0,\n",
-    "--no-hospital --pen South",
+    "--own-decline --no-hospital --pen South",
   )
   with_files(files, () => {
     expect cows_with_dips(run_command("list m.csv c.csv --no-hospital {each("", "--own-decline")}"))
