@@ -1,267 +1,8 @@
-// These tests run the real main on a simulated machine.
 import random
-import time
-import server/scenarios { CommandResult, read_file, run_command, write_file }
-
-const calvings = """
-  cow,date,lactation
-  Ada,2025-06-01,1
-  Ada,2026-08-01,2
-  Bea,2026-08-01,1
-  Cat,2026-09-28,3
-
-  """
-
-// Bea drops to half on the last two days. Ada misses a reading in each of the three ways.
-fn milkings() -> Text {
-  var text = "cow,date,milking,pen,milk\nAda,2026-01-05,1,North,9\nCat,2026-09-30,1,Fresh,8\n"
-  for day in 21..=30 {
-    for milking in 1..=2 {
-      text += "Bea,2026-09-{day},{milking},South,{if day >= 29 { 8 } else { 16 }}\n"
-      milk = match (day, milking) {
-        (26, 2) => continue
-        (27, 1) => ""
-        (28, 2) => "0"
-        else => "20"
-      }
-
-      text += "Ada,2026-09-{day},{milking},North,{milk}\n"
-    }
-  }
-
-  text
-}
-
-fn with_tool(scene: fn()) {
-  with_files(Files { records: milkings(), calved: calvings }, scene)
-}
-
-const header = "rank,cow,pen,lactation,days_in_milk,status,dips,"
-  + "own_latest_kg,own_week_kg,own_total_kg,pen_week_kg,pen_total_kg\n"
-
-const bea = "1,Bea,South,1,60,in a dip,1,16.0,32.0,32.0,0.0,0.0\n"
-const ada = "2,Ada,North,2,60,no dip now,0,0.0,0.0,0.0,0.0,0.0\n"
-const cat = "3,Cat,Fresh,3,2,too few readings,0,,,,,\n"
-
-fn refusal(exit_code: Int, message: Str) -> CommandResult {
-  CommandResult { exit_code, stderr: "milksheet: {message}\n" }
-}
-
-test "the list has every cow in milk, the most in need first" with scenarios {
-  with_tool(() => {
-    expect run_command("list m.csv c.csv") == CommandResult { stdout: header + bea + ada + cat }
-  })
-}
-
-test "options choose the cows, the day and the unit" with scenarios {
-  with_tool(() => {
-    expect run_command("list m.csv c.csv --top 1").stdout == header + bea
-    expect run_command("list m.csv c.csv --pen North").stdout == header + ada
-    expect run_command("list m.csv c.csv --unit lb --top 1").stdout
-      == header.replace("kg", "lb") + bea
-    expect run_command("list m.csv c.csv --as-of 2026-09-28 --pen South").stdout
-      == header + "2,Bea,South,1,58,no dip now,0,0.0,0.0,0.0,0.0,0.0\n"
-    expect run_command("list m.csv c.csv --milkings 3 --milkings South=2 --top 2").stdout
-      == header + bea + "2,Ada,North,2,60,too few readings,0,,,,,\n"
-  })
-}
-
-test "the output can be saved, but not over an input" with scenarios {
-  with_tool(() => {
-    expect run_command("list m.csv c.csv -o out.csv") == CommandResult {}
-    expect read_file("out.csv") == header + bea + ada + cat
-    expect run_command("list m.csv c.csv -o ./c.csv") == refusal(2, "--out is one of the inputs")
-    expect run_command("list m.csv c.csv -o none/out.csv").exit_code == 3
-  })
-}
-
-test "a record with no calving is refused, unless it's to be skipped" with scenarios {
-  with_tool(() => {
-    write_file("m.csv", milkings() + "Dot,2026-09-30,1,North,9\n")
-    expect run_command("list m.csv c.csv") == refusal(
-      1,
-      "m.csv, line 43: cow Dot has no calving on or before this date. Add it, or pass "
-        + "--skip-unmatched to leave out 1 such record",
-    )
-
-    warning = "Left out 1 record with no calving, the first for cow Dot on line 43."
-    expect run_command("list m.csv c.csv --skip-unmatched")
-      == CommandResult { stdout: header + bea + ada + cat, stderr: "milksheet: {warning}\n" }
-    expect run_command("sheet m.csv c.csv --skip-unmatched").stdout.contains(warning)
-  })
-}
-
-test "bad data and bad commands are refused" with scenarios {
-  with_tool(() => {
-    expect run_command("list c.csv m.csv")
-      == refusal(1, "m.csv, line 2: the header has no column named lactation")
-    expect run_command("list m.csv c.csv --as-of 2020-01-01")
-      == refusal(1, "m.csv has no records to report on")
-    expect run_command("list x c.csv") == refusal(2, "\"x\": no such file or folder")
-    expect run_command("list m.csv c.csv --pen West")
-      == refusal(2, "the records have no pen named West")
-    expect run_command("list m.csv c.csv --milkings North=0").exit_code == 2
-
-    write_file("m.csv", milkings() + "Cat,2026-09-30,1,Fresh,9\n")
-    expect run_command("list m.csv c.csv")
-      == refusal(1, "m.csv, line 43: line 3 has a different record of the same milking")
-  })
-}
-
-test "a sample depends only on its seed" with scenarios {
-  with_tool(() => {
-    for arguments in ["a", "b", "c --seed 2"] {
-      expect run_command("sample {arguments} --cows 4 --days 9") == CommandResult {}
-    }
-
-    expect read_file("a/milkings.csv") == read_file("b/milkings.csv")
-    expect read_file("a/milkings.csv") != read_file("c/milkings.csv")
-  })
-}
-
-test "a sample never replaces records" with scenarios {
-  with_tool(() => {
-    write_file("./calvings.csv", "real")
-    expect run_command("sample .").exit_code == 3
-    expect read_file("calvings.csv") == "real" and read_file("milkings.csv") is none
-  })
-}
-
-test "the sheet has a card for each cow, the most in need first" with scenarios {
-  with_tool(() => {
-    cards = cards_of("")
-    expect cards.size == 4 and cards[0].contains("2026-09-30 · 3 cows in milk")
-    for text in [
-      "1. Cow Bea",
-      "in a dip for 2 days",
-      "16 kg a day down",
-      "32 kg in 7 days, 32 kg in all",
-      "own-loss",
-    ] {
-      expect cards[1].contains(text)
-    }
-
-    expect cards[2].contains("2. Cow Ada") and cards[2].contains("missed")
-    expect not cards[2].contains("-loss")
-    expect cards[3].contains("3. Cow Cat") and cards[3].contains("Her losses are unknown")
-  })
-}
-
-test "a name can't break the picture" with scenarios {
-  with_tool(() => {
-    write_file("m.csv", milkings().replace("Bea", "<b>&\u{1}"))
-    write_file("c.csv", calvings.replace("Bea", "<b>&\u{1}"))
-    expect run_command("sheet m.csv c.csv").stdout.contains("Cow &lt;b&gt;&amp;\u{fffd}<")
-  })
-}
-
-test "a herd with no cow in milk still gets a sheet" with scenarios {
-  with_tool(() => {
-    expect run_command("sheet m.csv c.csv --as-of 2027-09-30").stdout.contains("No cow is in milk")
-  })
-}
-
-// Ada's second milking has no row on one day, so that day would pass for half of her milk.
-test "milkings for a pen that the records don't have are refused" with scenarios {
-  with_tool(() => {
-    expect run_command("list m.csv c.csv --milkings 1 --milkings north=2")
-      == refusal(2, "the records have no pen named north")
-  })
-}
-
-// A cow on the textbook curve, less `decline` percent in every 30 days. `days_in_milk` is on
-// 2026-11-30.
-data TextbookCow {
-  name: Int,
-  size: F64,
-  days_in_milk: Size,
-  decline: F64 = 0.0,
-  lactation: Int = 2,
-}
-
-// Makes cows who are numbered from `first`, and each of whom calved a day before the last.
-fn pen_mates(first: Int, days_in_milk: Size, sizes: [F64]) -> List<TextbookCow> {
-  List.filled_by(sizes.size, at => TextbookCow {
-    name: first + at,
-    size: sizes[at],
-    days_in_milk: days_in_milk + at,
-  })
-}
-
-// She gave `percent` of her curve, in a number of equal `milkings`. If those were missed, each row
-// has `missed_as` in place of a reading.
-data Milked {
-  pen: Text = "North",
-  percent: F64 = 100.0,
-  milkings: Int = 1,
-  lacks_last_row: Bool = false,
-  missed_as: Text? = none,
-}
-
-data Files { records: Text, calved: Text }
-
-fn with_files(files: Files, scene: fn()) {
-  scenarios.run(
-    main,
-    autostart: false,
-    files: [("m.csv", files.records), ("c.csv", files.calved)],
-    scene,
-  )
-}
-
-// `milked` is given a cow's name and how many days ago it is, and returns none if she has no row.
-fn textbook_files(cows: [TextbookCow], milked: fn(Int, Int) -> Milked?) -> Files {
-  last = time.Date.parse("2026-11-30")?.day_number() else panic("a date")
-  var records = "cow,date,milking,pen,milk\n", calved = "cow,date,lactation\n"
-  for cow in cows {
-    calved += "{cow.name},{time.Date.from_day_number(last - cow.days_in_milk)},{cow.lactation}\n"
-    for ago in 0..=cow.days_in_milk {
-      day = milked(cow.name, ago) else continue
-      t = F64(cow.days_in_milk - ago + 1)
-      kept = (1.0 - cow.decline / 100.0).pow((t - 1.0) / 30.0)
-      milk = cow.size * day.percent * t.pow(0.2) * (-0.0035 * t).exp() * kept
-      hundredths = milk.round().to_int() else panic("finite")
-      date = time.Date.from_day_number(last - ago)
-      for at in 0..day.milkings - Int(day.lacks_last_row) {
-        reading = day.missed_as else (F64((hundredths + at) / day.milkings) / 100.0).to_fixed(2)
-        records += "{cow.name},{date},{at + 1},{day.pen},{reading}\n"
-      }
-    }
-  }
-
-  Files { records, calved }
-}
-
-// Leaves out the `milking` column, as records do that have one row for each day.
-fn whole_days(files: Files) -> Files {
-  rows = files.records.lines().map(row => {
-    cells = row.split(',').list()
-    "{cells[0]},{cells[1]},{cells[3]},{cells[4]}\n"
-  })
-
-  Files { ..files, records: rows.join("") }
-}
-
-// Expects the list to have just these rows, and the sheet to show as many cows in a dip and all of
-// `on_sheet`. Both give the `warning`, and no other.
-fn expect_list(
-  files: Files,
-  rows: Str,
-  options: Str = "",
-  warning: Str? = none,
-  on_sheet: [Str] = [],
-) {
-  heading = if options.contains("--own-decline") { header_with_declines } else { header }
-  stderr: Text = if warning is some(text) { "milksheet: {text}\n" } else { "" }
-  with_files(files, () => {
-    expect run_command("list m.csv c.csv {options}")
-      == CommandResult { stdout: heading + rows, stderr }
-    picture = run_command("sheet m.csv c.csv {options}")
-    expect picture.exit_code == 0 and picture.stderr == stderr
-    expect picture.stdout.count(">in a dip for") == rows.count(",in a dip,")
-    if warning is some(text) { expect picture.stdout.count(">{text}<") == 1 }
-    for text in on_sheet { expect picture.stdout.contains(text) }
-  })
+import server/scenarios { CommandResult, run_command, write_file }
+import ./tests/command/helpers {
+  Files, Milked, TextbookCow, cards_of, expect_list, header, header_with_declines, north_files,
+  pen_mates, pens_apart, refusal, staggered, textbook_files, whole_days, with_files,
 }
 
 test "a cow who fell on day 5 is still in her dip on day 20" with scenarios {
@@ -517,118 +258,6 @@ test "every pen that has gone unread is named, in lines that fit the sheet" with
   })
 }
 
-// Cow 71 lacks her third row on the last three days that it was due.
-test "a herd can go from three milkings to two, and no absent row counts as no milk"
-    with scenarios {
-  cows = pen_mates(71, 24, [20.9]) + pen_mates(72, 22, [23.4])
-  files = textbook_files(cows, (cow, ago) => Milked {
-    pen: "North",
-    percent: if cow == 72 and ago < 5 { 80.0 } else { 100.0 },
-    milkings: if ago < 5 { 2 } else { 3 },
-    lacks_last_row: cow == 71 and 5 <= ago < 8,
-  })
-
-  rows = """
-    1,72,North,2,22,in a dip,1,8.1,40.0,40.0,0.0,0.0
-    2,71,North,2,24,no dip now,0,0.0,0.0,0.0,0.0,0.0
-
-    """
-
-  expect_list(files, rows, "--milkings 2@2026-11-26", on_sheet: [
-    ">in a dip for 5 days<",
-    ">no dip now<",
-  ])
-}
-
-test "a pen's own milkings come before the herd's, from the day that they begin" with scenarios {
-  cows = pen_mates(81, 24, [21.6]) + pen_mates(82, 22, [20.2, 24.2])
-  files = textbook_files(cows, (cow, ago) => match cow {
-    81 => Milked { pen: "Fresh", milkings: 3, lacks_last_row: ago < 3 }
-    82 => Milked {
-      pen: "Low",
-      percent: if 6 <= ago < 10 { 80.0 } else { 100.0 },
-      milkings: if ago < 10 { 2 } else { 3 },
-      lacks_last_row: 10 <= ago < 12,
-    }
-    else => Milked {
-      pen: "High",
-      percent: if ago < 3 { 80.0 } else { 100.0 },
-      milkings: if ago < 5 { 2 } else { 3 },
-    }
-  })
-
-  rows = """
-    1,83,High,2,23,in a dip,1,8.4,25.1,25.1,0.0,0.0
-    2,82,Low,2,22,recovering,1,0.0,6.7,26.5,0.0,0.0
-    3,81,Fresh,2,24,no reading,0,0.0,0.0,0.0,0.0,0.0
-
-    """
-
-  options = "--milkings 2@2026-11-26 --milkings 3 --milkings Fresh=3 --milkings Low=2@2026-11-21"
-  expect_list(files, rows, options)
-}
-
-test "milkings from a date that isn't valid, or in an unknown pen, are refused" with scenarios {
-  with_tool(() => {
-    setting = each("2@2026-02-30", "North=2@2026-9-1", "2@", "2@2026-09-01@2026-09-02")
-    expect run_command("list m.csv c.csv --milkings {setting}")
-      == refusal(2, "--milkings {setting} needs a date such as 2026-11-30 after the @")
-    expect run_command("list m.csv c.csv --milkings @2026-09-01").exit_code == 2
-    expect run_command("list m.csv c.csv --milkings West=2@2030-01-01")
-      == refusal(2, "the records have no pen named West")
-  })
-}
-
-table Scope | prefix: Str {
-  herd      | ""
-  hers      | "a@b=c="
-  other     | "Other="
-}
-
-type Count = Int where 1 <= it <= 4
-type LateDay = Int where 26 <= it <= 30
-
-// `from` is a day in November.
-data Given { scope: Scope, count: Count, from: LateDay? }
-
-fn Given.option(self) -> Text {
-  " --milkings {@scope.prefix}{@count}" + if @from is some(day) { "@2026-11-{day}" } else { "" }
-}
-
-// Walks back from the day to the first on which a setting began.
-fn model_due(settings: [Given], day: Int) -> Int? {
-  for scope in [Scope.hers, Scope.herd] {
-    for from in reverse 0..=day {
-      for setting in reverse settings {
-        if setting.scope == scope and (setting.from else 0) == from { return setting.count }
-      }
-    }
-  }
-
-  none
-}
-
-// Cow 1 is read on just five days, so she has a curve just if each has all the rows that were due.
-// Cow 2 is in the other pen, and has the highest milking in the records.
-test "each day is held to its latest setting, whatever order they're given in" (
-  settings: List<Given>,
-) with scenarios {
-  set_time_limit(120s)
-  short_day = each(25..=30)
-  files = textbook_files(pen_mates(1, 4, [22.0, 22.0]), (cow, ago) => {
-    if cow == 2 { return Milked { pen: "Other", milkings: 4 } }
-    due = model_due(settings, 30 - ago) else 4
-    Milked { pen: "a@b=c", milkings: due, lacks_last_row: 30 - ago == short_day }
-  })
-
-  options = settings.map(setting => setting.option()).join("")
-  with_files(files, () => {
-    status = if short_day == 25 { "no dip now" } else { "too few readings" }
-    list = run_command("list m.csv c.csv{options}")
-    expect list.exit_code == 0 and list.stdout.contains("\"a@b=c\",\"2\",\"4\",\"{status}\"")
-  })
-}
-
 // North has been 20% down for 24 days. That's under half of cow 91's days, and most of the others'.
 test "a long drop is no dip for the cow who calved first" with scenarios {
   cows = pen_mates(91, 55, [23.0])
@@ -670,13 +299,6 @@ test "a drop that every curve has sunk to isn't shown, but is still no dip for a
     expect list.stdout.count(",pen drop,") == if joined == 0 { 0 } else { 5 }
     expect run_command("list m.csv c.csv --alert 10") == list
   })
-}
-
-const header_with_declines = header.replace("\n", ",own_decline_pct\n")
-
-// `percent` is given a cow's name and how many days ago it is, and returns none if she has no row.
-fn north_files(cows: [TextbookCow], percent: fn(Int, Int) -> F64?) -> Files {
-  textbook_files(cows, (cow, ago) => Milked { percent: try percent(cow, ago) })
 }
 
 test "her own decline needs 30 days, the first and last 45 apart" with scenarios {
@@ -837,12 +459,6 @@ test "--fading needs --own-decline" with scenarios {
   })
 }
 
-fn cards_of(options: Str) -> List<Text> {
-  run_command("sheet m.csv c.csv {options}").stdout
-    .split_text(`<g class="card"`)
-    .map(card => Text(card))
-}
-
 test "each card gives her own decline if she has one, and the key explains it" with scenarios {
   with_files(fading_files(), () => {
     cards = cards_of("--own-decline")
@@ -868,8 +484,6 @@ test "the sheet says how many fading cows it shows, or that there are none" with
     expect cards.size == count + 1 and cards[0].contains(">{title}<")
   })
 }
-
-const pens_apart: List<Text> = ["North", "South", "East", "West"]
 
 // Today, cow 201 is 19.5% down, 202 is 20.5% and 203 is 47%. Cow 204 is at half, but has no curve.
 fn first_bad_day_files(sizes: [F64]) -> Files {
@@ -1062,100 +676,6 @@ test "the heading counts the whole herd's cows who are down today, apart from th
   })
 }
 
-// Cow 502 is 30% down today.
-fn two_cow_files() -> Files {
-  cows = [(501, 80), (502, 90)].map(((name, days_in_milk)) => TextbookCow {
-    name,
-    size: 20.0,
-    days_in_milk,
-  })
-
-  textbook_files(cows, (cow, ago) => {
-    if ago >= 10 { return none }
-    percent = if cow == 502 and ago == 0 { 70.0 } else { 100.0 }
-    Milked { pen: pens_apart[cow - 501], percent, milkings: 2 }
-  })
-}
-
-test "a record that's left out sets no day and no milkings, and contradicts nothing"
-    with scenarios {
-  strays = """
-    9999,2026-12-01,1,North,12.0
-    9999,2026-11-25,4,Test,1.0
-    0,2026-11-28,1,North,12.0
-    0,2026-11-28,1,North,31.5
-
-    """
-
-  rows = """
-    1,502,South,2,90,down today,0,10.8,0.0,0.0,0.0,0.0
-    2,501,North,2,80,no dip now,0,0.0,0.0,0.0,0.0,0.0
-
-    """
-
-  files = two_cow_files()
-  with_files(Files { ..files, records: files.records + strays }, () => {
-    warning = "Left out 4 records with no calving, the first for cow 9999 on line 42."
-    expect run_command("list m.csv c.csv --skip-unmatched --alert 20")
-      == CommandResult { stdout: header + rows, stderr: "milksheet: {warning}\n" }
-
-    write_file("m.csv", files.records + "9999,2026-11-30,1,North,lots\n")
-    expect run_command("list m.csv c.csv --skip-unmatched")
-      == refusal(1, "m.csv, line 42: expected milk from 0 to 500, or a blank for a missed reading")
-  })
-}
-
-// A row of one of three cows, for a day before she had calved.
-data Stray { cow: StrayCow, day: u8, milking: days.Milking, pen: u8, milk: u8 }
-
-table StrayCow | name_in_file: Str | last_day: Str {
-  unknown      | "9999"            | "2026-12-05"
-  unborn       | "503"             | "2026-12-02"
-  listed       | "501"             | "2026-09-10"
-}
-
-const stray_pens: List<Text> = ["North", "South", "Test"]
-
-fn Stray.row(self) -> Text {
-  last = time.Date.parse(@cow.last_day)?.day_number() else panic("a date")
-  date = time.Date.from_day_number(last - Int(@day) % 8)
-  "{@cow.name_in_file},{date},{@milking},{stray_pens[Int(@pen) % 3]},{@milk}\n"
-}
-
-test "apart from its warning, a run is the same without the records that it leaves out" (
-  strays: List<Stray>,
-  has_others: Bool,
-) with scenarios {
-  set_time_limit(120s)
-  files = two_cow_files()
-  (heading, others) = files.records.cut('\n')
-  kept = if has_others { others else "" } else { "" }
-  option = each("--alert 20", "--as-of 2026-12-01", "--pen Test", "--hospital Test")
-  with_files(
-    Files { records: "{heading}\n{kept}", calved: files.calved + "503,2026-12-03,1\n" },
-    () => {
-      without = run_command("list m.csv c.csv {option}")
-      write_file("m.csv", "{heading}\n{strays.map(stray => stray.row()).join("")}{kept}")
-      found = run_command("list m.csv c.csv --skip-unmatched {option}")
-      expect found.exit_code == without.exit_code and found.stdout == without.stdout
-      expect found.stderr.lines().filter(line => not line.contains("Left out"))
-        == without.stderr.lines()
-    },
-  )
-}
-
-test "if no record has a calving, the run says so, whether or not they're skipped" with scenarios {
-  with_tool(() => {
-    write_file("m.csv", "cow,date,pen,milk\nDot,2026-09-30,North,9\n")
-    expect run_command("list m.csv c.csv").stderr.contains("line 2: cow Dot has no calving")
-    expect run_command("list m.csv c.csv --skip-unmatched") == refusal(
-      1,
-      "Left out 1 record with no calving, the first for cow Dot on line 2.\n"
-        + "milksheet: m.csv has no records to report on",
-    )
-  })
-}
-
 // Cow 203 is 40% down today, but the evening's rows may not be in.
 fn half_milked_files(lacks_evening: Bool) -> Files {
   cows =
@@ -1199,15 +719,6 @@ test "one row that's dated a day late leaves its pen not checked" with scenarios
     expect late.exit_code == 0
       and late.stderr.contains("not checked")
       and late.stderr.contains("2026-12-01")
-  })
-}
-
-// Cows numbered from `first`, each of whom calved `apart` days before the last.
-fn staggered(first: Int, count: Size, days_in_milk: Size, apart: Size) -> List<TextbookCow> {
-  List.filled_by(count, at => TextbookCow {
-    name: first + at,
-    size: 20.0,
-    days_in_milk: days_in_milk + apart * at,
   })
 }
 
