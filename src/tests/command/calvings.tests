@@ -3,8 +3,8 @@ import time
 import server/scenarios { CommandResult, run_command, write_file }
 import /src/days { Milking }
 import ./helpers {
-  Files, Milked, TextbookCow, ada, bea, cat, header, milkings, pens_apart, refusal, textbook_files,
-  with_files, with_tool,
+  Files, Milked, TextbookCow, ada, bea, cat, expect_list, header, milkings, north_files, pens_apart,
+  refusal, textbook_files, whole_days, with_files, with_tool,
 }
 
 test "a record with no calving is refused, unless it's to be skipped" with scenarios {
@@ -114,5 +114,16 @@ test "apart from its warning, a run is the same without the records that it leav
       expect found.stderr.lines().filter(line => not line.contains("Left out"))
         == without.stderr.lines()
     },
+  )
+}
+
+test "milk after a long break, late in her lactation, is warned of as a missing calving"
+    with scenarios {
+  cow = TextbookCow { name: 621, size: 20.0, days_in_milk: 220 }
+  files = north_files([cow], (_, ago) => if ago < 10 or 50 <= ago < 60 { 100.0 } else { none })
+  expect_list(
+    whole_days(files),
+    "1,621,North,2,220,no dip now,0,0.0,0.0,0.0,0.0,0.0\n",
+    warning: "A calving may be missing for cow 621: milking starts again after a month's break.",
   )
 }

@@ -71,6 +71,14 @@ test "coming back from a spell of high readings isn't a fall" with scenarios {
   expect_list(whole_days(files), "1,615,South,3,40,no dip now,0,0.0,0.0,0.0,0.0,0.0\n")
 }
 
+// She had 20 days at one level, 30 far above it, and then 90 at the first again.
+test "coming down by a quarter from a rise that was most of her days is a sharp fall"
+    with scenarios {
+  cow = TextbookCow { name: 651, size: 20.0, days_in_milk: 139 }
+  files = north_files([cow], (_, ago) => if 90 <= ago < 120 { 100.0 } else { 70.0 })
+  expect_list(whole_days(files), "1,651,North,2,139,in a dip,2,9.9,69.6,1133.8,0.0,0.0\n")
+}
+
 // Cows 301 and 302 had 22 days that were 15% higher. 302 has since fallen, and 303 once did.
 test "a spell of high readings makes no loss of her normal days, and hides no dip" with scenarios {
   cows = List.filled_by(3, at => TextbookCow {

@@ -142,7 +142,11 @@ pub fn expect_list(
     picture = run_command("sheet m.csv c.csv {options}")
     expect picture.exit_code == 0 and picture.stderr == stderr
     expect picture.stdout.count(">in a dip for") == rows.count(",in a dip,")
-    if warning is some(text) { expect picture.stdout.count(">{text}<") == 1 }
+    if warning is some(text) {
+      escaped = text.replace("'", "&#39;")
+      expect picture.stdout.count(">{escaped}<") == 1
+    }
+
     for text in on_sheet { expect picture.stdout.contains(text) }
   })
 }

@@ -121,3 +121,25 @@ test "milkings from a date that isn't valid, or in an unknown pen, are refused" 
       == refusal(2, "the records have no pen named West")
   })
 }
+
+test "a pen that's milked less often has no totals without --milkings, and is warned of"
+    with scenarios {
+  cows = pen_mates(631, 60, [20.0]) + pen_mates(632, 70, [20.0])
+  files = textbook_files(cows, (cow, ago) => {
+    if ago >= 12 { return none }
+    Milked {
+      pen: if cow == 631 { "North" } else { "Low" },
+      milkings: 3,
+      lacks_last_row: cow == 632,
+    }
+  })
+
+  rows = """
+    1,631,North,2,60,no dip now,0,0.0,0.0,0.0,0.0,0.0
+    2,632,Low,2,70,too few readings,0,,,,,
+
+    """
+
+  warning = "Most days lack a reading in pen Low. If that's because it's milked less often, pass --milkings."
+  expect_list(files, rows, warning: warning)
+}

@@ -2,7 +2,7 @@
 import server/scenarios { run_command }
 import ./helpers {
   Files, Milked, TextbookCow, cards_of, expect_list, header_with_declines, north_files, refusal,
-  textbook_files, with_files,
+  textbook_files, whole_days, with_files,
 }
 
 test "her own decline needs 30 days, the first and last 45 apart" with scenarios {
@@ -47,6 +47,16 @@ test "a decline is printed plainly, and never as -0.0" with scenarios {
   expect_list(
     north_files([TextbookCow { name: 7, size: 22.0, days_in_milk: 60, decline }], (_, _) => 100.0),
     "1,7,North,2,60,no dip now,0,0.0,0.0,0.0,0.0,0.0,{printed}\n",
+    "--own-decline",
+  )
+}
+
+test "a pen's name with a comma is quoted, and a negative decline still isn't" with scenarios {
+  cow = TextbookCow { name: 641, size: 18.981, days_in_milk: 100, decline: -4.0 }
+  files = whole_days(north_files([cow], (_, ago) => if ago <= 60 { 100.0 } else { none }))
+  expect_list(
+    Files { ..files, records: files.records.replace("North", `"North, high"`) },
+    "1,641,\"North, high\",2,100,no dip now,0,0.0,0.0,0.0,0.0,0.0,-4.0\n",
     "--own-decline",
   )
 }
