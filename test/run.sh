@@ -4,12 +4,26 @@ set -eu
 
 "$PROGRAM" --help | grep -q usage
 "$PROGRAM" sample farm --cows 10000
-"$PROGRAM" list farm/milkings.csv farm/calvings.csv > list.csv
-"$PROGRAM" sheet farm/milkings.csv farm/calvings.csv --out sheet.svg
-"$PROGRAM" list farm/milkings.csv farm/calvings.csv --hospital Hospital \
-  --milkings 4@2026-12-29 --milkings 2=3 > named.csv 2> warnings.txt
-"$PROGRAM" list farm/milkings.csv farm/calvings.csv --own-decline > own.csv
-"$PROGRAM" sheet farm/milkings.csv farm/calvings.csv --own-decline --out own.svg
+
+# Runs `list` or `sheet` on that dairy.
+farm() {
+  command=$1
+  shift
+  "$PROGRAM" "$command" farm/milkings.csv farm/calvings.csv "$@"
+}
+
+# Reading the records takes one core, so the sheets are drawn while the lists are made.
+(
+  farm sheet --out sheet.svg
+  farm sheet --own-decline --out own.svg
+  farm sheet --alert 10 --out alert.svg
+) &
+sheets=$!
+farm list > list.csv
+farm list --hospital Hospital --milkings 4@2026-12-29 --milkings 2=3 > named.csv 2> warnings.txt
+farm list --own-decline > own.csv
+farm list --alert 10 > alert.csv
+wait "$sheets"
 rm -r farm
 
 python3 - <<'END'
@@ -47,4 +61,20 @@ warning = open("warnings.txt").read()
 assert warning.count("gone unread") == 1
 assert {pen for pen in range(1, 201) if f" {pen} (" not in warning} == {2}
 assert share("2", "pen drop") > 0.8, share("2", "pen drop")
+
+# An alert changes only the rank, status and latest figure, and the last two only if she's down.
+plain = {row["cow"]: row for row in csv.DictReader(open("list.csv"))}
+alerted = list(csv.DictReader(open("alert.csv")))
+down = [row for row in alerted if row["status"] == "down today"]
+assert len(alerted) == len(plain) and down
+for row in alerted:
+    changed = {name for name in row if row[name] != plain[row["cow"]][name]} - {"rank"}
+    assert changed == ({"status", "own_latest_kg"} if row["status"] == "down today" else set()), row
+
+assert all(plain[row["cow"]]["status"] != "in a dip" for row in down)
+latest = [float(row["own_latest_kg"] or 0) for row in alerted]
+assert latest == sorted(latest, reverse=True)
+labels = [text.text for text in xml.parse("alert.svg").iterfind(".//{*}text")]
+assert labels.count("down today") == len(down)
+assert labels[labels.index("down today by 10% or more") - 1] == f"{len(down):,}"
 END
