@@ -37,7 +37,6 @@ These are the rules that neither SPEC.md nor README.md gives.
 - `--out` can't be an input, and `sample` never replaces a file.
 
 ### Curves
-- A lactation needs 5 complete days to get a curve. Until then her losses are blank, and not zero.
 - An age group needs 5 lactations that span 60 days, and a fit that rises and then falls, to get its
   own shape. Otherwise it takes the whole herd's, or else a textbook one, and the sheet says which.
 - Only the first 365 days of a lactation shape a curve, and a curve is level after day 730.
@@ -100,11 +99,10 @@ These are the rules that neither SPEC.md nor README.md gives.
 ### The list and the sheet
 - A cow is in milk if her latest calving has a record, even a missed one, in the last 14 days.
   Earlier lactations and other cows help to fit the shapes and pen levels, but aren't shown.
-- A cow who goes unread in a dip keeps her place for 14 days. Any other shows as unread after 3.
-- A cow who is down today isn't counted as in a dip.
+- The sheet's heading doesn't count a cow who is down today as in a dip.
 - A cow is fading if her own decline prints as 6.0 or more, so 5.96 counts.
 - Ties on the list go by the cow's name, compared as text.
-- The heading and the two panels are always for the whole herd, and a cow keeps her rank in it.
+- The sheet's heading and its two panels are always for the whole herd.
 
 ### Warnings
 - Warnings go to standard error and on the sheet: for skipped records, a pen whose days mostly lack a

@@ -1,38 +1,71 @@
 # milksheet
 
-Small charts of each cow's milk since calving, against a curve fitted to her and her peers. Milk
-lost in her own dips is shaded red, milk lost when her whole pen dropped is shaded blue, and both
-are totaled. The cows most in need of attention come first.
+milksheet tells a dairy which cows need attention. It reads the milking records and the calving dates,
+and works out the curve that each cow's milk should follow, from her own days and her peers'. When she
+falls well under that curve by herself, that's a *dip*. When her whole pen falls, as it might from heat
+or a bad ration, that's a *pen drop*, and it isn't held against her.
 
-## Running it
+It can print the cows as a list, or draw a sheet with a small chart of each. On the sheet, milk lost in
+her own dips is shaded red, and milk lost in her pen's drops is shaded blue. Either way, the cows most in
+need of attention come first.
+
+## Try it
+
+Run these commands in this folder. They build the program, make up a dairy of 300 cows, and list the
+five who need attention most.
 
     stet build && cp tmp/main tmp/milksheet && PATH="$PWD/tmp:$PATH"
+    milksheet sample tmp/farm
+    milksheet list tmp/farm/milkings.csv tmp/farm/calvings.csv --hospital Hospital --top 5
 
-    milksheet sample tmp/farm        # a made-up dairy of 300 cows
-    milksheet sheet tmp/farm/milkings.csv tmp/farm/calvings.csv --top 24 --out tmp/sheet.svg
-    milksheet list tmp/farm/milkings.csv tmp/farm/calvings.csv --pen 2
+The last one prints this:
 
-`sheet` draws the SVG, and `list` prints the same cows as CSV. Both take these options:
+    rank,cow,pen,lactation,days_in_milk,status,dips,own_latest_kg,own_week_kg,own_total_kg,pen_week_kg,pen_total_kg
+    1,1129,Hospital,2,26,in a dip,1,18.6,27.7,27.7,0.0,0.0
+    2,1143,Hospital,2,164,in a dip,1,17.4,46.8,46.8,0.0,0.0
+    3,1194,Hospital,2,159,in a dip,2,15.6,106.6,152.3,0.0,0.0
+    4,1055,Hospital,2,227,in a dip,1,14.3,128.2,138.8,0.0,254.1
+    5,1028,Hospital,1,259,in a dip,2,13.4,19.9,74.1,0.0,0.0
 
-| Option | Meaning |
+So cow 1129 was 18.6 kg short on her last day, and has lost 27.7 kg in her one dip. This command draws
+the first 24 cows as an SVG, which you can open in a web browser:
+
+    milksheet sheet tmp/farm/milkings.csv tmp/farm/calvings.csv --hospital Hospital --top 24 --out tmp/sheet.svg
+
+## Reading the list
+
+The list has a row for each cow in milk. It's for the *report's day*, which is the last day in the
+records unless you choose another. A *complete day* is one on which all of her milkings were read.
+
+| Column | What it says |
 |-|-|
-| `--out FILE` | Save instead of printing. |
-| `--top N`, `--pen NAME` | Show only the first N cows, or one pen's. The default is every cow in milk, so use these on a large herd. |
-| `--as-of DATE` | Report on that day, and not the last in the records. |
-| `--milkings N`, `--milkings PEN=N` | Milkings a day, for the herd or a pen. The default is the highest `milking` in the records. |
-| `--milkings N@DATE`, `--milkings PEN=N@DATE` | The same, from that date on, as in `--milkings 3 --milkings 2@2026-11-26`. On each day a pen takes its own latest setting that has begun, else the herd's, else the default. Of two with the same pen and date, the last given wins. |
-| `--hospital PEN`, `--no-hospital` | Name a hospital pen, which may be repeated, or say that there's none. With neither, they're guessed. Giving both is a bad command. |
-| `--own-decline` | Let each cow's curve decline at her own rate. The list gets a last column, `own_decline_pct`, and each card gives the figure. |
-| `--fading` | Show only the fading cows, whatever their status. `--pen` and `--top` choose among those. It needs `--own-decline`. |
-| `--alert N` | Mark a cow "down today" on her first bad day, if she's short by N% of her curve. N is a whole number from 10 to 50. Her card says how much, and the heading counts those cows in the whole herd. |
-| `--skip-unmatched` | Leave out records with no calving before them, instead of refusing them. |
-| `--unit lb` | Label the milk as pounds and not kg. |
+| `rank` | This is her place in the whole herd, where 1 needs attention most. |
+| `cow`, `pen` | These are her name and the pen of her last record. |
+| `lactation` | This is how many times she has calved. |
+| `days_in_milk` | This counts the days from her latest calving to the report's day. |
+| `status` | This says how she's doing now, as the next table explains. |
+| `dips` | This counts her dips since she calved. |
+| `own_latest_kg` | If she's in a dip or down today, this is how much she was short on her last complete day, after allowing for her pen. Otherwise it's 0. |
+| `own_week_kg`, `own_total_kg` | These are the milk that she lost in her own dips, in the last 7 days and since she calved. |
+| `pen_week_kg`, `pen_total_kg` | These are the milk that she lost in her pen's drops, over the same days. |
+| `own_decline_pct` | With `--own-decline`, this is how much faster her milk falls off than her age group's, in percent a month. It's blank if she has too few days. |
 
-It exits with 1 for bad data, 2 for a bad command or an unreadable file, and 3 if it can't write.
-A year of 10,000 cows (9 million records) takes about 7 seconds and 550 MB, and about half as long
-again with `--own-decline`.
+Her status is the first of these that applies.
 
-## The two files
+| Status | What it means |
+|-|-|
+| `too few readings` | She has under 5 complete days, so she has no curve and her losses are blank. |
+| `in a dip` | Her last complete day is in a dip, and is under 14 days old. |
+| `down today` | With `--alert N`, she's short by N% or more on the report's day, but isn't yet in a dip. |
+| `no reading` | She has no complete day on the report's day or the two before. |
+| `recovering` | She was in a dip in the last 7 days, but her last complete day isn't in one. |
+| `pen drop` | She lost milk to her pen's drop on her last complete day. |
+| `fading` | With `--own-decline`, her own decline is 6.0 or more. |
+| `no dip now` | None of the above applies. |
+
+## Your own records
+
+You need two CSV files, one of milkings and one of calvings.
 
     cow,date,milking,pen,milk        cow,date,lactation
     1001,2026-11-30,1,North,14.2     1001,2026-09-12,2
@@ -40,7 +73,29 @@ again with `--own-decline`.
 
 Both are UTF-8. Rows and columns may be in any order, and other columns are ignored. `milking` counts
 from 1 each day. Leave that column out if each row is a whole day, as for robots. A blank, `NA`, `0`
-or an absent row is a missed reading, and a day with one has no total and shows as a gap.
+or an absent row is a missed reading, and a day with one has no total and shows as a gap. So a cow who
+truly gave nothing shows as unread.
+
+Name your hospital pens with `--hospital`, or pass `--no-hospital`. Both `list` and `sheet` take these
+options:
+
+| Option | Meaning |
+|-|-|
+| `--out FILE` | Save the list or the sheet instead of printing it. |
+| `--top N`, `--pen NAME` | Show only the first N cows, or one pen's. The default is every cow in milk, so use these on a large herd. |
+| `--as-of DATE` | Report on that day, and not the last in the records. |
+| `--milkings N`, `--milkings PEN=N` | Say how many milkings a day the herd or a pen has. The default is the highest `milking` in the records. |
+| `--milkings N@DATE`, `--milkings PEN=N@DATE` | Say the same from that date on, as in `--milkings 3 --milkings 2@2026-11-26`. On each day a pen takes its own latest setting that has begun, else the herd's, else the default. Of two with the same pen and date, the last given wins. |
+| `--hospital PEN`, `--no-hospital` | Name a hospital pen, which may be repeated, or say that there's none. With neither, they're guessed. Giving both is a bad command. |
+| `--own-decline` | Let each cow's curve decline at her own rate. The list gets a last column, `own_decline_pct`, and each card gives the figure. |
+| `--fading` | Show only the fading cows, whatever their status. `--pen` and `--top` choose among those. It needs `--own-decline`. |
+| `--alert N` | Mark a cow "down today" on her first bad day, if she's short by N% of her curve. N is a whole number from 10 to 50. Her card says how much, and the heading counts those cows in the whole herd. |
+| `--skip-unmatched` | Leave out records with no calving before them, instead of refusing them. |
+| `--unit lb` | Label the milk as pounds and not kg. |
+
+The program exits with 1 for bad data, 2 for a bad command or an unreadable file, and 3 if it can't write.
+A year of 10,000 cows (9 million records) takes about 7 seconds and 550 MB, and about half as long
+again with `--own-decline`.
 
 ## How it decides
 
@@ -84,16 +139,42 @@ or an absent row is a missed reading, and a day with one has no total and shows 
   than half, have no complete day on the report's day. One warning names every such pen with its
   number of such cows, and gives that day.
 
-[NOTES.md](NOTES.md) has the finer rules and the open questions.
+[NOTES.md](NOTES.md) has the rules that must always hold, and the finer ones.
 
 ## Limits
 
 The figures here are from made-up herds.
 
+### Those that a dairy will meet most
+
+- **A cow with a missed reading today can read "no dip now",** even with `--alert` and after a bad day
+  yesterday. She only reads "no reading" on her third such day.
+- **Uneven days make false dips,** since the 8% line doesn't widen for them. If healthy cows' days vary by
+  10%, one in eight has a false dip somewhere, and at 15% about half do. A pen of 100 such cows also has
+  a few chance days 5% down in a year. From about 20%, the curves can end up too high, and show a long
+  pen drop that never happened.
 - **Guessing the hospitals** goes wrong both ways, so pass `--hospital` or `--no-hospital`. If nearly
   all cows are regrouped during a drop, each gets it as her own dip. So do the cows of a pen that had
   fewer than 4 settled ones when it dropped. And if the records are no longer than a hospital stay,
   cows who were moved there before they fell can excuse up to four ill cows in five.
+- **Some gaps in the files get no warning.** There's none for a cow who has calved but has no rows, so
+  she's just absent from the list. Nor is there one for a calving that was missed before the records
+  began, so that cow is judged as if she were late in her last lactation.
+- **Two dates for one lactation count as two calvings,** with no warning.
+- **Records that are over a week apart can hide a long dip,** since such a gap ends a run of low days.
+- **A long dip can go while she's no better,** unless it began with a sharp fall. Her curve sinks to her
+  low days once they're about three quarters of all. So a cow who was low almost from calving, or who
+  slid slowly, may be taken for a small milker.
+- **Not every big fall is sharp.** While her milk is still rising, a fall of 35% may not be. A pen's bad
+  day, or over a week unread, can also cost her a dip. And a fall just as her pen recovers is sharp only
+  if her own milk drops by a quarter, so going from her pen's 80% to her own 62% isn't.
+- **A pen of fewer than 4 cows** has no level, so a drop that they share is each one's own. So is a
+  day of a larger pen's drop on which fewer than 4 were read.
+- **The sheet cuts long names to their ends,** so two pens can look alike there, and a long name in
+  capitals can run into her status. The list has the whole names.
+
+### Rarer ones
+
 - **A drop during which most of the pen calved** can't be told from a pen of small milkers, so a cow
   who didn't calve then, or who has since moved on, may get it as her own dip or even a sharp fall.
   That's soon so of a pen for fresh cows. With one, a drop of weeks in the whole herd gave up to one
@@ -101,44 +182,35 @@ The figures here are from made-up herds.
 - **A cow who calved during a drop** has no usual level until it ends. Until then, if she held up at
   first and then fell to her pen's level, that reads as her own dip. And if she falls ill just as the
   pen recovers, by about what it regains, she's taken to have held up, and has no dip.
-- **A long drop can still bend a shape** where there's little else to fit it to, as in a herd of under
-  ten, or one that calved together just before it. Of 2,700 herds with a drop of up to five months,
-  under 1 in 100 had more cows with a dip than without the drop.
+- **A borderline dip** can be tipped by a short pen drop, which then moves her up the list. Refitting
+  moves the curves by up to about 1%, or by several in a small herd whose cows decline at very
+  different rates. And if her pen stood above its curves, that part of its drop isn't allowed for.
+  This moved under 1 pen mate in 200 in the sample dairy, and 3 in 100 in such small herds.
 - **Some slides can't be told from the records,** and a cow who is moved into one gets it as her own dip.
   That's so of what came before the records, or before her old pen had cows, and of a slide in a pen that
   has nearly all of an age group. So it is of one that's within chance: if cows' rates vary by 3% a
   month, that's about 5% over 100 days in pens of 40, and 12% over a year. It's more where
   one pen's cows come and go much faster, unless several made the same move. Chance beyond that can
   excuse part of the dip of a cow who falls just as she's moved.
+- **A slow slide in the whole herd** passes for its shape too, so a cow who holds up through it seems to
+  rise, and her earlier days can be a dip. That was so in 1 of about 100 such herds.
 - **A pen that began high,** as in the first days of the records, can't be told from one that has been
   down ever since, and may be shown so. One that began low, for over half of the records, has had a
   spell since, so its cows' dips are measured from the low level.
+- **A poor start** can't be told from a later spell of high readings. If she rises abruptly from one,
+  and falls back for longer than she was up, she has no dip unless that was a sharp fall.
 - **A spell can be missed** if it bends its own shape, as in a herd of under ten, or if it's under
   about 10% and days vary by 4%. That was so for 1 in 200 cows' spells, and 1 in 100 pens'. A whole
   herd's spell can also be missed if its milk normally falls 4.5% a month faster than the textbook
   shape. A slower slide in the whole herd passes for its shape, so a sudden recovery from it is taken
   for a spell.
-- **A slow slide in the whole herd** passes for its shape too, so a cow who holds up through it seems to
-  rise, and her earlier days can be a dip. That was so in 1 of about 100 such herds.
-- **A slow slide.** Without a sharp fall, her curve sinks to her low days once they're about three
-  quarters of all. So a cow who was low almost from calving, or who slid slowly, may be taken for a
-  small milker.
-- **Uneven days.** The 8% line doesn't widen for them. If healthy cows' days vary by 10%, one in eight
-  has a false dip somewhere, and at 15% about half do. A pen of 100 such cows also has a few chance
-  days 5% down in a year. From about 20%, the curves can end up too high, and show a long pen drop that
-  never happened.
-- **A borderline dip** can be tipped by a short pen drop, which then moves her up the list. Refitting
-  moves the curves by up to about 1%, or by several in a small herd whose cows decline at very
-  different rates. And if her pen stood above its curves, that part of its drop isn't allowed for.
-  This moved under 1 pen mate in 200 in the sample dairy, and 3 in 100 in such small herds.
-- **A fall just as her pen recovers** is sharp only if her own milk drops by a quarter. A cow who goes
-  from her pen's 80% to her own 62% has no sharp fall, so her dip goes once her curve sinks.
-- **A poor start** can't be told from a later spell of high readings. If she rises abruptly from one,
-  and falls back for longer than she was up, she has no dip unless that was a sharp fall.
-- **A pen of fewer than 4 cows** has no level, so a drop that they share is each one's own. So is a
-  day of a larger pen's drop on which fewer than 4 were read.
+- **A long drop can still bend a shape** where there's little else to fit it to, as in a herd of under
+  ten, or one that calved together just before it. Of 2,700 herds with a drop of up to five months,
+  under 1 in 100 had more cows with a dip than without the drop.
 
-With `--own-decline`, in herds of 700 whose rates vary by 3% a month and days by 4%, none of 5,000
+### With `--own-decline`
+
+With this option, in herds of 700 whose rates vary by 3% a month and days by 4%, none of 5,000
 well cows was in a dip, where 539 were without it. Cows who had dropped 20% or more were all found.
 It has limits of its own:
 
@@ -156,6 +228,8 @@ It has limits of its own:
   with up to three illnesses of up to 40 days, under 1 in 100 was left in a dip.
 - **It's measured from her group,** so in a herd of a few cows, one fast decliner lowers the others'.
 
+### With `--alert`
+
 With `--alert 20`, in herds of 700 of that kind, 310 of 323 cows who lost 25% to 47% overnight were down
 today or in a dip, and 1 of 5,277 well cows was down today. Its limits are these:
 
@@ -170,7 +244,11 @@ today or in a dip, and 1 of 5,277 well cows was down today. Its limits are these
 
 ## What's proved and what's tested
 
-The proofs cover the steps from her readings to her place on the list. These steps are only tested,
+A rule that's proved has been checked by the compiler for every possible input. One that's only tested
+has been tried on made-up herds whose true losses are known. The program hasn't been tried on a real
+dairy's records.
+
+The proofs cover the steps from a cow's readings to her place on the list. These steps are only tested,
 and every rule below depends on some of them:
 
 - Reading the files and options, including that a blank, `NA` or `0` is a missed reading.
@@ -233,5 +311,6 @@ drop is tested to give the cows who fall with it no dip for up to 110 days, also
 the records or cows move into it, and no sharp fall for up to three months. Cows who hold up, spells and
 moves into a slide are tested on drawn herds of 30 to 90, and the curves on days that vary by up to 15%.
 The warnings are only tested too, and those on unread and unchecked pens against plain models.
-The tests use made-up herds whose true losses are known, and the program hasn't been tried
-on a real dairy's records.
+
+To check the proofs and run the tests, use `stet prove --thorough` and then
+`stet test --thorough --scripts`. [AGENTS.md](AGENTS.md) says how the code is laid out.
