@@ -4,7 +4,7 @@
 // 1. study.stet fixes what no fit changes, which is the hospitals and what's allowed for slides.
 // 2. start.stet fits the days as they were read, and takes out long drops and sharp falls.
 // 3. trials.stet fits them again and again, and picks each cow's days afresh from the last fit.
-// 4. settling.stet only takes days out, until no day that's fitted is in a dip.
+// 4. settling.stet takes days out and refits, until no day that's fitted is in a dip.
 import ./curves { Series }
 import ./days { PenId }
 import ./declines { Decline }

@@ -1,5 +1,5 @@
 // Sorts the cows in each pen into residents and newcomers. While the hospitals are guessed, a cow
-// who is moved has to settle in before she counts toward her new pen.
+// who is moved is on probation before she counts toward her new pen.
 import time { DayNumber }
 import ./curves { Curve }
 import ./days { PenId }
@@ -8,8 +8,8 @@ import ./lactations { Lactation }
 import ./losses { Level, full_level, low_percent }
 import ./shares { CowShare, full_share }
 
-// She has settled after this many normal readings in a row.
-const settling_days = 3
+// She has passed after this many normal readings in a row.
+const probation_days = 3
 
 // A cow was moved to a pen on this day.
 pub data Arrival { lactation: Size, date: DayNumber }
@@ -37,7 +37,7 @@ pub fn rolls_of(lactations: [Lactation], curves: [Curve?], hospitals: Hospitals)
   var rolls: Rolls = Map()
   for number, lactation in lactations {
     curve = curves[number] else continue
-    var normal_days = settling_days, moved_on = lactation.calving.date
+    var normal_days = probation_days, moved_on = lactation.calving.date
     for at, day in lactation.days {
       from = if at == 0 { day.pen } else { lactation.days[at - 1].pen }
       if from != day.pen and hospitals.doubts(Move { date: day.date, from, to: day.pen }) {
@@ -47,7 +47,7 @@ pub fn rolls_of(lactations: [Lactation], curves: [Curve?], hospitals: Hospitals)
       milk = day.milk else continue
       share = F64((milk * full_level).ceil_div(curve.milk(lactation.days_in_milk(day.date))))
       edit roll = rolls.get_or_insert((day.date, day.pen), Roll {})
-      if normal_days >= settling_days {
+      if normal_days >= probation_days {
         roll.residents.push(CowShare { lactation: number, share })
       } else {
         arrival = Arrival { lactation: number, date: moved_on }
@@ -60,23 +60,23 @@ pub fn rolls_of(lactations: [Lactation], curves: [Curve?], hospitals: Hospitals)
   rolls
 }
 
-// While a pen is down, a newcomer can also settle by keeping up with it. Otherwise the pen would
+// While a pen is down, a newcomer can also pass by keeping up with it. Otherwise the pen would
 // lose its level once its residents had moved on. This is given the days in order of date.
-pub type Settling { normal_days: Map<Arrival, Int> }
+pub type Probation { normal_days: Map<Arrival, Int> }
 
-pub fn Settling.new() -> Settling { Settling { normal_days: Map() } }
+pub fn Probation.new() -> Probation { Probation { normal_days: Map() } }
 
-// Returns those of the newcomers who have settled in that way.
-pub fn Settling.settled(self, newcomers: [Newcomer]) -> List<CowShare> {
+// Returns those of the newcomers who have passed in that way.
+pub fn Probation.passed(self, newcomers: [Newcomer]) -> List<CowShare> {
   newcomers
-    .filter(cow => (@normal_days.get(cow.arrival) else 0) >= settling_days)
+    .filter(cow => (@normal_days.get(cow.arrival) else 0) >= probation_days)
     .map(cow => CowShare { lactation: cow.arrival.lactation, share: cow.share })
 }
 
 // Counts the newcomers' day, on which they had to keep up with a pen at `level`.
-pub fn Settling.add_day(edit self, newcomers: [Newcomer], level: Level) {
+pub fn Probation.add_day(edit self, newcomers: [Newcomer], level: Level) {
   for cow in newcomers {
     edit days = @normal_days.get_or_insert(cow.arrival, 0)
-    if days < settling_days { days = count_normal(days, cow.share, level) }
+    if days < probation_days { days = count_normal(days, cow.share, level) }
   }
 }

@@ -1,4 +1,4 @@
-// Makes the final fit. Unlike a trial, it never takes a day back once that has been in a dip.
+// Makes the final fit. Unlike a trial, it takes no day back from a dip, unless she has none left.
 import ./curves { Sample }
 import ./drops { Drops }
 import ./findings { Analysis, Finding }

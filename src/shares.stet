@@ -7,7 +7,7 @@ import ./days { PenId }
 import ./hospitals { Hospitals }
 import ./lactations { Lactation }
 import ./losses { Level, full_level, is_drop }
-import ./newcomers { Settling, rolls_of }
+import ./newcomers { Probation, rolls_of }
 import ./stats { percentile_of }
 
 // With fewer cows than this, a pen's drop can't be told from a few sick cows.
@@ -35,14 +35,14 @@ pub fn tallies_of(lactations: [Lactation], curves: [Curve?], hospitals: Hospital
 
   var rolls = rolls_of(lactations, curves, hospitals)
   hospital_pens = hospitals.pens(rolls)
-  var tallies = List<Tally>(), settling = Settling.new()
+  var tallies = List<Tally>(), probation = Probation.new()
   for (date, pen) in rolls.keys().sorted() {
     edit roll = rolls[(date, pen)]
     has_low_cow = roll.has_low_cow()
-    cows = replace(edit roll.residents, []) + settling.settled(roll.newcomers)
+    cows = replace(edit roll.residents, []) + probation.passed(roll.newcomers)
     share = if hospital_pens.has(pen) { none } else { median_share(cows) }
     level = level_of(share else full_share)
-    settling.add_day(roll.newcomers, if is_drop(level) { level } else { full_level })
+    probation.add_day(roll.newcomers, if is_drop(level) { level } else { full_level })
     tallies.push(Tally { pen, date, cows, share, has_low_cow })
   }
 

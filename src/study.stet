@@ -12,8 +12,8 @@ import ./pens { Levels }
 import ./slides { Slid }
 import ./usual { Factors }
 
-// `slides` has what each lactation is allowed for them. If it `has_declines`, a cow with enough
-// days gets her own.
+// `slides` has each lactation's allowance for her pens' slides. If it `has_declines`, a cow with
+// enough days gets her own.
 pub type Study {
   pub readonly herd: [Lactation],
   pub readonly hospitals: Hospitals,
