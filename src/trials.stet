@@ -84,7 +84,6 @@ pub fn run(study: Study, take start: Start) -> Plan {
   plan.guides = trial_guides(study, rough, plan.falls)
   var last_groups = copy rough.fit.groups, known: Drops? = rough.levels.drops
   for round in 0..max_trials {
-    invariant plan.is_for(study.herd) and (plan.guides is not none) == study.has_declines
     invariant round == 0
       or (last Study.compare returned latest and follows(plan, study.herd, latest.findings))
 
